@@ -1,0 +1,21 @@
+# Notes
+
+## Open questions
+SPEC.md is a brief, so these were decided here. The owner may want them otherwise.
+- **What does overflow do?** Numbers have 32 bits and wrap. Only a division by zero, or a shift by
+  a count outside 0 to 31, is an error.
+- **Which sizes are hidden?** Every size up to 256 that suits the picture, such as every odd one if
+  it has a middle square. So "the smallest failing size" has no untested size below it that the
+  puzzle allows.
+- **Which mismatches must a hint reduce?** Both those in the difference picture that the player is
+  looking at, and the total over all tested sizes. Some other size may still get worse.
+- **Is `r & 1 == 0` read as in C?** No. Bit operators bind tighter than comparisons, as in Python
+  and Rust, because C's order is a trap for students.
+
+## Rules that must always hold
+1. Every square gets exactly what a plain evaluator would give it, including on overflow.
+2. My answer is accepted if it matches at every tested size, and only then.
+3. An error in a branch that wasn't chosen never fails my answer.
+4. If I type in a hinted change, I really get fewer mismatches.
+5. The size that I'm told is the smallest failing one does fail, and no smaller tested size does.
+6. Every puzzle can be solved, in as few characters as its par says.
