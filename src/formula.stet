@@ -54,7 +54,19 @@ pub type Formula {
   pub readonly text: Text,
   pub readonly nodes: List<Node>,
   pub readonly spans: List<Span>,
-} where nodes.size > 0 and spans.size == nodes.size
+}
+  where nodes.size > 0
+    and spans.size == nodes.size
+    and every id in 0..nodes.size { nodes[id].only_uses_nodes_before(id) }
+
+fn Node.only_uses_nodes_before(self, id: Int) -> Bool {
+  match self {
+    :number(_) | :row | :column | :size => true
+    :unary(_, operand) => operand < id
+    :binary(_, left, right) => left < id and right < id
+    :choice(condition, then, otherwise) => condition < id and then < id and otherwise < id
+  }
+}
 
 pub fn Formula.root(self) -> NodeId { @nodes.size - 1 }
 

@@ -1,7 +1,11 @@
 // The plain evaluator, which says what a formula means, a square at a time. The program never runs
 // it. The vector code is checked against it, so the two must not share any arithmetic.
 import ./formula { Binary, Formula, NodeId, Unary }
-import ./square { Fault, Square }
+import ./square { Fault, GridSize, Square }
+
+pub fn paint(formula: Formula, size: GridSize) -> List<Square> {
+  List.filled_by(size * size, at => square_at(formula, i32(at / size), i32(at % size), i32(size)))
+}
 
 pub fn square_at(formula: Formula, row: i32, column: i32, size: i32) -> Square {
   :value(evaluate(formula, formula.root(), Place { row, column, size }) catch fault {

@@ -1,4 +1,4 @@
-// What a formula gives at one square.
+// What a formula gives at one square, and how many squares a grid can have.
 
 pub table Fault    | description: Str {
   division_by_zero | "divides by zero"
@@ -6,3 +6,9 @@ pub table Fault    | description: Str {
 }
 
 pub type Square = value(i32) | fault(Fault)
+
+// The largest size that an answer is tested at.
+pub const max_size = 256
+
+// The number of rows in a grid, which is also its number of columns.
+pub type GridSize = Int where 1 <= it <= max_size
