@@ -1,0 +1,40 @@
+// The text that each command prints.
+import scan
+import ./formula { Formula }
+import ./grid
+import ./picture { Panel, Style, Window }
+import ./square { GridSize }
+
+pub fn drawing(formula: Formula, size: GridSize, has_color: Bool) -> Text {
+  style = Style { palette: [:white, :blue, :red, :yellow], has_color }
+  cells = grid.paint(formula, size).map(square => style.cell_for(square))
+  style.draw([Panel { cells }], size, Window { side: size })
+}
+
+pub fn numbers(formula: Formula, size: GridSize) -> Text {
+  picture.numbers(grid.paint(formula, size), size)
+}
+
+pub fn syntax_error(text: Str, error: scan.ParseError) -> Text {
+  "{error.message}\n{pointing_at(text, error.offset, error.offset + 1)}"
+}
+
+// Quotes the formula around start..end, with carets under that part. All that's before `start` was
+// read by the parser, so it's ASCII, and each byte takes one column.
+fn pointing_at(text: Str, start: Size, end: Size) -> Text {
+  before = shortened_at_start(text[..start])
+  rest = text[start..]
+  shown = rest.first_bytes(end - start + context_bytes)
+  after = if shown.size < rest.size { "{shown}..." } else { "{shown}" }
+  "    {on_one_line(before + after)}\n    {" ".repeat(before.size)}{"^".repeat(end - start)}"
+}
+
+const context_bytes = 30
+
+fn shortened_at_start(text: Str) -> Text {
+  if text.size > context_bytes { "...{text.last_bytes(context_bytes)}" } else { text }
+}
+
+fn on_one_line(text: Str) -> Text {
+  text.replace("\n", " ").replace("\r", " ").replace("\t", " ")
+}
