@@ -1,0 +1,45 @@
+import ./answers { answer_to }
+import ./formula { parse }
+import ./plain
+import ./square { Square }
+
+fn digits(puzzle: Puzzle, size: GridSize) -> Text {
+  puzzle.target(size).chunks(size).map(row => row.map(color => "{color}").join("")).join(" ")
+}
+
+test "small targets, drawn by hand" {
+  expect digits(:poland, 2) == "00 11"
+  expect digits(:france, 3) == "012 012 012"
+  expect digits(:checkers, 3) == "010 101 010"
+  expect digits(:scotland, 4) == "1001 0110 0110 1001"
+  expect digits(:frame, 4) == "1111 1001 1001 1111"
+  expect digits(:czechia, 4) == "2000 2200 2211 2111"
+  expect digits(:diamond, 5) == "00100 01110 11111 01110 00100"
+  expect digits(:japan, 3) == "010 111 010"
+  expect digits(:tiles, 5) == "00110 00110 22332 22332 00110"
+  expect digits(:sierpinski, 4) == "1111 1010 1100 1000"
+  expect digits(:rings, 5) == "00000 01110 01210 01110 00000"
+  expect digits(:spiral, 7) == "1111111 0000001 1111101 1000101 1011101 1000001 1111111"
+}
+
+test "an answer at par paints the picture that's shown" {
+  puzzle = each(Puzzle.all)
+  answer = parse(answer_to(puzzle))
+  expect answer.length() == puzzle.par
+  expect plain.paint(answer, puzzle.shown_size)
+    == puzzle.target(puzzle.shown_size).map(color => Square.value(i32(color)))
+}
+
+test "the picture that's shown is tested, and has all of its palette and no more" {
+  puzzle = each(Puzzle.all)
+  expect puzzle.tested_sizes().has(puzzle.shown_size)
+  expect Set.of(puzzle.target(puzzle.shown_size).map(color => Int(color)))
+    == Set.of(List.filled_by(puzzle.palette().size, number => number))
+}
+
+test "the tested sizes are what their description says" {
+  expect Puzzle.checkers.tested_sizes() == List.filled_by(256, i => GridSize(i + 1))
+  expect Puzzle.poland.tested_sizes() == List.filled_by(128, i => GridSize(2 * i + 2))
+  expect Puzzle.spiral.tested_sizes() == List.filled_by(128, i => GridSize(2 * i + 1))
+  expect Puzzle.france.tested_sizes() == List.filled_by(85, i => GridSize(3 * i + 3))
+}
