@@ -4,11 +4,15 @@ import io
 import scan
 import terminal
 import ./formula
+import ./puzzle { Puzzle }
 import ./report
 import ./square { GridSize }
 
 // Paint a picture with one formula of row r, column c and size n.
 type Command =
+  | list                              // list the puzzles
+  | show(puzzle: Puzzle)              // see a puzzle's picture
+  | language                          // learn what a formula can say
   | draw(formula: cli.AnyText, Draw)  // see what a formula paints
 
 data Draw {
@@ -34,6 +38,9 @@ fn read_formula(text: Str) -> formula.Formula {
 
 fn run(command: Command, has_color: Bool) -> Reply {
   match command {
+    :list => Reply { text: report.puzzle_list() }
+    :show(puzzle) => Reply { text: report.challenge(puzzle, has_color) }
+    :language => Reply { text: report.language }
     :draw(text, options) => {
       parsed = read_formula(text.text())
       if options.numbers { return Reply { text: report.numbers(parsed, options.size) } }

@@ -15,6 +15,50 @@ fn expect_refused(arguments: Str, stderr: Str) {
   })
 }
 
+test "list names every puzzle" with scenarios {
+  with_tool(() => {
+    lines = run_command("list").stdout.lines().map(line => Text(line))
+    expect lines[1] == "poland        6  one comparison"
+    expect Puzzle.all.all(puzzle => lines.any(line => line.starts_with("{puzzle.name} ")))
+  })
+}
+
+test "show draws the target, and says which sizes are hidden" with scenarios {
+  expect_printed("show poland", 0, """
+    The top half is white, and the bottom half is red.
+
+        0 1 2 3 4 5 6 7
+      0 · · · · · · · ·
+      1 · · · · · · · ·
+      2 · · · · · · · ·
+      3 · · · · · · · ·
+      4 ████████████████
+      5 ████████████████
+      6 ████████████████
+      7 ████████████████
+
+        ·  0 white   ██ 1 red
+
+    Here n is 8, but your formula has to work at every even size up to 256.
+    Par is 6 characters.
+
+    """)
+}
+
+test "an unknown puzzle is refused, with the names of the others" with scenarios {
+  with_tool(() => {
+    reply = run_command("show peru")
+    expect reply.exit_code == 2 and reply.stderr.contains("poland")
+  })
+}
+
+test "language mentions every operator" with scenarios {
+  with_tool(() => {
+    text = run_command("language").stdout
+    expect formula.Binary.all.all(operator => text.contains(" {operator.symbol}"))
+  })
+}
+
 test "draw shows colors, other values and errors" with scenarios {
   expect_printed("draw '4 / r - c' --size 3", 0, """
         0 1 2

@@ -2,8 +2,37 @@
 import scan
 import ./formula { Formula }
 import ./grid
-import ./picture { Panel, Style, Window }
-import ./square { GridSize }
+import ./picture { Cell, Panel, Style, Window }
+import ./puzzle { Puzzle }
+import ./square { GridSize, max_size }
+
+pub const language: Str = embed "language.txt"
+
+pub fn puzzle_list() -> Text {
+  var text = "puzzle      par  practice\n"
+  for puzzle in Puzzle.all {
+    text.add("{puzzle.name.pad_end(11)} {"{puzzle.par}".pad_start(3)}  {puzzle.topic}\n")
+  }
+
+  text + "\nStart with: paint show {Puzzle.all[0].name}\n"
+}
+
+pub fn challenge(puzzle: Puzzle, has_color: Bool) -> Text {
+  size = puzzle.shown_size
+  style = Style { palette: puzzle.palette(), has_color }
+  """
+    {puzzle.description()}
+
+    {style.draw([Panel { cells: target_cells(puzzle, size) }], size, Window { side: size })}
+    Here n is {size}, but your formula has to work at {puzzle.sizes.description} up to {max_size}.
+    Par is {puzzle.par} characters.
+
+    """
+}
+
+fn target_cells(puzzle: Puzzle, size: GridSize) -> List<Cell> {
+  puzzle.target(size).map(color => Cell.color(color))
+}
 
 pub fn drawing(formula: Formula, size: GridSize, has_color: Bool) -> Text {
   style = Style { palette: [:white, :blue, :red, :yellow], has_color }
