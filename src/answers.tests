@@ -9,7 +9,7 @@ pub table answer_to(puzzle: Puzzle) -> Str {
   :frame      => "r == 0 || c == 0 || r == n - 1 || c == n - 1"
   :czechia    => "c <= r && r + c < n ? 2 : r >= n / 2"
   :diamond    => "abs(r - n / 2) + abs(c - n / 2) <= n / 2"
-  :japan      => "(r - n / 2) * (r - n / 2) + (c - n / 2) * (c - n / 2) <= n * n / 9"
+  :japan      => "(r - n / 2) * (r - n / 2) + (c - n / 2) * (c - n / 2) <= n * n * 9 / 100"
   :tiles      => "r & 2 | c >> 1 & 1"
   :sierpinski => "!(r & c)"
   :rings      => "min(min(r, c), n - 1 - max(r, c)) % 3"

@@ -19,7 +19,7 @@ pub table Puzzle | shown_size: GridSize | sizes: Sizes | par: Int | topic: Str {
   frame          | 8                    | :any_size    | 26       | "the edges of the grid"
   czechia        | 12                   | :even        | 20       | "choosing with ? and :"
   diamond        | 11                   | :odd         | 26       | "abs"
-  japan          | 11                   | :odd         | 38       | "squared distances"
+  japan          | 11                   | :odd         | 42       | "squared distances"
   tiles          | 8                    | :any_size    | 10       | "masks and shifts"
   sierpinski     | 8                    | :any_size    | 6        | "a bit trick"
   rings          | 12                   | :any_size    | 28       | "min and max"
@@ -35,7 +35,7 @@ pub table Puzzle.description(self) -> Str {
   :frame      => "The squares along the four edges are green, and the rest are white."
   :czechia    => "White above red. A blue wedge on the left reaches to both diagonals, and\nincludes them."
   :diamond    => "A square is yellow if it's no more steps from the middle square than the edge\nis. A step goes up, down, left or right."
-  :japan      => "A square is red if its center is at most a third of the size from the grid's\ncenter, in a straight line."
+  :japan      => "A square is red if its center is at most 3/10 of the size from the grid's\ncenter, in a straight line."
   :tiles      => "Tiles of 2 by 2, from the top left. One row of tiles alternates white and blue,\nand the next red and yellow."
   :sierpinski => "The top row and the left column are black. Any other square is black if the\nsquares above it and to its left differ."
   :rings      => "Rings that are one square wide go red, yellow, blue, red and so on, from the\nedge inward."
@@ -88,7 +88,7 @@ pub simd fn Puzzle.target(self, size: GridSize) -> List<u8> {
     )
     :japan => painted(size, (row, column) => {
       (down, across) = (row - middle, column - middle)
-      u8(9 * (down * down + across * across) <= n * n)
+      u8(100 * (down * down + across * across) <= 9 * n * n)
     })
     :tiles => painted(size, (row, column) => u8(row / 2 % 2 * 2 + column / 2 % 2))
     :sierpinski => sierpinski(size)

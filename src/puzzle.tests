@@ -15,7 +15,7 @@ test "small targets, drawn by hand" {
   expect digits(:frame, 4) == "1111 1001 1001 1111"
   expect digits(:czechia, 4) == "2000 2200 2211 2111"
   expect digits(:diamond, 5) == "00100 01110 11111 01110 00100"
-  expect digits(:japan, 3) == "010 111 010"
+  expect digits(:japan, 5) == "00000 01110 01110 01110 00000"
   expect digits(:tiles, 5) == "00110 00110 22332 22332 00110"
   expect digits(:sierpinski, 4) == "1111 1010 1100 1000"
   expect digits(:rings, 5) == "00000 01110 01210 01110 00000"
