@@ -3,7 +3,7 @@ import ./formula { Formula }
 import ./lanes { Block, block_size }
 import ./plain
 import ./program { Program, Slot }
-import ./square { GridSize, Square }
+import ./square { GridSize, Square, max_size }
 
 // Returns the squares row by row.
 pub fn paint(formula: Formula, size: GridSize) -> List<Square> {
@@ -16,6 +16,41 @@ pub fn paint(formula: Formula, size: GridSize) -> List<Square> {
 
   squares
 }
+
+// Counts the squares that don't have the target's color, with no need to store the grid.
+pub fn count_wrong(program: Program, size: GridSize, target: [u8]) -> Size {
+  require target.size == size * size
+
+  var wrong: Size = 0
+  each_row(program, size, (row, values, faults) => {
+    wrong += wrong_in_row(values, faults, target[row * size..row * size + size])
+  })
+
+  wrong
+}
+
+simd fn wrong_in_row(values: [Block], faults: [Block], colors: [u8]) -> Size {
+  require colors.size <= max_size, colors.size <= values.size * block_size
+  require faults.size == values.size
+
+  whole_blocks = colors.size / block_size
+  var by_lane = [u32(0); block_size], wrong: Size = 0
+  for i in 0..whole_blocks {
+    (value, fault) = (values[i], faults[i])
+    for k in 0..block_size {
+      by_lane[k] +%= u32(is_wrong(value[k], fault[k], colors[i * block_size + k]))
+    }
+  }
+
+  for count in by_lane { wrong += count }
+  for column in whole_blocks * block_size..colors.size {
+    wrong += Int(is_wrong(lane(values, column), lane(faults, column), colors[column]))
+  }
+
+  wrong
+}
+
+inline fn is_wrong(value: i32, fault: i32, color: u8) -> Bool { (fault != 0) | (value != color) }
 
 fn square_in(values: [Block], faults: [Block], column: Size) -> Square {
   code = lane(faults, column)

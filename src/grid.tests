@@ -64,3 +64,21 @@ type SmallSize = Int where 1 <= it <= 20
 test "generated formulas" (depth: u8, size: SmallSize) {
   expect_plain_squares(samples.any_formula(1 + depth % 6), size)
 }
+
+test "one wrong square is counted, wherever it is" {
+  size = each(1, 16, 19)
+  compiled = program.compile(parse("1"))
+  for at in 0..size * size {
+    target = List.filled_by(size * size, other => u8(other != at))
+    expect count_wrong(compiled, size, target) == 1
+  }
+}
+
+test "a square is wrong if it has an error, or only its low bits are right" {
+  compiled = program.compile(parse(each("0 * (1 / 0)", "0 << 32", "256", "0x80000000")))
+  expect count_wrong(compiled, 19, List.filled(19 * 19, u8(0))) == 19 * 19
+}
+
+test "an error past the last column isn't counted" {
+  expect count_wrong(program.compile(parse("0 / (n - c)")), 19, List.filled(19 * 19, u8(0))) == 0
+}

@@ -58,8 +58,13 @@ pub fn Puzzle.is_tested_at(self, size: GridSize) -> Bool { size % @sizes.step ==
 
 // The sizes are in rising order.
 pub fn Puzzle.tested_sizes(self) -> List<GridSize> {
+  claim every size: GridSize { result.has(size) == @is_tested_at(size) }
+  claim result.is_sorted()
+
   var sizes = List<GridSize>()
   for size in 1..max_size + 1 {
+    invariant sizes.is_sorted() and every earlier in sizes { earlier < size }
+
     if @is_tested_at(size) { sizes.push(size) }
   }
 

@@ -1,6 +1,9 @@
-// Generates formulas for other modules' tests.
+// Generates formulas for other modules' tests, and marks them the slow way.
 import sim
-import ./formula { Binary }
+import ./formula { Binary, Formula }
+import ./plain
+import ./puzzle { Puzzle }
+import ./square { GridSize }
 
 // It favors the numbers that overflow, divide by zero or shift too far.
 pub fn any_formula(depth: Int) -> Text {
@@ -21,4 +24,14 @@ pub fn any_formula(depth: Int) -> Text {
       "({first} {operator.symbol} {second})"
     }
   }
+}
+
+pub fn plain_wrong(formula: Formula, puzzle: Puzzle, size: GridSize) -> Int {
+  target = puzzle.target(size)
+  var wrong = 0
+  for at, square in plain.paint(formula, size) {
+    if square != :value(i32(target[at])) { wrong += 1 }
+  }
+
+  wrong
 }

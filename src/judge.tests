@@ -1,0 +1,42 @@
+import ./answers { answer_to }
+import ./formula { parse }
+import ./samples
+
+test "every puzzle's answer is accepted" {
+  puzzle = each(Puzzle.all)
+  expect judge(parse(answer_to(puzzle)), puzzle).is_accepted()
+}
+
+test "an answer that memorized the squares fails at other sizes" {
+  verdict = judge(parse("r >= 4"), :poland)
+  expect verdict.misses.size == 127 and verdict.misses.all(miss => miss.size != 8)
+  expect verdict.smallest_miss() == Miss { size: 2, wrong_squares: 2 }
+  expect verdict.pictured_miss(:poland) == verdict.smallest_miss()
+}
+
+test "the size that was shown is the one that's drawn, if it fails" {
+  expect judge(parse("0"), :france).pictured_miss(:france) == Miss { size: 9, wrong_squares: 54 }
+}
+
+test "one wrong square is enough, even the very last" {
+  expect judge(parse("(r + c) % 2 ^ (r + c == 510)"), :checkers).misses
+    == [Miss { size: 256, wrong_squares: 1 }]
+}
+
+test "a size that doesn't suit the puzzle isn't tested" {
+  expect judge(parse("n % 3 ? 9 : c * 3 / n"), :france).is_accepted()
+}
+
+test "an error only counts in a branch that's chosen" {
+  expect judge(parse("c < n ? c * 3 / n : 1 / 0"), :france).is_accepted()
+  expect judge(parse("c * 3 / n + 0 / (n - 30)"), :france).misses
+    == [Miss { size: 30, wrong_squares: 900 }]
+}
+
+type SmallSize = Int where 1 <= it <= 35
+
+test "wrong squares are counted as the plain evaluator would" (puzzle: Puzzle, size: SmallSize) {
+  formula = parse(samples.any_formula(3) + " & 1")
+  expect wrong_at(program.compile(formula), puzzle, size)
+    == samples.plain_wrong(formula, puzzle, size)
+}
