@@ -3,17 +3,20 @@ import cli
 import io
 import scan
 import terminal
+import ./feedback
 import ./formula
+import ./judge
 import ./puzzle { Puzzle }
 import ./report
 import ./square { GridSize }
 
 // Paint a picture with one formula of row r, column c and size n.
 type Command =
-  | list                              // list the puzzles
-  | show(puzzle: Puzzle)              // see a puzzle's picture
-  | language                          // learn what a formula can say
-  | draw(formula: cli.AnyText, Draw)  // see what a formula paints
+  | list                                         // list the puzzles
+  | show(puzzle: Puzzle)                         // see a puzzle's picture
+  | judge(puzzle: Puzzle, formula: cli.AnyText)  // try your answer at every size
+  | language                                     // learn what a formula can say
+  | draw(formula: cli.AnyText, Draw)             // see what a formula paints
 
 data Draw {
   size: GridSize = 12,  // how many rows and columns
@@ -23,6 +26,7 @@ data Draw {
 Command is cli.Cli
 Draw is cli.Cli { size as "--size N" }
 
+const exit_rejected: u8 = 1
 const exit_bad_input: u8 = 2
 const exit_lost_output: u8 = 3
 
@@ -40,6 +44,14 @@ fn run(command: Command, has_color: Bool) -> Reply {
   match command {
     :list => Reply { text: report.puzzle_list() }
     :show(puzzle) => Reply { text: report.challenge(puzzle, has_color) }
+    :judge(puzzle, text) => {
+      answer = read_formula(text.text())
+      verdict = judge.judge(answer, puzzle)
+      Reply {
+        text: feedback.for_verdict(verdict, answer, puzzle, has_color),
+        exit_code: if verdict.is_accepted() { 0 } else { exit_rejected },
+      }
+    }
     :language => Reply { text: report.language }
     :draw(text, options) => {
       parsed = read_formula(text.text())

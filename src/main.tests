@@ -59,6 +59,56 @@ test "language mentions every operator" with scenarios {
   })
 }
 
+test "a right answer is accepted and scored" with scenarios {
+  with_tool(() => {
+    for (answer, score) in [
+      ("r * 2 / n", "5 characters, 1 under par!"),
+      ("r >= n / 2", "6 characters, right on par."),
+      ("(r >= n / 2)", "8 characters, 2 over par."),
+    ] {
+      reply = run_command("judge poland '{answer}'")
+      expect reply.exit_code == 0
+      expect reply.stdout.starts_with("Accepted! It matches at all 128 sizes.\n")
+      expect reply.stdout.ends_with("\nLength: {score}\n")
+    }
+  })
+}
+
+test "a memorized answer is drawn at the smallest size that fails" with scenarios {
+  expect_printed("judge poland r/4", 1, """
+    Not yet. The smallest failing size is 2.
+    It matches the picture at size 8, but fails at 127 of the 128 sizes.
+
+    At size 2, it gets 2 of 4 squares wrong:
+
+        target  yours  difference
+        0 1     0 1    0 1
+      0 · ·     · ·    · ·
+      1 ████    · ·    ><><
+
+        ·  0 white   ██ 1 red   >< wrong
+
+    The first is at r = 1, c = 0. It should be 1, but your formula gives 0.
+
+    Length: 3 characters. Par is 6.
+
+    """)
+}
+
+test "a large picture is cropped around its first wrong square" with scenarios {
+  with_tool(() => {
+    reply = run_command("judge checkers '(r + c) % 2 + 0 / (r + c - 510)'")
+    expect reply.exit_code == 1
+    expect reply.stdout.contains(
+      "it gets 1 of 65,536 squares wrong.\nHere are rows 244 to 255 and columns 244 to 255:\n"
+    )
+    expect reply.stdout.contains("██· ██!!  · · · · · · · · · · · !!\n")
+    expect reply.stdout.contains(
+      "r = 255, c = 255. It should be 0, but your formula divides by zero."
+    )
+  })
+}
+
 test "draw shows colors, other values and errors" with scenarios {
   expect_printed("draw '4 / r - c' --size 3", 0, """
         0 1 2

@@ -23,6 +23,22 @@ pub type Cell = color(Size) | not_a_color | fault | right | wrong
 // The part of a grid that's drawn.
 pub data Window { top: Size = 0, left: Size = 0, side: GridSize }
 
+// Three panels of this many squares fit in 80 columns.
+const max_window_side = 12
+
+pub fn window_around(row: Size, column: Size, size: GridSize) -> Window {
+  require row < size, column < size
+  claim result.top <= row < result.top + result.side <= size
+  claim result.left <= column < result.left + result.side <= size
+
+  side = min(size, max_window_side)
+  Window {
+    top: (row - side / 2).clamp(0, size - side),
+    left: (column - side / 2).clamp(0, size - side),
+    side,
+  }
+}
+
 // It has a cell for each square of the whole grid, row by row.
 pub data Panel { title: Text = "", cells: List<Cell> }
 
@@ -57,13 +73,15 @@ pub fn Style.draw(self, panels: [Panel], size: GridSize, window: Window) -> Text
   require window.top + window.side <= size, window.left + window.side <= size
 
   var lines = List<Text>()
-  titles = panels.map(panel => panel.title.pad_end(2 * window.side)).join(gap)
+  width = 2 * window.side
+  titles = panels.map(panel => panel.title.pad_end(width)).join(gap)
   if not titles.is_blank() { lines.push(margin + titles) }
   digits = List.filled_by(window.side, i => "{(window.left + i) % 10} ").join("")
-  lines.push(margin + panels.map(_ => digits).join(gap))
+  lines.push(margin + panels.map(panel => digits + panel.padding(width)).join(gap))
   for row in window.top..window.top + window.side {
     start = row * size + window.left
-    strips = panels.map(panel => @strip(panel.cells[start..start + window.side]))
+    strips =
+      panels.map(panel => @strip(panel.cells[start..start + window.side]) + panel.padding(width))
     lines.push("{row} ".pad_start(margin.size) + strips.join(gap))
   }
 
@@ -71,6 +89,9 @@ pub fn Style.draw(self, panels: [Panel], size: GridSize, window: Window) -> Text
   lines.push(margin + @key(panels))
   lines.map(line => "{line.trim_end()}\n").join("")
 }
+
+// A tiny panel is narrower than its title.
+fn Panel.padding(self, width: Size) -> Text { " ".repeat(max(@title.size - width, 0)) }
 
 fn Style.strip(self, cells: [Cell]) -> Text { cells.map(cell => @glyph(cell)).join("") }
 

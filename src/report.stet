@@ -1,4 +1,4 @@
-// The text that each command prints.
+// The text that the commands print, apart from a verdict.
 import scan
 import ./formula { Formula }
 import ./grid
@@ -18,20 +18,22 @@ pub fn puzzle_list() -> Text {
 }
 
 pub fn challenge(puzzle: Puzzle, has_color: Bool) -> Text {
-  size = puzzle.shown_size
-  style = Style { palette: puzzle.palette(), has_color }
   """
     {puzzle.description()}
 
-    {style.draw([Panel { cells: target_cells(puzzle, size) }], size, Window { side: size })}
-    Here n is {size}, but your formula has to work at {puzzle.sizes.description} up to {max_size}.
+    {target_picture(puzzle, has_color)}
+    Here n is {puzzle.shown_size}, but your formula has to work at {puzzle.sizes.description} up to {max_size}.
     Par is {puzzle.par} characters.
 
     """
 }
 
-fn target_cells(puzzle: Puzzle, size: GridSize) -> List<Cell> {
-  puzzle.target(size).map(color => Cell.color(color))
+pub fn target_picture(puzzle: Puzzle, has_color: Bool) -> Text {
+  size = puzzle.shown_size
+  cells = puzzle.target(size).map(color => Cell.color(color))
+  Style { palette: puzzle.palette(), has_color }.draw([Panel { cells }], size, Window {
+    side: size,
+  })
 }
 
 pub fn drawing(formula: Formula, size: GridSize, has_color: Bool) -> Text {
