@@ -70,6 +70,8 @@ fn Node.only_uses_nodes_before(self, id: Int) -> Bool {
 
 pub fn Formula.root(self) -> NodeId { @nodes.size - 1 }
 
+pub fn Formula.source(self, id: NodeId) -> Str { @text[@spans[id].start..@spans[id].end] }
+
 // The length score. Spaces are free, so that a readable answer scores as well as a cramped one.
 pub fn Formula.length(self) -> Int { @text.bytes.count(byte => not byte.is_space()) }
 
