@@ -41,11 +41,13 @@ fn misses_among(sizes: [GridSize], counts: [Size]) -> List<Miss> {
   require counts.size == sizes.size
   claim result.is_empty() == every i in 0..counts.size { counts[i] == 0 }
   claim if result.first() is some(miss) { is_first_miss(miss, sizes, counts) }
+  claim result.sum(miss => miss.wrong_squares) == counts.sum()
 
   var misses = List<Miss>()
   for i, size in sizes {
     invariant misses.is_empty() == every j in 0..i { counts[j] == 0 }
     invariant if misses.first() is some(miss) { is_first_miss(miss, sizes, counts) }
+    invariant misses.sum(miss => miss.wrong_squares) == counts[..i].sum()
 
     if counts[i] > 0 { misses.push(Miss { size, wrong_squares: counts[i] }) }
   }

@@ -18,6 +18,10 @@ test "the size that was shown is the one that's drawn, if it fails" {
   expect judge(parse("0"), :france).pictured_miss(:france) == Miss { size: 9, wrong_squares: 54 }
 }
 
+test "the total is over all sizes" {
+  expect judge(parse("(r + c) % 2 + (r == 0)"), :checkers).total_wrong() == 256 * 257 / 2
+}
+
 test "one wrong square is enough, even the very last" {
   expect judge(parse("(r + c) % 2 ^ (r + c == 510)"), :checkers).misses
     == [Miss { size: 256, wrong_squares: 1 }]
