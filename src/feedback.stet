@@ -1,11 +1,12 @@
 // What a player is told about their answer.
 import ./formula { Formula }
 import ./grid
+import ./hint { Hint }
 import ./judge { Miss, Verdict }
 import ./picture { Cell, Panel, Style, Window }
 import ./puzzle { Puzzle }
 import ./report
-import ./square { Square }
+import ./square { GridSize, Square }
 
 pub fn for_verdict(verdict: Verdict, answer: Formula, puzzle: Puzzle, has_color: Bool) -> Text {
   (some(smallest), some(pictured)) = (verdict.smallest_miss(), verdict.pictured_miss(puzzle))
@@ -18,12 +19,16 @@ pub fn for_verdict(verdict: Verdict, answer: Formula, puzzle: Puzzle, has_color:
     "It matches the picture at size {puzzle.shown_size}, but {extent}."
   }
 
-  paragraphs = [
+  var paragraphs: List<Text> = [
     "Not yet. The smallest failing size is {smallest.size}.\n{summary}\n",
     difference(answer, puzzle, pictured, has_color),
-    "Length: {characters(answer)}. Par is {puzzle.par}.\n",
   ]
 
+  if hint.find(answer, puzzle, pictured.size) is some(found) {
+    paragraphs.push(advice(answer, found, pictured.size))
+  }
+
+  paragraphs.push("Length: {characters(answer)}. Par is {puzzle.par}.\n")
   paragraphs.join("\n")
 }
 
@@ -42,6 +47,19 @@ fn acceptance(answer: Formula, puzzle: Puzzle, has_color: Bool) -> Text {
 
     {report.target_picture(puzzle, has_color)}
     Length: {characters(answer)}, {standing}
+
+    """
+}
+
+fn advice(answer: Formula, found: Hint, size: GridSize) -> Text {
+  Hint { span, improved, before, after } = found
+  """
+    Hint: this comparison may be off by one.
+    {report.pointing_at(answer.text, span.start, span.end)}
+    Try:
+        {report.on_one_line(improved.text)}
+    Wrong squares would drop from {before.in_picture.with_commas()} to {after.in_picture.with_commas()} at size {size},
+    and from {before.in_total.with_commas()} to {after.in_total.with_commas()} over all sizes.
 
     """
 }

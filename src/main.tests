@@ -95,6 +95,26 @@ test "a memorized answer is drawn at the smallest size that fails" with scenario
     """)
 }
 
+test "a hint points at a comparison, and typing it in works" with scenarios {
+  with_tool(() => {
+    reply = run_command("judge poland 'r > n / 2'")
+    expect reply.exit_code == 1
+    expect reply.stdout.ends_with("""
+      Hint: this comparison may be off by one.
+          r > n / 2
+            ^^^^^^^
+      Try:
+          r >= n / 2
+      Wrong squares would drop from 8 to 0 at size 8,
+      and from 16,512 to 0 over all sizes.
+
+      Length: 5 characters. Par is 6.
+
+      """)
+    expect run_command("judge poland 'r >= n / 2'").exit_code == 0
+  })
+}
+
 test "a large picture is cropped around its first wrong square" with scenarios {
   with_tool(() => {
     reply = run_command("judge checkers '(r + c) % 2 + 0 / (r + c - 510)'")

@@ -52,7 +52,7 @@ pub fn syntax_error(text: Str, error: scan.ParseError) -> Text {
 
 // Quotes the formula around start..end, with carets under that part. All that's before `start` was
 // read by the parser, so it's ASCII, and each byte takes one column.
-fn pointing_at(text: Str, start: Size, end: Size) -> Text {
+pub fn pointing_at(text: Str, start: Size, end: Size) -> Text {
   before = shortened_at_start(text[..start])
   rest = text[start..]
   shown = rest.first_bytes(end - start + context_bytes)
@@ -66,6 +66,6 @@ fn shortened_at_start(text: Str) -> Text {
   if text.size > context_bytes { "...{text.last_bytes(context_bytes)}" } else { text }
 }
 
-fn on_one_line(text: Str) -> Text {
+pub fn on_one_line(text: Str) -> Text {
   text.replace("\n", " ").replace("\r", " ").replace("\t", " ")
 }
