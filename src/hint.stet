@@ -25,9 +25,12 @@ pub fn find(answer: Formula, puzzle: Puzzle, pictured_size: GridSize) -> Hint? {
       and hint.after.in_total < hint.before.in_total
   }
 
+  candidates = shortlist(answer, puzzle, pictured_size)
+  if candidates.is_empty() { return none }
+
   before = score(answer, puzzle, pictured_size)
   var best: Hint? = none
-  for nudge in shortlist(answer, puzzle, pictured_size, before.in_picture) {
+  for nudge in candidates {
     improved = nudged(answer, nudge)
     after = score(improved, puzzle, pictured_size)
     to_beat = best?.after.in_total else before.in_total
@@ -51,7 +54,8 @@ fn score(answer: Formula, puzzle: Puzzle, pictured_size: GridSize) -> Score {
 const shortlist_size = 16
 
 // Returns the nudges that do the most for the picture.
-fn shortlist(answer: Formula, puzzle: Puzzle, size: GridSize, wrong_before: Size) -> List<Nudge> {
+fn shortlist(answer: Formula, puzzle: Puzzle, size: GridSize) -> List<Nudge> {
+  wrong_before = wrong_at(compile(answer), puzzle, size)
   tried = parallel.map(nudges.all(answer), nudge => {
     (nudge, wrong_at(compile(nudged(answer, nudge)), puzzle, size))
   })

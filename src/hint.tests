@@ -40,7 +40,7 @@ test "the best nudge is found among more than the shortlist holds" {
   // Each of these mends one square if it's moved down a row.
   decoys = List.filled_by(24, i => "r == 2 && c == {i % 8} && n == 8 ? 0 : ").join("")
   text = "{decoys}r >= n / 2 - 1"
-  expect shortlist(parse(text), :poland, 8, 8).size == shortlist_size
+  expect shortlist(parse(text), :poland, 8).size == shortlist_size
   hint = hint_for(text, :poland) else panic("there's no hint")
   expect hint.after.in_total == 0
 }
