@@ -1,0 +1,49 @@
+#!/bin/sh
+# Judges answers with the built program, whose targets and counts use real vector instructions, and
+# gives it the longest formula that fits in an argument.
+set -e
+
+# Takes an exit code, a text that has to be in the output, and the program's arguments.
+expect() {
+  expected_code=$1
+  expected_text=$2
+  shift 2
+  code=0
+  "$PROGRAM" "$@" > out 2>&1 || code=$?
+  if [ "$code" != "$expected_code" ] || ! grep -qF -- "$expected_text" out; then
+    echo "$1 $2: expected exit code $expected_code and '$expected_text', but got $code:"
+    head -c 2000 out
+    exit 1
+  fi
+}
+
+repeat() { yes "$1" | head -n "$2" | tr -d '\n'; }
+
+# These aren't the answers that set par, so each target is checked against a second formula.
+expect 0 'all 128 sizes' judge poland 'r*2/n'
+expect 0 'all 85 sizes' judge france '(c>=n/3)+(c>=n-n/3)'
+expect 0 'all 256 sizes' judge checkers '(r^c)&1'
+expect 0 'all 256 sizes' judge scotland '!((r-c)*(n+~r-c))'
+expect 0 'all 256 sizes' judge frame 'n<2||!(r%~-n&&c%~-n)'
+expect 0 'all 128 sizes' judge czechia 'c>r||c+r>=n?r*2/n:2'
+expect 0 'all 128 sizes' judge diamond 'abs(2*r+1-n)+abs(2*c+1-n)<n'
+expect 0 'all 128 sizes' judge japan '25*((2*r+1-n)*(2*r+1-n)+(2*c+1-n)*(2*c+1-n))<=9*n*n'
+expect 0 'all 256 sizes' judge tiles 'r%4/2*2+c%4/2'
+expect 0 'all 256 sizes' judge sierpinski '(r^c)==r+c'
+expect 0 'all 256 sizes' judge rings '(n-1-max(abs(2*r+1-n),abs(2*c+1-n)))/2%3'
+expect 0 'all 128 sizes' judge spiral '~min(min(r,n-1-r),min(c+(r==c+1),n-1-c))&1'
+
+# One wrong square or one error is noticed in every lane of a vector, and in the tail after them.
+for column in $(seq 224 250); do
+  expect 1 'gets 1 of 63,001 squares' judge checkers "(r+c)%2 ^ (n==251 && r==7 && c==$column)"
+  expect 1 'gets 1 of 63,001 squares' judge checkers "(r+c)%2 + 0/(n!=251 || r!=7 || c!=$column)"
+done
+
+memorized=$(for r in $(seq 0 7); do for c in $(seq 0 7); do
+  printf 'r==%d&&c==%d?%d:' "$r" "$c" $(((r + c) % 2))
+done; done)
+expect 1 'The smallest failing size is 9.' judge checkers "${memorized}0"
+
+expect 0 'Accepted' judge checkers "$(repeat '(' 65000)r+c&1$(repeat ')' 65000)"
+expect 0 'Accepted' judge france "c*3/n$(repeat '+0' 65000)"
+expect 0 '255 ' draw --size 256 "c$(repeat '/r' 65000)"
