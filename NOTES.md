@@ -19,3 +19,17 @@ SPEC.md is a brief, so these were decided here. The owner may want them otherwis
 4. If I type in a hinted change, I really get fewer mismatches.
 5. The size that I'm told is the smallest failing one does fail, and no smaller tested size does.
 6. Every puzzle can be solved, in as few characters as its par says.
+
+## Other rules
+src/language.txt, which `paint language` prints, has the rules for formulas and for the score.
+- A value has to equal a color's number. It isn't reduced to fit the palette.
+- A decimal number is at most 2147483647, and a leading zero doesn't make it octal. A hex or binary
+  one is any pattern of 32 bits, so `0xffffffff` is -1.
+- If a square has several errors, the first from the left is reported, with operands before their
+  operator.
+- The difference picture is at the size that was shown if that fails, and otherwise at the smallest
+  failing size. Above 12 by 12, it's cropped around the first wrong square.
+- A hint moves one comparison by one. Of the 16 such edits that do the most for the picture, it's the
+  one that leaves the fewest wrong squares in total. If none helps both, there's no hint.
+- `draw` has four colors, and takes the same sizes as the judge, 1 to 256.
+- Nothing is saved between runs.
