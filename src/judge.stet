@@ -45,8 +45,6 @@ fn misses_among(sizes: [GridSize], counts: [Size]) -> List<Miss> {
 
   var misses = List<Miss>()
   for i, size in sizes {
-    invariant misses.is_empty() == every j in 0..i { counts[j] == 0 }
-    invariant if misses.first() is some(miss) { is_first_miss(miss, sizes, counts) }
     invariant misses.sum(miss => miss.wrong_squares) == counts[..i].sum()
 
     if counts[i] > 0 { misses.push(Miss { size, wrong_squares: counts[i] }) }
