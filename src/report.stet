@@ -67,5 +67,10 @@ fn shortened_at_start(text: Str) -> Text {
 }
 
 pub fn on_one_line(text: Str) -> Text {
-  text.replace("\n", " ").replace("\r", " ").replace("\t", " ")
+  var line = ""
+  for char in text.chars {
+    line.push_char(if char.is_space() { ' ' } else { char })
+  }
+
+  line
 }
