@@ -1,0 +1,207 @@
+// A circuit of gates with no branches, which each give a number or a truth at every square.
+//
+// A truth takes one bit for a square, where a number takes 32. And a number that doesn't depend on
+// both the row and the column takes just one line for a whole grid. So a circuit is cheap if all
+// that varies by square is truths.
+//
+// A gate that's asked for twice is made once, and one whose result is already known isn't made.
+import ./bounds { Bounds, Operation }
+import ./square { GridSize }
+
+// A position in a circuit's gates. A gate only reads the ones before it.
+pub type GateId = u32
+
+// A gate that gives a number.
+pub type Number = distinct GateId
+
+// A gate that gives a truth, or the opposite of one, so that "not" needs no gate.
+pub data Truth { code: u32 }
+
+fn truth_of(gate: GateId) -> Truth { Truth { code: 2 * gate } }
+
+pub fn Truth.gate(self) -> GateId { @code >> 1 }
+
+pub fn Truth.is_flipped(self) -> Bool { @code & 1 == 1 }
+
+pub fn Truth.flipped(self, if_so: Bool = true) -> Truth { Truth { code: @code ^ u32(if_so) } }
+
+// Every circuit starts with the gates for these.
+pub const no = Truth { code: 0 }
+pub const yes = Truth { code: 1 }
+pub const zero = Number(1)
+pub const one = Number(2)
+
+pub type Test = less | equal
+
+pub type Gate =
+  | constant(i32)
+  | size
+  | row
+  | column
+  | arithmetic(Operation, Number, Number)
+  | select(Truth, Number, Number)  // The truth isn't flipped.
+  | nowhere
+  | compare(Test, Number, Number)
+  | blend(Truth, Truth, Truth)  // Like select, for truths. Only the last may be flipped.
+
+// What a gate's result depends on, as a set of these bits.
+pub type Varies = u8
+
+pub const by_row: Varies = 1
+pub const by_column: Varies = 2
+pub const by_square: Varies = by_row | by_column
+pub const by_size: Varies = 4
+
+// The bounds of a number hold at each square where it has no error.
+pub data Entry { gate: Gate, varies: Varies, bounds: Bounds = bounds.unbounded }
+
+// It's only right for grids from the smallest size to the largest.
+pub type Circuit {
+  pub readonly smallest: GridSize,
+  pub readonly largest: GridSize,
+  pub readonly entries: List<Entry>,
+  index: List<GateId>,  // A hash table. Gate 0 isn't in it, so 0 marks a gap.
+} where smallest <= largest
+
+pub fn Circuit.new(smallest: GridSize, largest: GridSize) -> Circuit {
+  require smallest <= largest
+
+  var circuit = Circuit {
+    smallest,
+    largest,
+    entries: [Entry { gate: :nowhere, varies: 0 }],
+    index: List.filled(256, GateId(0)),
+  }
+
+  _ = circuit.constant(0)
+  _ = circuit.constant(1)
+  circuit
+}
+
+pub fn Circuit.entry(self, number: Number) -> read Entry { @entries[GateId(number)] }
+
+pub fn Circuit.bounds(self, number: Number) -> Bounds { @entry(number).bounds }
+
+pub fn Circuit.constant(edit self, value: i32) -> Number {
+  Number(@add(Entry { gate: :constant(value), varies: 0, bounds: bounds.exactly(value) }))
+}
+
+pub fn Circuit.size(edit self) -> Number { @number(:size, by_size, between(@smallest, @largest)) }
+
+pub fn Circuit.row(edit self) -> Number { @number(:row, by_row, between(0, @largest - 1)) }
+
+pub fn Circuit.column(edit self) -> Number { @number(:column, by_column, between(0, @largest - 1)) }
+
+fn between(low: Int, high: Int) -> Bounds { Bounds { low: i32(low), high: i32(high) } }
+
+pub fn Circuit.arithmetic(edit self, operation: Operation, a: Number, b: Number) -> Number {
+  if unchanged(operation, a, b) is some(same) { return same }
+  within = bounds.of(operation, @bounds(a), @bounds(b))
+  @number(:arithmetic(operation, a, b), @varies(a) | @varies(b), within)
+}
+
+// Returns an operand, if the operation would leave it as it is.
+fn unchanged(operation: Operation, a: Number, b: Number) -> Number? {
+  match operation {
+    :add | :bit_or | :bit_xor if a == zero => b
+    :add | :bit_or | :bit_xor | :subtract | :shift_left | :shift_right if b == zero => a
+    :multiply if a == one => b
+    :multiply | :divide if b == one => a
+    else => none
+  }
+}
+
+pub fn Circuit.select(edit self, condition: Truth, then: Number, otherwise: Number) -> Number {
+  if condition.is_flipped() { return @select(condition.flipped(), otherwise, then) }
+  if condition == no or then == otherwise { return otherwise }
+  varies = @entries[condition.gate()].varies | @varies(then) | @varies(otherwise)
+  @number(:select(condition, then, otherwise), varies, @bounds(then).union(@bounds(otherwise)))
+}
+
+pub fn Circuit.compare(edit self, test: Test, a: Number, b: Number) -> Truth {
+  if a == b { return no.flipped(test is :equal) }
+  if settled(test, @bounds(a), @bounds(b)) is some(known) { return known }
+  gate = if test is :equal and b < a { Gate.compare(test, b, a) } else { :compare(test, a, b) }
+  truth_of(@add(Entry { gate, varies: @varies(a) | @varies(b) }))
+}
+
+fn settled(test: Test, a: Bounds, b: Bounds) -> Truth? {
+  match test {
+    :less if a.high < b.low => yes
+    :less if a.low >= b.high => no
+    :equal if a.high < b.low or a.low > b.high => no
+    else => none
+  }
+}
+
+pub fn Circuit.blend(edit self, condition: Truth, then: Truth, otherwise: Truth) -> Truth {
+  if condition.is_flipped() { return @blend(condition.flipped(), otherwise, then) }
+  if condition == no { return otherwise }
+
+  // A branch that's the condition itself is known wherever it's chosen.
+  if_so = if then.gate() == condition.gate() { yes.flipped(then.is_flipped()) } else { then }
+  if_not = if otherwise.gate() == condition.gate() {
+    no.flipped(otherwise.is_flipped())
+  } else {
+    otherwise
+  }
+
+  if if_so == if_not { return if_so }
+  if if_so.gate() == 0 and if_not.gate() == 0 { return condition.flipped(if_not == yes) }
+
+  flip = if_so.is_flipped()
+  gate = Gate.blend(condition, if_so.flipped(flip), if_not.flipped(flip))
+  varies = @entries[condition.gate()].varies | @entries[if_so.gate()].varies
+    | @entries[if_not.gate()].varies
+  truth_of(@add(Entry { gate, varies })).flipped(flip)
+}
+
+pub fn Circuit.both(edit self, a: Truth, b: Truth) -> Truth { @blend(a, b, no) }
+
+pub fn Circuit.either(edit self, a: Truth, b: Truth) -> Truth { @blend(a, yes, b) }
+
+fn Circuit.varies(self, number: Number) -> Varies { @entry(number).varies }
+
+fn Circuit.number(edit self, gate: Gate, varies: Varies, within: Bounds) -> Number {
+  if within.only_value() is some(value) { return @constant(value) }
+  Number(@add(Entry { gate, varies, bounds: within }))
+}
+
+fn Circuit.add(edit self, entry: Entry) -> GateId {
+  at = @place_for(entry.gate)
+  if @index[at] != 0 { return @index[at] }
+  id = GateId(@entries.size)
+  @index[at] = id
+  @entries.push(entry)
+  if 2 * @entries.size > @index.size { @grow_index() }
+  id
+}
+
+// Returns where the gate is in the index, or else the gap where it belongs.
+fn Circuit.place_for(self, gate: Gate) -> Size {
+  last = @index.size - 1
+  var at = hash(gate) & last
+  while @index[at] != 0 and @entries[@index[at]].gate != gate { at = (at + 1) & last }
+  at
+}
+
+fn Circuit.grow_index(edit self) {
+  @index = List.filled(4 * @index.size, GateId(0))
+  for id in 1..@entries.size { @index[@place_for(@entries[id].gate)] = GateId(id) }
+}
+
+fn hash(gate: Gate) -> Size {
+  (a, b, c): (u32, u32, u32) = match gate {
+    :constant(value) => (u32.wrap(value), 0, 0)
+    :size | :row | :column | :nowhere => (0, 0, 0)
+    :arithmetic(operation, left, right) => (u32(Int(operation)), GateId(left), GateId(right))
+    :select(condition, then, otherwise) => (condition.code, GateId(then), GateId(otherwise))
+    :compare(test, left, right) => (GateId(left), u32(Int(test)), GateId(right))
+    :blend(condition, then, otherwise) => (then.code, otherwise.code, condition.code)
+  }
+
+  mixed = u64(a) *% 0x9e37_79b9_7f4a_7c15
+    +% u64(b) *% 0xc2b2_ae3d_27d4_eb4f
+    +% u64(c) *% 0x1656_67b1_9e37_79f9
+  Size(mixed >> 32)
+}

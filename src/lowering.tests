@@ -1,0 +1,93 @@
+// These tests run a circuit a square at a time. grid.tests runs it in vectors.
+import sim
+import ./circuit { GateId }
+import ./formula { parse }
+import ./plain
+import ./samples
+import ./square { GridSize, Square }
+
+fn holds(results: [i32], truth: Truth) -> Bool {
+  (results[truth.gate()] != 0) != truth.is_flipped()
+}
+
+fn results_at(gates: Circuit, row: i32, column: i32, size: i32) -> List<i32> {
+  var results = List<i32>()
+  for entry in gates.entries {
+    results.push(match entry.gate {
+      :constant(value) => value
+      :size => size
+      :row => row
+      :column => column
+      :arithmetic(operation, a, b) => operation.apply(results[GateId(a)], results[GateId(b)])
+      :select(condition, a, b) => results[GateId(if holds(results, condition) { a } else { b })]
+      :nowhere => 0
+      :compare(:less, a, b) => i32(results[GateId(a)] < results[GateId(b)])
+      :compare(:equal, a, b) => i32(results[GateId(a)] == results[GateId(b)])
+      :blend(condition, a, b) => i32(holds(results, if holds(results, condition) { a } else { b }))
+    })
+  }
+
+  results
+}
+
+fn square_from(results: [i32], outcome: Outcome) -> Square {
+  if holds(results, outcome.faults.is_present) {
+    return :fault(
+      if holds(results, outcome.faults.is_bad_shift) { :bad_shift } else { :division_by_zero }
+    )
+  }
+
+  match outcome.value {
+    :number(number) => :value(results[GateId(number)])
+    :truth(truth) => :value(i32(holds(results, truth)))
+  }
+}
+
+// Tries the edges, the middle and the diagonals of the smallest and the largest grid.
+pub fn expect_plain_circuit(text: Str, smallest: GridSize, largest: GridSize) {
+  answer = parse(text)
+  var gates = Circuit.new(smallest, largest)
+  outcome = lower(answer, edit gates)[answer.root()]
+  for size in [i32(smallest), i32(largest)] {
+    lines = Set.of([0, min(1, size - 1), size / 2, max(size - 2, 0), size - 1])
+    for row in lines {
+      for column in lines {
+        expect square_from(results_at(gates, row, column, size), outcome)
+          == plain.square_at(answer, row, column, size)
+      }
+    }
+  }
+}
+
+test "generated formulas" (depth: u8, a: GridSize, b: GridSize) {
+  for _ in 0..10 {
+    text = samples.any_formula(1 + depth % 6)
+    trace(text)
+    expect_plain_circuit(text, min(a, b), max(a, b))
+  }
+}
+
+test "the first error from the left is the one that's reported" {
+  errors = ["1", "1 / r", "1 << c - 1", "(c ? 1 % r : 1 >> -r)"]
+  (a, b, c) = (each(errors), each(errors), each(errors))
+  for text in ["({a}) + ({b}) - ({c})", "{a} ? {b} : {c}", "{a} && {b} || {c}"] {
+    expect_plain_circuit(text, 2, 3)
+  }
+}
+
+fn outcome_for(text: Str, smallest: GridSize) -> Outcome {
+  var gates = Circuit.new(smallest, 256)
+  lower(parse(text), edit gates).last() else panic("a formula has a node")
+}
+
+test "what can't happen at these sizes needs no gate" {
+  expect outcome_for("n == 3 && r == 1 || n == 16 && c == 2", 17).value == :truth(no)
+  expect outcome_for("r < c ? r % 2 : c >> 1 && c / n", 1).faults.is_present == no
+  expect outcome_for("c % (n - 1)", 2).faults.is_present == no
+  expect outcome_for("c % (n - 1)", 1).faults.is_present != no
+}
+
+test "a repeated subexpression is made once, however many gates there are" {
+  sum = List.filled_by(300, i => "(r + {i})").join(" * ")
+  expect outcome_for("{sum} == {sum}", 1).value == :truth(yes)
+}
