@@ -5,6 +5,8 @@
 // that varies by square is truths.
 //
 // A gate that's asked for twice is made once, and one whose result is already known isn't made.
+part splitting
+
 import ./bounds { Bounds, Operation }
 import ./square { GridSize }
 
@@ -52,8 +54,15 @@ pub const by_column: Varies = 2
 pub const by_square: Varies = by_row | by_column
 pub const by_size: Varies = 4
 
+pub fn is_by_square(varies: Varies) -> Bool { varies & by_square == by_square }
+
 // The bounds of a number hold at each square where it has no error.
-pub data Entry { gate: Gate, varies: Varies, bounds: Bounds = bounds.unbounded }
+pub data Entry {
+  gate: Gate,
+  varies: Varies,
+  bounds: Bounds = bounds.unbounded,
+  makeup: Makeup = Makeup {},
+}
 
 // It's only right for grids from the smallest size to the largest.
 pub type Circuit {
@@ -61,6 +70,7 @@ pub type Circuit {
   pub readonly largest: GridSize,
   pub readonly entries: List<Entry>,
   index: List<GateId>,  // A hash table. Gate 0 isn't in it, so 0 marks a gap.
+  compared: Map<(Test, Number, Number), Truth> = Map(),  // Only for long chains of choices.
 } where smallest <= largest
 
 pub fn Circuit.new(smallest: GridSize, largest: GridSize) -> Circuit {
@@ -83,7 +93,8 @@ pub fn Circuit.entry(self, number: Number) -> read Entry { @entries[GateId(numbe
 pub fn Circuit.bounds(self, number: Number) -> Bounds { @entry(number).bounds }
 
 pub fn Circuit.constant(edit self, value: i32) -> Number {
-  Number(@add(Entry { gate: :constant(value), varies: 0, bounds: bounds.exactly(value) }))
+  makeup = Makeup { kind: :constants }
+  Number(@add(Entry { gate: :constant(value), varies: 0, bounds: bounds.exactly(value), makeup }))
 }
 
 pub fn Circuit.size(edit self) -> Number { @number(:size, by_size, between(@smallest, @largest)) }
@@ -96,8 +107,16 @@ fn between(low: Int, high: Int) -> Bounds { Bounds { low: i32(low), high: i32(hi
 
 pub fn Circuit.arithmetic(edit self, operation: Operation, a: Number, b: Number) -> Number {
   if unchanged(operation, a, b) is some(same) { return same }
+  if @without_division(operation, a, b) is some(cheaper) { return cheaper }
   within = bounds.of(operation, @bounds(a), @bounds(b))
-  @number(:arithmetic(operation, a, b), @varies(a) | @varies(b), within)
+  varies = @varies(a) | @varies(b)
+  if is_by_square(varies)
+      and within.only_value() is none
+      and @split_arithmetic(operation, a, b) is some(split) {
+    return split
+  }
+
+  @number(:arithmetic(operation, a, b), varies, within)
 }
 
 // Returns an operand, if the operation would leave it as it is.
@@ -111,16 +130,52 @@ fn unchanged(operation: Operation, a: Number, b: Number) -> Number? {
   }
 }
 
+fn Circuit.without_division(edit self, operation: Operation, a: Number, b: Number) -> Number? {
+  if operation is not :divide | :remainder or @bounds(a).low < 0 { return none }
+  divisor = try @bounds(b).only_value()
+  if not divisor.is_power_of_two() { return none }
+  if operation is :remainder { return @arithmetic(:bit_and, a, @constant(divisor - 1)) }
+  @arithmetic(:shift_right, a, @constant(i32(divisor.trailing_zeros())))
+}
+
 pub fn Circuit.select(edit self, condition: Truth, then: Number, otherwise: Number) -> Number {
   if condition.is_flipped() { return @select(condition.flipped(), otherwise, then) }
   if condition == no or then == otherwise { return otherwise }
+  (if_so, if_not) = (@given(condition, then), @given(condition.flipped(), otherwise))
+  if if_so != then or if_not != otherwise { return @select(condition, if_so, if_not) }
+  if (then > one or otherwise > one)
+      and (@as_truth(then), @as_truth(otherwise)) is (some(first), some(second)) {
+    blended = @blend(condition, first, second)
+    return @select(blended, one, zero)
+  }
+
   varies = @entries[condition.gate()].varies | @varies(then) | @varies(otherwise)
   @number(:select(condition, then, otherwise), varies, @bounds(then).union(@bounds(otherwise)))
+}
+
+// Returns the branch that a number takes where the condition holds, if it chooses by that too.
+fn Circuit.given(self, condition: Truth, number: Number) -> Number {
+  :select(chooser, then, otherwise) = @entry(number).gate else return number
+  if chooser == condition {
+    then
+  } else if chooser == condition.flipped() {
+    otherwise
+  } else {
+    number
+  }
+}
+
+// This is none unless the number is just a truth's 1 or 0.
+fn Circuit.as_truth(self, number: Number) -> Truth? {
+  if number <= one { return no.flipped(number == one) }
+  :select(condition, then, otherwise) = @entry(number).gate else return none
+  if then <= one and otherwise <= one { condition.flipped(then == zero) } else { none }
 }
 
 pub fn Circuit.compare(edit self, test: Test, a: Number, b: Number) -> Truth {
   if a == b { return no.flipped(test is :equal) }
   if settled(test, @bounds(a), @bounds(b)) is some(known) { return known }
+  if @split_comparison(test, a, b) is some(split) { return split }
   gate = if test is :equal and b < a { Gate.compare(test, b, a) } else { :compare(test, a, b) }
   truth_of(@add(Entry { gate, varies: @varies(a) | @varies(b) }))
 }
@@ -160,11 +215,13 @@ pub fn Circuit.both(edit self, a: Truth, b: Truth) -> Truth { @blend(a, b, no) }
 
 pub fn Circuit.either(edit self, a: Truth, b: Truth) -> Truth { @blend(a, yes, b) }
 
+pub fn Circuit.differ(edit self, a: Truth, b: Truth) -> Truth { @blend(a, b.flipped(), b) }
+
 fn Circuit.varies(self, number: Number) -> Varies { @entry(number).varies }
 
 fn Circuit.number(edit self, gate: Gate, varies: Varies, within: Bounds) -> Number {
   if within.only_value() is some(value) { return @constant(value) }
-  Number(@add(Entry { gate, varies, bounds: within }))
+  Number(@add(Entry { gate, varies, bounds: within, makeup: @makeup_of(gate, varies) }))
 }
 
 fn Circuit.add(edit self, entry: Entry) -> GateId {

@@ -1,8 +1,10 @@
 // These tests run a circuit a square at a time. grid.tests runs it in vectors.
 import sim
+import ./answers { answer_to }
 import ./circuit { GateId }
 import ./formula { parse }
 import ./plain
+import ./puzzle { Puzzle }
 import ./samples
 import ./square { GridSize, Square }
 
@@ -65,6 +67,60 @@ test "generated formulas" (depth: u8, a: GridSize, b: GridSize) {
     trace(text)
     expect_plain_circuit(text, min(a, b), max(a, b))
   }
+}
+
+test "generated formulas of the kind that's split" (depth: u8, a: GridSize, b: GridSize) {
+  for _ in 0..20 {
+    text = samples.any_likely_formula(1 + depth % 5)
+    trace(text)
+    expect_plain_circuit(text, min(a, b), max(a, b))
+  }
+}
+
+test "a rule that only holds without wrapping isn't used with it" {
+  expect_plain_circuit(
+    each(
+      "2147483647 - r + c < 5",
+      "r + c < 0x80000001",
+      "r + 0x7ffffe00 < c - 0x7ffffe00 + r * 2",
+      "0x80000000 - max(r - 1, c)",
+      "!((r << 16) * (c << 16))",
+      "(r - c) % 2",
+      "abs(0x80000000 + r + c) < 0",
+    ),
+    1,
+    256,
+  )
+}
+
+test "a chain of choices that's too long to split" {
+  links = List.filled_by(10_100, i => "r + c == {i % 500} ? {i % 7} : ").join("")
+  expect_plain_circuit("({links}0) == 3", 256, 256)
+}
+
+// Counts the numbers that vary by square, of those that the formula's colors are worked out from.
+fn numbers_by_square(text: Str) -> Int {
+  answer = parse(text)
+  var gates = Circuit.new(1, 256)
+  outcome = lower(answer, edit gates)[answer.root()]
+  number = as_number(edit gates, outcome.value)
+  var needed = [gates.compare(:equal, number, one).gate()].map(id => id), found = 0
+  while needed.pop() is some(id) {
+    match gates.entries[id].gate {
+      :blend(a, b, c) => needed.extend([a.gate(), b.gate(), c.gate()])
+      :compare(_, a, b) =>
+        found += [a, b].count(side => circuit.is_by_square(gates.entry(side).varies))
+      else => {}
+    }
+  }
+
+  found
+}
+
+test "most answers leave only truths to vary by square" {
+  puzzle = each(Puzzle.all)
+  expect numbers_by_square(answer_to(puzzle)) == Int(puzzle is :tiles | :sierpinski)
+  expect numbers_by_square("r * c * (n - 1 - r) * (n - 1 - c) == 0") == 0
 }
 
 test "the first error from the left is the one that's reported" {

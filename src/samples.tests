@@ -26,6 +26,28 @@ pub fn any_formula(depth: Int) -> Text {
   }
 }
 
+// It favors what students write, which is also what the compiler has special rules for.
+pub fn any_likely_formula(depth: Int) -> Text {
+  if depth == 0 {
+    return sim.one_of([
+      "r", "c", "r", "c", "n", "0", "1", "2", "3", "(n - 1 - r)", "(c - n / 2)", "(r + c)",
+      "min(r, c)", "max(c, r)", "(r * n)", "(2147483647 - c)", "(r << 23)", "(c << 16)",
+    ])
+  }
+
+  first = any_likely_formula(depth - 1)
+  second = any_likely_formula(Sim.below(depth))
+  (left, right) = if Sim.below(2) == 0 { (first, second) } else { (second, first) }
+  match Sim.below(8) {
+    0 => "{sim.one_of(["-", "~", "!", "abs", "abs"])}({left})"
+    1 => "({any_likely_formula(Sim.below(depth))} ? {left} : {right})"
+    2 => "{sim.one_of(["min", "max"])}({left}, {right})"
+    3 => "({left} {sim.one_of(["% 2", "& 1", "% 3", "/ n", "* 3", "<< 1", "== 0", "> 1"])})"
+    4 | 5 => "({left} {sim.one_of(["==", "!=", "<", "<=", ">", ">=", "&&", "||"])} {right})"
+    else => "({left} {sim.one_of(["+", "+", "-", "-", "*", "*", "^", "&", "|", "%"])} {right})"
+  }
+}
+
 pub fn plain_wrong(formula: Formula, puzzle: Puzzle, size: GridSize) -> Int {
   target = puzzle.target(size)
   var wrong = 0
