@@ -1,5 +1,6 @@
 // Works on truths in vector loops, with a bit for each square of a strip that's 64 columns wide.
 import masks
+import cpu/simd512
 import ./circuit { Test }
 import ./lines { Line, Offset, Operand, fetch, line_size }
 
@@ -147,13 +148,8 @@ pub type Relation = below | equal | above
 pub data Crossing { columns: Offset, relation: Relation, rows: Offset }
 
 // Compares each column's number with each row's.
-pub inline fn cross(
-  edit patches: [Patch],
-  out: Offset,
-  count: Size,
-  lines: [Line],
-  work: Crossing,
-) {
+pub simd fn cross(edit patches: [Patch], out: Offset, count: Size, lines: [Line], work: Crossing) {
+  simd512.enable()
   columns = lines[work.columns]
   first = columns[0]
   rises = masks.bitmask_x64(k => columns[k] -% i32(k) == first) == all_set

@@ -8,7 +8,7 @@
 part splitting
 
 import ./bounds { Bounds, Operation }
-import ./square { GridSize }
+import ./square { GridSize, Plane }
 
 // A position in a circuit's gates. A gate only reads the ones before it.
 pub type GateId = u32
@@ -45,6 +45,8 @@ pub type Gate =
   | nowhere
   | compare(Test, Number, Number)
   | blend(Truth, Truth, Truth)  // Like select, for truths. Only the last may be flipped.
+  | target(Plane)
+  | count(Truth, Truth, Truth)  // Counts the squares of a grid where this blend is true.
 
 // What a gate's result depends on, as a set of these bits.
 pub type Varies = u8
@@ -217,6 +219,28 @@ pub fn Circuit.either(edit self, a: Truth, b: Truth) -> Truth { @blend(a, yes, b
 
 pub fn Circuit.differ(edit self, a: Truth, b: Truth) -> Truth { @blend(a, b.flipped(), b) }
 
+pub fn Circuit.target(edit self, plane: Plane, changes_with_size: Bool) -> Truth {
+  varies = if changes_with_size { by_square | @by_grid() } else { by_square }
+  truth_of(@add(Entry { gate: :target(plane), varies }))
+}
+
+// If it's flipped, the gate counts all of the other squares.
+pub data Count { gate: GateId, is_flipped: Bool }
+
+// A truth that's only counted is never stored, since the count does its last blend.
+pub fn Circuit.count(edit self, truth: Truth) -> Count {
+  (gate, is_flipped): (Gate, Bool) = match @entries[truth.gate()].gate {
+    :blend(condition, then, otherwise) => (:count(condition, then, otherwise), truth.is_flipped())
+    else => (:count(truth_of(truth.gate()), no, yes), not truth.is_flipped())
+  }
+
+  Count { gate: @add(Entry { gate, varies: by_square | @by_grid() }), is_flipped }
+}
+
+fn Circuit.by_grid(self) -> Varies {
+  if @smallest == @largest { 0 } else { by_size }
+}
+
 fn Circuit.varies(self, number: Number) -> Varies { @entry(number).varies }
 
 fn Circuit.number(edit self, gate: Gate, varies: Varies, within: Bounds) -> Number {
@@ -254,7 +278,9 @@ fn hash(gate: Gate) -> Size {
     :arithmetic(operation, left, right) => (u32(Int(operation)), GateId(left), GateId(right))
     :select(condition, then, otherwise) => (condition.code, GateId(then), GateId(otherwise))
     :compare(test, left, right) => (GateId(left), u32(Int(test)), GateId(right))
-    :blend(condition, then, otherwise) => (then.code, otherwise.code, condition.code)
+    :blend(condition, then, otherwise) | :count(condition, then, otherwise) =>
+      (then.code, otherwise.code, condition.code)
+    :target(plane) => (0, 0, u32(Int(plane)))
   }
 
   mixed = u64(a) *% 0x9e37_79b9_7f4a_7c15

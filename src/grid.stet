@@ -1,113 +1,136 @@
-// Runs a formula's program over a whole grid, a row at a time.
+// Runs a formula over whole grids, to paint them or to count their wrong squares.
+import ./bits { patch_rows }
+import ./circuit { Circuit, GateId, Number, Truth }
 import ./formula { Formula }
-import ./lanes { Block, block_size }
+import ./lines { Offset, Operand, line_size }
+import ./lowering { Outcome }
+import ./machine { Machine }
 import ./plain
-import ./program { Program, Slot }
-import ./square { GridSize, Square, max_size }
+import ./program { Program }
+import ./puzzle { Puzzle }
+import ./square { GridSize, Square }
+import ./stencil { Tile }
 
 // Returns the squares row by row.
 pub fn paint(formula: Formula, size: GridSize) -> List<Square> {
   tested claim same as plain.paint
 
-  var squares = List<Square>()
-  each_row(program.compile(formula), size, (_, values, faults) => {
-    for column in 0..size { squares.push(square_in(values, faults, column)) }
+  var gates = Circuit.new(size, size)
+  Outcome { value, faults } = lowering.lower(formula, edit gates)[formula.root()]
+  number = lowering.as_number(edit gates, value)
+  compiled = program.compile(
+    gates,
+    [GateId(number), faults.is_present.gate(), faults.is_bad_shift.gate()],
+    1,
+  )
+  walk = program.walk_for(program.shape_of(gates.entry(number).varies), :squares)
+
+  var runner = Machine.new(compiled), squares = List.filled(size * size, Square.value(0))
+  machine.each_tile(compiled, size, (top, left) => {
+    runner.run(compiled.once, Tile { size, top, left }, compiled.tile_rows)
+    for row in 0..min(compiled.tile_rows, size - top) {
+      values = lines.fetch(runner.lines, Operand { at: compiled.places[0], walk }, row)
+      faulty = word_at(runner, compiled.places[1], faults.is_present, row)
+      shifts = word_at(runner, compiled.places[2], faults.is_bad_shift, row)
+      for column in 0..min(line_size, size - left) {
+        squares[(top + row) * size + left + column] = if (faulty >> column) & 1 == 0 {
+          :value(values[column])
+        } else {
+          :fault(if (shifts >> column) & 1 == 0 { :division_by_zero } else { :bad_shift })
+        }
+      }
+    }
   })
 
   squares
 }
 
-// Counts the squares that don't have the target's color, with no need to store the grid.
-pub fn count_wrong(program: Program, size: GridSize, target: [u8]) -> Size {
-  require target.size == size * size
+fn word_at(runner: Machine, place: Offset, truth: Truth, row: Size) -> u64 {
+  runner.patches[place + row / patch_rows][row % patch_rows] ^ bits.word_of(truth.is_flipped())
+}
 
-  var wrong: Size = 0
-  each_row(program, size, (row, values, faults) => {
-    wrong += wrong_in_row(values, faults, target[row * size..row * size + size])
+// Counts the squares that don't have the target's color, at each of these rising sizes.
+pub fn count_wrong(formula: Formula, puzzle: Puzzle, sizes: [GridSize]) -> List<Size> {
+  require sizes.is_sorted()
+
+  var counts = List.filled(sizes.size, Size(0))
+  each_group(formula, sizes, (first, group) => {
+    var gates = Circuit.new(group[0], group[group.size - 1])
+    outcome = lowering.lower(formula, edit gates)[formula.root()]
+    wrong = gates.count(mismatch(edit gates, outcome, puzzle))
+    compiled = program.compile(gates, [wrong.gate], group.size)
+    var runner = Machine.new(compiled, puzzle)
+    sweep(compiled, edit runner, group, (at, edit found) => {
+      counts[first + at] += Size(replace(edit found[0], 0))
+    })
+
+    if wrong.is_flipped {
+      for at, size in group { counts[first + at] = size * size - counts[first + at] }
+    }
   })
 
-  wrong
+  counts
 }
 
-simd fn wrong_in_row(values: [Block], faults: [Block], colors: [u8]) -> Size {
-  require colors.size <= max_size, colors.size <= values.size * block_size
-  require faults.size == values.size
+// An answer that memorizes small sizes has thousands of gates for those, and hardly any for the
+// rest. So each of the two groups gets its own circuit. This calls visit with where each starts.
+inline fn each_group(formula: Formula, sizes: [GridSize], visit: fn(Size, [GridSize])) {
+  named = if formula.nodes.size > short_formula_nodes { largest_named_size(formula) } else { 0 }
+  cut = sizes.partition_point(size => size <= named)
+  for (start, end) in [(0, cut), (cut, sizes.size)] {
+    if start < end { visit(start, sizes[start..end]) }
+  }
+}
 
-  whole_blocks = colors.size / block_size
-  var by_lane = [u32(0); block_size], wrong: Size = 0
-  for i in 0..whole_blocks {
-    (value, fault) = (values[i], faults[i])
-    for k in 0..block_size {
-      by_lane[k] +%= u32(is_wrong(value[k], fault[k], colors[i * block_size + k]))
+// Up to here, a second circuit would cost more than it could save.
+const short_formula_nodes = 100
+
+// Returns the largest number that n is compared with, or 0 if there's none.
+fn largest_named_size(formula: Formula) -> Int {
+  var largest = 0
+  for node in formula.nodes {
+    :binary(operator, left, right) = node else continue
+    if operator.is_comparison()
+        and (formula.nodes[left], formula.nodes[right]) is (:size, :number(named))
+          | (:number(named), :size) {
+      largest = max(largest, named)
     }
   }
 
-  for count in by_lane { wrong += count }
-  for column in whole_blocks * block_size..colors.size {
-    wrong += Int(is_wrong(lane(values, column), lane(faults, column), colors[column]))
-  }
-
-  wrong
+  largest
 }
 
-inline fn is_wrong(value: i32, fault: i32, color: u8) -> Bool { (fault != 0) | (value != color) }
-
-fn square_in(values: [Block], faults: [Block], column: Size) -> Square {
-  code = lane(faults, column)
-  if code == 0 { :value(lane(values, column)) } else { :fault(program.fault_with_code(code)) }
-}
-
-inline fn lane(line: [Block], at: Size) -> i32 { line[at / block_size][at % block_size] }
-
-// Calls visit with each row's number, values and fault codes. The lanes that fill out the last
-// block are past the grid's edge, and may hold anything.
-fn each_row(program: Program, size: GridSize, visit: fn(Size, [Block], [Block])) {
-  width = size.ceil_div(block_size)
-  var lines = List.filled(program.steps.size * width, [i32(0); block_size])
-  run(program, program.once, edit lines, size, 0)
-  for row in 0..size {
-    run(program, program.each_row, edit lines, size, row)
-    visit(row, line(lines, program.answer.values, width), line(lines, program.answer.faults, width))
-  }
-}
-
-inline fn line(lines: [Block], slot: Slot, width: Size) -> [Block] {
-  lines[slot * width..(slot + 1) * width]
-}
-
-simd fn run(program: Program, slots: [Slot], edit lines: [Block], size: GridSize, row: Size) {
-  width = size.ceil_div(block_size)
-  for slot in slots {
-    start = slot * width
-    run_step(program.steps[slot], lines[..start], edit lines[start..start + width], size, row)
-  }
-}
-
-inline fn run_step(
-  step: program.Step,
-  done: [Block],
-  edit out: [Block],
-  size: GridSize,
-  row: Size,
+// Runs every tile of every size. After each, it calls visit with the size's position and the
+// counts.
+inline fn sweep(
+  compiled: Program,
+  edit runner: Machine,
+  sizes: [GridSize],
+  visit: fn(Size, edit [u64]),
 ) {
-  width = out.size
-  match step {
-    :constant(value) => lanes.fill(edit out, value)
-    :size => lanes.fill(edit out, i32(size))
-    :row_numbers | :column_numbers => {
-      for i, edit block in out {
-        for k in 0..block_size { block[k] = i32(i * block_size + k) }
-      }
+  largest = sizes[sizes.size - 1]
+  machine.each_tile(compiled, largest, (top, left) => {
+    runner.run(compiled.once, Tile { size: largest, top, left }, compiled.tile_rows)
+    for at in sizes.partition_point(size => size <= max(top, left))..sizes.size {
+      runner.run(compiled.each_size, Tile { size: sizes[at], top, left }, compiled.tile_rows)
+      visit(at, edit runner.counts)
     }
-    :spread(slot) => lanes.fill(edit out, lane(line(done, slot, width), row))
-    :unary(operator, operand) => lanes.unary(operator, edit out, line(done, operand, width))
-    :binary(operator, left, right) =>
-      lanes.binary(operator, edit out, line(done, left, width), line(done, right, width))
-    :select(condition, then, otherwise) => lanes.select(
-      edit out,
-      line(done, condition, width),
-      line(done, then, width),
-      line(done, otherwise, width),
-    )
+  })
+}
+
+// Returns where an outcome isn't the target's color.
+fn mismatch(edit gates: Circuit, outcome: Outcome, puzzle: Puzzle) -> Truth {
+  number = lowering.as_number(edit gates, outcome.value)
+  colors = puzzle.palette().size
+  var misses = [circuit.yes; 4]
+  for color in 0..colors {
+    matches = gates.compare(:equal, number, gates.constant(i32(color)))
+    misses[color] = gates.either(outcome.faults.is_present, matches.flipped())
   }
+
+  low = gates.target(:low, stencil.changes_with_size(puzzle))
+  first_two = gates.blend(low, misses[1], misses[0])
+  if colors == 2 { return first_two }
+  others = if colors == 3 { misses[2] } else { gates.blend(low, misses[3], misses[2]) }
+  gates.blend(gates.target(:high, stencil.changes_with_size(puzzle)), others, first_two)
 }

@@ -1,3 +1,4 @@
+import sim
 import ./formula { Binary, parse }
 import ./samples
 
@@ -65,20 +66,58 @@ test "generated formulas" (depth: u8, size: SmallSize) {
   expect_plain_squares(samples.any_formula(1 + depth % 6), size)
 }
 
+test "generated formulas of the kind that's split" (depth: u8, size: SmallSize) {
+  expect_plain_squares(samples.any_likely_formula(1 + depth % 5), size)
+}
+
+fn expect_plain_counts(text: Str, puzzle: Puzzle, sizes: [GridSize]) {
+  formula = parse(text)
+  expect count_wrong(formula, puzzle, sizes)
+    == sizes.map(size => Size(samples.plain_wrong(formula, puzzle, size)))
+}
+
+test "generated formulas are counted at several sizes at once" (
+  puzzle: Puzzle,
+  size: SmallSize,
+  depth: u8,
+) {
+  text = if depth % 2 == 0 {
+    samples.any_formula(3)
+  } else {
+    samples.any_likely_formula(1 + depth % 5)
+  }
+
+  trace(text)
+  expect_plain_counts("{text} {sim.one_of(["", "& 1", "% 3", "> 0"])}", puzzle, [
+    size,
+    size + 1,
+    size + 47,
+  ])
+}
+
+test "counts are added up over tiles, tall or short" {
+  text = each("r + c < n", "r * c % n % 2", "(r * c + 1) * ((r ^ c) + (r | c) * (r & c)) / 7 % 2")
+  expect_plain_counts(text, :scotland, [1, 63, 64, 65, 129, 256])
+}
+
+test "sizes that a long formula names are counted apart from the rest" {
+  named = List.filled_by(20, i => "n == {i} && r == {i / 2} ? c % 2 : ").join("")
+  expect_plain_counts("{named}r < c", :checkers, each([1, 18, 19], [18, 19, 20], [20, 21, 22]))
+}
+
 test "one wrong square is counted, wherever it is" {
-  size = each(1, 16, 19)
-  compiled = program.compile(parse("1"))
+  size = each(GridSize(1), 16, 19)
   for at in 0..size * size {
-    target = List.filled_by(size * size, other => u8(other != at))
-    expect count_wrong(compiled, size, target) == 1
+    expect count_wrong(parse("(r + c) % 2 ^ (r * n + c == {at})"), :checkers, [size]) == [1]
   }
 }
 
 test "a square is wrong if it has an error, or only its low bits are right" {
-  compiled = program.compile(parse(each("0 * (1 / 0)", "0 << 32", "256", "0x80000000")))
-  expect count_wrong(compiled, 19, List.filled(19 * 19, u8(0))) == 19 * 19
+  spoiler = each("0 * (1 / 0)", "0 << 32", "256", "0x80000000")
+  expect count_wrong(parse("(r + c) % 2 + ({spoiler})"), :checkers, [19]) == [19 * 19]
 }
 
-test "an error past the last column isn't counted" {
-  expect count_wrong(program.compile(parse("0 / (n - c)")), 19, List.filled(19 * 19, u8(0))) == 0
+test "an error past the last row or column isn't counted" {
+  answer = parse("(r + c) % 2 + 0 / (n - c) + 0 / (n - r)")
+  expect count_wrong(answer, :checkers, [19, 30]) == [0, 0]
 }

@@ -6,7 +6,6 @@ import parallel
 import ./formula { Formula, Span, parse }
 import ./judge { judge, wrong_at }
 import ./nudge as nudges { Nudge }
-import ./program { compile }
 import ./puzzle { Puzzle }
 import ./square { GridSize }
 
@@ -18,7 +17,7 @@ pub data Hint { span: Span, improved: Formula, before: Score, after: Score }
 
 // Returns the change that leaves the fewest wrong squares in total, of those on the shortlist.
 pub fn find(answer: Formula, puzzle: Puzzle, pictured_size: GridSize) -> Hint? {
-  claim if result is some(hint) {
+  tested claim if result is some(hint) {
     hint.before == score(answer, puzzle, pictured_size)
       and hint.after == score(hint.improved, puzzle, pictured_size)
       and hint.after.in_picture < hint.before.in_picture
@@ -44,7 +43,7 @@ pub fn find(answer: Formula, puzzle: Puzzle, pictured_size: GridSize) -> Hint? {
 
 fn score(answer: Formula, puzzle: Puzzle, pictured_size: GridSize) -> Score {
   Score {
-    in_picture: wrong_at(compile(answer), puzzle, pictured_size),
+    in_picture: wrong_at(answer, puzzle, pictured_size),
     in_total: judge(answer, puzzle).total_wrong(),
   }
 }
@@ -55,9 +54,9 @@ const shortlist_size = 16
 
 // Returns the nudges that do the most for the picture.
 fn shortlist(answer: Formula, puzzle: Puzzle, size: GridSize) -> List<Nudge> {
-  wrong_before = wrong_at(compile(answer), puzzle, size)
+  wrong_before = wrong_at(answer, puzzle, size)
   tried = parallel.map(nudges.all(answer), nudge => {
-    (nudge, wrong_at(compile(nudged(answer, nudge)), puzzle, size))
+    (nudge, wrong_at(nudged(answer, nudge), puzzle, size))
   })
 
   helpful = tried.filter(((_, wrong)) => wrong < wrong_before).sorted_by(((_, wrong)) => wrong)

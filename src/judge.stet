@@ -1,8 +1,6 @@
 // Decides whether a formula answers a puzzle.
-import parallel
 import ./formula { Formula }
 import ./grid
-import ./program { Program }
 import ./puzzle { Puzzle }
 import ./square { GridSize }
 
@@ -24,16 +22,15 @@ pub fn Verdict.pictured_miss(self, puzzle: Puzzle) -> Miss? {
 }
 
 pub fn judge(formula: Formula, puzzle: Puzzle) -> Verdict {
-  claim result.is_accepted() == every size: GridSize { not fails_at(formula, puzzle, size) }
-  claim if result.smallest_miss() is some(smallest) {
+  tested claim result.is_accepted() == every size: GridSize { not fails_at(formula, puzzle, size) }
+  tested claim if result.smallest_miss() is some(smallest) {
     fails_at(formula, puzzle, smallest.size) and every size: GridSize {
       if size < smallest.size { not fails_at(formula, puzzle, size) }
     }
   }
 
-  compiled = program.compile(formula)
   sizes = puzzle.tested_sizes()
-  counts = parallel.map(sizes, size => wrong_at(compiled, puzzle, size))
+  counts = grid.count_wrong(formula, puzzle, sizes)
   Verdict { misses: misses_among(sizes, counts) }
 }
 
@@ -60,9 +57,9 @@ spec fn is_first_miss(miss: Miss, sizes: [GridSize], counts: [Size]) -> Bool {
 }
 
 spec fn fails_at(formula: Formula, puzzle: Puzzle, size: GridSize) -> Bool {
-  puzzle.is_tested_at(size) and wrong_at(program.compile(formula), puzzle, size) > 0
+  puzzle.is_tested_at(size) and wrong_at(formula, puzzle, size) > 0
 }
 
-pub fn wrong_at(compiled: Program, puzzle: Puzzle, size: GridSize) -> Size {
-  grid.count_wrong(compiled, size, puzzle.target(size))
+pub fn wrong_at(formula: Formula, puzzle: Puzzle, size: GridSize) -> Size {
+  grid.count_wrong(formula, puzzle, [size])[0]
 }

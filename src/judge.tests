@@ -41,6 +41,5 @@ type SmallSize = Int where 1 <= it <= 35
 
 test "wrong squares are counted as the plain evaluator would" (puzzle: Puzzle, size: SmallSize) {
   formula = parse(samples.any_formula(3) + " & 1")
-  expect wrong_at(program.compile(formula), puzzle, size)
-    == samples.plain_wrong(formula, puzzle, size)
+  expect wrong_at(formula, puzzle, size) == samples.plain_wrong(formula, puzzle, size)
 }

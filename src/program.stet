@@ -1,165 +1,250 @@
-// Turns a formula into steps that each fill one line of numbers, with no branches.
+// Turns the gates that are needed into steps, and gives each a place for its result.
 //
-// Most of a typical formula depends on only the row or only the column. Those steps run once for a
-// grid, with a lane for each row or column, and only the rest run again for every row.
-//
-// Each node gets a line of values and a line of fault codes. The codes are worked out by ordinary
-// steps, and a choice selects among them just as it does among values. That's what drops an error
-// in a branch that isn't chosen.
-import ./formula { Binary, Formula, Node, Unary }
-import ./square { Fault }
+// A grid is run a tile at a time, which is 64 columns of some rows. A gate that doesn't depend on
+// the size is run once for each tile, and its result is shared by every size.
+import ./bits { Blend, Comparison, Crossing, Selection, patch_rows }
+import ./circuit { Circuit, Entry, Gate, GateId, Number, Test, Truth, Varies, by_size, by_square }
+import ./lines { Arithmetic, Offset, Operand, line_size, max_small }
+import ./square { Plane }
 
-// A position in a program's steps, which also names the line that the step fills.
-pub type Slot = Size
+// What a result varies by within a tile. They're in the order of the bits in a Varies.
+pub type Shape = uniform | rows | columns | squares
 
-pub type Step =
+pub fn shape_of(varies: Varies) -> Shape { Shape.all[varies & by_square] }
+
+pub type Work =
   | constant(i32)
   | size
   | row_numbers
   | column_numbers
-  | spread(Slot)  // Copies the current row's lane of a line to every column.
-  | unary(Unary, Slot)
-  | binary(Binary, Slot, Slot)
-  | select(Slot, Slot, Slot)
+  | compute_uniform(Arithmetic)
+  | compute(Arithmetic, Shape)
+  | select(Selection, Shape)
+  | nowhere
+  | compare(Comparison, Shape)
+  | cross(Crossing)
+  | blend(Blend)
+  | target(Plane)
+  | count(Blend)
 
-// A value means nothing where its fault code isn't 0.
-pub data Lines { values: Slot, faults: Slot }
+// It writes to the lines, the patches or the counts, as its work says.
+pub data Step { out: Offset, work: Work }
 
-// A step only reads the lines before its own.
-pub data Program { steps: List<Step>, once: List<Slot>, each_row: List<Slot>, answer: Lines }
-
-fn fault_code(fault: Fault) -> i32 { i32(Int(fault) + 1) }
-
-pub fn fault_with_code(code: i32) -> Fault { Fault.all[code - 1] }
-
-pub fn compile(formula: Formula) -> Program {
-  var builder = Builder.new(), compiled = List<Lines>()
-  for node in formula.nodes { compiled.push(builder.add_node(node, compiled)) }
-  root = compiled[formula.root()]
-  answer = Lines { values: builder.by_column(root.values), faults: builder.by_column(root.faults) }
-
-  var once = List<Slot>(), each_row = List<Slot>()
-  for slot, varies in builder.varies {
-    if varies is :by_square { each_row.push(slot) } else { once.push(slot) }
-  }
-
-  Program { steps: builder.slots.keys(), once, each_row, answer }
+pub data Program {
+  once: List<Step> = [],
+  each_size: List<Step> = [],
+  places: List<Offset>,  // Where each gate that was asked for leaves its result.
+  tile_rows: Size,
+  lines: Size,
+  patches: Size,
+  counts: Size,
 }
 
-type Varies = not_at_all | by_row | by_column | by_square
+// The kinds of place. Within a kind, they're all the same length.
+type Store = one_line | row_lines | square_lines | patches | counts
 
-table combine(a: Varies, b: Varies) -> Varies {
-  :not_at_all | _           => b
-  _           | :not_at_all => a
-  :by_row     | :by_row     => :by_row
-  :by_column  | :by_column  => :by_column
-  _           | _           => :by_square
-}
+type ByStore = [u32; 5]
 
-// A step that's asked for twice gets the same slot, so a repeated subexpression is computed once.
-type Builder { slots: Map<Step, Slot>, varies: List<Varies> }
-
-// The line of zeros, which is also the fault codes of a node that can't fail.
-const zero: Slot = 0
-
-fn Builder.new() -> Builder {
-  Builder { slots: Map.of_pairs([(Step.constant(0), zero)]), varies: [:not_at_all] }
-}
-
-fn Builder.add_node(edit self, node: Node, compiled: [Lines]) -> Lines {
-  match node {
-    :number(value) => Lines { values: @constant(value), faults: zero }
-    :size => Lines { values: @add(:size, :not_at_all), faults: zero }
-    :row => Lines { values: @add(:row_numbers, :by_row), faults: zero }
-    :column => Lines { values: @add(:column_numbers, :by_column), faults: zero }
-    :unary(operator, operand) => {
-      Lines { values, faults } = compiled[operand]
-      Lines { values: @add(:unary(operator, values), @varies[values]), faults }
+fn store_for(entry: Entry) -> Store {
+  match entry.gate {
+    :nowhere | :compare(_, _, _) | :blend(_, _, _) | :target(_) => :patches
+    :count(_, _, _) => :counts
+    else => match shape_of(entry.varies) {
+      :uniform | :columns => :one_line
+      :rows => :row_lines
+      :squares => :square_lines
     }
-    :binary(operator, left, right) => @add_binary(operator, compiled[left], compiled[right])
-    :choice(condition, then, otherwise) =>
-      @add_choice(compiled[condition], compiled[then], compiled[otherwise])
   }
 }
 
-fn Builder.add_binary(edit self, operator: Binary, left: Lines, right: Lines) -> Lines {
-  right_faults = match operator {
-    :logical_and => @select(left.values, right.faults, zero)
-    :logical_or => @select(left.values, zero, right.faults)
-    else => right.faults
+inline fn each_operand(gate: Gate, visit: fn(GateId)) {
+  (operands, count): ([GateId; 3], Int) = match gate {
+    :arithmetic(_, a, b) | :compare(_, a, b) => ([GateId(a), GateId(b), 0], 2)
+    :select(condition, a, b) => ([condition.gate(), GateId(a), GateId(b)], 3)
+    :blend(a, b, c) | :count(a, b, c) => ([a.gate(), b.gate(), c.gate()], 3)
+    :constant(_) | :size | :row | :column | :nowhere | :target(_) => return
   }
 
-  operand_faults = @first_fault(left.faults, right_faults)
-  own_faults = @own_faults(operator, right.values)
-  faults = @first_fault(operand_faults, own_faults)
-  Lines { values: @binary(operator, left.values, right.values), faults }
+  for operand in operands[..count] { visit(operand) }
 }
 
-fn Builder.add_choice(edit self, condition: Lines, then: Lines, otherwise: Lines) -> Lines {
-  branch_faults = @select(condition.values, then.faults, otherwise.faults)
-  faults = @first_fault(condition.faults, branch_faults)
-  Lines { values: @select(condition.values, then.values, otherwise.values), faults }
+// The program will be run at this many sizes.
+pub fn compile(gates: Circuit, wanted: [GateId], size_count: Size) -> Program {
+  last_readers = last_readers_of(gates.entries, wanted)
+  var places = List.filled(gates.entries.size, Offset(0))
+  usage = number_places(gates.entries, last_readers, edit places)
+  tile_rows = best_tile_rows(usage, gates.largest, size_count)
+
+  // Now that their lengths are known, turn each place's number into an offset.
+  lengths = lengths_for(tile_rows)
+  [single, rows, squares, patches, counts] = usage.places
+  starts: ByStore = [0, single, single + rows * lengths[1], 0, 0]
+  var once = List<Step>(), each_size = List<Step>()
+  once.reserve(usage.once)
+  each_size.reserve(usage.each_size)
+  for id, entry in gates.entries {
+    if last_readers[id] == unread { continue }
+    store = Int(store_for(entry))
+    places[id] = starts[store] + places[id] * lengths[store]
+    step = Step { out: places[id], work: work_for(entry, gates, places) }
+    if entry.varies & by_size == 0 { once.push(step) } else { each_size.push(step) }
+  }
+
+  Program {
+    once,
+    each_size,
+    places: wanted.map(id => places[id]),
+    tile_rows,
+    lines: starts[2] + Int(squares) * lengths[2],
+    patches: Int(patches) * lengths[3],
+    counts,
+  }
 }
 
-// Whether an operator fails depends only on its right operand, which is often a harmless constant.
-fn Builder.own_faults(edit self, operator: Binary, right: Slot) -> Slot {
-  step = @slots.key_at(right)
-  match operator {
-    :divide | :remainder => {
-      if step is :constant(divisor) and divisor != 0 { return zero }
-      code = @constant(fault_code(:division_by_zero))
-      @select(right, zero, code)
+// Gate 0 reads nothing, so it's never a reader.
+const unread: GateId = 0
+const kept: GateId = u32.max_value()
+
+// A result is kept if it's wanted, or if it's worked out once and then read at every size.
+fn last_readers_of(entries: [Entry], wanted: [GateId]) -> List<GateId> {
+  var readers = List.filled(entries.size, unread)
+  for id in wanted { readers[id] = kept }
+  for id, entry in reverse entries {
+    if readers[id] == unread { continue }
+    each_operand(entry.gate, operand => {
+      if entries[operand].varies & by_size != entry.varies & by_size {
+        readers[operand] = kept
+      } else if readers[operand] == unread {
+        readers[operand] = GateId(id)
+      }
+    })
+  }
+
+  readers
+}
+
+// How many places of each kind a program needs, and how many steps.
+data Usage { places: ByStore = [0; 5], once: Size = 0, each_size: Size = 0 }
+
+// Numbers each result's place within its store. A place is used again after its last reader, who
+// may even overwrite it, since a step reads each lane before it writes that lane.
+fn number_places(entries: [Entry], last_readers: [GateId], edit places: [Offset]) -> Usage {
+  var usage = Usage {}, free: [List<Offset>; 5] = [[], [], [], [], []]
+  for sized in [0, by_size] {
+    for id, entry in entries {
+      if last_readers[id] == unread or entry.varies & by_size != sized { continue }
+      if sized == 0 { usage.once += 1 } else { usage.each_size += 1 }
+      each_operand(entry.gate, operand => {
+        edit spare = free[Int(store_for(entries[operand]))]
+
+        // A gate can read the same operand twice.
+        if last_readers[operand] == GateId(id) and not spare.last_items(2).has(places[operand]) {
+          spare.push(places[operand])
+        }
+      })
+
+      store = Int(store_for(entry))
+      if free[store].pop() is some(place) {
+        places[id] = place
+      } else {
+        places[id] = usage.places[store]
+        usage.places[store] += 1
+      }
     }
-    :shift_left | :shift_right => {
-      if step is :constant(count) and 0 <= count <= 31 { return zero }
-      code = @constant(fault_code(:bad_shift))
-      high_bits = @constant(-32)
-      out_of_range = @binary(:bit_and, right, high_bits)
-      @select(out_of_range, code, zero)
+  }
+
+  usage
+}
+
+fn lengths_for(tile_rows: Size) -> ByStore {
+  [1, u32(tile_rows.ceil_div(line_size)), u32(tile_rows), u32(tile_rows / patch_rows), 1]
+}
+
+// Short tiles take more steps, and tall ones take more memory, which is slow when it's first used.
+fn best_tile_rows(usage: Usage, largest: Size, size_count: Size) -> Size {
+  steps = usage.once + usage.each_size * size_count / 2
+  [_, rows, squares, patches, _] = usage.places
+  bytes_per_row = 4 * Int(rows) + 4 * line_size * Int(squares) + 8 * Int(patches)
+  var best = patch_rows, least_ns = Int.max_value()
+  for limit in [256, 128, 64, 32, 16] {
+    tile_rows = min(limit, largest.round_up(patch_rows))
+    tiles = largest.ceil_div(tile_rows) * largest.ceil_div(line_size)
+    ns = 6 * steps * tiles + bytes_per_row * tile_rows / 3
+    if ns < least_ns { (best, least_ns) = (tile_rows, ns) }
+  }
+
+  best
+}
+
+fn work_for(entry: Entry, gates: Circuit, places: [Offset]) -> Work {
+  shape = shape_of(entry.varies)
+  match entry.gate {
+    :constant(value) => :constant(value)
+    :size => :size
+    :row => :row_numbers
+    :column => :column_numbers
+    :nowhere => :nowhere
+    :target(plane) => :target(plane)
+    :arithmetic(operation, a, b) => {
+      (left, right) = (operand(a, shape, gates, places), operand(b, shape, gates, places))
+      work = Arithmetic {
+        operation,
+        left,
+        right,
+        is_small: gates.bounds(a).magnitude() <= max_small,
+      }
+
+      if shape is :uniform { :compute_uniform(work) } else { :compute(work, shape) }
     }
-    else => zero
+    :select(condition, a, b) => {
+      (then, otherwise) = (operand(a, shape, gates, places), operand(b, shape, gates, places))
+      :select(Selection { condition: places[condition.gate()], then, otherwise }, shape)
+    }
+    :compare(test, a, b) =>
+      comparison(test, operand(a, shape, gates, places), operand(b, shape, gates, places), shape)
+    :blend(condition, then, otherwise) => :blend(blend(condition, then, otherwise, places))
+    :count(condition, then, otherwise) => :count(blend(condition, then, otherwise, places))
   }
 }
 
-fn Builder.first_fault(edit self, earlier: Slot, later: Slot) -> Slot {
-  if earlier == zero {
-    later
-  } else if later == zero {
-    earlier
-  } else {
-    @select(earlier, earlier, later)
+// Says how a step of this shape reads a number.
+pub fn walk_for(number: Shape, reader: Shape) -> lines.Walk {
+  match number {
+    :uniform => :uniform
+    :columns => :repeat
+    :rows if reader is :squares => :spread
+    :rows | :squares => :along
   }
 }
 
-fn Builder.constant(edit self, value: i32) -> Slot { @add(:constant(value), :not_at_all) }
-
-fn Builder.binary(edit self, operator: Binary, left: Slot, right: Slot) -> Slot {
-  varies = combine(@varies[left], @varies[right])
-  step = Step.binary(operator, @operand(left, varies), @operand(right, varies))
-  @add(step, varies)
+fn operand(number: Number, reader: Shape, gates: Circuit, places: [Offset]) -> Operand {
+  Operand {
+    at: places[GateId(number)],
+    walk: walk_for(shape_of(gates.entry(number).varies), reader),
+  }
 }
 
-fn Builder.select(edit self, condition: Slot, then: Slot, otherwise: Slot) -> Slot {
-  if then == otherwise { return then }
-  varies = combine(@varies[condition], combine(@varies[then], @varies[otherwise]))
-  step =
-    Step.select(@operand(condition, varies), @operand(then, varies), @operand(otherwise, varies))
-  @add(step, varies)
+fn comparison(test: Test, left: Operand, right: Operand, shape: Shape) -> Work {
+  match (left.walk, right.walk) {
+    (:repeat, :spread) => :cross(Crossing {
+      columns: left.at,
+      relation: if test is :less { :below } else { :equal },
+      rows: right.at,
+    })
+    (:spread, :repeat) => :cross(Crossing {
+      columns: right.at,
+      relation: if test is :less { :above } else { :equal },
+      rows: left.at,
+    })
+    else => :compare(Comparison { test, left, right }, shape)
+  }
 }
 
-fn Builder.operand(edit self, slot: Slot, reader: Varies) -> Slot {
-  if reader is :by_square { @by_column(slot) } else { slot }
-}
-
-// Returns a line with the same numbers, whose lanes are the columns of the current row.
-fn Builder.by_column(edit self, slot: Slot) -> Slot {
-  if @varies[slot] is :by_row { @add(:spread(slot), :by_square) } else { slot }
-}
-
-fn Builder.add(edit self, step: Step, varies: Varies) -> Slot {
-  if @slots.get(step) is some(slot) { return slot }
-  slot = @varies.size
-  @slots[step] = slot
-  @varies.push(varies)
-  slot
+fn blend(condition: Truth, then: Truth, otherwise: Truth, places: [Offset]) -> Blend {
+  Blend {
+    condition: places[condition.gate()],
+    then: places[then.gate()],
+    otherwise: places[otherwise.gate()],
+    is_flipped: otherwise.is_flipped(),
+  }
 }

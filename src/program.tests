@@ -1,24 +1,34 @@
 // These tests are about how much work a program does. grid.tests checks its answers.
 import ./formula { parse }
+import ./lowering
 
-fn steps_in_each_row(text: Str) -> Int { compile(parse(text)).each_row.size }
+fn program_for(text: Str) -> Program {
+  var gates = Circuit.new(1, 256)
+  answer = parse(text)
+  value = lowering.lower(answer, edit gates)[answer.root()].value
+  truth = lowering.as_truth(edit gates, value)
+  compile(gates, [truth.gate()], 256)
+}
 
-test "work on the row alone or the column alone isn't repeated for each row" {
-  expect steps_in_each_row("c * 3 / n") == 0
-  expect steps_in_each_row("r * 3 / 7") == 1
-  expect steps_in_each_row("abs(r - n / 2) + abs(c - n / 2)") == 2
+fn steps_on_squares(steps: [Step]) -> Int {
+  steps.count(step => step.work is :compute(_, :squares))
+}
+
+test "work on the row alone or the column alone isn't repeated for each square" {
+  compiled = program_for(each("c * 3 / n", "r * 3 / 7", "abs(r - n / 2) + abs(c - n / 2) <= n / 2"))
+  expect steps_on_squares(compiled.once) + steps_on_squares(compiled.each_size) == 0
+}
+
+test "work that doesn't depend on the size isn't repeated for each size" {
+  compiled = program_for("(r * c + 1) / n")
+  expect steps_on_squares(compiled.once) == 2 and steps_on_squares(compiled.each_size) == 1
 }
 
 test "a repeated subexpression is computed once" {
-  expect steps_in_each_row("(r + c) * (r + c)") == 3
+  expect steps_on_squares(program_for("(r ^ c) / (r ^ c)").once) == 2
 }
 
-test "faults cost nothing where they can't happen" {
-  expect compile(parse("r < c ? r % 2 : c >> 1 && n")).answer.faults == zero
-  expect compile(parse("r % c")).answer.faults != zero
-}
-
-test "a fault's code isn't 0, and leads back to it" {
-  fault = each(Fault.all)
-  expect fault_code(fault) != 0 and fault_with_code(fault_code(fault)) == fault
+test "a place is used again once its result has been read" {
+  compiled = program_for("c{"/r".repeat(1000)}")
+  expect compiled.lines < 2 * compiled.tile_rows
 }

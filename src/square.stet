@@ -7,6 +7,9 @@ pub table Fault    | description: Str {
 
 pub type Square = value(i32) | fault(Fault)
 
+// A bit of a color's number.
+pub type Plane = low | high
+
 // The largest size that an answer is tested at.
 pub const max_size = 256
 

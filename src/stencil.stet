@@ -3,13 +3,11 @@
 // Puzzle.target says what each picture is, and the tests compare the two at every size. Like it,
 // this doesn't use a formula.
 import masks
+import cpu/simd512
 import ./bits { Patch, all_set, from, only, patch_rows, word_of }
 import ./lines { Offset }
 import ./puzzle { Puzzle }
-import ./square { GridSize }
-
-// A bit of a color's number.
-pub type Plane = low | high
+import ./square { GridSize, Plane }
 
 pub fn changes_with_size(puzzle: Puzzle) -> Bool { puzzle is not :checkers | :tiles | :sierpinski }
 
@@ -20,7 +18,7 @@ pub data Tile { size: GridSize, top: u8, left: u8 }
 type Row = i32 where 0 <= it < 512
 
 // The bits for squares outside the grid may be anything.
-pub inline fn paint(
+pub simd fn paint(
   puzzle: Puzzle,
   plane: Plane,
   tile: Tile,
@@ -28,6 +26,7 @@ pub inline fn paint(
   out: Offset,
   count: Size,
 ) {
+  simd512.enable()
   (n, left) = (i32(tile.size), i32(tile.left))
   (last, middle) = (n - 1, n / 2)
   edit strip = patches[out..out + count]
