@@ -1,7 +1,7 @@
 // What a player is told about their answer.
 import ./formula { Formula }
 import ./grid
-import ./hint { Hint }
+import ./hint { Hint, Score }
 import ./judge { Miss, Verdict }
 import ./picture { Cell, Panel, Style, Window }
 import ./puzzle { Puzzle }
@@ -24,8 +24,9 @@ pub fn for_verdict(verdict: Verdict, answer: Formula, puzzle: Puzzle, has_color:
     difference(answer, puzzle, pictured, has_color),
   ]
 
-  if hint.find(answer, puzzle, pictured.size) is some(found) {
-    paragraphs.push(advice(answer, found, pictured.size))
+  before = Score { in_picture: pictured.wrong_squares, in_total: verdict.total_wrong() }
+  if hint.find(answer, puzzle, pictured.size, before) is some(found) {
+    paragraphs.push(advice(answer, before, found, pictured.size))
   }
 
   paragraphs.push("Length: {characters(answer)}. Par is {puzzle.par}.\n")
@@ -51,13 +52,13 @@ fn acceptance(answer: Formula, puzzle: Puzzle, has_color: Bool) -> Text {
     """
 }
 
-fn advice(answer: Formula, found: Hint, size: GridSize) -> Text {
-  Hint { span, improved, before, after } = found
+fn advice(answer: Formula, before: Score, found: Hint, size: GridSize) -> Text {
+  Hint { span, improved, after } = found
   """
     Hint: this comparison may be off by one.
     {report.pointing_at(answer.text, span.start, span.end)}
     Try:
-        {report.on_one_line(improved.text)}
+        {report.on_one_line(improved)}
     Wrong squares would drop from {before.in_picture.with_commas()} to {after.in_picture.with_commas()} at size {size},
     and from {before.in_total.with_commas()} to {after.in_total.with_commas()} over all sizes.
 

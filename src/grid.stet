@@ -1,15 +1,17 @@
 // Runs a formula over whole grids, to paint them or to count their wrong squares.
 import ./bits { patch_rows }
-import ./circuit { Circuit, GateId, Number, Truth }
+import ./circuit { Circuit, Count, GateId, Number, Truth }
 import ./formula { Formula }
 import ./lines { Offset, Operand, line_size }
 import ./lowering { Outcome }
 import ./machine { Machine }
+import ./nudge { Nudge }
 import ./plain
 import ./program { Program }
 import ./puzzle { Puzzle }
 import ./square { GridSize, Square }
 import ./stencil { Tile }
+import ./variants { Variants }
 
 // Returns the squares row by row.
 pub fn paint(formula: Formula, size: GridSize) -> List<Square> {
@@ -70,6 +72,59 @@ pub fn count_wrong(formula: Formula, puzzle: Puzzle, sizes: [GridSize]) -> List<
   })
 
   counts
+}
+
+// Counts the wrong squares that each nudge would leave, over all of these rising sizes.
+pub fn count_nudged(
+  formula: Formula,
+  nudges: [Nudge],
+  puzzle: Puzzle,
+  sizes: [GridSize],
+) -> List<Size> {
+  require sizes.is_sorted()
+
+  var totals = List.filled(nudges.size, Size(0))
+  each_group(formula, sizes, (_, group) => {
+    var done = 0
+    while done < nudges.size {
+      done += add_batch(formula, nudges[done..], puzzle, group, edit totals[done..])
+    }
+  })
+
+  totals
+}
+
+// A formula that nests deeply can need many gates for each nudge, so a circuit is run and dropped
+// once it has grown by this many for each node.
+const batch_gates_per_node = 32
+
+// Adds to the totals for as many of the nudges as fit in one circuit, and returns how many did.
+fn add_batch(
+  formula: Formula,
+  nudges: [Nudge],
+  puzzle: Puzzle,
+  sizes: [GridSize],
+  edit totals: [Size],
+) -> Size {
+  var gates = Circuit.new(sizes[0], sizes[sizes.size - 1]), wrong = List<Count>()
+  variants = Variants.new(formula, edit gates)
+  gate_limit = gates.entries.size + batch_gates_per_node * formula.nodes.size
+  for nudge in nudges {
+    outcome = variants.nudged(formula, edit gates, nudge)
+    wrong.push(gates.count(mismatch(edit gates, outcome, puzzle)))
+    if gates.entries.size > gate_limit { break }
+  }
+
+  compiled = program.compile(gates, wrong.map(count => count.gate), sizes.size)
+  var runner = Machine.new(compiled, puzzle)
+  sweep(compiled, edit runner, sizes, (_, edit _) => {})
+  squares = sizes.sum(size => size * size)
+  for i, count in wrong {
+    counted = Size(runner.counts[compiled.places[i]])
+    totals[i] += if count.is_flipped { squares - counted } else { counted }
+  }
+
+  wrong.size
 }
 
 // An answer that memorizes small sizes has thousands of gates for those, and hardly any for the

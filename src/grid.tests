@@ -121,3 +121,30 @@ test "an error past the last row or column isn't counted" {
   answer = parse("(r + c) % 2 + 0 / (n - c) + 0 / (n - r)")
   expect count_wrong(answer, :checkers, [19, 30]) == [0, 0]
 }
+
+fn expect_retyped_counts(text: Str, puzzle: Puzzle, sizes: [GridSize]) {
+  formula = parse(text)
+  nudges = nudge.all(formula)
+  for i, total in count_nudged(formula, nudges, puzzle, sizes) {
+    retyped = parse(nudges[i].applied_to(formula))
+    expect total == sizes.sum(size => samples.plain_wrong(retyped, puzzle, size))
+  }
+}
+
+test "a nudge is counted as the plain evaluator would count its text" (puzzle: Puzzle, depth: u8) {
+  for text in [
+    samples.any_chain(depth % 3),
+    samples.any_formula(1 + depth % 5),
+    samples.any_likely_formula(1 + depth % 4),
+  ] {
+    trace(text)
+    expect_retyped_counts(text, puzzle, [4])
+    expect_retyped_counts(text, puzzle, [1, 2, 5])
+  }
+}
+
+test "nudges to a deep nest are counted in several batches" {
+  var text = "r"
+  for i in 0..60 { text = "(c < {i % 4}) - ({text}) / 2" }
+  expect_retyped_counts(text, :checkers, [3])
+}

@@ -4,7 +4,7 @@
 // it does among values. That's what drops an error in a branch that isn't chosen.
 import ./bounds { Operation }
 import ./circuit { Circuit, Number, Truth, no, one, yes, zero }
-import ./formula { Binary, Formula, Node, Unary }
+import ./formula { Binary, Formula, Node, NodeId, Unary }
 
 // A truth stands for 1 or 0. Most are only used as conditions, and never have to become numbers.
 pub type Value = number(Number) | truth(Truth)
@@ -26,15 +26,27 @@ pub fn lower(formula: Formula, edit gates: Circuit) -> List<Outcome> {
       :row => Outcome { value: :number(row) }
       :column => Outcome { value: :number(column) }
       :size => Outcome { value: :number(size) }
-      :unary(operator, operand) => unary(edit gates, operator, outcomes[operand])
-      :binary(operator, left, right) =>
-        binary(edit gates, operator, outcomes[left], outcomes[right])
-      :choice(condition, then, otherwise) =>
-        choice(edit gates, outcomes[condition], outcomes[then], outcomes[otherwise])
+      else => operation(edit gates, node, operand => outcomes[operand])
     })
   }
 
   outcomes
+}
+
+// Lowers a node that has operands.
+pub inline fn operation(
+  edit gates: Circuit,
+  node: Node,
+  outcome_of: fn(NodeId) -> Outcome,
+) -> Outcome {
+  match node {
+    :unary(operator, operand) => unary(edit gates, operator, outcome_of(operand))
+    :binary(operator, left, right) =>
+      binary(edit gates, operator, outcome_of(left), outcome_of(right))
+    :choice(condition, then, otherwise) =>
+      choice(edit gates, outcome_of(condition), outcome_of(then), outcome_of(otherwise))
+    :number(_) | :row | :column | :size => panic("this node has no operands")
+  }
 }
 
 pub fn constant(edit gates: Circuit, value: i32) -> Value {
@@ -55,7 +67,7 @@ pub fn as_truth(edit gates: Circuit, value: Value) -> Truth {
   }
 }
 
-pub fn unary(edit gates: Circuit, operator: Unary, operand: Outcome) -> Outcome {
+fn unary(edit gates: Circuit, operator: Unary, operand: Outcome) -> Outcome {
   if operator is :logical_not {
     return Outcome { ..operand, value: :truth(as_truth(edit gates, operand.value).flipped()) }
   }

@@ -1,43 +1,54 @@
-// Lists the ways to move one of a formula's comparisons by one, as edits to the player's own text.
+// Lists the ways to move one of a formula's comparisons by one, and makes them in the player's
+// text.
 import ./formula { Binary, Formula, NodeId, Span }
 
-// It replaces a comparison's symbol and its right side.
-pub data Nudge { span: Span, replacement: Text }
+pub type Move = use_symbol(Binary) | add_to_right(i32)
 
-pub fn Nudge.applied_to(self, text: Str) -> Text {
-  "{text[..@span.start]}{@replacement}{text[@span.end..]}"
-}
-
-type Move = use_symbol(Binary) | add_to_right(Int)
+pub data Nudge { comparison: NodeId, move: Move }
 
 // A boundary can move either way. One way only takes a different symbol.
-table moves_for(operator: Binary) -> List<Move> {
-  :less                => [:use_symbol(:at_most), :add_to_right(-1)]
-  :at_most             => [:use_symbol(:less), :add_to_right(1)]
-  :greater             => [:use_symbol(:at_least), :add_to_right(1)]
-  :at_least            => [:use_symbol(:greater), :add_to_right(-1)]
-  :equal or :not_equal => [:add_to_right(-1), :add_to_right(1)]
-  else                 => []
+table moves_for(operator: Binary) -> [Move; 2] {
+  :less     => [:use_symbol(:at_most), :add_to_right(-1)]
+  :at_most  => [:use_symbol(:less), :add_to_right(1)]
+  :greater  => [:use_symbol(:at_least), :add_to_right(1)]
+  :at_least => [:use_symbol(:greater), :add_to_right(-1)]
+  else      => [:add_to_right(-1), :add_to_right(1)]
 }
 
 pub fn all(formula: Formula) -> List<Nudge> {
   var nudges = List<Nudge>()
-  for node in formula.nodes {
-    :binary(operator, left, right) = node else continue
-    Span { start, end } = formula.spans[right]
-    symbol_at = start - formula.text[formula.spans[left].end..start].trim_start().size
-    space = formula.text[symbol_at..start].trim_prefix(operator.symbol)
-    for move in moves_for(operator) {
-      replacement = match move {
-        :use_symbol(other) => "{other.symbol}{space}{formula.source(right)}"
-        :add_to_right(step) => "{operator.symbol}{space}{plus(formula, right, step, space)}"
-      }
-
-      nudges.push(Nudge { span: Span { start: symbol_at, end }, replacement })
+  for comparison, node in formula.nodes {
+    if node is :binary(operator, _, _) and operator.is_comparison() {
+      for move in moves_for(operator) { nudges.push(Nudge { comparison, move }) }
     }
   }
 
   nudges
+}
+
+pub fn Nudge.operands(self, formula: Formula) -> (Binary, NodeId, NodeId) {
+  :binary(operator, left, right) =
+    formula.nodes[@comparison] else panic("a nudge is to a comparison")
+  (operator, left, right)
+}
+
+// The text that it replaces, which is the comparison's symbol and its right side.
+pub fn Nudge.span(self, formula: Formula) -> Span {
+  (_, left, right) = @operands(formula)
+  Span { start, end } = formula.spans[right]
+  Span { start: start - formula.text[formula.spans[left].end..start].trim_start().size, end }
+}
+
+pub fn Nudge.applied_to(self, formula: Formula) -> Text {
+  (operator, _, right) = @operands(formula)
+  Span { start, end } = @span(formula)
+  space = formula.text[start..formula.spans[right].start].trim_prefix(operator.symbol)
+  replacement = match @move {
+    :use_symbol(other) => "{other.symbol}{space}{formula.source(right)}"
+    :add_to_right(step) => "{operator.symbol}{space}{plus(formula, right, step, space)}"
+  }
+
+  "{formula.text[..start]}{replacement}{formula.text[end..]}"
 }
 
 // Writes a node plus 1 or -1 as a person would, so that n - 2 becomes n - 1 and not n - 2 + 1.

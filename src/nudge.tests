@@ -2,7 +2,10 @@ import ./formula { parse }
 import ./plain
 import ./samples
 
-fn nudged(text: Str) -> List<Text> { all(parse(text)).map(nudge => nudge.applied_to(text)) }
+fn nudged(text: Str) -> List<Text> {
+  answer = parse(text)
+  all(answer).map(nudge => nudge.applied_to(answer))
+}
 
 test "each comparison moves both ways" {
   expect nudged("r < c") == ["r <= c", "r < c - 1"]

@@ -48,6 +48,30 @@ pub fn any_likely_formula(depth: Int) -> Text {
   }
 }
 
+// It's a chain like those that memorize squares, though some links have errors or chains inside.
+pub fn any_chain(depth: Int) -> Text {
+  joiner = sim.one_of(["?", "?", "||", "&&", "+", "*", "|", "^", "&", "-"])
+  var text = ""
+  for _ in 0..1 + Sim.below(5) {
+    text.add("{any_link(depth)} {joiner} ")
+    if joiner == "?" { text.add("{any_link(depth)} : ") }
+  }
+
+  "({text}{any_link(depth)})"
+}
+
+fn any_link(depth: Int) -> Text {
+  if depth > 0 and Sim.below(4) == 0 { return any_chain(depth - 1) }
+  comparison = "({sim.one_of(["r", "c", "n", "r + c"])} {sim.one_of(["==", "!=", "<", "<=", ">", ">="])} {Sim.below(4)})"
+  match Sim.below(10) {
+    0 => "(2 / {comparison})"
+    1 => "{Sim.below(3)}"
+    2 => "({comparison} >> c - 1)"
+    3 => "(r == 1 && {comparison})"
+    else => comparison
+  }
+}
+
 pub fn plain_wrong(formula: Formula, puzzle: Puzzle, size: GridSize) -> Int {
   target = puzzle.target(size)
   var wrong = 0
