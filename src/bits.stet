@@ -1,77 +1,142 @@
-// Works on truths in vector loops, with a bit for each square of a strip that's 64 columns wide.
+// Works on truths in vector loops, with a bit for each square.
+//
+// A word has 32 columns of one row, with the leftmost in its lowest bit, and a block has such a
+// word for each of a band's 16 rows. A truth that doesn't vary by column has one block for each
+// band, and one that doesn't vary by row has one band.
 import masks
-import cpu/simd512
 import ./circuit { Test }
-import ./lines { Line, Offset, Operand, fetch, line_size }
+import ./lines { Block, Line, LineCount, Offset, Operand, Run, block_size }
 
-pub const patch_rows = 16
+pub const word_size = 32
 
-// Two AVX-512 vectors. It has a word for each row, whose lowest bit is the leftmost column.
-pub type Patch = [u64; patch_rows]
+pub const empty: Block = [0; block_size]
 
-pub const all_set: u64 = 0xffff_ffff_ffff_ffff
-
-pub inline fn word_of(truth: Bool) -> u64 {
-  if truth { all_set } else { 0 }
+pub inline fn word_of(truth: Bool) -> i32 {
+  if truth { -1 } else { 0 }
 }
 
-// The bits from this position up. It may be outside the word, on either side.
-pub inline fn from(position: Int) -> u64 {
-  start = max(position, 0)
-  if start < 64 { all_set <<% start } else { 0 }
+// A word's position in its row.
+pub type WordNumber = i32 where 0 <= it < 8
+
+// The bits of a word that are for this column or a later one. It may be outside the grid.
+pub inline fn from(column: i32, word: WordNumber) -> i32 {
+  from_start = if column < word * word_size { -1 } else { i32(-1) <<% Int(column & 31) }
+  if column < (word + 1) * word_size { from_start } else { 0 }
 }
 
-pub inline fn only(position: Int) -> u64 {
-  if 0 <= position < 64 { u64(1) << position } else { 0 }
+pub inline fn only(column: i32, word: WordNumber) -> i32 {
+  if column >> 5 == word { i32(1) <<% Int(column & 31) } else { 0 }
 }
 
-// Sets each row's word, given the position of its patch and its own position in that.
-pub inline fn fill(edit patches: [Patch], out: Offset, count: Size, word: fn(Size, Size) -> u64) {
-  for i, edit patch in patches[out..out + count] {
-    var words = [u64(0); patch_rows]
-    for k in 0..patch_rows { words[k] = word(i, k) }
-    patch = words
-  }
-}
+// A tile has up to 16 bands of up to 8 words.
+pub type Bands = u8 where 1 <= it <= 16
+pub type Words = u8 where 1 <= it <= 8
+pub type Stride = u8 where it <= 8
+
+// The list of truths has room for the largest tile after every place, even a small one. So one test
+// of where a place starts does for all of its blocks.
+pub const room = 128
+
+// The blocks that a step writes. Each band starts `stride` blocks after the last.
+pub data Area { out: Offset, bands: Bands, words: Words, stride: Stride }
+
+// A truth that's read. Unless it's wide, one block does for all of a band.
+pub data Input { at: Offset, stride: Stride, is_wide: Bool }
 
 // The last operand is flipped if `is_flipped`.
-pub data Blend { condition: Offset, then: Offset, otherwise: Offset, is_flipped: Bool }
+pub data Blend { condition: Input, then: Input, otherwise: Input, is_flipped: Bool }
 
-inline fn Blend.patch(self, patches: [Patch], i: Size) -> Patch {
-  (chooser, first, second) = (patches[@condition + i], patches[@then + i], patches[@otherwise + i])
-  flip = word_of(@is_flipped)
-  var words = [u64(0); patch_rows]
-  for k in 0..patch_rows {
-    words[k] = chooser[k] & first[k] | ~chooser[k] & (second[k] ^ flip)
+// Calls visit with literals, so that each mix of operands gets a loop with no branches.
+inline fn Blend.with_widths(self, visit: fn(Bool, Bool, Bool)) {
+  match (@condition.is_wide, @then.is_wide, @otherwise.is_wide) {
+    (true, true, true) => visit(true, true, true)
+    (true, true, false) => visit(true, true, false)
+    (true, false, true) => visit(true, false, true)
+    (true, false, false) => visit(true, false, false)
+    (false, true, true) => visit(false, true, true)
+    (false, true, false) => visit(false, true, false)
+    (false, false, true) => visit(false, false, true)
+    (false, false, false) => visit(false, false, false)
   }
-
-  words
 }
 
-pub inline fn blend(edit patches: [Patch], out: Offset, count: Size, work: Blend) {
-  for i in 0..count { patches[out + i] = work.patch(patches, i) }
+inline fn Input.block(self, truths: [Block], band: Size, word: Size, is_wide: Bool) -> Block {
+  start = @at + band * @stride
+  if is_wide { truths[start + word] } else { truths[start] }
+}
+
+// Reads one square, given its row in the tile.
+pub fn Input.at_square(self, truths: [Block], row: Size, column: Size) -> Bool {
+  at = @at + row / block_size * @stride + if @is_wide { column / word_size } else { 0 }
+  (truths[at][row % block_size] >> (column % word_size)) & 1 == 1
+}
+
+inline fn blended(chooser: Block, first: Block, second: Block, flip: i32) -> Block {
+  var block = empty
+  for k in 0..block_size {
+    block[k] = chooser[k] & first[k] | ~chooser[k] & (second[k] ^ flip)
+  }
+
+  block
+}
+
+pub inline fn blend(edit truths: [Block], area: Area, work: Blend) {
+  require Int(area.out) + room <= truths.size, Int(work.condition.at) + room <= truths.size
+  require Int(work.then.at) + room <= truths.size, Int(work.otherwise.at) + room <= truths.size
+
+  flip = word_of(work.is_flipped)
+  work.with_widths((a, b, c) => {
+    for band in 0..Int(area.bands) {
+      start = area.out + band * area.stride
+      for word in 0..8 {
+        if word >= area.words { break }
+        truths[start + word] = blended(
+          work.condition.block(truths, band, word, a),
+          work.then.block(truths, band, word, b),
+          work.otherwise.block(truths, band, word, c),
+          flip,
+        )
+      }
+    }
+  })
 }
 
 // Counts the squares where a blend is true, among the first rows and columns.
-pub inline fn count_true(patches: [Patch], work: Blend, rows: Size, columns: Size) -> u64 {
-  inside = ~from(columns)
-  whole = rows / patch_rows
-  var sums = [u64(0); 8], total: u64 = 0
-  for i in 0..whole {
-    words = work.patch(patches, i)
-    for k in 0..8 {
-      sums[k] +%= u64((words[k] & inside).count_ones()) +% u64((words[k + 8] & inside).count_ones())
-    }
-  }
+pub inline fn count_true(truths: [Block], work: Blend, rows: Size, columns: Size) -> u32 {
+  require 0 < rows <= 256, 0 < columns <= 256, Int(work.condition.at) + room <= truths.size
+  require Int(work.then.at) + room <= truths.size, Int(work.otherwise.at) + room <= truths.size
 
-  left_over = rows % patch_rows
-  if left_over > 0 {
-    words = work.patch(patches, whole)
-    for k in 0..8 {
-      sums[k] +%= u64((if k < left_over { words[k] & inside } else { 0 }).count_ones())
-      sums[k] +%= u64((if k + 8 < left_over { words[k + 8] & inside } else { 0 }).count_ones())
+  flip = word_of(work.is_flipped)
+  last = (columns - 1) / word_size
+  inside_last = i32.wrap(u32.max_value() >> (31 - (columns - 1) % word_size))
+  var sums = [u32(0); block_size], total: u32 = 0
+  work.with_widths((a, b, c) => {
+    for band in 0..(rows + block_size - 1) / block_size {
+      var by_row = [u32(0); block_size]
+      for word in 0..7 {
+        if word >= last { break }
+        block = blended(
+          work.condition.block(truths, band, word, a),
+          work.then.block(truths, band, word, b),
+          work.otherwise.block(truths, band, word, c),
+          flip,
+        )
+        for k in 0..block_size { by_row[k] +%= u32(u32.wrap(block[k]).count_ones()) }
+      }
+
+      block = blended(
+        work.condition.block(truths, band, last, a),
+        work.then.block(truths, band, last, b),
+        work.otherwise.block(truths, band, last, c),
+        flip,
+      )
+      rows_left = i32(rows - band * block_size)
+      for k in 0..block_size {
+        in_row = by_row[k] +% u32(u32.wrap(block[k] & inside_last).count_ones())
+        sums[k] +%= if i32(k) < rows_left { in_row } else { 0 }
+      }
     }
-  }
+  })
 
   for sum in sums { total +%= sum }
   total
@@ -79,195 +144,145 @@ pub inline fn count_true(patches: [Patch], work: Blend, rows: Size, columns: Siz
 
 pub data Comparison { test: Test, left: Operand, right: Operand }
 
-inline fn compared(test: Test, a: Line, b: Line) -> u64 {
-  if test is :less {
-    masks.bitmask_x64(k => a[k] < b[k])
-  } else {
-    masks.bitmask_x64(k => a[k] == b[k])
-  }
+inline fn holds(test: Test, a: i32, b: i32) -> Bool {
+  if test is :less { a < b } else { a == b }
 }
 
-// For operands that don't vary by row.
-pub inline fn compare_columns(
-  edit patches: [Patch],
-  out: Offset,
-  count: Size,
-  lines: [Line],
-  work: Comparison,
-) {
-  word = compared(work.test, lines[work.left.at], lines[work.right.at])
-  fill(edit patches, out, count, (_, _) => word)
+// Calls visit with a literal, so that each test gets a loop with no branches.
+inline fn with_test(test: Test, visit: fn(Test)) {
+  if test is :less { visit(:less) } else { visit(:equal) }
 }
 
-// For operands that have a line for each row.
-pub inline fn compare_squares(
-  edit patches: [Patch],
-  out: Offset,
-  rows: Size,
-  lines: [Line],
-  work: Comparison,
-) {
-  for row in 0..rows {
-    patches[out + row / patch_rows][row % patch_rows] =
-      compared(work.test, fetch(lines, work.left, row), fetch(lines, work.right, row))
-  }
+// Returns one line of a number that doesn't vary by square.
+inline fn line_of(numbers: [Line], operand: Operand, i: Size) -> Line {
+  numbers[operand.at + i * Int(operand.walk is :along)]
 }
 
-// Returns the lanes for one patch, from an operand whose lanes are rows.
-inline fn rows_of(lines: [Line], operand: Operand, patch: Size) -> [i32; patch_rows] {
-  line = lines[operand.at + patch / 4 * Int(operand.walk is :along)]
-  var lanes = [i32(0); patch_rows]
-  for k in 0..patch_rows { lanes[k] = line[patch % 4 * patch_rows + k] }
-  lanes
-}
-
-// For operands that don't vary by column.
+// For operands that don't vary by column. Each of their lines gives four bands.
 pub inline fn compare_rows(
-  edit patches: [Patch],
+  edit truths: [Block],
   out: Offset,
-  count: Size,
-  lines: [Line],
+  count: LineCount,
+  numbers: [Line],
   work: Comparison,
 ) {
-  for i, edit patch in patches[out..out + count] {
-    (a, b) = (rows_of(lines, work.left, i), rows_of(lines, work.right, i))
-    var words = [u64(0); patch_rows]
-    if work.test is :less {
-      for k in 0..patch_rows { words[k] = word_of(a[k] < b[k]) }
-    } else {
-      for k in 0..patch_rows { words[k] = word_of(a[k] == b[k]) }
-    }
+  require Int(out) + room <= truths.size
 
-    patch = words
-  }
+  with_test(work.test, test => {
+    for i in 0..Int(count) {
+      (a, b) = (line_of(numbers, work.left, i), line_of(numbers, work.right, i))
+      for part in 0..4 {
+        var block = empty
+        for k in 0..block_size { block[k] = word_of(holds(test, a[part][k], b[part][k])) }
+        truths[out + 4 * i + part] = block
+      }
+    }
+  })
 }
 
-// How a column's number has to compare with a row's.
-pub type Relation = below | equal | above
-
-pub data Crossing { columns: Offset, relation: Relation, rows: Offset }
-
-// Compares each column's number with each row's.
-pub simd fn cross(edit patches: [Patch], out: Offset, count: Size, lines: [Line], work: Crossing) {
-  simd512.enable()
-  columns = lines[work.columns]
-  first = columns[0]
-  rises = masks.bitmask_x64(k => columns[k] -% i32(k) == first) == all_set
-  falls = masks.bitmask_x64(k => columns[k] +% i32(k) == first) == all_set
-
-  // If the numbers count up or down, each row's word is just a shift.
-  if rises and first <= i32.max_value() - line_size {
-    by_row(edit patches, out, count, lines, work.rows, work.relation, row => Int(row) - first)
-  } else if falls and first >= i32.min_value() + line_size {
-    relation: Relation = match work.relation {
-      :below => :above
-      :equal => :equal
-      :above => :below
-    }
-
-    by_row(edit patches, out, count, lines, work.rows, relation, row => Int(first) - row)
-  } else {
-    cross_any(edit patches, out, count, lines, work)
-  }
-}
-
-// Sets the bits whose positions have this relation to the one that's found for their row.
-inline fn by_row(
-  edit patches: [Patch],
+// For operands that don't vary by row. Each of their lines gives two words.
+pub inline fn compare_columns(
+  edit truths: [Block],
   out: Offset,
-  count: Size,
-  lines: [Line],
-  rows: Offset,
-  relation: Relation,
-  position: fn(i32) -> Int,
+  count: LineCount,
+  numbers: [Line],
+  work: Comparison,
 ) {
-  for i, edit patch in patches[out..out + count] {
-    numbers = rows_of(lines, Operand { at: rows, walk: :along }, i)
-    var words = [u64(0); patch_rows]
-    match relation {
-      :below => for k in 0..patch_rows { words[k] = ~from(position(numbers[k])) }
-      :equal => for k in 0..patch_rows { words[k] = only(position(numbers[k])) }
-      :above => for k in 0..patch_rows { words[k] = from(position(numbers[k]) + 1) }
-    }
+  require Int(out) + room <= truths.size
 
-    patch = words
-  }
+  with_test(work.test, test => {
+    for i in 0..Int(count) {
+      (a, b) = (line_of(numbers, work.left, i), line_of(numbers, work.right, i))
+      for word in 0..2 {
+        low = masks.bitmask_x16(k => holds(test, a[2 * word][k], b[2 * word][k]))
+        high = masks.bitmask_x16(k => holds(test, a[2 * word + 1][k], b[2 * word + 1][k]))
+        truths[out + 2 * i + word] = lines.splat(i32.wrap(u32(high) << block_size | u32(low)))
+      }
+    }
+  })
 }
 
-inline fn cross_any(
-  edit patches: [Patch],
-  out: Offset,
-  count: Size,
-  lines: [Line],
-  work: Crossing,
-) {
-  columns = lines[work.columns]
-  var low = i32.max_value(), high = i32.min_value()
-  for number in columns { (low, high) = (min(low, number), max(high, number)) }
-
-  for i, edit patch in patches[out..out + count] {
-    numbers = rows_of(lines, Operand { at: work.rows, walk: :along }, i)
-
-    // Most patches are wholly inside a shape, or wholly outside it.
-    if masks.bitmask_x16(k => numbers[k] > high) == 0xffff {
-      patch = [word_of(work.relation is :below); patch_rows]
-    } else if masks.bitmask_x16(k => numbers[k] < low) == 0xffff {
-      patch = [word_of(work.relation is :above); patch_rows]
-    } else {
-      for row in 0..patch_rows {
-        number = lines[work.rows + i / 4][i % 4 * patch_rows + row]
-        patch[row] = match work.relation {
-          :below => masks.bitmask_x64(k => columns[k] < number)
-          :equal => masks.bitmask_x64(k => columns[k] == number)
-          :above => masks.bitmask_x64(k => columns[k] > number)
+// For one band of operands that vary by square. The run counts their lines.
+pub inline fn compare_squares(edit truths: [Block], run: Run, numbers: [Line], work: Comparison) {
+  (left, right) = (work.left.for_band(run.band), work.right.for_band(run.band))
+  with_test(work.test, test => {
+    var block = empty
+    for i in 0..run.count {
+      (a, b) = (left.fetch(numbers, u8(i)), right.fetch(numbers, u8(i)))
+      first_bit = i32(1) <<% Int(i % 8 * 4)
+      if i % 8 == 0 { block = empty }
+      for part in 0..4 {
+        bit = first_bit <<% part
+        for k in 0..block_size {
+          block[k] = if holds(test, a[part][k], b[part][k]) { block[k] | bit } else { block[k] }
         }
       }
+
+      truths[run.out + i / 8] = block
     }
-  }
+  })
 }
 
-pub data Selection { condition: Offset, then: Operand, otherwise: Operand }
+pub data Selection { condition: Input, then: Operand, otherwise: Operand }
 
-// For lines whose lanes are columns. There's one for each row, or only one if the rows are alike.
-pub inline fn select(
-  edit lines: [Line],
-  out: Offset,
-  count: Size,
-  patches: [Patch],
-  work: Selection,
-) {
-  for row in 0..count {
-    word = patches[work.condition + row / patch_rows][row % patch_rows]
-    (a, b) = (fetch(lines, work.then, row), fetch(lines, work.otherwise, row))
-    var line = [i32(0); line_size]
-    for quarter in 0..4 {
-      chooser = u16.wrap(word >> (16 * quarter))
-      for k in 0..16 {
-        at = 16 * quarter + k
-        line[at] = if (chooser >> k) & 1 != 0 { a[at] } else { b[at] }
-      }
-    }
-
-    lines[out + row] = line
-  }
-}
-
-// For lines whose lanes are rows. The count is of patches.
+// For a result that doesn't vary by column.
 pub inline fn select_rows(
-  edit lines: [Line],
+  edit numbers: [Line],
   out: Offset,
-  count: Size,
-  patches: [Patch],
+  count: LineCount,
+  truths: [Block],
   work: Selection,
 ) {
-  for i, words in patches[work.condition..work.condition + count] {
-    (a, b) = (rows_of(lines, work.then, i), rows_of(lines, work.otherwise, i))
-    var lanes = [i32(0); patch_rows]
-    for k in 0..patch_rows {
-      lanes[k] = if u32.wrap(words[k]) != 0 { a[k] } else { b[k] }
+  for i in 0..Int(count) {
+    (a, b) = (line_of(numbers, work.then, i), line_of(numbers, work.otherwise, i))
+    edit line = numbers[out + i]
+    for part in 0..4 {
+      line[part] =
+        blended(work.condition.block(truths, 4 * i + part, 0, false), a[part], b[part], 0)
     }
+  }
+}
 
-    edit line = lines[out + i / 4]
-    for k in 0..patch_rows { line[i % 4 * patch_rows + k] = lanes[k] }
+// For a result that doesn't vary by row.
+pub inline fn select_columns(
+  edit numbers: [Line],
+  out: Offset,
+  count: LineCount,
+  truths: [Block],
+  work: Selection,
+) {
+  for i in 0..Int(count) {
+    (a, b) = (line_of(numbers, work.then, i), line_of(numbers, work.otherwise, i))
+    edit line = numbers[out + i]
+    for part in 0..4 {
+      word = work.condition.block(truths, 0, 2 * i + part / 2, work.condition.is_wide)[0]
+      chooser = u16.wrap(word >> (part % 2 * block_size))
+      var block = empty
+      for k in 0..block_size {
+        block[k] = if (chooser >> k) & 1 != 0 { a[part][k] } else { b[part][k] }
+      }
+
+      line[part] = block
+    }
+  }
+}
+
+// For one band of a result that varies by square.
+pub inline fn select_squares(edit numbers: [Line], run: Run, truths: [Block], work: Selection) {
+  (then, otherwise) = (work.then.for_band(run.band), work.otherwise.for_band(run.band))
+  for i in 0..run.count {
+    chooser = work.condition.block(truths, run.band, i / 8, work.condition.is_wide)
+    (a, b) = (then.fetch(numbers, u8(i)), otherwise.fetch(numbers, u8(i)))
+    first_bit = i32(1) <<% Int(i % 8 * 4)
+    edit line = numbers[run.out + i]
+    for part in 0..4 {
+      bit = first_bit <<% part
+      var block = empty
+      for k in 0..block_size {
+        block[k] = if chooser[k] & bit != 0 { a[part][k] } else { b[part][k] }
+      }
+
+      line[part] = block
+    }
   }
 }

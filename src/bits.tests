@@ -1,64 +1,34 @@
-import arrays
-
-const blank = [u64(0); patch_rows]
-
-fn bit(patches: [Patch], row: Size, column: Size) -> Bool {
-  (patches[row / patch_rows][row % patch_rows] >> column) & 1 == 1
-}
-
-fn expect_crossed(columns: Line, rows: Line) {
-  for relation in Relation.all {
-    var patches = [blank; 4]
-    cross(edit patches, 0, 4, [columns, rows], Crossing { columns: 0, relation, rows: 1 })
-    for row, right in rows {
-      for column, left in columns {
-        expect bit(patches, row, column) == match relation {
-          :below => left < right
-          :equal => left == right
-          :above => left > right
-        }
-      }
-    }
-  }
-}
-
-test "columns that count up or down, even past the ends of the numbers" {
-  first = each(i32(0), -2_147_483_648, -2_147_483_600, 2_147_483_583, 2_147_483_600, 2_147_483_647)
-  step = each(i32(1), -1, 2, 0)
-  for start in [i32(-80), -31, 20, 2_147_483_647] {
-    expect_crossed(
-      arrays.filled_by(k => first +% step *% i32(k)),
-      arrays.filled_by(k => first +% start +% i32(k)),
-    )
-  }
-}
-
-test "any columns against any rows" (columns: Line, rows: Line) { expect_crossed(columns, rows) }
-
 test "a blend is counted only inside the grid" (
-  patches: [Patch; 6],
-  is_flipped: Bool,
+  blocks: [Block; 12],
+  flags: [Bool; 4],
   a: u8,
   b: u8,
 ) {
-  (rows, columns) = (Int(a % 33), Int(b % 65))
-  work = Blend { condition: 0, then: 2, otherwise: 4, is_flipped }
-  var blended = patches, expected = 0
-  blend(edit blended, 0, 2, work)
+  (rows, columns) = (1 + Int(a % 32), 1 + Int(b % 64))
+  work = Blend {
+    condition: Input { at: 0, stride: 2, is_wide: flags[0] },
+    then: Input { at: 4, stride: 0, is_wide: flags[1] },
+    otherwise: Input { at: 8, stride: 2, is_wide: flags[2] },
+    is_flipped: flags[3],
+  }
+
+  var truths = [empty; 12 + room], expected: u32 = 0
+  truths[..12].copy_from(blocks)
+  blend(edit truths, Area { out: 12, bands: 2, words: 2, stride: 2 }, work)
   for row in 0..rows {
     for column in 0..columns {
-      is_true = if bit(patches, row, column) {
-        bit(patches[2..], row, column)
+      is_true = if work.condition.at_square(truths, row, column) {
+        work.then.at_square(truths, row, column)
       } else {
-        bit(patches[4..], row, column) != is_flipped
+        work.otherwise.at_square(truths, row, column) != work.is_flipped
       }
 
-      expect bit(blended, row, column) == is_true
-      expected += Int(is_true)
+      expect Input { at: 12, stride: 2, is_wide: true }.at_square(truths, row, column) == is_true
+      expected += u32(is_true)
     }
   }
 
-  expect count_true(patches, work, rows, columns) == u64(expected)
+  expect count_true(truths, work, rows, columns) == expected
 }
 
 test "selecting by a comparison gives the minimum, whatever the lanes stand for" (
@@ -67,20 +37,25 @@ test "selecting by a comparison gives the minimum, whatever the lanes stand for"
 ) {
   (left, right) = (Operand { at: 0, walk: :along }, Operand { at: 1, walk: :along })
   comparison = Comparison { test: :less, left, right }
-  selection = Selection { condition: 0, then: left, otherwise: right }
-  var lines = [a, b, a], patches = [blank; 4]
-  least: Line = arrays.filled_by(k => min(a[k], b[k]))
-  match each("columns", "squares", "rows") {
-    "columns" => compare_columns(edit patches, 0, 1, lines, comparison)
-    "squares" => compare_squares(edit patches, 0, 1, lines, comparison)
+  condition = Input { at: 0, stride: 1, is_wide: true }
+  selection = Selection { condition, then: left, otherwise: right }
+  var numbers = [a, b, a], truths = [empty; room]
+  match each("rows", "columns", "squares") {
+    "rows" => {
+      compare_rows(edit truths, 0, 1, numbers, comparison)
+      select_rows(edit numbers, 2, 1, truths, selection)
+    }
+    "columns" => {
+      compare_columns(edit truths, 0, 1, numbers, comparison)
+      select_columns(edit numbers, 2, 1, truths, selection)
+    }
     else => {
-      compare_rows(edit patches, 0, 4, lines, comparison)
-      select_rows(edit lines, 2, 4, patches, selection)
-      expect lines[2] == least
-      return
+      compare_squares(edit truths, Run { out: 0, count: 1 }, numbers, comparison)
+      select_squares(edit numbers, Run { out: 2, count: 1 }, truths, selection)
     }
   }
 
-  select(edit lines, 2, 1, patches, selection)
-  expect lines[2] == least
+  for part in 0..4 {
+    for k in 0..block_size { expect numbers[2][part][k] == min(a[part][k], b[part][k]) }
+  }
 }

@@ -219,9 +219,8 @@ pub fn Circuit.either(edit self, a: Truth, b: Truth) -> Truth { @blend(a, yes, b
 
 pub fn Circuit.differ(edit self, a: Truth, b: Truth) -> Truth { @blend(a, b.flipped(), b) }
 
-pub fn Circuit.target(edit self, plane: Plane, changes_with_size: Bool) -> Truth {
-  varies = if changes_with_size { by_square | @by_grid() } else { by_square }
-  truth_of(@add(Entry { gate: :target(plane), varies }))
+pub fn Circuit.target(edit self, plane: Plane, varies: Varies) -> Truth {
+  truth_of(@add(Entry { gate: :target(plane), varies: varies & (by_square | @by_grid()) }))
 }
 
 // If it's flipped, the gate counts all of the other squares.
@@ -234,7 +233,8 @@ pub fn Circuit.count(edit self, truth: Truth) -> Count {
     else => (:count(truth_of(truth.gate()), no, yes), not truth.is_flipped())
   }
 
-  Count { gate: @add(Entry { gate, varies: by_square | @by_grid() }), is_flipped }
+  varies = @entries[truth.gate()].varies | @by_grid()
+  Count { gate: @add(Entry { gate, varies }), is_flipped }
 }
 
 fn Circuit.by_grid(self) -> Varies {

@@ -1,8 +1,6 @@
 // Runs a formula over whole grids, to paint them or to count their wrong squares.
-import ./bits { patch_rows }
 import ./circuit { Circuit, Count, GateId, Number, Truth }
 import ./formula { Formula }
-import ./lines { Offset, Operand, line_size }
 import ./lowering { Outcome }
 import ./machine { Machine }
 import ./nudge { Nudge }
@@ -25,30 +23,31 @@ pub fn paint(formula: Formula, size: GridSize) -> List<Square> {
     [GateId(number), faults.is_present.gate(), faults.is_bad_shift.gate()],
     1,
   )
-  walk = program.walk_for(program.shape_of(gates.entry(number).varies), :squares)
+  values = compiled.operand(number, :squares, gates)
+  (faulty, shifts) =
+    (compiled.input(faults.is_present, gates), compiled.input(faults.is_bad_shift, gates))
 
-  var runner = Machine.new(compiled), squares = List.filled(size * size, Square.value(0))
-  machine.each_tile(compiled, size, (top, left) => {
-    runner.run(compiled.once, Tile { size, top, left }, compiled.tile_rows)
-    for row in 0..min(compiled.tile_rows, size - top) {
-      values = lines.fetch(runner.lines, Operand { at: compiled.places[0], walk }, row)
-      faulty = word_at(runner, compiled.places[1], faults.is_present, row)
-      shifts = word_at(runner, compiled.places[2], faults.is_bad_shift, row)
-      for column in 0..min(line_size, size - left) {
-        squares[(top + row) * size + left + column] = if (faulty >> column) & 1 == 0 {
-          :value(values[column])
+  var runner = Machine.new(compiled), squares = List<Square>()
+  squares.reserve(size * size)
+  tile_rows = compiled.layout.tile_rows()
+  for row in 0..size {
+    within = row % tile_rows
+    if within == 0 { runner.run(compiled.once, Tile { size, top: u8(row) }) }
+    for column in 0..size {
+      squares.push(
+        if faulty.at_square(runner.truths, within, column) == faults.is_present.is_flipped() {
+          :value(values.at_square(runner.numbers, within, column))
+        } else if shifts.at_square(runner.truths, within, column)
+            == faults.is_bad_shift.is_flipped() {
+          :fault(:division_by_zero)
         } else {
-          :fault(if (shifts >> column) & 1 == 0 { :division_by_zero } else { :bad_shift })
+          :fault(:bad_shift)
         }
-      }
+      )
     }
-  })
+  }
 
   squares
-}
-
-fn word_at(runner: Machine, place: Offset, truth: Truth, row: Size) -> u64 {
-  runner.patches[place + row / patch_rows][row % patch_rows] ^ bits.word_of(truth.is_flipped())
 }
 
 // Counts the squares that don't have the target's color, at each of these rising sizes.
@@ -63,7 +62,7 @@ pub fn count_wrong(formula: Formula, puzzle: Puzzle, sizes: [GridSize]) -> List<
     compiled = program.compile(gates, [wrong.gate], group.size)
     var runner = Machine.new(compiled, puzzle)
     sweep(compiled, edit runner, group, (at, edit found) => {
-      counts[first + at] += Size(replace(edit found[0], 0))
+      counts[first + at] += replace(edit found[0], 0)
     })
 
     if wrong.is_flipped {
@@ -120,7 +119,7 @@ fn add_batch(
   sweep(compiled, edit runner, sizes, (_, edit _) => {})
   squares = sizes.sum(size => size * size)
   for i, count in wrong {
-    counted = Size(runner.counts[compiled.places[i]])
+    counted = runner.counts[compiled.places[count.gate]]
     totals[i] += if count.is_flipped { squares - counted } else { counted }
   }
 
@@ -161,16 +160,19 @@ inline fn sweep(
   compiled: Program,
   edit runner: Machine,
   sizes: [GridSize],
-  visit: fn(Size, edit [u64]),
+  visit: fn(Size, edit [Size]),
 ) {
   largest = sizes[sizes.size - 1]
-  machine.each_tile(compiled, largest, (top, left) => {
-    runner.run(compiled.once, Tile { size: largest, top, left }, compiled.tile_rows)
-    for at in sizes.partition_point(size => size <= max(top, left))..sizes.size {
-      runner.run(compiled.each_size, Tile { size: sizes[at], top, left }, compiled.tile_rows)
+  var top = 0
+  while top < largest {
+    runner.run(compiled.once, Tile { size: largest, top: u8(top) })
+    for at in sizes.partition_point(size => size <= top)..sizes.size {
+      runner.run(compiled.each_size, Tile { size: sizes[at], top: u8(top) })
       visit(at, edit runner.counts)
     }
-  })
+
+    top += compiled.layout.tile_rows()
+  }
 }
 
 // Returns where an outcome isn't the target's color.
@@ -183,9 +185,9 @@ fn mismatch(edit gates: Circuit, outcome: Outcome, puzzle: Puzzle) -> Truth {
     misses[color] = gates.either(outcome.faults.is_present, matches.flipped())
   }
 
-  low = gates.target(:low, stencil.changes_with_size(puzzle))
+  low = gates.target(:low, stencil.varies(puzzle, :low))
   first_two = gates.blend(low, misses[1], misses[0])
   if colors == 2 { return first_two }
   others = if colors == 3 { misses[2] } else { gates.blend(low, misses[3], misses[2]) }
-  gates.blend(gates.target(:high, stencil.changes_with_size(puzzle)), others, first_two)
+  gates.blend(gates.target(:high, stencil.varies(puzzle, :high)), others, first_two)
 }

@@ -97,7 +97,7 @@ test "generated formulas are counted at several sizes at once" (
 
 test "counts are added up over tiles, tall or short" {
   text = each("r + c < n", "r * c % n % 2", "(r * c + 1) * ((r ^ c) + (r | c) * (r & c)) / 7 % 2")
-  expect_plain_counts(text, :scotland, [1, 63, 64, 65, 129, 256])
+  expect_plain_counts(text, :scotland, [1, 31, 32, 33, 63, 64, 65, 129, 256])
 }
 
 test "sizes that a long formula names are counted apart from the rest" {

@@ -4,28 +4,77 @@
 // or a bad shift leaves a meaningless number in its lane, and lowering.stet keeps track of where.
 import ./bounds { Operation }
 
+pub const block_size = 16
+
+// One AVX-512 vector, or two of AVX2's.
+pub type Block = [i32; block_size]
+
+// Its lanes are 64 rows, or 64 columns. If a number varies by square, each block is the same 16
+// rows of one column, and so a line has four columns.
+pub type Line = [Block; 4]
+
 pub const line_size = 64
 
-// Four AVX-512 vectors, or eight of AVX2's. Its lanes are 64 rows, or 64 columns.
-pub type Line = [i32; line_size]
+// How many lines it takes to hold a tile's rows, or its columns.
+pub type LineCount = u8 where 1 <= it <= 4
 
-// A position in the one list that has all of a program's lines.
+// A position in the one list that has all of a program's lines, or all of its truths.
 pub type Offset = u32
 
 // How an operand supplies each line of a step's work.
 pub type Walk =
   | along    // It has a line for each.
-  | repeat   // It has one line for all.
-  | uniform  // So does this, and all of its lanes are the same.
-  | spread   // It has a lane for each, which is copied across the line.
+  | uniform  // It has one line for all, whose lanes are all the same.
+  | rows     // It has one block for all.
+  | columns  // It has a lane for each block.
 
-pub data Operand { at: Offset, walk: Walk }
+// The stride is how many blocks further on it is for each 16 rows.
+pub data Operand { at: Offset, walk: Walk, stride: u16 = 0 }
 
-pub inline fn fetch(lines: [Line], operand: Operand, i: Size) -> Line {
-  at = Int(operand.at)
-  if operand.walk is :spread { return [lines[at + i / line_size][i % line_size]; line_size] }
-  lines[at + i * Int(operand.walk is :along)]
+// An operand, for one run of lines. `at` counts blocks.
+pub data Source { at: Size, walk: Walk }
+
+// A band is 16 rows.
+pub inline fn Operand.for_band(self, band: u8) -> Source {
+  Source { at: 4 * Int(@at) + Int(band) * @stride, walk: @walk }
 }
+
+pub inline fn Source.fetch(self, lines: [Line], i: u8) -> Line {
+  first = @at / 4
+  if @walk is :along { return lines[first + i] }
+  if @walk is not :columns { return [lines[first][@at % 4]; 4] }
+  var line = blank
+  for part in 0..4 {
+    line[part] = [lines[first + i / 16][i / 4 % 4][i % 4 * 4 + part]; block_size]
+  }
+
+  line
+}
+
+// Reads one square, given its row in the tile. The operand has to be for a step on squares.
+pub fn Operand.at_square(self, lines: [Line], row: Size, column: Size) -> i32 {
+  first = @for_band(u8(row / block_size)).at
+  (block, lane) = match @walk {
+    :along => (first + column, row % block_size)
+    :uniform | :rows => (first, row % block_size)
+    :columns => (first + column / block_size, column % block_size)
+  }
+
+  lines[block / 4][block % 4][lane]
+}
+
+pub const blank: Line = [[0; block_size]; 4]
+
+pub inline fn splat(value: i32) -> Block {
+  var block = [i32(0); block_size]
+  for k in 0..block_size { block[k] = value }
+  block
+}
+
+pub inline fn filled(value: i32) -> Line { [splat(value); 4] }
+
+// The lines that a step writes in one run.
+pub data Run { out: Size, count: u8, band: u8 = 0 }
 
 // An F32 has the precision to divide a number that's no further than this from 0.
 pub const max_small = 1 << 20
@@ -33,48 +82,42 @@ pub const max_small = 1 << 20
 // If `is_small`, the left operand is within max_small of 0 wherever its result matters.
 pub data Arithmetic { operation: Operation, left: Operand, right: Operand, is_small: Bool }
 
-pub inline fn compute(edit lines: [Line], out: Offset, count: Size, work: Arithmetic) {
+pub inline fn compute(edit lines: [Line], run: Run, work: Arithmetic) {
   match work.operation {
-    :add => zip(edit lines, out, count, work, (a, b) => a +% b)
-    :subtract => zip(edit lines, out, count, work, (a, b) => a -% b)
-    :multiply => zip(edit lines, out, count, work, (a, b) => a *% b)
-    :divide | :remainder => divide(edit lines, out, count, work)
-    :shift_left => zip(edit lines, out, count, work, (a, b) => a <<% Int(b & 31))
-    :shift_right => zip(edit lines, out, count, work, (a, b) => a >> Int(b & 31))
-    :bit_and => zip(edit lines, out, count, work, (a, b) => a & b)
-    :bit_or => zip(edit lines, out, count, work, (a, b) => a | b)
-    :bit_xor => zip(edit lines, out, count, work, (a, b) => a ^ b)
-    :minimum => zip(edit lines, out, count, work, (a, b) => min(a, b))
-    :maximum => zip(edit lines, out, count, work, (a, b) => max(a, b))
-    :absolute => zip(edit lines, out, count, work, (a, _) => max(a, 0 -% a))
+    :add => zip(edit lines, run, work, (a, b) => a +% b)
+    :subtract => zip(edit lines, run, work, (a, b) => a -% b)
+    :multiply => zip(edit lines, run, work, (a, b) => a *% b)
+    :divide | :remainder => divide(edit lines, run, work)
+    :shift_left => zip(edit lines, run, work, (a, b) => a <<% Int(b & 31))
+    :shift_right => zip(edit lines, run, work, (a, b) => a >> Int(b & 31))
+    :bit_and => zip(edit lines, run, work, (a, b) => a & b)
+    :bit_or => zip(edit lines, run, work, (a, b) => a | b)
+    :bit_xor => zip(edit lines, run, work, (a, b) => a ^ b)
+    :minimum => zip(edit lines, run, work, (a, b) => min(a, b))
+    :maximum => zip(edit lines, run, work, (a, b) => max(a, b))
+    :absolute => zip(edit lines, run, work, (a, _) => max(a, 0 -% a))
   }
 }
 
 // Vectors can't divide integers, but they can divide floats, and that's exact here. A quotient that
 // isn't whole is at least 1 / |b| from a whole number, and each way below is off by less.
-inline fn divide(edit lines: [Line], out: Offset, count: Size, work: Arithmetic) {
+inline fn divide(edit lines: [Line], run: Run, work: Arithmetic) {
   if not work.is_small {
-    divide_by(edit lines, out, count, work, (a, b) => any_quotient(a, b))
+    divide_by(edit lines, run, work, (a, b) => any_quotient(a, b))
   } else if work.right.walk is :uniform {
     // It's a little too large, so that a whole quotient isn't rounded down to the one below.
-    reciprocal = F32(1.0 + 1.0 / 4_194_304.0) / F32(lines[work.right.at][0])
-    divide_by(edit lines, out, count, work, (a, _) => truncated(F32(a) * reciprocal))
+    reciprocal = F32(1.0 + 1.0 / 4_194_304.0) / F32(lines[work.right.at][0][0])
+    divide_by(edit lines, run, work, (a, _) => truncated(F32(a) * reciprocal))
   } else {
-    divide_by(edit lines, out, count, work, (a, b) => truncated(F32(a) / F32(b)))
+    divide_by(edit lines, run, work, (a, b) => truncated(F32(a) / F32(b)))
   }
 }
 
-inline fn divide_by(
-  edit lines: [Line],
-  out: Offset,
-  count: Size,
-  work: Arithmetic,
-  quotient: fn(i32, i32) -> i32,
-) {
+inline fn divide_by(edit lines: [Line], run: Run, work: Arithmetic, quotient: fn(i32, i32) -> i32) {
   if work.operation is :divide {
-    zip(edit lines, out, count, work, (a, b) => quotient(a, b))
+    zip(edit lines, run, work, (a, b) => quotient(a, b))
   } else {
-    zip(edit lines, out, count, work, (a, b) => a -% quotient(a, b) *% b)
+    zip(edit lines, run, work, (a, b) => a -% quotient(a, b) *% b)
   }
 }
 
@@ -88,28 +131,29 @@ inline fn any_quotient(a: i32, b: i32) -> i32 {
   if b == -1 { 0 -% a } else { whole }
 }
 
-inline fn zip(
-  edit lines: [Line],
-  out: Offset,
-  count: Size,
-  work: Arithmetic,
-  apply: fn(i32, i32) -> i32,
-) {
-  for i in 0..count {
-    (a, b) = (fetch(lines, work.left, i), fetch(lines, work.right, i))
-    var line = [i32(0); line_size]
-    for k in 0..line_size { line[k] = apply(a[k], b[k]) }
-    lines[out + i] = line
+inline fn zip(edit lines: [Line], run: Run, work: Arithmetic, apply: fn(i32, i32) -> i32) {
+  (left, right) = (work.left.for_band(run.band), work.right.for_band(run.band))
+  for i in 0..run.count {
+    (a, b) = (left.fetch(lines, u8(i)), right.fetch(lines, u8(i)))
+    edit line = lines[run.out + i]
+    for part in 0..4 {
+      var block = [i32(0); block_size]
+      for k in 0..block_size { block[k] = apply(a[part][k], b[part][k]) }
+      line[part] = block
+    }
   }
 }
 
 // Fills the lines with first, first + 1 and so on.
-pub inline fn count_up(edit lines: [Line], out: Offset, count: Size, first: u8) {
-  require count <= 4
-
+pub inline fn count_up(edit lines: [Line], out: Offset, count: LineCount, first: u8) {
   for i in 0..count {
-    var line = [i32(0); line_size]
-    for k in 0..line_size { line[k] = i32(first + i * line_size + k) }
-    lines[out + i] = line
+    for part in 0..4 {
+      var block = [i32(0); block_size]
+      for k in 0..block_size {
+        block[k] = i32(first + Int(i) * line_size + part * block_size) + i32(k)
+      }
+
+      lines[out + i][part] = block
+    }
   }
 }

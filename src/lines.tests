@@ -6,25 +6,26 @@ const edges: [i32; 16] = [
   2_147_483_646, 2_147_483_647,
 ]
 
-const edge_line: Line = arrays.filled_by(k => edges[k % 16])
+pub type Lanes = [i32; line_size]
+
+const edge_line: Lanes = arrays.filled_by(k => edges[k % 16])
+
+pub fn line_of(lanes: Lanes) -> Line {
+  arrays.filled_by(part => arrays.filled_by(k => lanes[part * block_size + k]))
+}
 
 // Tries each way of dividing that these operands allow.
-fn expect_plain_answers(operation: Operation, left: Line, right: Line) {
+fn expect_plain_answers(operation: Operation, left: Lanes, right: Lanes) {
   walk: Walk = if right.all(number => number == right[0]) { :uniform } else { :along }
+  operands = (Operand { at: 0, walk: :along }, Operand { at: 1, walk })
   for is_small in [false, true] {
-    var lines = [left, right, left]
-    operands = (Operand { at: 0, walk: :along }, Operand { at: 1, walk })
-    compute(edit lines, 2, 1, Arithmetic {
-      operation,
-      left: operands.0,
-      right: operands.1,
-      is_small,
-    })
-
+    var lines = [line_of(left), line_of(right), blank]
+    work = Arithmetic { operation, left: operands.0, right: operands.1, is_small }
+    compute(edit lines, Run { out: 2, count: 1 }, work)
     for k in 0..line_size {
       if is_small and left[k].abs() > max_small { continue }
       expected = bounds.plain_result(operation, left[k], right[k]) else continue
-      expect lines[2][k] == expected
+      expect lines[2][k / block_size][k % block_size] == expected
     }
   }
 }
@@ -37,18 +38,18 @@ test "every operation on every pair of edge values" {
   }
 }
 
-test "operations on any values" (operation: Operation, left: Line, right: Line) {
+test "operations on any values" (operation: Operation, left: Lanes, right: Lanes) {
   expect_plain_answers(operation, left, right)
 }
 
 // A float's rounding would show where a quotient is only just short of a whole number.
 fn expect_exact_division(divisor: i32, limit: Int) {
-  dividends: Line = arrays.filled_by(k => {
+  dividends: Lanes = arrays.filled_by(k => {
     end = if k < 32 { limit - 1 } else { -limit }
     i32.wrap((end / divisor - k % 32 / 8 * end.sign()) * divisor + k % 8 - 4)
   })
 
-  varied: Line = arrays.filled_by(k => if k == 0 { 0 } else { divisor })
+  varied: Lanes = arrays.filled_by(k => if k == 0 { 0 } else { divisor })
   for operation in [Operation.divide, :remainder] {
     expect_plain_answers(operation, dividends, [divisor; line_size])
     expect_plain_answers(operation, dividends, varied)
@@ -67,11 +68,13 @@ test "division by every size" {
   for divisor in 1..=256 { expect_exact_division(i32(divisor), max_small) }
 }
 
-test "a spread operand gives each line one of its lanes" {
-  var lines = [[i32(0); line_size]; 70]
+test "a row's number and a column's meet at their square" {
+  var lines = [blank; 40]
   count_up(edit lines, 0, 2, 100)
-  operands = (Operand { at: 0, walk: :spread }, Operand { at: 0, walk: :repeat })
-  work = Arithmetic { operation: :multiply, left: operands.0, right: operands.1, is_small: false }
-  compute(edit lines, 2, 68, work)
-  expect lines[2][0] == 100 * 100 and lines[69][5] == 167 * 105
+  (left, right) = (Operand { at: 0, walk: :rows, stride: 1 }, Operand { at: 0, walk: :columns })
+  work = Arithmetic { operation: :multiply, left, right, is_small: false }
+  compute(edit lines, Run { out: 2, count: 32, band: 5 }, work)
+  for column in 0..128 {
+    expect Operand { at: 2, walk: :along }.at_square(lines, 3, column) == 183 * i32(100 + column)
+  }
 }

@@ -1,85 +1,112 @@
 // Runs a program's steps on one tile.
 import cpu/simd512
-import ./bits { Patch, patch_rows }
-import ./lines { Line, line_size }
-import ./program { Program, Shape, Step }
+import ./bits { Area, word_size }
+import ./crossing
+import ./lines { Block, Line, Run, block_size, line_size }
+import ./program { Layout, Program, Shape, Step }
 import ./puzzle { Puzzle }
 import ./stencil { Tile }
 
 // The counts add up from tile to tile, and the rest is overwritten.
-pub data Machine { puzzle: Puzzle, lines: List<Line>, patches: List<Patch>, counts: List<u64> }
+pub data Machine {
+  puzzle: Puzzle,
+  layout: Layout,
+  numbers: List<Line>,
+  truths: List<Block>,
+  counts: List<Size>,
+}
 
 // The puzzle only matters to a program that reads the target.
 pub fn Machine.new(program: Program, puzzle: Puzzle = :poland) -> Machine {
   Machine {
     puzzle,
-    lines: List.filled(program.lines, [i32(0); line_size]),
-    patches: List.filled(program.patches, [u64(0); patch_rows]),
-    counts: List.filled(program.counts, u64(0)),
+    layout: program.layout,
+    numbers: List.filled(program.lines, lines.blank),
+    truths: List.filled(program.blocks + bits.room, bits.empty),
+    counts: List.filled(program.counts, Size(0)),
   }
 }
 
-// Calls visit with the top and the left of each tile of a grid.
-pub inline fn each_tile(program: Program, size: Size, visit: fn(u8, u8)) {
-  var top = 0
-  while top < size {
-    for left in 0..size by line_size { visit(u8(top), u8(left)) }
-    top += program.tile_rows
-  }
-}
-
-pub fn Machine.run(edit self, steps: [Step], tile: Tile, tile_rows: Size) {
-  rows = min(tile_rows, tile.size - tile.top)
-  run(steps, tile, rows, @puzzle, edit @lines, edit @patches, edit @counts)
+pub fn Machine.run(edit self, steps: [Step], tile: Tile) {
+  run(steps, tile, @layout, @puzzle, edit @numbers, edit @truths, edit @counts)
 }
 
 // The lanes and the bits that are past the grid's edge may hold anything.
 simd fn run(
   steps: [Step],
   tile: Tile,
-  rows: Size,
+  layout: Layout,
   puzzle: Puzzle,
   edit numbers: [Line],
-  edit patches: [Patch],
-  edit counts: [u64],
+  edit truths: [Block],
+  edit counts: [Size],
 ) {
-  require 0 < rows <= 256, tile.left < tile.size
+  require tile.top < tile.size
 
   simd512.enable()
-  patch_count = rows.ceil_div(patch_rows)
-  row_lines = rows.ceil_div(line_size)
+  (size, rows) = (tile.size, min(layout.tile_rows(), tile.size - tile.top))
+  (bands, words) = (u8((rows + 15) / block_size), u8((size + 31) / word_size))
+  lines_by_shape = [1, u8((rows + 63) / line_size), u8((size + 63) / line_size), u8((size + 3) / 4)]
   for step in steps {
-    out = step.out
-    match step.work {
-      :constant(value) => { numbers[out] = [value; line_size] }
-      :size => { numbers[out] = [i32(tile.size); line_size] }
-      :row_numbers => lines.count_up(edit numbers, out, row_lines, tile.top)
-      :column_numbers => lines.count_up(edit numbers, out, 1, tile.left)
-      :compute_uniform(work) => {
-        value = work.operation.apply(numbers[work.left.at][0], numbers[work.right.at][0])
-        numbers[out] = [value; line_size]
-      }
-      :compute(work, shape) => {
-        count = match shape {
-          :rows => row_lines
-          :squares => rows
-          else => 1
-        }
+    (out, shape) = (step.out, step.shape)
+    line_count = lines_by_shape[Int(shape)]
+    passes = if shape is :squares { bands } else { 1 }
+    area = Area {
+      out,
+      bands: if shape is :rows | :squares { bands } else { 1 },
+      words: if shape is :columns | :squares { words } else { 1 },
+      stride: layout.truth_stride(shape),
+    }
 
-        lines.compute(edit numbers, out, count, work)
+    match step.work {
+      :constant(value) => { numbers[out] = lines.filled(value) }
+      :size => { numbers[out] = lines.filled(i32(size)) }
+      :count_up =>
+        lines.count_up(edit numbers, out, line_count, if shape is :rows { tile.top } else { 0 })
+      :compute(work) if shape is :uniform => {
+        (a, b) = (numbers[work.left.at][0][0], numbers[work.right.at][0][0])
+        numbers[out] = lines.filled(work.operation.apply(a, b))
       }
-      :select(work, :rows) => bits.select_rows(edit numbers, out, patch_count, patches, work)
-      :select(work, shape) =>
-        bits.select(edit numbers, out, if shape is :squares { rows } else { 1 }, patches, work)
-      :nowhere => bits.fill(edit patches, out, patch_count, (_, _) => 0)
-      :compare(work, :rows) => bits.compare_rows(edit patches, out, patch_count, numbers, work)
-      :compare(work, :squares) => bits.compare_squares(edit patches, out, rows, numbers, work)
-      :compare(work, _) => bits.compare_columns(edit patches, out, patch_count, numbers, work)
-      :cross(work) => bits.cross(edit patches, out, patch_count, numbers, work)
-      :blend(work) => bits.blend(edit patches, out, patch_count, work)
-      :target(plane) => stencil.paint(puzzle, plane, tile, edit patches, out, patch_count)
+      :compute(work) => for band in 0..passes {
+        first = out + Int(band) * layout.band_lines()
+        lines.compute(edit numbers, Run { out: first, count: line_count, band: u8(band) }, work)
+      }
+      :select(work) => match shape {
+        :uniform | :rows => bits.select_rows(edit numbers, out, line_count, truths, work)
+        :columns => bits.select_columns(edit numbers, out, line_count, truths, work)
+        :squares => for band in 0..bands {
+          first = out + Int(band) * layout.band_lines()
+          bits.select_squares(
+            edit numbers,
+            Run { out: first, count: line_count, band: u8(band) },
+            truths,
+            work,
+          )
+        }
+      }
+      :nowhere => { truths[out] = bits.empty }
+      :compare(work) => match shape {
+        :uniform | :rows => bits.compare_rows(edit truths, out, line_count, numbers, work)
+        :columns => bits.compare_columns(edit truths, out, line_count, numbers, work)
+        :squares => for band in 0..bands {
+          first = out + Int(band) * layout.words
+          bits.compare_squares(
+            edit truths,
+            Run { out: first, count: line_count, band: u8(band) },
+            numbers,
+            work,
+          )
+        }
+      }
+      :cross(work) => crossing.cross(edit truths, area, numbers, work)
+      :blend(work) => bits.blend(edit truths, area, work)
+      :target(plane) => stencil.paint(puzzle, plane, tile, edit truths, area)
       :count(work) => {
-        counts[out] += bits.count_true(patches, work, rows, tile.size - tile.left)
+        // If the rows are all alike, or the columns, then only one has to be counted.
+        (counted_rows, copies_down) = if shape is :rows | :squares { (rows, 1) } else { (1, rows) }
+        (columns, copies_across) = if shape is :columns | :squares { (size, 1) } else { (1, size) }
+        counts[out] += Int(bits.count_true(truths, work, counted_rows, columns)) * copies_down
+          * copies_across
       }
     }
   }

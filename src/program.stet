@@ -1,60 +1,95 @@
 // Turns the gates that are needed into steps, and gives each a place for its result.
 //
-// A grid is run a tile at a time, which is 64 columns of some rows. A gate that doesn't depend on
-// the size is run once for each tile, and its result is shared by every size.
-import ./bits { Blend, Comparison, Crossing, Selection, patch_rows }
+// A grid is run a tile at a time, which is some of its rows. A gate that doesn't depend on the size
+// is run once for each tile, and its result is shared by every size.
+import ./bits { Blend, Comparison, Input, Selection, word_size }
 import ./circuit { Circuit, Entry, Gate, GateId, Number, Test, Truth, Varies, by_size, by_square }
-import ./lines { Arithmetic, Offset, Operand, line_size, max_small }
-import ./square { Plane }
+import ./crossing { Crossing, Relation }
+import ./lines { Arithmetic, Offset, Operand, block_size, max_small }
+import ./square { GridSize, Plane }
 
-// What a result varies by within a tile. They're in the order of the bits in a Varies.
+// What a result varies by within a grid. They're in the order of the bits in a Varies.
 pub type Shape = uniform | rows | columns | squares
 
-pub fn shape_of(varies: Varies) -> Shape { Shape.all[varies & by_square] }
+fn shape_of(varies: Varies) -> Shape { Shape.all[varies & by_square] }
 
 pub type Work =
   | constant(i32)
   | size
-  | row_numbers
-  | column_numbers
-  | compute_uniform(Arithmetic)
-  | compute(Arithmetic, Shape)
-  | select(Selection, Shape)
+  | count_up
+  | compute(Arithmetic)
+  | select(Selection)
   | nowhere
-  | compare(Comparison, Shape)
+  | compare(Comparison)
   | cross(Crossing)
   | blend(Blend)
   | target(Plane)
   | count(Blend)
 
-// It writes to the lines, the patches or the counts, as its work says.
-pub data Step { out: Offset, work: Work }
+// It writes to the numbers, the truths or the counts, as its work says.
+pub data Step { out: Offset, shape: Shape, work: Work }
 
-pub data Program {
-  once: List<Step> = [],
-  each_size: List<Step> = [],
-  places: List<Offset>,  // Where each gate that was asked for leaves its result.
-  tile_rows: Size,
-  lines: Size,
-  patches: Size,
-  counts: Size,
+// The largest tile, in bands of 16 rows and words of 32 columns.
+pub data Layout { bands: u8, words: u8 } where 1 <= bands <= 16 and 1 <= words <= 8
+
+pub fn Layout.tile_rows(self) -> Size { Int(@bands) * block_size }
+
+// How many lines a band has, of a number that varies by square.
+pub fn Layout.band_lines(self) -> u8 { @words * 8 }
+
+pub fn Layout.truth_stride(self, shape: Shape) -> u8 {
+  match shape {
+    :uniform | :columns => 0
+    :rows => 1
+    :squares => @words
+  }
 }
 
-// The kinds of place. Within a kind, they're all the same length.
-type Store = one_line | row_lines | square_lines | patches | counts
+pub data Program {
+  layout: Layout,
+  once: List<Step> = [],
+  each_size: List<Step> = [],
+  places: List<Offset>,  // Where each gate that's needed leaves its result.
+  lines: Size = 0,
+  blocks: Size = 0,
+  counts: Size = 0,
+}
 
-type ByStore = [u32; 5]
+// Each store has places of one length. There's one for each shape of number, then one for each
+// shape of truth, and last one for the counts.
+type Store = Int where 0 <= it < store_count
+
+const store_count = 9
+const first_truth_store = 4
+const count_store = 8
+
+type ByStore = [u32; store_count]
 
 fn store_for(entry: Entry) -> Store {
   match entry.gate {
-    :nowhere | :compare(_, _, _) | :blend(_, _, _) | :target(_) => :patches
-    :count(_, _, _) => :counts
-    else => match shape_of(entry.varies) {
-      :uniform | :columns => :one_line
-      :rows => :row_lines
-      :squares => :square_lines
-    }
+    :count(_, _, _) => count_store
+    :nowhere | :compare(_, _, _) | :blend(_, _, _) | :target(_) =>
+      first_truth_store + (entry.varies & by_square)
+    else => entry.varies & by_square
   }
+}
+
+fn Layout.lengths(self) -> ByStore {
+  (bands, words) = (u32(@bands), u32(@words))
+  (row_lines, column_lines) = (bands.ceil_div(4), words.ceil_div(2))
+
+  // A comparison writes a whole line's worth of truths.
+  [
+    1,
+    row_lines,
+    column_lines,
+    bands * @band_lines(),
+    4,
+    4 * row_lines,
+    2 * column_lines,
+    bands * words,
+    1,
+  ]
 }
 
 inline fn each_operand(gate: Gate, visit: fn(GateId)) {
@@ -73,32 +108,37 @@ pub fn compile(gates: Circuit, wanted: [GateId], size_count: Size) -> Program {
   last_readers = last_readers_of(gates.entries, wanted)
   var places = List.filled(gates.entries.size, Offset(0))
   usage = number_places(gates.entries, last_readers, edit places)
-  tile_rows = best_tile_rows(usage, gates.largest, size_count)
+  var program = Program { layout: best_layout(usage, gates.largest, size_count), places }
 
   // Now that their lengths are known, turn each place's number into an offset.
-  lengths = lengths_for(tile_rows)
-  [single, rows, squares, patches, counts] = usage.places
-  starts: ByStore = [0, single, single + rows * lengths[1], 0, 0]
-  var once = List<Step>(), each_size = List<Step>()
-  once.reserve(usage.once)
-  each_size.reserve(usage.each_size)
-  for id, entry in gates.entries {
-    if last_readers[id] == unread { continue }
-    store = Int(store_for(entry))
-    places[id] = starts[store] + places[id] * lengths[store]
-    step = Step { out: places[id], work: work_for(entry, gates, places) }
-    if entry.varies & by_size == 0 { once.push(step) } else { each_size.push(step) }
+  lengths = program.layout.lengths()
+  var starts: ByStore = [0; store_count]
+  for store in 0..store_count {
+    edit end = if store < first_truth_store {
+      program.lines
+    } else if store < count_store {
+      program.blocks
+    } else {
+      program.counts
+    }
+
+    starts[store] = Offset(end)
+    end += Int(usage.places[store]) * lengths[store]
   }
 
-  Program {
-    once,
-    each_size,
-    places: wanted.map(id => places[id]),
-    tile_rows,
-    lines: starts[2] + Int(squares) * lengths[2],
-    patches: Int(patches) * lengths[3],
-    counts,
+  program.once.reserve(usage.once)
+  program.each_size.reserve(usage.each_size)
+  for id, entry in gates.entries {
+    if last_readers[id] == unread { continue }
+    store = store_for(entry)
+    out = starts[store] + program.places[id] * lengths[store]
+    program.places[id] = out
+    shape = shape_of(entry.varies)
+    step = Step { out, shape, work: program.work_for(entry, shape, gates) }
+    if entry.varies & by_size == 0 { program.once.push(step) } else { program.each_size.push(step) }
   }
+
+  program
 }
 
 // Gate 0 reads nothing, so it's never a reader.
@@ -124,18 +164,18 @@ fn last_readers_of(entries: [Entry], wanted: [GateId]) -> List<GateId> {
 }
 
 // How many places of each kind a program needs, and how many steps.
-data Usage { places: ByStore = [0; 5], once: Size = 0, each_size: Size = 0 }
+data Usage { places: ByStore = [0; store_count], once: Size = 0, each_size: Size = 0 }
 
 // Numbers each result's place within its store. A place is used again after its last reader, who
 // may even overwrite it, since a step reads each lane before it writes that lane.
 fn number_places(entries: [Entry], last_readers: [GateId], edit places: [Offset]) -> Usage {
-  var usage = Usage {}, free: [List<Offset>; 5] = [[], [], [], [], []]
+  var usage = Usage {}, free: [List<Offset>; store_count] = [[], [], [], [], [], [], [], [], []]
   for sized in [0, by_size] {
     for id, entry in entries {
       if last_readers[id] == unread or entry.varies & by_size != sized { continue }
       if sized == 0 { usage.once += 1 } else { usage.each_size += 1 }
       each_operand(entry.gate, operand => {
-        edit spare = free[Int(store_for(entries[operand]))]
+        edit spare = free[store_for(entries[operand])]
 
         // A gate can read the same operand twice.
         if last_readers[operand] == GateId(id) and not spare.last_items(2).has(places[operand]) {
@@ -143,7 +183,7 @@ fn number_places(entries: [Entry], last_readers: [GateId], edit places: [Offset]
         }
       })
 
-      store = Int(store_for(entry))
+      store = store_for(entry)
       if free[store].pop() is some(place) {
         places[id] = place
       } else {
@@ -156,95 +196,90 @@ fn number_places(entries: [Entry], last_readers: [GateId], edit places: [Offset]
   usage
 }
 
-fn lengths_for(tile_rows: Size) -> ByStore {
-  [1, u32(tile_rows.ceil_div(line_size)), u32(tile_rows), u32(tile_rows / patch_rows), 1]
-}
-
 // Short tiles take more steps, and tall ones take more memory, which is slow when it's first used.
-fn best_tile_rows(usage: Usage, largest: Size, size_count: Size) -> Size {
+fn best_layout(usage: Usage, largest: GridSize, size_count: Size) -> Layout {
+  (all_bands, words) = (u8(largest.ceil_div(block_size)), u8(largest.ceil_div(word_size)))
   steps = usage.once + usage.each_size * size_count / 2
-  [_, rows, squares, patches, _] = usage.places
-  bytes_per_row = 4 * Int(rows) + 4 * line_size * Int(squares) + 8 * Int(patches)
-  var best = patch_rows, least_ns = Int.max_value()
-  for limit in [256, 128, 64, 32, 16] {
-    tile_rows = min(limit, largest.round_up(patch_rows))
-    tiles = largest.ceil_div(tile_rows) * largest.ceil_div(line_size)
-    ns = 6 * steps * tiles + bytes_per_row * tile_rows / 3
-    if ns < least_ns { (best, least_ns) = (tile_rows, ns) }
+  var best = Layout { bands: 1, words }, least_ns = Int.max_value()
+  for limit in [u8(16), 8, 4, 2, 1] {
+    layout = Layout { bands: min(limit, all_bands), words }
+    var blocks = 0
+    for store, length in layout.lengths() {
+      blocks += Int(usage.places[store]) * length * if store < first_truth_store { 4 } else { 1 }
+    }
+
+    ns = step_ns * steps * all_bands.ceil_div(layout.bands) + block_ns * blocks
+    if ns < least_ns { (best, least_ns) = (layout, ns) }
   }
 
   best
 }
 
-fn work_for(entry: Entry, gates: Circuit, places: [Offset]) -> Work {
-  shape = shape_of(entry.varies)
+// Roughly what it costs to start a step, and to use a block of memory for the first time.
+const step_ns = 12
+const block_ns = 24
+
+fn Program.work_for(self, entry: Entry, shape: Shape, gates: Circuit) -> Work {
   match entry.gate {
     :constant(value) => :constant(value)
     :size => :size
-    :row => :row_numbers
-    :column => :column_numbers
+    :row | :column => :count_up
     :nowhere => :nowhere
     :target(plane) => :target(plane)
-    :arithmetic(operation, a, b) => {
-      (left, right) = (operand(a, shape, gates, places), operand(b, shape, gates, places))
-      work = Arithmetic {
-        operation,
-        left,
-        right,
-        is_small: gates.bounds(a).magnitude() <= max_small,
-      }
-
-      if shape is :uniform { :compute_uniform(work) } else { :compute(work, shape) }
-    }
-    :select(condition, a, b) => {
-      (then, otherwise) = (operand(a, shape, gates, places), operand(b, shape, gates, places))
-      :select(Selection { condition: places[condition.gate()], then, otherwise }, shape)
-    }
-    :compare(test, a, b) =>
-      comparison(test, operand(a, shape, gates, places), operand(b, shape, gates, places), shape)
-    :blend(condition, then, otherwise) => :blend(blend(condition, then, otherwise, places))
-    :count(condition, then, otherwise) => :count(blend(condition, then, otherwise, places))
+    :arithmetic(operation, a, b) => :compute(Arithmetic {
+      operation,
+      left: @operand(a, shape, gates),
+      right: @operand(b, shape, gates),
+      is_small: gates.bounds(a).magnitude() <= max_small,
+    })
+    :select(condition, a, b) => :select(Selection {
+      condition: @input(condition, gates),
+      then: @operand(a, shape, gates),
+      otherwise: @operand(b, shape, gates),
+    })
+    :compare(test, a, b) => comparison(test, @operand(a, shape, gates), @operand(b, shape, gates))
+    :blend(condition, then, otherwise) => :blend(@blend(condition, then, otherwise, gates))
+    :count(condition, then, otherwise) => :count(@blend(condition, then, otherwise, gates))
   }
 }
 
 // Says how a step of this shape reads a number.
-pub fn walk_for(number: Shape, reader: Shape) -> lines.Walk {
-  match number {
-    :uniform => :uniform
-    :columns => :repeat
-    :rows if reader is :squares => :spread
-    :rows | :squares => :along
+pub fn Program.operand(self, number: Number, reader: Shape, gates: Circuit) -> Operand {
+  at = @places[GateId(number)]
+  match shape_of(gates.entry(number).varies) {
+    :uniform => Operand { at, walk: :uniform }
+    _ if reader is not :squares => Operand { at, walk: :along }
+    :rows => Operand { at, walk: :rows, stride: 1 }
+    :columns => Operand { at, walk: :columns }
+    :squares => Operand { at, walk: :along, stride: 4 * u16(@layout.band_lines()) }
   }
 }
 
-fn operand(number: Number, reader: Shape, gates: Circuit, places: [Offset]) -> Operand {
-  Operand {
-    at: places[GateId(number)],
-    walk: walk_for(shape_of(gates.entry(number).varies), reader),
+pub fn Program.input(self, truth: Truth, gates: Circuit) -> Input {
+  shape = shape_of(gates.entries[truth.gate()].varies)
+  Input {
+    at: @places[truth.gate()],
+    stride: @layout.truth_stride(shape),
+    is_wide: shape is :columns | :squares,
   }
 }
 
-fn comparison(test: Test, left: Operand, right: Operand, shape: Shape) -> Work {
-  match (left.walk, right.walk) {
-    (:repeat, :spread) => :cross(Crossing {
-      columns: left.at,
-      relation: if test is :less { :below } else { :equal },
-      rows: right.at,
-    })
-    (:spread, :repeat) => :cross(Crossing {
-      columns: right.at,
-      relation: if test is :less { :above } else { :equal },
-      rows: left.at,
-    })
-    else => :compare(Comparison { test, left, right }, shape)
+fn comparison(test: Test, left: Operand, right: Operand) -> Work {
+  (columns, if_less, rows): (Operand, Relation, Operand) = match (left.walk, right.walk) {
+    (:columns, :rows) => (left, :below, right)
+    (:rows, :columns) => (right, :above, left)
+    else => return :compare(Comparison { test, left, right })
   }
+
+  relation = if test is :less { if_less } else { :equal }
+  :cross(Crossing { columns: columns.at, relation, rows: rows.at })
 }
 
-fn blend(condition: Truth, then: Truth, otherwise: Truth, places: [Offset]) -> Blend {
+fn Program.blend(self, condition: Truth, then: Truth, otherwise: Truth, gates: Circuit) -> Blend {
   Blend {
-    condition: places[condition.gate()],
-    then: places[then.gate()],
-    otherwise: places[otherwise.gate()],
+    condition: @input(condition, gates),
+    then: @input(then, gates),
+    otherwise: @input(otherwise, gates),
     is_flipped: otherwise.is_flipped(),
   }
 }

@@ -11,7 +11,7 @@ fn program_for(text: Str) -> Program {
 }
 
 fn steps_on_squares(steps: [Step]) -> Int {
-  steps.count(step => step.work is :compute(_, :squares))
+  steps.count(step => step.work is :compute(_) and step.shape is :squares)
 }
 
 test "work on the row alone or the column alone isn't repeated for each square" {
@@ -30,5 +30,5 @@ test "a repeated subexpression is computed once" {
 
 test "a place is used again once its result has been read" {
   compiled = program_for("c{"/r".repeat(1000)}")
-  expect compiled.lines < 2 * compiled.tile_rows
+  expect compiled.lines < 2 * Int(compiled.layout.bands) * compiled.layout.band_lines()
 }

@@ -2,25 +2,23 @@ import ./square { max_size }
 
 fn expect_same_as_target(puzzle: Puzzle, plane: Plane, size: GridSize) {
   target = puzzle.target(size)
-  var patches = [[u64(0); patch_rows]; 6]
+  var truths = [empty; bits.room]
+
+  // What a target is said not to vary by is held fixed, as the machine would hold it.
+  changes = varies(puzzle, plane)
+  painted_size = if changes & by_size != 0 { size } else { max_size }
+  (is_tall, is_wide) = (changes & by_row != 0, changes & by_column != 0)
   for top in 0..size by 96 {
-    for left in 0..size by 64 {
-      // A target that doesn't change with the size is only painted once, at the largest.
-      painted_size = if changes_with_size(puzzle) { size } else { max_size }
-      paint(
-        puzzle,
-        plane,
-        Tile { size: painted_size, top: u8(top), left: u8(left) },
-        edit patches,
-        0,
-        6,
-      )
-      for row in top..min(top + 96, size) {
-        colors = target[row * size + left..row * size + min(left + 64, size)]
-        var expected: u64 = 0
-        for k, color in colors { expected |= u64((color >> Int(plane)) & 1) << k }
-        word = patches[(row - top) / patch_rows][row % patch_rows]
-        expect word & ~from(colors.size) == expected
+    tile = Tile { size: painted_size, top: if is_tall { u8(top) } else { 0 } }
+    paint(puzzle, plane, tile, edit truths, Area { out: 0, bands: 6, words: 8, stride: 8 })
+    for row in top..min(top + 96, size) {
+      within = if is_tall { row - top } else { 0 }
+      for word in 0..size.ceil_div(word_size) {
+        colors = target[row * size..(row + 1) * size][word * word_size..].first_items(word_size)
+        var expected = 0
+        for k, color in colors { expected |= Int((color >> Int(plane)) & 1) << k }
+        found = truths[within / block_size * 8 + word * Int(is_wide)][within % block_size]
+        expect Int(found) & ((1 << colors.size) - 1) == expected
       }
     }
   }
