@@ -8,7 +8,8 @@
 part splitting
 
 import ./bounds { Bounds, Operation }
-import ./square { GridSize, Plane }
+import ./region { Region }
+import ./square { Plane }
 
 // A position in a circuit's gates. A gate only reads the ones before it.
 pub type GateId = u32
@@ -66,21 +67,17 @@ pub data Entry {
   makeup: Makeup = Makeup {},
 }
 
-// It's only right for grids from the smallest size to the largest.
+// It's only right for the squares in its region.
 pub type Circuit {
-  pub readonly smallest: GridSize,
-  pub readonly largest: GridSize,
+  pub readonly region: Region,
   pub readonly entries: List<Entry>,
   index: List<GateId>,  // A hash table. Gate 0 isn't in it, so 0 marks a gap.
   compared: Map<(Test, Number, Number), Truth> = Map(),  // Only for long chains of choices.
-} where smallest <= largest
+}
 
-pub fn Circuit.new(smallest: GridSize, largest: GridSize) -> Circuit {
-  require smallest <= largest
-
+pub fn Circuit.new(region: Region) -> Circuit {
   var circuit = Circuit {
-    smallest,
-    largest,
+    region,
     entries: [Entry { gate: :nowhere, varies: 0 }],
     index: List.filled(256, GateId(0)),
   }
@@ -99,11 +96,17 @@ pub fn Circuit.constant(edit self, value: i32) -> Number {
   Number(@add(Entry { gate: :constant(value), varies: 0, bounds: bounds.exactly(value), makeup }))
 }
 
-pub fn Circuit.size(edit self) -> Number { @number(:size, by_size, between(@smallest, @largest)) }
+pub fn Circuit.size(edit self) -> Number {
+  @number(:size, by_size, between(@region.smallest, @region.largest))
+}
 
-pub fn Circuit.row(edit self) -> Number { @number(:row, by_row, between(0, @largest - 1)) }
+pub fn Circuit.row(edit self) -> Number {
+  @number(:row, by_row, between(@region.top, min(@region.largest, @region.bottom) - 1))
+}
 
-pub fn Circuit.column(edit self) -> Number { @number(:column, by_column, between(0, @largest - 1)) }
+pub fn Circuit.column(edit self) -> Number {
+  @number(:column, by_column, between(0, @region.largest - 1))
+}
 
 fn between(low: Int, high: Int) -> Bounds { Bounds { low: i32(low), high: i32(high) } }
 
@@ -238,7 +241,7 @@ pub fn Circuit.count(edit self, truth: Truth) -> Count {
 }
 
 fn Circuit.by_grid(self) -> Varies {
-  if @smallest == @largest { 0 } else { by_size }
+  if @region.smallest == @region.largest { 0 } else { by_size }
 }
 
 fn Circuit.varies(self, number: Number) -> Varies { @entry(number).varies }

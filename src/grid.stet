@@ -7,6 +7,7 @@ import ./nudge { Nudge }
 import ./plain
 import ./program { Program }
 import ./puzzle { Puzzle }
+import ./region { Region, each_region }
 import ./square { GridSize, Square }
 import ./stencil { Tile }
 import ./variants { Variants }
@@ -15,7 +16,7 @@ import ./variants { Variants }
 pub fn paint(formula: Formula, size: GridSize) -> List<Square> {
   tested claim same as plain.paint
 
-  var gates = Circuit.new(size, size)
+  var gates = Circuit.new(region.whole_grid(size))
   Outcome { value, faults } = lowering.lower(formula, edit gates)[formula.root()]
   number = lowering.as_number(edit gates, value)
   compiled = program.compile(
@@ -32,7 +33,7 @@ pub fn paint(formula: Formula, size: GridSize) -> List<Square> {
   tile_rows = compiled.layout.tile_rows()
   for row in 0..size {
     within = row % tile_rows
-    if within == 0 { runner.run(compiled.once, Tile { size, top: u8(row) }) }
+    if within == 0 { runner.run(compiled.once, Tile { size, top: u8(row) }, size) }
     for column in 0..size {
       squares.push(
         if faulty.at_square(runner.truths, within, column) == faults.is_present.is_flipped() {
@@ -55,19 +56,22 @@ pub fn count_wrong(formula: Formula, puzzle: Puzzle, sizes: [GridSize]) -> List<
   require sizes.is_sorted()
 
   var counts = List.filled(sizes.size, Size(0))
-  each_group(formula, sizes, (first, group) => {
-    var gates = Circuit.new(group[0], group[group.size - 1])
+  each_region(formula, sizes, (area, start, end) => {
+    var gates = Circuit.new(area)
     outcome = lowering.lower(formula, edit gates)[formula.root()]
     wrong = gates.count(mismatch(edit gates, outcome, puzzle))
-    compiled = program.compile(gates, [wrong.gate], group.size)
+    compiled = program.compile(gates, [wrong.gate], end - start)
     var runner = Machine.new(compiled, puzzle)
-    sweep(compiled, edit runner, group, (at, edit found) => {
-      counts[first + at] += replace(edit found[0], 0)
-    })
 
+    // A flipped count is of the squares that are right, so it's taken away from them all.
     if wrong.is_flipped {
-      for at, size in group { counts[first + at] = size * size - counts[first + at] }
+      for at in start..end { counts[at] += sizes[at] * area.rows_at(sizes[at]) }
     }
+
+    sweep(compiled, edit runner, area, sizes[start..end], (at, edit found) => {
+      counted = replace(edit found[0], 0)
+      counts[start + at] += if wrong.is_flipped { -counted } else { counted }
+    })
   })
 
   counts
@@ -83,10 +87,17 @@ pub fn count_nudged(
   require sizes.is_sorted()
 
   var totals = List.filled(nudges.size, Size(0))
-  each_group(formula, sizes, (_, group) => {
+  each_region(formula, sizes, (area, start, end) => {
     var done = 0
     while done < nudges.size {
-      done += add_batch(formula, nudges[done..], puzzle, group, edit totals[done..])
+      done += add_batch(
+        formula,
+        nudges[done..],
+        puzzle,
+        area,
+        sizes[start..end],
+        edit totals[done..],
+      )
     }
   })
 
@@ -102,10 +113,11 @@ fn add_batch(
   formula: Formula,
   nudges: [Nudge],
   puzzle: Puzzle,
+  area: Region,
   sizes: [GridSize],
   edit totals: [Size],
 ) -> Size {
-  var gates = Circuit.new(sizes[0], sizes[sizes.size - 1]), wrong = List<Count>()
+  var gates = Circuit.new(area), wrong = List<Count>()
   variants = Variants.new(formula, edit gates)
   gate_limit = gates.entries.size + batch_gates_per_node * formula.nodes.size
   for nudge in nudges {
@@ -116,8 +128,8 @@ fn add_batch(
 
   compiled = program.compile(gates, wrong.map(count => count.gate), sizes.size)
   var runner = Machine.new(compiled, puzzle)
-  sweep(compiled, edit runner, sizes, (_, edit _) => {})
-  squares = sizes.sum(size => size * size)
+  sweep(compiled, edit runner, area, sizes, (_, edit _) => {})
+  squares = sizes.sum(size => size * area.rows_at(size))
   for i, count in wrong {
     counted = runner.counts[compiled.places[count.gate]]
     totals[i] += if count.is_flipped { squares - counted } else { counted }
@@ -126,48 +138,20 @@ fn add_batch(
   wrong.size
 }
 
-// An answer that memorizes small sizes has thousands of gates for those, and hardly any for the
-// rest. So each of the two groups gets its own circuit. This calls visit with where each starts.
-inline fn each_group(formula: Formula, sizes: [GridSize], visit: fn(Size, [GridSize])) {
-  named = if formula.nodes.size > short_formula_nodes { largest_named_size(formula) } else { 0 }
-  cut = sizes.partition_point(size => size <= named)
-  for (start, end) in [(0, cut), (cut, sizes.size)] {
-    if start < end { visit(start, sizes[start..end]) }
-  }
-}
-
-// Up to here, a second circuit would cost more than it could save.
-const short_formula_nodes = 100
-
-// Returns the largest number that n is compared with, or 0 if there's none.
-fn largest_named_size(formula: Formula) -> Int {
-  var largest = 0
-  for node in formula.nodes {
-    :binary(operator, left, right) = node else continue
-    if operator.is_comparison()
-        and (formula.nodes[left], formula.nodes[right]) is (:size, :number(named))
-          | (:number(named), :size) {
-      largest = max(largest, named)
-    }
-  }
-
-  largest
-}
-
 // Runs every tile of every size. After each, it calls visit with the size's position and the
 // counts.
 inline fn sweep(
   compiled: Program,
   edit runner: Machine,
+  area: Region,
   sizes: [GridSize],
   visit: fn(Size, edit [Size]),
 ) {
-  largest = sizes[sizes.size - 1]
-  var top = 0
-  while top < largest {
-    runner.run(compiled.once, Tile { size: largest, top: u8(top) })
+  var top = area.top
+  while top < min(area.largest, area.bottom) {
+    runner.run(compiled.once, Tile { size: area.largest, top: u8(top) }, area.bottom)
     for at in sizes.partition_point(size => size <= top)..sizes.size {
-      runner.run(compiled.each_size, Tile { size: sizes[at], top: u8(top) })
+      runner.run(compiled.each_size, Tile { size: sizes[at], top: u8(top) }, area.bottom)
       visit(at, edit runner.counts)
     }
 

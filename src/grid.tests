@@ -105,6 +105,12 @@ test "sizes that a long formula names are counted apart from the rest" {
   expect_plain_counts("{named}r < c", :checkers, each([1, 18, 19], [18, 19, 20], [20, 21, 22]))
 }
 
+test "rows that a long formula names are counted apart from the rest" {
+  last = each(3, 15, 16, 40, 300)
+  named = List.filled_by(12, i => "r == {last - i % 3} && c == {i} ? 1 / (c - 2) : ").join("")
+  expect_plain_counts("{named}r + c < n", :frame, [1, 16, 17, 33, 50])
+}
+
 test "one wrong square is counted, wherever it is" {
   size = each(GridSize(1), 16, 19)
   for at in 0..size * size {
@@ -141,6 +147,12 @@ test "a nudge is counted as the plain evaluator would count its text" (puzzle: P
     expect_retyped_counts(text, puzzle, [4])
     expect_retyped_counts(text, puzzle, [1, 2, 5])
   }
+}
+
+test "nudges to a long formula are counted over both of its regions" {
+  name = each("r", "n")
+  named = List.filled_by(14, i => "{name} == {15 - i % 2} && c == {i} || ").join("")
+  expect_retyped_counts("{named}r + c < n", :frame, [14, 15, 16, 18])
 }
 
 test "nudges to a deep nest are counted in several batches" {

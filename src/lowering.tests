@@ -5,6 +5,7 @@ import ./circuit { GateId }
 import ./formula { parse }
 import ./plain
 import ./puzzle { Puzzle }
+import ./region { Region }
 import ./samples
 import ./square { GridSize, Square }
 
@@ -48,7 +49,7 @@ fn square_from(results: [i32], outcome: Outcome) -> Square {
 // Tries the edges, the middle and the diagonals of the smallest and the largest grid.
 pub fn expect_plain_circuit(text: Str, smallest: GridSize, largest: GridSize) {
   answer = parse(text)
-  var gates = Circuit.new(smallest, largest)
+  var gates = Circuit.new(Region { smallest, largest })
   outcome = lower(answer, edit gates)[answer.root()]
   for size in [i32(smallest), i32(largest)] {
     lines = Set.of([0, min(1, size - 1), size / 2, max(size - 2, 0), size - 1])
@@ -101,7 +102,7 @@ test "a chain of choices that's too long to split" {
 // Counts the numbers that vary by square, of those that the formula's colors are worked out from.
 fn numbers_by_square(text: Str) -> Int {
   answer = parse(text)
-  var gates = Circuit.new(1, 256)
+  var gates = Circuit.new(Region { smallest: 1, largest: 256 })
   outcome = lower(answer, edit gates)[answer.root()]
   number = as_number(edit gates, outcome.value)
   var needed = [gates.compare(:equal, number, one).gate()].map(id => id), found = 0
@@ -132,7 +133,7 @@ test "the first error from the left is the one that's reported" {
 }
 
 fn outcome_for(text: Str, smallest: GridSize) -> Outcome {
-  var gates = Circuit.new(smallest, 256)
+  var gates = Circuit.new(Region { smallest, largest: 256 })
   lower(parse(text), edit gates).last() else panic("a formula has a node")
 }
 

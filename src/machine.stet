@@ -27,24 +27,27 @@ pub fn Machine.new(program: Program, puzzle: Puzzle = :poland) -> Machine {
   }
 }
 
-pub fn Machine.run(edit self, steps: [Step], tile: Tile) {
-  run(steps, tile, @layout, @puzzle, edit @numbers, edit @truths, edit @counts)
+// Runs as many rows as the layout holds, but none from `bottom` down.
+pub fn Machine.run(edit self, steps: [Step], tile: Tile, bottom: Size) {
+  rows = min(@layout.tile_rows(), min(tile.size, bottom) - tile.top)
+  run(steps, tile, rows, @layout, @puzzle, edit @numbers, edit @truths, edit @counts)
 }
 
 // The lanes and the bits that are past the grid's edge may hold anything.
 simd fn run(
   steps: [Step],
   tile: Tile,
+  rows: Size,
   layout: Layout,
   puzzle: Puzzle,
   edit numbers: [Line],
   edit truths: [Block],
   edit counts: [Size],
 ) {
-  require tile.top < tile.size
+  require 0 < rows <= 256
 
   simd512.enable()
-  (size, rows) = (tile.size, min(layout.tile_rows(), tile.size - tile.top))
+  size = tile.size
   (bands, words) = (u8((rows + 15) / block_size), u8((size + 31) / word_size))
   lines_by_shape = [1, u8((rows + 63) / line_size), u8((size + 63) / line_size), u8((size + 3) / 4)]
   for step in steps {

@@ -6,7 +6,8 @@ import ./bits { Blend, Comparison, Input, Selection, word_size }
 import ./circuit { Circuit, Entry, Gate, GateId, Number, Test, Truth, Varies, by_size, by_square }
 import ./crossing { Crossing, Relation }
 import ./lines { Arithmetic, Offset, Operand, block_size, max_small }
-import ./square { GridSize, Plane }
+import ./region { Region }
+import ./square { Plane }
 
 // What a result varies by within a grid. They're in the order of the bits in a Varies.
 pub type Shape = uniform | rows | columns | squares
@@ -108,7 +109,7 @@ pub fn compile(gates: Circuit, wanted: [GateId], size_count: Size) -> Program {
   last_readers = last_readers_of(gates.entries, wanted)
   var places = List.filled(gates.entries.size, Offset(0))
   usage = number_places(gates.entries, last_readers, edit places)
-  var program = Program { layout: best_layout(usage, gates.largest, size_count), places }
+  var program = Program { layout: best_layout(usage, gates.region, size_count), places }
 
   // Now that their lengths are known, turn each place's number into an offset.
   lengths = program.layout.lengths()
@@ -197,8 +198,11 @@ fn number_places(entries: [Entry], last_readers: [GateId], edit places: [Offset]
 }
 
 // Short tiles take more steps, and tall ones take more memory, which is slow when it's first used.
-fn best_layout(usage: Usage, largest: GridSize, size_count: Size) -> Layout {
-  (all_bands, words) = (u8(largest.ceil_div(block_size)), u8(largest.ceil_div(word_size)))
+fn best_layout(usage: Usage, region: Region, size_count: Size) -> Layout {
+  (all_bands, words) = (
+    u8(region.rows_at(region.largest).ceil_div(block_size)),
+    u8(region.largest.ceil_div(word_size)),
+  )
   steps = usage.once + usage.each_size * size_count / 2
   var best = Layout { bands: 1, words }, least_ns = Int.max_value()
   for limit in [u8(16), 8, 4, 2, 1] {

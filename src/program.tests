@@ -3,7 +3,7 @@ import ./formula { parse }
 import ./lowering
 
 fn program_for(text: Str) -> Program {
-  var gates = Circuit.new(1, 256)
+  var gates = Circuit.new(Region { smallest: 1, largest: 256 })
   answer = parse(text)
   value = lowering.lower(answer, edit gates)[answer.root()].value
   truth = lowering.as_truth(edit gates, value)
