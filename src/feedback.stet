@@ -8,66 +8,66 @@ import ./puzzle { Puzzle }
 import ./report
 import ./square { GridSize, Square }
 
-pub fn for_verdict(verdict: Verdict, answer: Formula, puzzle: Puzzle, has_color: Bool) -> Text {
-  (some(smallest), some(pictured)) = (verdict.smallest_miss(), verdict.pictured_miss(puzzle))
-    else return acceptance(answer, puzzle, has_color)
+// Room for a reply without color, so that it's seldom moved as it grows.
+const usual_reply_bytes = 2048
 
-  extent = "fails at {verdict.misses.size} of the {puzzle.tested_sizes().size} sizes"
-  summary = if pictured.size == puzzle.shown_size {
-    "It {extent}."
-  } else {
-    "It matches the picture at size {puzzle.shown_size}, but {extent}."
+pub fn for_verdict(verdict: Verdict, answer: Formula, puzzle: Puzzle, has_color: Bool) -> Text {
+  var text = ""
+  text.reserve(usual_reply_bytes)
+  (some(smallest), some(pictured)) = (verdict.smallest_miss(), verdict.pictured_miss(puzzle)) else {
+    add_acceptance(edit text, answer, puzzle, has_color)
+    return text
   }
 
-  var paragraphs: List<Text> = [
-    "Not yet. The smallest failing size is {smallest.size}.\n{summary}\n",
-    difference(answer, puzzle, pictured, has_color),
-  ]
+  text.add("Not yet. The smallest failing size is {smallest.size}.\nIt ")
+  if pictured.size != puzzle.shown_size {
+    text.add("matches the picture at size {puzzle.shown_size}, but ")
+  }
+
+  text.add("fails at {verdict.misses.size} of the {puzzle.tested_sizes().size} sizes.\n\n")
+  add_difference(edit text, answer, puzzle, pictured, has_color)
 
   before = Score { in_picture: pictured.wrong_squares, in_total: verdict.total_wrong() }
   if hint.find(answer, puzzle, pictured.size, before) is some(found) {
-    paragraphs.push(advice(answer, before, found, pictured.size))
+    add_advice(edit text, answer, before, found, pictured.size)
   }
 
-  paragraphs.push("Length: {characters(answer)}. Par is {puzzle.par}.\n")
-  paragraphs.join("\n")
+  text.add("Length: {characters(answer)}. Par is {puzzle.par}.\n")
+  text
 }
 
-fn acceptance(answer: Formula, puzzle: Puzzle, has_color: Bool) -> Text {
+fn add_acceptance(edit text: Text, answer: Formula, puzzle: Puzzle, has_color: Bool) {
+  text.add("Accepted! It matches at all {puzzle.tested_sizes().size} sizes.\n\n")
+  report.add_target(edit text, puzzle, has_color)
+  text.add("\nLength: {characters(answer)}, ")
   over = answer.length() - puzzle.par
-  standing = if over < 0 {
-    "{-over} under par!"
+  if over < 0 {
+    text.add("{-over} under par!\n")
   } else if over == 0 {
-    "right on par."
+    text.add("right on par.\n")
   } else {
-    "{over} over par."
+    text.add("{over} over par.\n")
   }
-
-  """
-    Accepted! It matches at all {puzzle.tested_sizes().size} sizes.
-
-    {report.target_picture(puzzle, has_color)}
-    Length: {characters(answer)}, {standing}
-
-    """
 }
 
-fn advice(answer: Formula, before: Score, found: Hint, size: GridSize) -> Text {
+fn add_advice(edit text: Text, answer: Formula, before: Score, found: Hint, size: GridSize) {
   Hint { span, improved, after } = found
-  """
-    Hint: this comparison may be off by one.
-    {report.pointing_at(answer.text, span.start, span.end)}
-    Try:
-        {report.on_one_line(improved)}
+  text.add("Hint: this comparison may be off by one.\n")
+  report.point_at(edit text, answer.text, span.start, span.end)
+  text.add("\nTry:\n    ")
+  report.add_on_one_line(edit text, improved)
+  text.add("""
+
     Wrong squares would drop from {before.in_picture.with_commas()} to {after.in_picture.with_commas()} at size {size},
     and from {before.in_total.with_commas()} to {after.in_total.with_commas()} over all sizes.
 
-    """
+
+    """)
 }
 
 fn characters(answer: Formula) -> Text { answer.length().with_noun("character", "characters") }
 
-fn difference(answer: Formula, puzzle: Puzzle, miss: Miss, has_color: Bool) -> Text {
+fn add_difference(edit text: Text, answer: Formula, puzzle: Puzzle, miss: Miss, has_color: Bool) {
   size = miss.size
   style = Style { palette: puzzle.palette(), has_color }
   target = puzzle.target(size)
@@ -82,13 +82,15 @@ fn difference(answer: Formula, puzzle: Puzzle, miss: Miss, has_color: Bool) -> T
     Panel { title: "difference", cells: marks },
   ]
 
-  """
-    {caption(miss, window)}
-
-    {style.draw(panels, size, window)}
-    The first is at r = {row}, c = {column}. It should be {target[first]}, but your formula {outcome(squares[first])}.
-
-    """
+  add_caption(edit text, miss, window)
+  style.draw(edit text, panels, size, window)
+  text.add(
+    "\nThe first is at r = {row}, c = {column}. It should be {target[first]}, but your formula "
+  )
+  match squares[first] {
+    :value(value) => text.add("gives {value}.\n\n")
+    :fault(fault) => text.add("{fault.description}.\n\n")
+  }
 }
 
 fn mark(square: Square, color: u8) -> Cell {
@@ -98,19 +100,17 @@ fn mark(square: Square, color: u8) -> Cell {
   }
 }
 
-fn caption(miss: Miss, window: Window) -> Text {
+fn add_caption(edit text: Text, miss: Miss, window: Window) {
   total = miss.size * miss.size
-  squares = "{total.with_commas()} {if total == 1 { "square" } else { "squares" }}"
-  count = "At size {miss.size}, it gets {miss.wrong_squares.with_commas()} of {squares} wrong"
-  if window.side == miss.size { return "{count}:" }
-  last = window.side - 1
-  rows = "rows {window.top} to {window.top + last}"
-  "{count}.\nHere are {rows} and columns {window.left} to {window.left + last}:"
-}
-
-fn outcome(square: Square) -> Text {
-  match square {
-    :value(value) => "gives {value}"
-    :fault(fault) => fault.description
+  text.add(
+    "At size {miss.size}, it gets {miss.wrong_squares.with_commas()} of {total.with_commas()} "
+  )
+  text.add(if total == 1 { "square wrong" } else { "squares wrong" })
+  if window.side < miss.size {
+    last = window.side - 1
+    text.add(".\nHere are rows {window.top} to {window.top + last}")
+    text.add(" and columns {window.left} to {window.left + last}")
   }
+
+  text.add(":\n\n")
 }

@@ -18,7 +18,7 @@ pub type Palette = List<Ink> where it.size <= shades.size
 
 pub data Style { palette: Palette, has_color: Bool }
 
-pub type Cell = color(Size) | not_a_color | fault | right | wrong
+pub type Cell = color(u8) | not_a_color | fault | right | wrong
 
 // The part of a grid that's drawn.
 pub data Window { top: Size = 0, left: Size = 0, side: GridSize }
@@ -40,70 +40,103 @@ pub fn window_around(row: Size, column: Size, size: GridSize) -> Window {
 }
 
 // It has a cell for each square of the whole grid, row by row.
-pub data Panel { title: Text = "", cells: List<Cell> }
+pub data Panel { title: Str = "", cells: List<Cell> }
 
 pub fn Style.cell_for(self, square: Square) -> Cell {
   match square {
-    :value(value) if 0 <= value < @palette.size => :color(Int(value))
+    :value(value) if 0 <= value < @palette.size => :color(u8(value))
     :value(_) => :not_a_color
     :fault(_) => :fault
   }
 }
 
-fn Style.glyph(self, cell: Cell) -> Text {
+fn Style.add_glyph(self, edit text: Text, cell: Cell) {
   match cell {
-    :color(number) if @has_color => "\u{1b}[48;5;{@palette[number].code}m  \u{1b}[0m"
-    :color(number) => shades[number]
-    :not_a_color => "??"
-    :fault => @alarming("!!")
-    :right => "· "
-    :wrong => @alarming("><")
+    :color(number) if @has_color => text.add("\u{1b}[48;5;{@palette[number].code}m  \u{1b}[0m")
+    :color(number) => text.add(shades[number])
+    :not_a_color => text.add("??")
+    :fault => @add_alarming(edit text, "!!")
+    :right => text.add("· ")
+    :wrong => @add_alarming(edit text, "><")
   }
 }
 
-fn Style.alarming(self, glyph: Str) -> Text {
-  if @has_color { "\u{1b}[1;31m{glyph}\u{1b}[0m" } else { glyph }
+fn Style.add_alarming(self, edit text: Text, glyph: Str) {
+  if @has_color { text.add("\u{1b}[1;31m{glyph}\u{1b}[0m") } else { text.add(glyph) }
 }
 
 const margin = "    "
 const gap = "  "
 
 // Draws the panels side by side, with a key below them. A column is headed by its last digit.
-pub fn Style.draw(self, panels: [Panel], size: GridSize, window: Window) -> Text {
+pub fn Style.draw(self, edit text: Text, panels: [Panel], size: GridSize, window: Window) {
   require window.top + window.side <= size, window.left + window.side <= size
 
-  var lines = List<Text>()
   width = 2 * window.side
-  titles = panels.map(panel => panel.title.pad_end(width)).join(gap)
-  if not titles.is_blank() { lines.push(margin + titles) }
-  digits = List.filled_by(window.side, i => "{(window.left + i) % 10} ").join("")
-  lines.push(margin + panels.map(panel => digits + panel.padding(width)).join(gap))
-  for row in window.top..window.top + window.side {
-    start = row * size + window.left
-    strips =
-      panels.map(panel => @strip(panel.cells[start..start + window.side]) + panel.padding(width))
-    lines.push("{row} ".pad_start(margin.size) + strips.join(gap))
+  if panels.any(panel => not panel.title.is_empty()) {
+    text.add(margin)
+    for panel in panels {
+      text.add(panel.title)
+      add_spaces(edit text, max(width - panel.title.size, 0) + gap.size)
+    }
+
+    end_line(edit text)
   }
 
-  lines.push("")
-  lines.push(margin + @key(panels))
-  lines.map(line => "{line.trim_end()}\n").join("")
+  text.add(margin)
+  add_strips(edit text, panels, window, (edit line, _, column) => line.add("{column % 10} "))
+  for row in window.top..window.top + window.side {
+    add_spaces(edit text, if row < 10 { 2 } else if row < 100 { 1 } else { 0 })
+    text.add("{row} ")
+    add_strips(edit text, panels, window, (edit line, panel, column) => {
+      @add_glyph(edit line, panel.cells[row * size + column])
+    })
+  }
+
+  text.add("\n{margin}")
+  @add_key(edit text, panels)
 }
 
-// A tiny panel is narrower than its title.
-fn Panel.padding(self, width: Size) -> Text { " ".repeat(max(@title.size - width, 0)) }
+// Finishes a line, with two characters for each of the window's columns in each panel.
+fn add_strips(edit text: Text, panels: [Panel], window: Window, add: fn(edit Text, Panel, Size)) {
+  for panel in panels {
+    for column in window.left..window.left + window.side { add(edit text, panel, column) }
 
-fn Style.strip(self, cells: [Cell]) -> Text { cells.map(cell => @glyph(cell)).join("") }
-
-fn Style.key(self, panels: [Panel]) -> Text {
-  var entries = List<Text>()
-  for number, ink in @palette { entries.push("{@glyph(:color(number))} {number} {ink.name}") }
-  marks = [(Cell.wrong, "wrong"), (Cell.not_a_color, "not a color"), (Cell.fault, "error")]
-  for (cell, meaning) in marks {
-    if panels.any(panel => panel.cells.has(cell)) { entries.push("{@glyph(cell)} {meaning}") }
+    // A tiny panel is narrower than its title.
+    add_spaces(edit text, max(panel.title.size - 2 * window.side, 0) + gap.size)
   }
 
-  entries.join("   ")
+  end_line(edit text)
+}
+
+fn add_spaces(edit text: Text, count: Size) {
+  for _ in 0..count { text.push(' ') }
+}
+
+fn end_line(edit text: Text) {
+  text.truncate(text.trim_end().size)
+  text.push('\n')
+}
+
+const marks: [(Cell, Str); 3] = [
+  (:wrong, "wrong"),
+  (:not_a_color, "not a color"),
+  (:fault, "error"),
+]
+
+fn Style.add_key(self, edit text: Text, panels: [Panel]) {
+  for number, ink in @palette {
+    @add_glyph(edit text, :color(u8(number)))
+    text.add(" {number} {ink.name}   ")
+  }
+
+  for (cell, meaning) in marks {
+    if not panels.any(panel => panel.cells.has(cell)) { continue }
+    @add_glyph(edit text, cell)
+    text.add(" {meaning}   ")
+  }
+
+  end_line(edit text)
 }
 
 // Lists the squares' values in columns, with ! for an error.

@@ -7,12 +7,14 @@ test "a value that's outside the palette isn't a color" {
 
 test "panels are drawn side by side, through a window" {
   ones = Panel { title: "a", cells: List.filled(144, Cell.color(1)) }
-  marks = Panel {
+  hits = Panel {
     title: "b",
     cells: List.filled_by(144, at => if at == 130 { :wrong } else { :right }),
   }
 
-  expect style(false).draw([ones, marks], 12, Window { top: 10, left: 9, side: 2 }) == """
+  var text = ""
+  style(false).draw(edit text, [ones, hits], 12, Window { top: 10, left: 9, side: 2 })
+  expect text == """
         a     b
         9 0   9 0
      10 ████  · ><
@@ -24,7 +26,9 @@ test "panels are drawn side by side, through a window" {
 }
 
 test "a colored square resets the terminal after it" {
-  expect style(true).glyph(:color(1)) == "\u{1b}[48;5;160m  \u{1b}[0m"
+  var text = ""
+  style(true).add_glyph(edit text, :color(1))
+  expect text == "\u{1b}[48;5;160m  \u{1b}[0m"
 }
 
 expect numbers([:value(-10), :fault(:bad_shift), :value(0), :value(7)], 2) == "-10   !\n  0   7\n"

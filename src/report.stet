@@ -18,59 +18,58 @@ pub fn puzzle_list() -> Text {
 }
 
 pub fn challenge(puzzle: Puzzle, has_color: Bool) -> Text {
-  """
-    {puzzle.description()}
+  var text = "{puzzle.description()}\n\n"
+  add_target(edit text, puzzle, has_color)
+  text + """
 
-    {target_picture(puzzle, has_color)}
     Here n is {puzzle.shown_size}, but your formula has to work at {puzzle.sizes.description} up to {max_size}.
     Par is {puzzle.par} characters.
 
     """
 }
 
-pub fn target_picture(puzzle: Puzzle, has_color: Bool) -> Text {
+pub fn add_target(edit text: Text, puzzle: Puzzle, has_color: Bool) {
   size = puzzle.shown_size
   cells = puzzle.target(size).map(color => Cell.color(color))
-  Style { palette: puzzle.palette(), has_color }.draw([Panel { cells }], size, Window {
-    side: size,
-  })
+  style = Style { palette: puzzle.palette(), has_color }
+  style.draw(edit text, [Panel { cells }], size, Window { side: size })
 }
 
 pub fn drawing(formula: Formula, size: GridSize, has_color: Bool) -> Text {
   style = Style { palette: [:white, :blue, :red, :yellow], has_color }
   cells = grid.paint(formula, size).map(square => style.cell_for(square))
-  style.draw([Panel { cells }], size, Window { side: size })
+  var text = ""
+  style.draw(edit text, [Panel { cells }], size, Window { side: size })
+  text
 }
 
 pub fn numbers(formula: Formula, size: GridSize) -> Text {
   picture.numbers(grid.paint(formula, size), size)
 }
 
-pub fn syntax_error(text: Str, error: scan.ParseError) -> Text {
-  "{error.message}\n{pointing_at(text, error.offset, error.offset + 1)}"
+pub fn syntax_error(source: Str, error: scan.ParseError) -> Text {
+  var text = "{error.message}\n"
+  point_at(edit text, source, error.offset, error.offset + 1)
+  text
 }
 
 // Quotes the formula around start..end, with carets under that part. All that's before `start` was
 // read by the parser, so it's ASCII, and each byte takes one column.
-pub fn pointing_at(text: Str, start: Size, end: Size) -> Text {
-  before = shortened_at_start(text[..start])
-  rest = text[start..]
+pub fn point_at(edit text: Text, source: Str, start: Size, end: Size) {
+  (before, rest) = (source[..start].last_bytes(context_bytes), source[start..])
   shown = rest.first_bytes(end - start + context_bytes)
-  after = if shown.size < rest.size { "{shown}..." } else { "{shown}" }
-  "    {on_one_line(before + after)}\n    {" ".repeat(before.size)}{"^".repeat(end - start)}"
+  dots = if before.size < start { "..." } else { "" }
+  text.add("    {dots}")
+  add_on_one_line(edit text, source[start - before.size..start + shown.size])
+  text.add(if shown.size < rest.size { "...\n    " } else { "\n    " })
+  for _ in 0..dots.size + before.size { text.push(' ') }
+  for _ in start..end { text.push('^') }
 }
 
 const context_bytes = 30
 
-fn shortened_at_start(text: Str) -> Text {
-  if text.size > context_bytes { "...{text.last_bytes(context_bytes)}" } else { text }
-}
-
-pub fn on_one_line(text: Str) -> Text {
-  var line = ""
-  for char in text.chars {
-    line.push_char(if char.is_space() { ' ' } else { char })
+pub fn add_on_one_line(edit text: Text, source: Str) {
+  for char in source.chars {
+    text.push_char(if char.is_space() { ' ' } else { char })
   }
-
-  line
 }
