@@ -82,6 +82,7 @@ pub fn Circuit.new(region: Region) -> Circuit {
     index: List.filled(256, GateId(0)),
   }
 
+  circuit.entries.reserve(63)
   _ = circuit.constant(0)
   _ = circuit.constant(1)
   circuit

@@ -78,6 +78,10 @@ pub fn Formula.length(self) -> Int { @text.bytes.count(byte => not byte.is_space
 // Fails with a scan.ParseError.
 pub fn parse(text: Str) -> Formula {
   var parser = Parser { input: scan.new(text) }
+
+  // Every node takes a byte of the text.
+  parser.nodes.reserve(text.size)
+  parser.spans.reserve(text.size)
   loop {
     var operand = parser.read_operand()
     while parser.input.skip_to_token() == ')' { operand = parser.read_closer(operand) }

@@ -41,6 +41,7 @@ fn misses_among(sizes: [GridSize], counts: [Size]) -> List<Miss> {
   claim result.sum(miss => miss.wrong_squares) == counts.sum()
 
   var misses = List<Miss>()
+  misses.reserve(counts.count(count => count > 0))
   for i, size in sizes {
     invariant misses.sum(miss => miss.wrong_squares) == counts[..i].sum()
 

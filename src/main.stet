@@ -61,8 +61,16 @@ fn run(command: Command, has_color: Bool) -> Reply {
   }
 }
 
+// Judging an answer takes little longer than setting up cli's parser, so the usual command line is
+// recognized here. Whatever might be an option or a mistake is left to cli.
+fn usual_command() -> Command? {
+  [verb, name, answer] = Env.args() else return none
+  if verb != "judge" or answer.starts_with("-") { return none }
+  :judge(try Puzzle.from_name(name), cli.AnyText("{copy answer}"))
+}
+
 fn main() -> u8 {
-  command = cli.read<Command>("paint") catch e { return cli.report(e) }
+  command = usual_command() else (cli.read<Command>("paint") catch e { return cli.report(e) })
   has_color = terminal.palette(:output) is :ansi256 | :true_color
   reply = run(command, has_color) catch e {
     io.print_error("paint: {e.explanation}")

@@ -74,6 +74,14 @@ test "a right answer is accepted and scored" with scenarios {
   })
 }
 
+test "the usual command line means what it would to cli" with scenarios {
+  with_tool(() => {
+    arguments = each("poland r/4", "poland ''", "poland '+r'", "poland help", "peru r", "poland -r")
+    expect run_command("judge {arguments}") == run_command("judge -- {arguments}")
+    expect run_command("judge poland --help").exit_code == 0
+  })
+}
+
 test "a memorized answer is drawn at the smallest size that fails" with scenarios {
   expect_printed("judge poland r/4", 1, """
     Not yet. The smallest failing size is 2.

@@ -62,6 +62,7 @@ pub fn Puzzle.tested_sizes(self) -> List<GridSize> {
   claim result.is_sorted()
 
   var sizes = List<GridSize>()
+  sizes.reserve(max_size)
   for size in 1..max_size + 1 {
     invariant sizes.is_sorted() and every earlier in sizes { earlier < size }
 
