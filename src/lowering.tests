@@ -87,6 +87,8 @@ test "a rule that only holds without wrapping isn't used with it" {
       "0x80000000 - max(r - 1, c)",
       "!((r << 16) * (c << 16))",
       "(r - c) % 2",
+      "(r + 0x7fffff00 + c) % n",
+      "(r + c) / (n - 3) + (r + c - 1) % n",
       "abs(0x80000000 + r + c) < 0",
     ),
     1,
@@ -120,8 +122,9 @@ fn numbers_by_square(text: Str) -> Int {
 
 test "most answers leave only truths to vary by square" {
   puzzle = each(Puzzle.all)
-  expect numbers_by_square(answer_to(puzzle)) == Int(puzzle is :tiles | :sierpinski)
+  expect numbers_by_square(answer_to(puzzle)) == Int(puzzle is :sierpinski)
   expect numbers_by_square("r * c * (n - 1 - r) * (n - 1 - c) == 0") == 0
+  expect numbers_by_square("(r + c) % (n - 1) == (r * n + c) / 3") == 0
 }
 
 test "the first error from the left is the one that's reported" {

@@ -42,7 +42,7 @@ pub fn any_likely_formula(depth: Int) -> Text {
     0 => "{sim.one_of(["-", "~", "!", "abs", "abs"])}({left})"
     1 => "({any_likely_formula(Sim.below(depth))} ? {left} : {right})"
     2 => "{sim.one_of(["min", "max"])}({left}, {right})"
-    3 => "({left} {sim.one_of(["% 2", "& 1", "% 3", "/ n", "* 3", "<< 1", "== 0", "> 1"])})"
+    3 => "({left} {sim.one_of(["% 2", "& 1", "% 3", "/ n", "% (n - 1)", "/ 3", "* 3", "<< 1", "== 0", "> 1"])})"
     4 | 5 => "({left} {sim.one_of(["==", "!=", "<", "<=", ">", ">=", "&&", "||"])} {right})"
     else => "({left} {sim.one_of(["+", "+", "-", "-", "*", "*", "^", "&", "|", "%"])} {right})"
   }

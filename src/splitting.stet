@@ -75,9 +75,18 @@ fn Circuit.split_arithmetic(edit self, operation: Operation, a: Number, b: Numbe
   if @low_bit(operation, a, b) is some(is_odd) { return @select(is_odd, one, zero) }
   if @regrouped_sum(operation, a, b) is some(sum) { return sum }
   if @regrouped_extreme(operation, a, b) is some(extreme) { return extreme }
+  if @divided_sum(operation, a, b) is some(divided) { return divided }
   if not @is_worth_splitting(a, b) { return none }
 
-  (condition, if_so, if_not) = try @branches(a, b)
+  (first, second) = if @makeup(a).pieces > 1 or @makeup(b).pieces > 1 {
+    (a, b)
+  } else if @as_constants(a) is some(constants) {
+    (constants, b)
+  } else {
+    (a, try @as_constants(b))
+  }
+
+  (condition, if_so, if_not) = try @branches(first, second)
   then = @arithmetic(operation, if_so.0, if_so.1)
   otherwise = @arithmetic(operation, if_not.0, if_not.1)
   if @makeup(then).kind is :squares or @makeup(otherwise).kind is :squares { return none }
@@ -115,6 +124,42 @@ fn Circuit.regrouped_extreme(edit self, operation: Operation, a: Number, b: Numb
   if @may_wrap(:subtract, a, x) or @may_wrap(:subtract, a, y) { return none }
   (less_x, less_y) = (@arithmetic(:subtract, a, x), @arithmetic(:subtract, a, y))
   @arithmetic(if extreme is :minimum { :maximum } else { :minimum }, less_x, less_y)
+}
+
+// Divides the rows and the columns of a sum apart. Their remainders add up to less than twice the
+// divisor, so all that's left to vary by square is whether they carry.
+fn Circuit.divided_sum(edit self, operation: Operation, sum: Number, divisor: Number) -> Number? {
+  if operation is not :divide | :remainder or not @is_uniform(divisor) { return none }
+  (rows, columns) = try @terms(sum)
+  if [rows, columns, divisor].any(number => @bounds(number).low < 0) { return none }
+  if @may_wrap(:add, rows, columns) { return none }
+
+  (row_rest, column_rest) =
+    (@arithmetic(:remainder, rows, divisor), @arithmetic(:remainder, columns, divisor))
+  rest = @arithmetic(:add, row_rest, column_rest)
+  fits = @compare(:less, rest, divisor)
+  if operation is :remainder {
+    return @select(fits, rest, @arithmetic(:subtract, rest, divisor))
+  }
+
+  whole =
+    @arithmetic(:add, @arithmetic(:divide, rows, divisor), @arithmetic(:divide, columns, divisor))
+  @select(fits, whole, @arithmetic(:add, whole, one))
+}
+
+// A line with only this many values is cheap to treat as a choice among them.
+const max_values = 4
+
+fn Circuit.as_constants(edit self, line: Number) -> Number? {
+  Bounds { low, high } = @bounds(line)
+  if not @is_line(line) or @is_uniform(line) or Int(high) - low >= max_values { return none }
+  var choice = @constant(high)
+  for value in low..high {
+    constant = @constant(i32(value))
+    choice = @select(@compare(:equal, line, constant), constant, choice)
+  }
+
+  choice
 }
 
 fn Circuit.joined(edit self, operation: Operation, a: Number?, b: Number?) -> Number? {
@@ -185,9 +230,17 @@ fn Circuit.split_comparison(edit self, test: Test, a: Number, b: Number) -> Trut
     if pieces > 1 { return @compared_branches(test, a, b) }
   }
 
-  if @is_line(a) and @is_line(b) { return none }
+  if @is_line(a) and @is_line(b) { return @compared_with_few(test, a, b) }
   if @compared_sums(test, a, b) is some(truth) { return truth }
   if @is_worth_splitting(a, b) { @compared_branches(test, a, b) } else { none }
+}
+
+// Compares rows with columns, if one of them has so few values that each can be tried in turn.
+fn Circuit.compared_with_few(edit self, test: Test, a: Number, b: Number) -> Truth? {
+  if not is_by_square(@varies(a) | @varies(b)) { return none }
+  if @as_constants(a) is some(constants) { return @compared_branches(test, constants, b) }
+  constants = try @as_constants(b)
+  @compared_branches(test, a, constants)
 }
 
 // A product that isn't 0 has to reach 2^32 before it can wrap to 0.
