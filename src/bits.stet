@@ -153,11 +153,6 @@ inline fn with_test(test: Test, visit: fn(Test)) {
   if test is :less { visit(:less) } else { visit(:equal) }
 }
 
-// Returns one line of a number that doesn't vary by square.
-inline fn line_of(numbers: [Line], operand: Operand, i: Size) -> Line {
-  numbers[operand.at + i * Int(operand.walk is :along)]
-}
-
 // For operands that don't vary by column. Each of their lines gives four bands.
 pub inline fn compare_rows(
   edit truths: [Block],
@@ -170,7 +165,7 @@ pub inline fn compare_rows(
 
   with_test(work.test, test => {
     for i in 0..Int(count) {
-      (a, b) = (line_of(numbers, work.left, i), line_of(numbers, work.right, i))
+      (a, b) = (work.left.line(numbers, i), work.right.line(numbers, i))
       for part in 0..4 {
         var block = empty
         for k in 0..block_size { block[k] = word_of(holds(test, a[part][k], b[part][k])) }
@@ -192,7 +187,7 @@ pub inline fn compare_columns(
 
   with_test(work.test, test => {
     for i in 0..Int(count) {
-      (a, b) = (line_of(numbers, work.left, i), line_of(numbers, work.right, i))
+      (a, b) = (work.left.line(numbers, i), work.right.line(numbers, i))
       for word in 0..2 {
         low = masks.bitmask_x16(k => holds(test, a[2 * word][k], b[2 * word][k]))
         high = masks.bitmask_x16(k => holds(test, a[2 * word + 1][k], b[2 * word + 1][k]))
@@ -234,7 +229,7 @@ pub inline fn select_rows(
   work: Selection,
 ) {
   for i in 0..Int(count) {
-    (a, b) = (line_of(numbers, work.then, i), line_of(numbers, work.otherwise, i))
+    (a, b) = (work.then.line(numbers, i), work.otherwise.line(numbers, i))
     edit line = numbers[out + i]
     for part in 0..4 {
       line[part] =
@@ -252,7 +247,7 @@ pub inline fn select_columns(
   work: Selection,
 ) {
   for i in 0..Int(count) {
-    (a, b) = (line_of(numbers, work.then, i), line_of(numbers, work.otherwise, i))
+    (a, b) = (work.then.line(numbers, i), work.otherwise.line(numbers, i))
     edit line = numbers[out + i]
     for part in 0..4 {
       word = work.condition.block(truths, 0, 2 * i + part / 2, work.condition.is_wide)[0]

@@ -209,6 +209,7 @@ pub fn Circuit.blend(edit self, condition: Truth, then: Truth, otherwise: Truth)
 
   if if_so == if_not { return if_so }
   if if_so.gate() == 0 and if_not.gate() == 0 { return condition.flipped(if_not == yes) }
+  if @regrouped_blend(condition, if_so, if_not) is some(regrouped) { return regrouped }
 
   flip = if_so.is_flipped()
   gate = Gate.blend(condition, if_so.flipped(flip), if_not.flipped(flip))
@@ -252,7 +253,7 @@ fn Circuit.number(edit self, gate: Gate, varies: Varies, within: Bounds) -> Numb
   Number(@add(Entry { gate, varies, bounds: within, makeup: @makeup_of(gate, varies) }))
 }
 
-fn Circuit.add(edit self, entry: Entry) -> GateId {
+inline fn Circuit.add(edit self, entry: Entry) -> GateId {
   at = @place_for(entry.gate)
   if @index[at] != 0 { return @index[at] }
   id = GateId(@entries.size)
@@ -263,7 +264,7 @@ fn Circuit.add(edit self, entry: Entry) -> GateId {
 }
 
 // Returns where the gate is in the index, or else the gap where it belongs.
-fn Circuit.place_for(self, gate: Gate) -> Size {
+inline fn Circuit.place_for(self, gate: Gate) -> Size {
   last = @index.size - 1
   var at = hash(gate) & last
   while @index[at] != 0 and @entries[@index[at]].gate != gate { at = (at + 1) & last }
@@ -275,7 +276,7 @@ fn Circuit.grow_index(edit self) {
   for id in 1..@entries.size { @index[@place_for(@entries[id].gate)] = GateId(id) }
 }
 
-fn hash(gate: Gate) -> Size {
+inline fn hash(gate: Gate) -> Size {
   (a, b, c): (u32, u32, u32) = match gate {
     :constant(value) => (u32.wrap(value), 0, 0)
     :size | :row | :column | :nowhere => (0, 0, 0)

@@ -31,6 +31,11 @@ pub type Walk =
 // The stride is how many blocks further on it is for each 16 rows.
 pub data Operand { at: Offset, walk: Walk, stride: u16 = 0 }
 
+// Returns one line of an operand, for a step that doesn't vary by square.
+pub inline fn Operand.line(self, lines: [Line], i: Size) -> Line {
+  lines[@at + i * Int(@walk is :along)]
+}
+
 // An operand, for one run of lines. `at` counts blocks.
 pub data Source { at: Size, walk: Walk }
 
@@ -74,7 +79,7 @@ pub inline fn splat(value: i32) -> Block {
 pub inline fn filled(value: i32) -> Line { [splat(value); 4] }
 
 // The lines that a step writes in one run.
-pub data Run { out: Size, count: u8, band: u8 = 0 }
+pub data Run { out: Size, count: u8, band: u8 = 0, is_by_square: Bool = true }
 
 // An F32 has the precision to divide a number that's no further than this from 0.
 pub const max_small = 1 << 20
@@ -132,15 +137,28 @@ inline fn any_quotient(a: i32, b: i32) -> i32 {
 }
 
 inline fn zip(edit lines: [Line], run: Run, work: Arithmetic, apply: fn(i32, i32) -> i32) {
+  // Most steps have only rows or only columns, and are too short to repay setting up sources.
+  if not run.is_by_square {
+    for i in 0..run.count {
+      (a, b) = (work.left.line(lines, i), work.right.line(lines, i))
+      zip_line(edit lines[run.out + i], a, b, apply)
+    }
+
+    return
+  }
+
   (left, right) = (work.left.for_band(run.band), work.right.for_band(run.band))
   for i in 0..run.count {
     (a, b) = (left.fetch(lines, u8(i)), right.fetch(lines, u8(i)))
-    edit line = lines[run.out + i]
-    for part in 0..4 {
-      var block = [i32(0); block_size]
-      for k in 0..block_size { block[k] = apply(a[part][k], b[part][k]) }
-      line[part] = block
-    }
+    zip_line(edit lines[run.out + i], a, b, apply)
+  }
+}
+
+inline fn zip_line(edit out: Line, a: Line, b: Line, apply: fn(i32, i32) -> i32) {
+  for part in 0..4 {
+    var block = [i32(0); block_size]
+    for k in 0..block_size { block[k] = apply(a[part][k], b[part][k]) }
+    out[part] = block
   }
 }
 

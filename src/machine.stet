@@ -22,7 +22,7 @@ pub fn Machine.new(program: Program, puzzle: Puzzle = :poland) -> Machine {
     puzzle,
     layout: program.layout,
     numbers: List.filled(program.lines, lines.blank),
-    truths: List.filled(program.blocks + bits.room, bits.empty),
+    truths: List.filled(program.blocks, bits.empty),
     counts: List.filled(program.counts, Size(0)),
   }
 }
@@ -53,7 +53,6 @@ simd fn run(
   for step in steps {
     (out, shape) = (step.out, step.shape)
     line_count = lines_by_shape[Int(shape)]
-    passes = if shape is :squares { bands } else { 1 }
     area = Area {
       out,
       bands: if shape is :rows | :squares { bands } else { 1 },
@@ -70,7 +69,9 @@ simd fn run(
         (a, b) = (numbers[work.left.at][0][0], numbers[work.right.at][0][0])
         numbers[out] = lines.filled(work.operation.apply(a, b))
       }
-      :compute(work) => for band in 0..passes {
+      :compute(work) if shape is not :squares =>
+        lines.compute(edit numbers, Run { out, count: line_count, is_by_square: false }, work)
+      :compute(work) => for band in 0..bands {
         first = out + Int(band) * layout.band_lines()
         lines.compute(edit numbers, Run { out: first, count: line_count, band: u8(band) }, work)
       }

@@ -127,6 +127,8 @@ pub fn compile(gates: Circuit, wanted: [GateId], size_count: Size) -> Program {
     end += Int(usage.places[store]) * lengths[store]
   }
 
+  last_truth = count_store - 1
+  program.blocks += bits.room - if usage.places[last_truth] > 0 { lengths[last_truth] } else { 0 }
   program.once.reserve(usage.once)
   program.each_size.reserve(usage.each_size)
   for id, entry in gates.entries {
@@ -221,7 +223,7 @@ fn best_layout(usage: Usage, region: Region, size_count: Size) -> Layout {
 
 // Roughly what it costs to start a step, and to use a block of memory for the first time.
 const step_ns = 12
-const block_ns = 24
+const block_ns = 20
 
 fn Program.work_for(self, entry: Entry, shape: Shape, gates: Circuit) -> Work {
   match entry.gate {

@@ -24,6 +24,11 @@ test "work that doesn't depend on the size isn't repeated for each size" {
   expect steps_on_squares(compiled.once) == 2 and steps_on_squares(compiled.each_size) == 1
 }
 
+test "an || of rows and columns takes one blend of squares, however they're mixed" {
+  compiled = program_for("r == 0 || c == 0 || r == n - 1 || c == n - 1")
+  expect (compiled.once + compiled.each_size).count(step => step.shape is :squares) == 1
+}
+
 test "a repeated subexpression is computed once" {
   expect steps_on_squares(program_for("(r ^ c) / (r ^ c)").once) == 2
 }

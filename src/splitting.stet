@@ -288,3 +288,43 @@ fn Circuit.compared_sums(edit self, test: Test, a: Number, b: Number) -> Truth? 
     (@arithmetic(:subtract, left.0, left.1), @arithmetic(:subtract, right.0, right.1))
   @compare(test, first, second)
 }
+
+// Leaves an && or an || of lines with one operand for the rows, and one for the columns.
+fn Circuit.regrouped_blend(edit self, condition: Truth, then: Truth, otherwise: Truth) -> Truth? {
+  (a, b, is_flipped) = try as_conjunction(condition, then, otherwise)
+  if @is_line_truth(a) and @is_line_truth(b) { return none }
+  ((a_rows, a_columns), (b_rows, b_columns)) = (try @conjuncts(a), try @conjuncts(b))
+  (rows, columns) = (@both(a_rows, b_rows), @both(a_columns, b_columns))
+  @both(rows, columns).flipped(is_flipped)
+}
+
+// A blend with a constant branch is a && b, or the opposite of that.
+fn as_conjunction(condition: Truth, then: Truth, otherwise: Truth) -> (Truth, Truth, Bool)? {
+  if otherwise.gate() == 0 {
+    return (condition, then.flipped(otherwise == yes), otherwise == yes)
+  }
+
+  if then.gate() == 0 {
+    return (condition.flipped(), otherwise.flipped(then == yes), then == yes)
+  }
+
+  none
+}
+
+fn Circuit.is_line_truth(self, truth: Truth) -> Bool {
+  not is_by_square(@entries[truth.gate()].varies)
+}
+
+// Returns a truth of the rows and one of the columns, if this holds just where both of those do.
+fn Circuit.conjuncts(self, truth: Truth) -> (Truth, Truth)? {
+  Entry { gate, varies, .. } = @entries[truth.gate()]
+  if varies & by_row == 0 { return (yes, truth) }
+  if varies & by_column == 0 { return (truth, yes) }
+  :blend(condition, then, otherwise) = gate else return none
+  (a, b, is_flipped) = try as_conjunction(condition, then, otherwise)
+  if is_flipped != truth.is_flipped() or not @is_line_truth(a) or not @is_line_truth(b) {
+    return none
+  }
+
+  if @entries[a.gate()].varies & by_row == 0 { (b, a) } else { (a, b) }
+}
