@@ -4,6 +4,7 @@
 // word for each of a band's 16 rows. A truth that doesn't vary by column has one block for each
 // band, and one that doesn't vary by row has one band.
 import masks
+import cpu/simd512
 import ./circuit { Test }
 import ./lines { Block, Line, LineCount, Offset, Operand, Run, block_size }
 
@@ -140,6 +141,53 @@ pub inline fn count_true(truths: [Block], work: Blend, rows: Size, columns: Size
 
   for sum in sums { total +%= sum }
   total
+}
+
+// Shell k is the squares whose row or column, whichever is larger, is k. So a grid of size n is the
+// shells before n, and one pass over the largest grid can count for every size.
+pub type Shells = [Block; 16]
+
+// Adds up where a blend is true by shell, for a tile that starts at this band of the largest grid.
+pub simd fn add_to_shells(
+  edit shells: Shells,
+  truths: [Block],
+  work: Blend,
+  first_band: u8,
+  area: Area,
+) {
+  require first_band + Int(area.bands) <= 16
+
+  simd512.enable()
+  flip = word_of(work.is_flipped)
+  for band in 0..Int(area.bands) {
+    first_row = i32((first_band + band) * block_size)
+    for word in 0..Int(area.words) {
+      block = blended(
+        work.condition.block(truths, band, word, work.condition.is_wide),
+        work.then.block(truths, band, word, work.then.is_wide),
+        work.otherwise.block(truths, band, word, work.otherwise.is_wide),
+        flip,
+      )
+
+      // A square on the diagonal or left of it goes by its row, and the rest go by their columns.
+      var right = empty, by_row = shells[first_band + band]
+      for k in 0..block_size {
+        right[k] = block[k] & from(first_row + i32(k) + 1, i32(word))
+        by_row[k] +%= i32(u32.wrap(block[k] ^ right[k]).count_ones())
+      }
+
+      shells[first_band + band] = by_row
+      if masks.bitmask_x16(k => right[k] != 0) == 0 { continue }
+      for half in 0..2 {
+        var by_column = shells[2 * word + half]
+        for row in right {
+          for k in 0..block_size { by_column[k] +%= (row >> (half * block_size + k)) & 1 }
+        }
+
+        shells[2 * word + half] = by_column
+      }
+    }
+  }
 }
 
 pub data Comparison { test: Test, left: Operand, right: Operand }

@@ -53,7 +53,7 @@ pub fn paint(formula: Formula, size: GridSize) -> List<Square> {
 
 // Counts the squares that don't have the target's color, at each of these rising sizes.
 pub fn count_wrong(formula: Formula, puzzle: Puzzle, sizes: [GridSize]) -> List<Size> {
-  require sizes.is_sorted()
+  require every i in 1..sizes.size { sizes[i - 1] < sizes[i] }
 
   var counts = List.filled(sizes.size, Size(0))
   each_region(formula, sizes, (area, start, end) => {
@@ -68,7 +68,7 @@ pub fn count_wrong(formula: Formula, puzzle: Puzzle, sizes: [GridSize]) -> List<
       for at in start..end { counts[at] += sizes[at] * area.rows_at(sizes[at]) }
     }
 
-    sweep(compiled, edit runner, area, sizes[start..end], (at, edit found) => {
+    runner.sweep(compiled, area, sizes[start..end], (at, edit found) => {
       counted = replace(edit found[0], 0)
       counts[start + at] += if wrong.is_flipped { -counted } else { counted }
     })
@@ -84,7 +84,7 @@ pub fn count_nudged(
   puzzle: Puzzle,
   sizes: [GridSize],
 ) -> List<Size> {
-  require sizes.is_sorted()
+  require every i in 1..sizes.size { sizes[i - 1] < sizes[i] }
 
   var totals = List.filled(nudges.size, Size(0))
   each_region(formula, sizes, (area, start, end) => {
@@ -128,7 +128,7 @@ fn add_batch(
 
   compiled = program.compile(gates, wrong.map(count => count.gate), sizes.size)
   var runner = Machine.new(compiled, puzzle)
-  sweep(compiled, edit runner, area, sizes, (_, edit _) => {})
+  runner.sweep(compiled, area, sizes, (_, edit _) => {})
   squares = sizes.sum(size => size * area.rows_at(size))
   for i, count in wrong {
     counted = runner.counts[compiled.places[count.gate]]
@@ -136,27 +136,6 @@ fn add_batch(
   }
 
   wrong.size
-}
-
-// Runs every tile of every size. After each, it calls visit with the size's position and the
-// counts.
-inline fn sweep(
-  compiled: Program,
-  edit runner: Machine,
-  area: Region,
-  sizes: [GridSize],
-  visit: fn(Size, edit [Size]),
-) {
-  var top = area.top
-  while top < min(area.largest, area.bottom) {
-    runner.run(compiled.once, Tile { size: area.largest, top: u8(top) }, area.bottom)
-    for at in sizes.partition_point(size => size <= top)..sizes.size {
-      runner.run(compiled.each_size, Tile { size: sizes[at], top: u8(top) }, area.bottom)
-      visit(at, edit runner.counts)
-    }
-
-    top += compiled.layout.tile_rows()
-  }
 }
 
 // Returns where an outcome isn't the target's color.

@@ -100,6 +100,18 @@ test "counts are added up over tiles, tall or short" {
   expect_plain_counts(text, :scotland, [1, 31, 32, 33, 63, 64, 65, 129, 256])
 }
 
+test "a picture that's the same at every size is counted by its shells" {
+  text = each(
+    "r * c % 7 % 3",
+    "r % 5 == 0",
+    "c > 40",
+    "1",
+    "r == 200 && c == 31",
+    "r - c & 32 ? 1 : 2 / r",
+  )
+  expect_plain_counts(text, each(:checkers, :tiles), [1, 2, 16, 17, 32, 33, 90, 201])
+}
+
 test "sizes that a long formula names are counted apart from the rest" {
   named = List.filled_by(20, i => "n == {i} && r == {i / 2} ? c % 2 : ").join("")
   expect_plain_counts("{named}r < c", :checkers, each([1, 18, 19], [18, 19, 20], [20, 21, 22]))
@@ -109,6 +121,7 @@ test "rows that a long formula names are counted apart from the rest" {
   last = each(3, 15, 16, 40, 300)
   named = List.filled_by(12, i => "r == {last - i % 3} && c == {i} ? 1 / (c - 2) : ").join("")
   expect_plain_counts("{named}r + c < n", :frame, [1, 16, 17, 33, 50])
+  expect_plain_counts("{named}r < c", :sierpinski, [1, 16, 17, 33, 50])
 }
 
 test "one wrong square is counted, wherever it is" {

@@ -1,10 +1,12 @@
-// Runs a program's steps on one tile.
+// Runs a program's steps, a tile at a time.
 import cpu/simd512
-import ./bits { Area, word_size }
+import ./bits { Area, Shells, word_size }
 import ./crossing
 import ./lines { Block, Line, Run, block_size, line_size }
 import ./program { Layout, Program, Shape, Step }
 import ./puzzle { Puzzle }
+import ./region { Region }
+import ./square { GridSize }
 import ./stencil { Tile }
 
 // The counts add up from tile to tile, and the rest is overwritten.
@@ -24,6 +26,56 @@ pub fn Machine.new(program: Program, puzzle: Puzzle = :poland) -> Machine {
     numbers: List.filled(program.lines, lines.blank),
     truths: List.filled(program.blocks, bits.empty),
     counts: List.filled(program.counts, Size(0)),
+  }
+}
+
+// Runs a region at each of these rising sizes. It calls visit with a size's position and the
+// counts, whenever it has just added to those for that size.
+pub inline fn Machine.sweep(
+  edit self,
+  program: Program,
+  region: Region,
+  sizes: [GridSize],
+  visit: fn(Size, edit [Size]),
+) {
+  var shells = List.filled(
+    if program.only_counts_by_size { program.each_size.size } else { 0 },
+    [bits.empty; 16],
+  )
+  var top = region.top
+  while top < min(region.largest, region.bottom) {
+    @run(program.once, Tile { size: region.largest, top: u8(top) }, region.bottom)
+    if program.only_counts_by_size {
+      @add_to_shells(edit shells, program, region, top)
+    } else {
+      for at in sizes.partition_point(size => size <= top)..sizes.size {
+        @run(program.each_size, Tile { size: sizes[at], top: u8(top) }, region.bottom)
+        visit(at, edit @counts)
+      }
+    }
+
+    top += @layout.tile_rows()
+  }
+
+  if not program.only_counts_by_size { return }
+  var within = List.filled(shells.size, Size(0)), shell = 0
+  for at, size in sizes {
+    for i, step in program.each_size {
+      for k in shell..size { within[i] += shells[i][k / block_size][k % block_size] }
+      @counts[step.out] += within[i]
+    }
+
+    shell = size
+    visit(at, edit @counts)
+  }
+}
+
+fn Machine.add_to_shells(self, edit shells: [Shells], program: Program, region: Region, top: Size) {
+  rows = min(@layout.tile_rows(), min(region.largest, region.bottom) - top)
+  area = Area { out: 0, bands: u8(rows.ceil_div(block_size)), words: @layout.words, stride: 0 }
+  for i, step in program.each_size {
+    :count(work) = step.work else panic("the program only counts")
+    bits.add_to_shells(edit shells[i], @truths, work, u8(top / block_size), area)
   }
 }
 

@@ -50,7 +50,8 @@ pub data Program {
   layout: Layout,
   once: List<Step> = [],
   each_size: List<Step> = [],
-  places: List<Offset>,  // Where each gate that's needed leaves its result.
+  only_counts_by_size: Bool,  // Whether it's the same picture at every size, cut off at the edges.
+  places: List<Offset>,       // Where each gate that's needed leaves its result.
   lines: Size = 0,
   blocks: Size = 0,
   counts: Size = 0,
@@ -109,7 +110,11 @@ pub fn compile(gates: Circuit, wanted: [GateId], size_count: Size) -> Program {
   last_readers = last_readers_of(gates.entries, wanted)
   var places = List.filled(gates.entries.size, Offset(0))
   usage = number_places(gates.entries, last_readers, edit places)
-  var program = Program { layout: best_layout(usage, gates.region, size_count), places }
+  var program = Program {
+    layout: best_layout(usage, gates.region, size_count),
+    only_counts_by_size: usage.only_counts_by_size(),
+    places,
+  }
 
   // Now that their lengths are known, turn each place's number into an offset.
   lengths = program.layout.lengths()
@@ -169,6 +174,8 @@ fn last_readers_of(entries: [Entry], wanted: [GateId]) -> List<GateId> {
 // How many places of each kind a program needs, and how many steps.
 data Usage { places: ByStore = [0; store_count], once: Size = 0, each_size: Size = 0 }
 
+fn Usage.only_counts_by_size(self) -> Bool { @each_size == @places[count_store] }
+
 // Numbers each result's place within its store. A place is used again after its last reader, who
 // may even overwrite it, since a step reads each lane before it writes that lane.
 fn number_places(entries: [Entry], last_readers: [GateId], edit places: [Offset]) -> Usage {
@@ -205,7 +212,8 @@ fn best_layout(usage: Usage, region: Region, size_count: Size) -> Layout {
     u8(region.rows_at(region.largest).ceil_div(block_size)),
     u8(region.largest.ceil_div(word_size)),
   )
-  steps = usage.once + usage.each_size * size_count / 2
+  runs = if usage.only_counts_by_size() { 1 } else { size_count / 2 }
+  steps = usage.once + usage.each_size * runs
   var best = Layout { bands: 1, words }, least_ns = Int.max_value()
   for limit in [u8(16), 8, 4, 2, 1] {
     layout = Layout { bands: min(limit, all_bands), words }

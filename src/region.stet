@@ -5,7 +5,10 @@ import ./square { GridSize, max_size }
 
 // The rows from `top` to just before `bottom`, at each size from the smallest to the largest.
 pub data Region { smallest: GridSize, largest: GridSize, top: Size = 0, bottom: Size = max_size }
-  where top < smallest <= largest and top < bottom
+  where top < smallest <= largest
+    and top < bottom
+    and top % block_size == 0
+    and bottom % block_size == 0
 
 pub fn whole_grid(size: GridSize) -> Region { Region { smallest: size, largest: size } }
 
