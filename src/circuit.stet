@@ -181,6 +181,10 @@ fn Circuit.as_truth(self, number: Number) -> Truth? {
 pub fn Circuit.compare(edit self, test: Test, a: Number, b: Number) -> Truth {
   if a == b { return no.flipped(test is :equal) }
   if settled(test, @bounds(a), @bounds(b)) is some(known) { return known }
+  if test is :equal and b == one and @bounds(a).is_within(0, 1) {
+    return @compare(:equal, a, zero).flipped()
+  }
+
   if @split_comparison(test, a, b) is some(split) { return split }
   gate = if test is :equal and b < a { Gate.compare(test, b, a) } else { :compare(test, a, b) }
   truth_of(@add(Entry { gate, varies: @varies(a) | @varies(b) }))

@@ -34,7 +34,7 @@ pub fn Binary.is_comparison(self) -> Bool { @precedence == Binary.equal.preceden
 pub fn Binary.is_function(self) -> Bool { self is :minimum | :maximum }
 
 // A position in a formula's list of nodes.
-pub type NodeId = Size
+pub type NodeId = u32
 
 pub type Node =
   | number(i32)
@@ -46,7 +46,7 @@ pub type Node =
   | choice(NodeId, NodeId, NodeId)
 
 // The bytes of the text that a node was read from, with any parentheses around it.
-pub data Span { start: Size, end: Size }
+pub data Span { start: u32, end: u32 }
 
 // Each node comes after its operands, so the last is the whole formula. It's a list and not a tree
 // so that nothing has to recurse, however long or deep a formula is.
@@ -68,7 +68,7 @@ fn Node.only_uses_nodes_before(self, id: Int) -> Bool {
   }
 }
 
-pub fn Formula.root(self) -> NodeId { @nodes.size - 1 }
+pub fn Formula.root(self) -> NodeId { NodeId(@nodes.size - 1) }
 
 pub fn Formula.source(self, id: NodeId) -> Str { @text[@spans[id].start..@spans[id].end] }
 
@@ -116,8 +116,8 @@ const word_bytes = ascii_set_where(byte => byte.is_letter() or byte.is_digit() o
 
 fn Parser.add(edit self, node: Node, start: Size, end: Size) -> NodeId {
   @nodes.push(node)
-  @spans.push(Span { start, end })
-  @nodes.size - 1
+  @spans.push(Span { start: u32(start), end: u32(end) })
+  NodeId(@nodes.size - 1)
 }
 
 // Reads up to the next number or variable. Whatever opens before it is left pending.
@@ -253,7 +253,7 @@ fn Parser.read_closer(edit self, operand: NodeId) -> NodeId {
   inner = @reduce(operand, choice_precedence)
   match @pending.pop() {
     some(:group(start)) => {
-      @spans[inner] = Span { start, end }
+      @spans[inner] = Span { start: u32(start), end: u32(end) }
       inner
     }
     some(:abs_argument(start)) => @add(:unary(:absolute, inner), start, end)

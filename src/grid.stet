@@ -118,6 +118,7 @@ fn add_batch(
   edit totals: [Size],
 ) -> Size {
   var gates = Circuit.new(area), wrong = List<Count>()
+  wrong.reserve(nudges.size)
   variants = Variants.new(formula, edit gates)
   gate_limit = gates.entries.size + batch_gates_per_node * formula.nodes.size
   for nudge in nudges {

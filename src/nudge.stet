@@ -17,9 +17,14 @@ table moves_for(operator: Binary) -> [Move; 2] {
 
 pub fn all(formula: Formula) -> List<Nudge> {
   var nudges = List<Nudge>()
+  nudges.reserve(
+    2 * formula.nodes.count(node => node is :binary(operator, _, _) and operator.is_comparison())
+  )
   for comparison, node in formula.nodes {
     if node is :binary(operator, _, _) and operator.is_comparison() {
-      for move in moves_for(operator) { nudges.push(Nudge { comparison, move }) }
+      for move in moves_for(operator) {
+        nudges.push(Nudge { comparison: NodeId(comparison), move })
+      }
     }
   }
 
@@ -36,7 +41,7 @@ pub fn Nudge.operands(self, formula: Formula) -> (Binary, NodeId, NodeId) {
 pub fn Nudge.span(self, formula: Formula) -> Span {
   (_, left, right) = @operands(formula)
   Span { start, end } = formula.spans[right]
-  Span { start: start - formula.text[formula.spans[left].end..start].trim_start().size, end }
+  Span { start: start - u32(formula.text[formula.spans[left].end..start].trim_start().size), end }
 }
 
 pub fn Nudge.applied_to(self, formula: Formula) -> Text {

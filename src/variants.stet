@@ -14,7 +14,7 @@ type Route =
   | branch(reached: Truth)
   | first(Binary, rest: u32)  // It's the first operand of a chain, and this is where the rest is.
 
-data Link { above: u32, route: Route }
+data Link { above: NodeId, route: Route }
 
 // After the nodes' outcomes come those for the rests of chains.
 pub type Variants { outcomes: List<Outcome>, links: List<Link> }
@@ -25,12 +25,15 @@ pub fn Variants.new(formula: Formula, edit gates: Circuit) -> Variants {
     links: List.filled(formula.nodes.size, Link { above: 0, route: :operand }),
   }
 
-  for id in reverse 0..formula.nodes.size { variants.link_operands(formula, edit gates, id) }
+  for id in reverse 0..formula.nodes.size {
+    variants.link_operands(formula, edit gates, NodeId(id))
+  }
+
   variants
 }
 
 fn Variants.link_operands(edit self, formula: Formula, edit gates: Circuit, id: NodeId) {
-  (own, to_parent) = (@links[id], Link { above: u32(id), route: :operand })
+  (own, to_parent) = (@links[id], Link { above: id, route: :operand })
   match formula.nodes[id] {
     :number(_) | :row | :column | :size => {}
     :unary(_, operand) => { @links[operand] = to_parent }
@@ -42,16 +45,12 @@ fn Variants.link_operands(edit self, formula: Formula, edit gates: Circuit, id: 
         @outcomes.push(lowering.binary(edit gates, operator, @outcomes[right], @outcomes[rest]))
         Link { ..own, route: :first(operator, u32(@outcomes.size - 1)) }
       } else {
-        Link { ..to_parent, route: :first(operator, u32(right)) }
+        Link { ..to_parent, route: :first(operator, right) }
       }
     }
     :choice(condition, then, otherwise) => {
       @links[condition] = to_parent
-      (above, reached) = if own.route is :branch(outer) {
-        (own.above, outer)
-      } else {
-        (u32(id), yes)
-      }
+      (above, reached) = if own.route is :branch(outer) { (own.above, outer) } else { (id, yes) }
 
       Outcome { value, faults } = @outcomes[condition]
       (is_true, chooses) =
