@@ -105,16 +105,20 @@ pub inline fn compute(edit lines: [Line], run: Run, work: Arithmetic) {
 }
 
 // Vectors can't divide integers, but they can divide floats, and that's exact here. A quotient that
-// isn't whole is at least 1 / |b| from a whole number, and each way below is off by less.
+// isn't whole is at least 1 / |b| from a whole number, and each way below is off by less. A
+// reciprocal is made a little too large, so that a whole quotient isn't rounded down past itself.
 inline fn divide(edit lines: [Line], run: Run, work: Arithmetic) {
-  if not work.is_small {
-    divide_by(edit lines, run, work, (a, b) => any_quotient(a, b))
-  } else if work.right.walk is :uniform {
-    // It's a little too large, so that a whole quotient isn't rounded down to the one below.
-    reciprocal = F32(1.0 + 1.0 / 4_194_304.0) / F32(lines[work.right.at][0][0])
-    divide_by(edit lines, run, work, (a, _) => truncated(F32(a) * reciprocal))
-  } else {
-    divide_by(edit lines, run, work, (a, b) => truncated(F32(a) / F32(b)))
+  match (work.is_small, work.right.walk is :uniform) {
+    (true, true) => {
+      reciprocal = F32(1.0 + 1.0 / F64(1 << 22)) / F32(lines[work.right.at][0][0])
+      divide_by(edit lines, run, work, (a, _) => truncated(F32(a) * reciprocal))
+    }
+    (true, false) => divide_by(edit lines, run, work, (a, b) => truncated(F32(a) / F32(b)))
+    (false, true) => {
+      reciprocal = (1.0 + 1.0 / F64(1 << 40)) / F64(lines[work.right.at][0][0])
+      divide_by(edit lines, run, work, (a, b) => wrapped(F64(a) * reciprocal, a, b))
+    }
+    (false, false) => divide_by(edit lines, run, work, (a, b) => wrapped(F64(a) / F64(b), a, b))
   }
 }
 
@@ -129,8 +133,8 @@ inline fn divide_by(edit lines: [Line], run: Run, work: Arithmetic, quotient: fn
 // Only a meaningless lane, such as a division by zero, is ever clamped.
 inline fn truncated(quotient: F32) -> i32 { i32(quotient.to_int_clamped(-max_small, max_small)) }
 
-inline fn any_quotient(a: i32, b: i32) -> i32 {
-  whole = i32((F64(a) / F64(b)).to_int_clamped(i32.min_value(), i32.max_value()))
+inline fn wrapped(quotient: F64, a: i32, b: i32) -> i32 {
+  whole = i32(quotient.to_int_clamped(i32.min_value(), i32.max_value()))
 
   // Only the lowest number over -1 is out of range, and it has to wrap where the float would clamp.
   if b == -1 { 0 -% a } else { whole }

@@ -223,7 +223,7 @@ fn best_layout(usage: Usage, region: Region, size_count: Size) -> Layout {
     }
 
     ns = step_ns * steps * all_bands.ceil_div(layout.bands) + block_ns * blocks
-    if ns < least_ns { (best, least_ns) = (layout, ns) }
+    if ns < least_ns and blocks <= cached_blocks { (best, least_ns) = (layout, ns) }
   }
 
   best
@@ -232,6 +232,9 @@ fn best_layout(usage: Usage, region: Region, size_count: Size) -> Layout {
 // Roughly what it costs to start a step, and to use a block of memory for the first time.
 const step_ns = 12
 const block_ns = 20
+
+// A megabyte. Beyond the processor's cache, the shortest tile is best.
+const cached_blocks = 1 << 14
 
 fn Program.work_for(self, entry: Entry, shape: Shape, gates: Circuit) -> Work {
   match entry.gate {
