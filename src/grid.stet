@@ -54,6 +54,7 @@ pub fn paint(formula: Formula, size: GridSize) -> List<Square> {
 // Counts the squares that don't have the target's color, at each of these rising sizes.
 pub fn count_wrong(formula: Formula, puzzle: Puzzle, sizes: [GridSize]) -> List<Size> {
   require every i in 1..sizes.size { sizes[i - 1] < sizes[i] }
+  claim result.size == sizes.size
 
   var counts = List.filled(sizes.size, Size(0))
   each_region(formula, sizes, (area, start, end) => {

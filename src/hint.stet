@@ -18,7 +18,7 @@ pub data Hint { span: Span, improved: Text, after: Score }
 // Returns the change that leaves the fewest wrong squares in total, of those on the shortlist.
 // `before` is the answer's own score.
 pub fn find(answer: Formula, puzzle: Puzzle, pictured_size: GridSize, before: Score) -> Hint? {
-  tested claim if result is some(hint) {
+  claim if result is some(hint) {
     hint.after.in_picture < before.in_picture and hint.after.in_total < before.in_total
   }
 
@@ -62,6 +62,8 @@ fn shortlist(
   size: GridSize,
   wrong_before: Size,
 ) -> List<Candidate> {
+  claim every candidate in result { candidate.in_picture < wrong_before }
+
   all = nudges.all(answer)
   var best = List<Candidate>()
   for i, in_picture in grid.count_nudged(answer, all, puzzle, [size]) {

@@ -22,8 +22,8 @@ pub fn Verdict.pictured_miss(self, puzzle: Puzzle) -> Miss? {
 }
 
 pub fn judge(formula: Formula, puzzle: Puzzle) -> Verdict {
-  tested claim result.is_accepted() == every size: GridSize { not fails_at(formula, puzzle, size) }
-  tested claim if result.smallest_miss() is some(smallest) {
+  claim result.is_accepted() == every size: GridSize { not fails_at(formula, puzzle, size) }
+  claim if result.smallest_miss() is some(smallest) {
     fails_at(formula, puzzle, smallest.size) and every size: GridSize {
       if size < smallest.size { not fails_at(formula, puzzle, size) }
     }
@@ -58,9 +58,12 @@ spec fn is_first_miss(miss: Miss, sizes: [GridSize], counts: [Size]) -> Bool {
 }
 
 spec fn fails_at(formula: Formula, puzzle: Puzzle, size: GridSize) -> Bool {
-  puzzle.is_tested_at(size) and wrong_at(formula, puzzle, size) > 0
+  sizes = puzzle.tested_sizes()
+  counts = grid.count_wrong(formula, puzzle, sizes)
+  puzzle.is_tested_at(size) and any i in 0..sizes.size { sizes[i] == size and counts[i] > 0 }
 }
 
+// Counts one size by itself, which only claims and tests need.
 pub fn wrong_at(formula: Formula, puzzle: Puzzle, size: GridSize) -> Size {
   grid.count_wrong(formula, puzzle, [size])[0]
 }
