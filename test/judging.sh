@@ -44,6 +44,17 @@ memorized=$(for r in $(seq 0 7); do for c in $(seq 0 7); do
 done; done)
 expect 1 'The smallest failing size is 9.' judge checkers "${memorized}0"
 
+# A picture that's the same at every size is counted in one pass, on either side of the diagonal.
+expect 1 'fails at 56 of the 256' judge checkers '(r+c)%2 ^ (r==200 && c==31)'
+expect 1 'fails at 56 of the 256' judge checkers '(r+c)%2 ^ (r==31 && c==200)'
+expect 1 'from 6,272 to 0 over all' judge checkers '(r+c)%2 ^ (r>=200 && r<=200 && c<112)'
+
+every_size=$(for n in $(seq 1 16); do for r in $(seq 0 $((n - 1))); do for c in $(seq 0 $((n - 1))); do
+  printf 'n==%d&&r==%d&&c==%d?%d:' "$n" "$r" "$c" $(((r + c) % 2))
+done; done; done)
+expect 1 'The smallest failing size is 17.' judge checkers "${every_size}0"
+
+expect 1 'The smallest failing size is 2.' judge checkers "$(repeat 'r?1:c?2:' 16000)0"
 expect 0 'Accepted' judge checkers "$(repeat '(' 65000)r+c&1$(repeat ')' 65000)"
 expect 0 'Accepted' judge france "c*3/n$(repeat '+0' 65000)"
 expect 0 '255 ' draw --size 256 "c$(repeat '/r' 65000)"

@@ -6,6 +6,7 @@ The other tests run vector code a lane at a time, so only this one tries the rea
 import operator
 import os
 import random
+import re
 import subprocess
 
 
@@ -104,6 +105,35 @@ def check(formula, size):
         assert word == expected, f"{text} at {place} gave {word}, not {expected}"
 
 
+def likely_formula(depth):
+    """Favors what students write, which the compiler splits into rows and columns."""
+    if depth == 0:
+        return variable(random.choice("rcrcn")) if random.random() < 0.7 else number(random.randrange(4))
+    first, second = random.sample([likely_formula(depth - 1), likely_formula(random.randrange(depth))], 2)
+    kind = random.random()
+    if kind < 0.1:
+        return unary("abs", first)
+    if kind < 0.2:
+        return choice(likely_formula(1), first, second)
+    return binary(random.choice("+ + - - * % / & min max < <= == && ||".split()), first, second)
+
+
+def check_count(formula, size):
+    """Spoils a right answer at one size, and checks how many squares the judge says are wrong."""
+    text, evaluate = formula
+    answer = f"(r + c) % 2 ^ (n == {size} && {text})"
+    reply = subprocess.run([os.environ["PROGRAM"], "judge", "checkers", answer], capture_output=True, text=True)
+    expected = 0
+    for at in range(size * size):
+        try:
+            expected += evaluate({"r": at // size, "c": at % size, "n": size}) != 0
+        except Fault:
+            expected += 1
+    counted = re.search(r"it gets ([\d,]+) of", reply.stdout)
+    found = int(counted[1].replace(",", "")) if counted else 0
+    assert (found, reply.returncode) == (expected, int(expected > 0)), f"{answer}: {found}, not {expected}"
+
+
 random.seed(1)
 for symbol in UNARY:
     check(unary(symbol, edge_value_at("c")), len(EDGES))
@@ -115,3 +145,9 @@ for symbol in "/%":
     check(binary(symbol, dividend, divisor), 256)
 for _ in range(600):
     check(any_formula(random.randint(1, 6)), random.choice([1, 2, 7, 15, 16, 17, 33]))
+for divisor in [1, 3, 7, 49, 255, 65537, 2**24 + 1, -1, -3, -(2**31)]:
+    for scale in [4099, 0x3779B1E5]:
+        dividend = binary("*", binary("-", variable("r"), variable("c")), number(scale))
+        check(binary("/", dividend, number(divisor)), 64)
+for _ in range(300):
+    check_count(likely_formula(random.randint(1, 4)), random.choice([5, 17, 32, 33, 70, 130]))
