@@ -55,31 +55,39 @@ a rejected answer, 2 for a command or a formula that can't be read, and 3 if out
 |-|-|
 | formula.stet | The parser |
 | plain.stet | The plain evaluator, which defines what a formula means. Only tests run it |
-| program.stet | A compiler to steps with no branches, in which errors are lanes of codes |
-| lanes.stet, grid.stet | The SIMD loops, and running them over a grid |
-| puzzle.stet | The targets. answers.tests has spoilers |
-| judge.stet | The verdict, with the sizes spread over all cores |
-| nudge.stet, hint.stet | Off-by-one edits, and choosing one that helps |
+| lowering.stet, circuit.stet | A compiler to gates with no branches. A truth, or an error, is one bit for a square |
+| bounds.stet, splitting.stet | Rules that drop gates, or leave them varying only by row or only by column |
+| region.stet | Giving a memorized answer's first rows, or its small sizes, a circuit of their own |
+| program.stet, machine.stet | Placing the gates' results, and running them at every size |
+| lines.stet, bits.stet, crossing.stet | The SIMD loops |
+| grid.stet | Painting a grid, and counting wrong squares |
+| puzzle.stet, stencil.stet | The targets, plainly and as bits. answers.tests has spoilers |
+| judge.stet | The verdict |
+| nudge.stet, variants.stet, hint.stet | Off-by-one edits, their gates, and choosing one that helps |
 | picture.stet, report.stet, feedback.stet | What's printed |
 
-On one core of an AMD EPYC, the spiral's answer takes 6 ms for the 5.6 million squares of all 256
-sizes (8 ms without AVX-512), and the plain evaluator takes 256 ms. On four cores, a typical answer is
-judged and hinted in under 10 ms, and one that memorizes 144 squares in 0.3 s. A formula's length
-has no limit, but 128 KB with 10,000 comparisons takes over two minutes.
+On a Xeon with AVX-512, a class's 1,000 answers take 0.3 s, each in a run of its own, and a third of
+that is starting the processes. A typical one is judged and hinted in 0.3 ms and 0.5 MB, and one that
+memorizes every size up to 16 in 2 ms and 1.8 MB. Without AVX-512, it all takes a fifth longer.
+`python3 bench/class.py tmp/paint` makes up those answers and times them.
+
+It uses one core, since a program with threads takes longer to start than most answers take to judge.
+The slow case is arithmetic that mixes all of `r`, `c` and `n` and can't be split, such as
+`r * c / n`. That takes from 0.3 ms to 5 ms for each operator. A formula's length has no limit.
 
 ## What's proved, and what isn't
-**Proved,** given each size's count of wrong squares:
-- An answer is accepted exactly when that count is 0 at every tested size.
+**Proved,** given the counts of wrong squares:
+- An answer is accepted exactly when its count is 0 at every tested size.
 - The smallest failing size does fail, and no smaller tested size does.
-
-**Checked on every call:** a hinted formula is parsed and judged afresh, and is only offered if it
-has fewer wrong squares both in the picture and in total. It's proved that no hint skips this check.
+- A hint is only offered if its counts are lower than the answer's, both in the picture and in total.
 
 **Only tested:**
 - Every square matches the plain evaluator, including on overflow, and an error in an unchosen branch
   never counts. The tests try every operator on edge values, and generated formulas. A script also
   compares the built program's vector code with Python's arithmetic.
 - Counting the wrong squares, and which sizes each puzzle is tested at.
+- A hint's counts are the ones that you get by typing it in. They're worked out without parsing it
+  again, and the tests compare them with the plain evaluator's for the edited text.
 - Every puzzle has an answer at par, and its target agrees with two different formulas at every
-  tested size.
+  tested size. The targets that the judge paints as bits equal the plain ones at every size.
 - Parsing, finding a hint where there is one, the exit codes and all that's printed.
