@@ -1,5 +1,4 @@
-import arrays
-import ./lines { Lanes, line_of }
+import ./lines { Lanes, lanes_by, line_of }
 
 fn expect_crossed(columns: Lanes, rows: Lanes) {
   for relation in Relation.all {
@@ -36,19 +35,13 @@ test "columns that count up or down, even past the ends of the numbers" {
   )
   step = each(i32(1), -1, 2, 0)
   for start in [i32(-80), -31, 20, 2_147_483_647] {
-    expect_crossed(
-      arrays.filled_by(k => first +% step *% i32(k)),
-      arrays.filled_by(k => first +% start +% i32(k)),
-    )
+    expect_crossed(lanes_by(k => first +% step *% i32(k)), lanes_by(k => first +% start +% i32(k)))
   }
 }
 
 test "columns that rise and then fall" {
   peak = each(i32(1), 15, 16, 31, 32, 33, 62)
-  expect_crossed(
-    arrays.filled_by(k => min(i32(k), 2 * peak - i32(k))),
-    arrays.filled_by(k => i32(k) - 20),
-  )
+  expect_crossed(lanes_by(k => min(i32(k), 2 * peak - i32(k))), lanes_by(k => i32(k) - 20))
 }
 
 test "any columns against any rows" (columns: Lanes, rows: Lanes) { expect_crossed(columns, rows) }

@@ -1,4 +1,3 @@
-import arrays
 import ./bounds
 
 const edges: [i32; 16] = [
@@ -8,10 +7,18 @@ const edges: [i32; 16] = [
 
 pub type Lanes = [i32; line_size]
 
-const edge_line: Lanes = arrays.filled_by(k => edges[k % 16])
+const edge_line: Lanes = lanes_by(k => edges[k % 16])
+
+pub fn lanes_by(number_at: fn(Size) -> i32) -> Lanes {
+  var lanes = [i32(0); line_size]
+  for k in 0..line_size { lanes[k] = number_at(k) }
+  lanes
+}
 
 pub fn line_of(lanes: Lanes) -> Line {
-  arrays.filled_by(part => arrays.filled_by(k => lanes[part * block_size + k]))
+  var line = blank
+  for k, number in lanes { line[k / block_size][k % block_size] = number }
+  line
 }
 
 // Tries each way of dividing that these operands allow.
@@ -44,12 +51,12 @@ test "operations on any values" (operation: Operation, left: Lanes, right: Lanes
 
 // A float's rounding would show where a quotient is only just short of a whole number.
 fn expect_exact_division(divisor: i32, limit: Int) {
-  dividends: Lanes = arrays.filled_by(k => {
+  dividends: Lanes = lanes_by(k => {
     end = if k < 32 { limit - 1 } else { -limit }
     i32.wrap((end / divisor - k % 32 / 8 * end.sign()) * divisor + k % 8 - 4)
   })
 
-  varied: Lanes = arrays.filled_by(k => if k == 0 { 0 } else { divisor })
+  varied: Lanes = lanes_by(k => if k == 0 { 0 } else { divisor })
   for operation in [Operation.divide, :remainder] {
     expect_plain_answers(operation, dividends, [divisor; line_size])
     expect_plain_answers(operation, dividends, varied)
