@@ -12,14 +12,27 @@ import ./square { GridSize, Square }
 const usual_reply_bytes = 2048
 
 pub fn for_verdict(verdict: Verdict, answer: Formula, puzzle: Puzzle, has_color: Bool) -> Text {
-  var text = ""
-  text.reserve(usual_reply_bytes)
-  (some(smallest), some(pictured)) = (verdict.smallest_miss(), verdict.pictured_miss(puzzle)) else {
-    add_acceptance(edit text, answer, puzzle, has_color)
-    return text
+  claim result.starts_with("Accepted!") == verdict.is_accepted()
+  claim if verdict.smallest_miss() is some(smallest) {
+    result.starts_with("Not yet. The smallest failing size is {smallest.size}.\n")
   }
 
-  text.add("Not yet. The smallest failing size is {smallest.size}.\nIt ")
+  (some(smallest), some(pictured)) = (verdict.smallest_miss(), verdict.pictured_miss(puzzle))
+    else return "Accepted! " + acceptance(answer, puzzle, has_color)
+
+  "Not yet. The smallest failing size is {smallest.size}.\n"
+    + rejection(verdict, pictured, answer, puzzle, has_color)
+}
+
+fn rejection(
+  verdict: Verdict,
+  pictured: Miss,
+  answer: Formula,
+  puzzle: Puzzle,
+  has_color: Bool,
+) -> Text {
+  var text = "It "
+  text.reserve(usual_reply_bytes)
   if pictured.size != puzzle.shown_size {
     text.add("matches the picture at size {puzzle.shown_size}, but ")
   }
@@ -36,8 +49,9 @@ pub fn for_verdict(verdict: Verdict, answer: Formula, puzzle: Puzzle, has_color:
   text
 }
 
-fn add_acceptance(edit text: Text, answer: Formula, puzzle: Puzzle, has_color: Bool) {
-  text.add("Accepted! It matches at all {puzzle.tested_sizes().size} sizes.\n\n")
+fn acceptance(answer: Formula, puzzle: Puzzle, has_color: Bool) -> Text {
+  var text = "It matches at all {puzzle.tested_sizes().size} sizes.\n\n"
+  text.reserve(usual_reply_bytes)
   report.add_target(edit text, puzzle, has_color)
   text.add("\nLength: {characters(answer)}, ")
   over = answer.length() - puzzle.par
@@ -48,6 +62,8 @@ fn add_acceptance(edit text: Text, answer: Formula, puzzle: Puzzle, has_color: B
   } else {
     text.add("{over} over par.\n")
   }
+
+  text
 }
 
 fn add_advice(edit text: Text, answer: Formula, before: Score, found: Hint, size: GridSize) {

@@ -41,6 +41,13 @@ fn read_formula(text: Str) -> formula.Formula {
 }
 
 fn run(command: Command, has_color: Bool) -> Reply {
+  // An answer is told "Accepted!" exactly when the judge accepts it, and only then is the code 0.
+  claim if command is :judge(puzzle, text) and succeeds {
+    verdict = judge.judge(formula.parse(text.text()), puzzle)
+    result.text.starts_with("Accepted!") == verdict.is_accepted()
+      and result.exit_code == if verdict.is_accepted() { 0 } else { exit_rejected }
+  }
+
   match command {
     :list => Reply { text: report.puzzle_list() }
     :show(puzzle) => Reply { text: report.challenge(puzzle, has_color) }
@@ -70,6 +77,11 @@ fn usual_command() -> Command? {
 }
 
 fn main() -> u8 {
+  // Unless the output is lost, a reply is printed as it is, and its code is the program's.
+  claim every run(_, _) returned reply {
+    result == exit_lost_output or (result == reply.exit_code and io.printed() == reply.text)
+  }
+
   command = usual_command() else (cli.read<Command>("paint") catch e { return cli.report(e) })
   has_color = terminal.palette(:output) is :ansi256 | :true_color
   reply = run(command, has_color) catch e {
