@@ -1,7 +1,7 @@
 // What a player is told about their answer.
 import ./formula { Formula }
 import ./grid
-import ./hint { Hint, Score }
+import ./hint { Hint }
 import ./judge { Miss, Verdict }
 import ./picture { Cell, Panel, Style, Window }
 import ./puzzle { Puzzle }
@@ -12,9 +12,17 @@ import ./square { GridSize, Square }
 const usual_reply_bytes = 2048
 
 pub fn for_verdict(verdict: Verdict, answer: Formula, puzzle: Puzzle, has_color: Bool) -> Text {
+  proved require verdict == judge.judge(answer, puzzle)
   claim result.starts_with("Accepted!") == verdict.is_accepted()
   claim if verdict.smallest_miss() is some(smallest) {
     result.starts_with("Not yet. The smallest failing size is {smallest.size}.\n")
+  }
+
+  // The only advice is a hint that was found for this answer, at the size that's drawn.
+  claim before add_advice(_, advised, found, size) {
+    advised == answer
+      and verdict.pictured_miss(puzzle)?.size == size
+      and hint.find(answer, puzzle, verdict, size) == found
   }
 
   (some(smallest), some(pictured)) = (verdict.smallest_miss(), verdict.pictured_miss(puzzle))
@@ -31,6 +39,8 @@ fn rejection(
   puzzle: Puzzle,
   has_color: Bool,
 ) -> Text {
+  proved require verdict == judge.judge(answer, puzzle)
+
   var text = "It "
   text.reserve(usual_reply_bytes)
   if pictured.size != puzzle.shown_size {
@@ -40,9 +50,8 @@ fn rejection(
   text.add("fails at {verdict.misses.size} of the {puzzle.tested_sizes().size} sizes.\n\n")
   add_difference(edit text, answer, puzzle, pictured, has_color)
 
-  before = Score { in_picture: pictured.wrong_squares, in_total: verdict.total_wrong() }
-  if hint.find(answer, puzzle, pictured.size, before) is some(found) {
-    add_advice(edit text, answer, before, found, pictured.size)
+  if hint.find(answer, puzzle, verdict, pictured.size) is some(found) {
+    add_advice(edit text, answer, found, pictured.size)
   }
 
   text.add("Length: {characters(answer)}. Par is {puzzle.par}.\n")
@@ -66,14 +75,14 @@ fn acceptance(answer: Formula, puzzle: Puzzle, has_color: Bool) -> Text {
   text
 }
 
-fn add_advice(edit text: Text, answer: Formula, before: Score, found: Hint, size: GridSize) {
-  Hint { span, improved, after } = found
+fn add_advice(edit text: Text, answer: Formula, found: Hint, size: GridSize) {
+  Hint { span, improved, before, after } = found
   text.add("Hint: this comparison may be off by one.\n")
   report.point_at(edit text, answer.text, span.start, span.end)
-  text.add("\nTry:\n    ")
-  report.add_on_one_line(edit text, improved)
   text.add("""
 
+    Try:
+        {improved}
     Wrong squares would drop from {before.in_picture.with_commas()} to {after.in_picture.with_commas()} at size {size},
     and from {before.in_total.with_commas()} to {after.in_total.with_commas()} over all sizes.
 

@@ -1,52 +1,66 @@
 // Looks for a comparison that may be off by one.
 //
-// Nothing here is estimated. Each nudge's wrong squares are counted, and the counts are those that
-// the player would get by typing it in.
+// Nudges are ranked without parsing them, which is fast but only tested. So the one that wins is
+// then parsed and judged as if the player had typed it, and that alone decides if it's offered.
 import ./formula { Formula, Span, parse }
 import ./grid
-import ./judge { judge, wrong_at }
+import ./judge { Verdict, judge }
 import ./nudge as nudges { Nudge }
 import ./puzzle { Puzzle }
+import ./report
 import ./square { GridSize }
 
 // Counts of wrong squares.
 pub data Score { in_picture: Size, in_total: Int }
 
-// The span is the part of the player's text that changes.
-pub data Hint { span: Span, improved: Text, after: Score }
+// The span is the part of the player's text that changes. The improved text is printed as it is.
+pub data Hint { span: Span, improved: Text, before: Score, after: Score }
+
+pub fn score(verdict: Verdict, pictured_size: GridSize) -> Score {
+  Score { in_picture: verdict.wrong_at(pictured_size), in_total: verdict.total_wrong() }
+}
 
 // Returns the change that leaves the fewest wrong squares in total, of those on the shortlist.
-// `before` is the answer's own score.
-pub fn find(answer: Formula, puzzle: Puzzle, pictured_size: GridSize, before: Score) -> Hint? {
+pub fn find(answer: Formula, puzzle: Puzzle, verdict: Verdict, pictured_size: GridSize) -> Hint? {
+  proved require verdict == judge(answer, puzzle)
   claim if result is some(hint) {
-    hint.after.in_picture < before.in_picture and hint.after.in_total < before.in_total
+    hint.before == score(judge(answer, puzzle), pictured_size)
+      and hint.after == score(judge(parse(hint.improved), puzzle), pictured_size)
+      and hint.after.in_picture < hint.before.in_picture
+      and hint.after.in_total < hint.before.in_total
   }
 
-  tested claim if result is some(hint) { hint.after == score(hint.improved, puzzle, pictured_size) }
-
+  before = score(verdict, pictured_size)
   candidates = shortlist(answer, puzzle, pictured_size, before.in_picture)
-  if candidates.is_empty() { return none }
+  first = try candidates.first()
+
+  // One that mends the picture often mends every size, and then the rest needn't be counted.
+  if first.in_picture == 0 or candidates.size == 1 {
+    hint = retyped(answer, first.nudge, puzzle, pictured_size, before)
+    if hint?.after.in_total == 0 or candidates.size == 1 { return hint }
+  }
 
   listed = candidates.map(candidate => candidate.nudge)
   totals = grid.count_nudged(answer, listed, puzzle, puzzle.tested_sizes())
   best = try totals.find_min_by(total => total)
   if totals[best] >= before.in_total { return none }
-
-  Candidate { nudge, in_picture } = candidates[best]
-  Hint {
-    span: nudge.span(answer),
-    improved: nudge.applied_to(answer),
-    after: Score { in_picture, in_total: totals[best] },
-  }
+  retyped(answer, listed[best], puzzle, pictured_size, before)
 }
 
-// What a player gets by typing in this text. Only claims and tests call it.
-fn score(text: Str, puzzle: Puzzle, pictured_size: GridSize) -> Score {
-  typed = parse(text) catch _ { panic("a nudge leaves a formula well formed") }
-  Score {
-    in_picture: wrong_at(typed, puzzle, pictured_size),
-    in_total: judge(typed, puzzle).total_wrong(),
-  }
+// Judges the text that a player would be told to type. This is none unless it does better.
+fn retyped(
+  answer: Formula,
+  nudge: Nudge,
+  puzzle: Puzzle,
+  pictured_size: GridSize,
+  before: Score,
+) -> Hint? {
+  var improved = ""
+  report.add_on_one_line(edit improved, nudge.applied_to(answer))
+  typed = parse(improved) catch _ { panic("a nudge leaves a formula well formed") }
+  after = score(judge(typed, puzzle), pictured_size)
+  if after.in_picture >= before.in_picture or after.in_total >= before.in_total { return none }
+  Hint { span: nudge.span(answer), improved, before, after }
 }
 
 // An answer that memorizes squares has hundreds of comparisons, too many to judge every nudge to it

@@ -1,6 +1,12 @@
 import sim
 import ./answers { answer_to }
+import ./judge { wrong_at }
 import ./samples
+
+fn typed_score(text: Str, puzzle: Puzzle, size: GridSize) -> Score {
+  typed = parse(text)
+  Score { in_picture: wrong_at(typed, puzzle, size), in_total: judge(typed, puzzle).total_wrong() }
+}
 
 // The plain search makes each edit in the text, and then parses and judges that.
 fn plain_find(answer: Formula, puzzle: Puzzle, size: GridSize, before: Score) -> Hint? {
@@ -10,9 +16,9 @@ fn plain_find(answer: Formula, puzzle: Puzzle, size: GridSize, before: Score) ->
   var best: Hint? = none
   for (nudge, _) in helpful.first_items(16) {
     improved = nudge.applied_to(answer)
-    after = score(improved, puzzle, size)
+    after = typed_score(improved, puzzle, size)
     if after.in_total < (best?.after.in_total else before.in_total) {
-      best = Hint { span: nudge.span(answer), improved, after }
+      best = Hint { span: nudge.span(answer), improved, before, after }
     }
   }
 
@@ -20,8 +26,8 @@ fn plain_find(answer: Formula, puzzle: Puzzle, size: GridSize, before: Score) ->
 }
 
 fn hint_at(text: Str, puzzle: Puzzle, size: GridSize) -> Hint? {
-  (answer, before) = (parse(text), score(text, puzzle, size))
-  hint = find(answer, puzzle, size, before)
+  (answer, before) = (parse(text), typed_score(text, puzzle, size))
+  hint = find(answer, puzzle, judge(answer, puzzle), size)
   expect hint == plain_find(answer, puzzle, size, before)
   hint
 }
@@ -40,8 +46,13 @@ test "the comparison that's off by one is found, and not its neighbor" {
 test "two mistakes take two hints" {
   first = hint_for("c < r && r + c <= n ? 2 : r >= n / 2", :czechia) else panic("there's no hint")
   second = hint_for(first.improved, :czechia) else panic("there's no second hint")
-  expect score(first.improved, :czechia, 12) == first.after
+  expect typed_score(first.improved, :czechia, 12) == first.after
   expect second.improved == answer_to(:czechia)
+}
+
+test "the text that's judged is the one that's printed, on one line" {
+  answer = parse("r\t>\nn / 2")
+  expect find(answer, :poland, judge(answer, :poland), 8)?.improved == "r >= n / 2"
 }
 
 test "there's no hint if no nudge helps" {

@@ -15,6 +15,11 @@ pub fn Verdict.smallest_miss(self) -> Miss? { @misses.first() }
 
 pub fn Verdict.total_wrong(self) -> Int { @misses.sum(miss => miss.wrong_squares) }
 
+// This is 0 at a size that isn't tested.
+pub fn Verdict.wrong_at(self, size: GridSize) -> Size {
+  @misses.first_where(miss => miss.size == size)?.wrong_squares else 0
+}
+
 // The miss to draw. It's at the size that the player was shown if that fails, since they know that
 // picture, and otherwise at the smallest that fails.
 pub fn Verdict.pictured_miss(self, puzzle: Puzzle) -> Miss? {
@@ -61,9 +66,4 @@ spec fn fails_at(formula: Formula, puzzle: Puzzle, size: GridSize) -> Bool {
   sizes = puzzle.tested_sizes()
   counts = grid.count_wrong(formula, puzzle, sizes)
   puzzle.is_tested_at(size) and any i in 0..sizes.size { sizes[i] == size and counts[i] > 0 }
-}
-
-// Counts one size by itself, which only claims and tests need.
-pub fn wrong_at(formula: Formula, puzzle: Puzzle, size: GridSize) -> Size {
-  grid.count_wrong(formula, puzzle, [size])[0]
 }

@@ -37,6 +37,11 @@ test "an error only counts in a branch that's chosen" {
     == [Miss { size: 30, wrong_squares: 900 }]
 }
 
+// Counts one size by itself.
+pub fn wrong_at(formula: Formula, puzzle: Puzzle, size: GridSize) -> Size {
+  grid.count_wrong(formula, puzzle, [size])[0]
+}
+
 type SmallSize = Int where 1 <= it <= 35
 
 test "wrong squares are counted as the plain evaluator would" (puzzle: Puzzle, size: SmallSize) {
