@@ -8,15 +8,20 @@ pub fn paint(formula: Formula, size: GridSize) -> List<Square> {
 }
 
 pub fn square_at(formula: Formula, row: i32, column: i32, size: i32) -> Square {
+  claim result == meaning(formula, formula.root(), Place { row, column, size })
+
   :value(evaluate(formula, formula.root(), Place { row, column, size }) catch fault {
     return :fault(fault)
   })
 }
 
-data Place { row: i32, column: i32, size: i32 }
+pub data Place { row: i32, column: i32, size: i32 }
 
 // Goes from left to right, stops at the first fault, and never looks at a branch that isn't chosen.
 fn evaluate(formula: Formula, id: NodeId, place: Place) -> i32 {
+  claim if succeeds { meaning(formula, id, place) == :value(result) }
+  claim if fails fault { meaning(formula, id, place) == :fault(fault) }
+
   match formula.nodes[id] {
     :number(value) => value
     :row => place.row
@@ -33,6 +38,63 @@ fn evaluate(formula: Formula, id: NodeId, place: Place) -> i32 {
       if operator is :logical_or and first != 0 { return 1 }
       binary(operator, first, evaluate(formula, right, place))
     }
+  }
+}
+
+// What a node gives at a square, in the form that proofs use.
+pub spec fn meaning(formula: Formula, id: NodeId, place: Place) -> Square {
+  require id < formula.nodes.size
+  decreases id
+
+  match formula.nodes[id] {
+    :number(value) => :value(value)
+    :row => :value(place.row)
+    :column => :value(place.column)
+    :size => :value(place.size)
+    :unary(operator, operand) => unary_square(operator, meaning(formula, operand, place))
+    :binary(operator, left, right) =>
+      binary_square(operator, meaning(formula, left, place), meaning(formula, right, place))
+    :choice(condition, then, otherwise) => chosen_square(
+      meaning(formula, condition, place),
+      meaning(formula, then, place),
+      meaning(formula, otherwise, place),
+    )
+  }
+}
+
+pub spec fn unary_square(operator: Unary, operand: Square) -> Square {
+  if operand is :value(a) { :value(unary(operator, a)) } else { operand }
+}
+
+pub spec fn binary_square(operator: Binary, left: Square, right: Square) -> Square {
+  :value(a) = left else return left
+  if operator is :logical_and and a == 0 { return :value(0) }
+  if operator is :logical_or and a != 0 { return :value(1) }
+  :value(b) = right else return right
+  :value(binary(operator, a, b) catch fault { return :fault(fault) })
+}
+
+pub spec fn chosen_square(condition: Square, then: Square, otherwise: Square) -> Square {
+  :value(a) = condition else return condition
+  if a != 0 { then } else { otherwise }
+}
+
+// Whatever is in a branch that isn't chosen, even an error, makes no difference.
+pub proof fn unchosen_branch_is_ignored(formula: Formula, id: NodeId, place: Place) {
+  require id < formula.nodes.size
+
+  spec square = meaning(formula, id, place)
+  claim match formula.nodes[id] {
+    :choice(condition, then, otherwise) => if meaning(formula, condition, place) is :value(a) {
+      square == meaning(formula, if a != 0 { then } else { otherwise }, place)
+    }
+    :binary(:logical_and, left, _) => if meaning(formula, left, place) == :value(0) {
+      square == :value(0)
+    }
+    :binary(:logical_or, left, _) => if meaning(formula, left, place) is :value(a) and a != 0 {
+      square == :value(1)
+    }
+    else => true
   }
 }
 
