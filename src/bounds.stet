@@ -1,4 +1,5 @@
 // Works out how low and how high an operation's result can be, from the same about its operands.
+part proofs/bounds
 
 // The operators that give a number. Absolute ignores its right operand.
 pub type Operation =
@@ -16,7 +17,8 @@ pub type Operation =
   | maximum
   | absolute
 
-// A division by zero or a bad shift gives a meaningless number. The caller keeps track of those.
+// A division by zero gives 0, and a bad shift uses its count's low bits. The caller keeps track of
+// those errors, but bounds cover these numbers too, so that they hold at every square.
 pub fn Operation.apply(self, a: i32, b: i32) -> i32 {
   match self {
     :add => a +% b
@@ -40,6 +42,8 @@ pub data Bounds { low: i32, high: i32 }
 
 pub const unbounded = Bounds { low: i32.min_value(), high: i32.max_value() }
 
+pub spec fn Bounds.has(self, value: Int) -> Bool { @low <= value <= @high }
+
 pub fn exactly(value: i32) -> Bounds { Bounds { low: value, high: value } }
 
 pub fn Bounds.only_value(self) -> i32? {
@@ -54,10 +58,17 @@ pub fn Bounds.union(self, other: Bounds) -> Bounds {
 
 pub fn Bounds.magnitude(self) -> Int { max(Int(@low).abs(), Int(@high).abs()) }
 
-// It covers every pair of operands on which the operation has no error.
 pub fn of(operation: Operation, a: Bounds, b: Bounds) -> Bounds {
   if a.low == a.high and b.low == b.high { return exactly(operation.apply(a.low, b.low)) }
   without_wrapping(operation, a, b) else unbounded
+}
+
+// Operands within their bounds always give a result within these, even if it wraps or is an error.
+pub proof fn covers(operation: Operation, a: Bounds, b: Bounds, x: i32, y: i32) {
+  require a.has(x), b.has(y)
+  claim of(operation, a, b).has(operation.apply(x, y))
+
+  covers_unwrapped(operation, a, b, x, y)
 }
 
 // This is none if the result might wrap around.
@@ -71,8 +82,8 @@ pub fn without_wrapping(operation: Operation, a: Bounds, b: Bounds) -> Bounds? {
       largest = max(b.magnitude() - 1, 0)
       (max(min(Int(a.low), 0), -largest), min(max(Int(a.high), 0), largest))
     }
-    :shift_left => at_corners(a, b, (x, count) => Int(x) * (1 << Int(count.clamp(0, 31))))
-    :shift_right => at_corners(a, b, (x, count) => Int(x) >> Int(count.clamp(0, 31)))
+    :shift_left => at_corners(a, counts(b), (x, count) => Int(x) * (1 << Int(count)))
+    :shift_right => at_corners(a, counts(b), (x, count) => Int(x) >> Int(count))
     :bit_and if a.low >= 0 or b.low >= 0 => (0, min(highest_unsigned(a), highest_unsigned(b)))
     :bit_and | :bit_or | :bit_xor => {
       power = 1 << max(a.magnitude(), b.magnitude()).bit_width()
@@ -95,7 +106,12 @@ inline fn at_corners(a: Bounds, b: Bounds, apply: fn(i32, i32) -> Int) -> (Int, 
 
 fn quotients(a: Bounds, b: Bounds) -> (Int, Int) {
   if b.low < 0 or b.high <= 0 { return (-a.magnitude(), a.magnitude()) }
-  at_corners(a, b, (x, divisor) => Int(x) / Int(max(divisor, 1)))
+  (low, high) = at_corners(a, b, (x, divisor) => Int(x) / Int(max(divisor, 1)))
+  if b.low == 0 { (min(low, 0), max(high, 0)) } else { (low, high) }
+}
+
+fn counts(shift: Bounds) -> Bounds {
+  if shift.is_within(0, 31) { shift } else { Bounds { low: 0, high: 31 } }
 }
 
 fn highest_unsigned(bounds: Bounds) -> Int {

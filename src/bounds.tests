@@ -14,9 +14,9 @@ fn expect_covered(operation: Operation, lefts: [i32], rights: [i32]) {
   covering = of(operation, a, b)
   for left in lefts {
     for right in rights {
-      expected = plain_result(operation, left, right) else continue
-      expect operation.apply(left, right) == expected
-      expect covering.low <= expected <= covering.high
+      found = operation.apply(left, right)
+      expect covering.low <= found <= covering.high
+      if plain_result(operation, left, right) is some(expected) { expect found == expected }
     }
   }
 }

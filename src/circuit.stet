@@ -59,7 +59,7 @@ pub const by_size: Varies = 4
 
 pub fn is_by_square(varies: Varies) -> Bool { varies & by_square == by_square }
 
-// The bounds of a number hold at each square where it has no error.
+// The bounds of a number hold at every square of the region, even one that has an error.
 pub data Entry {
   gate: Gate,
   varies: Varies,

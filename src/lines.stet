@@ -1,7 +1,8 @@
 // Arithmetic on lines of numbers, in vector loops.
 //
 // Both sides of a choice are computed in every lane, so nothing here may fail. A division by zero
-// or a bad shift leaves a meaningless number in its lane, and lowering.stet keeps track of where.
+// or a bad shift leaves what Operation.apply says in its lane, and lowering.stet keeps track of
+// where.
 import ./bounds { Operation }
 
 pub const block_size = 16
@@ -84,7 +85,7 @@ pub data Run { out: Size, count: u8, band: u8 = 0, is_by_square: Bool = true }
 // An F32 has the precision to divide a number that's no further than this from 0.
 pub const max_small = 1 << 20
 
-// If `is_small`, the left operand is within max_small of 0 wherever its result matters.
+// If `is_small`, the left operand is within max_small of 0 at every square of the grid.
 pub data Arithmetic { operation: Operation, left: Operand, right: Operand, is_small: Bool }
 
 pub inline fn compute(edit lines: [Line], run: Run, work: Arithmetic) {
@@ -124,13 +125,17 @@ inline fn divide(edit lines: [Line], run: Run, work: Arithmetic) {
 
 inline fn divide_by(edit lines: [Line], run: Run, work: Arithmetic, quotient: fn(i32, i32) -> i32) {
   if work.operation is :divide {
-    zip(edit lines, run, work, (a, b) => quotient(a, b))
+    zip(edit lines, run, work, (a, b) => unless_zero(b, quotient(a, b)))
   } else {
-    zip(edit lines, run, work, (a, b) => a -% quotient(a, b) *% b)
+    zip(edit lines, run, work, (a, b) => unless_zero(b, a -% quotient(a, b) *% b))
   }
 }
 
-// Only a meaningless lane, such as a division by zero, is ever clamped.
+inline fn unless_zero(divisor: i32, answer: i32) -> i32 {
+  if divisor == 0 { 0 } else { answer }
+}
+
+// Only a division by zero, or a lane past the grid's edge, is ever clamped.
 inline fn truncated(quotient: F32) -> i32 { i32(quotient.to_int_clamped(-max_small, max_small)) }
 
 inline fn wrapped(quotient: F64, a: i32, b: i32) -> i32 {

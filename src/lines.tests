@@ -31,7 +31,8 @@ fn expect_plain_answers(operation: Operation, left: Lanes, right: Lanes) {
     compute(edit lines, Run { out: 2, count: 1 }, work)
     for k in 0..line_size {
       if is_small and left[k].abs() > max_small { continue }
-      expected = bounds.plain_result(operation, left[k], right[k]) else continue
+      expected =
+        bounds.plain_result(operation, left[k], right[k]) else operation.apply(left[k], right[k])
       expect lines[2][k / block_size][k % block_size] == expected
     }
   }
