@@ -5,9 +5,10 @@
 // that varies by square is truths.
 //
 // A gate that's asked for twice is made once, and one whose result is already known isn't made.
-part splitting
+part splitting, tracing, proofs/rewrites
 
 import ./bounds { Bounds, Operation }
+import ./plain { Place }
 import ./region { Region }
 import ./square { Plane }
 
@@ -26,7 +27,12 @@ pub fn Truth.gate(self) -> GateId { @code >> 1 }
 
 pub fn Truth.is_flipped(self) -> Bool { @code & 1 == 1 }
 
-pub fn Truth.flipped(self, if_so: Bool = true) -> Truth { Truth { code: @code ^ u32(if_so) } }
+pub fn Truth.flipped(self, if_so: Bool = true) -> Truth {
+  claim result.gate() == @gate() and result.is_flipped() == (@is_flipped() != if_so)
+  claim every trace: Trace { trace.holds(result) == (trace.holds(self) != if_so) }
+
+  Truth { code: @code ^ u32(if_so) }
+}
 
 // Every circuit starts with the gates for these.
 pub const no = Truth { code: 0 }
@@ -74,17 +80,32 @@ pub type Circuit {
   index: List<GateId>,  // A hash table. Gate 0 isn't in it, so 0 marks a gap.
   compared: Map<(Test, Number, Number), Truth> = Map(),  // Only for long chains of choices.
 }
+  claim @entries.size >= 3 and @entries[0].gate is :nowhere
+  claim @entries[1].gate == :constant(0) and @entries[2].gate == :constant(1)
+  claim every id in 0..@entries.size { @entries[id].gate.only_reads_before(id) }
+  claim every trace: Trace {
+    if is_run_of(@entries, @region, trace) { is_bounded(@entries, trace) }
+  }
+  claim every key, truth in @compared {
+    every trace: Trace {
+      if is_run_of(@entries, @region, trace) {
+        trace.holds(truth) == trace.passes(key.0, key.1, key.2)
+      }
+    }
+  }
+  claim every method { @extends(old self) }
 
 pub fn Circuit.new(region: Region) -> Circuit {
+  claim result.region == region
+
   var circuit = Circuit {
     region,
-    entries: [Entry { gate: :nowhere, varies: 0 }],
-    index: List.filled(256, GateId(0)),
+    entries: [Entry { gate: :nowhere, varies: 0 }, constant_entry(0), constant_entry(1)],
+    index: [],
   }
 
-  circuit.entries.reserve(63)
-  _ = circuit.constant(0)
-  _ = circuit.constant(1)
+  circuit.entries.reserve(61)
+  circuit.rebuild_index(256)
   circuit
 }
 
@@ -93,28 +114,51 @@ pub fn Circuit.entry(self, number: Number) -> read Entry { @entries[GateId(numbe
 pub fn Circuit.bounds(self, number: Number) -> Bounds { @entry(number).bounds }
 
 pub fn Circuit.constant(edit self, value: i32) -> Number {
+  claim every trace: Trace {
+    if @admits(trace) { trace.of(result) == value }
+  }
+
+  Number(@add(constant_entry(value)))
+}
+
+fn constant_entry(value: i32) -> Entry {
   makeup = Makeup { kind: :constants }
-  Number(@add(Entry { gate: :constant(value), varies: 0, bounds: bounds.exactly(value), makeup }))
+  Entry { gate: :constant(value), varies: 0, bounds: bounds.exactly(value), makeup }
 }
 
 pub fn Circuit.size(edit self) -> Number {
+  claim every trace: Trace {
+    if @admits(trace) { trace.of(result) == trace.place.size }
+  }
+
   @number(:size, by_size, between(@region.smallest, @region.largest))
 }
 
 pub fn Circuit.row(edit self) -> Number {
+  claim every trace: Trace {
+    if @admits(trace) { trace.of(result) == trace.place.row }
+  }
+
   @number(:row, by_row, between(@region.top, min(@region.largest, @region.bottom) - 1))
 }
 
 pub fn Circuit.column(edit self) -> Number {
+  claim every trace: Trace {
+    if @admits(trace) { trace.of(result) == trace.place.column }
+  }
+
   @number(:column, by_column, between(0, @region.largest - 1))
 }
 
 fn between(low: Int, high: Int) -> Bounds { Bounds { low: i32(low), high: i32(high) } }
 
 pub fn Circuit.arithmetic(edit self, operation: Operation, a: Number, b: Number) -> Number {
+  claim @computes(result, operation, a, b)
+
   if unchanged(operation, a, b) is some(same) { return same }
   if @without_division(operation, a, b) is some(cheaper) { return cheaper }
   within = bounds.of(operation, @bounds(a), @bounds(b))
+  proof result_is_bounded(self, operation, a, b)
   varies = @varies(a) | @varies(b)
   if is_by_square(varies)
       and within.only_value() is none
@@ -127,6 +171,14 @@ pub fn Circuit.arithmetic(edit self, operation: Operation, a: Number, b: Number)
 
 // Returns an operand, if the operation would leave it as it is.
 fn unchanged(operation: Operation, a: Number, b: Number) -> Number? {
+  claim if result is some(same) {
+    every trace: Trace {
+      if trace.of(zero) == 0 and trace.of(one) == 1 {
+        trace.of(same) == result_of(operation, trace.of(a), trace.of(b))
+      }
+    }
+  }
+
   match operation {
     :add | :bit_or | :bit_xor if a == zero => b
     :add | :bit_or | :bit_xor | :subtract | :shift_left | :shift_right if b == zero => a
@@ -137,14 +189,19 @@ fn unchanged(operation: Operation, a: Number, b: Number) -> Number? {
 }
 
 fn Circuit.without_division(edit self, operation: Operation, a: Number, b: Number) -> Number? {
+  claim if result is some(number) { @computes(number, operation, a, b) }
+
   if operation is not :divide | :remainder or @bounds(a).low < 0 { return none }
   divisor = try @bounds(b).only_value()
   if not divisor.is_power_of_two() { return none }
+  proof dividing_by_power(divisor)
   if operation is :remainder { return @arithmetic(:bit_and, a, @constant(divisor - 1)) }
   @arithmetic(:shift_right, a, @constant(i32(divisor.trailing_zeros())))
 }
 
 pub fn Circuit.select(edit self, condition: Truth, then: Number, otherwise: Number) -> Number {
+  claim @selects(result, condition, then, otherwise)
+
   if condition.is_flipped() { return @select(condition.flipped(), otherwise, then) }
   if condition == no or then == otherwise { return otherwise }
   (if_so, if_not) = (@given(condition, then), @given(condition.flipped(), otherwise))
@@ -161,7 +218,12 @@ pub fn Circuit.select(edit self, condition: Truth, then: Number, otherwise: Numb
 
 // Returns the branch that a number takes where the condition holds, if it chooses by that too.
 fn Circuit.given(self, condition: Truth, number: Number) -> Number {
+  claim every trace: Trace {
+    if @admits(trace) and trace.holds(condition) { trace.of(result) == trace.of(number) }
+  }
+
   :select(chooser, then, otherwise) = @entry(number).gate else return number
+  prove @selects(number, chooser, then, otherwise)
   if chooser == condition {
     then
   } else if chooser == condition.flipped() {
@@ -173,12 +235,17 @@ fn Circuit.given(self, condition: Truth, number: Number) -> Number {
 
 // This is none unless the number is just a truth's 1 or 0.
 fn Circuit.as_truth(self, number: Number) -> Truth? {
+  claim if result is some(truth) { @selects(number, truth, one, zero) }
+
   if number <= one { return no.flipped(number == one) }
   :select(condition, then, otherwise) = @entry(number).gate else return none
-  if then <= one and otherwise <= one { condition.flipped(then == zero) } else { none }
+  if (then, otherwise) == (one, zero) { return condition }
+  if (then, otherwise) == (zero, one) { condition.flipped() } else { none }
 }
 
 pub fn Circuit.compare(edit self, test: Test, a: Number, b: Number) -> Truth {
+  claim @decides(result, test, a, b)
+
   if a == b { return no.flipped(test is :equal) }
   if settled(test, @bounds(a), @bounds(b)) is some(known) { return known }
   if test is :equal and b == one and @bounds(a).is_within(0, 1) {
@@ -200,6 +267,8 @@ fn settled(test: Test, a: Bounds, b: Bounds) -> Truth? {
 }
 
 pub fn Circuit.blend(edit self, condition: Truth, then: Truth, otherwise: Truth) -> Truth {
+  claim @blends(result, condition, then, otherwise)
+
   if condition.is_flipped() { return @blend(condition.flipped(), otherwise, then) }
   if condition == no { return otherwise }
 
@@ -222,13 +291,29 @@ pub fn Circuit.blend(edit self, condition: Truth, then: Truth, otherwise: Truth)
   truth_of(@add(Entry { gate, varies })).flipped(flip)
 }
 
-pub fn Circuit.both(edit self, a: Truth, b: Truth) -> Truth { @blend(a, b, no) }
+pub fn Circuit.both(edit self, a: Truth, b: Truth) -> Truth {
+  claim @blends(result, a, b, no)
 
-pub fn Circuit.either(edit self, a: Truth, b: Truth) -> Truth { @blend(a, yes, b) }
+  @blend(a, b, no)
+}
 
-pub fn Circuit.differ(edit self, a: Truth, b: Truth) -> Truth { @blend(a, b.flipped(), b) }
+pub fn Circuit.either(edit self, a: Truth, b: Truth) -> Truth {
+  claim @blends(result, a, yes, b)
+
+  @blend(a, yes, b)
+}
+
+pub fn Circuit.differ(edit self, a: Truth, b: Truth) -> Truth {
+  claim @blends(result, a, b.flipped(), b)
+
+  @blend(a, b.flipped(), b)
+}
 
 pub fn Circuit.target(edit self, plane: Plane, varies: Varies) -> Truth {
+  claim every trace: Trace {
+    if @admits(trace) { trace.holds(result) == trace.has_plane(plane) }
+  }
+
   truth_of(@add(Entry { gate: :target(plane), varies: varies & (by_square | @by_grid()) }))
 }
 
@@ -237,6 +322,12 @@ pub data Count { gate: GateId, is_flipped: Bool }
 
 // A truth that's only counted is never stored, since the count does its last blend.
 pub fn Circuit.count(edit self, truth: Truth) -> Count {
+  claim every trace: Trace {
+    if @admits(trace) {
+      ((trace.at(result.gate) != 0) != result.is_flipped) == trace.holds(truth)
+    }
+  }
+
   (gate, is_flipped): (Gate, Bool) = match @entries[truth.gate()].gate {
     :blend(condition, then, otherwise) => (:count(condition, then, otherwise), truth.is_flipped())
     else => (:count(truth_of(truth.gate()), no, yes), not truth.is_flipped())
@@ -253,30 +344,51 @@ fn Circuit.by_grid(self) -> Varies {
 fn Circuit.varies(self, number: Number) -> Varies { @entry(number).varies }
 
 fn Circuit.number(edit self, gate: Gate, varies: Varies, within: Bounds) -> Number {
+  proved require gate.only_reads_before(@entries.size)
+  proved require every trace: Trace {
+    if @admits(trace) { within.has(trace.output(gate)) }
+  }
+
+  claim every trace: Trace {
+    if @admits(trace) { trace.of(result) == trace.output(gate) }
+  }
+
   if within.only_value() is some(value) { return @constant(value) }
   Number(@add(Entry { gate, varies, bounds: within, makeup: @makeup_of(gate, varies) }))
 }
 
 inline fn Circuit.add(edit self, entry: Entry) -> GateId {
+  proved require entry.gate.only_reads_before(@entries.size)
+  proved require every trace: Trace {
+    if @admits(trace) { entry.bounds.has(trace.output(entry.gate)) }
+  }
+
+  claim every trace: Trace {
+    if @admits(trace) { trace.at(result) == trace.output(entry.gate) }
+  }
+
   at = @place_for(entry.gate)
   if @index[at] != 0 { return @index[at] }
   id = GateId(@entries.size)
   @index[at] = id
   @entries.push(entry)
-  if 2 * @entries.size > @index.size { @grow_index() }
+  if 2 * @entries.size > @index.size { @rebuild_index(4 * @index.size) }
   id
 }
 
 // Returns where the gate is in the index, or else the gap where it belongs.
 inline fn Circuit.place_for(self, gate: Gate) -> Size {
+  claim result < @index.size
+  claim @index[result] == 0 or @entries.get(@index[result])?.gate == gate
+
   last = @index.size - 1
   var at = hash(gate) & last
   while @index[at] != 0 and @entries[@index[at]].gate != gate { at = (at + 1) & last }
   at
 }
 
-fn Circuit.grow_index(edit self) {
-  @index = List.filled(4 * @index.size, GateId(0))
+fn Circuit.rebuild_index(edit self, size: Size) {
+  @index = List.filled(size, GateId(0))
   for id in 1..@entries.size { @index[@place_for(@entries[id].gate)] = GateId(id) }
 }
 

@@ -1,6 +1,7 @@
 // The parts of a puzzle's grids that each get a circuit of their own.
 import ./formula { Formula }
 import ./lines { block_size }
+import ./plain { Place }
 import ./square { GridSize, max_size }
 
 // The rows from `top` to just before `bottom`, at each size from the smallest to the largest.
@@ -11,6 +12,12 @@ pub data Region { smallest: GridSize, largest: GridSize, top: Size = 0, bottom: 
     and bottom % block_size == 0
 
 pub fn whole_grid(size: GridSize) -> Region { Region { smallest: size, largest: size } }
+
+pub spec fn Region.has(self, place: Place) -> Bool {
+  @smallest <= place.size <= @largest
+    and @top <= place.row < min(place.size, @bottom)
+    and 0 <= place.column < place.size
+}
 
 pub fn Region.rows_at(self, size: GridSize) -> Int { min(size, @bottom) - @top }
 

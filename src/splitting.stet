@@ -52,7 +52,21 @@ fn Circuit.is_worth_splitting(self, a: Number, b: Number) -> Bool {
 // The operands of a sum, a minimum or a maximum. What's uniform goes with the columns.
 data Parts { rows: Number?, columns: Number? }
 
+spec fn Trace.joined(self, operation: Operation, a: Number?, b: Number?) -> i32 {
+  if (a, b) is (some(first), some(second)) { return result_of(operation, @of(first), @of(second)) }
+  @of(a else b else zero)
+}
+
 fn Circuit.parts(self, operation: Operation, number: Number) -> Parts? {
+  claim if result is some(parts) { parts.rows is not none or parts.columns is not none }
+  claim if result is some(parts) {
+    every trace: Trace {
+      if @admits(trace) and operation is :add | :minimum | :maximum {
+        trace.joined(operation, parts.rows, parts.columns) == trace.of(number)
+      }
+    }
+  }
+
   if @varies(number) & by_row == 0 { return Parts { rows: none, columns: number } }
   if @is_line(number) { return Parts { rows: number, columns: none } }
   :arithmetic(joiner, a, b) = @entry(number).gate else return none
@@ -66,11 +80,19 @@ fn Circuit.parts(self, operation: Operation, number: Number) -> Parts? {
 
 // Returns a sum's rows and its columns.
 fn Circuit.terms(self, number: Number) -> (Number, Number)? {
+  claim if result is some((rows, columns)) {
+    every trace: Trace {
+      if @admits(trace) { trace.of(number) == trace.of(rows) +% trace.of(columns) }
+    }
+  }
+
   Parts { rows, columns } = try @parts(:add, number)
   (rows else zero, columns else zero)
 }
 
 fn Circuit.split_arithmetic(edit self, operation: Operation, a: Number, b: Number) -> Number? {
+  claim if result is some(number) { @computes(number, operation, a, b) }
+
   if @is_line(a) and @is_line(b) and operation is :add | :minimum | :maximum { return none }
   if @low_bit(operation, a, b) is some(is_odd) { return @select(is_odd, one, zero) }
   if @regrouped_sum(operation, a, b) is some(sum) { return sum }
@@ -95,12 +117,20 @@ fn Circuit.split_arithmetic(edit self, operation: Operation, a: Number, b: Numbe
 
 // These rules hold even where a sum or a product wraps.
 fn Circuit.regrouped_sum(edit self, operation: Operation, a: Number, b: Number) -> Number? {
+  claim if result is some(number) { @computes(number, operation, a, b) }
+
   if operation is :multiply and @is_uniform(a) { return @regrouped_sum(operation, b, a) }
   (a_rows, a_columns) = try @terms(a)
   (b_rows, b_columns) = match operation {
     :add | :subtract => try @terms(b)
     :multiply | :shift_left if @is_uniform(b) => (b, b)
     else => return none
+  }
+
+  prove every trace: Trace {
+    spreads(operation, trace.of(a_rows), trace.of(a_columns), trace.of(b))
+  } by {
+    products_spread(operation, trace.of(a_rows), trace.of(a_columns), trace.of(b))
   }
 
   rows = @arithmetic(operation, a_rows, b_rows)
@@ -110,6 +140,8 @@ fn Circuit.regrouped_sum(edit self, operation: Operation, a: Number, b: Number) 
 
 // Leaves a minimum or a maximum with one operand for the rows, and one for the columns.
 fn Circuit.regrouped_extreme(edit self, operation: Operation, a: Number, b: Number) -> Number? {
+  claim if result is some(number) { @computes(number, operation, a, b) }
+
   if operation is :minimum | :maximum {
     (first, second) = (try @parts(operation, a), try @parts(operation, b))
     rows = try @joined(operation, first.rows, second.rows)
@@ -129,10 +161,19 @@ fn Circuit.regrouped_extreme(edit self, operation: Operation, a: Number, b: Numb
 // Divides the rows and the columns of a sum apart. Their remainders add up to less than twice the
 // divisor, so all that's left to vary by square is whether they carry.
 fn Circuit.divided_sum(edit self, operation: Operation, sum: Number, divisor: Number) -> Number? {
+  claim if result is some(number) { @computes(number, operation, sum, divisor) }
+
   if operation is not :divide | :remainder or not @is_uniform(divisor) { return none }
   (rows, columns) = try @terms(sum)
   if [rows, columns, divisor].any(number => @bounds(number).low < 0) { return none }
   if @may_wrap(:add, rows, columns) { return none }
+  prove every trace: Trace {
+    if @admits(trace) and trace.of(divisor) != 0 {
+      divides_apart(trace.of(rows), trace.of(columns), trace.of(divisor))
+    }
+  } by {
+    sums_divide_apart(trace.of(rows), trace.of(columns), trace.of(divisor))
+  }
 
   (row_rest, column_rest) =
     (@arithmetic(:remainder, rows, divisor), @arithmetic(:remainder, columns, divisor))
@@ -151,10 +192,23 @@ fn Circuit.divided_sum(edit self, operation: Operation, sum: Number, divisor: Nu
 const max_values = 4
 
 fn Circuit.as_constants(edit self, line: Number) -> Number? {
+  claim if result is some(number) {
+    every trace: Trace {
+      if @admits(trace) { trace.of(number) == trace.of(line) }
+    }
+  }
+
   Bounds { low, high } = @bounds(line)
   if not @is_line(line) or @is_uniform(line) or Int(high) - low >= max_values { return none }
   var choice = @constant(high)
   for value in low..high {
+    invariant @extends(old self)
+    invariant every trace: Trace {
+      if @admits(trace) {
+        trace.of(choice) == if low <= trace.of(line) < value { trace.of(line) } else { high }
+      }
+    }
+
     constant = @constant(i32(value))
     choice = @select(@compare(:equal, line, constant), constant, choice)
   }
@@ -163,6 +217,13 @@ fn Circuit.as_constants(edit self, line: Number) -> Number? {
 }
 
 fn Circuit.joined(edit self, operation: Operation, a: Number?, b: Number?) -> Number? {
+  claim (result is none) == (a is none and b is none)
+  claim if result is some(number) and operation is :minimum | :maximum {
+    every trace: Trace {
+      if @admits(trace) { trace.of(number) == trace.joined(operation, a, b) }
+    }
+  }
+
   if (a, b) is (some(first), some(second)) {
     @arithmetic(operation, first, second)
   } else {
@@ -176,10 +237,26 @@ fn Circuit.may_wrap(self, operation: Operation, a: Number, b: Number) -> Bool {
 
 // For a & 1, returns whether a is odd, if that follows from whether its operands are.
 fn Circuit.low_bit(edit self, operation: Operation, a: Number, b: Number) -> Truth? {
+  claim if result is some(truth) {
+    every trace: Trace {
+      if @admits(trace) {
+        i32(trace.holds(truth)) == result_of(operation, trace.of(a), trace.of(b))
+      }
+    }
+  }
+
   if operation is not :bit_and or b != one { return none }
   :arithmetic(inner, x, y) = @entry(a).gate else return none
   if inner is not :add | :subtract | :bit_xor | :multiply | :bit_and | :bit_or { return none }
   if not @is_worth_splitting(x, y) { return none }
+
+  prove every trace: Trace {
+    if @admits(trace) {
+      (trace.of(a) & 1 == 1) == gives_odd(inner, trace.of(x) & 1 == 1, trace.of(y) & 1 == 1)
+    }
+  } by {
+    low_bits_decide(inner, trace.of(x), trace.of(y))
+  }
 
   (first, second) = (@is_odd(x), @is_odd(y))
   match inner {
@@ -190,6 +267,10 @@ fn Circuit.low_bit(edit self, operation: Operation, a: Number, b: Number) -> Tru
 }
 
 fn Circuit.is_odd(edit self, number: Number) -> Truth {
+  claim every trace: Trace {
+    if @admits(trace) { trace.holds(result) == (trace.of(number) & 1 == 1) }
+  }
+
   bit = @arithmetic(:bit_and, number, one)
   @compare(:equal, bit, zero).flipped()
 }
@@ -200,6 +281,10 @@ fn Circuit.branches(
   a: Number,
   b: Number,
 ) -> (Truth, (Number, Number), (Number, Number))? {
+  claim if result is some((condition, if_so, if_not)) {
+    @selects(a, condition, if_so.0, if_not.0) and @selects(b, condition, if_so.1, if_not.1)
+  }
+
   if @as_choice(a) is some((condition, then, otherwise)) {
     return (condition, (then, @given(condition, b)), (otherwise, @given(condition.flipped(), b)))
   }
@@ -209,6 +294,10 @@ fn Circuit.branches(
 }
 
 fn Circuit.as_choice(edit self, number: Number) -> (Truth, Number, Number)? {
+  claim if result is some((condition, then, otherwise)) {
+    @selects(number, condition, then, otherwise)
+  }
+
   Entry { gate, makeup, .. } = @entry(number)
   if makeup.pieces == 1 { return none }
   match gate {
@@ -222,6 +311,8 @@ fn Circuit.as_choice(edit self, number: Number) -> (Truth, Number, Number)? {
 }
 
 fn Circuit.split_comparison(edit self, test: Test, a: Number, b: Number) -> Truth? {
+  claim if result is some(truth) { @decides(truth, test, a, b) }
+
   if test is :equal and b == zero and @has_zero_factor(a) is some(is_zero) { return is_zero }
   if @varies(a) == 0 or @varies(b) == 0 {
     pieces = max(@makeup(a).pieces, @makeup(b).pieces)
@@ -237,6 +328,8 @@ fn Circuit.split_comparison(edit self, test: Test, a: Number, b: Number) -> Trut
 
 // Compares rows with columns, if one of them has so few values that each can be tried in turn.
 fn Circuit.compared_with_few(edit self, test: Test, a: Number, b: Number) -> Truth? {
+  claim if result is some(truth) { @decides(truth, test, a, b) }
+
   if not is_by_square(@varies(a) | @varies(b)) { return none }
   if @as_constants(a) is some(constants) { return @compared_branches(test, constants, b) }
   constants = try @as_constants(b)
@@ -245,14 +338,26 @@ fn Circuit.compared_with_few(edit self, test: Test, a: Number, b: Number) -> Tru
 
 // A product that isn't 0 has to reach 2^32 before it can wrap to 0.
 fn Circuit.has_zero_factor(edit self, product: Number) -> Truth? {
+  claim if result is some(truth) { @decides(truth, :equal, product, zero) }
+
   :arithmetic(:multiply, a, b) = @entry(product).gate else return none
   if @is_line(product) or @makeup(product).pieces > max_pieces { return none }
   if @bounds(a).magnitude() * @bounds(b).magnitude() >= 1 << 32 { return none }
+  prove every trace: Trace {
+    if @admits(trace) {
+      (trace.of(product) == 0) == (trace.of(a) == 0 or trace.of(b) == 0)
+    }
+  } by {
+    zero_needs_a_factor(@bounds(a), @bounds(b), trace.of(a), trace.of(b))
+  }
+
   (first, second) = (@compare(:equal, a, zero), @compare(:equal, b, zero))
   @either(first, second)
 }
 
 fn Circuit.compared_branches(edit self, test: Test, a: Number, b: Number) -> Truth? {
+  claim if result is some(truth) { @decides(truth, test, a, b) }
+
   (condition, if_so, if_not) = try @branches(a, b)
   (then, otherwise) = (@compare(test, if_so.0, if_so.1), @compare(test, if_not.0, if_not.1))
   @blend(condition, then, otherwise)
@@ -260,6 +365,8 @@ fn Circuit.compared_branches(edit self, test: Test, a: Number, b: Number) -> Tru
 
 // Long chains often share their ends, which shouldn't be walked again for each.
 fn Circuit.compared_chain(edit self, test: Test, a: Number, b: Number) -> Truth? {
+  claim if result is some(truth) { @decides(truth, test, a, b) }
+
   if @compared.get((test, a, b)) is some(known) { return known }
   truth = try @compared_branches(test, a, b)
   @compared[(test, a, b)] = truth
@@ -268,6 +375,8 @@ fn Circuit.compared_chain(edit self, test: Test, a: Number, b: Number) -> Truth?
 
 // Moves the rows to one side and the columns to the other. Only equality survives a wrap.
 fn Circuit.compared_sums(edit self, test: Test, a: Number, b: Number) -> Truth? {
+  claim if result is some(truth) { @decides(truth, test, a, b) }
+
   ((a_rows, a_columns), (b_rows, b_columns)) = (try @terms(a), try @terms(b))
   if test is :less and (@may_wrap(:add, a_rows, a_columns) or @may_wrap(:add, b_rows, b_columns)) {
     return none
@@ -291,6 +400,8 @@ fn Circuit.compared_sums(edit self, test: Test, a: Number, b: Number) -> Truth? 
 
 // Leaves an && or an || of lines with one operand for the rows, and one for the columns.
 fn Circuit.regrouped_blend(edit self, condition: Truth, then: Truth, otherwise: Truth) -> Truth? {
+  claim if result is some(truth) { @blends(truth, condition, then, otherwise) }
+
   (a, b, is_flipped) = try as_conjunction(condition, then, otherwise)
   if @is_line_truth(a) and @is_line_truth(b) { return none }
   ((a_rows, a_columns), (b_rows, b_columns)) = (try @conjuncts(a), try @conjuncts(b))
@@ -300,6 +411,15 @@ fn Circuit.regrouped_blend(edit self, condition: Truth, then: Truth, otherwise: 
 
 // A blend with a constant branch is a && b, or the opposite of that.
 fn as_conjunction(condition: Truth, then: Truth, otherwise: Truth) -> (Truth, Truth, Bool)? {
+  claim if result is some((a, b, is_flipped)) {
+    every trace: Trace {
+      if trace.at(0) == 0 {
+        trace.blended(condition, then, otherwise)
+          == ((trace.holds(a) and trace.holds(b)) != is_flipped)
+      }
+    }
+  }
+
   if otherwise.gate() == 0 {
     return (condition, then.flipped(otherwise == yes), otherwise == yes)
   }
@@ -317,6 +437,8 @@ fn Circuit.is_line_truth(self, truth: Truth) -> Bool {
 
 // Returns a truth of the rows and one of the columns, if this holds just where both of those do.
 fn Circuit.conjuncts(self, truth: Truth) -> (Truth, Truth)? {
+  claim if result is some((rows, columns)) { @blends(truth, rows, columns, no) }
+
   Entry { gate, varies, .. } = @entries[truth.gate()]
   if varies & by_row == 0 { return (yes, truth) }
   if varies & by_column == 0 { return (truth, yes) }
