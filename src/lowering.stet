@@ -3,8 +3,10 @@
 // Whether a node has an error is a truth like any other, and a choice selects among those just as
 // it does among values. That's what drops an error in a branch that isn't chosen.
 import ./bounds { Operation }
-import ./circuit { Circuit, Number, Truth, no, one, yes, zero }
+import ./circuit { Circuit, Number, Trace, Truth, no, one, yes, zero }
 import ./formula { Binary, Formula, Node, NodeId, Unary }
+import ./plain { binary_square, chosen_square, meaning, unary_square }
+import ./square { Fault, Square }
 
 // A truth stands for 1 or 0. Most are only used as conditions, and never have to become numbers.
 pub type Value = number(Number) | truth(Truth)
@@ -15,12 +17,60 @@ pub data Faults { is_present: Truth = no, is_bad_shift: Truth = no }
 // A value means nothing where it has an error.
 pub data Outcome { value: Value, faults: Faults = Faults {} }
 
+spec fn Value.number_in(self, trace: Trace) -> i32 {
+  match self {
+    :number(number) => trace.of(number)
+    :truth(truth) => i32(trace.holds(truth))
+  }
+}
+
+spec fn Faults.fault_in(self, trace: Trace) -> Fault? {
+  if not trace.holds(@is_present) { return none }
+  if trace.holds(@is_bad_shift) { :bad_shift } else { :division_by_zero }
+}
+
+// What an outcome stands for at a trace's square.
+pub spec fn Outcome.square_in(self, trace: Trace) -> Square {
+  if @faults.fault_in(trace) is some(fault) {
+    :fault(fault)
+  } else {
+    :value(@value.number_in(trace))
+  }
+}
+
 // Returns each node's outcome.
 pub fn lower(formula: Formula, edit gates: Circuit) -> List<Outcome> {
+  claim result.size == formula.nodes.size
+  claim gates.extends(old gates)
+  claim every trace: Trace {
+    if gates.admits(trace) {
+      every id in 0..formula.nodes.size {
+        result[id].square_in(trace) == meaning(formula, id, trace.place)
+      }
+    }
+  }
+
   var outcomes = List<Outcome>()
   outcomes.reserve(formula.nodes.size)
   (row, column, size) = (gates.row(), gates.column(), gates.size())
-  for node in formula.nodes {
+  for id, node in formula.nodes {
+    invariant gates.extends(old gates) and outcomes.size == id
+    invariant every trace: Trace {
+      if gates.admits(trace) {
+        trace.of(row) == trace.place.row
+          and trace.of(column) == trace.place.column
+          and trace.of(size) == trace.place.size
+      }
+    }
+
+    invariant every trace: Trace {
+      if gates.admits(trace) {
+        every done in 0..id {
+          outcomes[done].square_in(trace) == meaning(formula, done, trace.place)
+        }
+      }
+    }
+
     outcomes.push(match node {
       :number(value) => Outcome { value: constant(edit gates, value) }
       :row => Outcome { value: :number(row) }
@@ -50,10 +100,20 @@ pub inline fn operation(
 }
 
 pub fn constant(edit gates: Circuit, value: i32) -> Value {
+  claim gates.extends(old gates)
+  claim every trace: Trace {
+    if gates.admits(trace) { result.number_in(trace) == value }
+  }
+
   if value is 0 | 1 { :truth(no.flipped(value == 1)) } else { :number(gates.constant(value)) }
 }
 
 pub fn as_number(edit gates: Circuit, value: Value) -> Number {
+  claim gates.extends(old gates)
+  claim every trace: Trace {
+    if gates.admits(trace) { trace.of(result) == value.number_in(trace) }
+  }
+
   match value {
     :number(number) => number
     :truth(truth) => gates.select(truth, one, zero)
@@ -61,6 +121,11 @@ pub fn as_number(edit gates: Circuit, value: Value) -> Number {
 }
 
 pub fn as_truth(edit gates: Circuit, value: Value) -> Truth {
+  claim gates.extends(old gates)
+  claim every trace: Trace {
+    if gates.admits(trace) { trace.holds(result) == (value.number_in(trace) != 0) }
+  }
+
   match value {
     :number(number) => gates.compare(:equal, number, zero).flipped()
     :truth(truth) => truth
@@ -68,6 +133,13 @@ pub fn as_truth(edit gates: Circuit, value: Value) -> Truth {
 }
 
 fn unary(edit gates: Circuit, operator: Unary, operand: Outcome) -> Outcome {
+  claim gates.extends(old gates)
+  claim every trace: Trace {
+    if gates.admits(trace) {
+      result.square_in(trace) == unary_square(operator, operand.square_in(trace))
+    }
+  }
+
   if operator is :logical_not {
     return Outcome { ..operand, value: :truth(as_truth(edit gates, operand.value).flipped()) }
   }
@@ -84,6 +156,14 @@ fn unary(edit gates: Circuit, operator: Unary, operand: Outcome) -> Outcome {
 }
 
 pub fn binary(edit gates: Circuit, operator: Binary, left: Outcome, right: Outcome) -> Outcome {
+  claim gates.extends(old gates)
+  claim every trace: Trace {
+    if gates.admits(trace) {
+      result.square_in(trace)
+        == binary_square(operator, left.square_in(trace), right.square_in(trace))
+    }
+  }
+
   if operator is :logical_and | :logical_or {
     second = Outcome { ..right, value: :truth(as_truth(edit gates, right.value)) }
     if operator is :logical_and {
@@ -103,6 +183,15 @@ pub fn binary(edit gates: Circuit, operator: Binary, left: Outcome, right: Outco
 }
 
 fn applied(edit gates: Circuit, operator: Binary, a: Number, b: Number) -> Value {
+  claim gates.extends(old gates)
+  claim every trace: Trace {
+    if gates.admits(trace) {
+      if plain.binary(operator, trace.of(a), trace.of(b)) returns value {
+        result.number_in(trace) == value
+      }
+    }
+  }
+
   operation: Operation = match operator {
     :logical_and | :logical_or => panic("these are lowered as choices")
     :equal => return :truth(gates.compare(:equal, a, b))
@@ -134,6 +223,17 @@ pub fn choice(
   then: Outcome,
   otherwise: Outcome,
 ) -> Outcome {
+  claim gates.extends(old gates)
+  claim every trace: Trace {
+    if gates.admits(trace) {
+      result.square_in(trace) == chosen_square(
+        condition.square_in(trace),
+        then.square_in(trace),
+        otherwise.square_in(trace),
+      )
+    }
+  }
+
   chooser = as_truth(edit gates, condition.value)
   value: Value = if (then.value, otherwise.value) is (:truth(if_so), :truth(if_not)) {
     :truth(gates.blend(chooser, if_so, if_not))
@@ -146,8 +246,20 @@ pub fn choice(
   Outcome { value, faults: first_of(edit gates, condition.faults, branch_faults) }
 }
 
+spec fn fault_for(operator: Binary, right: i32) -> Fault? {
+  if operator is :divide | :remainder and right == 0 { return :division_by_zero }
+  if operator is :shift_left | :shift_right and right is not 0..=31 { :bad_shift } else { none }
+}
+
 // Whether an operator fails depends only on its right operand, whose bounds often rule that out.
 fn own_faults(edit gates: Circuit, operator: Binary, right: Number) -> Faults {
+  claim gates.extends(old gates)
+  claim every trace: Trace {
+    if gates.admits(trace) {
+      result.fault_in(trace) == fault_for(operator, trace.of(right))
+    }
+  }
+
   match operator {
     :divide | :remainder => Faults { is_present: gates.compare(:equal, right, zero) }
     :shift_left | :shift_right => {
@@ -160,6 +272,13 @@ fn own_faults(edit gates: Circuit, operator: Binary, right: Number) -> Faults {
 }
 
 inline fn first_of(edit gates: Circuit, earlier: Faults, later: Faults) -> Faults {
+  claim gates.extends(old gates)
+  claim every trace: Trace {
+    if gates.admits(trace) {
+      result.fault_in(trace) == (earlier.fault_in(trace) else later.fault_in(trace))
+    }
+  }
+
   if earlier.is_present == no {
     later
   } else {
@@ -168,6 +287,14 @@ inline fn first_of(edit gates: Circuit, earlier: Faults, later: Faults) -> Fault
 }
 
 inline fn chosen(edit gates: Circuit, condition: Truth, then: Faults, otherwise: Faults) -> Faults {
+  claim gates.extends(old gates)
+  claim every trace: Trace {
+    if gates.admits(trace) {
+      result.fault_in(trace)
+        == if trace.holds(condition) { then.fault_in(trace) } else { otherwise.fault_in(trace) }
+    }
+  }
+
   if then.is_present == no and otherwise.is_present == no { return Faults {} }
   if_so = if then.is_present == no { otherwise.is_bad_shift } else { then.is_bad_shift }
   if_not = if otherwise.is_present == no { if_so } else { otherwise.is_bad_shift }

@@ -42,8 +42,8 @@ fn evaluate(formula: Formula, id: NodeId, place: Place) -> i32 {
 }
 
 // What a node gives at a square, in the form that proofs use.
-pub spec fn meaning(formula: Formula, id: NodeId, place: Place) -> Square {
-  require id < formula.nodes.size
+pub spec fn meaning(formula: Formula, id: Int, place: Place) -> Square {
+  require 0 <= id < formula.nodes.size
   decreases id
 
   match formula.nodes[id] {
