@@ -1,9 +1,9 @@
 // Runs a formula over whole grids, to paint them or to count their wrong squares.
 import ./circuit { Circuit, Count, GateId, Number, Truth }
-import ./formula { Formula }
+import ./formula { Formula, parse }
 import ./lowering { Outcome }
 import ./machine { Machine }
-import ./nudge { Nudge }
+import ./nudge as nudging { Nudge }
 import ./plain
 import ./program { Program }
 import ./puzzle { Puzzle }
@@ -55,6 +55,7 @@ pub fn paint(formula: Formula, size: GridSize) -> List<Square> {
 pub fn count_wrong(formula: Formula, puzzle: Puzzle, sizes: [GridSize]) -> List<Size> {
   require every i in 1..sizes.size { sizes[i - 1] < sizes[i] }
   claim result.size == sizes.size
+  tested claim result == sizes.map(size => plain.count_wrong(formula, puzzle, size))
 
   var counts = List.filled(sizes.size, Size(0))
   each_region(formula, sizes, (area, start, end) => {
@@ -86,6 +87,17 @@ pub fn count_nudged(
   sizes: [GridSize],
 ) -> List<Size> {
   require every i in 1..sizes.size { sizes[i - 1] < sizes[i] }
+  claim result.size == nudges.size
+
+  // A total is the plain evaluator's for the text that the nudge makes.
+  tested claim if parse(formula.text) returns parsed and parsed == formula {
+    every i, nudge in nudges {
+      if nudging.all(formula).has(nudge) {
+        retyped = parse(nudge.applied_to(formula))
+        result[i] == sizes.sum(size => plain.count_wrong(retyped, puzzle, size))
+      }
+    }
+  }
 
   var totals = List.filled(nudges.size, Size(0))
   each_region(formula, sizes, (area, start, end) => {

@@ -73,7 +73,7 @@ test "generated formulas of the kind that's split" (depth: u8, size: SmallSize) 
 fn expect_plain_counts(text: Str, puzzle: Puzzle, sizes: [GridSize]) {
   formula = parse(text)
   expect count_wrong(formula, puzzle, sizes)
-    == sizes.map(size => Size(samples.plain_wrong(formula, puzzle, size)))
+    == sizes.map(size => plain.count_wrong(formula, puzzle, size))
 }
 
 test "generated formulas are counted at several sizes at once" (
@@ -93,6 +93,28 @@ test "generated formulas are counted at several sizes at once" (
     size + 1,
     size + 47,
   ])
+}
+
+// Some rewrites only apply when the largest size is small, so these use a real verdict's circuit.
+fn any_answer(depth: u8) -> Text {
+  text = match depth % 3 {
+    0 => samples.any_formula(3)
+    1 => samples.any_chain(1)
+    else => samples.any_likely_formula(1 + depth / 3 % 4)
+  }
+
+  "{text} {sim.one_of(["", "& 1", "% 3", "> 0"])}"
+}
+
+test "generated formulas are counted at all of a puzzle's sizes" (puzzle: Puzzle, depth: u8) {
+  set_time_limit(120s)
+  text = any_answer(depth)
+  trace(text)
+  (formula, sizes) = (parse(text), puzzle.tested_sizes())
+  counts = count_wrong(formula, puzzle, sizes)
+  for at in [0, Sim.below(sizes.size), sizes.size - 1] {
+    expect counts[at] == plain.count_wrong(formula, puzzle, sizes[at])
+  }
 }
 
 test "counts are added up over tiles, tall or short" {
@@ -143,10 +165,10 @@ test "an error past the last row or column isn't counted" {
 
 fn expect_retyped_counts(text: Str, puzzle: Puzzle, sizes: [GridSize]) {
   formula = parse(text)
-  nudges = nudge.all(formula)
+  nudges = nudging.all(formula)
   for i, total in count_nudged(formula, nudges, puzzle, sizes) {
     retyped = parse(nudges[i].applied_to(formula))
-    expect total == sizes.sum(size => samples.plain_wrong(retyped, puzzle, size))
+    expect total == sizes.sum(size => plain.count_wrong(retyped, puzzle, size))
   }
 }
 
@@ -159,6 +181,21 @@ test "a nudge is counted as the plain evaluator would count its text" (puzzle: P
     trace(text)
     expect_retyped_counts(text, puzzle, [4])
     expect_retyped_counts(text, puzzle, [1, 2, 5])
+  }
+}
+
+test "nudges are counted at all of a puzzle's sizes as their texts would be" (
+  puzzle: Puzzle,
+  depth: u8,
+) {
+  set_time_limit(120s)
+  text = "({any_answer(depth)}) {sim.one_of(["==", "<", ">="])} {samples.any_likely_formula(0)}"
+  trace(text)
+  (formula, sizes) = (parse(text), puzzle.tested_sizes())
+  nudges = nudging.all(formula)
+  totals = count_nudged(formula, nudges, puzzle, sizes)
+  for i in [Sim.below(nudges.size), nudges.size - 1] {
+    expect totals[i] == count_wrong(parse(nudges[i].applied_to(formula)), puzzle, sizes).sum()
   }
 }
 

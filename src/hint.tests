@@ -1,6 +1,7 @@
 import sim
 import ./answers { answer_to }
 import ./judge { wrong_at }
+import ./plain
 import ./samples
 
 fn typed_score(text: Str, puzzle: Puzzle, size: GridSize) -> Score {
@@ -86,8 +87,8 @@ test "a hint's counts are the plain evaluator's" (size: u8) {
   answer = parse("r {sim.one_of([">", ">=", "==", "<"])} n / 2 + ({samples.any_formula(1)} & 1)")
   hint = hint_at(answer.text, :poland, pictured) else return
   retyped = parse(hint.improved)
-  expect hint.after.in_picture == samples.plain_wrong(retyped, :poland, pictured)
-  expect hint.after.in_picture < samples.plain_wrong(answer, :poland, pictured)
+  expect hint.after.in_picture == plain.count_wrong(retyped, :poland, pictured)
+  expect hint.after.in_picture < plain.count_wrong(answer, :poland, pictured)
 }
 
 test "generated formulas get the plain search's hint" (puzzle: Puzzle) {

@@ -1,5 +1,6 @@
 import ./answers { answer_to }
 import ./formula { parse }
+import ./plain
 import ./samples
 
 test "every puzzle's answer is accepted" {
@@ -46,5 +47,5 @@ type SmallSize = Int where 1 <= it <= 35
 
 test "wrong squares are counted as the plain evaluator would" (puzzle: Puzzle, size: SmallSize) {
   formula = parse(samples.any_formula(3) + " & 1")
-  expect wrong_at(formula, puzzle, size) == samples.plain_wrong(formula, puzzle, size)
+  expect wrong_at(formula, puzzle, size) == plain.count_wrong(formula, puzzle, size)
 }

@@ -1,10 +1,22 @@
 // The plain evaluator, which says what a formula means, a square at a time. The program never runs
 // it. The vector code is checked against it, so the two must not share any arithmetic.
 import ./formula { Binary, Formula, NodeId, Unary }
+import ./puzzle { Puzzle }
 import ./square { Fault, GridSize, Square }
 
 pub fn paint(formula: Formula, size: GridSize) -> List<Square> {
   List.filled_by(size * size, at => square_at(formula, i32(at / size), i32(at % size), i32(size)))
+}
+
+// Counts the squares that have an error, or any value but the target's color.
+pub fn count_wrong(formula: Formula, puzzle: Puzzle, size: GridSize) -> Size {
+  target = puzzle.target(size)
+  var wrong: Size = 0
+  for at, square in paint(formula, size) {
+    if square != :value(i32(target[at])) { wrong += 1 }
+  }
+
+  wrong
 }
 
 pub fn square_at(formula: Formula, row: i32, column: i32, size: i32) -> Square {

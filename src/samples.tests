@@ -1,9 +1,6 @@
-// Generates formulas for other modules' tests, and marks them the slow way.
+// Generates formulas for other modules' tests.
 import sim
-import ./formula { Binary, Formula }
-import ./plain
-import ./puzzle { Puzzle }
-import ./square { GridSize }
+import ./formula { Binary }
 
 // It favors the numbers that overflow, divide by zero or shift too far.
 pub fn any_formula(depth: Int) -> Text {
@@ -70,14 +67,4 @@ fn any_link(depth: Int) -> Text {
     3 => "(r == 1 && {comparison})"
     else => comparison
   }
-}
-
-pub fn plain_wrong(formula: Formula, puzzle: Puzzle, size: GridSize) -> Int {
-  target = puzzle.target(size)
-  var wrong = 0
-  for at, square in plain.paint(formula, size) {
-    if square != :value(i32(target[at])) { wrong += 1 }
-  }
-
-  wrong
 }

@@ -151,3 +151,6 @@ for divisor in [1, 3, 7, 49, 255, 65537, 2**24 + 1, -1, -3, -(2**31)]:
         check(binary("/", dividend, number(divisor)), 64)
 for _ in range(300):
     check_count(likely_formula(random.randint(1, 4)), random.choice([5, 17, 32, 33, 70, 130]))
+for _ in range(40):
+    check_count(likely_formula(random.randint(2, 4)), random.choice([255, 256]))
+    check_count(any_formula(random.randint(2, 4)), random.choice([193, 255, 256]))
