@@ -105,21 +105,14 @@ pub inline fn compute(edit lines: [Line], run: Run, work: Arithmetic) {
   }
 }
 
-// Vectors can't divide integers, but they can divide floats, and that's exact here. A quotient that
-// isn't whole is at least 1 / |b| from a whole number, and each way below is off by less. A
-// reciprocal is made a little too large, so that a whole quotient isn't rounded down past itself.
 inline fn divide(edit lines: [Line], run: Run, work: Arithmetic) {
+  // A divisor that's the same in every lane only has its reciprocal worked out once.
+  divisor = lines[work.right.at][0][0]
   match (work.is_small, work.right.walk is :uniform) {
-    (true, true) => {
-      reciprocal = F32(1.0 + 1.0 / F64(1 << 22)) / F32(lines[work.right.at][0][0])
-      divide_by(edit lines, run, work, (a, _) => truncated(F32(a) * reciprocal))
-    }
-    (true, false) => divide_by(edit lines, run, work, (a, b) => truncated(F32(a) / F32(b)))
-    (false, true) => {
-      reciprocal = (1.0 + 1.0 / F64(1 << 40)) / F64(lines[work.right.at][0][0])
-      divide_by(edit lines, run, work, (a, b) => wrapped(F64(a) * reciprocal, a, b))
-    }
-    (false, false) => divide_by(edit lines, run, work, (a, b) => wrapped(F64(a) / F64(b), a, b))
+    (true, true) => divide_by(edit lines, run, work, (a, _) => small_quotient(a, divisor))
+    (true, false) => divide_by(edit lines, run, work, (a, b) => small_quotient(a, b))
+    (false, true) => divide_by(edit lines, run, work, (a, _) => large_quotient(a, divisor))
+    (false, false) => divide_by(edit lines, run, work, (a, b) => large_quotient(a, b))
   }
 }
 
@@ -135,14 +128,54 @@ inline fn unless_zero(divisor: i32, answer: i32) -> i32 {
   if divisor == 0 { 0 } else { answer }
 }
 
-// Only a division by zero, or a lane past the grid's edge, is ever clamped.
-inline fn truncated(quotient: F32) -> i32 { i32(quotient.to_int_clamped(-max_small, max_small)) }
+// Vectors can't divide integers, but they can divide floats, and that's exact here. A quotient that
+// isn't whole is at least 1 / |b| from a whole number, and each way below is off by less. The
+// reciprocal is made a little too large, so that a whole quotient isn't rounded down past itself.
+inline fn small_quotient(a: i32, b: i32) -> i32 {
+  claim if b != 0 and -max_small <= a <= max_small { result == Int(a) / Int(b) }
 
-inline fn wrapped(quotient: F64, a: i32, b: i32) -> i32 {
+  reciprocal = F32(1.0 + 1.0 / F64(1 << 21)) / F32(b)
+  whole = i32((F32(a) * reciprocal).to_int_clamped(-max_small, max_small))
+  proof if b != 0 and -max_small <= a <= max_small {
+    prove if a >= 0 and b > 0 { whole * b <= a < (whole + 1) * b }
+    prove if a < 0 and b > 0 { whole * b >= a > (whole - 1) * b }
+    prove if a >= 0 and b < 0 { whole * b <= a < (whole - 1) * b }
+    prove if a < 0 and b < 0 { whole * b >= a }
+    prove if a < 0 and b < 0 { a > (whole + 1) * b }
+    quotient_is_unique(a, b, whole)
+  }
+
+  whole
+}
+
+inline fn large_quotient(a: i32, b: i32) -> i32 {
+  claim if b != 0 { result == i32.wrap(Int(a) / Int(b)) }
+
+  reciprocal = (1.0 + 1.0 / F64(1 << 40)) / F64(b)
+  quotient = F64(a) * reciprocal
   whole = i32(quotient.to_int_clamped(i32.min_value(), i32.max_value()))
+  proof if b != 0 and b != -1 {
+    prove quotient.abs() <= F64(a).abs() * 1.000000000001
+    prove if a >= 0 { F64(a) <= quotient * F64(b) <= F64(a) + 0.01 }
+    prove if a < 0 { F64(a) >= quotient * F64(b) >= F64(a) - 0.01 }
+    prove if a >= 0 and b > 0 { whole * b <= a }
+    prove if a >= 0 and b > 0 { a < (whole + 1) * b }
+    prove if a < 0 and b > 0 { whole * b >= a }
+    prove if a < 0 and b > 0 { a > (whole - 1) * b }
+    prove if a >= 0 and b < 0 { whole * b <= a }
+    prove if a >= 0 and b < 0 { a < (whole - 1) * b }
+    prove if a < 0 and b < 0 { whole * b >= a }
+    prove if a < 0 and b < 0 { a > (whole + 1) * b }
+    quotient_is_unique(a, b, whole)
+  }
 
   // Only the lowest number over -1 is out of range, and it has to wrap where the float would clamp.
   if b == -1 { 0 -% a } else { whole }
+}
+
+proof fn quotient_is_unique(a: Int, b: Int, whole: Int) {
+  require b != 0, if a >= 0 { 0 <= a - whole * b < b.abs() } else { -b.abs() < a - whole * b <= 0 }
+  claim whole == a / b
 }
 
 inline fn zip(edit lines: [Line], run: Run, work: Arithmetic, apply: fn(i32, i32) -> i32) {
