@@ -37,6 +37,12 @@ pub fn Operation.apply(self, a: i32, b: i32) -> i32 {
   }
 }
 
+// This stands for `apply` in proofs, most of which needn't look inside it.
+pub spec fn result_of(operation: Operation, a: i32, b: i32) -> i32 {
+  opaque
+  operation.apply(a, b)
+}
+
 // Both ends are included.
 pub data Bounds { low: i32, high: i32 }
 

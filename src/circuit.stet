@@ -7,7 +7,7 @@
 // A gate that's asked for twice is made once, and one whose result is already known isn't made.
 part splitting, tracing, proofs/rewrites
 
-import ./bounds { Bounds, Operation }
+import ./bounds { Bounds, Operation, result_of }
 import ./plain { Place }
 import ./region { Region }
 import ./square { Plane }

@@ -3,7 +3,7 @@
 // Both sides of a choice are computed in every lane, so nothing here may fail. A division by zero
 // or a bad shift leaves what Operation.apply says in its lane, and lowering.stet keeps track of
 // where.
-import ./bounds { Operation }
+import ./bounds { Operation, result_of }
 
 pub const block_size = 16
 
@@ -46,6 +46,16 @@ pub inline fn Operand.for_band(self, band: u8) -> Source {
 }
 
 pub inline fn Source.fetch(self, lines: [Line], i: u8) -> Line {
+  claim every part in 0..4 {
+    every k in 0..block_size {
+      result[part][k] == match @walk {
+        :along => line_at(lines, @at / 4 + i)[part][k]
+        :columns => line_at(lines, @at / 4 + i / 16)[i / 4 % 4][i % 4 * 4 + part]
+        :uniform | :rows => line_at(lines, @at / 4)[@at % 4][k]
+      }
+    }
+  }
+
   first = @at / 4
   if @walk is :along { return lines[first + i] }
   if @walk is not :columns { return [lines[first][@at % 4]; 4] }
@@ -69,9 +79,20 @@ pub fn Operand.at_square(self, lines: [Line], row: Size, column: Size) -> i32 {
   lines[block / 4][block % 4][lane]
 }
 
+// Proofs read a list of lines by this, which has a value at any position.
+pub spec fn line_at(lines: [Line], at: Int) -> Line { lines.get(at) else blank }
+
+// Whether all that a step changed is from `start` to just before `end`.
+pub spec fn only_differ_within<T: Exact>(now: [T], before: [T], start: Int, end: Int) -> Bool {
+  now.size == before.size
+    and every at in 0..now.size { start <= at < end or identical(now[at], before[at]) }
+}
+
 pub const blank: Line = [[0; block_size]; 4]
 
 pub inline fn splat(value: i32) -> Block {
+  claim every k in 0..block_size { result[k] == value }
+
   var block = [i32(0); block_size]
   for k in 0..block_size { block[k] = value }
   block
@@ -82,13 +103,64 @@ pub inline fn filled(value: i32) -> Line { [splat(value); 4] }
 // The lines that a step writes in one run.
 pub data Run { out: Size, count: u8, band: u8 = 0, is_by_square: Bool = true }
 
+// The position of the line that an operand is read from, for one of a run's lines.
+pub spec fn Operand.source(self, run: Run, i: Int) -> Int {
+  first = if run.is_by_square { @at + run.band * @stride / 4 } else { Int(@at) }
+  if @walk is :along {
+    first + i
+  } else if @walk is :columns and run.is_by_square {
+    first + i / 16
+  } else {
+    first
+  }
+}
+
+// What an operand supplies to one lane of a run.
+pub spec fn Operand.lane(self, lines: [Line], run: Run, i: Int, part: Int, k: Int) -> i32 {
+  require 0 <= i, 0 <= part < 4, 0 <= k < block_size
+
+  line = line_at(lines, @source(run, i))
+  if @walk is :along or not run.is_by_square { return line[part][k] }
+  if @walk is :columns {
+    line[i / 4 % 4][i % 4 * 4 + part]
+  } else {
+    line[run.band * @stride % 4][k]
+  }
+}
+
+// A run may overwrite an operand, but never a line of it that's still to be read.
+pub spec fn Operand.survives(self, run: Run) -> Bool {
+  every i in 0..run.count { @source(run, i) < run.out or @source(run, i) >= run.out + i }
+}
+
 // An F32 has the precision to divide a number that's no further than this from 0.
 pub const max_small = 1 << 20
 
 // If `is_small`, the left operand is within max_small of 0 at every square of the grid.
 pub data Arithmetic { operation: Operation, left: Operand, right: Operand, is_small: Bool }
 
+pub spec fn Arithmetic.survives(self, run: Run) -> Bool {
+  @left.survives(run) and @right.survives(run)
+}
+
+// Whether a run did this work in every lane whose operands are as the work says.
+pub spec fn Arithmetic.is_done(self, run: Run, now: [Line], before: [Line]) -> Bool {
+  only_differ_within(now, before, run.out, run.out + run.count) and every i in 0..run.count {
+    every part in 0..4 {
+      every k in 0..block_size {
+        (a, b) = (@left.lane(before, run, i, part, k), @right.lane(before, run, i, part, k))
+        if (not @is_small or -max_small <= a <= max_small)
+            and (@right.walk is not :uniform or b == line_at(before, @right.at)[0][0]) {
+          line_at(now, run.out + i)[part][k] == result_of(@operation, a, b)
+        }
+      }
+    }
+  }
+}
+
 pub inline fn compute(edit lines: [Line], run: Run, work: Arithmetic) {
+  claim if work.survives(run) { work.is_done(run, lines, old lines) }
+
   match work.operation {
     :add => zip(edit lines, run, work, (a, b) => a +% b)
     :subtract => zip(edit lines, run, work, (a, b) => a -% b)
@@ -106,6 +178,9 @@ pub inline fn compute(edit lines: [Line], run: Run, work: Arithmetic) {
 }
 
 inline fn divide(edit lines: [Line], run: Run, work: Arithmetic) {
+  proved require work.operation is :divide | :remainder
+  claim if work.survives(run) { work.is_done(run, lines, old lines) }
+
   // A divisor that's the same in every lane only has its reciprocal worked out once.
   divisor = lines[work.right.at][0][0]
   match (work.is_small, work.right.walk is :uniform) {
@@ -178,10 +253,34 @@ proof fn quotient_is_unique(a: Int, b: Int, whole: Int) {
   claim whole == a / b
 }
 
+spec fn is_zipped(
+  now: [Line],
+  before: [Line],
+  run: Run,
+  count: Int,
+  work: Arithmetic,
+  apply: fn(i32, i32) -> i32,
+) -> Bool {
+  only_differ_within(now, before, run.out, run.out + count) and every i in 0..count {
+    every part in 0..4 {
+      every k in 0..block_size {
+        line_at(now, run.out + i)[part][k] == apply(
+          work.left.lane(before, run, i, part, k),
+          work.right.lane(before, run, i, part, k),
+        )
+      }
+    }
+  }
+}
+
 inline fn zip(edit lines: [Line], run: Run, work: Arithmetic, apply: fn(i32, i32) -> i32) {
+  claim if work.survives(run) { is_zipped(lines, old lines, run, run.count, work, apply) }
+
   // Most steps have only rows or only columns, and are too short to repay setting up sources.
   if not run.is_by_square {
     for i in 0..run.count {
+      invariant if work.survives(run) { is_zipped(lines, old lines, run, i, work, apply) }
+
       (a, b) = (work.left.line(lines, i), work.right.line(lines, i))
       zip_line(edit lines[run.out + i], a, b, apply)
     }
@@ -191,12 +290,18 @@ inline fn zip(edit lines: [Line], run: Run, work: Arithmetic, apply: fn(i32, i32
 
   (left, right) = (work.left.for_band(run.band), work.right.for_band(run.band))
   for i in 0..run.count {
+    invariant if work.survives(run) { is_zipped(lines, old lines, run, i, work, apply) }
+
     (a, b) = (left.fetch(lines, u8(i)), right.fetch(lines, u8(i)))
     zip_line(edit lines[run.out + i], a, b, apply)
   }
 }
 
 inline fn zip_line(edit out: Line, a: Line, b: Line, apply: fn(i32, i32) -> i32) {
+  claim every part in 0..4 {
+    every k in 0..block_size { out[part][k] == apply(a[part][k], b[part][k]) }
+  }
+
   for part in 0..4 {
     var block = [i32(0); block_size]
     for k in 0..block_size { block[k] = apply(a[part][k], b[part][k]) }
@@ -206,6 +311,15 @@ inline fn zip_line(edit out: Line, a: Line, b: Line, apply: fn(i32, i32) -> i32)
 
 // Fills the lines with first, first + 1 and so on.
 pub inline fn count_up(edit lines: [Line], out: Offset, count: LineCount, first: u8) {
+  claim only_differ_within(lines, old lines, out, out + count)
+  claim every i in 0..count {
+    every part in 0..4 {
+      every k in 0..block_size {
+        line_at(lines, out + i)[part][k] == first + i * line_size + part * block_size + k
+      }
+    }
+  }
+
   for i in 0..count {
     for part in 0..4 {
       var block = [i32(0); block_size]

@@ -52,11 +52,6 @@ pub spec fn Trace.output(self, gate: Gate) -> i32 {
   }
 }
 
-pub spec fn result_of(operation: Operation, a: i32, b: i32) -> i32 {
-  opaque
-  operation.apply(a, b)
-}
-
 pub spec fn Circuit.admits(self, trace: Trace) -> Bool { is_run_of(@entries, @region, trace) }
 
 spec fn is_run_of(entries: [Entry], region: Region, trace: Trace) -> Bool {
