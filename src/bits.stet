@@ -3,16 +3,31 @@
 // A word has 32 columns of one row, with the leftmost in its lowest bit, and a block has such a
 // word for each of a band's 16 rows. A truth that doesn't vary by column has one block for each
 // band, and one that doesn't vary by row has one band.
+part proofs/words
+
 import masks
 import cpu/simd512
 import ./circuit { Test }
-import ./lines { Block, Line, LineCount, Offset, Operand, Run, block_size }
+import ./lines {
+  Block, Line, LineCount, Offset, Operand, Run, block_size, line_at, only_differ_within,
+}
 
 pub const word_size = 32
 
 pub const empty: Block = [0; block_size]
 
+// Whether a word says that its column j is true.
+pub spec fn is_set(word: i32, j: Int) -> Bool {
+  opaque
+  0 <= j < word_size and (word >> j) & 1 == 1
+}
+
+// Proofs read a list of truths by this, which has a value at any position.
+pub spec fn block_at(truths: [Block], at: Int) -> Block { truths.get(at) else empty }
+
 pub inline fn word_of(truth: Bool) -> i32 {
+  claim every j in 0..word_size { is_set(result, j) == truth }
+
   if truth { -1 } else { 0 }
 }
 
@@ -21,11 +36,15 @@ pub type WordNumber = i32 where 0 <= it < 8
 
 // The bits of a word that are for this column or a later one. It may be outside the grid.
 pub inline fn from(column: i32, word: WordNumber) -> i32 {
+  claim every j in 0..word_size { is_set(result, j) == (word * word_size + j >= column) }
+
   from_start = if column < word * word_size { -1 } else { i32(-1) <<% Int(column & 31) }
   if column < (word + 1) * word_size { from_start } else { 0 }
 }
 
 pub inline fn only(column: i32, word: WordNumber) -> i32 {
+  claim every j in 0..word_size { is_set(result, j) == (word * word_size + j == column) }
+
   if column >> 5 == word { i32(1) <<% Int(column & 31) } else { 0 }
 }
 
@@ -41,29 +60,100 @@ pub const room = 128
 // The blocks that a step writes. Each band starts `stride` blocks after the last.
 pub data Area { out: Offset, bands: Bands, words: Words, stride: Stride }
 
+pub spec fn Area.place(self, band: Int, word: Int) -> Int { @out + band * @stride + word }
+
+pub spec fn Area.end(self) -> Int { @place(@bands - 1, @words) }
+
+// Whether all that has changed is in the area, and before this block of it.
+pub spec fn Area.has_changed_before(
+  self,
+  band: Int,
+  word: Int,
+  now: [Block],
+  before: [Block],
+) -> Bool {
+  only_differ_within(now, before, @out, if band < @bands { @place(band, word) } else { @end() })
+}
+
+// Whether no two of its blocks are in one place.
+pub spec fn Area.is_spread(self) -> Bool { @bands == 1 or @words <= @stride }
+
 // A truth that's read. Unless it's wide, one block does for all of a band.
 pub data Input { at: Offset, stride: Stride, is_wide: Bool }
 
 // The last operand is flipped if `is_flipped`.
 pub data Blend { condition: Input, then: Input, otherwise: Input, is_flipped: Bool }
 
-// Calls visit with literals, so that each mix of operands gets a loop with no branches.
-inline fn Blend.with_widths(self, visit: fn(Bool, Bool, Bool)) {
-  match (@condition.is_wide, @then.is_wide, @otherwise.is_wide) {
-    (true, true, true) => visit(true, true, true)
-    (true, true, false) => visit(true, true, false)
-    (true, false, true) => visit(true, false, true)
-    (true, false, false) => visit(true, false, false)
-    (false, true, true) => visit(false, true, true)
-    (false, true, false) => visit(false, true, false)
-    (false, false, true) => visit(false, false, true)
-    (false, false, false) => visit(false, false, false)
+pub spec fn Input.place(self, band: Int, word: Int) -> Int {
+  @at + band * @stride + if @is_wide { word } else { 0 }
+}
+
+// A step may overwrite an input, but never a block of it that's still to be read.
+pub spec fn Input.survives(self, area: Area) -> Bool {
+  every band in 0..area.bands {
+    every word in 0..area.words {
+      @place(band, word) < area.out or @place(band, word) >= area.place(band, word)
+    }
   }
 }
 
-inline fn Input.block(self, truths: [Block], band: Size, word: Size, is_wide: Bool) -> Block {
+pub spec fn Blend.survives(self, area: Area) -> Bool {
+  area.is_spread()
+    and @condition.survives(area)
+    and @then.survives(area)
+    and @otherwise.survives(area)
+}
+
+// What a blend gives for one word of each of a band's rows.
+pub spec fn Blend.result(self, truths: [Block], band: Int, word: Int) -> Block {
+  opaque
+  blended(
+    block_at(truths, @condition.place(band, word)),
+    block_at(truths, @then.place(band, word)),
+    block_at(truths, @otherwise.place(band, word)),
+    word_of(@is_flipped),
+  )
+}
+
+// Calls visit with literal widths, so that each mix of operands gets a loop with no branches.
+inline fn Blend.with_widths(self, visit: fn(Blend)) {
+  match (@condition.is_wide, @then.is_wide, @otherwise.is_wide) {
+    (true, true, true) => visit(@widened(true, true, true))
+    (true, true, false) => visit(@widened(true, true, false))
+    (true, false, true) => visit(@widened(true, false, true))
+    (true, false, false) => visit(@widened(true, false, false))
+    (false, true, true) => visit(@widened(false, true, true))
+    (false, true, false) => visit(@widened(false, true, false))
+    (false, false, true) => visit(@widened(false, false, true))
+    (false, false, false) => visit(@widened(false, false, false))
+  }
+}
+
+inline fn Blend.widened(self, condition: Bool, then: Bool, otherwise: Bool) -> Blend {
+  Blend {
+    ..self,
+    condition: Input { ..@condition, is_wide: condition },
+    then: Input { ..@then, is_wide: then },
+    otherwise: Input { ..@otherwise, is_wide: otherwise },
+  }
+}
+
+inline fn Input.block(self, truths: [Block], band: Size, word: Size) -> Block {
+  claim result == block_at(truths, @place(band, word))
+
   start = @at + band * @stride
-  if is_wide { truths[start + word] } else { truths[start] }
+  if @is_wide { truths[start + word] } else { truths[start] }
+}
+
+inline fn Blend.block(self, truths: [Block], band: Size, word: Size) -> Block {
+  claim result == @result(truths, band, word)
+
+  blended(
+    @condition.block(truths, band, word),
+    @then.block(truths, band, word),
+    @otherwise.block(truths, band, word),
+    word_of(@is_flipped),
+  )
 }
 
 // Reads one square, given its row in the tile.
@@ -72,7 +162,11 @@ pub fn Input.at_square(self, truths: [Block], row: Size, column: Size) -> Bool {
   (truths[at][row % block_size] >> (column % word_size)) & 1 == 1
 }
 
-inline fn blended(chooser: Block, first: Block, second: Block, flip: i32) -> Block {
+pub inline fn blended(chooser: Block, first: Block, second: Block, flip: i32) -> Block {
+  claim every k in 0..block_size {
+    result[k] == chooser[k] & first[k] | ~chooser[k] & (second[k] ^ flip)
+  }
+
   var block = empty
   for k in 0..block_size {
     block[k] = chooser[k] & first[k] | ~chooser[k] & (second[k] ^ flip)
@@ -81,25 +175,49 @@ inline fn blended(chooser: Block, first: Block, second: Block, flip: i32) -> Blo
   block
 }
 
+// Whether the blend has been written to every block of the area that's before this one.
+pub spec fn Blend.is_done_before(
+  self,
+  area: Area,
+  band: Int,
+  word: Int,
+  now: [Block],
+  before: [Block],
+) -> Bool {
+  area.has_changed_before(band, word, now, before) and every b in 0..band + 1 {
+    every w in 0..area.words {
+      if b < band or w < word { block_at(now, area.place(b, w)) == @result(before, b, w) }
+    }
+  }
+}
+
 pub inline fn blend(edit truths: [Block], area: Area, work: Blend) {
   require Int(area.out) + room <= truths.size, Int(work.condition.at) + room <= truths.size
   require Int(work.then.at) + room <= truths.size, Int(work.otherwise.at) + room <= truths.size
+  claim if work.survives(area) { work.is_done_before(area, area.bands, 0, truths, old truths) }
 
-  flip = word_of(work.is_flipped)
-  work.with_widths((a, b, c) => {
-    for band in 0..Int(area.bands) {
-      start = area.out + band * area.stride
-      for word in 0..8 {
-        if word >= area.words { break }
-        truths[start + word] = blended(
-          work.condition.block(truths, band, word, a),
-          work.then.block(truths, band, word, b),
-          work.otherwise.block(truths, band, word, c),
-          flip,
-        )
+  work.with_widths(fixed => blend_bands(edit truths, area, fixed))
+}
+
+inline fn blend_bands(edit truths: [Block], area: Area, work: Blend) {
+  claim if work.survives(area) { work.is_done_before(area, area.bands, 0, truths, old truths) }
+
+  for band in 0..Int(area.bands) {
+    invariant if work.survives(area) { work.is_done_before(area, band, 0, truths, old truths) }
+
+    start = area.out + band * area.stride
+    for word in 0..8 {
+      invariant word <= area.words
+      invariant if work.survives(area) { work.is_done_before(area, band, word, truths, old truths) }
+
+      if word >= area.words { break }
+      prove if work.survives(area) {
+        work.result(truths, band, word) == work.result(old truths, band, word)
       }
+
+      truths[start + word] = work.block(truths, band, word)
     }
-  })
+  }
 }
 
 // Counts the squares where a blend is true, among the first rows and columns.
@@ -107,30 +225,19 @@ pub inline fn count_true(truths: [Block], work: Blend, rows: Size, columns: Size
   require 0 < rows <= 256, 0 < columns <= 256, Int(work.condition.at) + room <= truths.size
   require Int(work.then.at) + room <= truths.size, Int(work.otherwise.at) + room <= truths.size
 
-  flip = word_of(work.is_flipped)
   last = (columns - 1) / word_size
   inside_last = i32.wrap(u32.max_value() >> (31 - (columns - 1) % word_size))
   var sums = [u32(0); block_size], total: u32 = 0
-  work.with_widths((a, b, c) => {
+  work.with_widths(fixed => {
     for band in 0..(rows + block_size - 1) / block_size {
       var by_row = [u32(0); block_size]
       for word in 0..7 {
         if word >= last { break }
-        block = blended(
-          work.condition.block(truths, band, word, a),
-          work.then.block(truths, band, word, b),
-          work.otherwise.block(truths, band, word, c),
-          flip,
-        )
+        block = fixed.block(truths, band, word)
         for k in 0..block_size { by_row[k] +%= u32(u32.wrap(block[k]).count_ones()) }
       }
 
-      block = blended(
-        work.condition.block(truths, band, last, a),
-        work.then.block(truths, band, last, b),
-        work.otherwise.block(truths, band, last, c),
-        flip,
-      )
+      block = fixed.block(truths, band, last)
       rows_left = i32(rows - band * block_size)
       for k in 0..block_size {
         in_row = by_row[k] +% u32(u32.wrap(block[k] & inside_last).count_ones())
@@ -158,16 +265,10 @@ pub simd fn add_to_shells(
   require first_band + Int(area.bands) <= 16
 
   simd512.enable()
-  flip = word_of(work.is_flipped)
   for band in 0..Int(area.bands) {
     first_row = i32((first_band + band) * block_size)
     for word in 0..Int(area.words) {
-      block = blended(
-        work.condition.block(truths, band, word, work.condition.is_wide),
-        work.then.block(truths, band, word, work.then.is_wide),
-        work.otherwise.block(truths, band, word, work.otherwise.is_wide),
-        flip,
-      )
+      block = work.block(truths, band, word)
 
       // A square on the diagonal or left of it goes by its row, and the rest go by their columns.
       var right = empty, by_row = shells[first_band + band]
@@ -196,9 +297,42 @@ inline fn holds(test: Test, a: i32, b: i32) -> Bool {
   if test is :less { a < b } else { a == b }
 }
 
+pub spec fn Comparison.holds_in(
+  self,
+  numbers: [Line],
+  run: Run,
+  i: Int,
+  part: Int,
+  k: Int,
+) -> Bool {
+  require 0 <= i, 0 <= part < 4, 0 <= k < block_size
+
+  holds(@test, @left.lane(numbers, run, i, part, k), @right.lane(numbers, run, i, part, k))
+}
+
 // Calls visit with a literal, so that each test gets a loop with no branches.
 inline fn with_test(test: Test, visit: fn(Test)) {
   if test is :less { visit(:less) } else { visit(:equal) }
+}
+
+// A run of lines that don't vary by square.
+pub spec fn short_run(out: Offset, count: LineCount) -> Run {
+  Run { out, count, is_by_square: false }
+}
+
+pub spec fn Comparison.has_rows(
+  self,
+  run: Run,
+  count: Int,
+  now: [Block],
+  before: [Block],
+  numbers: [Line],
+) -> Bool {
+  only_differ_within(now, before, run.out, run.out + count) and every at in 0..count {
+    every k in 0..block_size {
+      block_at(now, run.out + at)[k] == word_of(@holds_in(numbers, run, at / 4, at % 4, k))
+    }
+  }
 }
 
 // For operands that don't vary by column. Each of their lines gives four bands.
@@ -210,17 +344,41 @@ pub inline fn compare_rows(
   work: Comparison,
 ) {
   require Int(out) + room <= truths.size
+  spec run = short_run(out, count)
+  claim work.has_rows(run, 4 * count, truths, old truths, numbers)
 
   with_test(work.test, test => {
     for i in 0..Int(count) {
+      invariant work.has_rows(run, 4 * i, truths, old truths, numbers)
+
       (a, b) = (work.left.line(numbers, i), work.right.line(numbers, i))
       for part in 0..4 {
+        invariant work.has_rows(run, 4 * i + part, truths, old truths, numbers)
+
         var block = empty
         for k in 0..block_size { block[k] = word_of(holds(test, a[part][k], b[part][k])) }
         truths[out + 4 * i + part] = block
       }
     }
   })
+}
+
+pub spec fn Comparison.has_columns(
+  self,
+  run: Run,
+  count: Int,
+  now: [Block],
+  before: [Block],
+  numbers: [Line],
+) -> Bool {
+  only_differ_within(now, before, run.out, run.out + count) and every at in 0..count {
+    every k in 0..block_size {
+      every j in 0..word_size {
+        is_set(block_at(now, run.out + at)[k], j)
+          == @holds_in(numbers, run, at / 2, at % 2 * 2 + j / block_size, j % block_size)
+      }
+    }
+  }
 }
 
 // For operands that don't vary by row. Each of their lines gives two words.
@@ -232,41 +390,148 @@ pub inline fn compare_columns(
   work: Comparison,
 ) {
   require Int(out) + room <= truths.size
+  spec run = short_run(out, count)
+  claim work.has_columns(run, 2 * count, truths, old truths, numbers)
 
   with_test(work.test, test => {
     for i in 0..Int(count) {
+      invariant work.has_columns(run, 2 * i, truths, old truths, numbers)
+
       (a, b) = (work.left.line(numbers, i), work.right.line(numbers, i))
       for word in 0..2 {
+        invariant work.has_columns(run, 2 * i + word, truths, old truths, numbers)
+
         low = masks.bitmask_x16(k => holds(test, a[2 * word][k], b[2 * word][k]))
         high = masks.bitmask_x16(k => holds(test, a[2 * word + 1][k], b[2 * word + 1][k]))
-        truths[out + 2 * i + word] = lines.splat(i32.wrap(u32(high) << block_size | u32(low)))
+        truths[out + 2 * i + word] = lines.splat(joined(low, high))
       }
     }
   })
 }
 
+inline fn joined(low: u16, high: u16) -> i32 {
+  claim every j in 0..word_size {
+    is_set(result, j)
+      == ((u64(if j < block_size { low } else { high }) >> (j % block_size)) & 1 == 1)
+  }
+
+  i32.wrap(u32(high) << block_size | u32(low))
+}
+
+pub spec fn Comparison.has_squares(
+  self,
+  run: Run,
+  count: Int,
+  now: [Block],
+  before: [Block],
+  numbers: [Line],
+) -> Bool {
+  only_differ_within(now, before, run.out, run.out + (count + 7) / 8)
+    and every column in 0..4 * count {
+      every k in 0..block_size {
+        is_set(block_at(now, run.out + column / word_size)[k], column % word_size)
+          == @holds_in(numbers, run, column / 4, column % 4, k)
+      }
+    }
+}
+
 // For one band of operands that vary by square. The run counts their lines.
 pub inline fn compare_squares(edit truths: [Block], run: Run, numbers: [Line], work: Comparison) {
+  claim if run.is_by_square {
+    work.has_squares(run, run.count, truths, old truths, numbers)
+  }
+
   (left, right) = (work.left.for_band(run.band), work.right.for_band(run.band))
   with_test(work.test, test => {
     var block = empty
     for i in 0..run.count {
-      (a, b) = (left.fetch(numbers, u8(i)), right.fetch(numbers, u8(i)))
-      first_bit = i32(1) <<% Int(i % 8 * 4)
-      if i % 8 == 0 { block = empty }
-      for part in 0..4 {
-        bit = first_bit <<% part
-        for k in 0..block_size {
-          block[k] = if holds(test, a[part][k], b[part][k]) { block[k] | bit } else { block[k] }
-        }
+      invariant if run.is_by_square { work.has_squares(run, i, truths, old truths, numbers) }
+      invariant if i % 8 != 0 {
+        block == block_at(truths, run.out + i / 8) and is_clear_from(block, i % 8 * 4)
       }
 
+      (a, b) = (left.fetch(numbers, u8(i)), right.fetch(numbers, u8(i)))
+      if i % 8 == 0 { block = empty }
+      block = with_columns(block, Int(i % 8 * 4), test, a, b)
       truths[run.out + i / 8] = block
     }
   })
 }
 
+spec fn is_clear_from(block: Block, first: Int) -> Bool {
+  every k in 0..block_size {
+    every j in first..word_size { not is_set(block[k], j) }
+  }
+}
+
+// Sets the bits for four columns, wherever the test holds.
+inline fn with_columns(earlier: Block, first: Size, test: Test, a: Line, b: Line) -> Block {
+  require first <= word_size - 4
+  claim has_columns_set(result, earlier, first, 4, test, a, b)
+
+  var block = earlier
+  first_bit = i32(1) <<% first
+  for part in 0..4 {
+    invariant has_columns_set(block, earlier, first, part, test, a, b)
+
+    bit = first_bit <<% part
+    prove every j in 0..word_size { is_set(bit, j) == (j == first + part) }
+    for k in 0..block_size {
+      block[k] = if holds(test, a[part][k], b[part][k]) { block[k] | bit } else { block[k] }
+    }
+  }
+
+  block
+}
+
+spec fn has_columns_set(
+  block: Block,
+  earlier: Block,
+  first: Int,
+  count: Int,
+  test: Test,
+  a: Line,
+  b: Line,
+) -> Bool {
+  require count <= 4
+
+  every k in 0..block_size {
+    every j in 0..word_size {
+      is_set(block[k], j)
+        == (is_set(earlier[k], j)
+          or first <= j < first + count and holds(test, a[j - first][k], b[j - first][k]))
+    }
+  }
+}
+
 pub data Selection { condition: Input, then: Operand, otherwise: Operand }
+
+pub spec fn Selection.survives(self, run: Run) -> Bool {
+  @then.survives(run) and @otherwise.survives(run)
+}
+
+// Whether a run's first lines have the chosen operand, in each lane for which there's a choice.
+pub spec fn Selection.is_done(
+  self,
+  run: Run,
+  count: Int,
+  now: [Line],
+  before: [Line],
+  choice: fn(Int, Int, Int) -> Bool?,
+) -> Bool {
+  if @survives(run) {
+    only_differ_within(now, before, run.out, run.out + count) and every i in 0..count {
+      every part in 0..4 {
+        every k in 0..block_size {
+          if choice(i, part, k) is some(is_then) {
+            line_at(now, run.out + i)[part][k]
+              == (if is_then { @then } else { @otherwise }).lane(before, run, i, part, k)
+          }
+        }
+      }
+    }
+  }
+}
 
 // For a result that doesn't vary by column.
 pub inline fn select_rows(
@@ -276,14 +541,46 @@ pub inline fn select_rows(
   truths: [Block],
   work: Selection,
 ) {
+  spec run = short_run(out, count)
+  claim work.is_done(
+    run,
+    count,
+    numbers,
+    old numbers,
+    (i, part, k) => work.row_choice(truths, i, part, k),
+  )
+
+  condition = Input { ..work.condition, is_wide: false }
   for i in 0..Int(count) {
+    invariant work.is_done(
+      run,
+      i,
+      numbers,
+      old numbers,
+      (at, part, k) => work.row_choice(truths, at, part, k),
+    )
+
     (a, b) = (work.then.line(numbers, i), work.otherwise.line(numbers, i))
     edit line = numbers[out + i]
     for part in 0..4 {
-      line[part] =
-        blended(work.condition.block(truths, 4 * i + part, 0, false), a[part], b[part], 0)
+      line[part] = chosen_by_words(condition.block(truths, 4 * i + part, 0), a[part], b[part])
     }
   }
+}
+
+inline fn chosen_by_words(chooser: Block, a: Block, b: Block) -> Block {
+  claim every k in 0..block_size {
+    if chooser[k] is 0 | -1 {
+      result[k] == if chooser[k] == -1 { a[k] } else { b[k] }
+    }
+  }
+
+  blended(chooser, a, b, 0)
+}
+
+pub spec fn Selection.row_choice(self, truths: [Block], i: Int, part: Int, k: Int) -> Bool? {
+  word = block_at(truths, @condition.place(4 * i + part, 0)).get(k) else return none
+  if word is 0 | -1 { word == -1 } else { none }
 }
 
 // For a result that doesn't vary by row.
@@ -294,38 +591,114 @@ pub inline fn select_columns(
   truths: [Block],
   work: Selection,
 ) {
+  spec run = short_run(out, count)
+  claim work.is_done(
+    run,
+    count,
+    numbers,
+    old numbers,
+    (i, part, k) => work.column_choice(truths, i, part, k),
+  )
+
   for i in 0..Int(count) {
+    invariant work.is_done(
+      run,
+      i,
+      numbers,
+      old numbers,
+      (at, part, k) => work.column_choice(truths, at, part, k),
+    )
+
     (a, b) = (work.then.line(numbers, i), work.otherwise.line(numbers, i))
     edit line = numbers[out + i]
     for part in 0..4 {
-      word = work.condition.block(truths, 0, 2 * i + part / 2, work.condition.is_wide)[0]
-      chooser = u16.wrap(word >> (part % 2 * block_size))
-      var block = empty
-      for k in 0..block_size {
-        block[k] = if (chooser >> k) & 1 != 0 { a[part][k] } else { b[part][k] }
-      }
-
-      line[part] = block
+      word = work.condition.block(truths, 0, 2 * i + part / 2)[0]
+      line[part] = chosen_by_half(word, part % 2, a[part], b[part])
     }
   }
 }
 
+pub spec fn Selection.column_choice(self, truths: [Block], i: Int, part: Int, k: Int) -> Bool? {
+  is_set(block_at(truths, @condition.place(0, 2 * i + part / 2))[0], part % 2 * block_size + k)
+}
+
+inline fn chosen_by_half(word: i32, half: Size, a: Block, b: Block) -> Block {
+  require half < 2
+  claim every k in 0..block_size {
+    result[k] == if is_set(word, half * block_size + k) { a[k] } else { b[k] }
+  }
+
+  chooser = u16.wrap(word >> (half * block_size))
+  prove every k in 0..block_size {
+    ((chooser >> k) & 1 != 0) == is_set(word, half * block_size + k)
+  }
+
+  var block = empty
+  for k in 0..block_size {
+    block[k] = if (chooser >> k) & 1 != 0 { a[k] } else { b[k] }
+  }
+
+  block
+}
+
 // For one band of a result that varies by square.
 pub inline fn select_squares(edit numbers: [Line], run: Run, truths: [Block], work: Selection) {
+  claim if run.is_by_square {
+    work.is_done(
+      run,
+      run.count,
+      numbers,
+      old numbers,
+      (i, part, k) => work.square_choice(truths, run.band, i, part, k),
+    )
+  }
+
   (then, otherwise) = (work.then.for_band(run.band), work.otherwise.for_band(run.band))
   for i in 0..run.count {
-    chooser = work.condition.block(truths, run.band, i / 8, work.condition.is_wide)
-    (a, b) = (then.fetch(numbers, u8(i)), otherwise.fetch(numbers, u8(i)))
-    first_bit = i32(1) <<% Int(i % 8 * 4)
-    edit line = numbers[run.out + i]
-    for part in 0..4 {
-      bit = first_bit <<% part
-      var block = empty
-      for k in 0..block_size {
-        block[k] = if chooser[k] & bit != 0 { a[part][k] } else { b[part][k] }
-      }
-
-      line[part] = block
+    invariant if run.is_by_square {
+      work.is_done(
+        run,
+        i,
+        numbers,
+        old numbers,
+        (at, part, k) => work.square_choice(truths, run.band, at, part, k),
+      )
     }
+
+    chooser = work.condition.block(truths, run.band, i / 8)
+    (a, b) = (then.fetch(numbers, u8(i)), otherwise.fetch(numbers, u8(i)))
+    choose_columns(edit numbers[run.out + i], chooser, Int(i % 8 * 4), a, b)
+  }
+}
+
+pub spec fn Selection.square_choice(
+  self,
+  truths: [Block],
+  band: Int,
+  i: Int,
+  part: Int,
+  k: Int,
+) -> Bool? {
+  is_set(try block_at(truths, @condition.place(band, i / 8)).get(k), i % 8 * 4 + part)
+}
+
+inline fn choose_columns(edit line: Line, chooser: Block, first: Size, a: Line, b: Line) {
+  require first <= word_size - 4
+  claim every part in 0..4 {
+    every k in 0..block_size {
+      line[part][k] == if is_set(chooser[k], first + part) { a[part][k] } else { b[part][k] }
+    }
+  }
+
+  first_bit = i32(1) <<% first
+  for part in 0..4 {
+    bit = first_bit <<% part
+    prove every word: i32 { (word & bit != 0) == is_set(word, first + part) }
+    var block = empty
+    for k in 0..block_size {
+      block[k] = if chooser[k] & bit != 0 { a[part][k] } else { b[part][k] }
+    }
+
+    line[part] = block
   }
 }
