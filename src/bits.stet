@@ -3,7 +3,7 @@
 // A word has 32 columns of one row, with the leftmost in its lowest bit, and a block has such a
 // word for each of a band's 16 rows. A truth that doesn't vary by column has one block for each
 // band, and one that doesn't vary by row has one band.
-part proofs/words
+part proofs/words, proofs/counts
 
 import masks
 import cpu/simd512
@@ -220,39 +220,138 @@ inline fn blend_bands(edit truths: [Block], area: Area, work: Blend) {
   }
 }
 
-// Counts the squares where a blend is true, among the first rows and columns.
+pub spec fn Blend.is_true(self, truths: [Block], row: Int, column: Int) -> Bool {
+  row >= 0
+    and is_set(
+      @result(truths, row / block_size, column / word_size)[row % block_size],
+      column % word_size,
+    )
+}
+
+pub spec fn Blend.count_in_row(self, truths: [Block], row: Int, columns: Int) -> Int {
+  claim 0 <= result <= max(columns, 0)
+  decreases columns
+
+  if columns <= 0 { return 0 }
+  @count_in_row(truths, row, columns - 1) + Int(@is_true(truths, row, columns - 1))
+}
+
+// How many squares a blend is true at, among the first rows and columns.
+pub spec fn Blend.count_in(self, truths: [Block], rows: Int, columns: Int) -> Int {
+  claim 0 <= result <= max(rows, 0) * max(columns, 0)
+  decreases rows
+
+  if rows <= 0 {
+    0
+  } else {
+    @count_in(truths, rows - 1, columns) + @count_in_row(truths, rows - 1, columns)
+  }
+}
+
 pub inline fn count_true(truths: [Block], work: Blend, rows: Size, columns: Size) -> u32 {
   require 0 < rows <= 256, 0 < columns <= 256, Int(work.condition.at) + room <= truths.size
   require Int(work.then.at) + room <= truths.size, Int(work.otherwise.at) + room <= truths.size
+  claim result == work.count_in(truths, rows, columns)
+
+  var sums = [u32(0); block_size], total: u32 = 0
+  work.with_widths(fixed => sums = count_by_lane(truths, fixed, rows, columns))
+  for k, sum in sums {
+    invariant total == sums[..k].sum()
+
+    total +%= sum
+  }
+
+  total
+}
+
+inline fn count_by_lane(
+  truths: [Block],
+  work: Blend,
+  rows: Size,
+  columns: Size,
+) -> [u32; block_size] {
+  require 0 < rows <= 256, 0 < columns <= 256
+  claim result.sum() == work.count_in(truths, rows, columns)
+
+  var sums = [u32(0); block_size]
+  for band in 0..(rows + block_size - 1) / block_size {
+    invariant sums.sum() == work.count_in(truths, min(band * block_size, rows), columns)
+
+    by_row = count_by_row(truths, work, band, columns)
+    rows_left = i32(rows - band * block_size)
+    for k in 0..block_size {
+      invariant sums.sum() == work.count_in(truths, min(band * block_size + k, rows), columns)
+
+      prove sums[k] <= sums.sum() <= 65_536
+      sums[k] +%= if i32(k) < rows_left { by_row[k] } else { 0 }
+    }
+  }
+
+  sums
+}
+
+inline fn count_by_row(
+  truths: [Block],
+  work: Blend,
+  band: Size,
+  columns: Size,
+) -> [u32; block_size] {
+  require 0 < columns <= 256
+  claim every k in 0..block_size {
+    result[k] == work.count_in_row(truths, band * block_size + k, columns)
+  }
 
   last = (columns - 1) / word_size
-  inside_last = i32.wrap(u32.max_value() >> (31 - (columns - 1) % word_size))
-  var sums = [u32(0); block_size], total: u32 = 0
-  work.with_widths(fixed => {
-    for band in 0..(rows + block_size - 1) / block_size {
-      var by_row = [u32(0); block_size]
-      for word in 0..7 {
-        if word >= last { break }
-        block = fixed.block(truths, band, word)
-        for k in 0..block_size { by_row[k] +%= u32(u32.wrap(block[k]).count_ones()) }
-      }
-
-      block = fixed.block(truths, band, last)
-      rows_left = i32(rows - band * block_size)
-      for k in 0..block_size {
-        in_row = by_row[k] +% u32(u32.wrap(block[k] & inside_last).count_ones())
-        sums[k] +%= if i32(k) < rows_left { in_row } else { 0 }
-      }
+  var by_row = [u32(0); block_size]
+  for word in 0..7 {
+    invariant word <= last
+    invariant every k in 0..block_size {
+      by_row[k] == work.count_in_row(truths, band * block_size + k, word * word_size)
     }
-  })
 
-  for sum in sums { total +%= sum }
-  total
+    if word >= last { break }
+    proof words_extend_rows(work, truths, band, word, word_size)
+    add_ones(edit by_row, work.block(truths, band, word), word_size)
+  }
+
+  proof words_extend_rows(work, truths, band, last, columns - last * word_size)
+  add_ones(edit by_row, work.block(truths, band, last), (columns - 1) % word_size + 1)
+  by_row
+}
+
+// Adds how many of each word's first columns are true.
+inline fn add_ones(edit by_row: [u32; block_size], block: Block, columns: Size) {
+  require 0 < columns <= word_size
+  claim every k in 0..block_size {
+    by_row[k] == u32.wrap((old by_row)[k] + ones_before(block[k], columns))
+  }
+
+  inside = i32.wrap(u32.max_value() >> (word_size - columns))
+  prove every j in 0..word_size { is_set(inside, j) == (j < columns) }
+  for k in 0..block_size {
+    proof masked_ones(block[k], block[k] & inside, columns)
+    by_row[k] +%= u32(u32.wrap(block[k] & inside).count_ones())
+  }
 }
 
 // Shell k is the squares whose row or column, whichever is larger, is k. So a grid of size n is the
 // shells before n, and one pass over the largest grid can count for every size.
 pub type Shells = [Block; 16]
+
+pub spec fn shell_at(shells: Shells, shell: Int) -> Int {
+  if 0 <= shell < 256 { shells[shell / block_size][shell % block_size] } else { 0 }
+}
+
+pub spec fn within_shells(shells: Shells, size: Int) -> Int {
+  decreases size
+
+  if size <= 0 { 0 } else { within_shells(shells, size - 1) + shell_at(shells, size - 1) }
+}
+
+// A block adds at most 48 to a shell, so they're nowhere near wrapping.
+pub spec fn has_only_blocks(shells: Shells, blocks: Int) -> Bool {
+  every shell in 0..256 { 0 <= shell_at(shells, shell) <= 48 * blocks }
+}
 
 // Adds up where a blend is true by shell, for a tile that starts at this band of the largest grid.
 pub simd fn add_to_shells(
@@ -263,32 +362,159 @@ pub simd fn add_to_shells(
   area: Area,
 ) {
   require first_band + Int(area.bands) <= 16
+  spec has_room = has_only_blocks(old shells, 8 * first_band)
+  claim if has_room { has_only_blocks(shells, 8 * (first_band + area.bands)) }
+  claim every size in 0..area.words * word_size + 1 {
+    if has_room {
+      within_shells(shells, size)
+        == within_shells(old shells, size) + work.count_in(
+          truths,
+          min(size - first_band * block_size, area.bands * block_size),
+          size,
+        )
+    }
+  }
 
   simd512.enable()
   for band in 0..Int(area.bands) {
-    first_row = i32((first_band + band) * block_size)
-    for word in 0..Int(area.words) {
-      block = work.block(truths, band, word)
-
-      // A square on the diagonal or left of it goes by its row, and the rest go by their columns.
-      var right = empty, by_row = shells[first_band + band]
-      for k in 0..block_size {
-        right[k] = block[k] & from(first_row + i32(k) + 1, i32(word))
-        by_row[k] +%= i32(u32.wrap(block[k] ^ right[k]).count_ones())
-      }
-
-      shells[first_band + band] = by_row
-      if masks.bitmask_x16(k => right[k] != 0) == 0 { continue }
-      for half in 0..2 {
-        var by_column = shells[2 * word + half]
-        for row in right {
-          for k in 0..block_size { by_column[k] +%= (row >> (half * block_size + k)) & 1 }
-        }
-
-        shells[2 * word + half] = by_column
+    invariant if has_room { has_only_blocks(shells, 8 * (first_band + band)) }
+    invariant every size in 0..area.words * word_size + 1 {
+      if has_room {
+        within_shells(shells, size)
+          == within_shells(old shells, size)
+            + work.count_in(truths, min(size - first_band * block_size, band * block_size), size)
       }
     }
+
+    add_band_to_shells(edit shells, truths, work, first_band, band, area.words)
   }
+}
+
+inline fn add_band_to_shells(
+  edit shells: Shells,
+  truths: [Block],
+  work: Blend,
+  first_band: u8,
+  band: Size,
+  words: Words,
+) {
+  require first_band + band < 16
+  spec has_room = has_only_blocks(old shells, 8 * (first_band + band))
+  claim if has_room { has_only_blocks(shells, 8 * (first_band + band + 1)) }
+  claim every size in 0..words * word_size + 1 {
+    if has_room {
+      within_shells(shells, size)
+        == within_shells(old shells, size)
+          + count_in_band(work, truths, band, rows_inside(first_band + band, size), size)
+    }
+  }
+
+  for word in 0..Int(words) {
+    invariant if has_room { has_only_blocks(shells, 8 * (first_band + band) + word) }
+    invariant every size in 0..words * word_size + 1 {
+      if has_room {
+        within_shells(shells, size)
+          == within_shells(old shells, size) + count_in_band(
+            work,
+            truths,
+            band,
+            rows_inside(first_band + band, size),
+            min(size, word * word_size),
+          )
+      }
+    }
+
+    spec before = shells
+    block = work.block(truths, band, word)
+    add_block_to_shells(edit shells, block, first_band + band, word)
+    prove every size in 0..words * word_size + 1 {
+      if has_room {
+        rows = rows_inside(first_band + band, size)
+        within_shells(shells, size) - within_shells(before, size)
+          == count_in_band(work, truths, band, rows, min(size, (word + 1) * word_size))
+            - count_in_band(work, truths, band, rows, min(size, word * word_size))
+      }
+    } by {
+      shells_add_up(shells, before, block, first_band + band, word, size)
+      block_extends_band(work, truths, band, word, rows_inside(first_band + band, size), size)
+    }
+  }
+}
+
+// A square on the diagonal or left of it goes by its row, and the rest go by their columns.
+inline fn add_block_to_shells(edit shells: Shells, block: Block, band: Size, word: Size) {
+  require band < 16, word < 8
+  claim if has_only_blocks(old shells, 128) {
+    every shell in 0..256 {
+      shell_at(shells, shell) == shell_at(old shells, shell) + share_of(block, band, word, shell)
+    }
+  }
+
+  right = add_by_row(edit shells[band], block, band, word)
+  spec after_rows = shells
+  prove every j in 0..word_size {
+    ones_in_column(right, block_size, j)
+      == ones_in_column(block, rows_inside(band, word * word_size + j), j)
+  } by {
+    right_of_diagonal(block, right, rows_inside(band, word * word_size + j), block_size, j)
+  }
+
+  if masks.bitmask_x16(k => right[k] != 0) == 0 {
+    prove every j in 0..word_size { ones_in_column(right, block_size, j) == 0 } by {
+      no_ones(right, block_size, j)
+    }
+
+    return
+  }
+
+  for half in 0..2 { add_by_column(edit shells[2 * word + half], right, half) }
+}
+
+// Returns the squares that are right of the diagonal, which it leaves out.
+inline fn add_by_row(edit shells: Block, block: Block, band: Size, word: Size) -> Block {
+  require band < 16, word < 8
+  claim every k in 0..block_size {
+    shells[k] == i32.wrap(
+      (old shells)[k] + ones_before(block[k], band * block_size + k + 1 - word * word_size)
+    )
+  }
+
+  claim every k in 0..block_size {
+    every j in 0..word_size {
+      is_set(result[k], j) == (is_set(block[k], j) and word * word_size + j > band * block_size + k)
+    }
+  }
+
+  first_row = i32(band * block_size)
+  var right = empty, by_row = shells
+  for k in 0..block_size {
+    right[k] = block[k] & from(first_row + i32(k) + 1, i32(word))
+    proof masked_ones(block[k], block[k] ^ right[k], first_row + k + 1 - word * word_size)
+    by_row[k] +%= i32(u32.wrap(block[k] ^ right[k]).count_ones())
+  }
+
+  shells = by_row
+  right
+}
+
+inline fn add_by_column(edit shells: Block, block: Block, half: Size) {
+  require half < 2
+  claim every k in 0..block_size {
+    shells[k]
+      == i32.wrap((old shells)[k] + ones_in_column(block, block_size, half * block_size + k))
+  }
+
+  var by_column = shells
+  for done, row in block {
+    invariant every k in 0..block_size {
+      by_column[k] == i32.wrap(shells[k] + ones_in_column(block, done, half * block_size + k))
+    }
+
+    prove every j in 0..word_size { (row >> j) & 1 == i32(is_set(row, j)) }
+    for k in 0..block_size { by_column[k] +%= (row >> (half * block_size + k)) & 1 }
+  }
+
+  shells = by_column
 }
 
 pub data Comparison { test: Test, left: Operand, right: Operand }
