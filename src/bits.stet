@@ -78,6 +78,15 @@ pub spec fn Area.has_changed_before(
 // Whether no two of its blocks are in one place.
 pub spec fn Area.is_spread(self) -> Bool { @bands == 1 or @words <= @stride }
 
+pub proof fn place_is_unique(area: Area, band: Int, word: Int) {
+  require area.is_spread(), 0 <= band < area.bands, 0 <= word < area.words
+  claim every b in 0..area.bands {
+    every w in 0..area.words {
+      if area.place(b, w) == area.place(band, word) { b == band and w == word }
+    }
+  }
+}
+
 // A truth that's read. Unless it's wide, one block does for all of a band.
 pub data Input { at: Offset, stride: Stride, is_wide: Bool }
 

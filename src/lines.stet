@@ -82,6 +82,15 @@ pub fn Operand.at_square(self, lines: [Line], row: Size, column: Size) -> i32 {
 // Proofs read a list of lines by this, which has a value at any position.
 pub spec fn line_at(lines: [Line], at: Int) -> Line { lines.get(at) else blank }
 
+// One row's number, or one column's, from the lines that start here.
+pub spec fn lane_at(lines: [Line], start: Int, lane: Int) -> i32 {
+  if lane < 0 {
+    0
+  } else {
+    line_at(lines, start + lane / line_size)[lane / block_size % 4][lane % block_size]
+  }
+}
+
 // Whether all that a step changed is from `start` to just before `end`.
 pub spec fn only_differ_within<T: Exact>(now: [T], before: [T], start: Int, end: Int) -> Bool {
   now.size == before.size
