@@ -1,5 +1,7 @@
 // The puzzles. Each target is painted straight from its description, and not by a formula, so a
 // mistake in the evaluator can't change a target to match.
+part proofs/targets
+
 import ./picture { Palette }
 import ./square { GridSize, max_size }
 
@@ -72,8 +74,59 @@ pub fn Puzzle.tested_sizes(self) -> List<GridSize> {
   sizes
 }
 
+// Each picture, a square at a time. It's what the claims mean by a square's color.
+pub spec fn Puzzle.color_at(self, row: Line, column: Line, size: GridSize) -> Int {
+  (last, middle) = (size - 1, size / 2)
+  (down, across) = (row - middle, column - middle)
+  ring = ring_of(row, column, size)
+  match self {
+    :poland => Int(row >= middle)
+    :france => 3 * column / size
+    :checkers => (row + column) % 2
+    :scotland => Int(row == column or row + column == last)
+    :frame => Int(ring == 0)
+    :czechia => if column <= row and row + column <= last { 2 } else { Int(row >= middle) }
+    :diamond => Int(down.abs() + across.abs() <= middle)
+    :japan => Int(100 * (down * down + across * across) <= 9 * size * size)
+    :tiles => row / 2 % 2 * 2 + column / 2 % 2
+    :sierpinski => Int(row & column == 0)
+    :rings => ring % 3
+    :spiral => Int(is_on_spiral(row, column, size))
+  }
+}
+
+spec fn ring_of(row: Int, column: Int, size: Int) -> Int {
+  min(min(row, column), size - 1 - max(row, column))
+}
+
+// Every other ring is black, and each is cut or joined just below its top left corner.
+spec fn is_on_spiral(row: Int, column: Int, size: Int) -> Bool {
+  (ring_of(row, column, size) % 2 == 0) != (column == row - 1 and 2 * row + row % 2 <= size)
+}
+
+// Every square's color is in its puzzle's palette.
+pub proof fn color_is_in_palette(puzzle: Puzzle, row: Line, column: Line, size: GridSize) {
+  require row < size, column < size
+  claim 0 <= puzzle.color_at(row, column, size) < puzzle.palette().size
+}
+
+// Whether a grid's squares, row by row, are as `is_right` says, given a row, a column and a color.
+pub spec fn has_colors(
+  colors: [u8],
+  size: GridSize,
+  is_right: fn(Line, Line, Int) -> Bool,
+) -> Bool {
+  colors.size == size * size and every row in 0..size {
+    every column in 0..size {
+      is_right(i32(row), i32(column), colors.get(row * size + column) else 0)
+    }
+  }
+}
+
 // Returns each square's color number, row by row.
 pub simd fn Puzzle.target(self, size: GridSize) -> List<u8> {
+  claim has_colors(result, size, (row, column, color) => color == @color_at(row, column, size))
+
   n = i32(size)
   last = n - 1
   middle = n / 2
@@ -104,11 +157,15 @@ pub simd fn Puzzle.target(self, size: GridSize) -> List<u8> {
 }
 
 // A row or a column. Its range lets the loops that paint targets run with no overflow checks.
-type Line = i32 where 0 <= it < max_size
+pub type Line = i32 where 0 <= it < max_size
 
 inline fn painted(size: GridSize, color_at: fn(Line, Line) -> u8) -> List<u8> {
+  claim has_colors(result, size, (row, column, color) => color == color_at(row, column))
+
   var colors = List.filled(size * size, u8(0))
   for row in 0..size {
+    invariant has_colors(colors, size, (r, c, color) => r >= row or color == color_at(r, c))
+
     edit strip = colors[row * size..row * size + size]
     for column in 0..size { strip[column] = color_at(i32(row), i32(column)) }
   }
@@ -121,10 +178,25 @@ inline fn steps_to_edge(row: Line, column: Line, last: Line) -> i32 {
 }
 
 fn sierpinski(size: GridSize) -> List<u8> {
+  claim has_colors(result, size, (row, column, color) => color == Int(row & column == 0))
+
   var colors = List.filled(size * size, u8(1))
   for row in 1..size {
+    invariant has_colors(colors, size, (r, c, color) => color == Int(r >= row or r & c == 0))
+
     var left: u8 = 1
-    for at in row * size + 1..row * size + size {
+    for column in 1..size {
+      invariant left == u8(row & (column - 1) == 0)
+      invariant has_colors(
+        colors,
+        size,
+        (r, c, color) => color == Int(r > row or r == row and c >= column or r & c == 0),
+      )
+
+      at = row * size + column
+      proof sierpinski_differs(u8(row), u8(column))
+      proof square_is_unique(row, column, size)
+      prove colors[(row - 1) * size + column] == u8((row - 1) & column == 0)
       left ^= colors[at - size]
       colors[at] = left
     }
@@ -135,18 +207,43 @@ fn sierpinski(size: GridSize) -> List<u8> {
 
 // The first three legs run the length of the grid, and after that every other leg is 2 shorter.
 fn spiral(size: GridSize) -> List<u8> {
+  claim has_colors(
+    result,
+    size,
+    (row, column, color) => color == Int(is_on_spiral(row, column, size)),
+  )
+
   strides = [1, size, -1, -size]
   var colors = List.filled(size * size, u8(0)), at = 0, leg = 0, length = size - 1
+  proof walk_starts_in_corner(size)
+  proof square_is_unique(0, 0, size)
   colors[at] = 1
   while length > 0 {
-    for _ in 0..length {
+    invariant leg >= 0 and length == leg_length(leg, size)
+    invariant at == walked(leg, 0, size).0 * size + walked(leg, 0, size).1
+    invariant has_colors(colors, size, (r, c, color) => color == Int(is_walked(r, c, leg, 0, size)))
+
+    for step in 0..length {
+      invariant at == walked(leg, step, size).0 * size + walked(leg, step, size).1
+      invariant has_colors(
+        colors,
+        size,
+        (r, c, color) => color == Int(is_walked(r, c, leg, step, size)),
+      )
+
+      proof step_walks_one_square(leg, step, size)
+      spec next = walked(leg, step + 1, size)
+      proof square_is_unique(next.0, next.1, size)
       at += strides[leg % 4]
+      prove at == next.0 * size + next.1
       colors[at] = 1
     }
 
+    proof legs_meet(leg, size)
     if leg > 0 and leg % 2 == 0 { length -= 2 }
     leg += 1
   }
 
+  proof last_leg_ends_spiral(leg, size)
   colors
 }
