@@ -7,7 +7,7 @@ import ./program { Layout, Program, Shape, Step }
 import ./puzzle { Puzzle }
 import ./region { Region }
 import ./square { GridSize }
-import ./stencil { Tile }
+import ./stencil { Canvas, Tile }
 
 // The counts add up from tile to tile, and the rest is overwritten.
 pub data Machine {
@@ -156,7 +156,7 @@ simd fn run(
       }
       :cross(work) => crossing.cross(edit truths, area, numbers, work)
       :blend(work) => bits.blend(edit truths, area, work)
-      :target(plane) => stencil.paint(puzzle, plane, tile, edit truths, area)
+      :target(plane) => stencil.paint(Canvas { puzzle, plane, tile, area }, edit truths)
       :count(work) => {
         // If the rows are all alike, or the columns, then only one has to be counted.
         (counted_rows, copies_down) = if shape is :rows | :squares { (rows, 1) } else { (1, rows) }

@@ -10,7 +10,8 @@ fn expect_same_as_target(puzzle: Puzzle, plane: Plane, size: GridSize) {
   (is_tall, is_wide) = (changes & by_row != 0, changes & by_column != 0)
   for top in 0..size by 96 {
     tile = Tile { size: painted_size, top: if is_tall { u8(top) } else { 0 } }
-    paint(puzzle, plane, tile, edit truths, Area { out: 0, bands: 6, words: 8, stride: 8 })
+    area = Area { out: 0, bands: 6, words: 8, stride: 8 }
+    paint(Canvas { puzzle, plane, tile, area }, edit truths)
     for row in top..min(top + 96, size) {
       within = if is_tall { row - top } else { 0 }
       for word in 0..size.ceil_div(word_size) {
