@@ -9,8 +9,10 @@ part splitting, tracing, proofs/rewrites
 
 import ./bounds { Bounds, Operation, result_of }
 import ./plain { Place }
+import ./puzzle { Puzzle }
 import ./region { Region }
 import ./square { Plane }
+import ./stencil
 
 // A position in a circuit's gates. A gate only reads the ones before it.
 pub type GateId = u32
@@ -52,8 +54,16 @@ pub type Gate =
   | nowhere
   | compare(Test, Number, Number)
   | blend(Truth, Truth, Truth)  // Like select, for truths. Only the last may be flipped.
-  | target(Plane)
+  | target(Puzzle, Plane)
   | count(Truth, Truth, Truth)  // Counts the squares of a grid where this blend is true.
+
+pub inline fn Gate.is_number(self) -> Bool {
+  self is :constant(_) | :size | :row | :column | :arithmetic(_, _, _) | :select(_, _, _)
+}
+
+pub inline fn Gate.is_truth(self) -> Bool {
+  self is :nowhere | :compare(_, _, _) | :blend(_, _, _) | :target(_, _)
+}
 
 // What a gate's result depends on, as a set of these bits.
 pub type Varies = u8
@@ -82,7 +92,7 @@ pub type Circuit {
 }
   claim @entries.size >= 3 and @entries[0].gate is :nowhere
   claim @entries[1].gate == :constant(0) and @entries[2].gate == :constant(1)
-  claim every id in 0..@entries.size { @entries[id].gate.only_reads_before(id) }
+  claim every id in 0..@entries.size { is_well_formed(@entries, @region, id) }
   claim every trace: Trace {
     if is_run_of(@entries, @region, trace) { is_bounded(@entries, trace) }
   }
@@ -131,7 +141,7 @@ pub fn Circuit.size(edit self) -> Number {
     if @admits(trace) { trace.of(result) == trace.place.size }
   }
 
-  @number(:size, by_size, between(@region.smallest, @region.largest))
+  @number(:size, by_grid(@region), between(@region.smallest, @region.largest))
 }
 
 pub fn Circuit.row(edit self) -> Number {
@@ -309,12 +319,13 @@ pub fn Circuit.differ(edit self, a: Truth, b: Truth) -> Truth {
   @blend(a, b.flipped(), b)
 }
 
-pub fn Circuit.target(edit self, plane: Plane, varies: Varies) -> Truth {
+pub fn Circuit.target(edit self, puzzle: Puzzle, plane: Plane) -> Truth {
   claim every trace: Trace {
-    if @admits(trace) { trace.holds(result) == trace.has_plane(plane) }
+    if @admits(trace) { trace.holds(result) == trace.is_lit(puzzle, plane) }
   }
 
-  truth_of(@add(Entry { gate: :target(plane), varies: varies & (by_square | @by_grid()) }))
+  varies = stencil.varies(puzzle, plane) & (by_square | by_grid(@region))
+  truth_of(@add(Entry { gate: :target(puzzle, plane), varies }))
 }
 
 // If it's flipped, the gate counts all of the other squares.
@@ -333,18 +344,18 @@ pub fn Circuit.count(edit self, truth: Truth) -> Count {
     else => (:count(truth_of(truth.gate()), no, yes), not truth.is_flipped())
   }
 
-  varies = @entries[truth.gate()].varies | @by_grid()
+  varies = @entries[truth.gate()].varies | by_grid(@region)
   Count { gate: @add(Entry { gate, varies }), is_flipped }
 }
 
-fn Circuit.by_grid(self) -> Varies {
-  if @region.smallest == @region.largest { 0 } else { by_size }
+fn by_grid(region: Region) -> Varies {
+  if region.smallest == region.largest { 0 } else { by_size }
 }
 
 fn Circuit.varies(self, number: Number) -> Varies { @entry(number).varies }
 
 fn Circuit.number(edit self, gate: Gate, varies: Varies, within: Bounds) -> Number {
-  proved require gate.only_reads_before(@entries.size)
+  proved require gate.only_reads_before(@entries.size), varies == varies_of(@entries, @region, gate)
   proved require every trace: Trace {
     if @admits(trace) { within.has(trace.output(gate)) }
   }
@@ -359,6 +370,7 @@ fn Circuit.number(edit self, gate: Gate, varies: Varies, within: Bounds) -> Numb
 
 inline fn Circuit.add(edit self, entry: Entry) -> GateId {
   proved require entry.gate.only_reads_before(@entries.size)
+  proved require entry.varies == varies_of(@entries, @region, entry.gate)
   proved require every trace: Trace {
     if @admits(trace) { entry.bounds.has(trace.output(entry.gate)) }
   }
@@ -369,11 +381,33 @@ inline fn Circuit.add(edit self, entry: Entry) -> GateId {
 
   at = @place_for(entry.gate)
   if @index[at] != 0 { return @index[at] }
+  if not reads_right_kinds(@entries, entry.gate) {
+    panic("a gate reads numbers and truths as they are")
+  }
+
+  proof varies_within_region(self, entry.gate)
   id = GateId(@entries.size)
   @index[at] = id
   @entries.push(entry)
   if 2 * @entries.size > @index.size { @rebuild_index(4 * @index.size) }
   id
+}
+
+pub inline fn reads_right_kinds(entries: [Entry], gate: Gate) -> Bool {
+  match gate {
+    :arithmetic(_, a, b) | :compare(_, a, b) =>
+      entries[GateId(a)].gate.is_number() and entries[GateId(b)].gate.is_number()
+    :select(condition, a, b) => entries[condition.gate()].gate.is_truth()
+      and not condition.is_flipped()
+      and entries[GateId(a)].gate.is_number()
+      and entries[GateId(b)].gate.is_number()
+    :blend(a, b, c) | :count(a, b, c) => entries[a.gate()].gate.is_truth()
+      and entries[b.gate()].gate.is_truth()
+      and entries[c.gate()].gate.is_truth()
+      and not a.is_flipped()
+      and not b.is_flipped()
+    :constant(_) | :size | :row | :column | :nowhere | :target(_, _) => true
+  }
 }
 
 // Returns where the gate is in the index, or else the gap where it belongs.
@@ -401,7 +435,7 @@ inline fn hash(gate: Gate) -> Size {
     :compare(test, left, right) => (GateId(left), u32(Int(test)), GateId(right))
     :blend(condition, then, otherwise) | :count(condition, then, otherwise) =>
       (then.code, otherwise.code, condition.code)
-    :target(plane) => (0, 0, u32(Int(plane)))
+    :target(_, plane) => (0, 0, u32(Int(plane)))
   }
 
   mixed = u64(a) *% 0x9e37_79b9_7f4a_7c15

@@ -63,7 +63,7 @@ pub fn count_wrong(formula: Formula, puzzle: Puzzle, sizes: [GridSize]) -> List<
     outcome = lowering.lower(formula, edit gates)[formula.root()]
     wrong = gates.count(mismatch(edit gates, outcome, puzzle))
     compiled = program.compile(gates, [wrong.gate], end - start)
-    var runner = Machine.new(compiled, puzzle)
+    var runner = Machine.new(compiled)
 
     // A flipped count is of the squares that are right, so it's taken away from them all.
     if wrong.is_flipped {
@@ -141,7 +141,7 @@ fn add_batch(
   }
 
   compiled = program.compile(gates, wrong.map(count => count.gate), sizes.size)
-  var runner = Machine.new(compiled, puzzle)
+  var runner = Machine.new(compiled)
   runner.sweep(compiled, area, sizes, (_, edit _) => {})
   squares = sizes.sum(size => size * area.rows_at(size))
   for i, count in wrong {
@@ -162,9 +162,9 @@ fn mismatch(edit gates: Circuit, outcome: Outcome, puzzle: Puzzle) -> Truth {
     misses[color] = gates.either(outcome.faults.is_present, matches.flipped())
   }
 
-  low = gates.target(:low, stencil.varies(puzzle, :low))
+  low = gates.target(puzzle, :low)
   first_two = gates.blend(low, misses[1], misses[0])
   if colors == 2 { return first_two }
   others = if colors == 3 { misses[2] } else { gates.blend(low, misses[3], misses[2]) }
-  gates.blend(gates.target(:high, stencil.varies(puzzle, :high)), others, first_two)
+  gates.blend(gates.target(puzzle, :high), others, first_two)
 }

@@ -4,24 +4,15 @@ import ./bits { Area, Shells, word_size }
 import ./crossing
 import ./lines { Block, Line, Run, block_size, line_size }
 import ./program { Layout, Program, Shape, Step }
-import ./puzzle { Puzzle }
 import ./region { Region }
 import ./square { GridSize }
 import ./stencil { Canvas, Tile }
 
 // The counts add up from tile to tile, and the rest is overwritten.
-pub data Machine {
-  puzzle: Puzzle,
-  layout: Layout,
-  numbers: List<Line>,
-  truths: List<Block>,
-  counts: List<Size>,
-}
+pub data Machine { layout: Layout, numbers: List<Line>, truths: List<Block>, counts: List<Size> }
 
-// The puzzle only matters to a program that reads the target.
-pub fn Machine.new(program: Program, puzzle: Puzzle = :poland) -> Machine {
+pub fn Machine.new(program: Program) -> Machine {
   Machine {
-    puzzle,
     layout: program.layout,
     numbers: List.filled(program.lines, lines.blank),
     truths: List.filled(program.blocks, bits.empty),
@@ -82,7 +73,7 @@ fn Machine.add_to_shells(self, edit shells: [Shells], program: Program, region: 
 // Runs as many rows as the layout holds, but none from `bottom` down.
 pub fn Machine.run(edit self, steps: [Step], tile: Tile, bottom: Size) {
   rows = min(@layout.tile_rows(), min(tile.size, bottom) - tile.top)
-  run(steps, tile, rows, @layout, @puzzle, edit @numbers, edit @truths, edit @counts)
+  run(steps, tile, rows, @layout, edit @numbers, edit @truths, edit @counts)
 }
 
 // The lanes and the bits that are past the grid's edge may hold anything.
@@ -91,7 +82,6 @@ simd fn run(
   tile: Tile,
   rows: Size,
   layout: Layout,
-  puzzle: Puzzle,
   edit numbers: [Line],
   edit truths: [Block],
   edit counts: [Size],
@@ -156,7 +146,7 @@ simd fn run(
       }
       :cross(work) => crossing.cross(edit truths, area, numbers, work)
       :blend(work) => bits.blend(edit truths, area, work)
-      :target(plane) => stencil.paint(Canvas { puzzle, plane, tile, area }, edit truths)
+      :target(puzzle, plane) => stencil.paint(Canvas { puzzle, plane, tile, area }, edit truths)
       :count(work) => {
         // If the rows are all alike, or the columns, then only one has to be counted.
         (counted_rows, copies_down) = if shape is :rows | :squares { (rows, 1) } else { (1, rows) }

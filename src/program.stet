@@ -6,6 +6,7 @@ import ./bits { Blend, Comparison, Input, Selection, word_size }
 import ./circuit { Circuit, Entry, Gate, GateId, Number, Test, Truth, Varies, by_size, by_square }
 import ./crossing { Crossing, Relation }
 import ./lines { Arithmetic, Offset, Operand, block_size, max_small }
+import ./puzzle { Puzzle }
 import ./region { Region }
 import ./square { Plane }
 
@@ -24,7 +25,7 @@ pub type Work =
   | compare(Comparison)
   | cross(Crossing)
   | blend(Blend)
-  | target(Plane)
+  | target(Puzzle, Plane)
   | count(Blend)
 
 // It writes to the numbers, the truths or the counts, as its work says.
@@ -70,7 +71,7 @@ type ByStore = [u32; store_count]
 fn store_for(entry: Entry) -> Store {
   match entry.gate {
     :count(_, _, _) => count_store
-    :nowhere | :compare(_, _, _) | :blend(_, _, _) | :target(_) =>
+    :nowhere | :compare(_, _, _) | :blend(_, _, _) | :target(_, _) =>
       first_truth_store + (entry.varies & by_square)
     else => entry.varies & by_square
   }
@@ -99,7 +100,7 @@ inline fn each_operand(gate: Gate, visit: fn(GateId)) {
     :arithmetic(_, a, b) | :compare(_, a, b) => ([GateId(a), GateId(b), 0], 2)
     :select(condition, a, b) => ([condition.gate(), GateId(a), GateId(b)], 3)
     :blend(a, b, c) | :count(a, b, c) => ([a.gate(), b.gate(), c.gate()], 3)
-    :constant(_) | :size | :row | :column | :nowhere | :target(_) => return
+    :constant(_) | :size | :row | :column | :nowhere | :target(_, _) => return
   }
 
   for operand in operands[..count] { visit(operand) }
@@ -242,7 +243,7 @@ fn Program.work_for(self, entry: Entry, shape: Shape, gates: Circuit) -> Work {
     :size => :size
     :row | :column => :count_up
     :nowhere => :nowhere
-    :target(plane) => :target(plane)
+    :target(puzzle, plane) => :target(puzzle, plane)
     :arithmetic(operation, a, b) => :compute(Arithmetic {
       operation,
       left: @operand(a, shape, gates),

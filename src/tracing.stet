@@ -5,8 +5,8 @@
 // been proved of the earlier gates stays true.
 part of circuit
 
-// The color is the target's. A truth's gate gives 1 or 0.
-pub spec data Trace { place: Place, color: u8, values: List<i32> }
+// A truth's gate gives 1 or 0.
+pub spec data Trace { place: Place, values: List<i32> }
 
 pub spec fn Trace.at(self, id: Int) -> i32 {
   opaque
@@ -31,8 +31,10 @@ pub spec fn Trace.selected(self, condition: Truth, then: Number, otherwise: Numb
   if @holds(condition) { @of(then) } else { @of(otherwise) }
 }
 
-pub spec fn Trace.has_plane(self, plane: Plane) -> Bool {
-  if plane is :low { @color % 2 == 1 } else { @color / 2 % 2 == 1 }
+pub spec fn Trace.is_lit(self, puzzle: Puzzle, plane: Plane) -> Bool {
+  opaque
+  Place { row, column, size } = @place
+  0 <= row < size <= 256 and 0 <= column < size and stencil.is_lit(puzzle, plane, row, column, size)
 }
 
 // What a gate gives, if its operands give what the trace says.
@@ -48,7 +50,7 @@ pub spec fn Trace.output(self, gate: Gate) -> i32 {
     :compare(test, a, b) => i32(@passes(test, a, b))
     :blend(condition, then, otherwise) | :count(condition, then, otherwise) =>
       i32(@blended(condition, then, otherwise))
-    :target(plane) => i32(@has_plane(plane))
+    :target(puzzle, plane) => i32(@is_lit(puzzle, plane))
   }
 }
 
@@ -115,13 +117,67 @@ pub spec fn Circuit.selects(
   }
 }
 
-spec fn Gate.only_reads_before(self, id: Int) -> Bool {
+pub spec fn Gate.only_reads_before(self, id: Int) -> Bool {
   match self {
     :arithmetic(_, a, b) | :compare(_, a, b) => GateId(a) < id and GateId(b) < id
     :select(condition, a, b) => condition.gate() < id and GateId(a) < id and GateId(b) < id
     :blend(a, b, c) | :count(a, b, c) => a.gate() < id and b.gate() < id and c.gate() < id
-    :constant(_) | :size | :row | :column | :nowhere | :target(_) => true
+    :constant(_) | :size | :row | :column | :nowhere | :target(_, _) => true
   }
+}
+
+// What a gate has to be marked as varying by, which decides how often it's run and where it's kept.
+pub spec fn varies_of(entries: [Entry], region: Region, gate: Gate) -> Varies {
+  require gate.only_reads_before(entries.size)
+
+  match gate {
+    :constant(_) | :nowhere => 0
+    :size => by_grid(region)
+    :row => by_row
+    :column => by_column
+    :arithmetic(_, a, b) | :compare(_, a, b) =>
+      entries[GateId(a)].varies | entries[GateId(b)].varies
+    :select(condition, a, b) =>
+      entries[condition.gate()].varies | entries[GateId(a)].varies | entries[GateId(b)].varies
+    :blend(a, b, c) =>
+      entries[a.gate()].varies | entries[b.gate()].varies | entries[c.gate()].varies
+    :count(a, b, c) => entries[a.gate()].varies
+      | entries[b.gate()].varies
+      | entries[c.gate()].varies
+      | by_grid(region)
+    :target(puzzle, plane) => stencil.varies(puzzle, plane) & (by_square | by_grid(region))
+  }
+}
+
+pub spec fn is_well_formed(entries: [Entry], region: Region, id: Int) -> Bool {
+  opaque
+  entry = entries.get(id) else return false
+  entry.gate.only_reads_before(id)
+    and reads_right_kinds(entries, entry.gate)
+    and entry.varies == varies_of(entries, region, entry.gate)
+    and entry.varies <= by_square | by_grid(region)
+}
+
+// The numbers that a circuit's gates give at a square.
+pub spec fn Circuit.trace_at(self, place: Place) -> Trace {
+  opaque
+
+  claim result.place == place
+  claim if @region.has(place) { @admits(result) }
+
+  proof first_gates_are_traced(self, place, @entries.size)
+
+  Trace { place, values: values_at(@entries, place, @entries.size) }
+}
+
+spec fn values_at(entries: [Entry], place: Place, count: Int) -> [i32] {
+  require 0 <= count <= entries.size
+  claim result.size == count
+  decreases count
+
+  if count == 0 { return [] }
+  values = values_at(entries, place, count - 1)
+  values + [Trace { place, values }.output(entries[count - 1].gate)]
 }
 
 spec fn is_bounded(entries: [Entry], trace: Trace) -> Bool {

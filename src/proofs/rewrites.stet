@@ -100,3 +100,48 @@ proof fn zero_needs_a_factor(a: Bounds, b: Bounds, x: i32, y: i32) {
   prove Int(x).abs() * Int(y).abs() <= a.magnitude() * b.magnitude()
   prove -(1 << 32) < x * y < 1 << 32
 }
+
+proof fn output_only_reads_earlier(a: Trace, b: Trace, gate: Gate, id: Int) {
+  require a.place == b.place,
+    gate.only_reads_before(id),
+    every earlier in 0..id { a.at(earlier) == b.at(earlier) }
+  claim a.output(gate) == b.output(gate)
+}
+
+proof fn first_gates_are_traced(gates: Circuit, place: Place, count: Int) {
+  require 0 <= count <= gates.entries.size
+
+  spec trace = Trace { place, values: values_at(gates.entries, place, count) }
+  claim every id in 0..count { trace.at(id) == trace.output(gates.entries[id].gate) }
+
+  decreases count
+
+  if count > 0 {
+    first_gates_are_traced(gates, place, count - 1)
+    before = Trace { place, values: values_at(gates.entries, place, count - 1) }
+    prove every id in 0..count - 1 { before.at(id) == trace.at(id) }
+    prove every id in 0..count {
+      before.output(gates.entries[id].gate) == trace.output(gates.entries[id].gate)
+    } by {
+      prove is_well_formed(gates.entries, gates.region, id)
+      output_only_reads_earlier(before, trace, gates.entries[id].gate, id)
+    }
+  }
+}
+
+proof fn varies_within_region(gates: Circuit, gate: Gate) {
+  require gate.only_reads_before(gates.entries.size)
+
+  spec limit = by_square | by_grid(gates.region)
+  claim varies_of(gates.entries, gates.region, gate) <= limit
+
+  prove every id in 0..gates.entries.size { gates.entries[id].varies <= limit } by {
+    prove is_well_formed(gates.entries, gates.region, id)
+  }
+
+  prove every a: u8 {
+    every b: u8 {
+      if a <= limit and b <= limit { a | b <= limit }
+    }
+  }
+}
