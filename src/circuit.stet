@@ -83,6 +83,8 @@ pub data Entry {
   makeup: Makeup = Makeup {},
 }
 
+pub inline fn Entry.is_sized(self) -> Bool { @varies & by_size != 0 }
+
 // It's only right for the squares in its region.
 pub type Circuit {
   pub readonly region: Region,

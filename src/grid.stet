@@ -24,13 +24,15 @@ pub fn paint(formula: Formula, size: GridSize) -> List<Square> {
     [GateId(number), faults.is_present.gate(), faults.is_bad_shift.gate()],
     1,
   )
-  values = compiled.operand(number, :squares, gates)
-  (faulty, shifts) =
-    (compiled.input(faults.is_present, gates), compiled.input(faults.is_bad_shift, gates))
+  values = compiled.placement.operand(number, :squares, gates)
+  (faulty, shifts) = (
+    compiled.placement.input(faults.is_present, gates),
+    compiled.placement.input(faults.is_bad_shift, gates),
+  )
 
   var runner = Machine.new(compiled), squares = List<Square>()
   squares.reserve(size * size)
-  tile_rows = compiled.layout.tile_rows()
+  tile_rows = compiled.placement.layout.tile_rows()
   for row in 0..size {
     within = row % tile_rows
     if within == 0 { runner.run(compiled.once, Tile { size, top: u8(row) }, size) }
@@ -145,7 +147,7 @@ fn add_batch(
   runner.sweep(compiled, area, sizes, (_, edit _) => {})
   squares = sizes.sum(size => size * area.rows_at(size))
   for i, count in wrong {
-    counted = runner.counts[compiled.places[count.gate]]
+    counted = runner.counts[compiled.placement.places[count.gate]]
     totals[i] += if count.is_flipped { squares - counted } else { counted }
   }
 

@@ -13,7 +13,7 @@ pub data Machine { layout: Layout, numbers: List<Line>, truths: List<Block>, cou
 
 pub fn Machine.new(program: Program) -> Machine {
   Machine {
-    layout: program.layout,
+    layout: program.placement.layout,
     numbers: List.filled(program.lines, lines.blank),
     truths: List.filled(program.blocks, bits.empty),
     counts: List.filled(program.counts, Size(0)),

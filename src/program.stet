@@ -2,8 +2,12 @@
 //
 // A grid is run a tile at a time, which is some of its rows. A gate that doesn't depend on the size
 // is run once for each tile, and its result is shared by every size.
+part lifetimes, proofs/places
+
 import ./bits { Blend, Comparison, Input, Selection, word_size }
-import ./circuit { Circuit, Entry, Gate, GateId, Number, Test, Truth, Varies, by_size, by_square }
+import ./circuit {
+  Circuit, Entry, Gate, GateId, Number, Test, Truth, Varies, by_size, by_square, is_well_formed,
+}
 import ./crossing { Crossing, Relation }
 import ./lines { Arithmetic, Offset, Operand, block_size, max_small }
 import ./puzzle { Puzzle }
@@ -13,7 +17,7 @@ import ./square { Plane }
 // What a result varies by within a grid. They're in the order of the bits in a Varies.
 pub type Shape = uniform | rows | columns | squares
 
-fn shape_of(varies: Varies) -> Shape { Shape.all[varies & by_square] }
+pub fn shape_of(varies: Varies) -> Shape { Shape.all[varies & by_square] }
 
 pub type Work =
   | constant(i32)
@@ -29,7 +33,7 @@ pub type Work =
   | count(Blend)
 
 // It writes to the numbers, the truths or the counts, as its work says.
-pub data Step { out: Offset, shape: Shape, work: Work }
+pub data Step { out: Offset, shape: Shape, work: Work, gate: ProofOnly<GateId> }
 
 // The largest tile, in bands of 16 rows and words of 32 columns.
 pub data Layout { bands: u8, words: u8 } where 1 <= bands <= 16 and 1 <= words <= 8
@@ -47,28 +51,35 @@ pub fn Layout.truth_stride(self, shape: Shape) -> u8 {
   }
 }
 
-pub data Program {
+// Where each gate that's needed leaves its result, and for how long that's left alone.
+pub data Placement {
   layout: Layout,
-  once: List<Step> = [],
-  each_size: List<Step> = [],
+  places: List<Offset>,
+  gates: ProofOnly<Circuit>,
+  last_readers: ProofOnly<List<GateId>>,
+}
+
+pub data Program {
+  placement: Placement,
+  once: List<Step>,
+  each_size: List<Step>,
   only_counts_by_size: Bool,  // Whether it's the same picture at every size, cut off at the edges.
-  places: List<Offset>,       // Where each gate that's needed leaves its result.
-  lines: Size = 0,
-  blocks: Size = 0,
-  counts: Size = 0,
+  lines: Size,
+  blocks: Size,
+  counts: Size,
 }
 
 // Each store has places of one length. There's one for each shape of number, then one for each
 // shape of truth, and last one for the counts.
-type Store = Int where 0 <= it < store_count
+pub type Store = Int where 0 <= it < store_count
 
 const store_count = 9
 const first_truth_store = 4
 const count_store = 8
 
-type ByStore = [u32; store_count]
+pub type ByStore = [u32; store_count]
 
-fn store_for(entry: Entry) -> Store {
+pub fn store_for(entry: Entry) -> Store {
   match entry.gate {
     :count(_, _, _) => count_store
     :nowhere | :compare(_, _, _) | :blend(_, _, _) | :target(_, _) =>
@@ -77,7 +88,7 @@ fn store_for(entry: Entry) -> Store {
   }
 }
 
-fn Layout.lengths(self) -> ByStore {
+pub fn Layout.lengths(self) -> ByStore {
   (bands, words) = (u32(@bands), u32(@words))
   (row_lines, column_lines) = (bands.ceil_div(4), words.ceil_div(2))
 
@@ -95,59 +106,65 @@ fn Layout.lengths(self) -> ByStore {
   ]
 }
 
-inline fn each_operand(gate: Gate, visit: fn(GateId)) {
-  (operands, count): ([GateId; 3], Int) = match gate {
-    :arithmetic(_, a, b) | :compare(_, a, b) => ([GateId(a), GateId(b), 0], 2)
-    :select(condition, a, b) => ([condition.gate(), GateId(a), GateId(b)], 3)
-    :blend(a, b, c) | :count(a, b, c) => ([a.gate(), b.gate(), c.gate()], 3)
-    :constant(_) | :size | :row | :column | :nowhere | :target(_, _) => return
+// A gate's operands, with none repeated. Only the first `count` of the ids mean anything.
+data Operands { ids: [GateId; 3], count: Size } where count <= 3
+
+inline fn operands_of(gate: Gate) -> Operands {
+  claim every id: GateId { result.has_among_first(result.count, id) == reads(gate, id) }
+  claim every i in 0..result.count {
+    reads(gate, result.ids[i]) and not result.has_among_first(i, result.ids[i])
   }
 
-  for operand in operands[..count] { visit(operand) }
+  (a, b, c) = match gate {
+    :arithmetic(_, left, right) | :compare(_, left, right) =>
+      (GateId(left), GateId(right), GateId(right))
+    :select(condition, then, otherwise) => (condition.gate(), GateId(then), GateId(otherwise))
+    :blend(condition, then, otherwise) | :count(condition, then, otherwise) =>
+      (condition.gate(), then.gate(), otherwise.gate())
+    :constant(_) | :size | :row | :column | :nowhere | :target(_, _) => return Operands {
+      ids: [0; 3],
+      count: 0,
+    }
+  }
+
+  Operands {
+    ids: [a, if b == a { c } else { b }, c],
+    count: 1 + Int(b != a) + Int(c != a and c != b),
+  }
 }
 
 // The program will be run at this many sizes.
 pub fn compile(gates: Circuit, wanted: [GateId], size_count: Size) -> Program {
-  last_readers = last_readers_of(gates.entries, wanted)
-  var places = List.filled(gates.entries.size, Offset(0))
-  usage = number_places(gates.entries, last_readers, edit places)
-  var program = Program {
-    layout: best_layout(usage, gates.region, size_count),
-    only_counts_by_size: usage.only_counts_by_size(),
-    places,
+  require gates.entries.size < kept
+  claim result.is_sound() and identical(result.placement.gates, gates)
+  claim every id in wanted { result.placement.is_kept(id) }
+
+  last_readers = last_readers_of(gates, wanted)
+  Numbering { usage, places, .. } = number_places(gates, last_readers)
+  layout = best_layout(usage, gates.region, size_count)
+  lengths = layout.lengths()
+  (starts, ends) = extents_of(usage.places, lengths)
+  placement = Placement {
+    layout,
+    places: offsets_of(gates.entries, last_readers, places, starts, lengths),
+    gates: proof_only(gates),
+    last_readers: proof_only(last_readers),
   }
 
-  // Now that their lengths are known, turn each place's number into an offset.
-  lengths = program.layout.lengths()
-  var starts: ByStore = [0; store_count]
-  for store in 0..store_count {
-    edit end = if store < first_truth_store {
-      program.lines
-    } else if store < count_store {
-      program.blocks
-    } else {
-      program.counts
-    }
-
-    starts[store] = Offset(end)
-    end += Int(usage.places[store]) * lengths[store]
-  }
-
+  proof offsets_are_apart(placement, places, usage.places, starts)
+  (once, each_size) = placement.steps(gates, last_readers, usage)
   last_truth = count_store - 1
-  program.blocks += bits.room - if usage.places[last_truth] > 0 { lengths[last_truth] } else { 0 }
-  program.once.reserve(usage.once)
-  program.each_size.reserve(usage.each_size)
-  for id, entry in gates.entries {
-    if last_readers[id] == unread { continue }
-    store = store_for(entry)
-    out = starts[store] + program.places[id] * lengths[store]
-    program.places[id] = out
-    shape = shape_of(entry.varies)
-    step = Step { out, shape, work: program.work_for(entry, shape, gates) }
-    if entry.varies & by_size == 0 { program.once.push(step) } else { program.each_size.push(step) }
+  Program {
+    placement,
+    once,
+    each_size,
+    only_counts_by_size: gates.region.smallest < gates.region.largest and not usage.has_sized_work,
+    lines: ends[first_truth_store - 1],
+    blocks: ends[last_truth]
+      + bits.room
+      - if usage.places[last_truth] > 0 { lengths[last_truth] } else { 0 },
+    counts: ends[count_store],
   }
-
-  program
 }
 
 // Gate 0 reads nothing, so it's never a reader.
@@ -155,65 +172,215 @@ const unread: GateId = 0
 const kept: GateId = u32.max_value()
 
 // A result is kept if it's wanted, or if it's worked out once and then read at every size.
-fn last_readers_of(entries: [Entry], wanted: [GateId]) -> List<GateId> {
-  var readers = List.filled(entries.size, unread)
-  for id in wanted { readers[id] = kept }
-  for id, entry in reverse entries {
+fn last_readers_of(gates: Circuit, wanted: [GateId]) -> List<GateId> {
+  spec entries = gates.entries
+  proved require entries.size < kept
+  claim are_read_in_time(entries, result, 0)
+  claim every id in wanted { result.get(id) == kept }
+
+  var readers = List.filled(gates.entries.size, unread)
+  for done, id in wanted {
+    invariant readers.size == entries.size
+      and every reader in readers { reader is program.unread | program.kept }
+    invariant every earlier in wanted[..done] { readers.get(earlier) == kept }
+
+    readers[id] = kept
+  }
+
+  for id, entry in reverse gates.entries {
+    invariant are_read_in_time(entries, readers, id) and has_readers_from(entries, readers, id)
+    invariant every needed in wanted { readers.get(needed) == kept }
+
     if readers[id] == unread { continue }
-    each_operand(entry.gate, operand => {
-      if entries[operand].varies & by_size != entry.varies & by_size {
+    proof operands_come_first(gates, id)
+    spec before = readers
+    operands = operands_of(entry.gate)
+    for i in 0..operands.count {
+      invariant readers.size == before.size and every other in 0..readers.size {
+        readers[other]
+          == if operands.has_among_first(i, other) {
+            reader_after(entries, before, other, id)
+          } else {
+            before[other]
+          }
+      }
+
+      operand = operands.ids[i]
+      if gates.entries[operand].is_sized() != entry.is_sized() {
         readers[operand] = kept
       } else if readers[operand] == unread {
         readers[operand] = GateId(id)
       }
-    })
+    }
   }
 
   readers
 }
 
 // How many places of each kind a program needs, and how many steps.
-data Usage { places: ByStore = [0; store_count], once: Size = 0, each_size: Size = 0 }
+data Usage {
+  places: ByStore = [0; store_count],
+  once: Size = 0,
+  each_size: Size = 0,
+  has_sized_work: Bool = false,  // Whether anything but a count depends on the size.
+}
 
-fn Usage.only_counts_by_size(self) -> Bool { @each_size == @places[count_store] }
+data Numbering {
+  usage: Usage = Usage {},
+  places: List<Offset>,
+  free: [List<Offset>; store_count] = [[], [], [], [], [], [], [], [], []],
+}
 
 // Numbers each result's place within its store. A place is used again after its last reader, who
 // may even overwrite it, since a step reads each lane before it writes that lane.
-fn number_places(entries: [Entry], last_readers: [GateId], edit places: [Offset]) -> Usage {
-  var usage = Usage {}, free: [List<Offset>; store_count] = [[], [], [], [], [], [], [], [], []]
-  for sized in [0, by_size] {
-    for id, entry in entries {
-      if last_readers[id] == unread or entry.varies & by_size != sized { continue }
-      if sized == 0 { usage.once += 1 } else { usage.each_size += 1 }
-      each_operand(entry.gate, operand => {
-        edit spare = free[store_for(entries[operand])]
+fn number_places(gates: Circuit, last_readers: [GateId]) -> Numbering {
+  proved require are_read_in_time(gates.entries, last_readers, 0)
+  claim result.is_done_before(gates.entries, last_readers, true, gates.entries.size)
 
-        // A gate can read the same operand twice.
-        if last_readers[operand] == GateId(id) and not spare.last_items(2).has(places[operand]) {
-          spare.push(places[operand])
-        }
-      })
+  var numbering = Numbering { places: List.filled(gates.entries.size, Offset(0)) }
+  numbering.number_pass(gates.entries, last_readers, false)
+  numbering.number_pass(gates.entries, last_readers, true)
+  numbering
+}
 
-      store = store_for(entry)
-      if free[store].pop() is some(place) {
-        places[id] = place
-      } else {
-        places[id] = usage.places[store]
-        usage.places[store] += 1
-      }
+fn Numbering.number_pass(edit self, entries: [Entry], readers: [GateId], is_sized: Bool) {
+  proved require are_read_in_time(entries, readers, 0), @is_ready_for(entries, readers, is_sized, 0)
+  claim @is_ready_for(entries, readers, is_sized, entries.size)
+
+  for id, entry in entries {
+    invariant @is_ready_for(entries, readers, is_sized, id)
+
+    if readers[id] == unread or entry.is_sized() != is_sized { continue }
+    @release_operands(entries, readers, id)
+    @take_place(entries, readers, id)
+  }
+}
+
+inline fn Numbering.release_operands(edit self, entries: [Entry], readers: [GateId], id: Size) {
+  proved require id < entries.size, are_read_in_time(entries, readers, 0), is_needed(readers, id)
+  spec is_sized = entries[id].is_sized()
+  proved require @is_ready_for(entries, readers, is_sized, id)
+  claim @usage == old @usage and @places == old @places and @has_free_places()
+  claim every other in 0..entries.size {
+    if other != id and is_live(entries, readers, other, is_sized, id + 1) {
+      @holds_place(entries, other)
     }
   }
 
-  usage
+  operands = operands_of(entries[id].gate)
+  for i in 0..operands.count {
+    invariant @usage == old @usage and @places == old @places and @has_free_places()
+    invariant every other in 0..entries.size {
+      if is_live(entries, readers, other, is_sized, id)
+          and (readers[other] != id or not operands.has_among_first(i, other)) {
+        @holds_place(entries, other)
+      }
+    }
+
+    operand = operands.ids[i]
+    prove is_live(entries, readers, operand, is_sized, id)
+    if readers[operand] == GateId(id) { @free[store_for(entries[operand])].push(@places[operand]) }
+  }
+}
+
+inline fn Numbering.take_place(edit self, entries: [Entry], readers: [GateId], id: Size) {
+  proved require id < entries.size, readers.size == entries.size, is_needed(readers, id)
+  spec is_sized = entries[id].is_sized()
+  proved require @is_done_before(entries, readers, is_sized, id), @has_free_places()
+  proved require every other in 0..entries.size {
+    if other != id and is_live(entries, readers, other, is_sized, id + 1) {
+      @holds_place(entries, other)
+    }
+  }
+
+  claim @is_ready_for(entries, readers, is_sized, id + 1)
+
+  store = store_for(entries[id])
+  if entries[id].is_sized() {
+    @usage.each_size += 1
+    if store != count_store { @usage.has_sized_work = true }
+  } else {
+    @usage.once += 1
+  }
+
+  if @free[store].pop() is some(place) {
+    @places[id] = place
+  } else {
+    @places[id] = @usage.places[store]
+    @usage.places[store] += 1
+  }
+}
+
+// Returns where each store starts and ends, in the numbers, the truths or the counts.
+fn extents_of(places: ByStore, lengths: ByStore) -> (ByStore, ByStore) {
+  claim are_laid_out(result.0, places, lengths)
+
+  var starts: ByStore = [0; store_count], ends: ByStore = [0; store_count]
+  for store in 0..store_count {
+    if store is not 0 | program.first_truth_store | program.count_store {
+      starts[store] = ends[store - 1]
+    }
+
+    ends[store] = starts[store] + places[store] * lengths[store]
+  }
+
+  (starts, ends)
+}
+
+// Turns each place's number into an offset.
+fn offsets_of(
+  entries: [Entry],
+  readers: [GateId],
+  numbers: [Offset],
+  starts: ByStore,
+  lengths: ByStore,
+) -> List<Offset> {
+  require readers.size == entries.size, numbers.size == entries.size
+  claim result.size == entries.size and every id in 0..entries.size {
+    store = store_for(entries[id])
+    if is_needed(readers, id) { result[id] == starts[store] + numbers[id] * lengths[store] }
+  }
+
+  List.filled_by(entries.size, id => {
+    store = store_for(entries[id])
+    if readers[id] == unread { 0 } else { starts[store] + numbers[id] * lengths[store] }
+  })
+}
+
+// Returns the steps that are run once for each tile, and those that are run at each size.
+fn Placement.steps(
+  self,
+  gates: Circuit,
+  readers: [GateId],
+  usage: Usage,
+) -> (List<Step>, List<Step>) {
+  proved require identical(@gates, gates), @last_readers == readers
+  claim @are_steps_before(result.0, false, gates.entries.size)
+  claim @are_steps_before(result.1, true, gates.entries.size)
+
+  var once = List<Step>(), each_size = List<Step>()
+  once.reserve(usage.once)
+  each_size.reserve(usage.each_size)
+  for id, entry in gates.entries {
+    invariant @are_steps_before(once, false, id) and @are_steps_before(each_size, true, id)
+
+    if readers[id] == unread { continue }
+    step = @step_for(GateId(id), gates)
+    if entry.is_sized() { each_size.push(step) } else { once.push(step) }
+  }
+
+  (once, each_size)
 }
 
 // Short tiles take more steps, and tall ones take more memory, which is slow when it's first used.
 fn best_layout(usage: Usage, region: Region, size_count: Size) -> Layout {
+  claim result.words * word_size >= region.largest
+
   (all_bands, words) = (
     u8(region.rows_at(region.largest).ceil_div(block_size)),
     u8(region.largest.ceil_div(word_size)),
   )
-  runs = if usage.only_counts_by_size() { 1 } else { size_count / 2 }
+  runs = if usage.has_sized_work { size_count / 2 } else { 1 }
   steps = usage.once + usage.each_size * runs
   var best = Layout { bands: 1, words }, least_ns = Int.max_value()
   for limit in [u8(16), 8, 4, 2, 1] {
@@ -237,7 +404,17 @@ const block_ns = 20
 // A megabyte. Beyond the processor's cache, the shortest tile is best.
 const cached_blocks = 1 << 14
 
-fn Program.work_for(self, entry: Entry, shape: Shape, gates: Circuit) -> Work {
+fn Placement.step_for(self, id: GateId, gates: Circuit) -> Step {
+  proved require identical(@gates, gates)
+  claim result.gate == id and @is_step(result)
+
+  entry = gates.entries[id]
+  proof operands_vary_less(gates, id)
+  shape = shape_of(entry.varies)
+  Step { out: @places[id], shape, work: @work_for(entry, shape, gates), gate: proof_only(id) }
+}
+
+fn Placement.work_for(self, entry: Entry, shape: Shape, gates: Circuit) -> Work {
   match entry.gate {
     :constant(value) => :constant(value)
     :size => :size
@@ -262,7 +439,11 @@ fn Program.work_for(self, entry: Entry, shape: Shape, gates: Circuit) -> Work {
 }
 
 // Says how a step of this shape reads a number.
-pub fn Program.operand(self, number: Number, reader: Shape, gates: Circuit) -> Operand {
+pub fn Placement.operand(self, number: Number, reader: Shape, gates: Circuit) -> Operand {
+  claim if identical(@gates, gates) and @shape(GateId(number)).is_within(reader) {
+    @is_operand(result, number, reader)
+  }
+
   at = @places[GateId(number)]
   match shape_of(gates.entry(number).varies) {
     :uniform => Operand { at, walk: :uniform }
@@ -273,7 +454,9 @@ pub fn Program.operand(self, number: Number, reader: Shape, gates: Circuit) -> O
   }
 }
 
-pub fn Program.input(self, truth: Truth, gates: Circuit) -> Input {
+pub fn Placement.input(self, truth: Truth, gates: Circuit) -> Input {
+  claim if identical(@gates, gates) { @is_input(result, truth) }
+
   shape = shape_of(gates.entries[truth.gate()].varies)
   Input {
     at: @places[truth.gate()],
@@ -293,7 +476,7 @@ fn comparison(test: Test, left: Operand, right: Operand) -> Work {
   :cross(Crossing { columns: columns.at, relation, rows: rows.at })
 }
 
-fn Program.blend(self, condition: Truth, then: Truth, otherwise: Truth, gates: Circuit) -> Blend {
+fn Placement.blend(self, condition: Truth, then: Truth, otherwise: Truth, gates: Circuit) -> Blend {
   Blend {
     condition: @input(condition, gates),
     then: @input(then, gates),

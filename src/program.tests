@@ -35,5 +35,6 @@ test "a repeated subexpression is computed once" {
 
 test "a place is used again once its result has been read" {
   compiled = program_for("c{"/r".repeat(1000)}")
-  expect compiled.lines < 2 * Int(compiled.layout.bands) * compiled.layout.band_lines()
+  expect compiled.lines
+    < 2 * Int(compiled.placement.layout.bands) * compiled.placement.layout.band_lines()
 }
