@@ -1,11 +1,11 @@
 // Runs a program's steps, a tile at a time.
 import cpu/simd512
 import ./bits { Area, Shells, word_size }
-import ./crossing
 import ./lines { Block, Line, Run, block_size, line_size }
 import ./program { Layout, Program, Shape, Step }
 import ./region { Region }
 import ./square { GridSize }
+import ./steps { Extent, Slot }
 import ./stencil { Canvas, Tile }
 
 // The counts add up from tile to tile, and the rest is overwritten.
@@ -71,87 +71,44 @@ fn Machine.add_to_shells(self, edit shells: [Shells], program: Program, region: 
 }
 
 // Runs as many rows as the layout holds, but none from `bottom` down.
-pub fn Machine.run(edit self, steps: [Step], tile: Tile, bottom: Size) {
+pub fn Machine.run(edit self, work: [Step], tile: Tile, bottom: Size) {
   rows = min(@layout.tile_rows(), min(tile.size, bottom) - tile.top)
-  run(steps, tile, rows, @layout, edit @numbers, edit @truths, edit @counts)
+  extent = Extent { rows, columns: tile.size, layout: @layout }
+  run(work, extent, tile.top, edit @numbers, edit @truths, edit @counts)
 }
 
-// The lanes and the bits that are past the grid's edge may hold anything.
 simd fn run(
-  steps: [Step],
-  tile: Tile,
-  rows: Size,
-  layout: Layout,
+  work: [Step],
+  extent: Extent,
+  top: u8,
   edit numbers: [Line],
   edit truths: [Block],
   edit counts: [Size],
 ) {
-  require 0 < rows <= 256
-
   simd512.enable()
-  size = tile.size
-  (bands, words) = (u8((rows + 15) / block_size), u8((size + 31) / word_size))
-  lines_by_shape = [1, u8((rows + 63) / line_size), u8((size + 63) / line_size), u8((size + 3) / 4)]
-  for step in steps {
-    (out, shape) = (step.out, step.shape)
-    line_count = lines_by_shape[Int(shape)]
-    area = Area {
-      out,
-      bands: if shape is :rows | :squares { bands } else { 1 },
-      words: if shape is :columns | :squares { words } else { 1 },
-      stride: layout.truth_stride(shape),
-    }
-
+  (rows, size) = (extent.rows, extent.columns)
+  for step in work {
+    out = Slot { at: step.out, shape: step.shape }
     match step.work {
-      :constant(value) => { numbers[out] = lines.filled(value) }
-      :size => { numbers[out] = lines.filled(i32(size)) }
-      :count_up =>
-        lines.count_up(edit numbers, out, line_count, if shape is :rows { tile.top } else { 0 })
-      :compute(work) if shape is :uniform => {
-        (a, b) = (numbers[work.left.at][0][0], numbers[work.right.at][0][0])
-        numbers[out] = lines.filled(work.operation.apply(a, b))
-      }
-      :compute(work) if shape is not :squares =>
-        lines.compute(edit numbers, Run { out, count: line_count, is_by_square: false }, work)
-      :compute(work) => for band in 0..bands {
-        first = out + Int(band) * layout.band_lines()
-        lines.compute(edit numbers, Run { out: first, count: line_count, band: u8(band) }, work)
-      }
-      :select(work) => match shape {
-        :uniform | :rows => bits.select_rows(edit numbers, out, line_count, truths, work)
-        :columns => bits.select_columns(edit numbers, out, line_count, truths, work)
-        :squares => for band in 0..bands {
-          first = out + Int(band) * layout.band_lines()
-          bits.select_squares(
-            edit numbers,
-            Run { out: first, count: line_count, band: u8(band) },
-            truths,
-            work,
-          )
-        }
-      }
-      :nowhere => { truths[out] = bits.empty }
-      :compare(work) => match shape {
-        :uniform | :rows => bits.compare_rows(edit truths, out, line_count, numbers, work)
-        :columns => bits.compare_columns(edit truths, out, line_count, numbers, work)
-        :squares => for band in 0..bands {
-          first = out + Int(band) * layout.words
-          bits.compare_squares(
-            edit truths,
-            Run { out: first, count: line_count, band: u8(band) },
-            numbers,
-            work,
-          )
-        }
-      }
-      :cross(work) => crossing.cross(edit truths, area, numbers, work)
-      :blend(work) => bits.blend(edit truths, area, work)
-      :target(puzzle, plane) => stencil.paint(Canvas { puzzle, plane, tile, area }, edit truths)
-      :count(work) => {
+      :constant(value) => steps.fill(edit numbers, out.at, value)
+      :size => steps.fill(edit numbers, out.at, i32(size))
+      :count_up => extent.count_up(edit numbers, out, top)
+      :compute(arithmetic) => extent.compute(edit numbers, out, arithmetic)
+      :select(selection) => extent.select(edit numbers, out, truths, selection)
+      :nowhere => { truths[out.at] = bits.empty }
+      :compare(comparison) => extent.compare(edit truths, out, numbers, comparison)
+      :cross(crossing) => extent.cross(edit truths, out, numbers, crossing)
+      :blend(blend) => extent.blend(edit truths, out, blend)
+      :target(puzzle, plane) => stencil.paint(
+        Canvas { puzzle, plane, tile: Tile { size, top }, area: extent.area(out) },
+        edit truths,
+      )
+      :count(blend) => {
         // If the rows are all alike, or the columns, then only one has to be counted.
+        shape = out.shape
         (counted_rows, copies_down) = if shape is :rows | :squares { (rows, 1) } else { (1, rows) }
         (columns, copies_across) = if shape is :columns | :squares { (size, 1) } else { (1, size) }
-        counts[out] += Int(bits.count_true(truths, work, counted_rows, columns)) * copies_down
+        counts[out.at] += Int(bits.count_true(truths, blend, counted_rows, columns)) * copies_down
           * copies_across
       }
     }

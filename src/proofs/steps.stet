@@ -1,0 +1,301 @@
+// Where the vector loops find a square, for each shape.
+part of steps
+
+// The band and the word that a step of this shape has a square in.
+pub spec fn Slot.band_for(self, spot: Spot) -> Int {
+  if @shape.is_tall() { spot.row / block_size } else { 0 }
+}
+
+pub spec fn Slot.word_for(self, spot: Spot) -> Int {
+  if @shape.is_wide() { spot.column / word_size } else { 0 }
+}
+
+pub proof fn band_ends_first(band: Int, later: Int, stride: Int) {
+  require 0 <= band, stride >= 0
+  claim 0 <= band * stride and if band < later { band * stride + stride <= later * stride }
+}
+
+pub proof fn area_fits(extent: Extent, out: Slot) {
+  require extent.fits()
+
+  spec area = extent.area(out)
+  claim area.is_spread() and area.end() <= out.truth_end(extent.layout)
+  claim every spot: Spot {
+    if extent.has(spot) {
+      0 <= out.band_for(spot) < area.bands
+        and 0 <= out.word_for(spot) < area.words
+        and out.block_for(extent.layout, spot) == area.place(out.band_for(spot), out.word_for(spot))
+    }
+  }
+
+  band_ends_first(area.bands - 1, extent.layout.bands, area.stride)
+}
+
+proof fn line_is_read(extent: Extent, out: Slot, operand: Operand, run: Run, numbers: [Line]) {
+  require extent.fits(), out.shape is not :squares, extent.layout.suits(operand, out.shape)
+  require run.out == out.at, run.count == extent.lines(out.shape), not run.is_by_square
+  claim run.out + run.count <= out.number_end(extent.layout)
+  claim if out.may_read(operand, extent.layout) { operand.survives(run) }
+  claim every spot: Spot {
+    every value: i32 {
+      if out.operand(operand).has_number(numbers, extent.layout, spot, value) {
+        lane = if out.shape is :columns { spot.column } else { spot.row }
+        operand.lane(numbers, run, lane / line_size, lane / block_size % 4, lane % block_size)
+            == value
+          and if operand.walk is :uniform {
+            every part in 0..4 {
+              every k in 0..block_size { line_at(numbers, operand.at)[part][k] == value }
+            }
+          }
+      }
+    }
+  }
+}
+
+spec fn is_in_band(extent: Extent, spot: Spot, run: Run) -> Bool {
+  extent.has(spot) and spot.row / block_size == run.band
+}
+
+spec fn is_band_read(
+  extent: Extent,
+  out: Slot,
+  operand: Operand,
+  run: Run,
+  now: [Line],
+  before: [Line],
+) -> Bool {
+  every spot: Spot {
+    every value: i32 {
+      if is_in_band(extent, spot, run)
+          and out.operand(operand).has_number(before, extent.layout, spot, value) {
+        operand.lane(now, run, spot.column / 4, spot.column % 4, spot.row % block_size) == value
+          and (operand.walk is not :uniform or line_at(now, operand.at)[0][0] == value)
+      }
+    }
+  }
+}
+
+proof fn band_is_read(extent: Extent, out: Slot, operand: Operand, run: Run, numbers: [Line]) {
+  require out.shape is :squares, extent.layout.suits(operand, :squares), run.is_by_square
+  claim is_band_read(extent, out, operand, run, numbers, numbers)
+
+  prove if operand.walk is :along {
+    run.band * operand.stride / 4 == run.band * extent.layout.band_lines()
+  }
+
+  cases operand.walk
+}
+
+proof fn band_survives(
+  extent: Extent,
+  out: Slot,
+  operand: Operand,
+  run: Run,
+  now: [Line],
+  before: [Line],
+) {
+  spec layout = extent.layout
+
+  require extent.fits(),
+    out.shape is :squares,
+    out.may_read(operand, layout),
+    run.band < extent.bands()
+  require run == extent.band_run(out.at, run.band, layout.band_lines()),
+    only_differ_within(now, before, out.at, run.out)
+
+  claim operand.survives(run) and run.out + layout.band_lines() <= out.number_end(layout)
+  claim is_band_read(extent, out, operand, run, now, before)
+
+  band_is_read(extent, out, operand, run, before)
+  band_ends_first(run.band, layout.bands, layout.band_lines())
+  prove if operand.walk is :along {
+    run.band * operand.stride / 4 == run.band * layout.band_lines()
+  }
+
+  prove every i in 0..run.count {
+    operand.source(run, i) < out.at
+      or operand.source(run, i) >= run.out + i
+        and line_at(now, operand.source(run, i)) == line_at(before, operand.source(run, i))
+  } by {
+    cases operand.walk
+  }
+
+  prove every i in 0..run.count {
+    line_at(now, operand.source(run, i)) == line_at(before, operand.source(run, i))
+  }
+}
+
+proof fn band_is_written(extent: Extent, out: Slot, run: Run, now: [Line], before: [Line]) {
+  spec layout = extent.layout
+
+  require extent.fits(),
+    out.shape is :squares,
+    run == extent.band_run(out.at, run.band, layout.band_lines())
+  require only_differ_within(now, before, run.out, run.out + run.count)
+
+  claim every spot: Spot {
+    every value: i32 {
+      if extent.has(spot)
+          and spot.row / block_size < run.band
+          and out.has_number(before, layout, spot, value) {
+        out.has_number(now, layout, spot, value)
+      }
+    }
+  } by {
+    band_ends_first(spot.row / block_size, run.band, layout.band_lines())
+  }
+
+  claim every spot: Spot {
+    every value: i32 {
+      if is_in_band(extent, spot, run) {
+        out.has_number(now, layout, spot, value)
+          == (line_at(now, run.out + spot.column / 4)[spot.column % 4][spot.row % block_size]
+            == value)
+      }
+    }
+  }
+}
+
+proof fn band_is_compared(
+  extent: Extent,
+  out: Slot,
+  run: Run,
+  work: Comparison,
+  now: [Block],
+  before: [Block],
+  numbers: [Line],
+) {
+  spec layout = extent.layout
+
+  require extent.fits(),
+    out.shape is :squares,
+    run == extent.band_run(out.at, run.band, layout.words)
+  require work.has_squares(run, run.count, now, before, numbers)
+
+  claim every spot: Spot {
+    every value: Bool {
+      if extent.has(spot)
+          and spot.row / block_size < run.band
+          and out.has_truth(before, layout, spot, value) {
+        out.has_truth(now, layout, spot, value)
+      }
+    }
+  } by {
+    band_ends_first(spot.row / block_size, run.band, layout.words)
+  }
+
+  claim every spot: Spot {
+    if is_in_band(extent, spot, run) {
+      out.has_truth(
+        now,
+        layout,
+        spot,
+        work.holds_in(numbers, run, spot.column / 4, spot.column % 4, spot.row % block_size),
+      )
+    }
+  }
+}
+
+proof fn word_is_whole(word: i32, value: Bool) {
+  require every j in 0..word_size { is_set(word, j) == value }
+  claim word == bits.word_of(value) by bits
+}
+
+proof fn choice_is_read(extent: Extent, out: Slot, work: Selection, truths: [Block]) {
+  require out.suits(work.condition, extent.layout)
+  claim every spot: Spot {
+    every value: Bool {
+      if slot_of(work.condition).has_truth(truths, extent.layout, spot, value) {
+        Spot { row, column } = spot
+        match out.shape {
+          :uniform => every part in 0..4 {
+            every k in 0..block_size { work.row_choice(truths, 0, part, k) == value }
+          }
+          :rows => work.row_choice(truths, row / line_size, row / block_size % 4, row % block_size)
+            == value
+          :columns => work.column_choice(
+            truths,
+            column / line_size,
+            column / block_size % 4,
+            column % block_size,
+          ) == value
+          :squares => work.square_choice(
+            truths,
+            row / block_size,
+            column / 4,
+            column % 4,
+            row % block_size,
+          ) == value
+        }
+      }
+    }
+  } by {
+    block = block_at(truths, slot_of(work.condition).block_for(extent.layout, spot))
+    prove every k in 0..block_size {
+      if every j in 0..word_size { is_set(block[k], j) == value } {
+        block[k] == bits.word_of(value)
+      }
+    } by {
+      word_is_whole(block[k], value)
+    }
+
+    cases out.shape
+  }
+}
+
+proof fn input_survives(extent: Extent, out: Slot, input: Input) {
+  require extent.fits(), out.may_blend(input, extent.layout)
+
+  spec area = extent.area(out)
+  claim every band in 0..area.bands {
+    every word in 0..area.words {
+      input.place(band, word) < area.out or input.place(band, word) >= area.place(band, word)
+    }
+  } by {
+    band_ends_first(band, extent.layout.bands, area.stride)
+    band_ends_first(band, extent.layout.bands, input.stride)
+    cases input_shape(input), out.shape
+  }
+}
+
+pub proof fn blend_is_read(
+  layout: Layout,
+  out: Slot,
+  work: Blend,
+  truths: [Block],
+  spot: Spot,
+  inputs: (Bool, Bool, Bool),
+  value: Bool,
+) {
+  claim if out.suits_blend(work, layout) and gives(work, truths, layout, spot, inputs, value) {
+    shows(work.result(truths, out.band_for(spot), out.word_for(spot)), out.shape, spot, value)
+  }
+
+  (band, word) = (out.band_for(spot), out.word_for(spot))
+  if out.suits_blend(work, layout) and gives(work, truths, layout, spot, inputs, value) {
+    prove shows(block_at(truths, work.condition.place(band, word)), out.shape, spot, inputs.0)
+    prove shows(block_at(truths, work.then.place(band, word)), out.shape, spot, inputs.1)
+    prove shows(block_at(truths, work.otherwise.place(band, word)), out.shape, spot, inputs.2)
+    blend_goes_by_bits(work, truths, band, word)
+  }
+}
+
+proof fn blend_goes_by_bits(work: Blend, truths: [Block], band: Int, word: Int) {
+  spec (condition, then) = (
+    block_at(truths, work.condition.place(band, word)),
+    block_at(truths, work.then.place(band, word)),
+  )
+  spec otherwise = block_at(truths, work.otherwise.place(band, word))
+  claim every k in 0..block_size {
+    every j in 0..word_size {
+      is_set(work.result(truths, band, word)[k], j)
+        == if is_set(condition[k], j) {
+          is_set(then[k], j)
+        } else {
+          is_set(otherwise[k], j) != work.is_flipped
+        }
+    }
+  } by {
+    unfold work.result(truths, band, word)
+  }
+}
