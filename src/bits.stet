@@ -8,6 +8,7 @@ part proofs/words, proofs/counts
 import masks
 import cpu/simd512
 import ./circuit { Test }
+import ./square { GridSize }
 import ./lines {
   Block, Line, LineCount, Offset, Operand, Run, block_size, line_at, only_differ_within,
 }
@@ -347,6 +348,8 @@ inline fn add_ones(edit by_row: [u32; block_size], block: Block, columns: Size) 
 // shells before n, and one pass over the largest grid can count for every size.
 pub type Shells = [Block; 16]
 
+pub const no_shells: Shells = [empty; 16]
+
 pub spec fn shell_at(shells: Shells, shell: Int) -> Int {
   if 0 <= shell < 256 { shells[shell / block_size][shell % block_size] } else { 0 }
 }
@@ -355,6 +358,29 @@ pub spec fn within_shells(shells: Shells, size: Int) -> Int {
   decreases size
 
   if size <= 0 { 0 } else { within_shells(shells, size - 1) + shell_at(shells, size - 1) }
+}
+
+// Returns how many squares are within each of these rising sizes.
+pub fn counts_by_size(shells: Shells, sizes: [GridSize]) -> List<Size> {
+  proved require sizes.is_sorted()
+  claim result.size == sizes.size
+    and every at in 0..sizes.size { result[at] == within_shells(shells, sizes[at]) }
+
+  var counts = List.filled(sizes.size, Size(0)), within = 0, start = 0
+  for at, size in sizes {
+    invariant start == (if at == 0 { 0 } else { sizes[at - 1] })
+      and within == within_shells(shells, start)
+
+    for shell in start..size {
+      invariant within == within_shells(shells, shell)
+
+      within += shells[shell / block_size][shell % block_size]
+    }
+
+    (counts[at], start) = (within, size)
+  }
+
+  counts
 }
 
 // A block adds at most 48 to a shell, so they're nowhere near wrapping.

@@ -335,6 +335,7 @@ pub data Count { gate: GateId, is_flipped: Bool }
 
 // A truth that's only counted is never stored, since the count does its last blend.
 pub fn Circuit.count(edit self, truth: Truth) -> Count {
+  claim @entries.get(result.gate)?.gate is some(:count(_, _, _))
   claim every trace: Trace {
     if @admits(trace) {
       ((trace.at(result.gate) != 0) != result.is_flipped) == trace.holds(truth)
@@ -372,6 +373,7 @@ fn Circuit.number(edit self, gate: Gate, varies: Varies, within: Bounds) -> Numb
 
 inline fn Circuit.add(edit self, entry: Entry) -> GateId {
   proved require entry.gate.only_reads_before(@entries.size)
+  claim @entries.get(result)?.gate == entry.gate
   proved require entry.varies == varies_of(@entries, @region, entry.gate)
   proved require every trace: Trace {
     if @admits(trace) { entry.bounds.has(trace.output(entry.gate)) }

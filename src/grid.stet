@@ -1,13 +1,15 @@
 // Runs a formula over whole grids, to paint them or to count their wrong squares.
-import ./circuit { Circuit, Count, GateId, Number, Truth }
+part proofs/grids
+
+import ./circuit { Circuit, Count, GateId, Trace, Truth }
 import ./formula { Formula, parse }
 import ./lowering { Outcome }
 import ./machine { Machine }
 import ./nudge as nudging { Nudge }
-import ./plain
+import ./plain { is_wrong, meaning, place_at, wrong_in_rows, wrong_squares }
 import ./program { Program }
 import ./puzzle { Puzzle }
-import ./region { Region, each_region }
+import ./region { Part, Region }
 import ./square { GridSize, Square }
 import ./stencil { Tile }
 import ./variants { Variants }
@@ -35,7 +37,7 @@ pub fn paint(formula: Formula, size: GridSize) -> List<Square> {
   tile_rows = compiled.placement.layout.tile_rows()
   for row in 0..size {
     within = row % tile_rows
-    if within == 0 { runner.run(compiled.once, Tile { size, top: u8(row) }, size) }
+    if within == 0 { runner.run(compiled, false, Tile { size, top: u8(row) }) }
     for column in 0..size {
       squares.push(
         if faulty.at_square(runner.truths, within, column) == faults.is_present.is_flipped() {
@@ -57,28 +59,66 @@ pub fn paint(formula: Formula, size: GridSize) -> List<Square> {
 pub fn count_wrong(formula: Formula, puzzle: Puzzle, sizes: [GridSize]) -> List<Size> {
   require every i in 1..sizes.size { sizes[i - 1] < sizes[i] }
   claim result.size == sizes.size
-  tested claim result == sizes.map(size => plain.count_wrong(formula, puzzle, size))
+  claim every at, size in sizes { result[at] == wrong_squares(formula, puzzle, size) }
 
+  proof sizes_rise(sizes)
+  parts = region.parts_for(formula, sizes)
   var counts = List.filled(sizes.size, Size(0))
-  each_region(formula, sizes, (area, start, end) => {
-    var gates = Circuit.new(area)
-    outcome = lowering.lower(formula, edit gates)[formula.root()]
-    wrong = gates.count(mismatch(edit gates, outcome, puzzle))
-    compiled = program.compile(gates, [wrong.gate], end - start)
-    var runner = Machine.new(compiled)
-
-    // A flipped count is of the squares that are right, so it's taken away from them all.
-    if wrong.is_flipped {
-      for at in start..end { counts[at] += sizes[at] * area.rows_at(sizes[at]) }
+  for k, part in parts {
+    invariant counts.size == sizes.size and every at, size in sizes {
+      counts[at] == wrong_in_rows(formula, puzzle, 0, region.rows_in(parts[..k], at, size), size)
     }
 
-    runner.sweep(compiled, area, sizes[start..end], (at, edit found) => {
-      counted = replace(edit found[0], 0)
-      counts[start + at] += if wrong.is_flipped { -counted } else { counted }
-    })
-  })
+    found = count_in_region(formula, puzzle, part.region, sizes[part.start..part.end])
+    add_counts(edit counts[part.start..part.end], found)
+    prove every at, size in sizes {
+      counts[at]
+        == wrong_in_rows(formula, puzzle, 0, region.rows_in(parts[..k + 1], at, size), size)
+    } by {
+      wrong_rows_add_up(formula, puzzle, part.region.top, min(size, part.region.bottom), size)
+    }
+  }
 
   counts
+}
+
+fn add_counts(edit counts: [Size], more: [Size]) {
+  require more.size == counts.size
+  claim every at in 0..more.size { counts[at] == (old counts)[at] + more[at] }
+
+  for at, count in more { counts[at] += count }
+}
+
+fn count_in_region(
+  formula: Formula,
+  puzzle: Puzzle,
+  area: Region,
+  sizes: [GridSize],
+) -> List<Size> {
+  proved require area.spans(sizes)
+  claim result.size == sizes.size
+  claim every at, size in sizes {
+    result[at] == wrong_in_rows(formula, puzzle, area.top, min(size, area.bottom), size)
+  }
+
+  var gates = Circuit.new(area)
+  outcome = lowering.lower(formula, edit gates)[formula.root()]
+  wrong = gates.count(mismatch(edit gates, outcome, puzzle))
+  prove marks_wrong_squares(gates, wrong, formula, puzzle)
+  compiled = program.compile(gates, [wrong.gate], sizes.size)
+  var runner = Machine.new(compiled)
+  counts = runner.sweep(compiled, sizes, wrong.gate)
+  prove every size in sizes {
+    counted = gates.count_in(wrong.gate, area.top, min(size, area.bottom), size)
+    wrong_in_rows(formula, puzzle, area.top, min(size, area.bottom), size)
+      == if wrong.is_flipped { size * area.rows_at(size) - counted } else { counted }
+  } by {
+    count_is_of_wrong_squares(gates, wrong, formula, puzzle, min(size, area.bottom), size)
+  }
+
+  // A flipped count is of the squares that are right, so it's taken away from them all.
+  if not wrong.is_flipped { return counts }
+  List.filled_by(sizes.size, at => sizes[at] * area.rows_at(sizes[at]) - counts[at])
 }
 
 // Counts the wrong squares that each nudge would leave, over all of these rising sizes.
@@ -102,7 +142,8 @@ pub fn count_nudged(
   }
 
   var totals = List.filled(nudges.size, Size(0))
-  each_region(formula, sizes, (area, start, end) => {
+  proof sizes_rise(sizes)
+  for Part { region: area, start, end } in region.parts_for(formula, sizes) {
     var done = 0
     while done < nudges.size {
       done += add_batch(
@@ -114,7 +155,7 @@ pub fn count_nudged(
         edit totals[done..],
       )
     }
-  })
+  }
 
   totals
 }
@@ -132,11 +173,15 @@ fn add_batch(
   sizes: [GridSize],
   edit totals: [Size],
 ) -> Size {
+  proved require area.spans(sizes)
+
   var gates = Circuit.new(area), wrong = List<Count>()
   wrong.reserve(nudges.size)
   variants = Variants.new(formula, edit gates)
   gate_limit = gates.entries.size + batch_gates_per_node * formula.nodes.size
   for nudge in nudges {
+    invariant gates.region == area
+
     outcome = variants.nudged(formula, edit gates, nudge)
     wrong.push(gates.count(mismatch(edit gates, outcome, puzzle)))
     if gates.entries.size > gate_limit { break }
@@ -144,7 +189,7 @@ fn add_batch(
 
   compiled = program.compile(gates, wrong.map(count => count.gate), sizes.size)
   var runner = Machine.new(compiled)
-  runner.sweep(compiled, area, sizes, (_, edit _) => {})
+  _ = runner.sweep(compiled, sizes, wrong[0].gate)
   squares = sizes.sum(size => size * area.rows_at(size))
   for i, count in wrong {
     counted = runner.counts[compiled.placement.places[count.gate]]
@@ -156,14 +201,31 @@ fn add_batch(
 
 // Returns where an outcome isn't the target's color.
 fn mismatch(edit gates: Circuit, outcome: Outcome, puzzle: Puzzle) -> Truth {
+  claim gates.extends(old gates)
+  claim every trace: Trace {
+    if gates.admits(trace) {
+      trace.holds(result) == (outcome.square_in(trace) != :value(color_in(trace, puzzle)))
+    }
+  }
+
   number = lowering.as_number(edit gates, outcome.value)
   colors = puzzle.palette().size
+  spec numbered = gates
   var misses = [circuit.yes; 4]
   for color in 0..colors {
+    invariant gates.extends(numbered) and every trace: Trace {
+      every done in 0..min(color, 4) {
+        if gates.admits(trace) {
+          trace.holds(misses[done]) == (outcome.square_in(trace) != :value(i32(done)))
+        }
+      }
+    }
+
     matches = gates.compare(:equal, number, gates.constant(i32(color)))
     misses[color] = gates.either(outcome.faults.is_present, matches.flipped())
   }
 
+  proof planes_give_color(puzzle)
   low = gates.target(puzzle, :low)
   first_two = gates.blend(low, misses[1], misses[0])
   if colors == 2 { return first_two }

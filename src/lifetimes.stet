@@ -219,7 +219,8 @@ pub spec fn Placement.skips(self, is_sized: Bool, start: Int, end: Int) -> Bool 
 
 pub spec fn Program.is_sound(self) -> Bool {
   gates = @placement.gates
-  @placement.is_sound()
+  @region == gates.region
+    and @placement.is_sound()
     and @placement.are_steps_before(@once, false, gates.entries.size)
     and @placement.are_steps_before(@each_size, true, gates.entries.size)
     and @placement.layout.words * word_size >= gates.region.largest

@@ -29,6 +29,45 @@ pub fn square_at(formula: Formula, row: i32, column: i32, size: i32) -> Square {
 
 pub data Place { row: i32, column: i32, size: i32 }
 
+pub spec fn place_at(row: Int, column: Int, size: Int) -> Place {
+  Place { row: i32.wrap(row), column: i32.wrap(column), size: i32.wrap(size) }
+}
+
+// Whether a square has an error, or any value but the target's color.
+pub spec fn is_wrong(
+  formula: Formula,
+  puzzle: Puzzle,
+  row: Int,
+  column: Int,
+  size: GridSize,
+) -> Bool {
+  opaque
+  if row < 0 or row >= size or column < 0 or column >= size { return false }
+  square = meaning(formula, formula.nodes.size - 1, place_at(row, column, size))
+  not (square is :value(value) and value == puzzle.color_at(i32(row), i32(column), size))
+}
+
+pub spec fn wrong_in_rows(
+  formula: Formula,
+  puzzle: Puzzle,
+  top: Int,
+  bottom: Int,
+  size: GridSize,
+) -> Int {
+  opaque
+  square.count_squares(
+    top,
+    bottom,
+    size,
+    (row, column) => is_wrong(formula, puzzle, row, column, size),
+  )
+}
+
+// How many of a grid's squares are wrong. It's what the claims mean by a count.
+pub spec fn wrong_squares(formula: Formula, puzzle: Puzzle, size: GridSize) -> Int {
+  wrong_in_rows(formula, puzzle, 0, size, size)
+}
+
 // Goes from left to right, stops at the first fault, and never looks at a branch that isn't chosen.
 fn evaluate(formula: Formula, id: NodeId, place: Place) -> i32 {
   claim if succeeds { meaning(formula, id, place) == :value(result) }

@@ -60,6 +60,7 @@ pub data Placement {
 }
 
 pub data Program {
+  region: Region,
   placement: Placement,
   once: List<Step>,
   each_size: List<Step>,
@@ -155,6 +156,7 @@ pub fn compile(gates: Circuit, wanted: [GateId], size_count: Size) -> Program {
   (once, each_size) = placement.steps(gates, last_readers, usage)
   last_truth = count_store - 1
   Program {
+    region: gates.region,
     placement,
     once,
     each_size,
@@ -169,7 +171,7 @@ pub fn compile(gates: Circuit, wanted: [GateId], size_count: Size) -> Program {
 
 // Gate 0 reads nothing, so it's never a reader.
 const unread: GateId = 0
-const kept: GateId = u32.max_value()
+pub const kept: GateId = u32.max_value()
 
 // A result is kept if it's wanted, or if it's worked out once and then read at every size.
 fn last_readers_of(gates: Circuit, wanted: [GateId]) -> List<GateId> {

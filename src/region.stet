@@ -21,39 +21,79 @@ pub spec fn Region.has(self, place: Place) -> Bool {
 
 pub fn Region.rows_at(self, size: GridSize) -> Int { min(size, @bottom) - @top }
 
+// Whether these sizes are rising, and are all in the region.
+pub spec fn Region.spans(self, sizes: [GridSize]) -> Bool {
+  are_rising(sizes) and every size in sizes { @smallest <= size <= @largest }
+}
+
+pub spec fn are_rising(sizes: [GridSize]) -> Bool {
+  every j in 0..sizes.size {
+    every i in 0..j { sizes[i] < sizes[j] }
+  }
+}
+
+// A region, and where its sizes are in the list of them all.
+pub data Part { region: Region, start: Size, end: Size }
+
+// How many rows these parts have between them, of the grid whose size is at this position.
+pub spec fn rows_in(parts: [Part], at: Int, size: GridSize) -> Int {
+  parts.sum(part => if part.start <= at < part.end {
+    min(size, part.region.bottom) - part.region.top
+  } else {
+    0
+  })
+}
+
 // An answer that memorizes squares has hundreds of gates for a few small sizes, or for the first
 // few rows, and hardly any for the rest once a circuit knows that it's past those.
-//
-// The sizes have to be rising. This calls visit with each region, and the range of them that it
-// has.
-pub inline fn each_region(formula: Formula, sizes: [GridSize], visit: fn(Region, Size, Size)) {
-  for (start, end, top, bottom) in parts(formula, sizes) {
-    if start < end {
-      visit(Region { smallest: sizes[start], largest: sizes[end - 1], top, bottom }, start, end)
+pub fn parts_for(formula: Formula, sizes: [GridSize]) -> List<Part> {
+  proved require are_rising(sizes)
+  claim every part in result {
+    part.start < part.end <= sizes.size and part.region.spans(sizes[part.start..part.end])
+  }
+
+  // At each size, a part starts where the one before it stopped, and the last ends with the grid.
+  claim every k, part in result {
+    every at in part.start..min(part.end, sizes.size) {
+      part.region.top == rows_in(result[..k], at, sizes[at])
     }
+  }
+
+  claim every at, size in sizes { rows_in(result, at, size) == size }
+
+  if sizes.is_empty() { return [] }
+  all = sizes.size
+  if formula.nodes.size <= short_formula_nodes or all == 1 { return [part_of(sizes, 0, all)] }
+
+  (named_size, named_row) = largest_named(formula)
+  if named_size > 0 {
+    cut = sizes.partition_point(size => size <= named_size)
+    if cut == 0 or cut == all { return [part_of(sizes, 0, all)] }
+    return [part_of(sizes, 0, cut), part_of(sizes, cut, all)]
+  }
+
+  rows = (named_row + 1).round_up(block_size)
+  taller = sizes.partition_point(size => size <= rows)
+  if taller == all { return [part_of(sizes, 0, all)] }
+  [part_of(sizes, 0, all, bottom: rows), part_of(sizes, taller, all, top: rows)]
+}
+
+fn part_of(
+  sizes: [GridSize],
+  start: Size,
+  end: Size,
+  top: Size = 0,
+  bottom: Size = max_size,
+) -> Part {
+  Part {
+    region: Region { smallest: sizes[start], largest: sizes[end - 1], top, bottom },
+    start,
+    end,
   }
 }
 
 // Up to here, a second circuit would cost more than it could save.
 const short_formula_nodes = 100
-
-fn parts(formula: Formula, sizes: [GridSize]) -> [(Size, Size, Size, Size); 2] {
-  if formula.nodes.size <= short_formula_nodes or sizes.size == 1 {
-    return [(0, sizes.size, 0, max_size), (0, 0, 0, 0)]
-  }
-
-  (named_size, named_row) = largest_named(formula)
-  if named_size > 0 {
-    cut = sizes.partition_point(size => size <= named_size)
-    return [(0, cut, 0, max_size), (cut, sizes.size, 0, max_size)]
-  }
-
-  rows = (named_row + 1).round_up(block_size)
-  [
-    (0, sizes.size, 0, rows),
-    (sizes.partition_point(size => size <= rows), sizes.size, rows, max_size),
-  ]
-}
 
 // Returns the largest numbers that n and r are compared with, or 0 for one that has none.
 fn largest_named(formula: Formula) -> (Size, Size) {

@@ -15,3 +15,8 @@ pub const max_size = 256
 
 // The number of rows in a grid, which is also its number of columns.
 pub type GridSize = Int where 1 <= it <= max_size
+
+// Counts the squares in some of a grid's rows that pass a test, which is given a row and a column.
+pub spec fn count_squares(top: Int, bottom: Int, size: Int, passes: fn(Int, Int) -> Bool) -> Int {
+  range_list(top, bottom).sum(row => range_list(0, size).count(column => passes(row, column)))
+}

@@ -131,6 +131,17 @@ pub inline fn fill(edit numbers: [Line], out: Offset, value: i32) {
   numbers[out] = lines.filled(value)
 }
 
+pub inline fn clear(edit truths: [Block], out: Offset) {
+  claim only_differ_within(truths, old truths, out, out + 1)
+  claim every layout: Layout {
+    every spot: Spot {
+      Slot { at: out, shape: :uniform }.has_truth(truths, layout, spot, false)
+    }
+  }
+
+  truths[out] = bits.empty
+}
+
 // Gives each square its row, in a grid where the tile starts at `top`, or else its column.
 pub inline fn Extent.count_up(self, edit numbers: [Line], out: Slot, top: u8) {
   spec is_ready = @fits() and out.shape is :rows | :columns
@@ -512,4 +523,33 @@ pub inline fn Extent.blend(self, edit truths: [Block], out: Slot, work: Blend) {
   }
 
   bits.blend(edit truths, @area(out), work)
+}
+
+pub spec fn count_by_shape(
+  shape: Shape,
+  rows: Int,
+  columns: Int,
+  truths: [Block],
+  work: Blend,
+) -> Int {
+  match shape {
+    :uniform => work.count_in(truths, 1, 1) * rows * columns
+    :rows => work.count_in(truths, rows, 1) * columns
+    :columns => work.count_in(truths, 1, columns) * rows
+    :squares => work.count_in(truths, rows, columns)
+  }
+}
+
+// If the rows are all alike, or the columns, then only one has to be counted.
+pub inline fn Extent.count(self, shape: Shape, truths: [Block], work: Blend) -> Size {
+  claim result == count_by_shape(shape, @rows, @columns, truths, work)
+
+  (rows, copies_down) = if shape is :rows | :squares { (@rows, 1) } else { (1, @rows) }
+  (columns, copies_across) = if shape is :columns | :squares {
+    (@columns, 1)
+  } else {
+    (1, @columns)
+  }
+
+  Int(bits.count_true(truths, work, rows, columns)) * copies_down * copies_across
 }

@@ -170,6 +170,16 @@ pub spec fn Circuit.trace_at(self, place: Place) -> Trace {
   Trace { place, values: values_at(@entries, place, @entries.size) }
 }
 
+pub spec fn Circuit.is_true(self, id: Int, row: Int, column: Int, size: Int) -> Bool {
+  @trace_at(plain.place_at(row, column, size)).at(id) != 0
+}
+
+// How many squares a gate is true at, in some of a grid's rows.
+pub spec fn Circuit.count_in(self, id: Int, top: Int, bottom: Int, size: Int) -> Int {
+  opaque
+  square.count_squares(top, bottom, size, (row, column) => @is_true(id, row, column, size))
+}
+
 spec fn values_at(entries: [Entry], place: Place, count: Int) -> [i32] {
   require 0 <= count <= entries.size
   claim result.size == count
@@ -183,4 +193,17 @@ spec fn values_at(entries: [Entry], place: Place, count: Int) -> [i32] {
 spec fn is_bounded(entries: [Entry], trace: Trace) -> Bool {
   opaque
   every id in 0..entries.size { entries[id].bounds.has(trace.at(id)) }
+}
+
+pub proof fn counts_add_up(gates: Circuit, id: Int, top: Int, middle: Int, bottom: Int, size: Int) {
+  require top <= middle
+  claim gates.count_in(id, top, bottom, size)
+    == gates.count_in(id, top, min(middle, bottom), size) + gates.count_in(id, middle, bottom, size)
+}
+
+pub proof fn no_rows_count_nothing(gates: Circuit, id: Int, top: Int, bottom: Int, size: Int) {
+  require bottom <= top
+
+  about gates.count_in(id, top, bottom, size)
+  claim gates.count_in(id, top, bottom, size) == 0
 }

@@ -20,6 +20,8 @@ data Link { above: NodeId, route: Route }
 pub type Variants { outcomes: List<Outcome>, links: List<Link> }
 
 pub fn Variants.new(formula: Formula, edit gates: Circuit) -> Variants {
+  claim gates.region == old gates.region
+
   var variants = Variants {
     outcomes: lowering.lower(formula, edit gates),
     links: List.filled(formula.nodes.size, Link { above: 0, route: :operand }),
@@ -33,6 +35,8 @@ pub fn Variants.new(formula: Formula, edit gates: Circuit) -> Variants {
 }
 
 fn Variants.link_operands(edit self, formula: Formula, edit gates: Circuit, id: NodeId) {
+  claim gates.region == old gates.region
+
   (own, to_parent) = (@links[id], Link { above: id, route: :operand })
   match formula.nodes[id] {
     :number(_) | :row | :column | :size => {}
@@ -71,6 +75,8 @@ fn is_associative(operator: Binary) -> Bool {
 pub fn Variants.unchanged(self, formula: Formula) -> Outcome { @outcomes[formula.root()] }
 
 pub fn Variants.nudged(self, formula: Formula, edit gates: Circuit, nudge: Nudge) -> Outcome {
+  claim gates.region == old gates.region
+
   var id = nudge.comparison, outcome = @nudged_comparison(formula, edit gates, nudge)
   while id != formula.root() {
     if outcome == @outcomes[id] { return @unchanged(formula) }

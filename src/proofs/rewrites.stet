@@ -1,7 +1,7 @@
 // The facts about traces and about 32-bit numbers that the circuit's rewrites rest on.
 part of circuit
 
-proof fn gate_is_traced(gates: Circuit, trace: Trace, id: Int) {
+pub proof fn gate_is_traced(gates: Circuit, trace: Trace, id: Int) {
   require gates.admits(trace), 0 <= id < gates.entries.size
 
   about is_run_of(gates.entries, gates.region, trace), gates.entries[id]

@@ -299,3 +299,51 @@ proof fn blend_goes_by_bits(work: Blend, truths: [Block], band: Int, word: Int) 
     unfold work.result(truths, band, word)
   }
 }
+
+pub spec fn is_in_layout(spot: Spot, layout: Layout) -> Bool {
+  spot.row < layout.tile_rows() and spot.column < layout.words * word_size
+}
+
+pub proof fn number_is_kept(
+  slot: Slot,
+  layout: Layout,
+  now: [Line],
+  before: [Line],
+  start: Int,
+  end: Int,
+) {
+  require only_differ_within(now, before, start, end),
+    end <= slot.at or slot.number_end(layout) <= start
+  claim every spot: Spot {
+    every value: i32 {
+      if is_in_layout(spot, layout) and slot.has_number(before, layout, spot, value) {
+        slot.has_number(now, layout, spot, value)
+      }
+    }
+  } by {
+    band_ends_first(spot.row / block_size, layout.bands, layout.band_lines())
+    cases slot.shape
+  }
+}
+
+pub proof fn truth_is_kept(
+  slot: Slot,
+  layout: Layout,
+  now: [Block],
+  before: [Block],
+  start: Int,
+  end: Int,
+) {
+  require only_differ_within(now, before, start, end),
+    end <= slot.at or slot.truth_end(layout) <= start
+  claim every spot: Spot {
+    every value: Bool {
+      if is_in_layout(spot, layout) and slot.has_truth(before, layout, spot, value) {
+        slot.has_truth(now, layout, spot, value)
+      }
+    }
+  } by {
+    band_ends_first(spot.row / block_size, layout.bands, layout.words)
+    prove slot.at <= slot.block_for(layout, spot) < slot.truth_end(layout) by { cases slot.shape }
+  }
+}
