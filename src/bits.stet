@@ -166,8 +166,18 @@ inline fn Blend.block(self, truths: [Block], band: Size, word: Size) -> Block {
   )
 }
 
+pub spec fn Input.is_true(self, truths: [Block], row: Int, column: Int) -> Bool {
+  row >= 0
+    and is_set(
+      block_at(truths, @place(row / block_size, column / word_size))[row % block_size],
+      column % word_size,
+    )
+}
+
 // Reads one square, given its row in the tile.
 pub fn Input.at_square(self, truths: [Block], row: Size, column: Size) -> Bool {
+  claim result == @is_true(truths, row, column)
+
   at = @at + row / block_size * @stride + if @is_wide { column / word_size } else { 0 }
   (truths[at][row % block_size] >> (column % word_size)) & 1 == 1
 }

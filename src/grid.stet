@@ -1,58 +1,104 @@
 // Runs a formula over whole grids, to paint them or to count their wrong squares.
 part proofs/grids
 
-import ./circuit { Circuit, Count, GateId, Trace, Truth }
+import ./bits { Input }
+import ./circuit { Circuit, Count, GateId, Number, Trace, Truth }
 import ./formula { Formula, parse }
-import ./lowering { Outcome }
+import ./lines { Operand }
+import ./lowering { Faults, Outcome }
 import ./machine { Machine }
 import ./nudge as nudging { Nudge }
 import ./plain { is_wrong, meaning, place_at, wrong_in_rows, wrong_squares }
-import ./program { Program }
+import ./program { Placement }
 import ./puzzle { Puzzle }
 import ./region { Part, Region }
 import ./square { GridSize, Square }
+import ./steps
 import ./stencil { Tile }
 import ./variants { Variants }
 
 // Returns the squares row by row.
 pub fn paint(formula: Formula, size: GridSize) -> List<Square> {
+  claim result.size == size * size and plain.starts_grid(result, formula, size)
+
+  // This adds that it doesn't panic.
   tested claim same as plain.paint
 
   var gates = Circuit.new(region.whole_grid(size))
   Outcome { value, faults } = lowering.lower(formula, edit gates)[formula.root()]
   number = lowering.as_number(edit gates, value)
+  prove gives_squares(gates, number, faults, formula)
   compiled = program.compile(
     gates,
     [GateId(number), faults.is_present.gate(), faults.is_bad_shift.gate()],
     1,
   )
-  values = compiled.placement.operand(number, :squares, gates)
-  (faulty, shifts) = (
-    compiled.placement.input(faults.is_present, gates),
-    compiled.placement.input(faults.is_bad_shift, gates),
-  )
+  reader = Reader.new(gates, compiled.placement, number, faults)
 
-  var runner = Machine.new(compiled), squares = List<Square>()
+  var runner = Machine.new(compiled), squares = List<Square>(), top = 0
   squares.reserve(size * size)
-  tile_rows = compiled.placement.layout.tile_rows()
-  for row in 0..size {
-    within = row % tile_rows
-    if within == 0 { runner.run(compiled, false, Tile { size, top: u8(row) }) }
-    for column in 0..size {
-      squares.push(
-        if faulty.at_square(runner.truths, within, column) == faults.is_present.is_flipped() {
-          :value(values.at_square(runner.numbers, within, column))
-        } else if shifts.at_square(runner.truths, within, column)
-            == faults.is_bad_shift.is_flipped() {
-          :fault(:division_by_zero)
-        } else {
-          :fault(:bad_shift)
-        }
-      )
+  while top < size {
+    invariant top >= 0
+      and squares.size == min(top, size) * size
+      and plain.starts_grid(squares, formula, size)
+
+    tile = Tile { size, top: u8(top) }
+    runner.run(compiled, false, tile)
+    bottom = min(top + compiled.placement.layout.tile_rows(), size)
+    proof tile_is_read(
+      machine.Pass { placement: compiled.placement, is_sized: false, tile },
+      reader,
+      number,
+      formula,
+      runner,
+    )
+    for row in top..bottom {
+      invariant squares.size == row * size and plain.starts_grid(squares, formula, size)
+
+      for column in 0..size {
+        invariant squares.size == row * size + column and plain.starts_grid(squares, formula, size)
+
+        proof index_splits(row, column, size)
+        square = reader.square(runner, row - top, column)
+        prove square == reader.square_in(runner, row - top, column)
+        prove square == meaning(formula, formula.nodes.size - 1, place_at(row, column, size))
+        squares.push(square)
+      }
     }
+
+    top += compiled.placement.layout.tile_rows()
   }
 
   squares
+}
+
+// Where a machine has a formula's values and its errors.
+data Reader { values: Operand, is_present: Input, is_bad_shift: Input, faults: Faults }
+
+fn Reader.new(gates: Circuit, placement: Placement, number: Number, faults: Faults) -> Reader {
+  require gates.entry(number).gate.is_number()
+  require gates.entries[faults.is_present.gate()].gate.is_truth(),
+    gates.entries[faults.is_bad_shift.gate()].gate.is_truth()
+  proved require identical(placement.gates, gates)
+  claim result.faults == faults and result.reads(placement, number)
+
+  Reader {
+    values: placement.operand(number, :squares, gates),
+    is_present: placement.input(faults.is_present, gates),
+    is_bad_shift: placement.input(faults.is_bad_shift, gates),
+    faults,
+  }
+}
+
+// The row is within the tile that was last run.
+inline fn Reader.square(self, runner: Machine, row: Size, column: Size) -> Square {
+  if @is_present.at_square(runner.truths, row, column) == @faults.is_present.is_flipped() {
+    return :value(@values.at_square(runner.numbers, row, column))
+  }
+
+  is_bad_shift =
+    @is_bad_shift.at_square(runner.truths, row, column) != @faults.is_bad_shift.is_flipped()
+  :fault(if is_bad_shift { :bad_shift } else { :division_by_zero })
 }
 
 // Counts the squares that don't have the target's color, at each of these rising sizes.

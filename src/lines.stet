@@ -67,8 +67,22 @@ pub inline fn Source.fetch(self, lines: [Line], i: u8) -> Line {
   line
 }
 
+pub spec fn Operand.number_for(self, lines: [Line], row: Int, column: Int) -> i32 {
+  if row < 0 or column < 0 { return 0 }
+  first = 4 * @at + row / block_size * @stride
+  if @walk is :columns {
+    return line_at(lines, (first + column / block_size) / 4)[(first + column / block_size)
+      % 4][column % block_size]
+  }
+
+  block = if @walk is :along { first + column } else { first }
+  line_at(lines, block / 4)[block % 4][row % block_size]
+}
+
 // Reads one square, given its row in the tile. The operand has to be for a step on squares.
 pub fn Operand.at_square(self, lines: [Line], row: Size, column: Size) -> i32 {
+  claim result == @number_for(lines, row, column)
+
   first = @for_band(u8(row / block_size)).at
   (block, lane) = match @walk {
     :along => (first + column, row % block_size)

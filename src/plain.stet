@@ -5,7 +5,16 @@ import ./puzzle { Puzzle }
 import ./square { Fault, GridSize, Square }
 
 pub fn paint(formula: Formula, size: GridSize) -> List<Square> {
+  claim result.size == size * size and starts_grid(result, formula, size)
+
   List.filled_by(size * size, at => square_at(formula, i32(at / size), i32(at % size), i32(size)))
+}
+
+// Whether these are a grid's first squares, row by row.
+pub spec fn starts_grid(squares: [Square], formula: Formula, size: GridSize) -> Bool {
+  every at, square in squares {
+    square == meaning(formula, formula.nodes.size - 1, place_at(at / size, at % size, size))
+  }
 }
 
 // Counts the squares that have an error, or any value but the target's color.

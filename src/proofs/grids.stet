@@ -116,3 +116,102 @@ proof fn wrong_rows_add_up(
         + wrong_in_rows(formula, puzzle, middle, bottom, size)
   }
 }
+
+spec fn gives_squares(gates: Circuit, number: Number, faults: Faults, formula: Formula) -> Bool {
+  every trace: Trace {
+    if gates.admits(trace) {
+      Outcome { value: :number(number), faults }.square_in(trace)
+        == meaning(formula, formula.nodes.size - 1, trace.place)
+    }
+  }
+}
+
+spec fn Reader.reads(self, placement: Placement, number: Number) -> Bool {
+  placement.is_operand(@values, number, :squares)
+    and placement.entry(GateId(number)).gate.is_number()
+    and placement.is_input(@is_present, @faults.is_present)
+    and placement.entry(@faults.is_present.gate()).gate.is_truth()
+    and placement.is_input(@is_bad_shift, @faults.is_bad_shift)
+    and placement.entry(@faults.is_bad_shift.gate()).gate.is_truth()
+}
+
+spec fn Reader.square_in(self, runner: Machine, row: Int, column: Int) -> Square {
+  opaque
+  if @is_present.is_true(runner.truths, row, column) == @faults.is_present.is_flipped() {
+    return :value(@values.number_for(runner.numbers, row, column))
+  }
+
+  is_bad_shift =
+    @is_bad_shift.is_true(runner.truths, row, column) != @faults.is_bad_shift.is_flipped()
+  :fault(if is_bad_shift { :bad_shift } else { :division_by_zero })
+}
+
+// With only one size, no gate depends on it, so one pass leaves every result that's kept.
+proof fn kept_result_is_there(pass: machine.Pass, id: Int, runner: Machine) {
+  spec gates = pass.gates()
+
+  require pass.placement.is_sound(),
+    gates.region.smallest == gates.region.largest,
+    not pass.is_sized
+  require pass.placement.is_kept(id),
+    pass.has_live(gates.entries.size, runner.numbers, runner.truths)
+
+  claim pass.has_result(id, runner.numbers, runner.truths)
+
+  prove circuit.is_well_formed(gates.entries, gates.region, id)
+  prove pass.placement.is_live(id, false, gates.entries.size)
+}
+
+proof fn tile_is_read(
+  pass: machine.Pass,
+  reader: Reader,
+  number: Number,
+  formula: Formula,
+  runner: Machine,
+) {
+  spec (placement, top, size) = (pass.placement, pass.tile.top, pass.tile.size)
+  spec (is_present, is_bad_shift) =
+    (reader.faults.is_present.gate(), reader.faults.is_bad_shift.gate())
+
+  require placement.is_sound(), pass.gates().region == region.whole_grid(size), not pass.is_sized
+  require gives_squares(pass.gates(), number, reader.faults, formula),
+    reader.reads(placement, number)
+  require placement.is_kept(GateId(number)),
+    placement.is_kept(is_present),
+    placement.is_kept(is_bad_shift)
+  require pass.has_live(pass.gates().entries.size, runner.numbers, runner.truths)
+
+  claim every row in top..pass.bottom(size) {
+    every column in 0..size {
+      reader.square_in(runner, row - top, column)
+        == meaning(formula, formula.nodes.size - 1, place_at(row, column, size))
+    }
+  } by {
+    trace = pass.gates().trace_at(place_at(row, column, size))
+    spot = pass.spot(trace)
+    prove pass.covers(trace, GateId(number))
+      and pass.covers(trace, is_present)
+      and pass.covers(trace, is_bad_shift)
+    steps.number_is_read(placement.layout, reader.values, runner.numbers, spot, trace.of(number))
+    steps.truth_is_read(
+      placement.layout,
+      reader.is_present,
+      runner.truths,
+      spot,
+      trace.at(is_present) != 0,
+    )
+    steps.truth_is_read(
+      placement.layout,
+      reader.is_bad_shift,
+      runner.truths,
+      spot,
+      trace.at(is_bad_shift) != 0,
+    )
+  }
+
+  kept_result_is_there(pass, GateId(number), runner)
+  kept_result_is_there(pass, is_present, runner)
+  kept_result_is_there(pass, is_bad_shift, runner)
+  prove pass.has_numbers(GateId(number), runner.numbers)
+  prove pass.has_truths(is_present, runner.truths) and pass.has_truths(is_bad_shift, runner.truths)
+}

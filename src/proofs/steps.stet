@@ -347,3 +347,26 @@ pub proof fn truth_is_kept(
     prove slot.at <= slot.block_for(layout, spot) < slot.truth_end(layout) by { cases slot.shape }
   }
 }
+
+pub proof fn number_is_read(
+  layout: Layout,
+  operand: Operand,
+  numbers: [Line],
+  spot: Spot,
+  value: i32,
+) {
+  require layout.suits(operand, :squares),
+    Slot { at: 0, shape: :squares }.operand(operand).has_number(numbers, layout, spot, value)
+  claim operand.number_for(numbers, spot.row, spot.column) == value
+
+  prove if operand.walk is :along {
+    spot.row / block_size * operand.stride == 4 * (spot.row / block_size * layout.band_lines())
+  }
+
+  cases operand.walk
+}
+
+pub proof fn truth_is_read(layout: Layout, input: Input, truths: [Block], spot: Spot, value: Bool) {
+  require layout.suits_input(input), slot_of(input).has_truth(truths, layout, spot, value)
+  claim input.is_true(truths, spot.row, spot.column) == value
+}
