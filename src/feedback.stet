@@ -12,7 +12,7 @@ import ./square { GridSize, Square }
 const usual_reply_bytes = 2048
 
 pub fn for_verdict(verdict: Verdict, answer: Formula, puzzle: Puzzle, has_color: Bool) -> Text {
-  proved require verdict == judge.judge(answer, puzzle)
+  proved require verdict.is_for(answer, puzzle)
   claim result.starts_with("Accepted!") == verdict.is_accepted()
   claim if verdict.smallest_miss() is some(smallest) {
     result.starts_with("Not yet. The smallest failing size is {smallest.size}.\n")
@@ -39,7 +39,7 @@ fn rejection(
   puzzle: Puzzle,
   has_color: Bool,
 ) -> Text {
-  proved require verdict == judge.judge(answer, puzzle)
+  proved require verdict.is_for(answer, puzzle), puzzle.is_tested_at(pictured.size)
 
   var text = "It "
   text.reserve(usual_reply_bytes)

@@ -4,8 +4,9 @@
 // then parsed and judged as if the player had typed it, and that alone decides if it's offered.
 import ./formula { Formula, Span, parse }
 import ./grid
-import ./judge { Verdict, judge }
+import ./judge { Verdict, judge, wrong_in_total }
 import ./nudge as nudges { Nudge }
+import ./plain
 import ./puzzle { Puzzle }
 import ./report
 import ./square { GridSize }
@@ -17,17 +18,39 @@ pub data Score { in_picture: Size, in_total: Int }
 pub data Hint { span: Span, improved: Text, before: Score, after: Score }
 
 pub fn score(verdict: Verdict, pictured_size: GridSize) -> Score {
+  claim every formula: Formula {
+    every puzzle: Puzzle {
+      if verdict.is_for(formula, puzzle) and puzzle.is_tested_at(pictured_size) {
+        is_plain(result, formula, puzzle, pictured_size)
+      }
+    }
+  } by {
+    plain.count_finds_wrong_square(formula, puzzle, pictured_size)
+  }
+
   Score { in_picture: verdict.wrong_at(pictured_size), in_total: verdict.total_wrong() }
+}
+
+spec fn is_plain(counted: Score, formula: Formula, puzzle: Puzzle, size: GridSize) -> Bool {
+  counted.in_picture == plain.wrong_squares(formula, puzzle, size)
+    and counted.in_total == wrong_in_total(formula, puzzle)
+}
+
+// Whether its text is a formula, which really has fewer wrong squares, and just as many as it says.
+spec fn Hint.keeps_its_word(self, puzzle: Puzzle, size: GridSize) -> Bool {
+  parse(@improved) returns typed
+    and is_plain(@after, typed, puzzle, size)
+    and @after.in_picture < @before.in_picture
+    and @after.in_total < @before.in_total
 }
 
 // Returns the change that leaves the fewest wrong squares in total, of those on the shortlist.
 pub fn find(answer: Formula, puzzle: Puzzle, verdict: Verdict, pictured_size: GridSize) -> Hint? {
-  proved require verdict == judge(answer, puzzle)
+  proved require verdict.is_for(answer, puzzle), puzzle.is_tested_at(pictured_size)
+  claim if result is some(hint) { is_plain(hint.before, answer, puzzle, pictured_size) }
+  claim if result is some(hint) { hint.keeps_its_word(puzzle, pictured_size) }
   claim if result is some(hint) {
-    hint.before == score(judge(answer, puzzle), pictured_size)
-      and hint.after == score(judge(parse(hint.improved), puzzle), pictured_size)
-      and hint.after.in_picture < hint.before.in_picture
-      and hint.after.in_total < hint.before.in_total
+    hint.after == score(judge(parse(hint.improved), puzzle), pictured_size)
   }
 
   before = score(verdict, pictured_size)

@@ -1,7 +1,6 @@
 import sim
 import ./answers { answer_to }
 import ./judge { wrong_at }
-import ./plain
 import ./samples
 
 fn typed_score(text: Str, puzzle: Puzzle, size: GridSize) -> Score {

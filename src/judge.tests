@@ -1,6 +1,5 @@
 import ./answers { answer_to }
 import ./formula { parse }
-import ./plain
 import ./samples
 
 test "every puzzle's answer is accepted" {

@@ -77,6 +77,28 @@ pub spec fn wrong_squares(formula: Formula, puzzle: Puzzle, size: GridSize) -> I
   wrong_in_rows(formula, puzzle, 0, size, size)
 }
 
+pub proof fn count_finds_wrong_square(formula: Formula, puzzle: Puzzle, size: GridSize) {
+  claim wrong_squares(formula, puzzle, size) >= 0
+  claim (wrong_squares(formula, puzzle, size) > 0) == any row in 0..size {
+    any column in 0..size { is_wrong(formula, puzzle, row, column, size) }
+  }
+
+  unfold wrong_in_rows(formula, puzzle, 0, size, size)
+  prove every row in 0..size {
+    every column in 0..size {
+      if is_wrong(formula, puzzle, row, column, size) { wrong_squares(formula, puzzle, size) > 0 }
+    }
+  } by {
+    prove range_list(0, size)[column] == column
+    prove range_list(0, size).count(c => is_wrong(formula, puzzle, row, c, size)) > 0
+    sum_without(
+      range_list(0, size),
+      row,
+      r => range_list(0, size).count(c => is_wrong(formula, puzzle, r, c, size)),
+    )
+  }
+}
+
 // Goes from left to right, stops at the first fault, and never looks at a branch that isn't chosen.
 fn evaluate(formula: Formula, id: NodeId, place: Place) -> i32 {
   claim if succeeds { meaning(formula, id, place) == :value(result) }

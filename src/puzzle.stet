@@ -61,6 +61,10 @@ pub fn Puzzle.is_tested_at(self, size: GridSize) -> Bool { size % @sizes.step ==
 // The sizes are in rising order.
 pub fn Puzzle.tested_sizes(self) -> List<GridSize> {
   claim every size: GridSize { result.has(size) == @is_tested_at(size) }
+  claim every j in 0..result.size {
+    every i in 0..j { result[i] < result[j] }
+  }
+
   claim result.is_sorted()
 
   var sizes = List<GridSize>()
