@@ -28,6 +28,32 @@ test "precedence" {
   expect read("!r != --c") == "((logical_not r) != (negate (negate c)))"
 }
 
+// The levels that language.txt gives, from the loosest.
+const levels: List<Text> = ["||", "&&", "== != < <= > >=", "|", "^", "&", "<< >>", "+ -", "* / %"]
+
+fn level_of(symbol: Str) -> Int {
+  levels.find_where(level => level.words().has(symbol)) else panic("every operator has a level")
+}
+
+test "every pair of operators groups as language.txt says" {
+  symbols = levels.join(" ").words().map(word => Text(word))
+  expect symbols.size == Binary.all.count(operator => not operator.is_function())
+  for a in symbols {
+    expect read("-r {a} !c") == "((negate r) {a} (logical_not c))"
+    expect read("r {a} 1 ? c {a} 2 : n {a} 3") == "((r {a} 1) ? (c {a} 2) : (n {a} 3))"
+    for b in symbols {
+      found = read("r {a} c {b} n")
+      if level_of(a) == level_of("==") and level_of(b) == level_of("==") {
+        expect found.ends_with("comparisons don't chain: join them with && or add parentheses")
+      } else if level_of(a) >= level_of(b) {
+        expect found == "((r {a} c) {b} n)"
+      } else {
+        expect found == "(r {a} (c {b} n))"
+      }
+    }
+  }
+}
+
 test "choices group to the right" {
   expect read("r ? 1 : c ? 2 : 3") == "(r ? 1 : (c ? 2 : 3))"
   expect read("r ? c ? 1 : 2 : 3") == "(r ? (c ? 1 : 2) : 3)"

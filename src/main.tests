@@ -1,5 +1,9 @@
 // These tests run the real main on a simulated machine.
+import sim
 import server/scenarios { CommandResult, run_command, start_command }
+import ./answers { answer_to }
+import ./plain
+import ./samples
 
 fn with_tool(scene: fn()) { scenarios.run(main, autostart: false, scene) }
 
@@ -120,6 +124,60 @@ test "a hint points at a comparison, and typing it in works" with scenarios {
 
       """)
     expect run_command("judge poland 'r >= n / 2'").exit_code == 0
+  })
+}
+
+// Returns the numbers in the line of a reply that starts with these words.
+fn numbers_in(reply: Str, start: Str) -> List<Int> {
+  line = reply.lines().first_where(line => line.starts_with(start)) else return []
+  line.replace(",", "").replace(".", "").replace(":", "").words().filter_map(word => word.to_int())
+}
+
+fn total_for(text: Str, puzzle: Puzzle) -> Int {
+  judge.judge(formula.parse(text), puzzle).total_wrong()
+}
+
+fn expect_plain_picture(reply: Str, answer: formula.Formula, puzzle: Puzzle) {
+  [size, wrong, all] = numbers_in(reply, "At size") else panic("a rejection has a caption")
+  (squares, target) = (plain.paint(answer, size), puzzle.target(size))
+  expect wrong == plain.count_wrong(answer, puzzle, size) and all == size * size
+
+  first = List.filled_by(all, at => squares[at] == :value(i32(target[at]))).find(false)
+    else panic("no square is wrong")
+  told = numbers_in(reply, "The first is at")
+  expect told[..3] == [first / size, first % size, Int(target[first])]
+  match squares[first] {
+    :value(value) => expect told[3] == value
+    :fault(fault) => expect reply.contains("but your formula {fault.description}.")
+  }
+}
+
+fn expect_hint_as_told(reply: Str, text: Str, puzzle: Puzzle) {
+  lines = reply.lines()
+  improved = lines[1 + (lines.find("Try:") else return)].trim()
+  [before, after, size] = numbers_in(reply, "Wrong squares would") else panic("a hint has counts")
+  expect size == numbers_in(reply, "At size")[0] and after < before
+  expect before == plain.count_wrong(formula.parse(text), puzzle, size)
+  expect after == plain.count_wrong(formula.parse(improved), puzzle, size)
+  expect numbers_in(reply, "and from") == [total_for(text, puzzle), total_for(improved, puzzle)]
+}
+
+test "the numbers that a near miss is told are the plain evaluator's" (puzzle: Puzzle)
+    with scenarios {
+  set_time_limit(120s)
+  slip = "{sim.one_of(["r", "c", "r + c"])} {sim.one_of(["<", "==", "<="])} {samples.any_likely_formula(0)}"
+  text = "({slip}) ? {sim.one_of(["0", "1", "5", "1 / 0"])} : {answer_to(puzzle)}"
+  trace(text)
+  with_tool(() => {
+    reply = run_command("judge {puzzle.name} '{text}'")
+    misses = judge.judge(formula.parse(text), puzzle).misses
+    expect reply.exit_code == Int(misses.size > 0)
+    if misses.is_empty() { return }
+    expect numbers_in(reply.stdout, "Not yet") == [misses[0].size]
+    expect numbers_in(reply.stdout, "It ").last_items(2)
+      == [misses.size, puzzle.tested_sizes().size]
+    expect_plain_picture(reply.stdout, formula.parse(text), puzzle)
+    expect_hint_as_told(reply.stdout, text, puzzle)
   })
 }
 
