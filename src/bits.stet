@@ -79,15 +79,6 @@ pub spec fn Area.has_changed_before(
 // Whether no two of its blocks are in one place.
 pub spec fn Area.is_spread(self) -> Bool { @bands == 1 or @words <= @stride }
 
-pub proof fn place_is_unique(area: Area, band: Int, word: Int) {
-  require area.is_spread(), 0 <= band < area.bands, 0 <= word < area.words
-  claim every b in 0..area.bands {
-    every w in 0..area.words {
-      if area.place(b, w) == area.place(band, word) { b == band and w == word }
-    }
-  }
-}
-
 // A truth that's read. Unless it's wide, one block does for all of a band.
 pub data Input { at: Offset, stride: Stride, is_wide: Bool }
 
@@ -223,8 +214,6 @@ inline fn blend_bands(edit truths: [Block], area: Area, work: Blend) {
   claim if work.survives(area) { work.is_done_before(area, area.bands, 0, truths, old truths) }
 
   for band in 0..Int(area.bands) {
-    invariant if work.survives(area) { work.is_done_before(area, band, 0, truths, old truths) }
-
     start = area.out + band * area.stride
     for word in 0..8 {
       invariant word <= area.words
@@ -347,7 +336,6 @@ inline fn add_ones(edit by_row: [u32; block_size], block: Block, columns: Size) 
   }
 
   inside = i32.wrap(u32.max_value() >> (word_size - columns))
-  prove every j in 0..word_size { is_set(inside, j) == (j < columns) }
   for k in 0..block_size {
     proof masked_ones(block[k], block[k] & inside, columns)
     by_row[k] +%= u32(u32.wrap(block[k] & inside).count_ones())
@@ -505,9 +493,7 @@ inline fn add_block_to_shells(edit shells: Shells, block: Block, band: Size, wor
   }
 
   if masks.bitmask_x16(k => right[k] != 0) == 0 {
-    prove every j in 0..word_size { ones_in_column(right, block_size, j) == 0 } by {
-      no_ones(right, block_size, j)
-    }
+    prove every j in 0..word_size { ones_in_column(right, block_size, j) == 0 }
 
     return
   }
@@ -620,8 +606,6 @@ pub inline fn compare_rows(
 
   with_test(work.test, test => {
     for i in 0..Int(count) {
-      invariant work.has_rows(run, 4 * i, truths, old truths, numbers)
-
       (a, b) = (work.left.line(numbers, i), work.right.line(numbers, i))
       for part in 0..4 {
         invariant work.has_rows(run, 4 * i + part, truths, old truths, numbers)
@@ -670,8 +654,6 @@ pub inline fn compare_columns(
 
       (a, b) = (work.left.line(numbers, i), work.right.line(numbers, i))
       for word in 0..2 {
-        invariant work.has_columns(run, 2 * i + word, truths, old truths, numbers)
-
         low = masks.bitmask_x16(k => holds(test, a[2 * word][k], b[2 * word][k]))
         high = masks.bitmask_x16(k => holds(test, a[2 * word + 1][k], b[2 * word + 1][k]))
         truths[out + 2 * i + word] = lines.splat(joined(low, high))
@@ -746,7 +728,6 @@ inline fn with_columns(earlier: Block, first: Size, test: Test, a: Line, b: Line
     invariant has_columns_set(block, earlier, first, part, test, a, b)
 
     bit = first_bit <<% part
-    prove every j in 0..word_size { is_set(bit, j) == (j == first + part) }
     for k in 0..block_size {
       block[k] = if holds(test, a[part][k], b[part][k]) { block[k] | bit } else { block[k] }
     }
@@ -964,7 +945,6 @@ inline fn choose_columns(edit line: Line, chooser: Block, first: Size, a: Line, 
   first_bit = i32(1) <<% first
   for part in 0..4 {
     bit = first_bit <<% part
-    prove every word: i32 { (word & bit != 0) == is_set(word, first + part) }
     var block = empty
     for k in 0..block_size {
       block[k] = if chooser[k] & bit != 0 { a[part][k] } else { b[part][k] }

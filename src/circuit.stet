@@ -235,7 +235,6 @@ fn Circuit.given(self, condition: Truth, number: Number) -> Number {
   }
 
   :select(chooser, then, otherwise) = @entry(number).gate else return number
-  prove @selects(number, chooser, then, otherwise)
   if chooser == condition {
     then
   } else if chooser == condition.flipped() {

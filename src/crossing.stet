@@ -73,9 +73,6 @@ pub simd fn cross(edit truths: [Block], area: Area, numbers: [Line], work: Cross
   }
 
   for word in 0..area.words {
-    invariant only_differ_within(truths, old truths, area.out, area.end())
-    invariant if area.is_spread() { work.is_done_before(word, truths, area, numbers) }
-
     start = block_at(numbers, work.columns, 2 * word)
     rise = start[1] -% start[0]
     if is_run(numbers, work.columns, 2 * word, 2, start[0], rise) {
@@ -197,7 +194,6 @@ inline fn cross_run(
     edges = edges_for(block_at(numbers, work.rows, band), first, step)
     start = area.out + band * area.stride + first_word
     for word in 0..8 {
-      invariant word <= words and only_differ_within(truths, old truths, area.out, area.end())
       invariant if is_ready {
         work.fills(
           truths,
@@ -209,8 +205,6 @@ inline fn cross_run(
 
       if word >= words { break }
       found = word_by_edges(edges, i32(word), work.relation, step)
-      prove work.gives(found, numbers, band, first_word + word)
-      proof if area.is_spread() { bits.place_is_unique(area, band, first_word + word) }
       truths[start + word] = found
     }
   }
@@ -271,7 +265,6 @@ inline fn cross_word(edit truths: [Block], area: Area, word: u8, numbers: [Line]
 
   (low, high) = ends_of_word(numbers, work.columns, word)
   for band in 0..Int(area.bands) {
-    invariant only_differ_within(truths, old truths, area.out, area.end())
     invariant if is_ready {
       work.fills(truths, area, numbers, (b, w) => w < word or w == word and b < band)
     }
@@ -287,7 +280,6 @@ inline fn cross_word(edit truths: [Block], area: Area, word: u8, numbers: [Line]
     }
 
     prove work.gives(found, numbers, band, word)
-    proof if area.is_spread() { bits.place_is_unique(area, band, word) }
     truths[area.out + band * area.stride + word] = found
   }
 }
@@ -312,15 +304,11 @@ inline fn word_by_columns(rows: Block, word: u8, numbers: [Line], work: Crossing
 
   var found = empty
   for half in 0..2 {
-    invariant work.has_first(half * block_size, found, rows, word, numbers)
-
     columns = numbers[work.columns + word / 2][word % 2 * 2 + half]
     for place in 0..block_size {
       invariant work.has_first(half * block_size + place, found, rows, word, numbers)
 
       (column, bit) = (columns[place], i32(1) <<% (half * block_size + place))
-      prove column == lane_at(numbers, work.columns, word * word_size + half * block_size + place)
-      prove every j in 0..word_size { is_set(bit, j) == (j == half * block_size + place) }
       for k in 0..block_size {
         found[k] = if work.relation.holds(column, rows[k]) { found[k] | bit } else { found[k] }
       }

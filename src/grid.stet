@@ -61,7 +61,6 @@ pub fn paint(formula: Formula, size: GridSize) -> List<Square> {
         proof index_splits(row, column, size)
         square = reader.square(runner, row - top, column)
         prove square == reader.square_in(runner, row - top, column)
-        prove square == meaning(formula, formula.nodes.size - 1, place_at(row, column, size))
         squares.push(square)
       }
     }
@@ -107,10 +106,10 @@ pub fn count_wrong(formula: Formula, puzzle: Puzzle, sizes: [GridSize]) -> List<
   claim result.size == sizes.size
   claim every at, size in sizes { result[at] == wrong_squares(formula, puzzle, size) }
 
-  proof sizes_rise(sizes)
   parts = region.parts_for(formula, sizes)
   var counts = List.filled(sizes.size, Size(0))
   for k, part in parts {
+    // At each size, the parts so far have counted the grid's first rows.
     invariant counts.size == sizes.size and every at, size in sizes {
       counts[at] == wrong_in_rows(formula, puzzle, 0, region.rows_in(parts[..k], at, size), size)
     }
@@ -150,7 +149,10 @@ fn count_in_region(
   var gates = Circuit.new(area)
   outcome = lowering.lower(formula, edit gates)[formula.root()]
   wrong = gates.count(mismatch(edit gates, outcome, puzzle))
+
+  // The circuit is right, and so all that's left is for the machine to run it faithfully.
   prove marks_wrong_squares(gates, wrong, formula, puzzle)
+
   compiled = program.compile(gates, [wrong.gate], sizes.size)
   var runner = Machine.new(compiled)
   counts = runner.sweep(compiled, sizes, wrong.gate)
@@ -188,7 +190,6 @@ pub fn count_nudged(
   }
 
   var totals = List.filled(nudges.size, Size(0))
-  proof sizes_rise(sizes)
   for Part { region: area, start, end } in region.parts_for(formula, sizes) {
     var done = 0
     while done < nudges.size {
@@ -226,8 +227,6 @@ fn add_batch(
   variants = Variants.new(formula, edit gates)
   gate_limit = gates.entries.size + batch_gates_per_node * formula.nodes.size
   for nudge in nudges {
-    invariant gates.region == area
-
     outcome = variants.nudged(formula, edit gates, nudge)
     wrong.push(gates.count(mismatch(edit gates, outcome, puzzle)))
     if gates.entries.size > gate_limit { break }

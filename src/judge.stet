@@ -91,7 +91,6 @@ pub proof fn accepted_answer_paints_the_picture(
     }
   }
 
-  prove puzzle.is_tested_at(size)
   prove if not fails_at(formula, puzzle, size) {
     not plain.is_wrong(formula, puzzle, row, column, size)
   }
@@ -114,8 +113,6 @@ fn misses_among(sizes: [GridSize], counts: [Size]) -> List<Miss> {
   var misses = List<Miss>()
   misses.reserve(counts.count(count => count > 0))
   for i, size in sizes {
-    invariant misses.sum(miss => miss.wrong_squares) == counts[..i].sum()
-
     if counts[i] > 0 { misses.push(Miss { size, wrong_squares: counts[i] }) }
   }
 

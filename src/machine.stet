@@ -37,6 +37,7 @@ pub fn Machine.sweep(
   region = compiled.region
   var found = List.filled(sizes.size, Size(0)), top = region.top
   while top < min(region.largest, region.bottom) {
+    // The rows above the tile have been counted, at every size.
     invariant top >= region.top and has_found(found, compiled, sizes, followed, top)
 
     @add_tile(edit found, compiled, sizes, followed, u8(top))
@@ -132,10 +133,6 @@ fn Machine.sweep_by_shells(
   var shells = List.filled(compiled.counts, bits.no_shells), top = region.top
   proof shells_start_empty(compiled, followed)
   while top < min(region.largest, region.bottom) {
-    invariant top >= region.top
-      and top % block_size == 0
-      and has_shells(shells, compiled, followed, top)
-
     @run(compiled, false, Tile { size: region.largest, top: u8(top) })
     @add_to_shells(edit shells, compiled, proof_only(followed), u8(top))
     top += compiled.placement.layout.tile_rows()
@@ -235,6 +232,7 @@ simd fn run(
 
   simd512.enable()
   for i, step in work {
+    // Each step finds its operands, since no result is overwritten while it's still to be read.
     invariant pass.has_live(next_gate(work, i), numbers, truths)
     invariant pass.has_counted(0, next_gate(work, i), counts, old counts)
 
@@ -247,20 +245,8 @@ simd fn run(
       counts,
       old counts,
     )
-    spec before = counts
     run_step(step, extent, top, pass, edit numbers, edit truths, edit counts)
-    proof counts_accumulate(pass, step.gate, counts, before, old counts)
   }
-
-  proof skipping_changes_nothing(
-    pass,
-    next_gate(work, work.size),
-    end,
-    numbers,
-    truths,
-    counts,
-    old counts,
-  )
 }
 
 inline fn run_step(
@@ -307,10 +293,7 @@ inline fn run_step(
       extent.compare(edit truths, out, numbers, work)
       prove pass.has_written_truth(id, truths, old truths)
     }
-    :cross(work) => {
-      extent.cross(edit truths, out, numbers, work)
-      prove pass.has_written_truth(id, truths, old truths)
-    }
+    :cross(work) => extent.cross(edit truths, out, numbers, work)
     :blend(work) => {
       proof blend_gives_gate(pass, step, work, numbers, truths)
       extent.blend(edit truths, out, work)
@@ -327,7 +310,6 @@ inline fn run_step(
       proof steps.area_fits(extent, out)
       stencil.paint(canvas, edit truths)
       proof target_is_painted(pass, extent, step, canvas, truths)
-      prove pass.has_written_truth(id, truths, old truths)
     }
     :count(work) => {
       proof blend_counts_gate(pass, step, work, step.shape, numbers, truths)

@@ -182,8 +182,6 @@ fn last_readers_of(gates: Circuit, wanted: [GateId]) -> List<GateId> {
 
   var readers = List.filled(gates.entries.size, unread)
   for done, id in wanted {
-    invariant readers.size == entries.size
-      and every reader in readers { reader is program.unread | program.kept }
     invariant every earlier in wanted[..done] { readers.get(earlier) == kept }
 
     readers[id] = kept
@@ -191,7 +189,6 @@ fn last_readers_of(gates: Circuit, wanted: [GateId]) -> List<GateId> {
 
   for id, entry in reverse gates.entries {
     invariant are_read_in_time(entries, readers, id) and has_readers_from(entries, readers, id)
-    invariant every needed in wanted { readers.get(needed) == kept }
 
     if readers[id] == unread { continue }
     proof operands_come_first(gates, id)
@@ -271,7 +268,6 @@ inline fn Numbering.release_operands(edit self, entries: [Entry], readers: [Gate
 
   operands = operands_of(entries[id].gate)
   for i in 0..operands.count {
-    invariant @usage == old @usage and @places == old @places and @has_free_places()
     invariant every other in 0..entries.size {
       if is_live(entries, readers, other, is_sized, id)
           and (readers[other] != id or not operands.has_among_first(i, other)) {
@@ -280,7 +276,6 @@ inline fn Numbering.release_operands(edit self, entries: [Entry], readers: [Gate
     }
 
     operand = operands.ids[i]
-    prove is_live(entries, readers, operand, is_sized, id)
     if readers[operand] == GateId(id) { @free[store_for(entries[operand])].push(@places[operand]) }
   }
 }
@@ -364,8 +359,6 @@ fn Placement.steps(
   once.reserve(usage.once)
   each_size.reserve(usage.each_size)
   for id, entry in gates.entries {
-    invariant @are_steps_before(once, false, id) and @are_steps_before(each_size, true, id)
-
     if readers[id] == unread { continue }
     step = @step_for(GateId(id), gates)
     if entry.is_sized() { each_size.push(step) } else { once.push(step) }

@@ -70,8 +70,6 @@ pub fn Puzzle.tested_sizes(self) -> List<GridSize> {
   var sizes = List<GridSize>()
   sizes.reserve(max_size)
   for size in 1..max_size + 1 {
-    invariant sizes.is_sorted() and every earlier in sizes { earlier < size }
-
     if @is_tested_at(size) { sizes.push(size) }
   }
 
@@ -186,8 +184,6 @@ fn sierpinski(size: GridSize) -> List<u8> {
 
   var colors = List.filled(size * size, u8(1))
   for row in 1..size {
-    invariant has_colors(colors, size, (r, c, color) => color == Int(r >= row or r & c == 0))
-
     var left: u8 = 1
     for column in 1..size {
       invariant left == u8(row & (column - 1) == 0)
@@ -219,8 +215,6 @@ fn spiral(size: GridSize) -> List<u8> {
 
   strides = [1, size, -1, -size]
   var colors = List.filled(size * size, u8(0)), at = 0, leg = 0, length = size - 1
-  proof walk_starts_in_corner(size)
-  proof square_is_unique(0, 0, size)
   colors[at] = 1
   while length > 0 {
     invariant leg >= 0 and length == leg_length(leg, size)
@@ -243,7 +237,6 @@ fn spiral(size: GridSize) -> List<u8> {
       colors[at] = 1
     }
 
-    proof legs_meet(leg, size)
     if leg > 0 and leg % 2 == 0 { length -= 2 }
     leg += 1
   }

@@ -202,7 +202,6 @@ fn Circuit.as_constants(edit self, line: Number) -> Number? {
   if not @is_line(line) or @is_uniform(line) or Int(high) - low >= max_values { return none }
   var choice = @constant(high)
   for value in low..high {
-    invariant @extends(old self)
     invariant every trace: Trace {
       if @admits(trace) {
         trace.of(choice) == if low <= trace.of(line) < value { trace.of(line) } else { high }

@@ -36,27 +36,6 @@ pub fn has_plane(puzzle: Puzzle, plane: Plane) -> Bool {
   plane is :low or puzzle.palette().size > 2
 }
 
-pub proof fn varies_by_no_more(
-  puzzle: Puzzle,
-  plane: Plane,
-  row: Line,
-  column: Line,
-  size: GridSize,
-  other_size: GridSize,
-) {
-  spec changes = varies(puzzle, plane)
-
-  require changes & by_size == 0 or size == other_size
-
-  claim is_lit(puzzle, plane, row, column, size) == is_lit(
-    puzzle,
-    plane,
-    if changes & by_row == 0 { 0 } else { row },
-    if changes & by_column == 0 { 0 } else { column },
-    other_size,
-  )
-}
-
 // Whether these are a word's right bits. The ones for squares outside the grid may be anything,
 // except along a direction in which the picture doesn't vary.
 pub spec fn is_right(
@@ -148,9 +127,6 @@ inline fn france_word(size: GridSize, plane: Plane, word: WordNumber) -> i32 {
 
   n = i32(size)
   (white, red) = ((n + 2) / 3, (2 * n + 2) / 3)
-  prove every column in 0..size {
-    3 * column / size == Int(column >= white) + Int(column >= red)
-  }
 
   (start, end) = if plane is :high { (red, n) } else { (white, red) }
   from(start, word) & ~from(end, word)
@@ -168,8 +144,6 @@ inline fn japan_word(size: GridSize, row: Row, word: WordNumber) -> i32 {
   (n, middle) = (i32(size), i32(size) / 2)
   room = 9 * n * n / 100 - (row - middle) * (row - middle)
   across = if room < 0 { -1 } else { square_root(room) }
-  prove room <= 6000
-  prove every away in -256..256 { (away * away <= room) == (-across <= away <= across) }
   prove every column in 0..size {
     if row < size {
       is_lit(:japan, :low, row, i32(column), size) == (-across <= column - middle <= across)
@@ -333,7 +307,6 @@ inline fn Canvas.fill(self, edit truths: [Block], pattern: fn(Row, WordNumber) -
       var block = empty
       for k in 0..block_size { block[k] = pattern(first_row + i32(k), i32(word)) }
       prove @shows(block, band, word)
-      proof if area.is_spread() { bits.place_is_unique(area, band, word) }
       truths[@area.out + band * @area.stride + word] = block
     }
   }

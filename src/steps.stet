@@ -206,10 +206,7 @@ pub inline fn Extent.compute(self, edit numbers: [Line], out: Slot, work: Arithm
     }
     :rows | :columns => {
       run = Run { out: out.at, count: @lines(out.shape), is_by_square: false }
-      proof if is_ready {
-        line_is_read(self, out, work.left, run, numbers)
-        line_is_read(self, out, work.right, run, numbers)
-      }
+      proof if is_ready { line_is_read(self, out, work.right, run, numbers) }
 
       lines.compute(edit numbers, run, work)
     }
@@ -236,14 +233,12 @@ inline fn Extent.compute_squares(self, edit numbers: [Line], out: Slot, work: Ar
     }
 
     run = @band_run(out.at, u8(band), @layout.band_lines())
-    spec before = numbers
     proof if is_ready {
       band_survives(self, out, work.left, run, numbers, old numbers)
       band_survives(self, out, work.right, run, numbers, old numbers)
     }
 
     lines.compute(edit numbers, run, work)
-    proof if is_ready { band_is_written(self, out, run, numbers, before) }
   }
 }
 
@@ -340,14 +335,12 @@ inline fn Extent.select_squares(
     }
 
     run = @band_run(out.at, u8(band), @layout.band_lines())
-    spec before = numbers
     proof if is_ready {
       band_survives(self, out, work.then, run, numbers, old numbers)
       band_survives(self, out, work.otherwise, run, numbers, old numbers)
     }
 
     bits.select_squares(edit numbers, run, truths, work)
-    proof if is_ready { band_is_written(self, out, run, numbers, before) }
   }
 }
 
@@ -391,10 +384,6 @@ pub inline fn Extent.compare(
 
   if out.shape is :squares { return @compare_squares(edit truths, out, numbers, work) }
   count = @lines(out.shape)
-  proof if is_ready {
-    line_is_read(self, out, work.left, bits.short_run(out.at, count), numbers)
-    line_is_read(self, out, work.right, bits.short_run(out.at, count), numbers)
-  }
 
   if out.shape is :columns {
     bits.compare_columns(edit truths, out.at, count, numbers, work)
@@ -463,16 +452,6 @@ pub inline fn Extent.cross(self, edit truths: [Block], out: Slot, numbers: [Line
 
   proof if is_ready { area_fits(self, out) }
   crossing.cross(edit truths, @area(out), numbers, work)
-  prove every spot: Spot {
-    if is_ready and @has(spot) {
-      work.gives(
-        block_at(truths, out.block_for(@layout, spot)),
-        numbers,
-        spot.row / block_size,
-        spot.column / word_size,
-      )
-    }
-  }
 }
 
 // Whether a blend's inputs have truths for a square, which make it this.

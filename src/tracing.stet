@@ -195,12 +195,6 @@ spec fn is_bounded(entries: [Entry], trace: Trace) -> Bool {
   every id in 0..entries.size { entries[id].bounds.has(trace.at(id)) }
 }
 
-pub proof fn counts_add_up(gates: Circuit, id: Int, top: Int, middle: Int, bottom: Int, size: Int) {
-  require top <= middle
-  claim gates.count_in(id, top, bottom, size)
-    == gates.count_in(id, top, min(middle, bottom), size) + gates.count_in(id, middle, bottom, size)
-}
-
 pub proof fn no_rows_count_nothing(gates: Circuit, id: Int, top: Int, bottom: Int, size: Int) {
   require bottom <= top
 

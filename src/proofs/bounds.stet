@@ -16,7 +16,6 @@ proof fn covers_unwrapped(operation: Operation, a: Bounds, b: Bounds, x: i32, y:
   covers_left_shift(a, b, x, y)
   covers_right_shift(a, b, x, y)
   covers_bits(a, b, x, y)
-  cases operation
 }
 
 proof fn covers_simple(a: Bounds, b: Bounds, x: i32, y: i32) {
@@ -38,8 +37,6 @@ proof fn product_is_within_corners(x: Int, y: Int, x0: Int, x1: Int, y0: Int, y1
 proof fn covers_product(a: Bounds, b: Bounds, x: i32, y: i32) {
   require a.has(x), b.has(y)
   claim is_covered(:multiply, a, b, x, y)
-
-  product_is_within_corners(x, y, a.low, a.high, b.low, b.high)
 }
 
 proof fn quotient_rises(low: Int, high: Int, divisor: Int) {
@@ -62,7 +59,6 @@ proof fn quotients_hold(a: Bounds, b: Bounds, x: i32, y: i32) {
     quotient_rises(a.low, x, y)
     quotient_rises(x, a.high, y)
     quotient_shrinks(a.low, max(b.low, 1), y)
-    quotient_shrinks(a.low, y, b.high)
     quotient_shrinks(a.high, max(b.low, 1), y)
     quotient_shrinks(a.high, y, b.high)
   }
@@ -77,7 +73,7 @@ proof fn covers_quotient(a: Bounds, b: Bounds, x: i32, y: i32) {
 
 pub proof fn shift_is_product(x: i32, count: Int) {
   require 0 <= count <= 31
-  claim x <<% count == i32.wrap(Int(x) * (1 << count)) by { cases count }
+  claim x <<% count == i32.wrap(Int(x) * (1 << count))
 }
 
 proof fn powers_rise(small: Int, large: Int) {
@@ -124,6 +120,5 @@ proof fn covers_bits(a: Bounds, b: Bounds, x: i32, y: i32) {
   claim is_covered(:bit_xor, a, b, x, y)
 
   width = max(a.magnitude(), b.magnitude()).bit_width()
-  prove max(a.magnitude(), b.magnitude()) < 1 << width
   if width <= 31 { bits_stay_within(x, y, width) }
 }

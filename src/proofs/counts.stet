@@ -13,9 +13,7 @@ spec fn ones_before(word: i32, columns: Int) -> Int {
 }
 
 proof fn ones_are_counted(word: i32) {
-  claim u32.wrap(word).count_ones() == ones_before(word, word_size) by {
-    unfold ones_before(word, word_size) 33
-  }
+  claim u32.wrap(word).count_ones() == ones_before(word, word_size)
 }
 
 proof fn masked_ones_before(word: i32, masked: i32, columns: Int, end: Int) {
@@ -39,7 +37,6 @@ proof fn masked_ones(word: i32, masked: i32, columns: Int) {
 
   ones_are_counted(masked)
   masked_ones_before(word, masked, columns, word_size)
-  ones_stop(word, columns)
 }
 
 proof fn word_extends_row(
@@ -68,8 +65,6 @@ proof fn words_extend_rows(work: Blend, truths: [Block], band: Int, word: Int, c
     work.count_in_row(truths, band * block_size + k, word * word_size + columns)
       == work.count_in_row(truths, band * block_size + k, word * word_size)
         + ones_before(work.result(truths, band, word)[k], columns)
-  } by {
-    word_extends_row(work, truths, band, k, word, columns)
   }
 }
 
@@ -106,14 +101,6 @@ spec fn ones_in_column(block: Block, rows: Int, column: Int) -> Int {
   } else {
     ones_in_column(block, rows - 1, column) + Int(is_set(block[rows - 1], column))
   }
-}
-
-proof fn no_ones(block: Block, rows: Int, column: Int) {
-  require rows <= block_size, every k in 0..block_size { block[k] == 0 }
-  claim ones_in_column(block, rows, column) == 0
-  decreases rows
-
-  if rows > 0 { no_ones(block, rows - 1, column) }
 }
 
 proof fn right_of_diagonal(block: Block, right: Block, above: Int, rows: Int, column: Int) {

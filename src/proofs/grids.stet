@@ -1,11 +1,6 @@
 // From what a circuit's gates give to what the plain evaluator would.
 part of grid
 
-proof fn sizes_rise(sizes: [GridSize]) {
-  require every i in 1..sizes.size { sizes[i - 1] < sizes[i] }
-  claim region.are_rising(sizes)
-}
-
 spec fn is_in_grid(place: plain.Place) -> Bool {
   0 <= place.row < place.size <= 256 and 0 <= place.column < place.size
 }
@@ -24,8 +19,6 @@ proof fn planes_give_color(picture: Puzzle) {
       0 <= color < picture.palette().size
         and color == Int(trace.is_lit(picture, :low)) + 2 * Int(trace.is_lit(picture, :high))
     }
-  } by {
-    puzzle.color_is_in_palette(picture, trace.place.row, trace.place.column, Int(trace.place.size))
   }
 }
 
@@ -66,8 +59,6 @@ proof fn row_is_of_wrong_squares(
 
   if columns > 0 {
     row_is_of_wrong_squares(gates, wrong, formula, picture, row, columns - 1, size)
-    puzzle.color_is_in_palette(picture, i32(row), i32(columns - 1), size)
-    prove gates.admits(gates.trace_at(place_at(row, columns - 1, size)))
     prove is_wrong(formula, picture, row, columns - 1, size)
       == (gates.is_true(wrong.gate, row, columns - 1, size) != wrong.is_flipped)
   }
@@ -157,9 +148,6 @@ proof fn kept_result_is_there(pass: machine.Pass, id: Int, runner: Machine) {
     pass.has_live(gates.entries.size, runner.numbers, runner.truths)
 
   claim pass.has_result(id, runner.numbers, runner.truths)
-
-  prove circuit.is_well_formed(gates.entries, gates.region, id)
-  prove pass.placement.is_live(id, false, gates.entries.size)
 }
 
 proof fn tile_is_read(
@@ -212,6 +200,5 @@ proof fn tile_is_read(
   kept_result_is_there(pass, GateId(number), runner)
   kept_result_is_there(pass, is_present, runner)
   kept_result_is_there(pass, is_bad_shift, runner)
-  prove pass.has_numbers(GateId(number), runner.numbers)
   prove pass.has_truths(is_present, runner.truths) and pass.has_truths(is_bad_shift, runner.truths)
 }

@@ -16,8 +16,6 @@ proof fn operands_come_first(gates: Circuit, id: Int) {
         and (entries[id].is_sized() or not entries[operand].is_sized())
     }
   }
-
-  prove is_well_formed(entries, gates.region, id)
 }
 
 pub proof fn operands_vary_less(gates: Circuit, id: Int) {
@@ -36,15 +34,6 @@ pub proof fn operands_vary_less(gates: Circuit, id: Int) {
     if reads(entries[id].gate, operand) {
       entries[operand].varies | entries[id].varies == entries[id].varies
     }
-  }
-
-  prove every operand in 0..entries.size {
-    if reads(entries[id].gate, operand) {
-      shape_of(entries[operand].varies).is_within(shape_of(entries[id].varies))
-    }
-  } by {
-    shape_has_bits(entries[operand].varies)
-    shape_has_bits(entries[id].varies)
   }
 }
 

@@ -24,8 +24,6 @@ proof fn result_is_bounded(gates: Circuit, operation: Operation, a: Number, b: N
         .has(result_of(operation, trace.of(a), trace.of(b)))
     }
   } by {
-    gate_is_traced(gates, trace, GateId(a))
-    gate_is_traced(gates, trace, GateId(b))
     bounds.covers(operation, gates.bounds(a), gates.bounds(b), trace.of(a), trace.of(b))
   }
 }
@@ -54,7 +52,7 @@ proof fn products_spread(operation: Operation, x: i32, y: i32, factor: i32) {
   prove (x +% y) *% factor == x *% factor +% y *% factor
 
   count = Int(factor & 31)
-  prove (x +% y) <<% count == (x <<% count) +% (y <<% count) by { cases count }
+  prove (x +% y) <<% count == (x <<% count) +% (y <<% count)
 }
 
 spec fn divides_apart(x: i32, y: i32, divisor: i32) -> Bool {
@@ -69,9 +67,7 @@ proof fn sums_divide_apart(x: i32, y: i32, divisor: i32) {
   claim divides_apart(x, y, divisor)
 
   (rest, whole) = (x % divisor + y % divisor, x / divisor + y / divisor)
-  if rest < divisor {
-    division_is_unique(x + y, divisor, whole, rest)
-  } else {
+  if rest < divisor {} else {
     division_is_unique(x + y, divisor, whole + 1, rest - divisor)
   }
 }
@@ -96,16 +92,6 @@ proof fn low_bits_decide(operation: Operation, x: i32, y: i32) {
 proof fn zero_needs_a_factor(a: Bounds, b: Bounds, x: i32, y: i32) {
   require a.has(x), b.has(y), a.magnitude() * b.magnitude() < 1 << 32
   claim (result_of(:multiply, x, y) == 0) == (x == 0 or y == 0)
-
-  prove Int(x).abs() * Int(y).abs() <= a.magnitude() * b.magnitude()
-  prove -(1 << 32) < x * y < 1 << 32
-}
-
-proof fn output_only_reads_earlier(a: Trace, b: Trace, gate: Gate, id: Int) {
-  require a.place == b.place,
-    gate.only_reads_before(id),
-    every earlier in 0..id { a.at(earlier) == b.at(earlier) }
-  claim a.output(gate) == b.output(gate)
 }
 
 proof fn first_gates_are_traced(gates: Circuit, place: Place, count: Int) {
@@ -119,12 +105,8 @@ proof fn first_gates_are_traced(gates: Circuit, place: Place, count: Int) {
   if count > 0 {
     first_gates_are_traced(gates, place, count - 1)
     before = Trace { place, values: values_at(gates.entries, place, count - 1) }
-    prove every id in 0..count - 1 { before.at(id) == trace.at(id) }
     prove every id in 0..count {
       before.output(gates.entries[id].gate) == trace.output(gates.entries[id].gate)
-    } by {
-      prove is_well_formed(gates.entries, gates.region, id)
-      output_only_reads_earlier(before, trace, gates.entries[id].gate, id)
     }
   }
 }
@@ -135,13 +117,5 @@ proof fn varies_within_region(gates: Circuit, gate: Gate) {
   spec limit = by_square | by_grid(gates.region)
   claim varies_of(gates.entries, gates.region, gate) <= limit
 
-  prove every id in 0..gates.entries.size { gates.entries[id].varies <= limit } by {
-    prove is_well_formed(gates.entries, gates.region, id)
-  }
-
-  prove every a: u8 {
-    every b: u8 {
-      if a <= limit and b <= limit { a | b <= limit }
-    }
-  }
+  prove every id in 0..gates.entries.size { gates.entries[id].varies <= limit }
 }

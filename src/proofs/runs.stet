@@ -15,11 +15,6 @@ proof fn skipping_changes_nothing(
   claim if pass.has_counted(0, start, counts, before) { pass.has_counted(0, end, counts, before) }
 }
 
-proof fn counts_accumulate(pass: Pass, id: Int, now: [Size], before: [Size], first: [Size]) {
-  require id >= 0, pass.has_counted(0, id, before, first), pass.has_counted(id, id + 1, now, before)
-  claim pass.has_counted(0, id + 1, now, first)
-}
-
 // A slot's length goes by its shape, and by whether it has numbers or truths.
 proof fn slot_has_length(pass: Pass, id: Int) {
   spec (placement, gate) = (pass.placement, pass.placement.entry(id).gate)
@@ -134,7 +129,6 @@ proof fn operands_are_ready(
     :target(_, _) => true
   }
 
-  slot_has_length(pass, id)
   prove circuit.is_well_formed(pass.gates().entries, pass.gates().region, id)
   prove every operand: GateId {
     if program.reads(gate, operand) {
@@ -177,7 +171,6 @@ proof fn blend_gives_gate(pass: Pass, step: Step, work: Blend, numbers: [Line], 
   if pass.placement.entry(id).gate is :blend(a, b, c) | :count(a, b, c) {
     operand_is_ready(pass, step, a.gate(), numbers, truths)
     operand_is_ready(pass, step, b.gate(), numbers, truths)
-    operand_is_ready(pass, step, c.gate(), numbers, truths)
     prove pass.can_read_truth(id, a, truths)
       and pass.can_read_truth(id, b, truths)
       and pass.can_read_truth(id, c, truths)
@@ -217,7 +210,6 @@ proof fn blend_counts_gate(
     }
   } by {
     trace = gates.trace_at(plain.place_at(top + row, column, size))
-    prove pass.covers(trace, id) and pass.spot(trace) == Spot { row, column }
     steps.blend_is_read(
       pass.placement.layout,
       Slot { at: 0, shape },
@@ -240,9 +232,6 @@ proof fn counts_are_apart(pass: Pass, id: Int, other: Int) {
   claim pass.placement.start(id) != pass.placement.start(other)
 
   slot_has_length(pass, id)
-  slot_has_length(pass, other)
-  prove pass.placement.is_kept(id) and pass.placement.is_kept(other)
-  prove pass.placement.are_apart(id, other) or pass.placement.are_apart(other, id)
 }
 
 proof fn row_is_counted(
@@ -368,28 +357,6 @@ proof fn canvas_shows_square(canvas: Canvas, out: Slot, block: Block, spot: Spot
   require place.size == canvas.tile.size or changes & circuit.by_size == 0
 
   claim steps.shows(block, out.shape, spot, trace.is_lit(canvas.puzzle, canvas.plane))
-
-  program.shape_has_bits(changes)
-  stencil.varies_by_no_more(
-    canvas.puzzle,
-    canvas.plane,
-    place.row,
-    place.column,
-    Int(place.size),
-    canvas.tile.size,
-  )
-  prove every k in 0..block_size {
-    stencil.is_right(
-      block[k],
-      canvas.puzzle,
-      canvas.plane,
-      canvas.tile.size,
-      canvas.tile.top + out.band_for(spot) * block_size + k,
-      out.word_for(spot),
-    )
-  }
-
-  cases out.shape
 }
 
 proof fn result_is_kept(

@@ -10,11 +10,6 @@ pub spec fn Slot.word_for(self, spot: Spot) -> Int {
   if @shape.is_wide() { spot.column / word_size } else { 0 }
 }
 
-pub proof fn band_ends_first(band: Int, later: Int, stride: Int) {
-  require 0 <= band, stride >= 0
-  claim 0 <= band * stride and if band < later { band * stride + stride <= later * stride }
-}
-
 pub proof fn area_fits(extent: Extent, out: Slot) {
   require extent.fits()
 
@@ -27,8 +22,6 @@ pub proof fn area_fits(extent: Extent, out: Slot) {
         and out.block_for(extent.layout, spot) == area.place(out.band_for(spot), out.word_for(spot))
     }
   }
-
-  band_ends_first(area.bands - 1, extent.layout.bands, area.stride)
 }
 
 proof fn line_is_read(extent: Extent, out: Slot, operand: Operand, run: Run, numbers: [Line]) {
@@ -78,12 +71,6 @@ spec fn is_band_read(
 proof fn band_is_read(extent: Extent, out: Slot, operand: Operand, run: Run, numbers: [Line]) {
   require out.shape is :squares, extent.layout.suits(operand, :squares), run.is_by_square
   claim is_band_read(extent, out, operand, run, numbers, numbers)
-
-  prove if operand.walk is :along {
-    run.band * operand.stride / 4 == run.band * extent.layout.band_lines()
-  }
-
-  cases operand.walk
 }
 
 proof fn band_survives(
@@ -105,55 +92,6 @@ proof fn band_survives(
 
   claim operand.survives(run) and run.out + layout.band_lines() <= out.number_end(layout)
   claim is_band_read(extent, out, operand, run, now, before)
-
-  band_is_read(extent, out, operand, run, before)
-  band_ends_first(run.band, layout.bands, layout.band_lines())
-  prove if operand.walk is :along {
-    run.band * operand.stride / 4 == run.band * layout.band_lines()
-  }
-
-  prove every i in 0..run.count {
-    operand.source(run, i) < out.at
-      or operand.source(run, i) >= run.out + i
-        and line_at(now, operand.source(run, i)) == line_at(before, operand.source(run, i))
-  } by {
-    cases operand.walk
-  }
-
-  prove every i in 0..run.count {
-    line_at(now, operand.source(run, i)) == line_at(before, operand.source(run, i))
-  }
-}
-
-proof fn band_is_written(extent: Extent, out: Slot, run: Run, now: [Line], before: [Line]) {
-  spec layout = extent.layout
-
-  require extent.fits(),
-    out.shape is :squares,
-    run == extent.band_run(out.at, run.band, layout.band_lines())
-  require only_differ_within(now, before, run.out, run.out + run.count)
-
-  claim every spot: Spot {
-    every value: i32 {
-      if extent.has(spot)
-          and spot.row / block_size < run.band
-          and out.has_number(before, layout, spot, value) {
-        out.has_number(now, layout, spot, value)
-      }
-    }
-  } by {
-    band_ends_first(spot.row / block_size, run.band, layout.band_lines())
-  }
-
-  claim every spot: Spot {
-    every value: i32 {
-      if is_in_band(extent, spot, run) {
-        out.has_number(now, layout, spot, value)
-          == (line_at(now, run.out + spot.column / 4)[spot.column % 4][spot.row % block_size]
-            == value)
-      }
-    }
-  }
 }
 
 proof fn band_is_compared(
@@ -180,8 +118,6 @@ proof fn band_is_compared(
         out.has_truth(now, layout, spot, value)
       }
     }
-  } by {
-    band_ends_first(spot.row / block_size, run.band, layout.words)
   }
 
   claim every spot: Spot {
@@ -238,8 +174,6 @@ proof fn choice_is_read(extent: Extent, out: Slot, work: Selection, truths: [Blo
     } by {
       word_is_whole(block[k], value)
     }
-
-    cases out.shape
   }
 }
 
@@ -251,10 +185,6 @@ proof fn input_survives(extent: Extent, out: Slot, input: Input) {
     every word in 0..area.words {
       input.place(band, word) < area.out or input.place(band, word) >= area.place(band, word)
     }
-  } by {
-    band_ends_first(band, extent.layout.bands, area.stride)
-    band_ends_first(band, extent.layout.bands, input.stride)
-    cases input_shape(input), out.shape
   }
 }
 
@@ -273,9 +203,6 @@ pub proof fn blend_is_read(
 
   (band, word) = (out.band_for(spot), out.word_for(spot))
   if out.suits_blend(work, layout) and gives(work, truths, layout, spot, inputs, value) {
-    prove shows(block_at(truths, work.condition.place(band, word)), out.shape, spot, inputs.0)
-    prove shows(block_at(truths, work.then.place(band, word)), out.shape, spot, inputs.1)
-    prove shows(block_at(truths, work.otherwise.place(band, word)), out.shape, spot, inputs.2)
     blend_goes_by_bits(work, truths, band, word)
   }
 }
@@ -295,8 +222,6 @@ proof fn blend_goes_by_bits(work: Blend, truths: [Block], band: Int, word: Int) 
           is_set(otherwise[k], j) != work.is_flipped
         }
     }
-  } by {
-    unfold work.result(truths, band, word)
   }
 }
 
@@ -320,9 +245,6 @@ pub proof fn number_is_kept(
         slot.has_number(now, layout, spot, value)
       }
     }
-  } by {
-    band_ends_first(spot.row / block_size, layout.bands, layout.band_lines())
-    cases slot.shape
   }
 }
 
@@ -343,8 +265,7 @@ pub proof fn truth_is_kept(
       }
     }
   } by {
-    band_ends_first(spot.row / block_size, layout.bands, layout.words)
-    prove slot.at <= slot.block_for(layout, spot) < slot.truth_end(layout) by { cases slot.shape }
+    prove slot.at <= slot.block_for(layout, spot) < slot.truth_end(layout)
   }
 }
 
@@ -358,12 +279,6 @@ pub proof fn number_is_read(
   require layout.suits(operand, :squares),
     Slot { at: 0, shape: :squares }.operand(operand).has_number(numbers, layout, spot, value)
   claim operand.number_for(numbers, spot.row, spot.column) == value
-
-  prove if operand.walk is :along {
-    spot.row / block_size * operand.stride == 4 * (spot.row / block_size * layout.band_lines())
-  }
-
-  cases operand.walk
 }
 
 pub proof fn truth_is_read(layout: Layout, input: Input, truths: [Block], spot: Spot, value: Bool) {

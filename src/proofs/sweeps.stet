@@ -7,8 +7,6 @@ proof fn count_is_sized(placement: Placement, id: Int) {
   require is_count(placement, id)
 
   claim placement.entry(id).is_sized() == (region.smallest < region.largest)
-
-  prove circuit.is_well_formed(placement.gates.entries, region, id)
 }
 
 proof fn tile_adds_rows(compiled: Program, id: Int, top: Int) {
@@ -21,8 +19,6 @@ proof fn tile_adds_rows(compiled: Program, id: Int, top: Int) {
     count_above(compiled, id, size, next)
       == count_above(compiled, id, size, top)
         + gates.count_in(id, top, min(next, min(size, region.bottom)), size)
-  } by {
-    circuit.counts_add_up(gates, id, region.top, top, min(next, min(size, region.bottom)), size)
   }
 }
 
@@ -38,19 +34,10 @@ proof fn kept_results_carry(from: Pass, to: Pass, numbers: [Line], truths: [Bloc
   }
 }
 
-proof fn empty_shells_have_nothing(size: Int) {
-  claim bits.within_shells(bits.no_shells, size) == 0
-  decreases size
-
-  if size > 0 { empty_shells_have_nothing(size - 1) }
-}
-
 proof fn shells_start_empty(compiled: Program, id: Int) {
   claim bits.has_only_blocks(bits.no_shells, 0)
   claim every size in 1..max_size + 1 {
     bits.within_shells(bits.no_shells, size) == count_above(compiled, id, size, compiled.region.top)
-  } by {
-    empty_shells_have_nothing(size)
   }
 }
 
@@ -81,9 +68,6 @@ proof fn step_counts_at(
   if size > top {
     pass = Pass { placement, is_sized: true, tile: Tile { size, top } }
     kept_results_carry(once, pass, numbers, truths)
-    prove every id in 0..placement.gates.entries.size {
-      if placement.is_in_pass(id, true) { pass.has_result(id, numbers, truths) }
-    }
 
     blend_counts_gate(pass, step, work, :squares, numbers, truths)
   }
@@ -116,6 +100,5 @@ proof fn step_counts_every_size(
       == work.count_in(truths, min(size - top, bands * block_size), size)
   } by {
     step_counts_at(compiled, once, step, work, size, numbers, truths)
-    prove min(size - top, bands * block_size) == once.bottom(size) - top
   }
 }

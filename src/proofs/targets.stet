@@ -49,12 +49,6 @@ spec fn is_walked(row: Int, column: Int, leg: Int, steps: Int, size: Int) -> Boo
   is_on_spiral(row, column, size) and (own < leg or own == leg and is_passed)
 }
 
-proof fn walk_starts_in_corner(size: GridSize) {
-  claim every r in 0..size {
-    every c in 0..size { is_walked(r, c, 0, 0, size) == (r == 0 and c == 0) }
-  }
-}
-
 proof fn step_walks_one_square(leg: Int, steps: Int, size: GridSize) {
   require leg >= 0, 0 <= steps < leg_length(leg, size)
 
@@ -66,20 +60,6 @@ proof fn step_walks_one_square(leg: Int, steps: Int, size: GridSize) {
         == (is_walked(r, c, leg, steps, size) or r == next.0 and c == next.1)
     }
   }
-
-  cases leg % 4
-}
-
-proof fn legs_meet(leg: Int, size: GridSize) {
-  require leg >= 0, leg_length(leg, size) > 0
-  claim walked(leg, leg_length(leg, size), size) == walked(leg + 1, 0, size)
-  claim every r in 0..size {
-    every c in 0..size {
-      is_walked(r, c, leg, leg_length(leg, size), size) == is_walked(r, c, leg + 1, 0, size)
-    }
-  }
-
-  cases leg % 4
 }
 
 proof fn last_leg_ends_spiral(leg: Int, size: GridSize) {
@@ -87,6 +67,4 @@ proof fn last_leg_ends_spiral(leg: Int, size: GridSize) {
   claim every r in 0..size {
     every c in 0..size { is_walked(r, c, leg, 0, size) == is_on_spiral(r, c, size) }
   }
-
-  cases leg % 4
 }
