@@ -54,17 +54,19 @@ a rejected answer, 2 for a command or a formula that can't be read, and 3 if out
 | In src/ | What it has |
 |-|-|
 | formula.stet | The parser |
-| plain.stet | The plain evaluator, which defines what a formula means. Only tests run it |
+| plain.stet | The plain evaluator, which defines what a formula means and which squares are wrong. Only tests and proofs use it |
 | lowering.stet, circuit.stet | A compiler to gates with no branches. A truth, or an error, is one bit for a square |
 | bounds.stet, splitting.stet | Rules that drop gates, or leave them varying only by row or only by column |
 | region.stet | Giving a memorized answer's first rows, or its small sizes, a circuit of their own |
-| program.stet, machine.stet | Placing the gates' results, and running them at every size |
+| program.stet, machine.stet, steps.stet | Placing the gates' results, and running them at every size |
 | lines.stet, bits.stet, crossing.stet | The SIMD loops |
 | grid.stet | Painting a grid, and counting wrong squares |
 | puzzle.stet, stencil.stet | The targets, plainly and as bits. answers.tests has spoilers |
 | judge.stet | The verdict |
 | nudge.stet, variants.stet, hint.stet | Off-by-one edits, their gates, and choosing one that helps |
 | picture.stet, report.stet, feedback.stet | What's printed |
+| tracing.stet, lifetimes.stet, passes.stet | For the claims: what a circuit means, when a program is sound, and what a machine holds |
+| proofs/ | Lemmas, which you needn't read to trust the claims |
 
 On a Xeon with AVX-512, a class's 1,000 answers take 0.3 s, each in a run of its own, and a third of
 that is starting the processes. A typical one is judged and hinted in 0.3 ms and 0.5 MB, and one that
@@ -76,18 +78,43 @@ The slow case is arithmetic that mixes all of `r`, `c` and `n` and can't be spli
 `r * c / n`. That takes from 0.3 ms to 5 ms for each operator. A formula's length has no limit.
 
 ## What's proved, and what isn't
-**Proved,** given the counts of wrong squares:
-- An answer is accepted exactly when its count is 0 at every tested size.
-- The smallest failing size does fail, and no smaller tested size does.
-- A hint is only offered if its counts are lower than the answer's, both in the picture and in total.
+The numbers are those of the rules in NOTES.md. A square is *wrong* if the plain evaluator gives it
+an error, or any value but its color in the target (`plain.is_wrong`).
+
+**Proved,** for every parsed formula, puzzle and size:
+- (1) Every square that's painted has the plain evaluator's value or error, including on overflow
+  (`grid.paint`). Every count that a verdict uses is the number of wrong squares
+  (`grid.count_wrong`). That covers the bounds, the rewrites, the regions, the reuse of memory, the
+  SIMD loops, dividing by floats, the shells and the targets as bits.
+- (2) An answer is accepted exactly when no tested size has a wrong square (`judge.judge`). The reply
+  starts with "Accepted!" and the exit code is 0 exactly then, unless output is lost (main.stet).
+- (3) What's in an unchosen branch of `? :`, `&&` or `||` makes no difference to the plain evaluator
+  (`plain.unchosen_branch_is_ignored`), and so by (1) it makes none to a picture or a verdict.
+- (4) A hint's "before" counts are the answer's wrong squares, and its "after" counts are those of
+  its text once that's parsed (`hint.find`). No other hint is shown (`feedback.for_verdict`).
+- (5) The size in the first line of a rejection is tested and has a wrong square, and no smaller
+  tested size has one (`judge.judge`, `feedback.for_verdict`).
+- The target that's shown has the colors that an answer is judged by (`Puzzle.target`).
+
+**Checked on every call:**
+- (4) That a hint has fewer wrong squares, both in the picture and in total. Its text is parsed and
+  judged before it's offered, and it's proved that none is offered without passing that check.
+- That no gate is read as a number if it's a truth, or the other way around. That would panic.
+
+**Where the proofs stop:**
+- They're about runs that finish. That the program doesn't panic or hang is only tested, on generated
+  formulas at a real verdict's sizes, and on the longest that fit in an argument.
+- They start from the parsed formula. The parser is tested, on every pair of operators among others.
+- They take three things as definitions: the plain evaluator's operators, each picture's colors
+  (`Puzzle.color_at`), and which sizes a puzzle is tested at. Those are tested against answers worked
+  by hand, and each target against two different formulas at every tested size.
+- They're about the source. A script checks the built program's vector code against Python.
 
 **Only tested:**
-- Every square matches the plain evaluator, including on overflow, and an error in an unchosen branch
-  never counts. The tests try every operator on edge values, and generated formulas. A script also
-  compares the built program's vector code with Python's arithmetic.
-- Counting the wrong squares, and which sizes each puzzle is tested at.
-- A hint's counts are the ones that you get by typing it in. They're worked out without parsing it
-  again, and the tests compare them with the plain evaluator's for the edited text.
-- Every puzzle has an answer at par, and its target agrees with two different formulas at every
-  tested size. The targets that the judge paints as bits equal the plain ones at every size.
-- Parsing, finding a hint where there is one, the exit codes and all that's printed.
+- (6) Every puzzle has an answer at par.
+- That a hint is found where there is one, and is the best on its shortlist. The counts that rank the
+  nudges (`grid.count_nudged`) are compared with the plain evaluator's, and at a real verdict's sizes
+  with the judge's. A slip there could cost a player a hint, but couldn't show a false one.
+- Reading the command line, the length score, and turning squares and counts into the text that
+  follows "Accepted!" or the smallest failing size. A test reads the numbers and the hint back from
+  generated replies.
