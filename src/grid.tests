@@ -210,3 +210,13 @@ test "nudges to a deep nest are counted in several batches" {
   for i in 0..60 { text = "(c < {i % 4}) - ({text}) / 2" }
   expect_retyped_counts(text, :checkers, [3])
 }
+
+test "nudges that each walk a long chain are counted in several batches" {
+  // Each nudge has the chain compared with a new number, which takes memory but adds no gate.
+  chain = List.filled_by(500, i => "r == {i % 3} ^ c ? {i % 7} : ").join("")
+  number = List.filled_by(500, i => "(n > 2) * {i + 9}").join(" + ")
+  formula = parse("({chain}0x7fffffff) == {number}")
+  nudges = nudging.all(formula)[1000..]
+  var totals = List.filled(nudges.size, Size(0))
+  expect add_batch(formula, nudges, :checkers, region.whole_grid(3), [3], edit totals) < nudges.size
+}

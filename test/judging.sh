@@ -58,3 +58,11 @@ expect 1 'The smallest failing size is 2.' judge checkers "$(repeat 'r?1:c?2:' 1
 expect 0 'Accepted' judge checkers "$(repeat '(' 65000)r+c&1$(repeat ')' 65000)"
 expect 0 'Accepted' judge france "c*3/n$(repeat '+0' 65000)"
 expect 0 '255 ' draw --size 256 "c$(repeat '/r' 65000)"
+
+# Each of these 32,000 comparisons is nested in all of the later ones, and is a candidate for a hint.
+code=0
+timeout 60 "$PROGRAM" judge checkers "$(repeat '(' 32000)r$(repeat '<c)' 32000)" > out || code=$?
+if [ "$code" != 1 ]; then
+  echo "a deep nest of comparisons: expected exit code 1 within a minute, but got $code"
+  exit 1
+fi
