@@ -31,5 +31,7 @@ src/language.txt, which `paint language` prints, has the rules for formulas and 
   failing size. Above 12 by 12, it's cropped around the first wrong square.
 - A hint moves one comparison by one. Of the 16 such edits that do the most for the picture, it's the
   one that leaves the fewest wrong squares in total. If none helps both, there's no hint.
+- The search for a hint goes from the left, and stops after a fixed amount of work. So in an answer
+  that's nested many hundreds deep, it may miss a later comparison. The verdict is never cut short.
 - `draw` has four colors, and takes the same sizes as the judge, 1 to 256.
 - Nothing is saved between runs.

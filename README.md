@@ -75,7 +75,8 @@ memorizes every size up to 16 in 2 ms and 1.8 MB. Without AVX-512, it all takes 
 
 It uses one core, since a program with threads takes longer to start than most answers take to judge.
 The slow case is arithmetic that mixes all of `r`, `c` and `n` and can't be split, such as
-`r * c / n`. That takes from 0.3 ms to 5 ms for each operator. A formula's length has no limit.
+`r * c / n`. That takes from 0.3 ms to 5 ms for each operator. A formula's length has no limit, and
+the time grows in proportion to it. To keep that so, the search for a hint has a limit (NOTES.md).
 
 ## What's proved, and what isn't
 The numbers are those of the rules in NOTES.md. A square is *wrong* if the plain evaluator gives it
@@ -103,7 +104,8 @@ an error, or any value but its color in the target (`plain.is_wrong`).
 
 **Where the proofs stop:**
 - They're about runs that finish. That the program doesn't panic or hang is only tested, on generated
-  formulas at a real verdict's sizes, and on the longest that fit in an argument.
+  formulas at a real verdict's sizes, and on the longest that fit in an argument. So is the time,
+  on deep nests of every operator.
 - They start from the parsed formula. The parser is tested, on every pair of operators among others.
 - They take three things as definitions: the plain evaluator's operators, each picture's colors
   (`Puzzle.color_at`), and which sizes a puzzle is tested at. Those are tested against answers worked

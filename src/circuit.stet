@@ -121,6 +121,9 @@ pub fn Circuit.new(region: Region) -> Circuit {
   circuit
 }
 
+// It grows with the work done, even by a comparison that walks a long chain and adds no gate.
+pub fn Circuit.footprint(self) -> Int { @entries.size + @compared.size }
+
 pub fn Circuit.entry(self, number: Number) -> read Entry { @entries[GateId(number)] }
 
 pub fn Circuit.bounds(self, number: Number) -> Bounds { @entry(number).bounds }

@@ -169,19 +169,27 @@ fn count_in_region(
   List.filled_by(sizes.size, at => sizes[at] * area.rows_at(sizes[at]) - counts[at])
 }
 
-// Counts the wrong squares that each nudge would leave, over all of these rising sizes.
+// One nudge can take as much work as the whole formula, so counting them all could take the square
+// of its length. A circuit is run and dropped once its growth and the links that were followed come
+// to this much, and only so many circuits are made.
+const usual_batch_work = 1 << 17
+const max_batches = 16
+
+// Counts the wrong squares that each nudge would leave, over all of these rising sizes. If the
+// batches run out, only the first of the nudges get a count.
 pub fn count_nudged(
   formula: Formula,
   nudges: [Nudge],
   puzzle: Puzzle,
   sizes: [GridSize],
+  batch_work: Size = usual_batch_work,
 ) -> List<Size> {
   require every i in 1..sizes.size { sizes[i - 1] < sizes[i] }
-  claim result.size == nudges.size
+  claim min(nudges.size, max_batches) <= result.size <= nudges.size
 
   // A total is the plain evaluator's for the text that the nudge makes.
   tested claim if parse(formula.text) returns parsed and parsed == formula {
-    every i, nudge in nudges {
+    every i, nudge in nudges[..result.size] {
       if nudging.all(formula).has(nudge) {
         retyped = parse(nudge.applied_to(formula))
         result[i] == sizes.sum(size => plain.count_wrong(retyped, puzzle, size))
@@ -192,24 +200,24 @@ pub fn count_nudged(
   var totals = List.filled(nudges.size, Size(0))
   for Part { region: area, start, end } in region.parts_for(formula, sizes) {
     var done = 0
-    while done < nudges.size {
+    for _ in 0..max_batches {
+      if done == totals.size { break }
       done += add_batch(
         formula,
-        nudges[done..],
+        nudges[done..totals.size],
         puzzle,
         area,
         sizes[start..end],
         edit totals[done..],
+        batch_work,
       )
     }
+
+    totals.truncate(done)
   }
 
   totals
 }
-
-// A formula that nests deeply can need many gates for each nudge, so a circuit is run and dropped
-// once it has grown by this many for each node.
-const batch_gates_per_node = 32
 
 // Adds to the totals for as many of the nudges as fit in one circuit, and returns how many did.
 fn add_batch(
@@ -219,17 +227,20 @@ fn add_batch(
   area: Region,
   sizes: [GridSize],
   edit totals: [Size],
+  batch_work: Size = usual_batch_work,
 ) -> Size {
   proved require area.spans(sizes)
+  claim min(nudges.size, 1) <= result <= nudges.size
 
-  var gates = Circuit.new(area), wrong = List<Count>()
+  var gates = Circuit.new(area), wrong = List<Count>(), links = 0
   wrong.reserve(nudges.size)
   variants = Variants.new(formula, edit gates)
-  gate_limit = gates.entries.size + batch_gates_per_node * formula.nodes.size
+  work_limit = gates.footprint() + batch_work
   for nudge in nudges {
-    outcome = variants.nudged(formula, edit gates, nudge)
+    (outcome, followed) = variants.nudged(formula, edit gates, nudge)
     wrong.push(gates.count(mismatch(edit gates, outcome, puzzle)))
-    if gates.entries.size > gate_limit { break }
+    links += followed
+    if gates.footprint() + links > work_limit { break }
   }
 
   compiled = program.compile(gates, wrong.map(count => count.gate), sizes.size)

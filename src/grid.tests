@@ -163,10 +163,17 @@ test "an error past the last row or column isn't counted" {
   expect count_wrong(answer, :checkers, [19, 30]) == [0, 0]
 }
 
-fn expect_retyped_counts(text: Str, puzzle: Puzzle, sizes: [GridSize]) {
+fn expect_retyped_counts(
+  text: Str,
+  puzzle: Puzzle,
+  sizes: [GridSize],
+  batch_work: Size = usual_batch_work,
+) {
   formula = parse(text)
   nudges = nudging.all(formula)
-  for i, total in count_nudged(formula, nudges, puzzle, sizes) {
+  totals = count_nudged(formula, nudges, puzzle, sizes, batch_work)
+  expect totals.size == nudges.size
+  for i, total in totals {
     retyped = parse(nudges[i].applied_to(formula))
     expect total == sizes.sum(size => plain.count_wrong(retyped, puzzle, size))
   }
@@ -208,7 +215,40 @@ test "nudges to a long formula are counted over both of its regions" {
 test "nudges to a deep nest are counted in several batches" {
   var text = "r"
   for i in 0..60 { text = "(c < {i % 4}) - ({text}) / 2" }
-  expect_retyped_counts(text, :checkers, [3])
+  expect_retyped_counts(text, :checkers, [3], batch_work: 4000)
+}
+
+test "if the batches run out, the first nudges still get their whole counts" {
+  name = each("r", "n")
+  named = List.filled_by(14, i => "({name} == {15 - i % 2} && c == {i}) - ").join("")
+  formula = parse("{named}(r + c < n)")
+  (nudges, sizes): (List<Nudge>, List<GridSize>) = (nudging.all(formula), [14, 15, 16, 18])
+  totals = count_nudged(formula, nudges, :frame, sizes, batch_work: each(0, 30))
+  expect max_batches <= totals.size < nudges.size
+  expect totals == count_nudged(formula, nudges, :frame, sizes)[..totals.size]
+}
+
+// Each link is given a square's test, and ends by opening a group for the rest.
+fn memorized(sizes: [GridSize], link: fn(Text) -> Text) -> Formula {
+  var text = "", groups = 0
+  for size in sizes {
+    for at in 0..size * size {
+      text.add(link("n == {size} && r == {at / size} && c == {at % size}"))
+      groups += 1
+    }
+  }
+
+  parse("{text}0{")".repeat(groups)}")
+}
+
+test "the batches don't run out for an answer that memorizes squares, even in a nest" {
+  set_time_limit(120s)
+  joiner = each("? 1 :", "||", "+", "-")
+  for sizes in [List<GridSize>.filled(1, 12), List.filled_by(14, i => GridSize(i + 1))] {
+    formula = memorized(sizes, is_here => "({is_here}) {joiner} (")
+    nudges = nudging.all(formula)
+    expect count_nudged(formula, nudges, :czechia, [12]).size == nudges.size
+  }
 }
 
 test "nudges that each walk a long chain are counted in several batches" {

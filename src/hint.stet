@@ -65,6 +65,7 @@ pub fn find(answer: Formula, puzzle: Puzzle, verdict: Verdict, pictured_size: Gr
 
   listed = candidates.map(candidate => candidate.nudge)
   totals = grid.count_nudged(answer, listed, puzzle, puzzle.tested_sizes())
+  prove totals.size == listed.size  // The batches never run out for a shortlist.
   best = try totals.find_min_by(total => total)
   if totals[best] >= before.in_total { return none }
   retyped(answer, listed[best], puzzle, pictured_size, before)
@@ -92,13 +93,15 @@ const shortlist_size = 16
 
 data Candidate { nudge: Nudge, in_picture: Size }
 
-// Returns the nudges that do the most for the picture, from the best. Ties go to the earlier.
+// Returns the nudges that do the most for the picture, from the best. Ties go to the earlier. In a
+// very deep nest, only the first nudges are tried.
 fn shortlist(
   answer: Formula,
   puzzle: Puzzle,
   size: GridSize,
   wrong_before: Size,
 ) -> List<Candidate> {
+  claim result.size <= shortlist_size
   claim every candidate in result { candidate.in_picture < wrong_before }
 
   all = nudges.all(answer)

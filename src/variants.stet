@@ -74,12 +74,19 @@ fn is_associative(operator: Binary) -> Bool {
 
 pub fn Variants.unchanged(self, formula: Formula) -> Outcome { @outcomes[formula.root()] }
 
-pub fn Variants.nudged(self, formula: Formula, edit gates: Circuit, nudge: Nudge) -> Outcome {
+// Also returns how many links it followed, which in a deep nest can be one for each level.
+pub fn Variants.nudged(
+  self,
+  formula: Formula,
+  edit gates: Circuit,
+  nudge: Nudge,
+) -> (Outcome, Size) {
   claim gates.region == old gates.region
 
   var id = nudge.comparison, outcome = @nudged_comparison(formula, edit gates, nudge)
+  var followed: Size = 0
   while id != formula.root() {
-    if outcome == @outcomes[id] { return @unchanged(formula) }
+    if outcome == @outcomes[id] { return (@unchanged(formula), followed) }
     Link { above, route } = @links[id]
     (changed_id, changed) = (id, outcome)
     outcome = match route {
@@ -92,9 +99,10 @@ pub fn Variants.nudged(self, formula: Formula, edit gates: Circuit, nudge: Nudge
     }
 
     id = above
+    followed += 1
   }
 
-  outcome
+  (outcome, followed)
 }
 
 fn Variants.nudged_comparison(
