@@ -216,6 +216,14 @@ test "a syntax error is pointed at" with scenarios {
   expect_refused("draw (r", "paint: expected a )\n    (r\n      ^\n")
 }
 
+test "a color code in a formula doesn't reach the terminal" with scenarios {
+  expect_refused("draw 'r\u{1b}[8m'", "paint: expected an operator\n    r\u{fffd}[8m\n     ^\n")
+}
+
+test "a space that's refused isn't quoted as one that's allowed" with scenarios {
+  expect_refused("draw 'r\u{a0}+ c'", "paint: expected an operator\n    r\u{fffd}+ c\n     ^\n")
+}
+
 test "only the part of a long formula that's near the error is quoted" with scenarios {
   expect_refused(
     "draw {"1+".repeat(40)}x{"+2".repeat(40)}",
