@@ -25,6 +25,8 @@ src/language.txt, which `paint language` prints, has the rules for formulas and 
 - A value has to equal a color's number. It isn't reduced to fit the palette.
 - A decimal number is at most 2147483647, and a leading zero doesn't make it octal. A hex or binary
   one is any pattern of 32 bits, so `0xffffffff` is -1.
+- Only ASCII's spaces, tabs, line ends and form feeds count as spaces. An error shows any other
+  space, or a control character, as �.
 - If a square has several errors, the first from the left is reported, with operands before their
   operator.
 - The difference picture is at the size that was shown if that fails, and otherwise at the smallest

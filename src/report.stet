@@ -69,7 +69,11 @@ pub fn point_at(edit text: Text, source: Str, start: Size, end: Size) {
 const context_bytes = 30
 
 pub fn add_on_one_line(edit text: Text, source: Str) {
-  for char in source.chars {
-    text.push_char(if char.is_space() { ' ' } else { char })
-  }
+  for char in source.chars { text.push_char(as_quoted(char)) }
+}
+
+// Only a space that the parser skips may look like one.
+fn as_quoted(char: Char) -> Char {
+  if u8.of(Int(char)) is some(byte) and byte.is_space() { return ' ' }
+  if char.is_space() or char.is_unsafe_to_print() { '\u{fffd}' } else { char }
 }
