@@ -66,3 +66,14 @@ if [ "$code" != 1 ]; then
   echo "a deep nest of comparisons: expected exit code 1 within a minute, but got $code"
   exit 1
 fi
+
+# Whatever it was asked to print, it exits with 3 if that's lost.
+for arguments in list 'show poland' 'judge poland r*2/n' 'judge poland r' language 'draw r' \
+    help --help 'judge -h'; do
+  code=0
+  (set -f; exec "$PROGRAM" $arguments >&- 2> out) || code=$?
+  if [ "$code" != 3 ]; then
+    echo "$arguments: expected exit code 3 for lost output, but got $code"
+    exit 1
+  fi
+done
