@@ -76,22 +76,31 @@ fn usual_command() -> Command? {
   :judge(try Puzzle.from_name(name), cli.AnyText("{copy answer}"))
 }
 
+// Returns the program's exit code.
+fn print(reply: Reply) -> u8 {
+  io.with_stdout(add => add(reply.text)) catch e {
+    return io.report(exit_lost_output, "paint: output was lost: {e}")
+  }
+
+  reply.exit_code
+}
+
 fn main() -> u8 {
   // Unless the output is lost, a reply is printed as it is, and its code is the program's.
   claim every run(_, _) returned reply {
     result == exit_lost_output or (result == reply.exit_code and io.printed() == reply.text)
   }
 
-  command = usual_command() else (cli.read<Command>("paint") catch e { return cli.report(e) })
+  command = usual_command() else (cli.read<Command>("paint", prints_help: false) catch e {
+    if e.reason is not :help { return cli.report(e) }
+    return print(Reply { text: e.help.map(line => "{line.unquoted()}\n").join("") })
+  })
+
   has_color = terminal.palette(:output) is :ansi256 | :true_color
   reply = run(command, has_color) catch e {
     io.print_error("paint: {e.explanation}")
     return exit_bad_input
   }
 
-  io.with_stdout(add => add(reply.text)) catch e {
-    return io.report(exit_lost_output, "paint: output was lost: {e}")
-  }
-
-  reply.exit_code
+  print(reply)
 }
