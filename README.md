@@ -88,7 +88,8 @@ an error, or any value but its color in the target (`plain.is_wrong`).
   (`grid.count_wrong`). That covers the bounds, the rewrites, the regions, the reuse of memory, the
   SIMD loops, dividing by floats, the shells and the targets as bits.
 - (2) An answer is accepted exactly when no tested size has a wrong square (`judge.judge`). The reply
-  starts with "Accepted!" and the exit code is 0 exactly then, unless output is lost (main.stet).
+  starts with "Accepted!" and the exit code is 0 exactly then, unless output is lost. Every answer
+  that can be parsed gets a verdict, and any other exits with 2 (main.stet).
 - (3) What's in an unchosen branch of `? :`, `&&` or `||` makes no difference to the plain evaluator
   (`plain.unchosen_branch_is_ignored`), and so by (1) it makes none to a picture or a verdict.
 - (4) A hint's "before" counts are the answer's wrong squares, and its "after" counts are those of

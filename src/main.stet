@@ -45,8 +45,11 @@ fn run(command: Command, has_color: Bool) -> Reply {
   claim if command is :judge(puzzle, text) and succeeds {
     verdict = judge.judge(formula.parse(text.text()), puzzle)
     result.text.starts_with("Accepted!") == verdict.is_accepted()
-      and result.exit_code == if verdict.is_accepted() { 0 } else { exit_rejected }
+      and result.exit_code == if verdict.is_accepted() { 0 } else { 1 }
   }
+
+  // Every answer that can be parsed gets a verdict.
+  claim if command is :judge(_, text) and formula.parse(text.text()) returns _ { succeeds }
 
   match command {
     :list => Reply { text: report.puzzle_list() }
@@ -86,9 +89,17 @@ fn print(reply: Reply) -> u8 {
 }
 
 fn main() -> u8 {
+  // A command that can be read is run. The codes are written out, since README.md promises them.
+  claim run called or cli.read failed _
+  claim if run failed _ { result == 2 }
+
   // Unless the output is lost, a reply is printed as it is, and its code is the program's.
   claim every run(_, _) returned reply {
-    result == exit_lost_output or (result == reply.exit_code and io.printed() == reply.text)
+    if io.with_stdout failed _ {
+      result == 3
+    } else {
+      result == reply.exit_code and io.printed() == reply.text
+    }
   }
 
   command = usual_command() else (cli.read<Command>("paint", prints_help: false) catch e {
