@@ -1,3 +1,5 @@
+import ./samples
+
 fn Formula.grouped(self, id: NodeId) -> Text {
   match @nodes[id] {
     :number(value) => "{value}"
@@ -51,6 +53,37 @@ test "every pair of operators groups as language.txt says" {
         expect found == "(r {a} (c {b} n))"
       }
     }
+  }
+}
+
+// Writes a node with only the parentheses that language.txt calls for, where an operator has to be
+// at this level or a tighter one. A choice is at level -1.
+fn Formula.bare(self, id: NodeId, loosest: Int) -> Text {
+  (level, text): (Int, Text) = match @nodes[id] {
+    :number(value) if value < 0 => return "0x{u32.wrap(value).hex(8)}"
+    :number(_) | :row | :column | :size => return @grouped(id)
+    :unary(:absolute, operand) => return "abs({@bare(operand, -1)})"
+    :unary(:negate, operand) => return "-{@bare(operand, levels.size)}"
+    :unary(:invert, operand) => return "~{@bare(operand, levels.size)}"
+    :unary(:logical_not, operand) => return "!{@bare(operand, levels.size)}"
+    :binary(function, left, right) if function.is_function() =>
+      return "{function.symbol}({@bare(left, -1)},{@bare(right, -1)})"
+    :binary(operator, left, right) => {
+      own = level_of(operator.symbol)
+      first = @bare(left, if own == level_of("==") { own + 1 } else { own })
+      (own, "{first}{operator.symbol}{@bare(right, own + 1)}")
+    }
+    :choice(condition, then, otherwise) =>
+      (-1, "{@bare(condition, 0)}?{@bare(then, -1)}:{@bare(otherwise, -1)}")
+  }
+
+  if level < loosest { "({text})" } else { text }
+}
+
+test "a formula reads the same without its spaces and its needless parentheses" (depth: u8) {
+  for text in [samples.any_formula(1 + depth % 6), samples.any_chain(depth % 3)] {
+    formula = parse(text)
+    expect parse(formula.bare(formula.root(), -1)).nodes == formula.nodes
   }
 }
 
