@@ -48,8 +48,8 @@ fn run(command: Command, has_color: Bool) -> Reply {
       and result.exit_code == if verdict.is_accepted() { 0 } else { 1 }
   }
 
-  // Every answer that can be parsed gets a verdict.
-  claim if command is :judge(_, text) and formula.parse(text.text()) returns _ { succeeds }
+  // An answer gets a verdict exactly when it can be parsed.
+  claim if command is :judge(_, text) { succeeds == (formula.parse(text.text()) returns _) }
 
   match command {
     :list => Reply { text: report.puzzle_list() }
