@@ -8,7 +8,15 @@ SPEC.md is a brief, so these were decided here. The owner may want them otherwis
   it has a middle square. So "the smallest failing size" has no untested size below it that the
   puzzle allows.
 - **Which mismatches must a hint reduce?** Both those in the difference picture that the player is
-  looking at, and the total over all tested sizes. Some other size may still get worse.
+  looking at, and the total over all tested sizes. Some other size may still get worse, even one
+  that passed: for scotland, `r+c<=n` is told to try `r+c<n`, and then first fails at size 2, not 3.
+  The alternative is to give no hint there.
+- **Should `paint judge PUZZLE -h` exit with 0?** It does, as any request for help does. So a script
+  that passes a student's answer without `--` before it would take `-h` for an accepted answer. The
+  alternative is to read whatever follows the puzzle as a formula.
+- **How long may one answer take?** There's no limit. The longest that fit in an argument can take
+  tens of seconds, if they're all arithmetic that mixes `r`, `c` and `n`. The alternative is to
+  refuse an answer over some length.
 - **Is `r & 1 == 0` read as in C?** No. Bit operators bind tighter than comparisons, as in Python
   and Rust, because C's order is a trap for students.
 

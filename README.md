@@ -48,7 +48,9 @@ Length: 12 characters. Par is 14.
 ```
 
 Pictures are in color on a terminal with 256 colors, unless `NO_COLOR` is set. The exit code is 1 for
-a rejected answer, 2 for a command or a formula that can't be read, and 3 if output was lost.
+a rejected answer, 2 for a command or a formula that can't be read, and 3 if output was lost, or
+141 if that was to a closed pipe. A script that grades answers should run
+`paint judge PUZZLE -- "$answer"`, since otherwise the answer `-h` prints the help and exits with 0.
 
 ## How it works
 | In src/ | What it has |
@@ -96,7 +98,8 @@ an error, or any value but its color in the target (`plain.is_wrong`).
   its text once that's parsed (`hint.find`). No other hint is shown (`feedback.for_verdict`).
 - (5) The size in the first line of a rejection is tested and has a wrong square, and no smaller
   tested size has one (`judge.judge`, `feedback.for_verdict`).
-- The target that's shown has the colors that an answer is judged by (`Puzzle.target`).
+- The target that's shown has the colors that an answer is judged by (`Puzzle.target`). Drawing it,
+  like any other picture, is only tested.
 
 **Checked on every call:**
 - (4) That a hint has fewer wrong squares, both in the picture and in total. Its text is parsed and
@@ -107,7 +110,8 @@ an error, or any value but its color in the target (`plain.is_wrong`).
 - They're about runs that finish. That the program doesn't panic or hang is only tested, on generated
   formulas at a real verdict's sizes, and on the longest that fit in an argument. So is the time,
   on deep nests of every operator.
-- They start from the parsed formula. The parser is tested, on every pair of operators among others.
+- They start from the parsed formula. The parser is tested, on every pair of operators and on
+  generated formulas.
 - They take three things as definitions: the plain evaluator's operators, each picture's colors
   (`Puzzle.color_at`), and which sizes a puzzle is tested at. Those are tested against answers worked
   by hand, and each target against two different formulas at every tested size.
