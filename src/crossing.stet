@@ -186,7 +186,6 @@ inline fn cross_run(
   claim if is_ready { work.is_done_before(end, truths, area, numbers) }
 
   for band in 0..Int(area.bands) {
-    invariant only_differ_within(truths, old truths, area.out, area.end())
     invariant if is_ready {
       work.fills(truths, area, numbers, (b, w) => w < first_word or b < band and w < end)
     }

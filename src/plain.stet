@@ -83,7 +83,6 @@ pub proof fn count_finds_wrong_square(formula: Formula, puzzle: Puzzle, size: Gr
     any column in 0..size { is_wrong(formula, puzzle, row, column, size) }
   }
 
-  unfold wrong_in_rows(formula, puzzle, 0, size, size)
   prove every row in 0..size {
     every column in 0..size {
       if is_wrong(formula, puzzle, row, column, size) { wrong_squares(formula, puzzle, size) > 0 }
@@ -91,11 +90,6 @@ pub proof fn count_finds_wrong_square(formula: Formula, puzzle: Puzzle, size: Gr
   } by {
     prove range_list(0, size)[column] == column
     prove range_list(0, size).count(c => is_wrong(formula, puzzle, row, c, size)) > 0
-    sum_without(
-      range_list(0, size),
-      row,
-      r => range_list(0, size).count(c => is_wrong(formula, puzzle, r, c, size)),
-    )
   }
 }
 

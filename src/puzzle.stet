@@ -219,6 +219,8 @@ fn spiral(size: GridSize) -> List<u8> {
   while length > 0 {
     invariant leg >= 0 and length == leg_length(leg, size)
     invariant at == walked(leg, 0, size).0 * size + walked(leg, 0, size).1
+
+    // The black squares are those of the legs so far.
     invariant has_colors(colors, size, (r, c, color) => color == Int(is_walked(r, c, leg, 0, size)))
 
     for step in 0..length {
@@ -233,7 +235,6 @@ fn spiral(size: GridSize) -> List<u8> {
       spec next = walked(leg, step + 1, size)
       proof square_is_unique(next.0, next.1, size)
       at += strides[leg % 4]
-      prove at == next.0 * size + next.1
       colors[at] = 1
     }
 

@@ -206,6 +206,8 @@ pub inline fn Extent.compute(self, edit numbers: [Line], out: Slot, work: Arithm
     }
     :rows | :columns => {
       run = Run { out: out.at, count: @lines(out.shape), is_by_square: false }
+
+      // The right operand is read in the same way as the left.
       proof if is_ready { line_is_read(self, out, work.right, run, numbers) }
 
       lines.compute(edit numbers, run, work)

@@ -56,6 +56,7 @@ proof fn quotients_hold(a: Bounds, b: Bounds, x: i32, y: i32) {
   claim quotients(a, b).0 <= quotient <= quotients(a, b).1
 
   if b.low >= 0 and y > 0 {
+    // The quotient is between those of the dividend's two ends.
     quotient_rises(a.low, x, y)
     quotient_rises(x, a.high, y)
     quotient_shrinks(a.low, max(b.low, 1), y)
