@@ -1,35 +1,35 @@
 # Notes
 
 ## Open questions
-SPEC.md is a brief, so these were decided here. The owner may want them otherwise.
-- **What does overflow do?** Numbers have 32 bits and wrap. Only a division by zero, or a shift by
-  a count outside 0 to 31, is an error.
-- **Which sizes are hidden?** Every size up to 256 that suits the picture, such as every odd one if
-  it has a middle square. So "the smallest failing size" has no untested size below it that the
-  puzzle allows.
-- **Which mismatches must a hint reduce?** Both those in the difference picture that the player is
-  looking at, and the total over all tested sizes. Some other size may still get worse, even one
-  that passed: for scotland, `r+c<=n` is told to try `r+c<n`, and then first fails at size 2, not 3.
-  The alternative is to give no hint there.
-- **Should `paint judge PUZZLE -h` exit with 0?** It does, as any request for help does. So a script
-  that passes a student's answer without `--` before it would take `-h` for an accepted answer. The
-  alternative is to read whatever follows the puzzle as a formula.
-- **How long may one answer take?** There's no limit. The longest that fit in an argument can take
-  tens of seconds, if they're all arithmetic that mixes `r`, `c` and `n`. The alternative is to
-  refuse an answer over some length.
-- **Is `r & 1 == 0` read as in C?** No. Bit operators bind tighter than comparisons, as in Python
-  and Rust, because C's order is a trap for students.
+There are none.
 
 ## Rules that must always hold
+The first six hold for a teacher's puzzle just as for the twelve.
 1. Every square gets exactly what a plain evaluator would give it, including on overflow.
 2. My answer is accepted if it matches at every tested size, and only then.
 3. An error in a branch that wasn't chosen never fails my answer.
 4. If I type in a hinted change, I really get fewer mismatches.
 5. The size that I'm told is the smallest failing one does fail, and no smaller tested size does.
 6. Every puzzle can be solved, in as few characters as its par says.
+7. An answer to a puzzle that I made is accepted exactly when it paints what my formula paints at
+   every tested size. So my own formula is always accepted, right on par.
+8. The file tells nothing of my formula but its pictures and its length. Two formulas that agree in
+   those, given the same options, make the same bytes.
+9. A file that's missing, isn't a puzzle, was cut short or added to, or has any one byte changed gets
+   no picture and no verdict. No file may crash the program, or get its control characters printed.
+10. `make` never changes a file that exists. If it refuses, or can't write its file, it prints
+    nothing on standard output and leaves no new file.
 
 ## Other rules
 src/language.txt, which `paint language` prints, has the rules for formulas and for the score.
+- Numbers have 32 bits and wrap. Only a division by zero, or a shift by a count outside 0 to 31, is
+  an error.
+- Bit operators bind tighter than comparisons, as in Python and Rust, so `r & 1 == 0` isn't read as
+  in C.
+- A puzzle is tested at every size up to 256 that suits it, such as every odd one if it has a middle
+  square. So the smallest failing size has no untested size below it that the puzzle allows.
+- There's no limit on an answer's length, or on the time that it takes.
+- `paint judge PUZZLE -h` prints the help and exits with 0, as any request for help does.
 - A value has to equal a color's number. It isn't reduced to fit the palette.
 - A decimal number is at most 2147483647, and a leading zero doesn't make it octal. A hex or binary
   one is any pattern of 32 bits, so `0xffffffff` is -1.
@@ -39,9 +39,19 @@ src/language.txt, which `paint language` prints, has the rules for formulas and 
   operator.
 - The difference picture is at the size that was shown if that fails, and otherwise at the smallest
   failing size. Above 12 by 12, it's cropped around the first wrong square.
+- A hint has to reduce both the mismatches in the difference picture and the total over all tested
+  sizes. Some other size may still get worse, even one that passed: for scotland, `r+c<=n` is told
+  to try `r+c<n`, and then first fails at size 2, not 3.
 - A hint moves one comparison by one. Of the 16 such edits that do the most for the picture, it's the
   one that leaves the fewest wrong squares in total. If none helps both, there's no hint.
 - The search for a hint goes from the left, and stops after a fixed amount of work. So in an answer
   that's nested many hundreds deep, it may miss a later comparison. The verdict is never cut short.
 - `draw` has four colors, and takes the same sizes as the judge, 1 to 256.
-- Nothing is saved between runs.
+- Nothing is saved between runs, but for the file that `make` writes. That has at most 2,000,000
+  bytes, and a typical answer to it is judged and hinted in under a tenth of a second.
+- `make` names the first square, row by row, of the smallest tested size at which its formula has an
+  error or gives no color. A color that the formula never gives is allowed, and is in the key.
+- In a description, the line and paragraph separators, the marks that change the direction of text
+  and bytes that aren't UTF-8 all count as control characters. Unicode's spaces count as blank.
+- `--colors` takes names in lower case, with no spaces.
+- If `make` has written its file and then loses its output, it exits with 3 and the file stays.
