@@ -54,7 +54,7 @@ pub type Gate =
   | nowhere
   | compare(Test, Number, Number)
   | blend(Truth, Truth, Truth)  // Like select, for truths. Only the last may be flipped.
-  | target(Puzzle, Plane)
+  | target(Plane)               // A bit of the square's color in the circuit's puzzle.
   | count(Truth, Truth, Truth)  // Counts the squares of a grid where this blend is true.
 
 pub inline fn Gate.is_number(self) -> Bool {
@@ -62,7 +62,7 @@ pub inline fn Gate.is_number(self) -> Bool {
 }
 
 pub inline fn Gate.is_truth(self) -> Bool {
-  self is :nowhere | :compare(_, _, _) | :blend(_, _, _) | :target(_, _)
+  self is :nowhere | :compare(_, _, _) | :blend(_, _, _) | :target(_)
 }
 
 // What a gate's result depends on, as a set of these bits.
@@ -88,13 +88,14 @@ pub inline fn Entry.is_sized(self) -> Bool { @varies & by_size != 0 }
 // It's only right for the squares in its region.
 pub type Circuit {
   pub readonly region: Region,
+  pub readonly puzzle: Puzzle?,  // One that only paints a formula has none.
   pub readonly entries: List<Entry>,
   index: List<GateId>,  // A hash table. Gate 0 isn't in it, so 0 marks a gap.
   compared: Map<(Test, Number, Number), Truth> = Map(),  // Only for long chains of choices.
 }
   claim @entries.size >= 3 and @entries[0].gate is :nowhere
   claim @entries[1].gate == :constant(0) and @entries[2].gate == :constant(1)
-  claim every id in 0..@entries.size { is_well_formed(@entries, @region, id) }
+  claim every id in 0..@entries.size { is_well_formed(@entries, @region, @puzzle, id) }
   claim every trace: Trace {
     if is_run_of(@entries, @region, trace) { is_bounded(@entries, trace) }
   }
@@ -107,11 +108,12 @@ pub type Circuit {
   }
   claim every method { @extends(old self) }
 
-pub fn Circuit.new(region: Region) -> Circuit {
-  claim result.region == region
+pub fn Circuit.new(region: Region, puzzle: Puzzle? = none) -> Circuit {
+  claim result.region == region and identical(result.puzzle, puzzle)
 
   var circuit = Circuit {
     region,
+    puzzle,
     entries: [Entry { gate: :nowhere, varies: 0 }, constant_entry(0), constant_entry(1)],
     index: [],
   }
@@ -323,13 +325,14 @@ pub fn Circuit.differ(edit self, a: Truth, b: Truth) -> Truth {
   @blend(a, b.flipped(), b)
 }
 
-pub fn Circuit.target(edit self, puzzle: Puzzle, plane: Plane) -> Truth {
+pub fn Circuit.target(edit self, plane: Plane) -> Truth {
   claim every trace: Trace {
-    if @admits(trace) { trace.holds(result) == trace.is_lit(puzzle, plane) }
+    if @admits(trace) { trace.holds(result) == trace.is_lit(plane) }
   }
 
+  puzzle = @puzzle else panic("only a circuit for a puzzle has a target")
   varies = stencil.varies(puzzle, plane) & (by_square | by_grid(@region))
-  truth_of(@add(Entry { gate: :target(puzzle, plane), varies }))
+  truth_of(@add(Entry { gate: :target(plane), varies }))
 }
 
 // If it's flipped, the gate counts all of the other squares.
@@ -360,7 +363,8 @@ fn by_grid(region: Region) -> Varies {
 fn Circuit.varies(self, number: Number) -> Varies { @entry(number).varies }
 
 fn Circuit.number(edit self, gate: Gate, varies: Varies, within: Bounds) -> Number {
-  proved require gate.only_reads_before(@entries.size), varies == varies_of(@entries, @region, gate)
+  proved require gate.only_reads_before(@entries.size),
+    varies == varies_of(@entries, @region, @puzzle, gate)
   proved require every trace: Trace {
     if @admits(trace) { within.has(trace.output(gate)) }
   }
@@ -376,7 +380,7 @@ fn Circuit.number(edit self, gate: Gate, varies: Varies, within: Bounds) -> Numb
 inline fn Circuit.add(edit self, entry: Entry) -> GateId {
   proved require entry.gate.only_reads_before(@entries.size)
   claim @entries.get(result)?.gate == entry.gate
-  proved require entry.varies == varies_of(@entries, @region, entry.gate)
+  proved require entry.varies == varies_of(@entries, @region, @puzzle, entry.gate)
   proved require every trace: Trace {
     if @admits(trace) { entry.bounds.has(trace.output(entry.gate)) }
   }
@@ -412,7 +416,7 @@ pub inline fn reads_right_kinds(entries: [Entry], gate: Gate) -> Bool {
       and entries[c.gate()].gate.is_truth()
       and not a.is_flipped()
       and not b.is_flipped()
-    :constant(_) | :size | :row | :column | :nowhere | :target(_, _) => true
+    :constant(_) | :size | :row | :column | :nowhere | :target(_) => true
   }
 }
 
@@ -441,7 +445,7 @@ inline fn hash(gate: Gate) -> Size {
     :compare(test, left, right) => (GateId(left), u32(Int(test)), GateId(right))
     :blend(condition, then, otherwise) | :count(condition, then, otherwise) =>
       (then.code, otherwise.code, condition.code)
-    :target(_, plane) => (0, 0, u32(Int(plane)))
+    :target(plane) => (0, 0, u32(Int(plane)))
   }
 
   mixed = u64(a) *% 0x9e37_79b9_7f4a_7c15

@@ -146,7 +146,7 @@ fn count_in_region(
     result[at] == wrong_in_rows(formula, puzzle, area.top, min(size, area.bottom), size)
   }
 
-  var gates = Circuit.new(area)
+  var gates = Circuit.new(area, puzzle)
   outcome = lowering.lower(formula, edit gates)[formula.root()]
   wrong = gates.count(mismatch(edit gates, outcome, puzzle))
 
@@ -232,7 +232,7 @@ fn add_batch(
   proved require area.spans(sizes)
   claim min(nudges.size, 1) <= result <= nudges.size
 
-  var gates = Circuit.new(area), wrong = List<Count>(), links = 0
+  var gates = Circuit.new(area, puzzle), wrong = List<Count>(), links = 0
   wrong.reserve(nudges.size)
   variants = Variants.new(formula, edit gates)
   work_limit = gates.footprint() + batch_work
@@ -257,6 +257,7 @@ fn add_batch(
 
 // Returns where an outcome isn't the target's color.
 fn mismatch(edit gates: Circuit, outcome: Outcome, puzzle: Puzzle) -> Truth {
+  proved require identical(gates.puzzle, some(puzzle))
   claim gates.extends(old gates)
   claim every trace: Trace {
     if gates.admits(trace) {
@@ -282,9 +283,9 @@ fn mismatch(edit gates: Circuit, outcome: Outcome, puzzle: Puzzle) -> Truth {
   }
 
   proof planes_give_color(puzzle)
-  low = gates.target(puzzle, :low)
+  low = gates.target(:low)
   first_two = gates.blend(low, misses[1], misses[0])
   if colors == 2 { return first_two }
   others = if colors == 3 { misses[2] } else { gates.blend(low, misses[3], misses[2]) }
-  gates.blend(gates.target(puzzle, :high), others, first_two)
+  gates.blend(gates.target(:high), others, first_two)
 }

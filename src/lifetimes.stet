@@ -9,7 +9,7 @@ pub spec fn reads(gate: Gate, id: Int) -> Bool {
     :arithmetic(_, a, b) | :compare(_, a, b) => id == GateId(a) or id == GateId(b)
     :select(condition, a, b) => id == condition.gate() or id == GateId(a) or id == GateId(b)
     :blend(a, b, c) | :count(a, b, c) => id == a.gate() or id == b.gate() or id == c.gate()
-    :constant(_) | :size | :row | :column | :nowhere | :target(_, _) => false
+    :constant(_) | :size | :row | :column | :nowhere | :target(_) => false
   }
 }
 
@@ -162,7 +162,7 @@ pub spec fn Placement.is_step(self, step: Step) -> Bool {
   out == @start(gate) and shape == @shape(gate) and match (work, @entry(gate).gate) {
     (:constant(found), :constant(value)) => found == value
     (:size, :size) | (:count_up, :row | :column) | (:nowhere, :nowhere) => true
-    (:target(a, b), :target(puzzle, plane)) => a == puzzle and b == plane
+    (:target(found), :target(plane)) => found == plane
     (:compute(found), :arithmetic(operation, a, b)) => found.operation == operation
       and @is_operand(found.left, a, shape)
       and @is_operand(found.right, b, shape)
@@ -220,6 +220,7 @@ pub spec fn Placement.skips(self, is_sized: Bool, start: Int, end: Int) -> Bool 
 pub spec fn Program.is_sound(self) -> Bool {
   gates = @placement.gates
   @region == gates.region
+    and identical(@puzzle, gates.puzzle)
     and @placement.is_sound()
     and @placement.are_steps_before(@once, false, gates.entries.size)
     and @placement.are_steps_before(@each_size, true, gates.entries.size)

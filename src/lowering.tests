@@ -23,7 +23,7 @@ fn results_at(gates: Circuit, row: i32, column: i32, size: i32) -> List<i32> {
       :column => column
       :arithmetic(operation, a, b) => operation.apply(results[GateId(a)], results[GateId(b)])
       :select(condition, a, b) => results[GateId(if holds(results, condition) { a } else { b })]
-      :nowhere | :target(_, _) | :count(_, _, _) => 0
+      :nowhere | :target(_) | :count(_, _, _) => 0
       :compare(:less, a, b) => i32(results[GateId(a)] < results[GateId(b)])
       :compare(:equal, a, b) => i32(results[GateId(a)] == results[GateId(b)])
       :blend(condition, a, b) => i32(holds(results, if holds(results, condition) { a } else { b }))

@@ -7,6 +7,7 @@ import ./circuit { Circuit, GateId, Trace }
 import ./lines { Block, Line, block_size, only_differ_within }
 import ./plain
 import ./program { Placement, Program, Step, next_gate }
+import ./puzzle { Puzzle }
 import ./square { GridSize, max_size }
 import ./steps { Extent, Slot, Spot }
 import ./stencil { Canvas, Tile }
@@ -208,6 +209,7 @@ pub fn Machine.run(edit self, compiled: Program, is_sized: Bool, tile: Tile) {
     work,
     Extent { rows, columns: tile.size, layout },
     tile.top,
+    compiled.puzzle,
     proof_only(pass),
     edit @numbers,
     edit @truths,
@@ -219,6 +221,7 @@ simd fn run(
   work: [Step],
   extent: Extent,
   top: u8,
+  puzzle: Puzzle?,
   pass: ProofOnly<Pass>,
   edit numbers: [Line],
   edit truths: [Block],
@@ -227,7 +230,7 @@ simd fn run(
   spec end = pass.gates().entries.size
   proved require pass.is_run_by(extent, top),
     pass.placement.are_steps_before(work, pass.is_sized, end)
-  proved require pass.has_live(0, numbers, truths)
+  proved require pass.has_live(0, numbers, truths), identical(puzzle, pass.gates().puzzle)
   claim pass.has_live(end, numbers, truths) and pass.has_counted(0, end, counts, old counts)
 
   simd512.enable()
@@ -245,7 +248,7 @@ simd fn run(
       counts,
       old counts,
     )
-    run_step(step, extent, top, pass, edit numbers, edit truths, edit counts)
+    run_step(step, extent, top, puzzle, pass, edit numbers, edit truths, edit counts)
   }
 }
 
@@ -253,6 +256,7 @@ inline fn run_step(
   step: Step,
   extent: Extent,
   top: u8,
+  puzzle: Puzzle?,
   pass: ProofOnly<Pass>,
   edit numbers: [Line],
   edit truths: [Block],
@@ -260,6 +264,7 @@ inline fn run_step(
 ) {
   spec id = step.gate
   proved require pass.is_run_by(extent, top), pass.is_ready_for(step, numbers, truths)
+  proved require identical(puzzle, pass.gates().puzzle)
   claim pass.has_live(id + 1, numbers, truths) and pass.has_counted(id, id + 1, counts, old counts)
 
   proof operands_are_ready(pass, extent, step, numbers, truths)
@@ -299,9 +304,9 @@ inline fn run_step(
       extent.blend(edit truths, out, work)
       prove pass.has_written_truth(id, truths, old truths)
     }
-    :target(puzzle, plane) => {
+    :target(plane) => {
       canvas = Canvas {
-        puzzle,
+        puzzle: puzzle else panic("only a program for a puzzle has a target"),
         plane,
         tile: Tile { size: extent.columns, top },
         area: extent.area(out),

@@ -29,7 +29,7 @@ pub type Work =
   | compare(Comparison)
   | cross(Crossing)
   | blend(Blend)
-  | target(Puzzle, Plane)
+  | target(Plane)
   | count(Blend)
 
 // It writes to the numbers, the truths or the counts, as its work says.
@@ -61,6 +61,7 @@ pub data Placement {
 
 pub data Program {
   region: Region,
+  puzzle: Puzzle?,
   placement: Placement,
   once: List<Step>,
   each_size: List<Step>,
@@ -83,7 +84,7 @@ pub type ByStore = [u32; store_count]
 pub fn store_for(entry: Entry) -> Store {
   match entry.gate {
     :count(_, _, _) => count_store
-    :nowhere | :compare(_, _, _) | :blend(_, _, _) | :target(_, _) =>
+    :nowhere | :compare(_, _, _) | :blend(_, _, _) | :target(_) =>
       first_truth_store + (entry.varies & by_square)
     else => entry.varies & by_square
   }
@@ -122,7 +123,7 @@ inline fn operands_of(gate: Gate) -> Operands {
     :select(condition, then, otherwise) => (condition.gate(), GateId(then), GateId(otherwise))
     :blend(condition, then, otherwise) | :count(condition, then, otherwise) =>
       (condition.gate(), then.gate(), otherwise.gate())
-    :constant(_) | :size | :row | :column | :nowhere | :target(_, _) => return Operands {
+    :constant(_) | :size | :row | :column | :nowhere | :target(_) => return Operands {
       ids: [0; 3],
       count: 0,
     }
@@ -157,6 +158,7 @@ pub fn compile(gates: Circuit, wanted: [GateId], size_count: Size) -> Program {
   last_truth = count_store - 1
   Program {
     region: gates.region,
+    puzzle: gates.puzzle,
     placement,
     once,
     each_size,
@@ -415,7 +417,7 @@ fn Placement.work_for(self, entry: Entry, shape: Shape, gates: Circuit) -> Work 
     :size => :size
     :row | :column => :count_up
     :nowhere => :nowhere
-    :target(puzzle, plane) => :target(puzzle, plane)
+    :target(plane) => :target(plane)
     :arithmetic(operation, a, b) => :compute(Arithmetic {
       operation,
       left: @operand(a, shape, gates),

@@ -1,12 +1,12 @@
 // What a circuit's gates mean, which is what the claims about circuits are stated in.
 //
-// A *trace* is a square, and a number for each gate. A circuit *admits* the trace if those are the
-// numbers that its gates give there. Adding a gate only narrows what's admitted, so whatever has
-// been proved of the earlier gates stays true.
+// A *trace* is a square of a puzzle, and a number for each gate. A circuit *admits* the trace if
+// those are the numbers that its gates give there. Adding a gate only narrows what's admitted, so
+// whatever has been proved of the earlier gates stays true.
 part of circuit
 
 // A truth's gate gives 1 or 0.
-pub spec data Trace { place: Place, values: List<i32> }
+pub spec data Trace { puzzle: Puzzle?, place: Place, values: List<i32> }
 
 pub spec fn Trace.at(self, id: Int) -> i32 {
   opaque
@@ -31,8 +31,9 @@ pub spec fn Trace.selected(self, condition: Truth, then: Number, otherwise: Numb
   if @holds(condition) { @of(then) } else { @of(otherwise) }
 }
 
-pub spec fn Trace.is_lit(self, puzzle: Puzzle, plane: Plane) -> Bool {
+pub spec fn Trace.is_lit(self, plane: Plane) -> Bool {
   opaque
+  puzzle = @puzzle else return false
   Place { row, column, size } = @place
   0 <= row < size <= 256 and 0 <= column < size and stencil.is_lit(puzzle, plane, row, column, size)
 }
@@ -50,11 +51,13 @@ pub spec fn Trace.output(self, gate: Gate) -> i32 {
     :compare(test, a, b) => i32(@passes(test, a, b))
     :blend(condition, then, otherwise) | :count(condition, then, otherwise) =>
       i32(@blended(condition, then, otherwise))
-    :target(puzzle, plane) => i32(@is_lit(puzzle, plane))
+    :target(plane) => i32(@is_lit(plane))
   }
 }
 
-pub spec fn Circuit.admits(self, trace: Trace) -> Bool { is_run_of(@entries, @region, trace) }
+pub spec fn Circuit.admits(self, trace: Trace) -> Bool {
+  identical(trace.puzzle, @puzzle) and is_run_of(@entries, @region, trace)
+}
 
 spec fn is_run_of(entries: [Entry], region: Region, trace: Trace) -> Bool {
   opaque
@@ -63,9 +66,12 @@ spec fn is_run_of(entries: [Entry], region: Region, trace: Trace) -> Bool {
 }
 
 pub spec fn Circuit.extends(self, earlier: Circuit) -> Bool {
-  @region == earlier.region and @entries.size >= earlier.entries.size and every trace: Trace {
-    if @admits(trace) { earlier.admits(trace) }
-  }
+  @region == earlier.region
+    and identical(@puzzle, earlier.puzzle)
+    and @entries.size >= earlier.entries.size
+    and every trace: Trace {
+      if @admits(trace) { earlier.admits(trace) }
+    }
 }
 
 // A division by zero may give any number, since lowering.stet makes its square an error.
@@ -122,12 +128,12 @@ pub spec fn Gate.only_reads_before(self, id: Int) -> Bool {
     :arithmetic(_, a, b) | :compare(_, a, b) => GateId(a) < id and GateId(b) < id
     :select(condition, a, b) => condition.gate() < id and GateId(a) < id and GateId(b) < id
     :blend(a, b, c) | :count(a, b, c) => a.gate() < id and b.gate() < id and c.gate() < id
-    :constant(_) | :size | :row | :column | :nowhere | :target(_, _) => true
+    :constant(_) | :size | :row | :column | :nowhere | :target(_) => true
   }
 }
 
 // What a gate has to be marked as varying by, which decides how often it's run and where it's kept.
-pub spec fn varies_of(entries: [Entry], region: Region, gate: Gate) -> Varies {
+pub spec fn varies_of(entries: [Entry], region: Region, puzzle: Puzzle?, gate: Gate) -> Varies {
   require gate.only_reads_before(entries.size)
 
   match gate {
@@ -145,16 +151,20 @@ pub spec fn varies_of(entries: [Entry], region: Region, gate: Gate) -> Varies {
       | entries[b.gate()].varies
       | entries[c.gate()].varies
       | by_grid(region)
-    :target(puzzle, plane) => stencil.varies(puzzle, plane) & (by_square | by_grid(region))
+    :target(plane) => if puzzle is some(target) {
+      stencil.varies(target, plane) & (by_square | by_grid(region))
+    } else {
+      0
+    }
   }
 }
 
-pub spec fn is_well_formed(entries: [Entry], region: Region, id: Int) -> Bool {
+pub spec fn is_well_formed(entries: [Entry], region: Region, puzzle: Puzzle?, id: Int) -> Bool {
   opaque
   entry = entries.get(id) else return false
   entry.gate.only_reads_before(id)
     and reads_right_kinds(entries, entry.gate)
-    and entry.varies == varies_of(entries, region, entry.gate)
+    and entry.varies == varies_of(entries, region, puzzle, entry.gate)
     and entry.varies <= by_square | by_grid(region)
 }
 
@@ -162,12 +172,12 @@ pub spec fn is_well_formed(entries: [Entry], region: Region, id: Int) -> Bool {
 pub spec fn Circuit.trace_at(self, place: Place) -> Trace {
   opaque
 
-  claim result.place == place
+  claim result.place == place and identical(result.puzzle, @puzzle)
   claim if @region.has(place) { @admits(result) }
 
   proof first_gates_are_traced(self, place, @entries.size)
 
-  Trace { place, values: values_at(@entries, place, @entries.size) }
+  Trace { puzzle: @puzzle, place, values: values_at(@entries, @puzzle, place, @entries.size) }
 }
 
 pub spec fn Circuit.is_true(self, id: Int, row: Int, column: Int, size: Int) -> Bool {
@@ -180,14 +190,14 @@ pub spec fn Circuit.count_in(self, id: Int, top: Int, bottom: Int, size: Int) ->
   square.count_squares(top, bottom, size, (row, column) => @is_true(id, row, column, size))
 }
 
-spec fn values_at(entries: [Entry], place: Place, count: Int) -> [i32] {
+spec fn values_at(entries: [Entry], puzzle: Puzzle?, place: Place, count: Int) -> [i32] {
   require 0 <= count <= entries.size
   claim result.size == count
   decreases count
 
   if count == 0 { return [] }
-  values = values_at(entries, place, count - 1)
-  values + [Trace { place, values }.output(entries[count - 1].gate)]
+  values = values_at(entries, puzzle, place, count - 1)
+  values + [Trace { puzzle, place, values }.output(entries[count - 1].gate)]
 }
 
 spec fn is_bounded(entries: [Entry], trace: Trace) -> Bool {

@@ -14,10 +14,10 @@ spec fn color_in(trace: Trace, puzzle: Puzzle) -> i32 {
 proof fn planes_give_color(picture: Puzzle) {
   claim picture.palette().size >= 2
   claim every trace: Trace {
-    if is_in_grid(trace.place) {
+    if is_in_grid(trace.place) and identical(trace.puzzle, some(picture)) {
       color = color_in(trace, picture)
       0 <= color < picture.palette().size
-        and color == Int(trace.is_lit(picture, :low)) + 2 * Int(trace.is_lit(picture, :high))
+        and color == Int(trace.is_lit(:low)) + 2 * Int(trace.is_lit(:high))
     }
   }
 }

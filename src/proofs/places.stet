@@ -29,7 +29,7 @@ pub proof fn operands_vary_less(gates: Circuit, id: Int) {
     }
   }
 
-  prove is_well_formed(entries, gates.region, id)
+  prove is_well_formed(entries, gates.region, gates.puzzle, id)
   prove every operand in 0..entries.size {
     if reads(entries[id].gate, operand) {
       entries[operand].varies | entries[id].varies == entries[id].varies

@@ -97,14 +97,15 @@ proof fn zero_needs_a_factor(a: Bounds, b: Bounds, x: i32, y: i32) {
 proof fn first_gates_are_traced(gates: Circuit, place: Place, count: Int) {
   require 0 <= count <= gates.entries.size
 
-  spec trace = Trace { place, values: values_at(gates.entries, place, count) }
+  spec puzzle = gates.puzzle
+  spec trace = Trace { puzzle, place, values: values_at(gates.entries, puzzle, place, count) }
   claim every id in 0..count { trace.at(id) == trace.output(gates.entries[id].gate) }
 
   decreases count
 
   if count > 0 {
     first_gates_are_traced(gates, place, count - 1)
-    before = Trace { place, values: values_at(gates.entries, place, count - 1) }
+    before = Trace { puzzle, place, values: values_at(gates.entries, puzzle, place, count - 1) }
     prove every id in 0..count {
       before.output(gates.entries[id].gate) == trace.output(gates.entries[id].gate)
     }
@@ -115,7 +116,7 @@ proof fn varies_within_region(gates: Circuit, gate: Gate) {
   require gate.only_reads_before(gates.entries.size)
 
   spec limit = by_square | by_grid(gates.region)
-  claim varies_of(gates.entries, gates.region, gate) <= limit
+  claim varies_of(gates.entries, gates.region, gates.puzzle, gate) <= limit
 
   prove every id in 0..gates.entries.size { gates.entries[id].varies <= limit }
 }

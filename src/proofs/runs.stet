@@ -126,10 +126,10 @@ proof fn operands_are_ready(
       and pass.can_read_truth(id, c, truths)
       and not a.is_flipped()
       and not b.is_flipped()
-    :target(_, _) => true
+    :target(_) => true
   }
 
-  prove circuit.is_well_formed(pass.gates().entries, pass.gates().region, id)
+  prove circuit.is_well_formed(pass.gates().entries, pass.gates().region, pass.gates().puzzle, id)
   prove every operand: GateId {
     if program.reads(gate, operand) {
       pass.may_read(id, operand) and pass.has_result(operand, numbers, truths)
@@ -167,7 +167,7 @@ proof fn blend_gives_gate(pass: Pass, step: Step, work: Blend, numbers: [Line], 
     circuit.gate_is_traced(pass.gates(), trace, id)
   }
 
-  prove circuit.is_well_formed(pass.gates().entries, pass.gates().region, id)
+  prove circuit.is_well_formed(pass.gates().entries, pass.gates().region, pass.gates().puzzle, id)
   if pass.placement.entry(id).gate is :blend(a, b, c) | :count(a, b, c) {
     operand_is_ready(pass, step, a.gate(), numbers, truths)
     operand_is_ready(pass, step, b.gate(), numbers, truths)
@@ -322,7 +322,8 @@ proof fn target_is_painted(
   require pass.is_run_by(extent, pass.tile.top),
     pass.placement.is_step(step),
     pass.placement.is_in_pass(id, pass.is_sized)
-  require step.work == :target(canvas.puzzle, canvas.plane),
+  require step.work == :target(canvas.plane),
+    identical(pass.gates().puzzle, some(canvas.puzzle)),
     canvas.tile == pass.tile,
     canvas.area == extent.area(out)
   require canvas.is_painted_before(canvas.area.bands, 0, truths)
@@ -341,7 +342,7 @@ proof fn target_is_painted(
   }
 
   steps.area_fits(extent, out)
-  prove circuit.is_well_formed(pass.gates().entries, pass.gates().region, id)
+  prove circuit.is_well_formed(pass.gates().entries, pass.gates().region, pass.gates().puzzle, id)
   program.shape_has_bits(pass.placement.entry(id).varies)
   prove out.shape == program.shape_of(stencil.varies(canvas.puzzle, canvas.plane))
 }
@@ -352,11 +353,12 @@ proof fn canvas_shows_square(canvas: Canvas, out: Slot, block: Block, spot: Spot
 
   require out.shape == program.shape_of(changes),
     canvas.shows(block, out.band_for(spot), out.word_for(spot))
+  require identical(trace.puzzle, some(canvas.puzzle))
   require place.row == canvas.tile.top + spot.row, place.column == spot.column
   require place.row < place.size <= canvas.tile.size, place.column < place.size
   require place.size == canvas.tile.size or changes & circuit.by_size == 0
 
-  claim steps.shows(block, out.shape, spot, trace.is_lit(canvas.puzzle, canvas.plane))
+  claim steps.shows(block, out.shape, spot, trace.is_lit(canvas.plane))
 }
 
 proof fn result_is_kept(
