@@ -1,7 +1,7 @@
 // An answer to each puzzle, at par.
-import ./puzzle { Puzzle }
+import ./built_in { BuiltIn }
 
-pub table answer_to(puzzle: Puzzle) -> Str {
+pub table answer_to(puzzle: BuiltIn) -> Str {
   :poland     => "r >= n / 2"
   :france     => "c * 3 / n"
   :checkers   => "(r + c) % 2"

@@ -43,8 +43,8 @@ fn rejection(
 
   var text = "It "
   text.reserve(usual_reply_bytes)
-  if pictured.size != puzzle.shown_size {
-    text.add("matches the picture at size {puzzle.shown_size}, but ")
+  if pictured.size != puzzle.shown_size() {
+    text.add("matches the picture at size {puzzle.shown_size()}, but ")
   }
 
   text.add("fails at {verdict.misses.size} of the {puzzle.tested_sizes().size} sizes.\n\n")
@@ -54,7 +54,7 @@ fn rejection(
     add_advice(edit text, answer, found, pictured.size)
   }
 
-  text.add("Length: {characters(answer)}. Par is {puzzle.par}.\n")
+  text.add("Length: {characters(answer)}. Par is {puzzle.par()}.\n")
   text
 }
 
@@ -63,7 +63,7 @@ fn acceptance(answer: Formula, puzzle: Puzzle, has_color: Bool) -> Text {
   text.reserve(usual_reply_bytes)
   report.add_target(edit text, puzzle, has_color)
   text.add("\nLength: {characters(answer)}, ")
-  over = answer.length() - puzzle.par
+  over = answer.length() - puzzle.par()
   if over < 0 {
     text.add("{-over} under par!\n")
   } else if over == 0 {

@@ -1,4 +1,5 @@
 import sim
+import ./built_in { BuiltIn }
 import ./formula { Binary, parse }
 import ./samples
 
@@ -77,10 +78,11 @@ fn expect_plain_counts(text: Str, puzzle: Puzzle, sizes: [GridSize]) {
 }
 
 test "generated formulas are counted at several sizes at once" (
-  puzzle: Puzzle,
+  built_in: BuiltIn,
   size: SmallSize,
   depth: u8,
 ) {
+  puzzle = Puzzle.built_in(built_in)
   text = if depth % 2 == 0 {
     samples.any_formula(3)
   } else {
@@ -106,8 +108,9 @@ fn any_answer(depth: u8) -> Text {
   "{text} {sim.one_of(["", "& 1", "% 3", "> 0"])}"
 }
 
-test "generated formulas are counted at all of a puzzle's sizes" (puzzle: Puzzle, depth: u8) {
+test "generated formulas are counted at all of a puzzle's sizes" (built_in: BuiltIn, depth: u8) {
   set_time_limit(120s)
+  puzzle = Puzzle.built_in(built_in)
   text = any_answer(depth)
   trace(text)
   (formula, sizes) = (parse(text), puzzle.tested_sizes())
@@ -119,7 +122,7 @@ test "generated formulas are counted at all of a puzzle's sizes" (puzzle: Puzzle
 
 test "counts are added up over tiles, tall or short" {
   text = each("r + c < n", "r * c % n % 2", "(r * c + 1) * ((r ^ c) + (r | c) * (r & c)) / 7 % 2")
-  expect_plain_counts(text, :scotland, [1, 31, 32, 33, 63, 64, 65, 129, 256])
+  expect_plain_counts(text, :built_in(:scotland), [1, 31, 32, 33, 63, 64, 65, 129, 256])
 }
 
 test "a picture that's the same at every size is counted by its shells" {
@@ -131,36 +134,41 @@ test "a picture that's the same at every size is counted by its shells" {
     "r == 200 && c == 31",
     "r - c & 32 ? 1 : 2 / r",
   )
-  expect_plain_counts(text, each(:checkers, :tiles), [1, 2, 16, 17, 32, 33, 90, 201])
+  expect_plain_counts(text, :built_in(each(:checkers, :tiles)), [1, 2, 16, 17, 32, 33, 90, 201])
 }
 
 test "sizes that a long formula names are counted apart from the rest" {
   named = List.filled_by(20, i => "n == {i} && r == {i / 2} ? c % 2 : ").join("")
-  expect_plain_counts("{named}r < c", :checkers, each([1, 18, 19], [18, 19, 20], [20, 21, 22]))
+  expect_plain_counts(
+    "{named}r < c",
+    :built_in(:checkers),
+    each([1, 18, 19], [18, 19, 20], [20, 21, 22]),
+  )
 }
 
 test "rows that a long formula names are counted apart from the rest" {
   last = each(3, 15, 16, 40, 300)
   named = List.filled_by(12, i => "r == {last - i % 3} && c == {i} ? 1 / (c - 2) : ").join("")
-  expect_plain_counts("{named}r + c < n", :frame, [1, 16, 17, 33, 50])
-  expect_plain_counts("{named}r < c", :sierpinski, [1, 16, 17, 33, 50])
+  expect_plain_counts("{named}r + c < n", :built_in(:frame), [1, 16, 17, 33, 50])
+  expect_plain_counts("{named}r < c", :built_in(:sierpinski), [1, 16, 17, 33, 50])
 }
 
 test "one wrong square is counted, wherever it is" {
   size = each(GridSize(1), 16, 19)
   for at in 0..size * size {
-    expect count_wrong(parse("(r + c) % 2 ^ (r * n + c == {at})"), :checkers, [size]) == [1]
+    expect count_wrong(parse("(r + c) % 2 ^ (r * n + c == {at})"), :built_in(:checkers), [size])
+      == [1]
   }
 }
 
 test "a square is wrong if it has an error, or only its low bits are right" {
   spoiler = each("0 * (1 / 0)", "0 << 32", "256", "0x80000000")
-  expect count_wrong(parse("(r + c) % 2 + ({spoiler})"), :checkers, [19]) == [19 * 19]
+  expect count_wrong(parse("(r + c) % 2 + ({spoiler})"), :built_in(:checkers), [19]) == [19 * 19]
 }
 
 test "an error past the last row or column isn't counted" {
   answer = parse("(r + c) % 2 + 0 / (n - c) + 0 / (n - r)")
-  expect count_wrong(answer, :checkers, [19, 30]) == [0, 0]
+  expect count_wrong(answer, :built_in(:checkers), [19, 30]) == [0, 0]
 }
 
 fn expect_retyped_counts(
@@ -179,7 +187,11 @@ fn expect_retyped_counts(
   }
 }
 
-test "a nudge is counted as the plain evaluator would count its text" (puzzle: Puzzle, depth: u8) {
+test "a nudge is counted as the plain evaluator would count its text" (
+  built_in: BuiltIn,
+  depth: u8,
+) {
+  puzzle = Puzzle.built_in(built_in)
   for text in [
     samples.any_chain(depth % 3),
     samples.any_formula(1 + depth % 5),
@@ -192,10 +204,11 @@ test "a nudge is counted as the plain evaluator would count its text" (puzzle: P
 }
 
 test "nudges are counted at all of a puzzle's sizes as their texts would be" (
-  puzzle: Puzzle,
+  built_in: BuiltIn,
   depth: u8,
 ) {
   set_time_limit(120s)
+  puzzle = Puzzle.built_in(built_in)
   text = "({any_answer(depth)}) {sim.one_of(["==", "<", ">="])} {samples.any_likely_formula(0)}"
   trace(text)
   (formula, sizes) = (parse(text), puzzle.tested_sizes())
@@ -209,13 +222,13 @@ test "nudges are counted at all of a puzzle's sizes as their texts would be" (
 test "nudges to a long formula are counted over both of its regions" {
   name = each("r", "n")
   named = List.filled_by(14, i => "{name} == {15 - i % 2} && c == {i} || ").join("")
-  expect_retyped_counts("{named}r + c < n", :frame, [14, 15, 16, 18])
+  expect_retyped_counts("{named}r + c < n", :built_in(:frame), [14, 15, 16, 18])
 }
 
 test "nudges to a deep nest are counted in several batches" {
   var text = "r"
   for i in 0..60 { text = "(c < {i % 4}) - ({text}) / 2" }
-  expect_retyped_counts(text, :checkers, [3], batch_work: 4000)
+  expect_retyped_counts(text, :built_in(:checkers), [3], batch_work: 4000)
 }
 
 test "if the batches run out, the first nudges still get their whole counts" {
@@ -223,9 +236,9 @@ test "if the batches run out, the first nudges still get their whole counts" {
   named = List.filled_by(14, i => "({name} == {15 - i % 2} && c == {i}) - ").join("")
   formula = parse("{named}(r + c < n)")
   (nudges, sizes): (List<Nudge>, List<GridSize>) = (nudging.all(formula), [14, 15, 16, 18])
-  totals = count_nudged(formula, nudges, :frame, sizes, batch_work: each(0, 30))
+  totals = count_nudged(formula, nudges, :built_in(:frame), sizes, batch_work: each(0, 30))
   expect max_batches <= totals.size < nudges.size
-  expect totals == count_nudged(formula, nudges, :frame, sizes)[..totals.size]
+  expect totals == count_nudged(formula, nudges, :built_in(:frame), sizes)[..totals.size]
 }
 
 // Each link is given a square's test, and ends by opening a group for the rest.
@@ -247,7 +260,7 @@ test "the batches don't run out for an answer that memorizes squares, even in a 
   for sizes in [List<GridSize>.filled(1, 12), List.filled_by(14, i => GridSize(i + 1))] {
     formula = memorized(sizes, is_here => "({is_here}) {joiner} (")
     nudges = nudging.all(formula)
-    expect count_nudged(formula, nudges, :czechia, [12]).size == nudges.size
+    expect count_nudged(formula, nudges, :built_in(:czechia), [12]).size == nudges.size
   }
 }
 
@@ -258,5 +271,6 @@ test "nudges that each walk a long chain are counted in several batches" {
   formula = parse("({chain}0x7fffffff) == {number}")
   nudges = nudging.all(formula)[1000..]
   var totals = List.filled(nudges.size, Size(0))
-  expect add_batch(formula, nudges, :checkers, region.whole_grid(3), [3], edit totals) < nudges.size
+  expect add_batch(formula, nudges, :built_in(:checkers), region.whole_grid(3), [3], edit totals)
+    < nudges.size
 }

@@ -1,5 +1,6 @@
 import sim
 import ./answers { answer_to }
+import ./built_in { BuiltIn }
 import ./judge { wrong_at }
 import ./samples
 
@@ -37,60 +38,67 @@ fn hint_for(text: Str, puzzle: Puzzle) -> Hint? {
 }
 
 test "the comparison that's off by one is found, and not its neighbor" {
-  hint = hint_for("r == c || r + c == n", :scotland) else panic("there's no hint")
+  hint = hint_for("r == c || r + c == n", :built_in(:scotland)) else panic("there's no hint")
   expect hint.improved == "r == c || r + c == n - 1"
   expect hint.span == Span { start: 16, end: 20 }
   expect hint.after == Score { in_picture: 0, in_total: 0 }
 }
 
 test "two mistakes take two hints" {
-  first = hint_for("c < r && r + c <= n ? 2 : r >= n / 2", :czechia) else panic("there's no hint")
-  second = hint_for(first.improved, :czechia) else panic("there's no second hint")
-  expect typed_score(first.improved, :czechia, 12) == first.after
+  first = hint_for("c < r && r + c <= n ? 2 : r >= n / 2", :built_in(:czechia))
+    else panic("there's no hint")
+  second = hint_for(first.improved, :built_in(:czechia)) else panic("there's no second hint")
+  expect typed_score(first.improved, :built_in(:czechia), 12) == first.after
   expect second.improved == answer_to(:czechia)
 }
 
 test "the text that's judged is the one that's printed, on one line" {
   answer = parse("r\t>\nn / 2")
-  expect find(answer, :poland, judge(answer, :poland), 8)?.improved == "r >= n / 2"
+  expect find(answer, :built_in(:poland), judge(answer, :built_in(:poland)), 8)?.improved
+    == "r >= n / 2"
 }
 
 test "there's no hint if no nudge helps" {
-  expect hint_for(each("0", "r / 4", "(r >= n / 2) + 2"), :poland) is none
+  expect hint_for(each("0", "r / 4", "(r >= n / 2) + 2"), :built_in(:poland)) is none
 }
 
 test "a change that mends the picture and breaks other sizes isn't hinted" {
   text = "r >= n / 2 + (n == 8)"
   answer = parse(text)
   expect nudges.all(answer).any(nudge => nudge.applied_to(answer) == "r >= n / 2 + (n == 8) - 1")
-  expect hint_for(text, :poland)?.improved == "r >= n / 2 + (n == 7)"
-  expect hint_for("r >= n / 2 + !(n - 8)", :poland) is none
+  expect hint_for(text, :built_in(:poland))?.improved == "r >= n / 2 + (n == 7)"
+  expect hint_for("r >= n / 2 + !(n - 8)", :built_in(:poland)) is none
 }
 
 test "a change that helps the total and spoils the picture isn't hinted" {
-  expect hint_at("r > n / 2 - !(n - 8)", :poland, 8) is none
+  expect hint_at("r > n / 2 - !(n - 8)", :built_in(:poland), 8) is none
 }
 
 test "the best nudge is found among more than the shortlist holds" {
   // Each of these mends one square if it's moved down a row.
   decoys = List.filled_by(24, i => "r == 2 && c == {i % 8} && n == 8 ? 0 : ").join("")
   text = "{decoys}r >= n / 2 - 1"
-  expect shortlist(parse(text), :poland, 8, wrong_at(parse(text), :poland, 8)).size
-    == shortlist_size
-  hint = hint_for(text, :poland) else panic("there's no hint")
+  expect shortlist(
+    parse(text),
+    :built_in(:poland),
+    8,
+    wrong_at(parse(text), :built_in(:poland), 8),
+  ).size == shortlist_size
+  hint = hint_for(text, :built_in(:poland)) else panic("there's no hint")
   expect hint.after.in_total == 0
 }
 
 test "a hint's counts are the plain evaluator's" (size: u8) {
   pictured = GridSize(2 + 2 * (size % 6))
   answer = parse("r {sim.one_of([">", ">=", "==", "<"])} n / 2 + ({samples.any_formula(1)} & 1)")
-  hint = hint_at(answer.text, :poland, pictured) else return
+  hint = hint_at(answer.text, :built_in(:poland), pictured) else return
   retyped = parse(hint.improved)
-  expect hint.after.in_picture == plain.count_wrong(retyped, :poland, pictured)
-  expect hint.after.in_picture < plain.count_wrong(answer, :poland, pictured)
+  expect hint.after.in_picture == plain.count_wrong(retyped, :built_in(:poland), pictured)
+  expect hint.after.in_picture < plain.count_wrong(answer, :built_in(:poland), pictured)
 }
 
-test "generated formulas get the plain search's hint" (puzzle: Puzzle) {
+test "generated formulas get the plain search's hint" (built_in: BuiltIn) {
+  puzzle = Puzzle.built_in(built_in)
   text = "({samples.any_likely_formula(2)}) {sim.one_of(["==", "<", ">="])} {samples.any_likely_formula(1)}"
   trace(text)
   _ = hint_for(text, puzzle)

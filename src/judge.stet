@@ -24,7 +24,7 @@ pub fn Verdict.wrong_at(self, size: GridSize) -> Size {
 // The miss to draw. It's at the size that the player was shown if that fails, since they know that
 // picture, and otherwise at the smallest that fails.
 pub fn Verdict.pictured_miss(self, puzzle: Puzzle) -> Miss? {
-  @misses.first_where(miss => miss.size == puzzle.shown_size) else @smallest_miss()
+  @misses.first_where(miss => miss.size == puzzle.shown_size()) else @smallest_miss()
 }
 
 // Whether its counts are the plain evaluator's, for this formula.
@@ -81,7 +81,7 @@ pub proof fn accepted_answer_paints_the_picture(
   row: Int,
   column: Int,
 ) {
-  spec size = puzzle.shown_size
+  spec size = puzzle.shown_size()
 
   require 0 <= row < size, 0 <= column < size
 

@@ -4,7 +4,7 @@ import ./answers { answer_to }
 import ./circuit { GateId }
 import ./formula { parse }
 import ./plain
-import ./puzzle { Puzzle }
+import ./built_in { BuiltIn }
 import ./region { Region }
 import ./samples
 import ./square { GridSize, Square }
@@ -121,7 +121,7 @@ fn numbers_by_square(text: Str) -> Int {
 }
 
 test "most answers leave only truths to vary by square" {
-  puzzle = each(Puzzle.all)
+  puzzle = each(BuiltIn.all)
   expect numbers_by_square(answer_to(puzzle)) == Int(puzzle is :sierpinski)
   expect numbers_by_square("r * c * (n - 1 - r) * (n - 1 - c) == 0") == 0
   expect numbers_by_square("(r + c) % (n - 1) == (r * n + c) / 3") == 0

@@ -3,20 +3,20 @@ import cli
 import io
 import scan
 import terminal
+import ./built_in { BuiltIn }
 import ./feedback
 import ./formula
 import ./judge
-import ./puzzle { Puzzle }
 import ./report
 import ./square { GridSize }
 
 // Paint a picture with one formula of row r, column c and size n.
 type Command =
-  | list                                         // list the puzzles
-  | show(puzzle: Puzzle)                         // see a puzzle's picture
-  | judge(puzzle: Puzzle, formula: cli.AnyText)  // try your answer at every size
-  | language                                     // learn what a formula can say
-  | draw(formula: cli.AnyText, Draw)             // see what a formula paints
+  | list                                          // list the puzzles
+  | show(puzzle: BuiltIn)                         // see a puzzle's picture
+  | judge(puzzle: BuiltIn, formula: cli.AnyText)  // try your answer at every size
+  | language                                      // learn what a formula can say
+  | draw(formula: cli.AnyText, Draw)              // see what a formula paints
 
 data Draw {
   size: GridSize = 12,  // how many rows and columns
@@ -43,7 +43,7 @@ fn read_formula(text: Str) -> formula.Formula {
 fn run(command: Command, has_color: Bool) -> Reply {
   // An answer is told "Accepted!" exactly when the judge accepts it, and only then is the code 0.
   claim if command is :judge(puzzle, text) and succeeds {
-    verdict = judge.judge(formula.parse(text.text()), puzzle)
+    verdict = judge.judge(formula.parse(text.text()), :built_in(puzzle))
     result.text.starts_with("Accepted!") == verdict.is_accepted()
       and result.exit_code == if verdict.is_accepted() { 0 } else { 1 }
   }
@@ -53,12 +53,12 @@ fn run(command: Command, has_color: Bool) -> Reply {
 
   match command {
     :list => Reply { text: report.puzzle_list() }
-    :show(puzzle) => Reply { text: report.challenge(puzzle, has_color) }
+    :show(puzzle) => Reply { text: report.challenge(:built_in(puzzle), has_color) }
     :judge(puzzle, text) => {
       answer = read_formula(text.text())
-      verdict = judge.judge(answer, puzzle)
+      verdict = judge.judge(answer, :built_in(puzzle))
       Reply {
-        text: feedback.for_verdict(verdict, answer, puzzle, has_color),
+        text: feedback.for_verdict(verdict, answer, :built_in(puzzle), has_color),
         exit_code: if verdict.is_accepted() { 0 } else { exit_rejected },
       }
     }
@@ -76,7 +76,7 @@ fn run(command: Command, has_color: Bool) -> Reply {
 fn usual_command() -> Command? {
   [verb, name, answer] = Env.args() else return none
   if verb != "judge" or answer.starts_with("-") { return none }
-  :judge(try Puzzle.from_name(name), cli.AnyText("{copy answer}"))
+  :judge(try BuiltIn.from_name(name), cli.AnyText("{copy answer}"))
 }
 
 // Returns the program's exit code.

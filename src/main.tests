@@ -3,6 +3,7 @@ import sim
 import server/scenarios { CommandResult, run_command, start_command }
 import ./answers { answer_to }
 import ./plain
+import ./puzzle { Puzzle }
 import ./samples
 
 fn with_tool(scene: fn()) { scenarios.run(main, autostart: false, scene) }
@@ -23,7 +24,7 @@ test "list names every puzzle" with scenarios {
   with_tool(() => {
     lines = run_command("list").stdout.lines().map(line => Text(line))
     expect lines[1] == "poland        6  one comparison"
-    expect Puzzle.all.all(puzzle => lines.any(line => line.starts_with("{puzzle.name} ")))
+    expect BuiltIn.all.all(puzzle => lines.any(line => line.starts_with("{puzzle.name} ")))
   })
 }
 
@@ -162,14 +163,15 @@ fn expect_hint_as_told(reply: Str, text: Str, puzzle: Puzzle) {
   expect numbers_in(reply, "and from") == [total_for(text, puzzle), total_for(improved, puzzle)]
 }
 
-test "the numbers that a near miss is told are the plain evaluator's" (puzzle: Puzzle)
+test "the numbers that a near miss is told are the plain evaluator's" (built_in: BuiltIn)
     with scenarios {
   set_time_limit(120s)
+  puzzle = Puzzle.built_in(built_in)
   slip = "{sim.one_of(["r", "c", "r + c"])} {sim.one_of(["<", "==", "<="])} {samples.any_likely_formula(0)}"
-  text = "({slip}) ? {sim.one_of(["0", "1", "5", "1 / 0"])} : {answer_to(puzzle)}"
+  text = "({slip}) ? {sim.one_of(["0", "1", "5", "1 / 0"])} : {answer_to(built_in)}"
   trace(text)
   with_tool(() => {
-    reply = run_command("judge {puzzle.name} '{text}'")
+    reply = run_command("judge {built_in.name} '{text}'")
     misses = judge.judge(formula.parse(text), puzzle).misses
     expect reply.exit_code == Int(misses.size > 0)
     if misses.is_empty() { return }

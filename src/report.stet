@@ -1,5 +1,6 @@
 // The text that the commands print, apart from a verdict.
 import scan
+import ./built_in { BuiltIn }
 import ./formula { Formula }
 import ./grid
 import ./picture { Cell, Panel, Style, Window }
@@ -10,11 +11,11 @@ pub const language: Str = embed "language.txt"
 
 pub fn puzzle_list() -> Text {
   var text = "puzzle      par  practice\n"
-  for puzzle in Puzzle.all {
+  for puzzle in BuiltIn.all {
     text.add("{puzzle.name.pad_end(11)} {"{puzzle.par}".pad_start(3)}  {puzzle.topic}\n")
   }
 
-  text + "\nStart with: paint show {Puzzle.all[0].name}\n"
+  text + "\nStart with: paint show {BuiltIn.all[0].name}\n"
 }
 
 pub fn challenge(puzzle: Puzzle, has_color: Bool) -> Text {
@@ -22,14 +23,14 @@ pub fn challenge(puzzle: Puzzle, has_color: Bool) -> Text {
   add_target(edit text, puzzle, has_color)
   text + """
 
-    Here n is {puzzle.shown_size}, but your formula has to work at {puzzle.sizes.description} up to {max_size}.
-    Par is {puzzle.par} characters.
+    Here n is {puzzle.shown_size()}, but your formula has to work at {puzzle.sizes().description()} up to {max_size}.
+    Par is {puzzle.par()} characters.
 
     """
 }
 
 pub fn add_target(edit text: Text, puzzle: Puzzle, has_color: Bool) {
-  size = puzzle.shown_size
+  size = puzzle.shown_size()
   cells = puzzle.target(size).map(color => Cell.color(color))
   style = Style { palette: puzzle.palette(), has_color }
   style.draw(edit text, [Panel { cells }], size, Window { side: size })

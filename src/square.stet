@@ -16,6 +16,22 @@ pub const max_size = 256
 // The number of rows in a grid, which is also its number of columns.
 pub type GridSize = Int where 1 <= it <= max_size
 
+// A row or a column. Its range lets the loops that paint targets run with no overflow checks.
+pub type Line = i32 where 0 <= it < max_size
+
+// Whether a grid's squares, row by row, are as `is_right` says, given a row, a column and a color.
+pub spec fn has_colors(
+  colors: [u8],
+  size: GridSize,
+  is_right: fn(Line, Line, Int) -> Bool,
+) -> Bool {
+  colors.size == size * size and every row in 0..size {
+    every column in 0..size {
+      is_right(i32(row), i32(column), colors.get(row * size + column) else 0)
+    }
+  }
+}
+
 // Counts the squares in some of a grid's rows that pass a test, which is given a row and a column.
 pub spec fn count_squares(top: Int, bottom: Int, size: Int, passes: fn(Int, Int) -> Bool) -> Int {
   range_list(top, bottom).sum(row => range_list(0, size).count(column => passes(row, column)))

@@ -3,12 +3,19 @@
 // Puzzle.color_at says what each picture is. Like it, this doesn't use a formula.
 import cpu/simd512
 import ./bits { Area, WordNumber, empty, from, is_set, only, word_of, word_size }
+import ./built_in { BuiltIn }
 import ./circuit { Varies, by_column, by_row, by_size, by_square }
 import ./lines { Block, block_size, only_differ_within }
-import ./puzzle { Line, Puzzle }
-import ./square { GridSize, Plane }
+import ./puzzle { Puzzle }
+import ./square { GridSize, Line, Plane }
 
-pub table varies(puzzle: Puzzle, plane: Plane) -> Varies {
+pub fn varies(puzzle: Puzzle, plane: Plane) -> Varies {
+  match puzzle {
+    :built_in(built_in) => built_in_varies(built_in, plane)
+  }
+}
+
+table built_in_varies(puzzle: BuiltIn, plane: Plane) -> Varies {
   :poland                  | _     => (by_row | by_size)
   :france                  | _     => (by_column | by_size)
   :tiles                   | :low  => by_column
@@ -86,7 +93,8 @@ pub simd fn paint(canvas: Canvas, edit truths: [Block]) {
   Canvas { puzzle, plane, tile, .. } = canvas
   n = i32(tile.size)
   (last, middle) = (n - 1, n / 2)
-  match puzzle {
+  :built_in(built_in) = puzzle
+  match built_in {
     :poland => canvas.fill(edit truths, (row, _) => word_of(row >= middle))
     :france => {
       stripe = by_word(word => france_word(tile.size, plane, word))
@@ -123,7 +131,7 @@ pub simd fn paint(canvas: Canvas, edit truths: [Block]) {
 }
 
 inline fn france_word(size: GridSize, plane: Plane, word: WordNumber) -> i32 {
-  claim every row in 0..512 { is_right(result, :france, plane, size, row, word) }
+  claim every row in 0..512 { is_right(result, :built_in(:france), plane, size, row, word) }
 
   n = i32(size)
   (white, red) = ((n + 2) / 3, (2 * n + 2) / 3)
@@ -139,14 +147,15 @@ inline fn checkers_word(row: Row) -> i32 {
 }
 
 inline fn japan_word(size: GridSize, row: Row, word: WordNumber) -> i32 {
-  claim is_right(result, :japan, :low, size, row, word)
+  claim is_right(result, :built_in(:japan), :low, size, row, word)
 
   (n, middle) = (i32(size), i32(size) / 2)
   room = 9 * n * n / 100 - (row - middle) * (row - middle)
   across = if room < 0 { -1 } else { square_root(room) }
   prove every column in 0..size {
     if row < size {
-      is_lit(:japan, :low, row, i32(column), size) == (-across <= column - middle <= across)
+      is_lit(:built_in(:japan), :low, row, i32(column), size)
+        == (-across <= column - middle <= across)
     }
   }
 
@@ -180,7 +189,7 @@ spec fn has_sides(sides: i32, size: GridSize, word: WordNumber, is_on: fn(Int) -
 
 inline fn rings_word(size: GridSize, plane: Plane, row: Row, word: WordNumber, sides: i32) -> i32 {
   claim if sides == rings_sides(size, plane, word) {
-    is_right(result, :rings, plane, size, row, word)
+    is_right(result, :built_in(:rings), plane, size, row, word)
   }
 
   last = i32(size) - 1
@@ -197,7 +206,9 @@ inline fn spiral_sides(size: GridSize, word: WordNumber) -> i32 {
 
 // It's rings of black and white, with each cut or joined next to its top left corner.
 inline fn spiral_word(size: GridSize, row: Row, word: WordNumber, sides: i32) -> i32 {
-  claim if sides == spiral_sides(size, word) { is_right(result, :spiral, :low, size, row, word) }
+  claim if sides == spiral_sides(size, word) {
+    is_right(result, :built_in(:spiral), :low, size, row, word)
+  }
 
   n = i32(size)
   (ring, step) = (depth(row, n - 1), if 2 * row + (row & 1) <= n { row - 1 } else { -1 })

@@ -27,7 +27,7 @@ fn expect_same_as_target(puzzle: Puzzle, plane: Plane, size: GridSize) {
 
 test "every target is the same as the plain one, at every size" {
   set_time_limit(120s)
-  puzzle = each(Puzzle.all)
+  puzzle = Puzzle.built_in(each(BuiltIn.all))
   for size in 1..=max_size {
     expect_same_as_target(puzzle, :low, size)
     if puzzle.palette().size > 2 { expect_same_as_target(puzzle, :high, size) }

@@ -1,5 +1,5 @@
-// Why the targets that are drawn step by step come out as Puzzle.color_at says.
-part of puzzle
+// Why the targets that are drawn step by step come out as BuiltIn.color_at says.
+part of built_in
 
 pub proof fn square_is_unique(row: Int, column: Int, size: GridSize) {
   require 0 <= row < size, 0 <= column < size

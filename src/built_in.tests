@@ -1,9 +1,10 @@
 import ./answers { answer_to }
 import ./formula { parse }
 import ./plain
+import ./puzzle { Puzzle }
 import ./square { Square }
 
-fn digits(puzzle: Puzzle, size: GridSize) -> Text {
+fn digits(puzzle: BuiltIn, size: GridSize) -> Text {
   puzzle.target(size).chunks(size).map(row => row.map(color => "{color}").join("")).join(" ")
 }
 
@@ -23,7 +24,7 @@ test "small targets, drawn by hand" {
 }
 
 test "an answer at par paints the picture that's shown" {
-  puzzle = each(Puzzle.all)
+  puzzle = each(BuiltIn.all)
   answer = parse(answer_to(puzzle))
   expect answer.length() == puzzle.par
   expect plain.paint(answer, puzzle.shown_size)
@@ -31,15 +32,15 @@ test "an answer at par paints the picture that's shown" {
 }
 
 test "the picture that's shown is tested, and has all of its palette and no more" {
-  puzzle = each(Puzzle.all)
-  expect puzzle.tested_sizes().has(puzzle.shown_size)
+  puzzle = each(BuiltIn.all)
+  expect Puzzle.built_in(puzzle).tested_sizes().has(puzzle.shown_size)
   expect Set.of(puzzle.target(puzzle.shown_size).map(color => Int(color)))
     == Set.of(List.filled_by(puzzle.palette().size, number => number))
 }
 
 test "the tested sizes are what their description says" {
-  expect Puzzle.checkers.tested_sizes() == List.filled_by(256, i => GridSize(i + 1))
-  expect Puzzle.poland.tested_sizes() == List.filled_by(128, i => GridSize(2 * i + 2))
-  expect Puzzle.spiral.tested_sizes() == List.filled_by(128, i => GridSize(2 * i + 1))
-  expect Puzzle.france.tested_sizes() == List.filled_by(85, i => GridSize(3 * i + 3))
+  expect Puzzle.built_in(:checkers).tested_sizes() == List.filled_by(256, i => GridSize(i + 1))
+  expect Puzzle.built_in(:poland).tested_sizes() == List.filled_by(128, i => GridSize(2 * i + 2))
+  expect Puzzle.built_in(:spiral).tested_sizes() == List.filled_by(128, i => GridSize(2 * i + 1))
+  expect Puzzle.built_in(:france).tested_sizes() == List.filled_by(85, i => GridSize(3 * i + 3))
 }
