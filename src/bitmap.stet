@@ -1,0 +1,71 @@
+// A picture of up to four colors, kept as the two bits of each square's color number.
+import ./bits { WordNumber, word_size }
+import ./square { GridSize, Line, Plane }
+
+// Each plane goes row by row, with the leftmost of a byte's eight squares in its lowest bit.
+pub data Bitmap { size: GridSize, low: List<u8>, high: List<u8> }
+  where low.size == size * row_bytes(size) and high.size == low.size
+
+// A row is padded to whole words.
+inline fn row_bytes(size: GridSize) -> Size { 4 * ((size + word_size - 1) / word_size) }
+
+inline fn Bitmap.bytes(self, plane: Plane) -> [u8] {
+  if plane is :low { @low[..] } else { @high[..] }
+}
+
+pub fn Bitmap.is_lit(self, plane: Plane, row: Line, column: Line) -> Bool {
+  row < @size
+    and column < @size
+    and has_bit(@bytes(plane)[row * row_bytes(@size) + column / 8], column % 8)
+}
+
+inline fn has_bit(byte: u8, place: Int) -> Bool { (byte >> place) & 1 == 1 }
+
+pub fn Bitmap.color_at(self, row: Line, column: Line) -> u8 {
+  u8(@is_lit(:low, row, column)) + 2 * u8(@is_lit(:high, row, column))
+}
+
+// Returns each square's color number, row by row.
+pub fn Bitmap.colors(self) -> List<u8> {
+  List.filled_by(@size * @size, at => @color_at(i32(at / @size), i32(at % @size)))
+}
+
+// Returns one plane of 32 squares. The row and the word may be past the picture's edge.
+pub inline fn Bitmap.word(self, plane: Plane, row: Size, word: WordNumber) -> i32 {
+  if row >= @size or word * word_size >= @size { return 0 }
+  at = row * row_bytes(@size) + 4 * word
+  i32.wrap(@bytes(plane).le32(at) else panic("a row has whole words"))
+}
+
+// Whether every square's number is one of a palette that has this many colors.
+pub fn Bitmap.fits_palette(self, colors: Size) -> Bool {
+  match colors {
+    2 => @high.all(byte => byte == 0)
+    3 => every at in 0..@low.size { @low[at] & @high[at] == 0 }
+    else => colors == 4
+  }
+}
+
+// It takes each square's color number, row by row.
+pub fn pack(colors: [u8], size: GridSize) -> Bitmap {
+  require colors.size == size * size
+
+  Bitmap { size, low: pack_plane(colors, size, :low), high: pack_plane(colors, size, :high) }
+}
+
+fn pack_plane(colors: [u8], size: GridSize, plane: Plane) -> List<u8> {
+  require colors.size == size * size
+
+  width = row_bytes(size)
+  List.filled_by(size * width, at => {
+    (row, first) = (at / width, at % width * 8)
+    var byte: u8 = 0
+    for place in 0..8 {
+      if first + place < size and has_bit(colors[row * size + first + place], Int(plane)) {
+        byte |= 1 << place
+      }
+    }
+
+    byte
+  })
+}
