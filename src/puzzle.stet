@@ -1,38 +1,45 @@
 // What an answer is judged against.
 import ./built_in { BuiltIn }
+import ./custom { Custom }
 import ./picture { Palette }
 import ./sizes { Sizes }
 import ./square { GridSize, Line, has_colors, max_size }
 
-pub type Puzzle = | built_in(BuiltIn)
+// Each circuit keeps its puzzle, so a teacher's pictures are shared and not copied.
+pub type Puzzle = built_in(BuiltIn) | custom(Frozen<Custom>)
 
 pub fn Puzzle.description(self) -> Str {
   match self {
     :built_in(puzzle) => puzzle.description()
+    :custom(puzzle) => puzzle.design.description
   }
 }
 
 pub fn Puzzle.palette(self) -> Palette {
   match self {
     :built_in(puzzle) => puzzle.palette()
+    :custom(puzzle) => puzzle.design.palette
   }
 }
 
 pub fn Puzzle.sizes(self) -> Sizes {
   match self {
     :built_in(puzzle) => puzzle.sizes
+    :custom(puzzle) => puzzle.design.sizes
   }
 }
 
 pub fn Puzzle.shown_size(self) -> GridSize {
   match self {
     :built_in(puzzle) => puzzle.shown_size
+    :custom(puzzle) => puzzle.design.shown_size
   }
 }
 
 pub fn Puzzle.par(self) -> Int {
   match self {
     :built_in(puzzle) => puzzle.par
+    :custom(puzzle) => puzzle.par
   }
 }
 
@@ -60,6 +67,7 @@ pub fn Puzzle.tested_sizes(self) -> List<GridSize> {
 pub spec fn Puzzle.color_at(self, row: Line, column: Line, size: GridSize) -> Int {
   match self {
     :built_in(puzzle) => puzzle.color_at(row, column, size)
+    :custom(puzzle) => puzzle.color_at(row, column, size)
   }
 }
 
@@ -75,5 +83,6 @@ pub fn Puzzle.target(self, size: GridSize) -> List<u8> {
 
   match self {
     :built_in(puzzle) => puzzle.target(size)
+    :custom(puzzle) => puzzle.bitmap(size).colors()
   }
 }

@@ -12,6 +12,7 @@ import ./square { GridSize, Line, Plane }
 pub fn varies(puzzle: Puzzle, plane: Plane) -> Varies {
   match puzzle {
     :built_in(built_in) => built_in_varies(built_in, plane)
+    :custom(_) => by_square | by_size
   }
 }
 
@@ -90,11 +91,25 @@ pub simd fn paint(canvas: Canvas, edit truths: [Block]) {
   claim if canvas.area.is_spread() { canvas.is_painted_before(canvas.area.bands, 0, truths) }
 
   simd512.enable()
-  Canvas { puzzle, plane, tile, .. } = canvas
+  match canvas.puzzle {
+    :built_in(puzzle) => paint_built_in(puzzle, canvas, edit truths)
+    :custom(puzzle) => {
+      bitmap = puzzle.bitmap(canvas.tile.size)
+      canvas.fill(edit truths, (row, word) => bitmap.word(canvas.plane, row, word))
+    }
+  }
+}
+
+inline fn paint_built_in(puzzle: BuiltIn, canvas: Canvas, edit truths: [Block]) {
+  require Int(canvas.area.out) + bits.room <= truths.size, has_plane(canvas.puzzle, canvas.plane)
+  proved require identical(canvas.puzzle, :built_in(puzzle))
+  claim only_differ_within(truths, old truths, canvas.area.out, canvas.area.end())
+  claim if canvas.area.is_spread() { canvas.is_painted_before(canvas.area.bands, 0, truths) }
+
+  Canvas { plane, tile, .. } = canvas
   n = i32(tile.size)
   (last, middle) = (n - 1, n / 2)
-  :built_in(built_in) = puzzle
-  match built_in {
+  match puzzle {
     :poland => canvas.fill(edit truths, (row, _) => word_of(row >= middle))
     :france => {
       stripe = by_word(word => france_word(tile.size, plane, word))
