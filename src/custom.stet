@@ -1,5 +1,6 @@
 // A puzzle that a teacher made. It has the pictures that their formula painted, and not the
 // formula.
+import bytes { Bytes }
 import ./bitmap { Bitmap }
 import ./picture { Palette }
 import ./sizes { Sizes }
@@ -26,6 +27,8 @@ pub type Par = Size where it >= 1
 pub data Custom { design: Design, par: Par, bitmaps: List<Bitmap?> }
   where bitmaps.size == max_size
     and every at in 0..max_size { design.is_suited_by(bitmaps[at], at + 1) }
+
+pub Custom is Bytes { is_saved = true }
 
 fn Design.is_suited_by(self, picture: Bitmap?, size: GridSize) -> Bool {
   found = picture else return not @sizes.has(size)
