@@ -1,22 +1,26 @@
-// The command line. Only this module reads arguments or prints.
+// The command line. Only this module reads arguments, uses files or prints.
 import cli
 import io
 import scan
+import system
 import terminal
 import ./built_in { BuiltIn }
+import ./custom { Custom }
 import ./feedback
 import ./formula
 import ./judge
+import ./puzzle { Puzzle }
+import ./puzzle_file
 import ./report
 import ./square { GridSize }
 
 // Paint a picture with one formula of row r, column c and size n.
 type Command =
-  | list                                          // list the puzzles
-  | show(puzzle: BuiltIn)                         // see a puzzle's picture
-  | judge(puzzle: BuiltIn, formula: cli.AnyText)  // try your answer at every size
-  | language                                      // learn what a formula can say
-  | draw(formula: cli.AnyText, Draw)              // see what a formula paints
+  | list                                           // list the puzzles
+  | show(puzzle: cli.File)                         // see a puzzle's picture
+  | judge(puzzle: cli.File, formula: cli.AnyText)  // try your answer at every size
+  | language                                       // learn what a formula can say
+  | draw(formula: cli.AnyText, Draw)               // see what a formula paints
 
 data Draw {
   size: GridSize = 12,  // how many rows and columns
@@ -32,36 +36,71 @@ const exit_lost_output: u8 = 3
 
 data Reply { text: Text, exit_code: u8 = 0 }
 
-type BadFormula { explanation: Text }
+type BadInput { explanation: Text }
 
 fn read_formula(text: Str) -> formula.Formula {
   formula.parse(text) catch scan.ParseError(error) {
-    fail BadFormula { explanation: report.syntax_error(text, error) }
+    fail BadInput { explanation: report.syntax_error(text, error) }
   }
 }
 
-fn run(command: Command, has_color: Bool) -> Reply {
+// A file's name may have control characters, which this escapes.
+fn about(file: cli.File, problem: Str) -> Text {
+  "{system.unquoted_line(file.text()).unquoted()}: {problem}"
+}
+
+fn find_puzzle(name: cli.File) -> Puzzle {
+  if name.text().ends_with(puzzle_file.extension) { return :custom(Frozen.of(read_puzzle(name))) }
+  :built_in(BuiltIn.from_name(name.text()) else {
+    names = BuiltIn.all.map(puzzle => puzzle.name).join(", ")
+    fail BadInput {
+      explanation: "PUZZLE has to be one of {names}, or a file that ends in .puzzle (see --help)",
+    }
+  })
+}
+
+fn read_puzzle(file: cli.File) -> Custom {
+  contents = read_contents(file.path()) catch e { fail BadInput { explanation: e.unquoted() } }
+  puzzle_file.decode(contents)
+    else fail BadInput { explanation: about(file, "this isn't a puzzle, or it has been damaged") }
+}
+
+fn read_contents(path: Path) -> List<u8> {
+  // A named pipe would keep the program waiting for a writer.
+  if io.stat(path) is some(found) and found.kind is not :file { fail io.error(path, :not_file) }
+  io.read(path, max_bytes: puzzle_file.max_bytes)
+}
+
+fn judged(puzzle: Puzzle, text: Str, has_color: Bool) -> Reply {
   // An answer is told "Accepted!" exactly when the judge accepts it, and only then is the code 0.
-  claim if command is :judge(puzzle, text) and succeeds {
-    verdict = judge.judge(formula.parse(text.text()), :built_in(puzzle))
+  claim if succeeds {
+    verdict = judge.judge(formula.parse(text), puzzle)
     result.text.starts_with("Accepted!") == verdict.is_accepted()
       and result.exit_code == if verdict.is_accepted() { 0 } else { 1 }
   }
 
   // An answer gets a verdict exactly when it can be parsed.
-  claim if command is :judge(_, text) { succeeds == (formula.parse(text.text()) returns _) }
+  claim succeeds == (formula.parse(text) returns _)
+
+  answer = read_formula(text)
+  verdict = judge.judge(answer, puzzle)
+  Reply {
+    text: feedback.for_verdict(verdict, answer, puzzle, has_color),
+    exit_code: if verdict.is_accepted() { 0 } else { exit_rejected },
+  }
+}
+
+fn run(command: Command, has_color: Bool) -> Reply {
+  // The only file that's read is the one that's named.
+  claim never uses files except [io.stat, io.read]
+  claim before io.read(path, _) {
+    command is :show(name) | :judge(name, _) and identical(path, name.path())
+  }
 
   match command {
     :list => Reply { text: report.puzzle_list() }
-    :show(puzzle) => Reply { text: report.challenge(:built_in(puzzle), has_color) }
-    :judge(puzzle, text) => {
-      answer = read_formula(text.text())
-      verdict = judge.judge(answer, :built_in(puzzle))
-      Reply {
-        text: feedback.for_verdict(verdict, answer, :built_in(puzzle), has_color),
-        exit_code: if verdict.is_accepted() { 0 } else { exit_rejected },
-      }
-    }
+    :show(name) => Reply { text: report.challenge(find_puzzle(name), has_color) }
+    :judge(name, text) => judged(find_puzzle(name), text.text(), has_color)
     :language => Reply { text: report.language }
     :draw(text, options) => {
       parsed = read_formula(text.text())
@@ -72,11 +111,21 @@ fn run(command: Command, has_color: Bool) -> Reply {
 }
 
 // Judging an answer takes little longer than setting up cli's parser, so the usual command line is
-// recognized here. Whatever might be an option or a mistake is left to cli.
-fn usual_command() -> Command? {
+// recognized here. Whatever might be an option, a file or a mistake is left to cli.
+fn usual_answer() -> (BuiltIn, Text)? {
   [verb, name, answer] = Env.args() else return none
   if verb != "judge" or answer.starts_with("-") { return none }
-  :judge(try BuiltIn.from_name(name), cli.AnyText("{copy answer}"))
+  (try BuiltIn.from_name(name), "{copy answer}")
+}
+
+fn respond(has_color: Bool) -> Reply {
+  if usual_answer() is some((puzzle, text)) { return judged(:built_in(puzzle), text, has_color) }
+  command = cli.read<Command>("paint", prints_help: false) catch e {
+    if e.reason is not :help { fail e }
+    return Reply { text: e.help.map(line => "{line.unquoted()}\n").join("") }
+  }
+
+  run(command, has_color)
 }
 
 // Returns the program's exit code.
@@ -89,12 +138,14 @@ fn print(reply: Reply) -> u8 {
 }
 
 fn main() -> u8 {
+  claim never uses files except [run]
+
   // A command that can be read is run. The codes are written out, since README.md promises them.
-  claim run called or cli.read failed _
-  claim if run failed _ { result == 2 }
+  claim judged called or run called or cli.read failed _
+  claim if judged failed _ or run failed _ { result == 2 }
 
   // Unless the output is lost, a reply is printed as it is, and its code is the program's.
-  claim every run(_, _) returned reply {
+  claim every respond(_) returned reply {
     if io.with_stdout failed _ {
       result == 3
     } else {
@@ -102,15 +153,15 @@ fn main() -> u8 {
     }
   }
 
-  command = usual_command() else (cli.read<Command>("paint", prints_help: false) catch e {
-    if e.reason is not :help { return cli.report(e) }
-    return print(Reply { text: e.help.map(line => "{line.unquoted()}\n").join("") })
-  })
-
   has_color = terminal.palette(:output) is :ansi256 | :true_color
-  reply = run(command, has_color) catch e {
-    io.print_error("paint: {e.explanation}")
-    return exit_bad_input
+  reply = respond(has_color) catch e {
+    return match e {
+      cli.Error(error) => cli.report(error)
+      BadInput(refusal) => {
+        io.print_error("paint: {refusal.explanation}")
+        exit_bad_input
+      }
+    }
   }
 
   print(reply)

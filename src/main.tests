@@ -1,9 +1,10 @@
 // These tests run the real main on a simulated machine.
 import sim
-import server/scenarios { CommandResult, run_command, start_command }
+import server/scenarios { CommandResult, run_command, start_command, write_file }
 import ./answers { answer_to }
+import ./designs { design }
+import ./maker
 import ./plain
-import ./puzzle { Puzzle }
 import ./samples
 
 fn with_tool(scene: fn()) { scenarios.run(main, autostart: false, scene) }
@@ -249,5 +250,60 @@ test "a reader that goes away ends the tool with 141" with scenarios {
     process = start_command("draw r")
     process.close_output()
     expect process.wait_for_exit(1m) == 141
+  })
+}
+
+fn stripes_file() -> List<u8> {
+  puzzle_file.encode(maker.make(formula.parse("c % 3"), design(3, :multiples(32))))
+}
+
+test "a file is shown and judged under any name that ends in .puzzle" with scenarios {
+  with_tool(() => {
+    name = each("stripes.puzzle", "poland.puzzle", ".puzzle", "é é.puzzle")
+    write_file(name, stripes_file())
+    expect run_command("show '{name}'").stdout
+      .ends_with("multiple of 32 up to 256.\nPar is 3 characters.\n")
+    expect run_command("judge '{name}' 'c - c / 3 * 3'").exit_code == 0
+    expect run_command("judge '{name}' 'c % 3 + (r > 99)'").stdout
+      .starts_with("Not yet. The smallest failing size is 128.\n")
+  })
+}
+
+test "any other name isn't read as a file" with scenarios {
+  with_tool(() => {
+    for name in ["poland", "stripes"] { write_file(name, stripes_file()) }
+    expect run_command("show poland").stdout.starts_with("The top half is white")
+    expect run_command("show stripes").exit_code == 2
+  })
+}
+
+test "a file that isn't a whole puzzle is refused by name" with scenarios {
+  with_tool(() => {
+    whole = stripes_file()
+    for contents in [copy "r>=n/2\n".bytes, [], copy whole[..whole.size - 1], whole + ['\n']] {
+      write_file("junk.puzzle", contents)
+      for command in ["show junk.puzzle", "judge junk.puzzle 'r>=n/2'"] {
+        expect run_command(command) == CommandResult {
+          exit_code: 2,
+          stderr: "paint: junk.puzzle: this isn't a puzzle, or it has been damaged\n",
+        }
+      }
+    }
+  })
+}
+
+test "a missing file is refused by name" with scenarios {
+  expect_refused(
+    each("show a.puzzle", "judge a.puzzle r"),
+    "paint: a.puzzle: no such file or folder\n",
+  )
+}
+
+test "a color code in a file's name doesn't reach the terminal" with scenarios {
+  with_tool(() => {
+    if each(true, false) { write_file("\u{1b}[8m.puzzle", "junk") }
+    reply = run_command("show '\u{1b}[8m.puzzle'")
+    expect reply.exit_code == 2 and reply.stderr.contains("[8m.puzzle")
+    expect not reply.stderr.contains("\u{1b}")
   })
 }
