@@ -4,6 +4,6 @@ stet 55 sha384:26ddffcae810c9e652173bd82c143449b901fbec22662ef3d37be99e9c436ea6b
 limits src/main.stet
   // The only file that's used is the one on the command line, as main.stet's claims say. Listing it
   // here as $1 has the runtime set up a check at every start, which makes the twelve a fifth slower.
-  may read anything
+  may edit anything
   may run nothing
   only src/main may use files

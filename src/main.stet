@@ -5,10 +5,12 @@ import scan
 import system
 import terminal
 import ./built_in { BuiltIn }
-import ./custom { Custom }
+import ./custom { Custom, ShownSize }
 import ./feedback
 import ./formula
 import ./judge
+import ./maker
+import ./options { read_design }
 import ./puzzle { Puzzle }
 import ./puzzle_file
 import ./report
@@ -21,14 +23,27 @@ type Command =
   | judge(puzzle: cli.File, formula: cli.AnyText)  // try your answer at every size
   | language                                       // learn what a formula can say
   | draw(formula: cli.AnyText, Draw)               // see what a formula paints
+  // make a puzzle, as a FILE that ends in .puzzle
+  | make(file: cli.File, formula: cli.AnyText, Make)
 
 data Draw {
   size: GridSize = 12,  // how many rows and columns
   numbers: Bool,        // print each square's value in place of its color
 }
 
+data Make {
+  colors: Text,  // two to four of white, black, red, blue, yellow and green, with commas between
+  says: cli.AnyText,  // the description
+  sizes: Text = "all",  // the tested sizes: all, odd, even, or 3 to 32 for its multiples
+  size: ShownSize?,  // the size that's shown, or else the smallest tested one from 8 up
+}
+
 Command is cli.Cli
 Draw is cli.Cli { size as "--size N" }
+
+Make is cli.Cli {
+  colors as "--colors LIST", says as "--says TEXT", sizes as "--sizes WHICH", size as "--size N"
+}
 
 const exit_rejected: u8 = 1
 const exit_bad_input: u8 = 2
@@ -37,6 +52,7 @@ const exit_lost_output: u8 = 3
 data Reply { text: Text, exit_code: u8 = 0 }
 
 type BadInput { explanation: Text }
+type NotSaved { explanation: Text }
 
 fn read_formula(text: Str) -> formula.Formula {
   formula.parse(text) catch scan.ParseError(error) {
@@ -67,8 +83,54 @@ fn read_puzzle(file: cli.File) -> Custom {
 
 fn read_contents(path: Path) -> List<u8> {
   // A named pipe would keep the program waiting for a writer.
-  if io.stat(path) is some(found) and found.kind is not :file { fail io.error(path, :not_file) }
+  if io.stat(path) is some(found) and found.kind is not :file | :folder {
+    fail io.error(path, :not_file)
+  }
+
   io.read(path, max_bytes: puzzle_file.max_bytes)
+}
+
+fn make_puzzle(file: cli.File, text: Str, chosen: Make) -> Custom {
+  if not file.text().ends_with(puzzle_file.extension) {
+    fail BadInput { explanation: "FILE has to end in .puzzle" }
+  }
+
+  design = read_design(chosen.colors, chosen.says.text(), chosen.sizes, chosen.size) catch e {
+    fail BadInput { explanation: e.message }
+  }
+
+  made = maker.make(read_formula(text), design) catch maker.BadSquare(bad) {
+    fail BadInput { explanation: report.bad_square(bad) }
+  }
+
+  contents = puzzle_file.encode(made)
+  if contents.size > puzzle_file.max_bytes {
+    fail BadInput { explanation: "--says is too long for a file of 2 MB" }
+  }
+
+  save_new(file.path(), contents) catch e {
+    if e.reason is :exists {
+      fail BadInput { explanation: about(file, "it already exists") }
+    }
+
+    fail NotSaved { explanation: e.unquoted() }
+  }
+
+  made
+}
+
+fn save_new(path: Path, contents: [u8]) {
+  // In a folder that can't be written, io.save_new would fail before it saw that the name is taken.
+  if io.exists(path) { fail io.error(path, :exists) }
+  io.save_new(path, contents) catch e {
+    // If only the last sync failed, the file has its name. Any other file there isn't this run's.
+    if e.reason is not :exists and holds(path, contents) { io.remove(path) }
+    fail e
+  }
+}
+
+fn holds(path: Path, contents: [u8]) -> Bool {
+  (read_contents(path) == contents) catch _ { false }
 }
 
 fn judged(puzzle: Puzzle, text: Str, has_color: Bool) -> Reply {
@@ -91,10 +153,21 @@ fn judged(puzzle: Puzzle, text: Str, has_color: Bool) -> Reply {
 }
 
 fn run(command: Command, has_color: Bool) -> Reply {
-  // The only file that's read is the one that's named.
-  claim never uses files except [io.stat, io.read]
+  // The only file that's used is the one that's named, and one that was there is never changed.
+  claim never uses files except [io.exists, io.stat, io.read, io.save_new, io.remove]
   claim before io.read(path, _) {
-    command is :show(name) | :judge(name, _) and identical(path, name.path())
+    command is :show(name) | :judge(name, _) | :make(name, _, _) and identical(path, name.path())
+  }
+
+  claim before io.save_new(path, _, _) {
+    command is :make(name, _, _) and identical(path, name.path())
+  }
+
+  claim before io.remove(path, _) {
+    command is :make(name, _, _)
+      and identical(path, name.path())
+      and io.exists returned false
+      and io.save_new failed _
   }
 
   match command {
@@ -106,6 +179,10 @@ fn run(command: Command, has_color: Bool) -> Reply {
       parsed = read_formula(text.text())
       if options.numbers { return Reply { text: report.numbers(parsed, options.size) } }
       Reply { text: report.drawing(parsed, options.size, has_color) }
+    }
+    :make(file, text, chosen) => {
+      made = make_puzzle(file, text.text(), chosen)
+      Reply { text: report.challenge(:custom(Frozen.of(made)), has_color) }
     }
   }
 }
@@ -142,7 +219,8 @@ fn main() -> u8 {
 
   // A command that can be read is run. The codes are written out, since README.md promises them.
   claim judged called or run called or cli.read failed _
-  claim if judged failed _ or run failed _ { result == 2 }
+  claim if judged failed _ or run failed BadInput(_) { result == 2 }
+  claim if run failed NotSaved(_) { result == 3 }
 
   // Unless the output is lost, a reply is printed as it is, and its code is the program's.
   claim every respond(_) returned reply {
@@ -160,6 +238,10 @@ fn main() -> u8 {
       BadInput(refusal) => {
         io.print_error("paint: {refusal.explanation}")
         exit_bad_input
+      }
+      NotSaved(failure) => {
+        io.print_error("paint: {failure.explanation}")
+        exit_lost_output
       }
     }
   }

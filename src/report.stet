@@ -3,6 +3,7 @@ import scan
 import ./built_in { BuiltIn }
 import ./formula { Formula }
 import ./grid
+import ./maker { BadSquare }
 import ./picture { Cell, Panel, Style, Window }
 import ./puzzle { Puzzle }
 import ./square { GridSize, max_size }
@@ -24,7 +25,7 @@ pub fn challenge(puzzle: Puzzle, has_color: Bool) -> Text {
   text + """
 
     Here n is {puzzle.shown_size()}, but your formula has to work at {puzzle.sizes().description()} up to {max_size}.
-    Par is {puzzle.par()} characters.
+    Par is {puzzle.par()} {if puzzle.par() == 1 { "character" } else { "characters" }}.
 
     """
 }
@@ -46,6 +47,14 @@ pub fn drawing(formula: Formula, size: GridSize, has_color: Bool) -> Text {
 
 pub fn numbers(formula: Formula, size: GridSize) -> Text {
   picture.numbers(grid.paint(formula, size), size)
+}
+
+pub fn bad_square(bad: BadSquare) -> Text {
+  place = "at size {bad.size}, r = {bad.row}, c = {bad.column}"
+  match bad.found {
+    :value(value) => "{place}, the formula gives {value}, which is not a color"
+    :fault(fault) => "{place}, the formula {fault.description}"
+  }
 }
 
 pub fn syntax_error(source: Str, error: scan.ParseError) -> Text {
