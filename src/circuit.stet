@@ -97,11 +97,11 @@ pub type Circuit {
   claim @entries[1].gate == :constant(0) and @entries[2].gate == :constant(1)
   claim every id in 0..@entries.size { is_well_formed(@entries, @region, @puzzle, id) }
   claim every trace: Trace {
-    if is_run_of(@entries, @region, trace) { is_bounded(@entries, trace) }
+    if is_run_of(@entries, @region, @puzzle, trace) { is_bounded(@entries, trace) }
   }
   claim every key, truth in @compared {
     every trace: Trace {
-      if is_run_of(@entries, @region, trace) {
+      if is_run_of(@entries, @region, @puzzle, trace) {
         trace.holds(truth) == trace.passes(key.0, key.1, key.2)
       }
     }

@@ -56,12 +56,13 @@ pub spec fn Trace.output(self, gate: Gate) -> i32 {
 }
 
 pub spec fn Circuit.admits(self, trace: Trace) -> Bool {
-  identical(trace.puzzle, @puzzle) and is_run_of(@entries, @region, trace)
+  is_run_of(@entries, @region, @puzzle, trace)
 }
 
-spec fn is_run_of(entries: [Entry], region: Region, trace: Trace) -> Bool {
+spec fn is_run_of(entries: [Entry], region: Region, puzzle: Puzzle?, trace: Trace) -> Bool {
   opaque
-  region.has(trace.place)
+  identical(trace.puzzle, puzzle)
+    and region.has(trace.place)
     and every id in 0..entries.size { trace.at(id) == trace.output(entries[id].gate) }
 }
 

@@ -4,7 +4,7 @@ part of circuit
 pub proof fn gate_is_traced(gates: Circuit, trace: Trace, id: Int) {
   require gates.admits(trace), 0 <= id < gates.entries.size
 
-  about is_run_of(gates.entries, gates.region, trace), gates.entries[id]
+  about is_run_of(gates.entries, gates.region, gates.puzzle, trace), gates.entries[id]
   claim trace.at(id) == trace.output(gates.entries[id].gate)
   claim gates.entries[id].bounds.has(trace.at(id))
 }
@@ -12,8 +12,9 @@ pub proof fn gate_is_traced(gates: Circuit, trace: Trace, id: Int) {
 pub proof fn constants_are_traced(gates: Circuit, trace: Trace) {
   require gates.admits(trace)
 
-  about is_run_of(gates.entries, gates.region, trace)
+  about is_run_of(gates.entries, gates.region, gates.puzzle, trace)
   claim trace.at(0) == 0, trace.of(zero) == 0, trace.of(one) == 1, gates.region.has(trace.place)
+  claim identical(trace.puzzle, gates.puzzle)
 }
 
 proof fn result_is_bounded(gates: Circuit, operation: Operation, a: Number, b: Number) {
