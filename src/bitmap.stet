@@ -1,6 +1,6 @@
 // A picture of up to four colors, kept as the two bits of each square's color number.
 import ./bits { WordNumber, word_size }
-import ./square { GridSize, Line, Plane }
+import ./square { GridSize, Line, Plane, has_colors }
 
 // Each plane goes row by row, with the leftmost of a byte's eight squares in its lowest bit.
 pub data Bitmap { size: GridSize, low: List<u8>, high: List<u8> }
@@ -49,23 +49,93 @@ pub fn Bitmap.fits_palette(self, colors: Size) -> Bool {
 // It takes each square's color number, row by row.
 pub fn pack(colors: [u8], size: GridSize) -> Bitmap {
   require colors.size == size * size
+  claim result.size == size and result.has_blank_padding()
+  claim has_colors(colors, size, (row, column, color) => result.color_at(row, column) == color % 4)
 
   Bitmap { size, low: pack_plane(colors, size, :low), high: pack_plane(colors, size, :high) }
 }
 
 fn pack_plane(colors: [u8], size: GridSize, plane: Plane) -> List<u8> {
   require colors.size == size * size
+  claim is_padded_with_zeros(result, size)
+  claim result.size == size * row_bytes(size) and every row in 0..size {
+    every column in 0..size {
+      has_bit(result[row * row_bytes(size) + column / 8], column % 8)
+        == has_bit(colors[row * size + column], Int(plane))
+    }
+  }
 
   width = row_bytes(size)
-  List.filled_by(size * width, at => {
-    (row, first) = (at / width, at % width * 8)
-    var byte: u8 = 0
-    for place in 0..8 {
-      if first + place < size and has_bit(colors[row * size + first + place], Int(plane)) {
-        byte |= 1 << place
+  packed =
+    List.filled_by(size * width, at => pack_byte(colors, size, plane, at / width, at % width * 8))
+  prove every row in 0..size {
+    every column in 0..size {
+      at = row * width + column / 8
+      at / width == row and at % width == column / 8
+    }
+  }
+
+  packed
+}
+
+// Packs the eight squares of a row that start at this column, with 0 for any past the edge.
+inline fn pack_byte(colors: [u8], size: GridSize, plane: Plane, row: Size, first: Size) -> u8 {
+  claim every place in 0..8 {
+    has_bit(result, place)
+      == (first + place < size and has_bit(colors[row * size + first + place], Int(plane)))
+  }
+
+  var byte: u8 = 0
+  for place in 0..8 {
+    if first + place < size and has_bit(colors[row * size + first + place], Int(plane)) {
+      byte |= 1 << place
+    }
+  }
+
+  byte
+}
+
+pub spec fn Bitmap.has_blank_padding(self) -> Bool {
+  is_padded_with_zeros(@low, @size) and is_padded_with_zeros(@high, @size)
+}
+
+spec fn is_padded_with_zeros(bytes: [u8], size: GridSize) -> Bool {
+  every at in 0..bytes.size {
+    every place in 0..8 {
+      if at % row_bytes(size) * 8 + place >= size { not has_bit(bytes[at], place) }
+    }
+  }
+}
+
+// A picture can only be packed in one way.
+pub proof fn colors_decide_bytes(a: Bitmap, b: Bitmap) {
+  require a.size == b.size, a.has_blank_padding(), b.has_blank_padding()
+  require every row in 0..a.size {
+    every column in 0..a.size {
+      a.color_at(i32(row), i32(column)) == b.color_at(i32(row), i32(column))
+    }
+  }
+
+  claim a == b
+
+  width = row_bytes(a.size)
+  prove every at in 0..a.low.size { a.low[at] == b.low[at] and a.high[at] == b.high[at] } by {
+    prove every place in 0..8 {
+      has_bit(a.low[at], place) == has_bit(b.low[at], place)
+        and has_bit(a.high[at], place) == has_bit(b.high[at], place)
+    } by {
+      (row, column) = (at / width, at % width * 8 + place)
+      if column < a.size {
+        prove row < a.size and row * width + column / 8 == at and column % 8 == place
+        prove a.color_at(i32(row), i32(column)) == b.color_at(i32(row), i32(column))
       }
     }
 
-    byte
-  })
+    bits_decide_byte(a.low[at], b.low[at])
+    bits_decide_byte(a.high[at], b.high[at])
+  }
+}
+
+proof fn bits_decide_byte(a: u8, b: u8) {
+  claim if every place in 0..8 { has_bit(a, place) == has_bit(b, place) } { a == b } by bits
 }

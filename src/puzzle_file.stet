@@ -30,3 +30,14 @@ fn unsealed(contents: [u8]) -> [u8]? {
   body = contents[header_size..]
   if crc.crc32(0, body) == checksum { body } else { none }
 }
+
+pub proof fn puzzle_reads_back(puzzle: Custom) { claim decode(encode(puzzle)) == puzzle }
+
+pub proof fn changed_byte_is_refused(contents: [u8], changed: [u8], at: Int, byte: u8) {
+  require 0 <= at < contents.size, byte != contents[at], changed == contents.with_item_at(at, byte)
+  claim if decode(contents) is not none { decode(changed) is none }
+
+  if at >= header_size {
+    crc.crc32_shows_change(0, contents[header_size..], at - header_size, byte)
+  }
+}
