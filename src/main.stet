@@ -66,13 +66,18 @@ fn about(file: cli.File, problem: Str) -> Text {
 }
 
 fn find_puzzle(name: cli.File) -> Puzzle {
+  claim if BuiltIn.from_name(name.text()) is some(named) { succeeds and result == :built_in(named) }
+  claim if succeeds and BuiltIn.from_name(name.text()) is none {
+    result is :custom(found)
+      and any io.read(_, _) returned contents { puzzle_file.decode(contents) == found.value }
+  }
+
+  if BuiltIn.from_name(name.text()) is some(puzzle) { return :built_in(puzzle) }
   if name.text().ends_with(puzzle_file.extension) { return :custom(Frozen.of(read_puzzle(name))) }
-  :built_in(BuiltIn.from_name(name.text()) else {
-    names = BuiltIn.all.map(puzzle => puzzle.name).join(", ")
-    fail BadInput {
-      explanation: "PUZZLE has to be one of {names}, or a file that ends in .puzzle (see --help)",
-    }
-  })
+  names = BuiltIn.all.map(puzzle => puzzle.name).join(", ")
+  fail BadInput {
+    explanation: "PUZZLE has to be one of {names}, or a file that ends in .puzzle (see --help)",
+  }
 }
 
 fn read_puzzle(file: cli.File) -> Custom {
@@ -91,6 +96,19 @@ fn read_contents(path: Path) -> List<u8> {
 }
 
 fn make_puzzle(file: cli.File, text: Str, chosen: Make) -> Custom {
+  // All that's saved is the puzzle that's made from this formula and these options.
+  claim before io.save_new(_, contents, _) {
+    contents.size <= 2_000_000 and any maker.make(parsed, design) returned made {
+      parsed == formula.parse(text)
+        and design == read_design(chosen.colors, chosen.says.text(), chosen.sizes, chosen.size)
+        and contents == puzzle_file.encode(made)
+    }
+  }
+
+  claim if succeeds {
+    any io.save_new(_, contents, _) returned _ { contents == puzzle_file.encode(result) }
+  }
+
   if not file.text().ends_with(puzzle_file.extension) {
     fail BadInput { explanation: "FILE has to end in .puzzle" }
   }
@@ -170,6 +188,16 @@ fn run(command: Command, has_color: Bool) -> Reply {
       and io.save_new failed _
   }
 
+  // An answer is judged by the puzzle that's named, unless that can't be read.
+  claim if command is :judge(name, text) {
+    find_puzzle failed _ or any find_puzzle(named) returned puzzle {
+      identical(named, name) and judged(puzzle: puzzle, text: text.text()) called
+    }
+  }
+
+  claim if find_puzzle failed _ or judged failed _ { fails BadInput(_) }
+  claim every judged(_, _, _) returned reply { succeeds and result == reply }
+
   match command {
     :list => Reply { text: report.puzzle_list() }
     :show(name) => Reply { text: report.challenge(find_puzzle(name), has_color) }
@@ -196,6 +224,9 @@ fn usual_answer() -> (BuiltIn, Text)? {
 }
 
 fn respond(has_color: Bool) -> Reply {
+  claim every judged(_, _, _) returned reply { succeeds and result == reply }
+  claim every run(_, _) returned reply { succeeds and result == reply }
+
   if usual_answer() is some((puzzle, text)) { return judged(:built_in(puzzle), text, has_color) }
   command = cli.read<Command>("paint", prints_help: false) catch e {
     if e.reason is not :help { fail e }
