@@ -1,6 +1,7 @@
 import sim
 import ./answers { answer_to }
 import ./designs { design, made }
+import ./feedback
 import ./formula { parse }
 import ./hint
 import ./judge { Miss, judge }
@@ -56,14 +57,17 @@ test "one wrong square is enough, even the very last" {
     == [Miss { size: 256, wrong_squares: 1 }]
 }
 
-test "a copy of one of the twelve gives the same verdict and hint" {
+test "a copy of one of the twelve gives the same verdict, hint and colored reply" {
   set_time_limit(120s)
   original = Puzzle.built_in(:france)
-  copied = made(answer_to(:france), 3, :multiples(3))
+  french = Design { ..design(3, :multiples(3)), palette: [:blue, :white, :red], shown_size: 9 }
+  copied = Puzzle.custom(Frozen.of(make(parse(answer_to(:france)), french)))
   for text in ["c * 3 / n", "(c > n / 3) + (c >= n - n / 3)", "r * c % 5", "c / 3"] {
     (answer, verdict) = (parse(text), judge(parse(text), original))
     expect judge(answer, copied) == verdict
     expect hint.find(answer, copied, verdict, 9) == hint.find(answer, original, verdict, 9)
+    expect feedback.for_verdict(verdict, answer, copied, true)
+      == feedback.for_verdict(verdict, answer, original, true)
   }
 }
 
