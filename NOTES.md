@@ -1,7 +1,10 @@
 # Notes
 
 ## Open questions
-There are none.
+- **Should the runtime also confine the program to the file that's named?** It doesn't: package.stet
+  says `may edit anything`, and claims in main.stet rule out every other file. `may edit $1` would
+  add that second fence, but setting it up at each start makes the twelve puzzles a fifth slower
+  (0.06 ms an answer), and they have to stay as fast.
 
 ## Rules that must always hold
 The first six hold for a teacher's puzzle just as for the twelve.
@@ -54,4 +57,7 @@ src/language.txt, which `paint language` prints, has the rules for formulas and 
 - In a description, the line and paragraph separators, the marks that change the direction of text
   and bytes that aren't UTF-8 all count as control characters. Unicode's spaces count as blank.
 - `--colors` takes names in lower case, with no spaces.
+- A par of 1 is shown as "1 character".
+- A `.puzzle` that's a folder, a pipe or a device is refused. `make` counts any of those, or a link
+  that leads nowhere, as a file that exists.
 - If `make` has written its file and then loses its output, it exits with 3 and the file stays.

@@ -48,9 +48,33 @@ Length: 12 characters. Par is 14.
 ```
 
 Pictures are in color on a terminal with 256 colors, unless `NO_COLOR` is set. The exit code is 1 for
-a rejected answer, 2 for a command or a formula that can't be read, and 3 if output was lost, or
-141 if that was to a closed pipe. A script that grades answers should run
+a rejected answer, 2 for a command, a formula or a puzzle file that can't be read, and 3 if output
+was lost, or 141 if that was to a closed pipe. A script that grades answers should run
 `paint judge PUZZLE -- "$answer"`, since otherwise the answer `-h` prints the help and exits with 0.
+
+## Making a puzzle
+A teacher can make a puzzle from a formula, and hand out the file. `show` and `judge` take any name
+that ends in `.puzzle` as such a file, and it plays just as the twelve do.
+
+    tmp/paint make sweden.puzzle 'r == n/2 || c == n/3' --colors blue,yellow --sizes odd \
+        --says 'A yellow cross on blue: the middle row, and column n / 3.'
+    tmp/paint judge sweden.puzzle 'r == n/2'
+
+| Option | What it takes |
+|-|-|
+| `--colors LIST` | Two to four different ones of white, black, red, blue, yellow and green, with commas between them. They're numbered from 0 |
+| `--says TEXT` | The description, on one line. It can't be blank, or have a control character |
+| `--sizes WHICH` | The tested sizes, up to 256: `all` (the default), `odd`, `even`, or a number from 3 to 32 for its multiples |
+| `--size N` | The size that's shown, which has to be tested and at most 32. The default is the smallest tested size from 8 up |
+
+`make` prints what `show` would, and par is the formula's length. It exits with 2 and makes nothing
+if an argument is bad, if the file exists, or if a square at a tested size has an error or a value
+that isn't a color. It exits with 3 if the file can't be written.
+
+The file has the picture at every tested size, in about 1.5 MB at most, and needs nothing else. It
+has nothing of the formula but its length. It isn't encrypted, so **a determined student could read
+the hidden pictures out of the file.** Its checksum catches damage, but wouldn't stop a forger, so
+grade by your own copy.
 
 ## How it works
 | In src/ | What it has |
@@ -63,7 +87,10 @@ a rejected answer, 2 for a command or a formula that can't be read, and 3 if out
 | program.stet, machine.stet, steps.stet | Placing the gates' results, and running them at every size |
 | lines.stet, bits.stet, crossing.stet | The SIMD loops |
 | grid.stet | Painting a grid, and counting wrong squares |
-| puzzle.stet, stencil.stet | The targets, plainly and as bits. answers.tests has spoilers |
+| puzzle.stet, sizes.stet | What any puzzle has |
+| built_in.stet, stencil.stet | The twelve targets, plainly and as bits. answers.tests has spoilers |
+| custom.stet, bitmap.stet, puzzle_file.stet | A teacher's puzzle, its pictures and its file. saved/ records the layout |
+| options.stet, maker.stet | Making one |
 | judge.stet | The verdict |
 | nudge.stet, variants.stet, hint.stet | Off-by-one edits, their gates, and choosing one that helps |
 | picture.stet, report.stet, feedback.stet | What's printed |
@@ -73,7 +100,8 @@ a rejected answer, 2 for a command or a formula that can't be read, and 3 if out
 On a Xeon with AVX-512, a class's 1,000 answers take 0.3 s, each in a run of its own, and a third of
 that is starting the processes. A typical one is judged and hinted in 0.3 ms and 0.5 MB, and one that
 memorizes every size up to 16 in 2 ms and 1.8 MB. Without AVX-512, it all takes a fifth longer.
-`python3 bench/class.py tmp/paint` makes up those answers and times them.
+`python3 bench/class.py tmp/paint` makes up those answers and times them. A teacher's puzzle
+takes about 2 ms more to read, and 30 ms to make from a typical formula.
 
 It uses one core, since a program with threads takes longer to start than most answers take to judge.
 The slow case is arithmetic that mixes all of `r`, `c` and `n` and can't be split, such as
@@ -84,14 +112,15 @@ the time grows in proportion to it. To keep that so, the search for a hint has a
 The numbers are those of the rules in NOTES.md. A square is *wrong* if the plain evaluator gives it
 an error, or any value but its color in the target (`plain.is_wrong`).
 
-**Proved,** for every parsed formula, puzzle and size:
+**Proved,** for every parsed formula, size and puzzle, including a teacher's:
 - (1) Every square that's painted has the plain evaluator's value or error, including on overflow
   (`grid.paint`). Every count that a verdict uses is the number of wrong squares
   (`grid.count_wrong`). That covers the bounds, the rewrites, the regions, the reuse of memory, the
   SIMD loops, dividing by floats, the shells and the targets as bits.
 - (2) An answer is accepted exactly when no tested size has a wrong square (`judge.judge`). The reply
   starts with "Accepted!" and the exit code is 0 exactly then, unless output is lost. Every answer
-  that can be parsed gets a verdict, and any other exits with 2 (main.stet).
+  that can be parsed gets a verdict if its puzzle can be read, and any other exits with 2
+  (main.stet).
 - (3) What's in an unchosen branch of `? :`, `&&` or `||` makes no difference to the plain evaluator
   (`plain.unchosen_branch_is_ignored`), and so by (1) it makes none to a picture or a verdict.
 - (4) A hint's "before" counts are the answer's wrong squares, and its "after" counts are those of
@@ -100,11 +129,26 @@ an error, or any value but its color in the target (`plain.is_wrong`).
   tested size has one (`judge.judge`, `feedback.for_verdict`).
 - The target that's shown has the colors that an answer is judged by (`Puzzle.target`). Drawing it,
   like any other picture, is only tested.
+- (6, 7) An answer to a made puzzle is accepted exactly when the plain evaluator gives it the same
+  squares as the teacher's formula, at every tested size. That formula is accepted, and its length
+  is par (`maker.accepts_the_same_pictures`, `maker.own_formula_is_right_on_par`).
+- A formula is turned down exactly when a tested square has an error or no color, and the square
+  that's picked is the first of the smallest such size (`maker.make`). The wording is only tested.
+- (8) Two formulas with the same pictures and length, and the same options, make the same bytes
+  (`maker.formula_leaves_no_trace`). Those bytes are what's saved, and they read back as the same
+  puzzle (main.stet, `puzzle_file.puzzle_reads_back`).
+- (9) A puzzle file with any one byte changed isn't read as a puzzle
+  (`puzzle_file.changed_byte_is_refused`).
+- (10) No file is read, saved or removed but the one that's named. Only `make` saves it, by
+  `io.save_new`, and it's only removed if it wasn't there at first and that save failed (main.stet).
 
 **Checked on every call:**
 - (4) That a hint has fewer wrong squares, both in the picture and in total. Its text is parsed and
   judged before it's offered, and it's proved that none is offered without passing that check.
 - That no gate is read as a number if it's a truth, or the other way around. That would panic.
+- (9) That a file's description has no control character, that its numbers are in range, and that it
+  has a whole picture in its own colors for each tested size (the rules in custom.stet).
+- That a file is within 2 MB, before it's saved.
 
 **Where the proofs stop:**
 - They're about runs that finish. That the program doesn't panic or hang is only tested, on generated
@@ -114,14 +158,17 @@ an error, or any value but its color in the target (`plain.is_wrong`).
   generated formulas.
 - They take three things as definitions: the plain evaluator's operators, each picture's colors
   (`Puzzle.color_at`), and which sizes a puzzle is tested at. Those are tested against answers worked
-  by hand, and each target against two different formulas at every tested size.
+  by hand, and each of the twelve against two different formulas at every tested size.
 - They're about the source. A script checks the built program's vector code against Python.
 
 **Only tested:**
-- (6) Every puzzle has an answer at par.
+- (6) Each of the twelve has an answer at par.
+- (9) That a file that was cut short or added to is refused, and that a crafted one causes no panic.
+- (10) That a failing disk leaves no file, that a kill or a power cut leaves the whole puzzle or none,
+  and that only one of two makes at once succeeds.
 - That a hint is found where there is one, and is the best on its shortlist. The counts that rank the
   nudges (`grid.count_nudged`) are compared with the plain evaluator's, and at a real verdict's sizes
   with the judge's. A slip there could cost a player a hint, but couldn't show a false one.
-- Reading the command line, the length score, and turning squares and counts into the text that
+- Reading the command line and its options, the length score, and turning squares and counts into the text that
   follows "Accepted!" or the smallest failing size. A test reads the numbers and the hint back from
   generated replies.
