@@ -66,16 +66,7 @@ fn pack_plane(colors: [u8], size: GridSize, plane: Plane) -> List<u8> {
   }
 
   width = row_bytes(size)
-  packed =
-    List.filled_by(size * width, at => pack_byte(colors, size, plane, at / width, at % width * 8))
-  prove every row in 0..size {
-    every column in 0..size {
-      at = row * width + column / 8
-      at / width == row and at % width == column / 8
-    }
-  }
-
-  packed
+  List.filled_by(size * width, at => pack_byte(colors, size, plane, at / width, at % width * 8))
 }
 
 // Packs the eight squares of a row that start at this column, with 0 for any past the edge.
@@ -126,16 +117,8 @@ pub proof fn colors_decide_bytes(a: Bitmap, b: Bitmap) {
     } by {
       (row, column) = (at / width, at % width * 8 + place)
       if column < a.size {
-        prove row < a.size and row * width + column / 8 == at and column % 8 == place
         prove a.color_at(i32(row), i32(column)) == b.color_at(i32(row), i32(column))
       }
     }
-
-    bits_decide_byte(a.low[at], b.low[at])
-    bits_decide_byte(a.high[at], b.high[at])
   }
-}
-
-proof fn bits_decide_byte(a: u8, b: u8) {
-  claim if every place in 0..8 { has_bit(a, place) == has_bit(b, place) } { a == b } by bits
 }

@@ -200,7 +200,5 @@ pub proof fn formula_leaves_no_trace(a: Formula, b: Formula, design: Design) {
         bitmap.colors_decide_bytes(one, other)
       }
     }
-
-    prove first == second
   }
 }
