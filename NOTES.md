@@ -1,10 +1,10 @@
 # Notes
 
 ## Open questions
-- **Should the runtime also confine the program to the file that's named?** It doesn't: package.stet
-  says `may edit anything`, and claims in main.stet rule out every other file. `may edit $1` would
-  add that second fence, but setting it up at each start makes the twelve puzzles a fifth slower
-  (0.06 ms an answer), and they have to stay as fast.
+- **Should an answer be told that it's swapped if swapping it doesn't lower the total?** It isn't.
+  For poland, `n==8 ? r<4 : r>=n/2` is swapped at size 8 and right at every other, so `!(…)` would
+  take it from 64 wrong squares to 2,828,992. The ticket gives the hint to every swapped answer, but
+  that would break rule 4, so such an answer gets the reply that it got before.
 
 ## Rules that must always hold
 The first six hold for a teacher's puzzle just as for the twelve.
@@ -22,6 +22,7 @@ The first six hold for a teacher's puzzle just as for the twelve.
    no picture and no verdict. No file may crash the program, or get its control characters printed.
 10. `make` never changes a file that exists. If it refuses, or can't write its file, it prints
     nothing on standard output and leaves no new file.
+11. The program is confined, as it runs, to the one file that's named.
 
 ## Other rules
 src/language.txt, which `paint language` prints, has the rules for formulas and for the score.
@@ -45,10 +46,15 @@ src/language.txt, which `paint language` prints, has the rules for formulas and 
 - A hint has to reduce both the mismatches in the difference picture and the total over all tested
   sizes. Some other size may still get worse, even one that passed: for scotland, `r+c<=n` is told
   to try `r+c<n`, and then first fails at size 2, not 3.
-- A hint moves one comparison by one. Of the 16 such edits that do the most for the picture, it's the
-  one that leaves the fewest wrong squares in total. If none helps both, there's no hint.
-- The search for a hint goes from the left, and stops after a fixed amount of work. So in an answer
+- An off-by-one hint moves one comparison by one. Of the 16 such edits that do the most for the
+  picture, it's the one that leaves the fewest wrong squares in total, if that helps both.
+- The search for that edit goes from the left, and stops after a fixed amount of work. So in an answer
   that's nested many hundreds deep, it may miss a later comparison. The verdict is never cut short.
+- In a puzzle with two colors, an answer is swapped if it gives the other color at every square of
+  the difference picture's size, including those that are cropped. An error, or a value that isn't a
+  color, isn't the other color. No answer is swapped in a puzzle with more, even if it uses only two.
+- A reply has one hint at most. A swapped answer is told to try `!(`, its text on one line, and `)`,
+  unless an off-by-one hint would leave no wrong square at any size.
 - `draw` has four colors, and takes the same sizes as the judge, 1 to 256.
 - Nothing is saved between runs, but for the file that `make` writes. That has at most 2,000,000
   bytes, and a typical answer to it is judged and hinted in under a tenth of a second.
