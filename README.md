@@ -76,6 +76,9 @@ has nothing of the formula but its length. It isn't encrypted, so **a determined
 the hidden pictures out of the file.** Its checksum catches damage, but wouldn't stop a forger, so
 grade by your own copy.
 
+As it runs, the program is confined to the one file that's named: Stet's runtime denies it any other
+(package.stet). That check is inside the process, so it isn't a sandbox of the operating system's.
+
 ## How it works
 | In src/ | What it has |
 |-|-|

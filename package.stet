@@ -2,8 +2,8 @@ stet 55 sha384:26ddffcae810c9e652173bd82c143449b901fbec22662ef3d37be99e9c436ea6b
 
 // All that this program may access. If its code needs more, stet check says what to add.
 limits src/main.stet
-  // The only file that's used is the one on the command line, as main.stet's claims say. Listing it
-  // here as $1 has the runtime set up a check at every start, which makes the twelve a fifth slower.
-  may edit anything
+  // Students open puzzles that others send them, so the runtime denies every file but the one that's
+  // named: the first operand after the subcommand.
+  may edit $1
   may run nothing
   only src/main may use files

@@ -108,6 +108,20 @@ def other_kinds_of_file_are_refused():
     os.remove("huge.puzzle")
 
 
+def named_file_is_allowed_however_it_is_named():
+    """The runtime denies every file but the first operand, so it has to find the one that main does."""
+    os.mkdir("class")
+    os.symlink("class", "linked")
+    options = ["--says", "decoy.puzzle", "--colors=red,blue", "--sizes", "32"]
+    for name in ["-a.puzzle", "a,b *.puzzle", "class/../b.puzzle", "linked/c.puzzle", os.path.abspath("d.puzzle")]:
+        made = paint("make", *options, "--", name, "r%2")
+        assert (made.returncode, made.stderr) == (0, ""), made
+        assert paint("show", "--", name).stdout == made.stdout
+        assert paint("judge", "--", name, "-r&1").returncode == 0
+    os.symlink("../d.puzzle", "class/shortcut.puzzle")
+    assert paint("judge", "class/shortcut.puzzle", "r%2").returncode == 0
+
+
 def failed_write_leaves_nothing():
     before = set(os.listdir())
     expect_refusal(make("missing/a.puzzle", "0"), 3, "missing/a.puzzle")
@@ -127,5 +141,6 @@ largest_puzzle_is_small_and_quick()
 longest_formulas_are_right_on_par()
 crafted_files_are_harmless()
 other_kinds_of_file_are_refused()
+named_file_is_allowed_however_it_is_named()
 failed_write_leaves_nothing()
 lost_output_leaves_the_puzzle()
