@@ -76,9 +76,15 @@ fn acceptance(answer: Formula, puzzle: Puzzle, has_color: Bool) -> Text {
 }
 
 fn add_advice(edit text: Text, answer: Formula, found: Hint, size: GridSize) {
-  Hint { span, improved, before, after } = found
-  text.add("Hint: this comparison may be off by one.\n")
-  report.point_at(edit text, answer.text, span.start, span.end)
+  Hint { mistake, improved, before, after } = found
+  match mistake {
+    :off_by_one(span) => {
+      text.add("Hint: this comparison may be off by one.\n")
+      report.point_at(edit text, answer.text, span.start, span.end)
+    }
+    :swapped => text.add("Hint: your two colors may be swapped.")
+  }
+
   text.add("""
 
     Try:

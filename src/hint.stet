@@ -1,6 +1,6 @@
-// Looks for a comparison that may be off by one.
+// Looks for a comparison that may be off by one, or for two colors that are swapped.
 //
-// Nudges are ranked without parsing them, which is fast but only tested. So the one that wins is
+// Nudges are ranked without parsing them, which is fast but only tested. So the change that wins is
 // then parsed and judged as if the player had typed it, and that alone decides if it's offered.
 import ./formula { Formula, Span, parse }
 import ./grid
@@ -9,13 +9,16 @@ import ./nudge as nudges { Nudge }
 import ./plain
 import ./puzzle { Puzzle }
 import ./report
-import ./square { GridSize }
+import ./square { GridSize, Square }
 
 // Counts of wrong squares.
 pub data Score { in_picture: Size, in_total: Int }
 
-// The span is the part of the player's text that changes. The improved text is printed as it is.
-pub data Hint { span: Span, improved: Text, before: Score, after: Score }
+// The span is the part of the player's text that changes.
+pub type Mistake = off_by_one(Span) | swapped
+
+// The improved text is printed as it is.
+pub data Hint { mistake: Mistake, improved: Text, before: Score, after: Score }
 
 pub fn score(verdict: Verdict, pictured_size: GridSize) -> Score {
   claim every formula: Formula {
@@ -44,7 +47,7 @@ spec fn Hint.keeps_its_word(self, puzzle: Puzzle, size: GridSize) -> Bool {
     and @after.in_total < @before.in_total
 }
 
-// Returns the change that leaves the fewest wrong squares in total, of those on the shortlist.
+// A swap takes the place of a nudge, unless the nudge leaves no wrong square.
 pub fn find(answer: Formula, puzzle: Puzzle, verdict: Verdict, pictured_size: GridSize) -> Hint? {
   proved require verdict.is_for(answer, puzzle), puzzle.is_tested_at(pictured_size)
   claim if result is some(hint) { is_plain(hint.before, answer, puzzle, pictured_size) }
@@ -54,12 +57,32 @@ pub fn find(answer: Formula, puzzle: Puzzle, verdict: Verdict, pictured_size: Gr
   }
 
   before = score(verdict, pictured_size)
+  nudged = best_nudge(answer, puzzle, pictured_size, before)
+
+  // The count rules out most answers, without painting them again.
+  if nudged?.after.in_total == 0
+      or before.in_picture != pictured_size * pictured_size
+      or not is_swapped(answer, puzzle, pictured_size) {
+    return nudged
+  }
+
+  // An answer that's right at most other sizes would get worse, and so isn't told to swap.
+  retyped("!({answer.text})", :swapped, puzzle, pictured_size, before) else nudged
+}
+
+fn is_swapped(answer: Formula, puzzle: Puzzle, size: GridSize) -> Bool {
+  if puzzle.palette().size != 2 { return false }
+  grid.paint(answer, size) == puzzle.target(size).map(color => Square.value(1 - i32(color)))
+}
+
+// Returns the nudge that leaves the fewest wrong squares in total, of those on the shortlist.
+fn best_nudge(answer: Formula, puzzle: Puzzle, pictured_size: GridSize, before: Score) -> Hint? {
   candidates = shortlist(answer, puzzle, pictured_size, before.in_picture)
   first = try candidates.first()
 
   // One that mends the picture often mends every size, and then the rest needn't be counted.
   if first.in_picture == 0 or candidates.size == 1 {
-    hint = retyped(answer, first.nudge, puzzle, pictured_size, before)
+    hint = tried_nudge(answer, first.nudge, puzzle, pictured_size, before)
     if hint?.after.in_total == 0 or candidates.size == 1 { return hint }
   }
 
@@ -68,23 +91,33 @@ pub fn find(answer: Formula, puzzle: Puzzle, verdict: Verdict, pictured_size: Gr
   prove totals.size == listed.size  // The batches never run out for a shortlist.
   best = try totals.find_min_by(total => total)
   if totals[best] >= before.in_total { return none }
-  retyped(answer, listed[best], puzzle, pictured_size, before)
+  tried_nudge(answer, listed[best], puzzle, pictured_size, before)
 }
 
-// Judges the text that a player would be told to type. This is none unless it does better.
-fn retyped(
+fn tried_nudge(
   answer: Formula,
   nudge: Nudge,
   puzzle: Puzzle,
   pictured_size: GridSize,
   before: Score,
 ) -> Hint? {
+  retyped(nudge.applied_to(answer), :off_by_one(nudge.span(answer)), puzzle, pictured_size, before)
+}
+
+// Judges the text that a player would be told to type. This is none unless it does better.
+fn retyped(
+  text: Str,
+  mistake: Mistake,
+  puzzle: Puzzle,
+  pictured_size: GridSize,
+  before: Score,
+) -> Hint? {
   var improved = ""
-  report.add_on_one_line(edit improved, nudge.applied_to(answer))
-  typed = parse(improved) catch _ { panic("a nudge leaves a formula well formed") }
+  report.add_on_one_line(edit improved, text)
+  typed = parse(improved) catch _ { panic("a hint leaves a formula well formed") }
   after = score(judge(typed, puzzle), pictured_size)
   if after.in_picture >= before.in_picture or after.in_total >= before.in_total { return none }
-  Hint { span: nudge.span(answer), improved, before, after }
+  Hint { mistake, improved, before, after }
 }
 
 // An answer that memorizes squares has hundreds of comparisons, too many to judge every nudge to it

@@ -1,6 +1,7 @@
 import sim
 import ./answers { answer_to }
 import ./built_in { BuiltIn }
+import ./designs { made }
 import ./judge { wrong_at }
 import ./samples
 
@@ -10,7 +11,7 @@ fn typed_score(text: Str, puzzle: Puzzle, size: GridSize) -> Score {
 }
 
 // The plain search makes each edit in the text, and then parses and judges that.
-fn plain_find(answer: Formula, puzzle: Puzzle, size: GridSize, before: Score) -> Hint? {
+fn plain_nudge(answer: Formula, puzzle: Puzzle, size: GridSize, before: Score) -> Hint? {
   tried = nudges.all(answer)
     .map(nudge => (nudge, wrong_at(parse(nudge.applied_to(answer)), puzzle, size)))
   helpful = tried.filter(((_, wrong)) => wrong < before.in_picture).sorted_by(((_, wrong)) => wrong)
@@ -19,11 +20,31 @@ fn plain_find(answer: Formula, puzzle: Puzzle, size: GridSize, before: Score) ->
     improved = nudge.applied_to(answer)
     after = typed_score(improved, puzzle, size)
     if after.in_total < (best?.after.in_total else before.in_total) {
-      best = Hint { span: nudge.span(answer), improved, before, after }
+      best = Hint { mistake: :off_by_one(nudge.span(answer)), improved, before, after }
     }
   }
 
   best
+}
+
+fn plain_is_swapped(answer: Formula, puzzle: Puzzle, size: GridSize) -> Bool {
+  target = puzzle.target(size)
+  for at, square in plain.paint(answer, size) {
+    if square != :value(if target[at] == 0 { 1 } else { 0 }) { return false }
+  }
+
+  puzzle.palette().size == 2
+}
+
+fn plain_find(answer: Formula, puzzle: Puzzle, size: GridSize, before: Score) -> Hint? {
+  nudged = plain_nudge(answer, puzzle, size, before)
+  if not plain_is_swapped(answer, puzzle, size) { return nudged }
+  if nudged is some(hint) and hint.after.in_total == 0 { return nudged }
+  improved = "!(" + answer.text + ")"
+  after = typed_score(improved, puzzle, size)
+  expect after.in_picture == 0
+  if after.in_total >= before.in_total { return nudged }
+  Hint { mistake: :swapped, improved, before, after }
 }
 
 fn hint_at(text: Str, puzzle: Puzzle, size: GridSize) -> Hint? {
@@ -40,7 +61,7 @@ fn hint_for(text: Str, puzzle: Puzzle) -> Hint? {
 test "the comparison that's off by one is found, and not its neighbor" {
   hint = hint_for("r == c || r + c == n", :built_in(:scotland)) else panic("there's no hint")
   expect hint.improved == "r == c || r + c == n - 1"
-  expect hint.span == Span { start: 16, end: 20 }
+  expect hint.mistake == :off_by_one(Span { start: 16, end: 20 })
   expect hint.after == Score { in_picture: 0, in_total: 0 }
 }
 
@@ -102,4 +123,62 @@ test "generated formulas get the plain search's hint" (built_in: BuiltIn) {
   text = "({samples.any_likely_formula(2)}) {sim.one_of(["==", "<", ">="])} {samples.any_likely_formula(1)}"
   trace(text)
   _ = hint_for(text, puzzle)
+}
+
+test "a swapped answer is told so, whether or not a nudge helps it" {
+  text = each("r < n / 2", "1 - r * 2 / n", " (r < 4) ")
+  hint = hint_for(text, :built_in(:poland)) else panic("there's no hint")
+  expect hint.mistake == :swapped and hint.improved == "!({text})"
+}
+
+test "a swap is on one line" {
+  answer = parse("r\t<\r\nn / 2\n")
+  expect find(answer, :built_in(:poland), judge(answer, :built_in(:poland)), 8)?.improved
+    == "!(r <  n / 2 )"
+}
+
+test "a nudge only wins over a swap if it mends every size" {
+  checkers = Puzzle.built_in(:checkers)
+  expect hint_for("(r + c) % 2 == 0", checkers)?.improved == "(r + c) % 2 == 1"
+  expect hint_for("(r + c) % 2 == n / 256 * 2", checkers)?.mistake == :swapped
+}
+
+test "one square with an error, no color or the right color means that it isn't swapped" {
+  // With a 2 or a -1 there, !(…) would mend the picture all the same.
+  text = "r + c == 0 ? {each("1 / 0", "1 << 32", "2", "-1", "257", "0")} : r < n / 2"
+  expect hint_for(text, :built_in(:poland))?.mistake != :swapped
+}
+
+test "it's the size that's drawn that has to be swapped" {
+  poland = Puzzle.built_in(:poland)
+  expect hint_for("1 - r * 2 / n ^ !(n - 8)", poland)?.mistake == :swapped
+  expect hint_for("1 - r * 2 / n ^ !(n - 8 | r | c)", poland) is none
+}
+
+test "a swap that wouldn't lower the total isn't hinted, and a nudge still is" {
+  poland = Puzzle.built_in(:poland)
+  expect hint_for("r * 2 / n ^ !(n - 8)", poland) is none
+  expect hint_for("n - 8 ? r * 2 / n : r < 4", poland)?.improved == "n - 8 ? r * 2 / n : r <= 4"
+}
+
+test "a swap that ties isn't hinted, and one that mends a square more is" {
+  // Just half of all the squares are wrong: every one at size 32, and 512 fewer than half at 64.
+  tie = "n - 32 ? c & 1 & !!(n - 64 | r >> 4) : 1"
+  blank = made("0", 2, :multiples(32))
+  expect typed_score(tie, blank, 32).in_total == typed_score("!({tie})", blank, 32).in_total
+  expect hint_for(tie, blank) is none
+  expect hint_for("({tie}) | !(n - 64 | r | c)", blank)?.mistake == :swapped
+}
+
+test "a puzzle with more colors never gets a swap, even if it uses only two" {
+  colors = each(2, 3, 4)
+  hint = hint_for("1 - r % 2", made("r % 2", colors, :multiples(32)))
+  expect hint?.mistake == if colors == 2 { some(Mistake.swapped) } else { none }
+}
+
+test "answers that are swapped in places get the plain search's hint" (built_in: BuiltIn) {
+  set_time_limit(120s)
+  text = "({answer_to(built_in)}) {sim.one_of(["^", "!=", "-"])} ({sim.one_of(["n < 13", "n > 12", "r < 12"])} || {samples.any_likely_formula(1)})"
+  trace(text)
+  _ = hint_for(text, :built_in(built_in))
 }
