@@ -2,14 +2,16 @@
 //
 // Nudges are ranked without parsing them, which is fast but only tested. So the change that wins is
 // then parsed and judged as if the player had typed it, and that alone decides if it's offered.
+part proofs/swaps
+
 import ./formula { Formula, Span, parse }
 import ./grid
 import ./judge { Verdict, judge, wrong_in_total }
 import ./nudge as nudges { Nudge }
 import ./plain
-import ./puzzle { Puzzle }
+import ./puzzle { Puzzle, color_is_in_palette }
 import ./report
-import ./square { GridSize, Square }
+import ./square { GridSize, Square, has_colors }
 
 // Counts of wrong squares.
 pub data Score { in_picture: Size, in_total: Int }
@@ -47,6 +49,28 @@ spec fn Hint.keeps_its_word(self, puzzle: Puzzle, size: GridSize) -> Bool {
     and @after.in_total < @before.in_total
 }
 
+// Whether there are two colors, and the plain evaluator gives every square the one that's wrong.
+spec fn swaps_colors(answer: Formula, puzzle: Puzzle, size: GridSize) -> Bool {
+  puzzle.palette().size == 2 and every row in 0..size {
+    every column in 0..size { gives_other_color(answer, puzzle, row, column, size) }
+  }
+}
+
+spec fn gives_other_color(
+  answer: Formula,
+  puzzle: Puzzle,
+  row: Int,
+  column: Int,
+  size: GridSize,
+) -> Bool {
+  opaque
+  if row < 0 or row >= size or column < 0 or column >= size { return false }
+  square = plain.meaning(answer, answer.nodes.size - 1, plain.place_at(row, column, size))
+  square is :value(value)
+    and 0 <= value <= 1
+    and value != puzzle.color_at(i32(row), i32(column), size)
+}
+
 // A swap takes the place of a nudge, unless the nudge leaves no wrong square.
 pub fn find(answer: Formula, puzzle: Puzzle, verdict: Verdict, pictured_size: GridSize) -> Hint? {
   proved require verdict.is_for(answer, puzzle), puzzle.is_tested_at(pictured_size)
@@ -56,10 +80,23 @@ pub fn find(answer: Formula, puzzle: Puzzle, verdict: Verdict, pictured_size: Gr
     hint.after == score(judge(parse(hint.improved), puzzle), pictured_size)
   }
 
+  // Only a swapped answer is told that it is. Any other gets just its nudge, if it has one.
+  claim if result?.mistake == :swapped { swaps_colors(answer, puzzle, pictured_size) }
+  claim {
+    counted = score(verdict, pictured_size)
+    nudge = best_nudge(answer, puzzle, pictured_size, counted)
+    if swaps_colors(answer, puzzle, pictured_size) and nudge?.after.in_total != 0 {
+      result == (tried_swap(answer, puzzle, pictured_size, counted) else nudge)
+    } else {
+      result == nudge
+    }
+  }
+
   before = score(verdict, pictured_size)
   nudged = best_nudge(answer, puzzle, pictured_size, before)
 
   // The count rules out most answers, without painting them again.
+  proof swapped_squares_are_all_wrong(answer, puzzle, pictured_size)
   if nudged?.after.in_total == 0
       or before.in_picture != pictured_size * pictured_size
       or not is_swapped(answer, puzzle, pictured_size) {
@@ -67,16 +104,23 @@ pub fn find(answer: Formula, puzzle: Puzzle, verdict: Verdict, pictured_size: Gr
   }
 
   // An answer that's right at most other sizes would get worse, and so isn't told to swap.
-  retyped("!({answer.text})", :swapped, puzzle, pictured_size, before) else nudged
+  tried_swap(answer, puzzle, pictured_size, before) else nudged
 }
 
 fn is_swapped(answer: Formula, puzzle: Puzzle, size: GridSize) -> Bool {
+  claim result == swaps_colors(answer, puzzle, size)
+
   if puzzle.palette().size != 2 { return false }
-  grid.paint(answer, size) == puzzle.target(size).map(color => Square.value(1 - i32(color)))
+  squares = grid.paint(answer, size)
+  target = puzzle.target(size)
+  proof grids_are_compared(answer, puzzle, size, squares, target)
+  squares == target.map(color => Square.value(1 - i32(color)))
 }
 
 // Returns the nudge that leaves the fewest wrong squares in total, of those on the shortlist.
 fn best_nudge(answer: Formula, puzzle: Puzzle, pictured_size: GridSize, before: Score) -> Hint? {
+  claim if result is some(hint) { hint.mistake is :off_by_one(_) }
+
   candidates = shortlist(answer, puzzle, pictured_size, before.in_picture)
   first = try candidates.first()
 
@@ -92,6 +136,10 @@ fn best_nudge(answer: Formula, puzzle: Puzzle, pictured_size: GridSize, before: 
   best = try totals.find_min_by(total => total)
   if totals[best] >= before.in_total { return none }
   tried_nudge(answer, listed[best], puzzle, pictured_size, before)
+}
+
+fn tried_swap(answer: Formula, puzzle: Puzzle, pictured_size: GridSize, before: Score) -> Hint? {
+  retyped("!({answer.text})", :swapped, puzzle, pictured_size, before)
 }
 
 fn tried_nudge(

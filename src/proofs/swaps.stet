@@ -1,0 +1,93 @@
+// Why a count and a comparison of two lists tell whether an answer is swapped.
+part of hint
+
+proof fn swapped_squares_are_all_wrong(answer: Formula, puzzle: Puzzle, size: GridSize) {
+  claim if swaps_colors(answer, puzzle, size) {
+    plain.wrong_squares(answer, puzzle, size) == size * size
+  }
+
+  if swaps_colors(answer, puzzle, size) { swapped_rows_are_wrong(answer, puzzle, size, size) }
+}
+
+proof fn swapped_rows_are_wrong(answer: Formula, puzzle: Puzzle, rows: Int, size: GridSize) {
+  require swaps_colors(answer, puzzle, size), 0 <= rows <= size
+  claim plain.wrong_in_rows(answer, puzzle, 0, rows, size) == rows * size
+  decreases rows
+
+  if rows > 0 {
+    swapped_rows_are_wrong(answer, puzzle, rows - 1, size)
+    prove every column in 0..size { plain.is_wrong(answer, puzzle, rows - 1, column, size) } by {
+      other_color_is_wrong(answer, puzzle, rows - 1, column, size)
+    }
+
+    prove range_list(0, size).count(c => plain.is_wrong(answer, puzzle, rows - 1, c, size)) == size
+  }
+}
+
+proof fn grids_are_compared(
+  answer: Formula,
+  puzzle: Puzzle,
+  size: GridSize,
+  squares: [Square],
+  target: [u8],
+) {
+  require puzzle.palette().size == 2
+  require squares.size == size * size, plain.starts_grid(squares, answer, size)
+  require has_colors(
+    target,
+    size,
+    (row, column, color) => color == puzzle.color_at(row, column, size),
+  )
+  claim swaps_colors(answer, puzzle, size)
+    == every at in 0..size * size { squares[at] == :value(1 - i32(target[at])) }
+
+  prove every row in 0..size {
+    every column in 0..size {
+      at = row * size + column
+      0 <= at < size * size
+        and gives_other_color(answer, puzzle, row, column, size)
+          == (squares[at] == :value(1 - i32(target[at])))
+    }
+  } by {
+    at = row * size + column
+    prove 0 <= at < size * size and at / size == row and at % size == column
+    prove target[at] == puzzle.color_at(i32(row), i32(column), size)
+    other_color_is_subtracted(answer, puzzle, row, column, size, squares[at], target[at])
+  }
+
+  prove every at in 0..size * size {
+    0 <= at / size < size
+      and gives_other_color(answer, puzzle, at / size, at % size, size)
+        == (squares[at] == :value(1 - i32(target[at])))
+  } by {
+    prove at / size * size + at % size == at
+  }
+}
+
+proof fn other_color_is_wrong(
+  answer: Formula,
+  puzzle: Puzzle,
+  row: Int,
+  column: Int,
+  size: GridSize,
+) {
+  require gives_other_color(answer, puzzle, row, column, size)
+  claim plain.is_wrong(answer, puzzle, row, column, size)
+}
+
+proof fn other_color_is_subtracted(
+  answer: Formula,
+  puzzle: Puzzle,
+  row: Int,
+  column: Int,
+  size: GridSize,
+  square: Square,
+  color: u8,
+) {
+  require puzzle.palette().size == 2, 0 <= row < size, 0 <= column < size
+  require square == plain.meaning(answer, answer.nodes.size - 1, plain.place_at(row, column, size))
+  require color == puzzle.color_at(i32(row), i32(column), size)
+  claim gives_other_color(answer, puzzle, row, column, size) == (square == :value(1 - i32(color)))
+
+  color_is_in_palette(puzzle, i32(row), i32(column), size)
+}
