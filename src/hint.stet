@@ -9,7 +9,7 @@ import ./grid
 import ./judge { Verdict, judge, wrong_in_total }
 import ./nudge as nudges { Nudge }
 import ./plain
-import ./puzzle { Puzzle, color_is_in_palette }
+import ./puzzle { Puzzle }
 import ./report
 import ./square { GridSize, Square, has_colors }
 

@@ -16,11 +16,7 @@ proof fn swapped_rows_are_wrong(answer: Formula, puzzle: Puzzle, rows: Int, size
 
   if rows > 0 {
     swapped_rows_are_wrong(answer, puzzle, rows - 1, size)
-    prove every column in 0..size { plain.is_wrong(answer, puzzle, rows - 1, column, size) } by {
-      other_color_is_wrong(answer, puzzle, rows - 1, column, size)
-    }
-
-    prove range_list(0, size).count(c => plain.is_wrong(answer, puzzle, rows - 1, c, size)) == size
+    prove every column in 0..size { plain.is_wrong(answer, puzzle, rows - 1, column, size) }
   }
 }
 
@@ -48,46 +44,5 @@ proof fn grids_are_compared(
         and gives_other_color(answer, puzzle, row, column, size)
           == (squares[at] == :value(1 - i32(target[at])))
     }
-  } by {
-    at = row * size + column
-    prove 0 <= at < size * size and at / size == row and at % size == column
-    prove target[at] == puzzle.color_at(i32(row), i32(column), size)
-    other_color_is_subtracted(answer, puzzle, row, column, size, squares[at], target[at])
   }
-
-  prove every at in 0..size * size {
-    0 <= at / size < size
-      and gives_other_color(answer, puzzle, at / size, at % size, size)
-        == (squares[at] == :value(1 - i32(target[at])))
-  } by {
-    prove at / size * size + at % size == at
-  }
-}
-
-proof fn other_color_is_wrong(
-  answer: Formula,
-  puzzle: Puzzle,
-  row: Int,
-  column: Int,
-  size: GridSize,
-) {
-  require gives_other_color(answer, puzzle, row, column, size)
-  claim plain.is_wrong(answer, puzzle, row, column, size)
-}
-
-proof fn other_color_is_subtracted(
-  answer: Formula,
-  puzzle: Puzzle,
-  row: Int,
-  column: Int,
-  size: GridSize,
-  square: Square,
-  color: u8,
-) {
-  require puzzle.palette().size == 2, 0 <= row < size, 0 <= column < size
-  require square == plain.meaning(answer, answer.nodes.size - 1, plain.place_at(row, column, size))
-  require color == puzzle.color_at(i32(row), i32(column), size)
-  claim gives_other_color(answer, puzzle, row, column, size) == (square == :value(1 - i32(color)))
-
-  color_is_in_palette(puzzle, i32(row), i32(column), size)
 }
