@@ -57,6 +57,8 @@ expect 1 'The smallest failing size is 17.' judge checkers "${every_size}0"
 expect 1 'The smallest failing size is 2.' judge checkers "$(repeat 'r?1:c?2:' 16000)0"
 expect 0 'Accepted' judge checkers "$(repeat '(' 65000)r+c&1$(repeat ')' 65000)"
 expect 0 'Accepted' judge france "c*3/n$(repeat '+0' 65000)"
+expect 1 'colors may be swapped' judge checkers "$(repeat '(' 65000)~r+c&1$(repeat ')' 65000)"
+expect 1 'from 2,829,056 to 0 over all' judge poland "1-r*2/n$(repeat '+0' 65000)"
 expect 0 '255 ' draw --size 256 "c$(repeat '/r' 65000)"
 
 # Each of these 32,000 comparisons is nested in all of the later ones, and is a candidate for a hint.

@@ -48,7 +48,7 @@ def copies_play_as_the_originals():
         memorized = [f"{named}=={i}&&c=={i}?1:" for named in "nr" for i in range(20)]
         for answer in [
             formula, "0", "r<c", "r*c/n%4", "r==c||r+c==n", "1/(r-c)", f"({formula})^(r>200&&c==n-1)",
-            "".join(memorized[:20]) + formula, "".join(memorized[20:]) + formula,
+            f"1-({formula})", "".join(memorized[:20]) + formula, "".join(memorized[20:]) + formula,
         ]:
             copy, original = paint("judge", f"{name}.puzzle", answer), paint("judge", name, answer)
             assert (copy.returncode, copy.stdout) == (original.returncode, original.stdout), (name, answer)
