@@ -5,6 +5,10 @@
   For poland, `n==8 ? r<4 : r>=n/2` is swapped at size 8 and right at every other, so `!(…)` would
   take it from 64 wrong squares to 2,828,992. The ticket gives the hint to every swapped answer, but
   that would break rule 4, so such an answer gets the reply that it got before.
+- **Should one square be enough to call an answer swapped?** It is, as the ticket defines it. For
+  diamond, `abs(r-5)+abs(c-5)<=5` memorizes size 11 and is drawn at size 1. It's told to swap, which
+  lowers the total by 1% but spoils size 11. Of bench/class.py's 21 answers that get the hint, 17 are
+  like that. Asking for a size above 1 would stop those.
 
 ## Rules that must always hold
 The first six hold for a teacher's puzzle just as for the twelve.
@@ -54,7 +58,7 @@ src/language.txt, which `paint language` prints, has the rules for formulas and 
   the difference picture's size, including those that are cropped. An error, or a value that isn't a
   color, isn't the other color. No answer is swapped in a puzzle with more, even if it uses only two.
 - A reply has one hint at most. A swapped answer is told to try `!(`, its text on one line, and `)`,
-  unless an off-by-one hint would leave no wrong square at any size.
+  if that lowers the total, unless an off-by-one hint would leave no wrong square at any size.
 - `draw` has four colors, and takes the same sizes as the judge, 1 to 256.
 - Nothing is saved between runs, but for the file that `make` writes. That has at most 2,000,000
   bytes, and a typical answer to it is judged and hinted in under a tenth of a second.

@@ -47,6 +47,20 @@ and from 65,280 to 0 over all sizes.
 Length: 12 characters. Par is 14.
 ```
 
+In a puzzle with two colors, an answer is *swapped* if it gives the other color at every square of
+the size that's drawn. It then gets this hint instead, as `judge poland 'r<n/2'` does:
+
+```text
+Hint: your two colors may be swapped.
+Try:
+    !(r<n/2)
+Wrong squares would drop from 64 to 0 at size 8,
+and from 2,829,056 to 0 over all sizes.
+```
+
+A reply has one hint at most, and an off-by-one hint is kept if it would leave no wrong square at any
+size. Like any hint, a swap is only offered if it also lowers the total over all sizes.
+
 Pictures are in color on a terminal with 256 colors, unless `NO_COLOR` is set. The exit code is 1 for
 a rejected answer, 2 for a command, a formula or a puzzle file that can't be read, and 3 if output
 was lost, or 141 if that was to a closed pipe. A script that grades answers should run
@@ -95,7 +109,7 @@ As it runs, the program is confined to the one file that's named: Stet's runtime
 | custom.stet, bitmap.stet, puzzle_file.stet | A teacher's puzzle, its pictures and its file. saved/ records the layout |
 | options.stet, maker.stet | Making one |
 | judge.stet | The verdict |
-| nudge.stet, variants.stet, hint.stet | Off-by-one edits, their gates, and choosing one that helps |
+| nudge.stet, variants.stet, hint.stet | Off-by-one edits, their gates, and choosing one that helps, or a swap |
 | picture.stet, report.stet, feedback.stet | What's printed |
 | tracing.stet, lifetimes.stet, passes.stet | For the claims: what a circuit means, when a program is sound, and what a machine holds |
 | proofs/ | Lemmas, which you needn't read to trust the claims |
@@ -104,7 +118,8 @@ On a Xeon with AVX-512, a class's 1,000 answers take 0.3 s, each in a run of its
 that is starting the processes. A typical one is judged and hinted in 0.3 ms and 0.5 MB, and one that
 memorizes every size up to 16 in 2 ms and 1.8 MB. Without AVX-512, it all takes a fifth longer.
 `python3 bench/class.py tmp/paint` makes up those answers and times them. A teacher's puzzle
-takes about 2 ms more to read, and 30 ms to make from a typical formula.
+takes about 2 ms more to read, and 30 ms to make from a typical formula. Confining the program adds
+0.06 ms to each of those runs. A swapped answer is judged once more, for its hint's counts.
 
 It uses one core, since a program with threads takes longer to start than most answers take to judge.
 The slow case is arithmetic that mixes all of `r`, `c` and `n` and can't be split, such as
@@ -128,6 +143,9 @@ an error, or any value but its color in the target (`plain.is_wrong`).
   (`plain.unchosen_branch_is_ignored`), and so by (1) it makes none to a picture or a verdict.
 - (4) A hint's "before" counts are the answer's wrong squares, and its "after" counts are those of
   its text once that's parsed (`hint.find`). No other hint is shown (`feedback.for_verdict`).
+- Only a swapped answer gets the hint to swap, and any other gets just what the search for an
+  off-by-one edit finds. A swapped one gets it unless that edit leaves no wrong square, or the swap
+  fails the check of every hint, below (`hint.find`).
 - (5) The size in the first line of a rejection is tested and has a wrong square, and no smaller
   tested size has one (`judge.judge`, `feedback.for_verdict`).
 - The target that's shown has the colors that an answer is judged by (`Puzzle.target`). Drawing it,
@@ -152,6 +170,7 @@ an error, or any value but its color in the target (`plain.is_wrong`).
 - (9) That a file's description has no control character, that its numbers are in range, and that it
   has a whole picture in its own colors for each tested size (the rules in custom.stet).
 - That a file is within 2 MB, before it's saved.
+- (11) That a file that's used is the one that's named. The runtime does that, beside the proof of (10).
 
 **Where the proofs stop:**
 - They're about runs that finish. That the program doesn't panic or hang is only tested, on generated
@@ -169,9 +188,12 @@ an error, or any value but its color in the target (`plain.is_wrong`).
 - (9) That a file that was cut short or added to is refused, and that a crafted one causes no panic.
 - (10) That a failing disk leaves no file, that a kill or a power cut leaves the whole puzzle or none,
   and that only one of two makes at once succeeds.
-- That a hint is found where there is one, and is the best on its shortlist. The counts that rank the
-  nudges (`grid.count_nudged`) are compared with the plain evaluator's, and at a real verdict's sizes
-  with the judge's. A slip there could cost a player a hint, but couldn't show a false one.
+- That a swap's text is `!(`, the answer and `)`, that it mends the whole picture, and that the check
+  turns down no swap that lowers the total.
+- That an off-by-one hint is found where there is one, and is the best on its shortlist. The counts
+  that rank the nudges (`grid.count_nudged`) are compared with the plain evaluator's, and at a real
+  verdict's sizes with the judge's. A slip there could cost a player a hint, but couldn't show a
+  false one.
 - Reading the command line and its options, the length score, and turning squares and counts into the text that
   follows "Accepted!" or the smallest failing size. A test reads the numbers and the hint back from
   generated replies.
