@@ -127,45 +127,45 @@ The slow case is arithmetic that mixes all of `r`, `c` and `n` and can't be spli
 the time grows in proportion to it. To keep that so, the search for a hint has a limit (NOTES.md).
 
 ## What's proved, and what isn't
-The numbers are those of the rules in NOTES.md. A square is *wrong* if the plain evaluator gives it
-an error, or any value but its color in the target (`plain.is_wrong`).
+The numbers are those of the rules in NOTES.md. The *plain evaluator* works out a formula one square
+at a time, and defines what it means. A square is *wrong* if that gives it an error, or any value but
+its color in the target (`plain.is_wrong`).
 
 **Proved,** for every parsed formula, size and puzzle, including a teacher's:
 - (1) Every square that's painted has the plain evaluator's value or error, including on overflow
   (`grid.paint`). Every count that a verdict uses is the number of wrong squares
-  (`grid.count_wrong`). That covers the bounds, the rewrites, the regions, the reuse of memory, the
-  SIMD loops, dividing by floats, the shells and the targets as bits.
+  (`grid.count_wrong`). That covers the SIMD loops, and every shortcut on the way to them.
 - (2) An answer is accepted exactly when no tested size has a wrong square (`judge.judge`). The reply
-  starts with "Accepted!" and the exit code is 0 exactly then, unless output is lost. Every answer
-  that can be parsed gets a verdict if its puzzle can be read, and any other exits with 2
-  (main.stet).
-- (3) What's in an unchosen branch of `? :`, `&&` or `||` makes no difference to the plain evaluator
-  (`plain.unchosen_branch_is_ignored`), and so by (1) it makes none to a picture or a verdict.
-- (4) A hint's "before" counts are the answer's wrong squares, and its "after" counts are those of
-  its text once that's parsed (`hint.find`). No other hint is shown (`feedback.for_verdict`).
-- Only a swapped answer gets the hint to swap, and any other gets just what the search for an
-  off-by-one edit finds. A swapped one gets it unless that edit leaves no wrong square, or the swap
-  fails the check of every hint, below (`hint.find`).
+  starts with "Accepted!" and the exit code is 0 exactly then, unless output is lost. Once the puzzle
+  is open, every answer that can be parsed gets a verdict, and any other exits with 2 (main.stet).
+  Without `--` before it, `-h` or `--help` isn't an answer, and exits with 0.
+- (3) An error in an unchosen branch of `? :`, `&&` or `||` makes no difference to a picture or a
+  verdict (`plain.unchosen_branch_is_ignored`, with rule 1).
+- (4) A hint's counts are true, both of the answer and of the text that it says to try (`hint.find`,
+  `feedback.for_verdict`).
+- Only a swapped answer gets the hint to swap. Any other gets just its off-by-one hint, if it has one,
+  and so does a swapped answer whose off-by-one hint leaves no wrong square (`hint.find`).
 - (5) The size in the first line of a rejection is tested and has a wrong square, and no smaller
   tested size has one (`judge.judge`, `feedback.for_verdict`).
-- The target that's shown has the colors that an answer is judged by (`Puzzle.target`). Drawing it,
-  like any other picture, is only tested.
-- (6, 7) An answer to a made puzzle is accepted exactly when the plain evaluator gives it the same
-  squares as the teacher's formula, at every tested size. That formula is accepted, and its length
-  is par (`maker.accepts_the_same_pictures`, `maker.own_formula_is_right_on_par`).
-- A formula is turned down exactly when a tested square has an error or no color, and the square
-  that's picked is the first of the smallest such size (`maker.make`). The wording is only tested.
+- The target that's shown has the colors that an answer is judged by (`Puzzle.target`).
+- (6, 7) An answer to a made puzzle is accepted exactly when it paints the same squares as the
+  teacher's formula, at every tested size. That formula is accepted, and its length is par
+  (`maker.accepts_the_same_pictures`, `maker.own_formula_is_right_on_par`).
+- `make` reports a bad square exactly when a tested square has an error or no color. It picks the
+  first one of the smallest such size (`maker.make`).
 - (8) Two formulas with the same pictures and length, and the same options, make the same bytes
   (`maker.formula_leaves_no_trace`). Those bytes are what's saved, and they read back as the same
   puzzle (main.stet, `puzzle_file.puzzle_reads_back`).
 - (9) A puzzle file with any one byte changed isn't read as a puzzle
   (`puzzle_file.changed_byte_is_refused`).
-- (10) No file is read, saved or removed but the one that's named. Only `make` saves it, by
-  `io.save_new`, and it's only removed if it wasn't there at first and that save failed (main.stet).
+- (10) The program only asks to read, save or remove the file that's named. Only `make` saves it, and
+  only as a new file. It's only removed if it wasn't there at first and the save failed (main.stet).
+  **That doesn't prove that the removed file is this run's own:** a `make` that fails can delete the
+  puzzle that an identical one has just made (REVIEWS.md).
 
 **Checked on every call:**
 - (4) That a hint has fewer wrong squares, both in the picture and in total. Its text is parsed and
-  judged before it's offered, and it's proved that none is offered without passing that check.
+  judged before it's offered, and it's proved that no hint skips that check.
 - That no gate is read as a number if it's a truth, or the other way around. That would panic.
 - (9) That a file's description has no control character, that its numbers are in range, and that it
   has a whole picture in its own colors for each tested size (the rules in custom.stet).
@@ -184,16 +184,17 @@ an error, or any value but its color in the target (`plain.is_wrong`).
 - They're about the source. A script checks the built program's vector code against Python.
 
 **Only tested:**
-- (6) Each of the twelve has an answer at par.
+- (6) That each of the twelve has an answer at par.
+- That a good puzzle file is opened, and that `make` saves a good puzzle. The proofs would allow a
+  refusal of either.
 - (9) That a file that was cut short or added to is refused, and that a crafted one causes no panic.
 - (10) That a failing disk leaves no file, that a kill or a power cut leaves the whole puzzle or none,
-  and that only one of two makes at once succeeds.
-- That a swap's text is `!(`, the answer and `)`, that it mends the whole picture, and that the check
-  turns down no swap that lowers the total.
-- That an off-by-one hint is found where there is one, and is the best on its shortlist. The counts
-  that rank the nudges (`grid.count_nudged`) are compared with the plain evaluator's, and at a real
-  verdict's sizes with the judge's. A slip there could cost a player a hint, but couldn't show a
-  false one.
-- Reading the command line and its options, the length score, and turning squares and counts into the text that
-  follows "Accepted!" or the smallest failing size. A test reads the numbers and the hint back from
-  generated replies.
+  and that only one of two makes at once succeeds. A kill can also leave the hidden temporary file
+  that the puzzle is written to first.
+- That an answer gets a hint at all. The proofs rule out a false hint, but not a missing one. Tests
+  check that a swapped answer is told so if that lowers the total, and that an off-by-one hint is
+  found and is the best on its shortlist.
+- That a swap's text is `!(`, the answer and `)`, and that it mends the whole picture.
+- Reading the command line and its options, and counting a formula's length.
+- Which size is drawn, the drawing of every picture, and the wording of all that follows "Accepted!"
+  or the smallest failing size. A test reads the numbers and the hint back from generated replies.
