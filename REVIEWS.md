@@ -51,3 +51,47 @@ a hint behind a nest 1,000 deep is missed.
 - Formulas and descriptions that look like options, or have odd Unicode or bytes that aren't UTF-8.
 - Odd file names, links, a pipe, and 6,000 runs on files that were cut short, added to or crafted.
 - Eight makes of one file at once, closed or full output, and color on a terminal.
+
+## 2027-01-09, a second look, at 4187a9e
+The code hasn't changed since the review above, so its two bugs stand. This one looked elsewhere, and
+found no wrong verdict, picture or hint.
+
+### Bug
+**A `make` that fails can leave an empty hidden file.** This is very minor, and only an injected disk
+error showed it:
+
+    strace -o /dev/null -e inject=fstat:error=EIO:when=1 \
+      ./paint make a.puzzle 'r%2' --colors red,blue --says x
+
+- Right: exit code 3 and no new file, by rule 10.
+- Seen: exit code 3, and an empty `.a.puzzle.….saving~`, 3 times in 3. The next `make` of that name
+  removes it.
+
+### Known gaps, for the owner to decide
+- **An answer that's copied out of the puzzle's file can be accepted.** README.md warns that the hidden
+  pictures can be read, and with few sizes they all fit in one answer. For `(r*r*c+n*c*c+r)%251<125`
+  with `--sizes 32`, ten lines of Python turned the file into a table of 107,855 characters. It's
+  accepted and exits with 0, even by the teacher's own copy. Only its length gives it away.
+- **NOTES.md's first open question has an example that doesn't show it.** For poland,
+  `n==8 ? r<4 : r>=n/2` is told to try `n==7`, which leaves no wrong square, so the ticket wouldn't
+  give it the swap hint either. `n-8 ? r>=n/2 : r<4` does show it: it's swapped, and is told to try
+  `r<=4`. That does little harm, since swapping it fails at 127 of the 128 sizes.
+
+### Tried, with nothing found
+- 36,000 answers to 9,000 made puzzles, against an evaluator in C, with numbers at the edges of
+  overflow, errors inside long chains, and comparisons at the rows and sizes where a grid is split.
+  The verdict, counts, first wrong square and choice of hint all agreed, as did 7,000 refusals by
+  `make`. 3,600 of the answers ran without AVX-512, under valgrind.
+- 11,500 one-token slips in the twelve par answers, plain and negated, of which 3,300 parse. Only a
+  swap hint differed from the build before the ticket, and each hint was typed in until none was left.
+  That build also makes the same bytes of a puzzle.
+- The twelve par answers, against pictures drawn from the descriptions' words, at every tested size.
+- Time: pixel art of up to 32 by 32, written in seven ways, took 2.4 s at most to make or judge. A
+  search of 64,000 formulas for the slowest of up to 600 characters reached 0.15 s, with no panic.
+- Confinement: options before the file, `--`, `..`, linked folders, the longest name and a deleted
+  working folder. A link, a pipe or a folder at the temporary file's name harms no other file.
+- A puzzle that's overwritten while it's judged, 3,000 times. Each run judged one whole version, or
+  refused the file.
+- Nine kinds of error in each system call on a file, also as on a disk with no hard links or no
+  exclusive rename. None harmed an existing file, or left a damaged puzzle.
+- Every Unicode character in a description, and every control, space and format one in an answer.
