@@ -843,3 +843,100 @@ test "a swap that would leave more wrong squares in total isn't offered" with sc
     expect reply.stdout.ends_with("your formula gives 1.\n\nLength: 15 characters. Par is 6.\n")
   })
 }
+
+test "an answer that paints the shown picture isn't told to swap" with scenarios {
+  expect_printed("judge diamond 'abs(r-5)+abs(c-5)<=5'", 1, """
+    Not yet. The smallest failing size is 1.
+    It matches the picture at size 11, but fails at 127 of the 128 sizes.
+
+    At size 1, it gets 1 of 1 square wrong:
+
+        target  yours  difference
+        0       0      0
+      0 ██      ·      ><
+
+        ·  0 green   ██ 1 yellow   >< wrong
+
+    The first is at r = 0, c = 0. It should be 1, but your formula gives 0.
+
+    Length: 20 characters. Par is 26.
+
+    """)
+}
+
+test "it gets its off-by-one hint instead" with scenarios {
+  expect_printed("judge checkers '(r+c+(n>8))%2'", 1, """
+    Not yet. The smallest failing size is 9.
+    It matches the picture at size 8, but fails at 248 of the 256 sizes.
+
+    At size 9, it gets 81 of 81 squares wrong:
+
+        target              yours               difference
+        0 1 2 3 4 5 6 7 8   0 1 2 3 4 5 6 7 8   0 1 2 3 4 5 6 7 8
+      0 · ██· ██· ██· ██·   ██· ██· ██· ██· ██  ><><><><><><><><><
+      1 ██· ██· ██· ██· ██  · ██· ██· ██· ██·   ><><><><><><><><><
+      2 · ██· ██· ██· ██·   ██· ██· ██· ██· ██  ><><><><><><><><><
+      3 ██· ██· ██· ██· ██  · ██· ██· ██· ██·   ><><><><><><><><><
+      4 · ██· ██· ██· ██·   ██· ██· ██· ██· ██  ><><><><><><><><><
+      5 ██· ██· ██· ██· ██  · ██· ██· ██· ██·   ><><><><><><><><><
+      6 · ██· ██· ██· ██·   ██· ██· ██· ██· ██  ><><><><><><><><><
+      7 ██· ██· ██· ██· ██  · ██· ██· ██· ██·   ><><><><><><><><><
+      8 · ██· ██· ██· ██·   ██· ██· ██· ██· ██  ><><><><><><><><><
+
+        ·  0 white   ██ 1 black   >< wrong
+
+    The first is at r = 0, c = 0. It should be 0, but your formula gives 1.
+
+    Hint: this comparison may be off by one.
+        (r+c+(n>8))%2
+               ^^
+    Try:
+        (r+c+(n>9))%2
+    Wrong squares would drop from 81 to 0 at size 9,
+    and from 5,625,012 to 5,624,931 over all sizes.
+
+    Length: 13 characters. Par is 7.
+
+    """)
+}
+
+const make_dot = "make dot.puzzle 'r==n/2&&c==n/2' --colors white,red --says 'A red dot in the middle.' --sizes odd --size 5"
+
+test "nor is it told to swap in a made puzzle" with scenarios {
+  with_tool(() => {
+    expect_reply(make_dot, 0, """
+      A red dot in the middle.
+
+          0 1 2 3 4
+        0 · · · · ·
+        1 · · · · ·
+        2 · · ██· ·
+        3 · · · · ·
+        4 · · · · ·
+
+          ·  0 white   ██ 1 red
+
+      Here n is 5, but your formula has to work at every odd size up to 256.
+      Par is 14 characters.
+
+      """)
+
+    expect_reply("judge dot.puzzle '!(r-n/2|c-n/2)^!!(n-5)'", 1, """
+      Not yet. The smallest failing size is 1.
+      It matches the picture at size 5, but fails at 127 of the 128 sizes.
+
+      At size 1, it gets 1 of 1 square wrong:
+
+          target  yours  difference
+          0       0      0
+        0 ██      ·      ><
+
+          ·  0 white   ██ 1 red   >< wrong
+
+      The first is at r = 0, c = 0. It should be 1, but your formula gives 0.
+
+      Length: 22 characters. Par is 14.
+
+      """)
+  })
+}
