@@ -80,6 +80,11 @@ pub fn find(answer: Formula, puzzle: Puzzle, verdict: Verdict, pictured_size: Gr
     hint.after == score(judge(parse(hint.improved), puzzle), pictured_size)
   }
 
+  // An answer that paints the picture that was shown is never told to swap.
+  claim if plain.wrong_squares(answer, puzzle, puzzle.shown_size()) == 0 {
+    result?.mistake != :swapped
+  }
+
   // Only a swapped answer is told that it is. Any other gets just its nudge, if it has one.
   claim if result?.mistake == :swapped { swaps_colors(answer, puzzle, pictured_size) }
   claim {
