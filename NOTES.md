@@ -2,13 +2,9 @@
 
 ## Open questions
 - **Should an answer be told that it's swapped if swapping it doesn't lower the total?** It isn't.
-  For poland, `n==8 ? r<4 : r>=n/2` is swapped at size 8 and right at every other, so `!(…)` would
-  take it from 64 wrong squares to 2,828,992. The ticket gives the hint to every swapped answer, but
-  that would break rule 4, so such an answer gets the reply that it got before.
-- **Should one square be enough to call an answer swapped?** It is, as the ticket defines it. For
-  diamond, `abs(r-5)+abs(c-5)<=5` memorizes size 11 and is drawn at size 1. It's told to swap, which
-  lowers the total by 1% but spoils size 11. Of bench/class.py's 21 answers that get the hint, 17 are
-  like that. Asking for a size above 1 would stop those.
+  For poland, `n-8 ? r>=n/2 : r<4` is swapped at size 8 and right at every other, so `!(…)` would
+  take it from 64 wrong squares to 2,828,992. That would break rule 4, so such an answer gets its
+  off-by-one hint, if it has one.
 
 ## Rules that must always hold
 The first six hold for a teacher's puzzle just as for the twelve.
@@ -27,6 +23,7 @@ The first six hold for a teacher's puzzle just as for the twelve.
 10. `make` never changes a file that exists. If it refuses, or can't write its file, it prints
     nothing on standard output and leaves no new file.
 11. The program is confined, as it runs, to the one file that's named.
+12. If my answer paints the picture that I was shown, I'm never told that its colors are swapped.
 
 ## Other rules
 src/language.txt, which `paint language` prints, has the rules for formulas and for the score.
@@ -55,7 +52,7 @@ src/language.txt, which `paint language` prints, has the rules for formulas and 
 - The search for that edit goes from the left, and stops after a fixed amount of work. So in an answer
   that's nested many hundreds deep, it may miss a later comparison. The verdict is never cut short.
 - In a puzzle with two colors, an answer is swapped if it gives the other color at every square of
-  the difference picture's size, including those that are cropped. An error, or a value that isn't a
+  the size that was shown, including those that are cropped. An error, or a value that isn't a
   color, isn't the other color. No answer is swapped in a puzzle with more, even if it uses only two.
 - A reply has one hint at most. A swapped answer is told to try `!(`, its text on one line, and `)`,
   if that lowers the total, unless an off-by-one hint would leave no wrong square at any size.

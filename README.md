@@ -48,7 +48,7 @@ Length: 12 characters. Par is 14.
 ```
 
 In a puzzle with two colors, an answer is *swapped* if it gives the other color at every square of
-the size that's drawn. It then gets this hint instead, as `judge poland 'r<n/2'` does:
+the size that was shown. It then gets this hint instead, as `judge poland 'r<n/2'` does:
 
 ```text
 Hint: your two colors may be swapped.
@@ -59,7 +59,8 @@ and from 2,829,056 to 0 over all sizes.
 ```
 
 A reply has one hint at most, and an off-by-one hint is kept if it would leave no wrong square at any
-size. Like any hint, a swap is only offered if it also lowers the total over all sizes.
+size. Like any hint, a swap is only offered if it also lowers the total over all sizes. An answer
+that paints the picture that was shown is never told to swap, whatever it does at other sizes.
 
 Pictures are in color on a terminal with 256 colors, unless `NO_COLOR` is set. The exit code is 1 for
 a rejected answer, 2 for a command, a formula or a puzzle file that can't be read, and 3 if output
@@ -143,8 +144,9 @@ its color in the target (`plain.is_wrong`).
   verdict (`plain.unchosen_branch_is_ignored`, with rule 1).
 - (4) A hint's counts are true, both of the answer and of the text that it says to try (`hint.find`,
   `feedback.for_verdict`).
-- Only a swapped answer gets the hint to swap. Any other gets just its off-by-one hint, if it has one,
-  and so does a swapped answer whose off-by-one hint leaves no wrong square (`hint.find`).
+- (12) Only a swapped answer gets the hint to swap, and so never one that paints the shown picture.
+  Any other gets just its off-by-one hint, if it has one, and so does a swapped answer whose
+  off-by-one hint leaves no wrong square (`hint.find`).
 - (5) The size in the first line of a rejection is tested and has a wrong square, and no smaller
   tested size has one (`judge.judge`, `feedback.for_verdict`).
 - The target that's shown has the colors that an answer is judged by (`Puzzle.target`).

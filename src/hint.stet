@@ -86,11 +86,13 @@ pub fn find(answer: Formula, puzzle: Puzzle, verdict: Verdict, pictured_size: Gr
   }
 
   // Only a swapped answer is told that it is. Any other gets just its nudge, if it has one.
-  claim if result?.mistake == :swapped { swaps_colors(answer, puzzle, pictured_size) }
+  claim if result?.mistake == :swapped { swaps_colors(answer, puzzle, puzzle.shown_size()) }
   claim {
     counted = score(verdict, pictured_size)
     nudge = best_nudge(answer, puzzle, pictured_size, counted)
-    if swaps_colors(answer, puzzle, pictured_size) and nudge?.after.in_total != 0 {
+    if pictured_size == puzzle.shown_size()
+        and swaps_colors(answer, puzzle, pictured_size)
+        and nudge?.after.in_total != 0 {
       result == (tried_swap(answer, puzzle, pictured_size, counted) else nudge)
     } else {
       result == nudge
@@ -100,9 +102,11 @@ pub fn find(answer: Formula, puzzle: Puzzle, verdict: Verdict, pictured_size: Gr
   before = score(verdict, pictured_size)
   nudged = best_nudge(answer, puzzle, pictured_size, before)
 
-  // The count rules out most answers, without painting them again.
+  // Another size is only pictured if the one that was shown is right. The count rules out most
+  // other answers, without painting them again.
   proof swapped_squares_are_all_wrong(answer, puzzle, pictured_size)
   if nudged?.after.in_total == 0
+      or pictured_size != puzzle.shown_size()
       or before.in_picture != pictured_size * pictured_size
       or not is_swapped(answer, puzzle, pictured_size) {
     return nudged

@@ -38,7 +38,7 @@ fn plain_is_swapped(answer: Formula, puzzle: Puzzle, size: GridSize) -> Bool {
 
 fn plain_find(answer: Formula, puzzle: Puzzle, size: GridSize, before: Score) -> Hint? {
   nudged = plain_nudge(answer, puzzle, size, before)
-  if not plain_is_swapped(answer, puzzle, size) { return nudged }
+  if size != puzzle.shown_size() or not plain_is_swapped(answer, puzzle, size) { return nudged }
   if nudged is some(hint) and hint.after.in_total == 0 { return nudged }
   improved = "!(" + answer.text + ")"
   after = typed_score(improved, puzzle, size)
@@ -149,9 +149,10 @@ test "one square with an error, no color or the right color means that it isn't 
   expect hint_for(text, :built_in(:poland))?.mistake != :swapped
 }
 
-test "it's the size that's drawn that has to be swapped" {
+test "it's the size that was shown that has to be swapped" {
   poland = Puzzle.built_in(:poland)
-  expect hint_for("1 - r * 2 / n ^ !(n - 8)", poland)?.mistake == :swapped
+  expect hint_for("1 - r * 2 / n ^ !(n - 2)", poland)?.mistake == :swapped
+  expect hint_for("1 - r * 2 / n ^ !(n - 8)", poland) is none
   expect hint_for("1 - r * 2 / n ^ !(n - 8 | r | c)", poland) is none
 }
 
