@@ -85,8 +85,60 @@ test "the usual command line means what it would to cli" with scenarios {
   with_tool(() => {
     arguments = each("poland r/4", "poland ''", "poland '+r'", "poland help", "peru r", "poland -r")
     expect run_command("judge {arguments}") == run_command("judge -- {arguments}")
-    expect run_command("judge poland --help").exit_code == 0
   })
+}
+
+test "-h and --help are refused as answers" with scenarios {
+  with_tool(() => {
+    expect run_command(make_dot).exit_code == 0
+    (puzzle, answer) = (each("poland", "dot.puzzle"), each("-h", "--help"))
+    reply = run_command("judge {puzzle} {answer}")
+    expect reply.exit_code == 2 and reply.stdout == "" and reply.stderr.contains("names")
+    expect reply == run_command("judge {puzzle} -- {answer}")
+  })
+}
+
+test "-h and --help are refused after an answer" with scenarios {
+  expect_refused(
+    "judge poland '{each("r<4", "r>=n/2")}' {each("-h", "--help")}",
+    "paint: too many arguments for PUZZLE FORMULA: expected 2 (see --help)\n",
+  )
+}
+
+test "before the puzzle, and in the other commands, they ask for help" with scenarios {
+  with_tool(() => {
+    (command, before, after) = each(
+      ("judge", "", ""),
+      ("judge", "", "poland r"),
+      ("show", "poland", ""),
+      ("draw", "", ""),
+      ("draw", "r", ""),
+      ("make", "a.puzzle", ""),
+    )
+    reply = run_command("{command} {before} {each("-h", "--help")} {after}")
+    expect reply.exit_code == 0 and reply.stdout.starts_with("usage: paint {command} ")
+  })
+}
+
+test "an answer may start with a minus sign" with scenarios {
+  expect_printed("judge poland -r*-2/n", 0, """
+    Accepted! It matches at all 128 sizes.
+
+        0 1 2 3 4 5 6 7
+      0 · · · · · · · ·
+      1 · · · · · · · ·
+      2 · · · · · · · ·
+      3 · · · · · · · ·
+      4 ████████████████
+      5 ████████████████
+      6 ████████████████
+      7 ████████████████
+
+        ·  0 white   ██ 1 red
+
+    Length: 7 characters, 1 over par.
+
+    """)
 }
 
 test "a memorized answer is drawn at the smallest size that fails" with scenarios {
