@@ -253,6 +253,11 @@ fn main() -> u8 {
   claim if judged failed _ or run failed BadInput(_) { result == 2 }
   claim if run failed NotSaved(_) { result == 3 }
 
+  // Once a puzzle is named, a command that gets no verdict never looks like a pass.
+  claim every cli.read failed stop {
+    if stop.command == "judge" and stop.operand_count > 0 { result == 2 }
+  }
+
   // Unless the output is lost, a reply is printed as it is, and its code is the program's.
   claim every respond(_) returned reply {
     if io.with_stdout failed _ {

@@ -105,6 +105,20 @@ test "-h and --help are refused after an answer" with scenarios {
   )
 }
 
+test "whatever follows the puzzle, only a right answer by itself exits with 0" with scenarios {
+  set_time_limit(120s)
+  right = "-r*-2/n"
+  choices = [right, "r", "--", "-h", "--help", "help", "-hh", "--help=1", "--version", "''"]
+  var words = List<Str>()
+  for _ in 0..each(0..=3) { words.push(choices[each(0..choices.size)]) }
+  with_tool(() => {
+    reply = run_command("judge poland {words.join(" ")}")
+    expect (reply.exit_code == 0)
+      == (words == [right] or words == ["--", right] or words == [right, "--"])
+    expect (reply.exit_code == 2) == reply.stdout.is_empty()
+  })
+}
+
 test "before the puzzle, and in the other commands, they ask for help" with scenarios {
   with_tool(() => {
     (command, before, after) = each(
