@@ -24,6 +24,7 @@ The first six hold for a teacher's puzzle just as for the twelve.
     nothing on standard output and leaves no new file.
 11. The program is confined, as it runs, to the one file that's named.
 12. If my answer paints the picture that I was shown, I'm never told that its colors are swapped.
+13. Unless I ask for help before naming the puzzle, `judge` exits with 0 only for an accepted answer.
 
 ## Other rules
 src/language.txt, which `paint language` prints, has the rules for formulas and for the score.
@@ -34,7 +35,8 @@ src/language.txt, which `paint language` prints, has the rules for formulas and 
 - A puzzle is tested at every size up to 256 that suits it, such as every odd one if it has a middle
   square. So the smallest failing size has no untested size below it that the puzzle allows.
 - There's no limit on an answer's length, or on the time that it takes.
-- `paint judge PUZZLE -h` prints the help and exits with 0, as any request for help does.
+- PUZZLE is `judge`'s first operand, whether or not there's such a puzzle. As the answer, `-h` or
+  `--help` is refused before the puzzle is opened. Beside an answer, it's one argument too many.
 - A value has to equal a color's number. It isn't reduced to fit the palette.
 - A decimal number is at most 2147483647, and a leading zero doesn't make it octal. A hex or binary
   one is any pattern of 32 bits, so `0xffffffff` is -1.

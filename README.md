@@ -64,8 +64,8 @@ that paints the picture that was shown is never told to swap, whatever it does a
 
 Pictures are in color on a terminal with 256 colors, unless `NO_COLOR` is set. The exit code is 1 for
 a rejected answer, 2 for a command, a formula or a puzzle file that can't be read, and 3 if output
-was lost, or 141 if that was to a closed pipe. A script that grades answers should run
-`paint judge PUZZLE -- "$answer"`, since otherwise the answer `-h` prints the help and exits with 0.
+was lost, or 141 if that was to a closed pipe. A script can grade by that code: after PUZZLE, `-h` and
+`--help` don't ask for help, and are refused with 2.
 
 ## Making a puzzle
 A teacher can make a puzzle from a formula, and hand out the file. `show` and `judge` take any name
@@ -139,7 +139,8 @@ its color in the target (`plain.is_wrong`).
 - (2) An answer is accepted exactly when no tested size has a wrong square (`judge.judge`). The reply
   starts with "Accepted!" and the exit code is 0 exactly then, unless output is lost. Once the puzzle
   is open, every answer that can be parsed gets a verdict, and any other exits with 2 (main.stet).
-  Without `--` before it, `-h` or `--help` isn't an answer, and exits with 0.
+- (13) If std/cli stops reading `judge`'s arguments after it has found the puzzle's name, even for
+  `-h`, the exit code is 2 (main.stet). Where it stops is only tested.
 - (3) An error in an unchosen branch of `? :`, `&&` or `||` makes no difference to a picture or a
   verdict (`plain.unchosen_branch_is_ignored`, with rule 1).
 - (4) A hint's counts are true, both of the answer and of the text that it says to try (`hint.find`,

@@ -223,6 +223,13 @@ fn usual_answer() -> (BuiltIn, Text)? {
   (try BuiltIn.from_name(name), "{copy answer}")
 }
 
+// What follows PUZZLE may be a student's. So -h and --help fail there as they do after --, as a
+// formula that can't be read or else as one argument too many.
+fn refuse_help_after_puzzle() {
+  if Env.args() is [_, _, answer] { _ = read_formula(answer) }
+  fail cli.invalid("paint", "too many arguments for PUZZLE FORMULA: expected 2")
+}
+
 fn respond(has_color: Bool) -> Reply {
   claim every judged(_, _, _) returned reply { succeeds and result == reply }
   claim every run(_, _) returned reply { succeeds and result == reply }
@@ -230,6 +237,7 @@ fn respond(has_color: Bool) -> Reply {
   if usual_answer() is some((puzzle, text)) { return judged(:built_in(puzzle), text, has_color) }
   command = cli.read<Command>("paint", prints_help: false) catch e {
     if e.reason is not :help { fail e }
+    if e.command == "judge" and e.operand_count > 0 { refuse_help_after_puzzle() }
     return Reply { text: e.help.map(line => "{line.unquoted()}\n").join("") }
   }
 

@@ -33,6 +33,9 @@ expect 0 'all 256 sizes' judge sierpinski '(r^c)==r+c'
 expect 0 'all 256 sizes' judge rings '(n-1-max(abs(2*r+1-n),abs(2*c+1-n)))/2%3'
 expect 0 'all 128 sizes' judge spiral '~min(min(r,n-1-r),min(c+(r==c+1),n-1-c))&1'
 
+expect 2 'the only names are' judge poland -h
+expect 2 'too many arguments' judge poland 'r*2/n' --help
+
 # One wrong square or one error is noticed in every lane of a vector, and in the tail after them.
 for column in $(seq 224 250); do
   expect 1 'gets 1 of 63,001 squares' judge checkers "(r+c)%2 ^ (n==251 && r==7 && c==$column)"
