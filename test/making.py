@@ -130,6 +130,16 @@ def failed_write_leaves_nothing():
     assert set(os.listdir()) == before
 
 
+def failed_make_leaves_anothers_puzzle():
+    command = [os.environ["PROGRAM"], "make", "raced.puzzle", "r%2", "--colors", "red,blue", "--says", "x"]
+    quiet = {"stdout": subprocess.DEVNULL, "stderr": subprocess.DEVNULL}
+    for _ in range(200):
+        with subprocess.Popen(["sh", "-c", 'ulimit -f 8; exec "$@"', "sh", *command], **quiet) as failing:
+            assert subprocess.run(command, **quiet).returncode == 0
+        assert failing.returncode in (2, 3) and os.path.exists("raced.puzzle"), "lost"
+        os.remove("raced.puzzle")
+
+
 def lost_output_leaves_the_puzzle():
     assert make("lost.puzzle", "0", preexec_fn=lambda: os.close(1)).returncode == 3
     assert paint("show", "lost.puzzle").returncode == 0
@@ -143,4 +153,5 @@ crafted_files_are_harmless()
 other_kinds_of_file_are_refused()
 named_file_is_allowed_however_it_is_named()
 failed_write_leaves_nothing()
+failed_make_leaves_anothers_puzzle()
 lost_output_leaves_the_puzzle()
