@@ -171,8 +171,9 @@ fn judged(puzzle: Puzzle, text: Str, has_color: Bool) -> Reply {
 }
 
 fn run(command: Command, has_color: Bool) -> Reply {
-  // The only file that's used is the one that's named, and one that was there is never changed.
-  claim never uses files except [io.exists, io.stat, io.read, io.save_new, io.remove]
+  // The only file that's used is the one that's named. It's never changed or removed, since it may
+  // be another run's.
+  claim never uses files except [io.exists, io.stat, io.read, io.save_new]
   claim before io.read(path, _) {
     command is :show(name) | :judge(name, _) | :make(name, _, _) and identical(path, name.path())
   }

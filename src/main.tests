@@ -621,6 +621,28 @@ test "of two makes of one file at once, only one succeeds" with scenarios {
   )
 }
 
+test "a puzzle that's saved at any moment of a failing make stays" with scenarios {
+  set_time_limit(120s)
+  with_tool(() => {
+    operation = each(1..=16)
+    scenarios.set_disk_fault(:full, optional: true)
+    (_, meanwhile) = sim.pause_at_file_operation(
+      operation,
+      1m,
+      () => run_command(make_stripes),
+      _ => {
+        scenarios.set_disk_fault(:ok)
+        run_command(make_stripes)
+      },
+    )
+
+    if operation == 16 { expect meanwhile is none }  // So no operation was left out.
+    if meanwhile is some(reply) and reply.exit_code == 0 {
+      expect run_command("show a.puzzle").stdout == reply.stdout
+    }
+  })
+}
+
 test "the help tells of make" with scenarios {
   with_tool(() => {
     expect run_command("--help").stdout.contains("make FILE FORMULA")
