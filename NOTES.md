@@ -21,10 +21,13 @@ The first six hold for a teacher's puzzle just as for the twelve.
 9. A file that's missing, isn't a puzzle, was cut short or added to, or has any one byte changed gets
    no picture and no verdict. No file may crash the program, or get its control characters printed.
 10. `make` never changes a file that exists. If it refuses, or can't write its file, it prints
-    nothing on standard output and leaves no new file.
+    nothing on standard output and leaves no new file, with two exceptions. A disk error can leave the
+    whole puzzle, though the exit code is 3. And a kill or a disk error can leave the hidden temporary
+    file that the puzzle is written to first.
 11. The program is confined, as it runs, to the one file that's named.
 12. If my answer paints the picture that I was shown, I'm never told that its colors are swapped.
 13. Unless I ask for help before naming the puzzle, `judge` exits with 0 only for an accepted answer.
+14. No `make` ever changes or removes a puzzle that another has saved.
 
 ## Other rules
 src/language.txt, which `paint language` prints, has the rules for formulas and for the score.

@@ -86,6 +86,10 @@ that ends in `.puzzle` as such a file, and it plays just as the twelve do.
 if an argument is bad, if the file exists, or if a square at a tested size has an error or a value
 that isn't a color. It exits with 3 if the file can't be written.
 
+`make` never changes or removes a puzzle, since another `make` may have just saved it. So a disk error
+can leave the whole puzzle, though the exit code is 3. A kill or a disk error can also leave a hidden
+temporary file, `.NAME.….saving~`, which the next `make` of that name removes.
+
 The file has the picture at every tested size, in about 1.5 MB at most, and needs nothing else. It
 has nothing of the formula but its length. It isn't encrypted, so **a determined student could read
 the hidden pictures out of the file.** Its checksum catches damage, but wouldn't stop a forger, so
@@ -161,10 +165,9 @@ its color in the target (`plain.is_wrong`).
   puzzle (main.stet, `puzzle_file.puzzle_reads_back`).
 - (9) A puzzle file with any one byte changed isn't read as a puzzle
   (`puzzle_file.changed_byte_is_refused`).
-- (10) The program only asks to read, save or remove the file that's named. Only `make` saves it, and
-  only as a new file. It's only removed if it wasn't there at first and the save failed (main.stet).
-  **That doesn't prove that the removed file is this run's own:** a `make` that fails can delete the
-  puzzle that an identical one has just made (REVIEWS.md).
+- (10, 14) The program only asks to read or save the file that's named, and never to change or remove
+  one. Only `make` saves it, and only as a new file (main.stet). That std's `io.save_new` leaves a file
+  that exists alone is only tested.
 
 **Checked on every call:**
 - (4) That a hint has fewer wrong squares, both in the picture and in total. Its text is parsed and
@@ -191,9 +194,8 @@ its color in the target (`plain.is_wrong`).
 - That a good puzzle file is opened, and that `make` saves a good puzzle. The proofs would allow a
   refusal of either.
 - (9) That a file that was cut short or added to is refused, and that a crafted one causes no panic.
-- (10) That a failing disk leaves no file, that a kill or a power cut leaves the whole puzzle or none,
-  and that only one of two makes at once succeeds. A kill can also leave the hidden temporary file
-  that the puzzle is written to first.
+- (10, 14) That a failing disk, a kill or a power cut leaves the whole puzzle or none, that only one of
+  two makes at once succeeds, and that its puzzle stays if the other one fails.
 - That an answer gets a hint at all. The proofs rule out a false hint, but not a missing one. Tests
   check that a swapped answer is told so if that lowers the total, and that an off-by-one hint is
   found and is the best on its shortlist.

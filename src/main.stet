@@ -140,15 +140,9 @@ fn make_puzzle(file: cli.File, text: Str, chosen: Make) -> Custom {
 fn save_new(path: Path, contents: [u8]) {
   // In a folder that can't be written, io.save_new would fail before it saw that the name is taken.
   if io.exists(path) { fail io.error(path, :exists) }
-  io.save_new(path, contents) catch e {
-    // If only the last sync failed, the file has its name. Any other file there isn't this run's.
-    if e.reason is not :exists and holds(path, contents) { io.remove(path) }
-    fail e
-  }
-}
 
-fn holds(path: Path, contents: [u8]) -> Bool {
-  (read_contents(path) == contents) catch _ { false }
+  // If only the last sync fails, the file stays. It can't be told from one that another run saved.
+  io.save_new(path, contents)
 }
 
 fn judged(puzzle: Puzzle, text: Str, has_color: Bool) -> Reply {
@@ -175,18 +169,11 @@ fn run(command: Command, has_color: Bool) -> Reply {
   // be another run's.
   claim never uses files except [io.exists, io.stat, io.read, io.save_new]
   claim before io.read(path, _) {
-    command is :show(name) | :judge(name, _) | :make(name, _, _) and identical(path, name.path())
+    command is :show(name) | :judge(name, _) and identical(path, name.path())
   }
 
   claim before io.save_new(path, _, _) {
     command is :make(name, _, _) and identical(path, name.path())
-  }
-
-  claim before io.remove(path, _) {
-    command is :make(name, _, _)
-      and identical(path, name.path())
-      and io.exists returned false
-      and io.save_new failed _
   }
 
   // An answer is judged by the puzzle that's named, unless that can't be read.

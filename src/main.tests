@@ -592,7 +592,8 @@ test "a file that exists is left untouched, even on a full disk" with scenarios 
   })
 }
 
-test "if any change to the disk fails, make exits with 3 and leaves nothing" with scenarios {
+test "if any change to the disk fails, make exits with 3 and leaves nothing or the whole puzzle"
+    with scenarios {
   with_tool(() => {
     failing = each(0..10)
     scenarios.main_host().edit_disk((edit disk) => { disk.failing_changes = [failing] })
@@ -602,7 +603,11 @@ test "if any change to the disk fails, make exits with 3 and leaves nothing" wit
       expect failing > 0 and run_command("show a.puzzle") == reply
     } else {
       expect reply.exit_code == 3 and reply.stdout == "" and reply.stderr.contains("a.puzzle")
-      expect not names.any(name => name.contains("puzzle"))
+      left = names.filter(name => name.contains("puzzle"))
+      if left.is_empty() { return }
+      expect left == ["a.puzzle"]
+      expect run_command(make_stripes.replace("a.puzzle", "whole.puzzle")).exit_code == 0
+      expect read_file_bytes("a.puzzle") == read_file_bytes("whole.puzzle")
     }
   })
 }
