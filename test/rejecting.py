@@ -1,13 +1,33 @@
 #!/usr/bin/env python3
 """Checks that rejecting an answer, with its hint, takes at most about five times as long as accepting
-it would, plus a second."""
+it would, plus a second.
+
+It draws nests of costly operators, and puts each where a different part of a hint has to pay for it.
+"""
 import os
+import random
 import resource
 import subprocess
+from concurrent.futures import ProcessPoolExecutor
 
 # These leave room for the "about", and for a machine that's slower or busy.
 MAX_RATIO = 6
 EXTRA_SECONDS = 2
+
+SCOTLAND = "(r==c||r+c==n-1)"
+
+# X stands for a nest that gives 0 or 1. It's deeper where the verdict doesn't run it at every size.
+SETTINGS = [
+    ("X", 400),
+    (f"n-9?(X):!{SCOTLAND}", 400),  # It's swapped.
+    (f"n>255?(X):{SCOTLAND}", 1500),  # The largest size is drawn.
+    (f"r<0?n>9&&(X)||{SCOTLAND}:r&&{SCOTLAND}", 1500),  # The verdict skips it, and a hint wakes it.
+]
+
+OPERANDS = ["max(c^r,4-n)", "r*c/n", "r*c*c*n%(r+c+1)", "r*r+c*c-n", "min(r,n-c)", "r*c%7", "r+c-n"]
+
+# In a level, A stands for an operand, and X for the level below it.
+LEVELS = ["(X)+(A<c)", "(A<c)-(X)", "(A<c)-(X)*n%65537", "(A>n)^-(X)", "A>r?-(X):n", "max(A<n,X)+c"]
 
 
 def seconds_for(exit_code, *arguments):
@@ -19,8 +39,7 @@ def seconds_for(exit_code, *arguments):
     return end.ru_utime + end.ru_stime - start.ru_utime - start.ru_stime
 
 
-def complaint(puzzle, answer):
-    """The puzzle has to have two colors, and be tested at every size."""
+def complaint(answer):
     own = f"{os.getpid()}.puzzle"
     seconds_for(0, "make", own, answer, "--colors", "blue,white", "--says", "Its own picture.")
     accepted = seconds_for(0, "judge", own, answer)
@@ -28,18 +47,26 @@ def complaint(puzzle, answer):
 
     # One timing can be unlucky.
     for _ in range(2):
-        rejected = seconds_for(1, "judge", puzzle, answer)
+        rejected = seconds_for(1, "judge", "scotland", answer)
         if rejected <= MAX_RATIO * accepted + EXTRA_SECONDS:
             return None
-    return f"{puzzle} {answer[:60]}…: accepted in {accepted:.2f} s, and rejected in {rejected:.2f} s"
+    return f"{answer[:60]}…: accepted in {accepted:.2f} s, and rejected in {rejected:.2f} s"
 
 
-def nest(level, depth, innermost="r+c"):
-    """In a level, X stands for the level below it."""
-    before, after = level.split("X")
-    return before * depth + innermost + after * depth
+def any_nest(depth):
+    """Each level has a number of its own, so that no two share their work."""
+    level, operand, text = random.choice(LEVELS), random.choice(OPERANDS), "r+c"
+    for i in range(depth):
+        text = level.replace("A", "(" + operand.replace("r", f"(r+{i}-{depth // 2})", 1) + ")").replace("X", text)
+    return f"({text})&1"
 
 
 if __name__ == "__main__":
-    text = complaint("scotland", nest("max(c^r,4-n)>(X)", 1000))
-    assert not text, text
+    random.seed(1)
+    answers = [
+        "max(c^r,4-n)>(" * 1000 + "r+c" + ")" * 1000,
+        *(setting.replace("X", any_nest(depth)) for setting, depth in SETTINGS for _ in range(4)),
+    ]
+    with ProcessPoolExecutor(4) as pool:
+        complaints = [text for text in pool.map(complaint, answers) if text]
+    assert not complaints, "\n" + "\n".join(complaints)
