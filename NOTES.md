@@ -28,6 +28,7 @@ The first six hold for a teacher's puzzle just as for the twelve.
 12. If my answer paints the picture that I was shown, I'm never told that its colors are swapped.
 13. Unless I ask for help before naming the puzzle, `judge` exits with 0 only for an accepted answer.
 14. No `make` ever changes or removes a puzzle that another has saved.
+15. A verdict is never cut short, and a reply never depends on the machine's speed.
 
 ## Other rules
 src/language.txt, which `paint language` prints, has the rules for formulas and for the score.
@@ -37,7 +38,7 @@ src/language.txt, which `paint language` prints, has the rules for formulas and 
   in C.
 - A puzzle is tested at every size up to 256 that suits it, such as every odd one if it has a middle
   square. So the smallest failing size has no untested size below it that the puzzle allows.
-- There's no limit on an answer's length, or on the time that it takes.
+- There's no limit on an answer's length, or on the time that its verdict takes.
 - PUZZLE is `judge`'s first operand, whether or not there's such a puzzle. As the answer, `-h` or
   `--help` is refused before the puzzle is opened. Beside an answer, it's one argument too many.
 - A value has to equal a color's number. It isn't reduced to fit the palette.
@@ -55,7 +56,11 @@ src/language.txt, which `paint language` prints, has the rules for formulas and 
 - An off-by-one hint moves one comparison by one. Of the 16 such edits that do the most for the
   picture, it's the one that leaves the fewest wrong squares in total, if that helps both.
 - The search for that edit goes from the left, and stops after a fixed amount of work. So in an answer
-  that's nested many hundreds deep, it may miss a later comparison. The verdict is never cut short.
+  that's nested many hundreds deep, it may miss a later comparison.
+- Rejecting an answer takes at most about five times as long as accepting it would, plus a second. So
+  an off-by-one hint has a budget, which is spent by estimates and not by a clock. If that can't pay
+  for the 16 totals, the hint is the edit that does the most for the picture, if it lowers the total.
+  If it can't pay to rank the edits or to judge the winner, there's no such hint. A swap is always tried.
 - In a puzzle with two colors, an answer is swapped if it gives the other color at every square of
   the size that was shown, including those that are cropped. An error, or a value that isn't a
   color, isn't the other color. No answer is swapped in a puzzle with more, even if it uses only two.

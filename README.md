@@ -114,6 +114,7 @@ As it runs, the program is confined to the one file that's named: Stet's runtime
 | custom.stet, bitmap.stet, puzzle_file.stet | A teacher's puzzle, its pictures and its file. saved/ records the layout |
 | options.stet, maker.stet | Making one |
 | judge.stet | The verdict |
+| effort.stet | Estimates of how long circuits take, and a budget for them |
 | nudge.stet, variants.stet, hint.stet | Off-by-one edits, their gates, and choosing one that helps, or a swap |
 | picture.stet, report.stet, feedback.stet | What's printed |
 | tracing.stet, lifetimes.stet, passes.stet | For the claims: what a circuit means, when a program is sound, and what a machine holds |
@@ -129,7 +130,13 @@ takes about 2 ms more to read, and 30 ms to make from a typical formula. Confini
 It uses one core, since a program with threads takes longer to start than most answers take to judge.
 The slow case is arithmetic that mixes all of `r`, `c` and `n` and can't be split, such as
 `r * c / n`. That takes from 0.3 ms to 5 ms for each operator. A formula's length has no limit, and
-the time grows in proportion to it. To keep that so, the search for a hint has a limit (NOTES.md).
+nor has its verdict's time. That doesn't always grow in proportion to the length, since a shortcut can
+stop applying. For rings, `r<c?1:r+c<n?2:` repeated and followed by `c` is rejected in 1.3 s at 4,999
+repeats, and in 16 s at 5,001. But no verdict is known to take more than about 5 ms for each operator.
+
+Rejecting an answer, with its hint, takes at most about five times as long as accepting it would, plus
+a second. So a costly answer may get a poorer hint, or none (NOTES.md). Its verdict is never cut short,
+and its reply is the same on any machine. A slower machine stretches that second too.
 
 ## What's proved, and what isn't
 The numbers are those of the rules in NOTES.md. The *plain evaluator* works out a formula one square
@@ -145,6 +152,8 @@ its color in the target (`plain.is_wrong`).
   is open, every answer that can be parsed gets a verdict, and any other exits with 2 (main.stet).
 - (13) If std/cli stops reading `judge`'s arguments after it has found the puzzle's name, even for
   `-h`, the exit code is 2 (main.stet). Where it stops is only tested.
+- (15) Judging an answer and wording its reply use no clock, or anything else outside the program
+  (`main.judged`). The budget for a hint can't shorten a verdict, by (2).
 - (3) An error in an unchosen branch of `? :`, `&&` or `||` makes no difference to a picture or a
   verdict (`plain.unchosen_branch_is_ignored`, with rule 1).
 - (4) A hint's counts are true, both of the answer and of the text that it says to try (`hint.find`,
@@ -181,7 +190,7 @@ its color in the target (`plain.is_wrong`).
 **Where the proofs stop:**
 - They're about runs that finish. That the program doesn't panic or hang is only tested, on generated
   formulas at a real verdict's sizes, and on the longest that fit in an argument. So is the time,
-  on deep nests of every operator.
+  on deep nests of every operator, and by rejecting and accepting the same costly answers.
 - They start from the parsed formula. The parser is tested, on every pair of operators and on
   generated formulas.
 - They take three things as definitions: the plain evaluator's operators, each picture's colors
@@ -198,7 +207,7 @@ its color in the target (`plain.is_wrong`).
   two makes at once succeeds, and that its puzzle stays if the other one fails.
 - That an answer gets a hint at all. The proofs rule out a false hint, but not a missing one. Tests
   check that a swapped answer is told so if that lowers the total, and that an off-by-one hint is
-  found and is the best on its shortlist.
+  found and is the best on its shortlist, unless its budget runs out.
 - That a swap's text is `!(`, the answer and `)`, and that it mends the whole picture.
 - Reading the command line and its options, and counting a formula's length.
 - Which size is drawn, the drawing of every picture, and the wording of all that follows "Accepted!"

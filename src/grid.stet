@@ -3,6 +3,7 @@ part proofs/grids
 
 import ./bits { Input }
 import ./circuit { Circuit, Count, GateId, Number, Trace, Truth }
+import ./effort { Budget }
 import ./formula { Formula, parse }
 import ./lines { Operand }
 import ./lowering { Faults, Outcome }
@@ -100,11 +101,21 @@ inline fn Reader.square(self, runner: Machine, row: Size, column: Size) -> Squar
   :fault(if is_bad_shift { :bad_shift } else { :division_by_zero })
 }
 
-// Counts the squares that don't have the target's color, at each of these rising sizes.
-pub fn count_wrong(formula: Formula, puzzle: Puzzle, sizes: [GridSize]) -> List<Size> {
+// Counts the squares that don't have the target's color, at each of these rising sizes. This is
+// none if the budget has no room for that.
+pub fn count_wrong(
+  formula: Formula,
+  puzzle: Puzzle,
+  sizes: [GridSize],
+  edit budget: Budget,
+) -> List<Size>? {
   require every i in 1..sizes.size { sizes[i - 1] < sizes[i] }
-  claim result.size == sizes.size
-  claim every at, size in sizes { result[at] == wrong_squares(formula, puzzle, size) }
+  claim budget.limit == old budget.limit
+  claim if budget.limit is none { result is not none }
+  claim if result is some(counted) {
+    counted.size == sizes.size
+      and every at, size in sizes { counted[at] == wrong_squares(formula, puzzle, size) }
+  }
 
   parts = region.parts_for(formula, sizes)
   var counts = List.filled(sizes.size, Size(0))
@@ -114,7 +125,8 @@ pub fn count_wrong(formula: Formula, puzzle: Puzzle, sizes: [GridSize]) -> List<
       counts[at] == wrong_in_rows(formula, puzzle, 0, region.rows_in(parts[..k], at, size), size)
     }
 
-    found = count_in_region(formula, puzzle, part.region, sizes[part.start..part.end])
+    found =
+      try count_in_region(formula, puzzle, part.region, sizes[part.start..part.end], edit budget)
     add_counts(edit counts[part.start..part.end], found)
     prove every at, size in sizes {
       counts[at]
@@ -139,13 +151,18 @@ fn count_in_region(
   puzzle: Puzzle,
   area: Region,
   sizes: [GridSize],
-) -> List<Size> {
+  edit budget: Budget,
+) -> List<Size>? {
   proved require area.spans(sizes)
-  claim result.size == sizes.size
-  claim every at, size in sizes {
-    result[at] == wrong_in_rows(formula, puzzle, area.top, min(size, area.bottom), size)
+  claim budget.limit == old budget.limit
+  claim if budget.limit is none { result is not none }
+  claim if result is some(found) {
+    found.size == sizes.size and every at, size in sizes {
+      found[at] == wrong_in_rows(formula, puzzle, area.top, min(size, area.bottom), size)
+    }
   }
 
+  if not budget.try_spend(effort.to_make(formula.nodes.size)) { return none }
   var gates = Circuit.new(area, puzzle)
   outcome = lowering.lower(formula, edit gates)[formula.root()]
   wrong = gates.count(mismatch(edit gates, outcome, puzzle))
@@ -154,6 +171,8 @@ fn count_in_region(
   prove marks_wrong_squares(gates, wrong, formula, puzzle)
 
   compiled = program.compile(gates, [wrong.gate], sizes.size)
+  budget.spend(effort.to_make(gates.footprint()))
+  if not budget.try_spend(effort.to_run(compiled, sizes)) { return none }
   var runner = Machine.new(compiled)
   counts = runner.sweep(compiled, sizes, wrong.gate)
   prove every size in sizes {
@@ -176,16 +195,18 @@ const usual_batch_work = 1 << 17
 const max_batches = 16
 
 // Counts the wrong squares that each nudge would leave, over all of these rising sizes. If the
-// batches run out, only the first of the nudges get a count.
+// batches or the budget run out, only the first of the nudges get a count.
 pub fn count_nudged(
   formula: Formula,
   nudges: [Nudge],
   puzzle: Puzzle,
   sizes: [GridSize],
+  edit budget: Budget,
   batch_work: Size = usual_batch_work,
 ) -> List<Size> {
   require every i in 1..sizes.size { sizes[i - 1] < sizes[i] }
-  claim min(nudges.size, max_batches) <= result.size <= nudges.size
+  claim budget.limit == old budget.limit and result.size <= nudges.size
+  claim if budget.limit is none { result.size >= min(nudges.size, max_batches) }
 
   // A total is the plain evaluator's for the text that the nudge makes.
   tested claim if parse(formula.text) returns parsed and parsed == formula {
@@ -209,8 +230,9 @@ pub fn count_nudged(
         area,
         sizes[start..end],
         edit totals[done..],
+        edit budget,
         batch_work,
-      )
+      ) else break
     }
 
     totals.truncate(done)
@@ -220,6 +242,7 @@ pub fn count_nudged(
 }
 
 // Adds to the totals for as many of the nudges as fit in one circuit, and returns how many did.
+// This is none if the budget has no room for that circuit.
 fn add_batch(
   formula: Formula,
   nudges: [Nudge],
@@ -227,11 +250,15 @@ fn add_batch(
   area: Region,
   sizes: [GridSize],
   edit totals: [Size],
+  edit budget: Budget,
   batch_work: Size = usual_batch_work,
-) -> Size {
+) -> Size? {
   proved require area.spans(sizes)
-  claim min(nudges.size, 1) <= result <= nudges.size
+  claim budget.limit == old budget.limit
+  claim if budget.limit is none { result is not none }
+  claim if result is some(added) { min(nudges.size, 1) <= added <= nudges.size }
 
+  if not budget.try_spend(effort.to_make(formula.nodes.size)) { return none }
   var gates = Circuit.new(area, puzzle), wrong = List<Count>(), links = 0
   wrong.reserve(nudges.size)
   variants = Variants.new(formula, edit gates)
@@ -244,6 +271,8 @@ fn add_batch(
   }
 
   compiled = program.compile(gates, wrong.map(count => count.gate), sizes.size)
+  budget.spend(effort.to_make(gates.footprint() + links))
+  if not budget.try_spend(effort.to_run(compiled, sizes)) { return none }
   var runner = Machine.new(compiled)
   _ = runner.sweep(compiled, sizes, wrong[0].gate)
   squares = sizes.sum(size => size * area.rows_at(size))

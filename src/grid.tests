@@ -71,9 +71,14 @@ test "generated formulas of the kind that's split" (depth: u8, size: SmallSize) 
   expect_plain_squares(samples.any_likely_formula(1 + depth % 5), size)
 }
 
+fn counts_of(formula: Formula, puzzle: Puzzle, sizes: [GridSize]) -> List<Size> {
+  var budget = effort.unlimited
+  count_wrong(formula, puzzle, sizes, edit budget) else panic("there's no limit")
+}
+
 fn expect_plain_counts(text: Str, puzzle: Puzzle, sizes: [GridSize]) {
   formula = parse(text)
-  expect count_wrong(formula, puzzle, sizes)
+  expect counts_of(formula, puzzle, sizes)
     == sizes.map(size => plain.count_wrong(formula, puzzle, size))
 }
 
@@ -114,7 +119,7 @@ test "generated formulas are counted at all of a puzzle's sizes" (built_in: Buil
   text = any_answer(depth)
   trace(text)
   (formula, sizes) = (parse(text), puzzle.tested_sizes())
-  counts = count_wrong(formula, puzzle, sizes)
+  counts = counts_of(formula, puzzle, sizes)
   for at in [0, Sim.below(sizes.size), sizes.size - 1] {
     expect counts[at] == plain.count_wrong(formula, puzzle, sizes[at])
   }
@@ -156,19 +161,30 @@ test "rows that a long formula names are counted apart from the rest" {
 test "one wrong square is counted, wherever it is" {
   size = each(GridSize(1), 16, 19)
   for at in 0..size * size {
-    expect count_wrong(parse("(r + c) % 2 ^ (r * n + c == {at})"), :built_in(:checkers), [size])
+    expect counts_of(parse("(r + c) % 2 ^ (r * n + c == {at})"), :built_in(:checkers), [size])
       == [1]
   }
 }
 
 test "a square is wrong if it has an error, or only its low bits are right" {
   spoiler = each("0 * (1 / 0)", "0 << 32", "256", "0x80000000")
-  expect count_wrong(parse("(r + c) % 2 + ({spoiler})"), :built_in(:checkers), [19]) == [19 * 19]
+  expect counts_of(parse("(r + c) % 2 + ({spoiler})"), :built_in(:checkers), [19]) == [19 * 19]
 }
 
 test "an error past the last row or column isn't counted" {
   answer = parse("(r + c) % 2 + 0 / (n - c) + 0 / (n - r)")
-  expect count_wrong(answer, :built_in(:checkers), [19, 30]) == [0, 0]
+  expect counts_of(answer, :built_in(:checkers), [19, 30]) == [0, 0]
+}
+
+fn totals_of(
+  formula: Formula,
+  nudges: [Nudge],
+  puzzle: Puzzle,
+  sizes: [GridSize],
+  batch_work: Size = usual_batch_work,
+) -> List<Size> {
+  var budget = effort.unlimited
+  count_nudged(formula, nudges, puzzle, sizes, edit budget, batch_work)
 }
 
 fn expect_retyped_counts(
@@ -179,7 +195,7 @@ fn expect_retyped_counts(
 ) {
   formula = parse(text)
   nudges = nudging.all(formula)
-  totals = count_nudged(formula, nudges, puzzle, sizes, batch_work)
+  totals = totals_of(formula, nudges, puzzle, sizes, batch_work)
   expect totals.size == nudges.size
   for i, total in totals {
     retyped = parse(nudges[i].applied_to(formula))
@@ -213,9 +229,9 @@ test "nudges are counted at all of a puzzle's sizes as their texts would be" (
   trace(text)
   (formula, sizes) = (parse(text), puzzle.tested_sizes())
   nudges = nudging.all(formula)
-  totals = count_nudged(formula, nudges, puzzle, sizes)
+  totals = totals_of(formula, nudges, puzzle, sizes)
   for i in [Sim.below(nudges.size), nudges.size - 1] {
-    expect totals[i] == count_wrong(parse(nudges[i].applied_to(formula)), puzzle, sizes).sum()
+    expect totals[i] == counts_of(parse(nudges[i].applied_to(formula)), puzzle, sizes).sum()
   }
 }
 
@@ -236,9 +252,9 @@ test "if the batches run out, the first nudges still get their whole counts" {
   named = List.filled_by(14, i => "({name} == {15 - i % 2} && c == {i}) - ").join("")
   formula = parse("{named}(r + c < n)")
   (nudges, sizes): (List<Nudge>, List<GridSize>) = (nudging.all(formula), [14, 15, 16, 18])
-  totals = count_nudged(formula, nudges, :built_in(:frame), sizes, batch_work: each(0, 30))
+  totals = totals_of(formula, nudges, :built_in(:frame), sizes, batch_work: each(0, 30))
   expect max_batches <= totals.size < nudges.size
-  expect totals == count_nudged(formula, nudges, :built_in(:frame), sizes)[..totals.size]
+  expect totals == totals_of(formula, nudges, :built_in(:frame), sizes)[..totals.size]
 }
 
 // Each link is given a square's test, and ends by opening a group for the rest.
@@ -260,7 +276,7 @@ test "the batches don't run out for an answer that memorizes squares, even in a 
   for sizes in [List<GridSize>.filled(1, 12), List.filled_by(14, i => GridSize(i + 1))] {
     formula = memorized(sizes, is_here => "({is_here}) {joiner} (")
     nudges = nudging.all(formula)
-    expect count_nudged(formula, nudges, :built_in(:czechia), [12]).size == nudges.size
+    expect totals_of(formula, nudges, :built_in(:czechia), [12]).size == nudges.size
   }
 }
 
@@ -270,7 +286,29 @@ test "nudges that each walk a long chain are counted in several batches" {
   number = List.filled_by(500, i => "(n > 2) * {i + 9}").join(" + ")
   formula = parse("({chain}0x7fffffff) == {number}")
   nudges = nudging.all(formula)[1000..]
-  var totals = List.filled(nudges.size, Size(0))
-  expect add_batch(formula, nudges, :built_in(:checkers), region.whole_grid(3), [3], edit totals)
-    < nudges.size
+  var totals = List.filled(nudges.size, Size(0)), budget = effort.unlimited
+  added = add_batch(
+    formula,
+    nudges,
+    :built_in(:checkers),
+    region.whole_grid(3),
+    [3],
+    edit totals,
+    edit budget,
+  )
+  expect added is some(count) and count < nudges.size
+}
+
+test "if the budget runs out, the nudges that are counted get their whole counts" {
+  name = each("r", "n")
+  named = List.filled_by(14, i => "({name} == {15 - i % 2} && c == {i}) - ").join("")
+  formula = parse("{named}(r + c < n)")
+  (nudges, sizes): (List<Nudge>, List<GridSize>) = (nudging.all(formula), [14, 15, 16, 18])
+  var whole = effort.unlimited
+  all = count_nudged(formula, nudges, :built_in(:frame), sizes, edit whole, 200)
+  for tenths in 0..10 {
+    var budget = effort.up_to(whole.spent * tenths / 10)
+    totals = count_nudged(formula, nudges, :built_in(:frame), sizes, edit budget, 200)
+    expect totals.size < all.size and totals == all[..totals.size]
+  }
 }

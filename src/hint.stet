@@ -4,9 +4,10 @@
 // then parsed and judged as if the player had typed it, and that alone decides if it's offered.
 part proofs/swaps
 
+import ./effort { Budget, Nanoseconds }
 import ./formula { Formula, Span, parse }
 import ./grid
-import ./judge { Verdict, judge, wrong_in_total }
+import ./judge { Verdict, judge, judge_within, wrong_in_total }
 import ./nudge as nudges { Nudge }
 import ./plain
 import ./puzzle { Puzzle }
@@ -76,8 +77,8 @@ pub fn find(answer: Formula, puzzle: Puzzle, verdict: Verdict, pictured_size: Gr
   proved require verdict.is_for(answer, puzzle), puzzle.is_tested_at(pictured_size)
   claim if result is some(hint) { is_plain(hint.before, answer, puzzle, pictured_size) }
   claim if result is some(hint) { hint.keeps_its_word(puzzle, pictured_size) }
-  claim if result is some(hint) {
-    hint.after == score(judge(parse(hint.improved), puzzle), pictured_size)
+  claim if result is some(hint) and parse(hint.improved) returns typed {
+    if judge(typed, puzzle) returns judged { hint.after == score(judged, pictured_size) }
   }
 
   // An answer that paints the picture that was shown is never told to swap.
@@ -89,10 +90,9 @@ pub fn find(answer: Formula, puzzle: Puzzle, verdict: Verdict, pictured_size: Gr
   claim if result?.mistake == :swapped { swaps_colors(answer, puzzle, puzzle.shown_size()) }
   claim {
     counted = score(verdict, pictured_size)
-    nudge = best_nudge(answer, puzzle, pictured_size, counted)
-    if pictured_size == puzzle.shown_size()
-        and swaps_colors(answer, puzzle, pictured_size)
-        and nudge?.after.in_total != 0 {
+    swapped = pictured_size == puzzle.shown_size() and swaps_colors(answer, puzzle, pictured_size)
+    nudge = best_nudge(answer, puzzle, pictured_size, counted, allowance_for(verdict, swapped))
+    if swapped and nudge?.after.in_total != 0 {
       result == (tried_swap(answer, puzzle, pictured_size, counted) else nudge)
     } else {
       result == nudge
@@ -100,20 +100,32 @@ pub fn find(answer: Formula, puzzle: Puzzle, verdict: Verdict, pictured_size: Gr
   }
 
   before = score(verdict, pictured_size)
-  nudged = best_nudge(answer, puzzle, pictured_size, before)
 
   // Another size is only pictured if the one that was shown is right. The count rules out most
   // other answers, without painting them again.
   proof swapped_squares_are_all_wrong(answer, puzzle, pictured_size)
-  if nudged?.after.in_total == 0
-      or pictured_size != puzzle.shown_size()
-      or before.in_picture != pictured_size * pictured_size
-      or not is_swapped(answer, puzzle, pictured_size) {
-    return nudged
-  }
+  can_swap = pictured_size == puzzle.shown_size()
+    and before.in_picture == pictured_size * pictured_size
+    and is_swapped(answer, puzzle, pictured_size)
+
+  nudged = best_nudge(answer, puzzle, pictured_size, before, allowance_for(verdict, can_swap))
+  if not can_swap or nudged?.after.in_total == 0 { return nudged }
 
   // An answer that's right at most other sizes would get worse, and so isn't told to swap.
   tried_swap(answer, puzzle, pictured_size, before) else nudged
+}
+
+// What may be spent on a nudge. Choosing one has the lower limit, which leaves enough to judge it.
+data Allowance { to_choose: Nanoseconds, in_all: Nanoseconds }
+
+const millisecond: Nanoseconds = 1_000_000
+
+// Rejecting an answer may take five times as long as its verdict, plus a second. The verdict is one
+// of those five, and a swap is another. Some of the second is left for the picture, and for errors
+// in the estimates.
+fn allowance_for(verdict: Verdict, can_swap: Bool) -> Allowance {
+  in_all = verdict.cost * (if can_swap { 3 } else { 4 }) + 700 * millisecond
+  Allowance { to_choose: in_all - verdict.cost - 50 * millisecond, in_all }
 }
 
 fn is_swapped(answer: Formula, puzzle: Puzzle, size: GridSize) -> Bool {
@@ -126,39 +138,66 @@ fn is_swapped(answer: Formula, puzzle: Puzzle, size: GridSize) -> Bool {
   squares == target.map(color => Square.value(1 - i32(color)))
 }
 
-// Returns the nudge that leaves the fewest wrong squares in total, of those on the shortlist.
-fn best_nudge(answer: Formula, puzzle: Puzzle, pictured_size: GridSize, before: Score) -> Hint? {
+// Returns the nudge that leaves the fewest wrong squares in total, of those on the shortlist. If
+// there's no room to count them, it settles for the one that does the most for the picture.
+fn best_nudge(
+  answer: Formula,
+  puzzle: Puzzle,
+  pictured_size: GridSize,
+  before: Score,
+  allowance: Allowance,
+) -> Hint? {
   claim if result is some(hint) { hint.mistake is :off_by_one(_) }
 
-  candidates = shortlist(answer, puzzle, pictured_size, before.in_picture)
+  var budget = effort.up_to(allowance.to_choose)
+  candidates = shortlist(answer, puzzle, pictured_size, before.in_picture, edit budget)
   first = try candidates.first()
 
   // One that mends the picture often mends every size, and then the rest needn't be counted.
-  if first.in_picture == 0 or candidates.size == 1 {
-    hint = tried_nudge(answer, first.nudge, puzzle, pictured_size, before)
-    if hint?.after.in_total == 0 or candidates.size == 1 { return hint }
+  var early: Hint? = none
+  if first.in_picture == 0 and candidates.size > 1 {
+    early = tried_nudge(answer, first.nudge, puzzle, pictured_size, before, edit budget)
+    if early?.after.in_total == 0 { return early }
   }
 
   listed = candidates.map(candidate => candidate.nudge)
-  totals = grid.count_nudged(answer, listed, puzzle, puzzle.tested_sizes())
-  prove totals.size == listed.size  // The batches never run out for a shortlist.
-  best = try totals.find_min_by(total => total)
-  if totals[best] >= before.in_total { return none }
-  tried_nudge(answer, listed[best], puzzle, pictured_size, before)
+  var best = 0
+  if listed.size > 1 {
+    totals = grid.count_nudged(answer, listed, puzzle, puzzle.tested_sizes(), edit budget)
+    if totals.find_min_by(total => total) is some(least) {
+      if totals[least] >= before.in_total { return none }
+      best = least
+    }
+  }
+
+  if best == 0 and early is not none { return early }
+  var rest = effort.up_to(allowance.in_all - budget.spent)
+  tried_nudge(answer, listed[best], puzzle, pictured_size, before, edit rest)
 }
 
+// This needs no limit, since it has much the same gates as the answer.
 fn tried_swap(answer: Formula, puzzle: Puzzle, pictured_size: GridSize, before: Score) -> Hint? {
-  retyped("!({answer.text})", :swapped, puzzle, pictured_size, before)
+  var budget = effort.unlimited
+  retyped("!({answer.text})", :swapped, puzzle, pictured_size, before, edit budget)
 }
 
+// A nudge can wake a costly branch that the verdict had no need to run.
 fn tried_nudge(
   answer: Formula,
   nudge: Nudge,
   puzzle: Puzzle,
   pictured_size: GridSize,
   before: Score,
+  edit budget: Budget,
 ) -> Hint? {
-  retyped(nudge.applied_to(answer), :off_by_one(nudge.span(answer)), puzzle, pictured_size, before)
+  retyped(
+    nudge.applied_to(answer),
+    :off_by_one(nudge.span(answer)),
+    puzzle,
+    pictured_size,
+    before,
+    edit budget,
+  )
 }
 
 // Judges the text that a player would be told to type. This is none unless it does better.
@@ -168,11 +207,12 @@ fn retyped(
   puzzle: Puzzle,
   pictured_size: GridSize,
   before: Score,
+  edit budget: Budget,
 ) -> Hint? {
   var improved = ""
   report.add_on_one_line(edit improved, text)
   typed = parse(improved) catch _ { panic("a hint leaves a formula well formed") }
-  after = score(judge(typed, puzzle), pictured_size)
+  after = score(try judge_within(typed, puzzle, edit budget), pictured_size)
   if after.in_picture >= before.in_picture or after.in_total >= before.in_total { return none }
   Hint { mistake, improved, before, after }
 }
@@ -184,19 +224,20 @@ const shortlist_size = 16
 data Candidate { nudge: Nudge, in_picture: Size }
 
 // Returns the nudges that do the most for the picture, from the best. Ties go to the earlier. In a
-// very deep nest, only the first nudges are tried.
+// very deep or costly nest, only the first nudges are tried.
 fn shortlist(
   answer: Formula,
   puzzle: Puzzle,
   size: GridSize,
   wrong_before: Size,
+  edit budget: Budget,
 ) -> List<Candidate> {
   claim result.size <= shortlist_size
   claim every candidate in result { candidate.in_picture < wrong_before }
 
   all = nudges.all(answer)
   var best = List<Candidate>()
-  for i, in_picture in grid.count_nudged(answer, all, puzzle, [size]) {
+  for i, in_picture in grid.count_nudged(answer, all, puzzle, [size], edit budget) {
     if in_picture >= wrong_before { continue }
     at = best.partition_point(candidate => candidate.in_picture <= in_picture)
     best.insert(at, Candidate { nudge: all[i], in_picture })

@@ -99,11 +99,13 @@ test "the best nudge is found among more than the shortlist holds" {
   // Each of these mends one square if it's moved down a row.
   decoys = List.filled_by(24, i => "r == 2 && c == {i % 8} && n == 8 ? 0 : ").join("")
   text = "{decoys}r >= n / 2 - 1"
+  var budget = effort.unlimited
   expect shortlist(
     parse(text),
     :built_in(:poland),
     8,
     wrong_at(parse(text), :built_in(:poland), 8),
+    edit budget,
   ).size == shortlist_size
   hint = hint_for(text, :built_in(:poland)) else panic("there's no hint")
   expect hint.after.in_total == 0
@@ -182,4 +184,26 @@ test "answers that are swapped in places get the plain search's hint" (built_in:
   text = "({answer_to(built_in)}) {sim.one_of(["^", "!=", "-"])} ({sim.one_of(["n < 13", "n > 12", "r < 12"])} || {samples.any_likely_formula(1)})"
   trace(text)
   _ = hint_for(text, :built_in(built_in))
+}
+
+// Mending the first slip does more for the picture, and mending the second does more for the total.
+fn with_slips(first: Str, second: Str) -> Text {
+  "r * 2 / n ^ (n - 8 ? 0 : r < {first}) ^ (2 * n - r - c < {second})"
+}
+
+fn improved_within(to_choose: Nanoseconds, in_all: Nanoseconds) -> Text? {
+  (text, poland) = (with_slips("1", "3"), Puzzle.built_in(:poland))
+  best_nudge(parse(text), poland, 8, typed_score(text, poland, 8), Allowance {
+    to_choose,
+    in_all,
+  })?.improved
+}
+
+test "as the allowance shrinks, a hint gets poorer and then goes" {
+  plenty = 1 << 30
+  var hints = List<Text?>()
+  for bits in reverse 0..30 by 2 { hints.push(improved_within(1 << bits, plenty)) }
+  hints.dedup()
+  expect hints == [some(with_slips("1", "2")), some(with_slips("0", "3")), none]
+  expect improved_within(plenty, 0) is none
 }

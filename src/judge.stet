@@ -1,4 +1,5 @@
 // Decides whether a formula answers a puzzle.
+import ./effort { Budget, Nanoseconds }
 import ./formula { Formula }
 import ./grid
 import ./plain { wrong_squares }
@@ -7,8 +8,9 @@ import ./square { GridSize }
 
 pub data Miss { size: GridSize, wrong_squares: Size }
 
-// It has a miss for each tested size that fails, from the smallest.
-pub data Verdict { misses: List<Miss> }
+// It has a miss for each tested size that fails, from the smallest. Its cost is an estimate of what
+// it took to reach.
+pub data Verdict { misses: List<Miss>, cost: Nanoseconds }
 
 pub fn Verdict.is_accepted(self) -> Bool { @misses.is_empty() }
 
@@ -49,8 +51,18 @@ pub fn judge(formula: Formula, puzzle: Puzzle) -> Verdict {
 
   claim result.is_for(formula, puzzle)
 
-  sizes = puzzle.tested_sizes()
-  counts = grid.count_wrong(formula, puzzle, sizes)
+  var budget = effort.unlimited
+  judge_within(formula, puzzle, edit budget) else panic("a verdict has no limit")
+}
+
+// This is none if the budget has no room for a verdict.
+pub fn judge_within(formula: Formula, puzzle: Puzzle, edit budget: Budget) -> Verdict? {
+  claim budget.limit == old budget.limit
+  claim if budget.limit is none { result is not none }
+  claim if result is some(verdict) { verdict.is_for(formula, puzzle) }
+
+  (sizes, spent) = (puzzle.tested_sizes(), budget.spent)
+  counts = try grid.count_wrong(formula, puzzle, sizes, edit budget)
   prove every size: GridSize {
     fails_at(formula, puzzle, size)
       == (puzzle.is_tested_at(size) and wrong_squares(formula, puzzle, size) > 0)
@@ -59,7 +71,7 @@ pub fn judge(formula: Formula, puzzle: Puzzle) -> Verdict {
   }
 
   prove counts == sizes.map(size => wrong_squares(formula, puzzle, size))
-  Verdict { misses: misses_among(sizes, counts) }
+  Verdict { misses: misses_among(sizes, counts), cost: budget.spent - spent }
 }
 
 // Whether a size is tested, and has a square at which the plain evaluator doesn't give the target.

@@ -41,7 +41,9 @@ test "an error only counts in a branch that's chosen" {
 
 // Counts one size by itself.
 pub fn wrong_at(formula: Formula, puzzle: Puzzle, size: GridSize) -> Size {
-  grid.count_wrong(formula, puzzle, [size])[0]
+  var budget = effort.unlimited
+  counts = grid.count_wrong(formula, puzzle, [size], edit budget) else panic("there's no limit")
+  counts[0]
 }
 
 type SmallSize = Int where 1 <= it <= 35
@@ -50,4 +52,13 @@ test "wrong squares are counted as the plain evaluator would" (built_in: BuiltIn
   puzzle = Puzzle.built_in(built_in)
   formula = parse(samples.any_formula(3) + " & 1")
   expect wrong_at(formula, puzzle, size) == plain.count_wrong(formula, puzzle, size)
+}
+
+test "a budget allows the whole verdict or none of it" {
+  named = List.filled_by(each(0, 20), i => "n == {i} && r == 0 ? 1 : ").join("")
+  (answer, puzzle) = (parse("{named}r * c / n & 1"), Puzzle.built_in(:france))
+  verdict = judge(answer, puzzle)
+  var enough = effort.up_to(verdict.cost), short = effort.up_to(verdict.cost - 1)
+  expect judge_within(answer, puzzle, edit enough) == verdict
+  expect judge_within(answer, puzzle, edit short) is none
 }

@@ -145,7 +145,7 @@ fn save_new(path: Path, contents: [u8]) {
   io.save_new(path, contents)
 }
 
-fn judged(puzzle: Puzzle, text: Str, has_color: Bool) -> Reply {
+fn judged(puzzle: Puzzle, text: Str, has_color: Bool) -> Reply uses nothing {
   // An answer is told "Accepted!" exactly when the judge accepts it, and only then is the code 0.
   claim if succeeds {
     verdict = judge.judge(formula.parse(text), puzzle)

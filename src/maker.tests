@@ -64,7 +64,7 @@ test "a copy of one of the twelve gives the same verdict, hint and colored reply
   copied = Puzzle.custom(Frozen.of(make(parse(answer_to(:france)), french)))
   for text in ["c * 3 / n", "(c > n / 3) + (c >= n - n / 3)", "r * c % 5", "c / 3"] {
     (answer, verdict) = (parse(text), judge(parse(text), original))
-    expect judge(answer, copied) == verdict
+    expect judge(answer, copied).misses == verdict.misses
     expect hint.find(answer, copied, verdict, 9) == hint.find(answer, original, verdict, 9)
     expect feedback.for_verdict(verdict, answer, copied, true)
       == feedback.for_verdict(verdict, answer, original, true)

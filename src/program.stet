@@ -395,11 +395,11 @@ fn best_layout(usage: Usage, region: Region, size_count: Size) -> Layout {
 }
 
 // Roughly what it costs to start a step, and to use a block of memory for the first time.
-const step_ns = 12
-const block_ns = 20
+pub const step_ns = 12
+pub const block_ns = 20
 
 // A megabyte. Beyond the processor's cache, the shortest tile is best.
-const cached_blocks = 1 << 14
+pub const cached_blocks = 1 << 14
 
 fn Placement.step_for(self, id: GateId, gates: Circuit) -> Step {
   proved require identical(@gates, gates)

@@ -1,5 +1,5 @@
 #!/usr/bin/env python3
-"""Checks that a verdict and its hint take time in proportion to the answer's length.
+"""Checks that a deep nest's verdict and hint take time in proportion to its length.
 
 It nests comparisons under every operator, on every side, and judges each nest at two depths.
 """

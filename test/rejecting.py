@@ -61,7 +61,16 @@ def any_nest(depth):
     return f"({text})&1"
 
 
+def memorized_sum_keeps_its_best_hint():
+    """Each term is run at every size, so the search takes more than the second that any answer gets."""
+    squares = [(r, c, min(r, c, 39 - r, 39 - c) % 3) for r in range(40) for c in range(40)]
+    answer = "+".join(f"(r*40/n=={r}&&c*40/n=={c})*{color}" for r, c, color in squares)
+    reply = subprocess.run([os.environ["PROGRAM"], "judge", "rings", answer], capture_output=True, text=True)
+    assert "from 3,700,517 to 3,700,508 over all sizes" in reply.stdout, reply.stdout[-200:]
+
+
 if __name__ == "__main__":
+    memorized_sum_keeps_its_best_hint()
     random.seed(1)
     answers = [
         "max(c^r,4-n)>(" * 1000 + "r+c" + ")" * 1000,
