@@ -138,6 +138,12 @@ Rejecting an answer, with its hint, takes at most about five times as long as ac
 a second. So a costly answer may get a poorer hint, or none (NOTES.md). Its verdict is never cut short,
 and its reply is the same on any machine. A slower machine stretches that second too.
 
+**The longest time that's known is about half an hour,** of which a fifth is the verdict. That's for
+checkers and the answer below, followed by `/c` 65,500 times, which about fills Linux's 128 KB for an
+argument. So a script that grades answers needs a time limit of its own.
+
+    ((c-1)*r*n*n+(~r&1^(r%8<1)^(r%8>6)^(r%8*!(r%8>>2)>2)))
+
 ## What's proved, and what isn't
 The numbers are those of the rules in NOTES.md. The *plain evaluator* works out a formula one square
 at a time, and defines what it means. A square is *wrong* if that gives it an error, or any value but
@@ -153,7 +159,8 @@ its color in the target (`plain.is_wrong`).
 - (13) If std/cli stops reading `judge`'s arguments after it has found the puzzle's name, even for
   `-h`, the exit code is 2 (main.stet). Where it stops is only tested.
 - (15) Judging an answer and wording its reply use no clock, or anything else outside the program
-  (`main.judged`). The budget for a hint can't shorten a verdict, by (2).
+  (`main.judged`). The budget for a hint can't shorten a verdict, by (2). That a rejection keeps to
+  its time is only tested.
 - (3) An error in an unchosen branch of `? :`, `&&` or `||` makes no difference to a picture or a
   verdict (`plain.unchosen_branch_is_ignored`, with rule 1).
 - (4) A hint's counts are true, both of the answer and of the text that it says to try (`hint.find`,
