@@ -145,54 +145,54 @@ argument. So a script that grades answers needs a time limit of its own.
     ((c-1)*r*n*n+(~r&1^(r%8<1)^(r%8>6)^(r%8*!(r%8>>2)>2)))
 
 ## What's proved, and what isn't
-The numbers are those of the rules in NOTES.md. The *plain evaluator* works out a formula one square
+The *plain evaluator* works out a formula one square
 at a time, and defines what it means. A square is *wrong* if that gives it an error, or any value but
 its color in the target (`plain.is_wrong`).
 
 **Proved,** for every parsed formula, size and puzzle, including a teacher's:
-- (1) Every square that's painted has the plain evaluator's value or error, including on overflow
+- Every square that's painted has the plain evaluator's value or error, including on overflow
   (`grid.paint`). Every count that a verdict uses is the number of wrong squares
   (`grid.count_wrong`). That covers the SIMD loops, and every shortcut on the way to them.
-- (2) An answer is accepted exactly when no tested size has a wrong square (`judge.judge`). The reply
+- An answer is accepted exactly when no tested size has a wrong square (`judge.judge`). The reply
   starts with "Accepted!" and the exit code is 0 exactly then, unless output is lost. Once the puzzle
   is open, every answer that can be parsed gets a verdict, and any other exits with 2 (main.stet).
-- (13) If std/cli stops reading `judge`'s arguments after it has found the puzzle's name, even for
+- If std/cli stops reading `judge`'s arguments after it has found the puzzle's name, even for
   `-h`, the exit code is 2 (main.stet). Where it stops is only tested.
-- (15) Judging an answer and wording its reply use no clock, or anything else outside the program
-  (`main.judged`). The budget for a hint can't shorten a verdict, by (2). That a rejection keeps to
+- Judging an answer and wording its reply use no clock, or anything else outside the program
+  (`main.judged`). The budget for a hint can't shorten a verdict. That a rejection keeps to
   its time is only tested.
-- (3) An error in an unchosen branch of `? :`, `&&` or `||` makes no difference to a picture or a
-  verdict (`plain.unchosen_branch_is_ignored`, with rule 1).
-- (4) A hint's counts are true, both of the answer and of the text that it says to try (`hint.find`,
+- An error in an unchosen branch of `? :`, `&&` or `||` makes no difference to a picture or a
+  verdict (`plain.unchosen_branch_is_ignored`).
+- A hint's counts are true, both of the answer and of the text that it says to try (`hint.find`,
   `feedback.for_verdict`).
-- (12) Only a swapped answer gets the hint to swap, and so never one that paints the shown picture.
+- Only a swapped answer gets the hint to swap, and so never one that paints the shown picture.
   Any other gets just its off-by-one hint, if it has one, and so does a swapped answer whose
   off-by-one hint leaves no wrong square (`hint.find`).
-- (5) The size in the first line of a rejection is tested and has a wrong square, and no smaller
+- The size in the first line of a rejection is tested and has a wrong square, and no smaller
   tested size has one (`judge.judge`, `feedback.for_verdict`).
 - The target that's shown has the colors that an answer is judged by (`Puzzle.target`).
-- (6, 7) An answer to a made puzzle is accepted exactly when it paints the same squares as the
+- An answer to a made puzzle is accepted exactly when it paints the same squares as the
   teacher's formula, at every tested size. That formula is accepted, and its length is par
   (`maker.accepts_the_same_pictures`, `maker.own_formula_is_right_on_par`).
 - `make` reports a bad square exactly when a tested square has an error or no color. It picks the
   first one of the smallest such size (`maker.make`).
-- (8) Two formulas with the same pictures and length, and the same options, make the same bytes
+- Two formulas with the same pictures and length, and the same options, make the same bytes
   (`maker.formula_leaves_no_trace`). Those bytes are what's saved, and they read back as the same
   puzzle (main.stet, `puzzle_file.puzzle_reads_back`).
-- (9) A puzzle file with any one byte changed isn't read as a puzzle
+- A puzzle file with any one byte changed isn't read as a puzzle
   (`puzzle_file.changed_byte_is_refused`).
-- (10, 14) The program only asks to read or save the file that's named, and never to change or remove
+- The program only asks to read or save the file that's named, and never to change or remove
   one. Only `make` saves it, and only as a new file (main.stet). That std's `io.save_new` leaves a file
   that exists alone is only tested.
 
 **Checked on every call:**
-- (4) That a hint has fewer wrong squares, both in the picture and in total. Its text is parsed and
+- That a hint has fewer wrong squares, both in the picture and in total. Its text is parsed and
   judged before it's offered, and it's proved that no hint skips that check.
 - That no gate is read as a number if it's a truth, or the other way around. That would panic.
-- (9) That a file's description has no control character, that its numbers are in range, and that it
+- That a file's description has no control character, that its numbers are in range, and that it
   has a whole picture in its own colors for each tested size (the rules in custom.stet).
 - That a file is within 2 MB, before it's saved.
-- (11) That a file that's used is the one that's named. The runtime does that, beside the proof of (10).
+- That a file that's used is the one that's named. The runtime does that.
 
 **Where the proofs stop:**
 - They're about runs that finish. That the program doesn't panic or hang is only tested, on generated
@@ -206,11 +206,11 @@ its color in the target (`plain.is_wrong`).
 - They're about the source. A script checks the built program's vector code against Python.
 
 **Only tested:**
-- (6) That each of the twelve has an answer at par.
+- That each of the twelve has an answer at par.
 - That a good puzzle file is opened, and that `make` saves a good puzzle. The proofs would allow a
   refusal of either.
-- (9) That a file that was cut short or added to is refused, and that a crafted one causes no panic.
-- (10, 14) That a failing disk, a kill or a power cut leaves the whole puzzle or none, that only one of
+- That a file that was cut short or added to is refused, and that a crafted one causes no panic.
+- That a failing disk, a kill or a power cut leaves the whole puzzle or none, that only one of
   two makes at once succeeds, and that its puzzle stays if the other one fails.
 - That an answer gets a hint at all. The proofs rule out a false hint, but not a missing one. Tests
   check that a swapped answer is told so if that lowers the total, and that an off-by-one hint is
