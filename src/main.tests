@@ -1033,3 +1033,171 @@ test "nor is it told to swap in a made puzzle" with scenarios {
       """)
   })
 }
+
+test "list gives each puzzle's par and what it practices" with scenarios {
+  expect_printed("list", 0, """
+    puzzle      par  practice
+    poland        6  one comparison
+    france        5  division
+    checkers      7  remainders
+    scotland     14  either of two conditions
+    frame        26  the edges of the grid
+    czechia      20  choosing with ? and :
+    diamond      26  abs
+    japan        42  squared distances
+    tiles        10  masks and shifts
+    sierpinski    6  a bit trick
+    rings        28  min and max
+    spiral       45  all of the above
+
+    Start with: paint show poland
+
+    """)
+}
+
+test "show draws four colors, under a description of two lines" with scenarios {
+  expect_printed("show tiles", 0, """
+    Tiles of 2 by 2, from the top left. One row of tiles alternates white and blue,
+    and the next red and yellow.
+
+        0 1 2 3 4 5 6 7
+      0 · · ████· · ████
+      1 · · ████· · ████
+      2 ▒▒▒▒░░░░▒▒▒▒░░░░
+      3 ▒▒▒▒░░░░▒▒▒▒░░░░
+      4 · · ████· · ████
+      5 · · ████· · ████
+      6 ▒▒▒▒░░░░▒▒▒▒░░░░
+      7 ▒▒▒▒░░░░▒▒▒▒░░░░
+
+        ·  0 white   ██ 1 blue   ▒▒ 2 red   ░░ 3 yellow
+
+    Here n is 8, but your formula has to work at every size up to 256.
+    Par is 10 characters.
+
+    """)
+}
+
+test "draw marks the values that aren't colors, and the errors" with scenarios {
+  expect_printed("draw '(r ^ c) % 5 + 0 / (r + c - 8)' --size 5", 0, """
+        0 1 2 3 4
+      0 · ██▒▒░░??
+      1 ██· ░░▒▒·
+      2 ▒▒░░· ████
+      3 ░░▒▒██· ▒▒
+      4 ??· ██▒▒!!
+
+        ·  0 white   ██ 1 blue   ▒▒ 2 red   ░░ 3 yellow   ?? not a color   !! error
+
+    """)
+}
+
+test "draw lines up numbers that wrap, are negative or have an error" with scenarios {
+  expect_printed("draw 'r ? 2147483646 + c : -7 / (c - 1) % 4' --size 4 --numbers", 0, """
+              3           !          -3          -3
+     2147483646  2147483647 -2147483648 -2147483647
+     2147483646  2147483647 -2147483648 -2147483647
+     2147483646  2147483647 -2147483648 -2147483647
+
+    """)
+}
+
+test "a chain of comparisons is refused as an answer" with scenarios {
+  expect_refused(
+    "judge frame '0 < r < n - 1'",
+    """
+      paint: comparisons don't chain: join them with && or add parentheses
+          0 < r < n - 1
+                ^
+
+      """,
+  )
+}
+
+test "an error in an unchosen branch doesn't fail an answer that's under par" with scenarios {
+  expect_printed("judge frame 'n < 2 || !(r % (n-1) && c % (n-1))'", 0, """
+    Accepted! It matches at all 256 sizes.
+
+        0 1 2 3 4 5 6 7
+      0 ████████████████
+      1 ██· · · · · · ██
+      2 ██· · · · · · ██
+      3 ██· · · · · · ██
+      4 ██· · · · · · ██
+      5 ██· · · · · · ██
+      6 ██· · · · · · ██
+      7 ████████████████
+
+        ·  0 white   ██ 1 green
+
+    Length: 24 characters, 2 under par!
+
+    """)
+}
+
+test "an error that first comes at a hidden size is drawn there" with scenarios {
+  expect_printed("judge checkers '(r + c) % 2 + 0 / (r + c - 40)'", 1, """
+    Not yet. The smallest failing size is 21.
+    It matches the picture at size 8, but fails at 236 of the 256 sizes.
+
+    At size 21, it gets 1 of 441 squares wrong.
+    Here are rows 9 to 20 and columns 9 to 20:
+
+        target                    yours                     difference
+        9 0 1 2 3 4 5 6 7 8 9 0   9 0 1 2 3 4 5 6 7 8 9 0   9 0 1 2 3 4 5 6 7 8 9 0
+      9 · ██· ██· ██· ██· ██· ██  · ██· ██· ██· ██· ██· ██  · · · · · · · · · · · ·
+     10 ██· ██· ██· ██· ██· ██·   ██· ██· ██· ██· ██· ██·   · · · · · · · · · · · ·
+     11 · ██· ██· ██· ██· ██· ██  · ██· ██· ██· ██· ██· ██  · · · · · · · · · · · ·
+     12 ██· ██· ██· ██· ██· ██·   ██· ██· ██· ██· ██· ██·   · · · · · · · · · · · ·
+     13 · ██· ██· ██· ██· ██· ██  · ██· ██· ██· ██· ██· ██  · · · · · · · · · · · ·
+     14 ██· ██· ██· ██· ██· ██·   ██· ██· ██· ██· ██· ██·   · · · · · · · · · · · ·
+     15 · ██· ██· ██· ██· ██· ██  · ██· ██· ██· ██· ██· ██  · · · · · · · · · · · ·
+     16 ██· ██· ██· ██· ██· ██·   ██· ██· ██· ██· ██· ██·   · · · · · · · · · · · ·
+     17 · ██· ██· ██· ██· ██· ██  · ██· ██· ██· ██· ██· ██  · · · · · · · · · · · ·
+     18 ██· ██· ██· ██· ██· ██·   ██· ██· ██· ██· ██· ██·   · · · · · · · · · · · ·
+     19 · ██· ██· ██· ██· ██· ██  · ██· ██· ██· ██· ██· ██  · · · · · · · · · · · ·
+     20 ██· ██· ██· ██· ██· ██·   ██· ██· ██· ██· ██· ██!!  · · · · · · · · · · · !!
+
+        ·  0 white   ██ 1 black   !! error
+
+    The first is at r = 20, c = 20. It should be 0, but your formula divides by zero.
+
+    Length: 18 characters. Par is 7.
+
+    """)
+}
+
+test "a swapped answer gets its off-by-one hint if a swap would raise the total" with scenarios {
+  expect_printed("judge poland 'n-8 ? r>=n/2 : r<4'", 1, """
+    Not yet. The smallest failing size is 8.
+    It fails at 1 of the 128 sizes.
+
+    At size 8, it gets 64 of 64 squares wrong:
+
+        target            yours             difference
+        0 1 2 3 4 5 6 7   0 1 2 3 4 5 6 7   0 1 2 3 4 5 6 7
+      0 · · · · · · · ·   ████████████████  ><><><><><><><><
+      1 · · · · · · · ·   ████████████████  ><><><><><><><><
+      2 · · · · · · · ·   ████████████████  ><><><><><><><><
+      3 · · · · · · · ·   ████████████████  ><><><><><><><><
+      4 ████████████████  · · · · · · · ·   ><><><><><><><><
+      5 ████████████████  · · · · · · · ·   ><><><><><><><><
+      6 ████████████████  · · · · · · · ·   ><><><><><><><><
+      7 ████████████████  · · · · · · · ·   ><><><><><><><><
+
+        ·  0 white   ██ 1 red   >< wrong
+
+    The first is at r = 0, c = 0. It should be 0, but your formula gives 1.
+
+    Hint: this comparison may be off by one.
+        n-8 ? r>=n/2 : r<4
+                        ^^
+    Try:
+        n-8 ? r>=n/2 : r<=4
+    Wrong squares would drop from 64 to 56 at size 8,
+    and from 64 to 56 over all sizes.
+
+    Length: 14 characters. Par is 6.
+
+    """)
+}
