@@ -115,7 +115,7 @@ As it runs, the program is confined to the one file that's named: Stet's runtime
 | options.stet, maker.stet | Making one |
 | judge.stet | The verdict |
 | effort.stet | Estimates of how long circuits take, and a budget for them |
-| nudge.stet, variants.stet, hint.stet | Off-by-one edits, their gates, and choosing one that helps, or a swap |
+| nudge.stet, variants.stet, ranking.stet, hint.stet | Off-by-one edits, their gates, their counts, and choosing one that helps, or a swap |
 | picture.stet, report.stet, feedback.stet | What's printed |
 | tracing.stet, lifetimes.stet, passes.stet | For the claims: what a circuit means, when a program is sound, and what a machine holds |
 | proofs/ | Lemmas, which you needn't read to trust the claims |

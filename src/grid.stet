@@ -4,19 +4,17 @@ part proofs/grids
 import ./bits { Input }
 import ./circuit { Circuit, Count, GateId, Number, Trace, Truth }
 import ./effort { Budget }
-import ./formula { Formula, parse }
+import ./formula { Formula }
 import ./lines { Operand }
 import ./lowering { Faults, Outcome }
 import ./machine { Machine }
-import ./nudge as nudging { Nudge }
 import ./plain { is_wrong, meaning, place_at, wrong_in_rows, wrong_squares }
 import ./program { Placement }
 import ./puzzle { Puzzle }
-import ./region { Part, Region }
+import ./region { Region }
 import ./square { GridSize, Square }
 import ./steps
 import ./stencil { Tile }
-import ./variants { Variants }
 
 // Returns the squares row by row.
 pub fn paint(formula: Formula, size: GridSize) -> List<Square> {
@@ -188,104 +186,8 @@ fn count_in_region(
   List.filled_by(sizes.size, at => sizes[at] * area.rows_at(sizes[at]) - counts[at])
 }
 
-// One nudge can take as much work as the whole formula, so counting them all could take the square
-// of its length. A circuit is run and dropped once its growth and the links that were followed come
-// to this much, and only so many circuits are made.
-const usual_batch_work = 1 << 17
-const max_batches = 16
-
-// Counts the wrong squares that each nudge would leave, over all of these rising sizes. If the
-// batches or the budget run out, only the first of the nudges get a count.
-pub fn count_nudged(
-  formula: Formula,
-  nudges: [Nudge],
-  puzzle: Puzzle,
-  sizes: [GridSize],
-  edit budget: Budget,
-  batch_work: Size = usual_batch_work,
-) -> List<Size> {
-  require every i in 1..sizes.size { sizes[i - 1] < sizes[i] }
-  claim budget.limit == old budget.limit and result.size <= nudges.size
-  claim if budget.limit is none { result.size >= min(nudges.size, max_batches) }
-
-  // A total is the plain evaluator's for the text that the nudge makes.
-  tested claim if parse(formula.text) returns parsed and parsed == formula {
-    every i, nudge in nudges[..result.size] {
-      if nudging.all(formula).has(nudge) {
-        retyped = parse(nudge.applied_to(formula))
-        result[i] == sizes.sum(size => plain.count_wrong(retyped, puzzle, size))
-      }
-    }
-  }
-
-  var totals = List.filled(nudges.size, Size(0))
-  for Part { region: area, start, end } in region.parts_for(formula, sizes) {
-    var done = 0
-    for _ in 0..max_batches {
-      if done == totals.size { break }
-      done += add_batch(
-        formula,
-        nudges[done..totals.size],
-        puzzle,
-        area,
-        sizes[start..end],
-        edit totals[done..],
-        edit budget,
-        batch_work,
-      ) else break
-    }
-
-    totals.truncate(done)
-  }
-
-  totals
-}
-
-// Adds to the totals for as many of the nudges as fit in one circuit, and returns how many did.
-// This is none if the budget has no room for that circuit.
-fn add_batch(
-  formula: Formula,
-  nudges: [Nudge],
-  puzzle: Puzzle,
-  area: Region,
-  sizes: [GridSize],
-  edit totals: [Size],
-  edit budget: Budget,
-  batch_work: Size = usual_batch_work,
-) -> Size? {
-  proved require area.spans(sizes)
-  claim budget.limit == old budget.limit
-  claim if budget.limit is none { result is not none }
-  claim if result is some(added) { min(nudges.size, 1) <= added <= nudges.size }
-
-  if not budget.try_spend(effort.to_make(formula.nodes.size)) { return none }
-  var gates = Circuit.new(area, puzzle), wrong = List<Count>(), links = 0
-  wrong.reserve(nudges.size)
-  variants = Variants.new(formula, edit gates)
-  work_limit = gates.footprint() + batch_work
-  for nudge in nudges {
-    (outcome, followed) = variants.nudged(formula, edit gates, nudge)
-    wrong.push(gates.count(mismatch(edit gates, outcome, puzzle)))
-    links += followed
-    if gates.footprint() + links > work_limit { break }
-  }
-
-  compiled = program.compile(gates, wrong.map(count => count.gate), sizes.size)
-  budget.spend(effort.to_make(gates.footprint() + links))
-  if not budget.try_spend(effort.to_run(compiled, sizes)) { return none }
-  var runner = Machine.new(compiled)
-  _ = runner.sweep(compiled, sizes, wrong[0].gate)
-  squares = sizes.sum(size => size * area.rows_at(size))
-  for i, count in wrong {
-    counted = runner.counts[compiled.placement.places[count.gate]]
-    totals[i] += if count.is_flipped { squares - counted } else { counted }
-  }
-
-  wrong.size
-}
-
 // Returns where an outcome isn't the target's color.
-fn mismatch(edit gates: Circuit, outcome: Outcome, puzzle: Puzzle) -> Truth {
+pub fn mismatch(edit gates: Circuit, outcome: Outcome, puzzle: Puzzle) -> Truth {
   proved require identical(gates.puzzle, some(puzzle))
   claim gates.extends(old gates)
   claim every trace: Trace {

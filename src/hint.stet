@@ -11,6 +11,7 @@ import ./judge { Verdict, judge, judge_within, wrong_in_total }
 import ./nudge as nudges { Nudge }
 import ./plain
 import ./puzzle { Puzzle }
+import ./ranking
 import ./report
 import ./square { GridSize, Square, has_colors }
 
@@ -163,7 +164,7 @@ fn best_nudge(
   listed = candidates.map(candidate => candidate.nudge)
   var best = 0
   if listed.size > 1 {
-    totals = grid.count_nudged(answer, listed, puzzle, puzzle.tested_sizes(), edit budget)
+    totals = ranking.count_nudged(answer, listed, puzzle, puzzle.tested_sizes(), edit budget)
     if totals.find_min_by(total => total) is some(least) {
       if totals[least] >= before.in_total { return none }
       best = least
@@ -237,7 +238,7 @@ fn shortlist(
 
   all = nudges.all(answer)
   var best = List<Candidate>()
-  for i, in_picture in grid.count_nudged(answer, all, puzzle, [size], edit budget) {
+  for i, in_picture in ranking.count_nudged(answer, all, puzzle, [size], edit budget) {
     if in_picture >= wrong_before { continue }
     at = best.partition_point(candidate => candidate.in_picture <= in_picture)
     best.insert(at, Candidate { nudge: all[i], in_picture })

@@ -68,3 +68,14 @@ fn any_link(depth: Int) -> Text {
     else => comparison
   }
 }
+
+// It's any of those three kinds, and often gives only colors.
+pub fn any_answer(depth: u8) -> Text {
+  text = match depth % 3 {
+    0 => any_formula(3)
+    1 => any_chain(1)
+    else => any_likely_formula(1 + depth / 3 % 4)
+  }
+
+  "{text} {sim.one_of(["", "& 1", "% 3", "> 0"])}"
+}
