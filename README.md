@@ -108,7 +108,7 @@ As it runs, the program is confined to the one file that's named: Stet's runtime
 | region.stet | Giving a memorized answer's first rows, or its small sizes, a circuit of their own |
 | program.stet, machine.stet, steps.stet | Placing the gates' results, and running them at every size |
 | lines.stet, bits.stet, crossing.stet | The SIMD loops |
-| grid.stet | Painting a grid, and counting wrong squares |
+| grid.stet, counter.stet | Painting a grid, and counting wrong squares |
 | puzzle.stet, sizes.stet | What any puzzle has |
 | built_in.stet, stencil.stet | The twelve targets, plainly and as bits. answers.tests has spoilers |
 | custom.stet, bitmap.stet, puzzle_file.stet | A teacher's puzzle, its pictures and its file. saved/ records the layout |
@@ -152,8 +152,8 @@ its color in the target (`plain.is_wrong`).
 **Proved,** for every parsed formula, size and puzzle, including a teacher's:
 - Every square that's painted has the plain evaluator's value or error, including on overflow
   (`grid.paint`). Every count that a verdict uses is the number of wrong squares
-  (`grid.count_wrong`). That covers the SIMD loops, and every shortcut on the way to them.
-- An answer is accepted exactly when no tested size has a wrong square (`judge.judge`). The reply
+  (`Trial.count_wrong`). That covers the SIMD loops, and every shortcut on the way to them.
+- An answer is accepted exactly when no tested size has a wrong square (`judge.verdict_of`). The reply
   starts with "Accepted!" and the exit code is 0 exactly then, unless output is lost. Once the puzzle
   is open, every answer that can be parsed gets a verdict, and any other exits with 2 (main.stet).
 - If std/cli stops reading `judge`'s arguments after it has found the puzzle's name, even for
@@ -169,7 +169,7 @@ its color in the target (`plain.is_wrong`).
   Any other gets just its off-by-one hint, if it has one, and so does a swapped answer whose
   off-by-one hint leaves no wrong square (`hint.find`).
 - The size in the first line of a rejection is tested and has a wrong square, and no smaller
-  tested size has one (`judge.judge`, `feedback.for_verdict`).
+  tested size has one (`judge.verdict_of`, `feedback.for_verdict`).
 - The target that's shown has the colors that an answer is judged by (`Puzzle.target`).
 - An answer to a made puzzle is accepted exactly when it paints the same squares as the
   teacher's formula, at every tested size. That formula is accepted, and its length is par

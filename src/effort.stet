@@ -3,33 +3,45 @@
 // No clock is read, and so a reply is the same on every machine. The figures were measured on a
 // Xeon with AVX-512, where a long time is seldom more than twice its estimate, or less than half.
 import ./bits { word_size }
+import ./counter { Counter }
+import ./formula { Formula }
+import ./grid { Trial }
 import ./lines { block_size, line_size }
 import ./program { Program, Step, Work, block_ns, cached_blocks, step_ns }
 import ./square { GridSize }
 
 pub type Nanoseconds = Int
 
-pub type Budget { pub readonly limit: Nanoseconds?, pub readonly spent: Nanoseconds = 0 }
+// The time that a search has left. The reserve is held back until the search asks for it.
+pub data Budget { left: Nanoseconds, reserve: Nanoseconds = 0 }
 
-pub const unlimited = Budget { limit: none }
+pub fn Budget.open_reserve(edit self) { @left += replace(edit @reserve, 0) }
 
-pub fn up_to(limit: Nanoseconds) -> Budget { Budget { limit } }
+// Without this much, it's no use starting on a circuit for the formula.
+pub fn Budget.can_lower(self, formula: Formula) -> Bool { to_make(formula.nodes.size) <= @left }
 
-// For work that's still to do. If there's no room for it, this spends nothing and returns false.
-pub fn Budget.try_spend(edit self, cost: Nanoseconds) -> Bool {
-  if @limit is some(limit) and @spent + cost > limit { return false }
-  @spend(cost)
+// Pays for a counter that was made from the formula, by following this many links, and then for
+// running it. If there's no room to run it, this returns false, and only the making is paid for.
+pub fn Budget.try_pay(edit self, formula: Formula, made: Counter, links: Size = 0) -> Bool {
+  if not @can_lower(formula) { return false }
+  @left -= to_make(formula.nodes.size + made.footprint + links)
+  running = to_run(made.compiled, made.sizes)
+  if running > @left { return false }
+  @left -= running
   true
 }
 
-// For work whose size is only known once it's done.
-pub fn Budget.spend(edit self, cost: Nanoseconds) { @spent += cost }
+// What it takes to make a trial and to reach its verdict.
+pub fn to_judge(trial: Trial) -> Nanoseconds {
+  nodes = trial.formula.nodes.size
+  trial.counters.sum(made => to_make(nodes + made.footprint) + to_run(made.compiled, made.sizes))
+}
 
 // What it takes to lower and compile this many nodes, gates or links.
-pub fn to_make(count: Int) -> Nanoseconds { 80 * count }
+fn to_make(count: Int) -> Nanoseconds { 80 * count }
 
 // What it takes a new machine to sweep a program over these sizes.
-pub fn to_run(compiled: Program, sizes: [GridSize]) -> Nanoseconds {
+fn to_run(compiled: Program, sizes: [GridSize]) -> Nanoseconds {
   (blocks, largest) = (4 * compiled.lines + compiled.blocks, compiled.region.largest)
   is_cached = blocks <= 2 * cached_blocks
   (once, each_size) = (rates_of(compiled.once, is_cached), rates_of(compiled.each_size, is_cached))

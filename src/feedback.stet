@@ -1,6 +1,6 @@
 // What a player is told about their answer.
 import ./formula { Formula }
-import ./grid
+import ./grid { Trial }
 import ./hint { Hint }
 import ./judge { Miss, Verdict }
 import ./picture { Cell, Panel, Style, Window }
@@ -11,8 +11,8 @@ import ./square { GridSize, Square }
 // Room for a reply without color, so that it's seldom moved as it grows.
 const usual_reply_bytes = 2048
 
-pub fn for_verdict(verdict: Verdict, answer: Formula, puzzle: Puzzle, has_color: Bool) -> Text {
-  proved require verdict.is_for(answer, puzzle)
+pub fn for_verdict(verdict: Verdict, trial: Trial, has_color: Bool) -> Text {
+  proved require verdict.is_for(trial.formula, trial.puzzle)
   claim result.starts_with("Accepted!") == verdict.is_accepted()
   claim if verdict.smallest_miss() is some(smallest) {
     result.starts_with("Not yet. The smallest failing size is {smallest.size}.\n")
@@ -20,27 +20,24 @@ pub fn for_verdict(verdict: Verdict, answer: Formula, puzzle: Puzzle, has_color:
 
   // The only advice is a hint that was found for this answer, at the size that's drawn.
   claim before add_advice(_, advised, found, size) {
-    advised == answer
-      and verdict.pictured_miss(puzzle)?.size == size
-      and hint.find(answer, puzzle, verdict, size) == found
+    advised == trial.formula
+      and verdict.pictured_miss(trial.puzzle)?.size == size
+      and hint.find(trial, verdict, size) == found
   }
 
-  (some(smallest), some(pictured)) = (verdict.smallest_miss(), verdict.pictured_miss(puzzle))
-    else return "Accepted! " + acceptance(answer, puzzle, has_color)
+  (some(smallest), some(pictured)) = (verdict.smallest_miss(), verdict.pictured_miss(trial.puzzle))
+    else return "Accepted! " + acceptance(trial.formula, trial.puzzle, has_color)
 
   "Not yet. The smallest failing size is {smallest.size}.\n"
-    + rejection(verdict, pictured, answer, puzzle, has_color)
+    + rejection(verdict, pictured, trial, has_color)
 }
 
-fn rejection(
-  verdict: Verdict,
-  pictured: Miss,
-  answer: Formula,
-  puzzle: Puzzle,
-  has_color: Bool,
-) -> Text {
-  proved require verdict.is_for(answer, puzzle), puzzle.is_tested_at(pictured.size)
+fn rejection(verdict: Verdict, pictured: Miss, trial: Trial, has_color: Bool) -> Text {
+  proved require verdict.is_for(trial.formula, trial.puzzle),
+    trial.puzzle.is_tested_at(pictured.size)
 
+  answer = trial.formula
+  puzzle = trial.puzzle
   var text = "It "
   text.reserve(usual_reply_bytes)
   if pictured.size != puzzle.shown_size() {
@@ -50,7 +47,7 @@ fn rejection(
   text.add("fails at {verdict.misses.size} of the {puzzle.tested_sizes().size} sizes.\n\n")
   add_difference(edit text, answer, puzzle, pictured, has_color)
 
-  if hint.find(answer, puzzle, verdict, pictured.size) is some(found) {
+  if hint.find(trial, verdict, pictured.size) is some(found) {
     add_advice(edit text, answer, found, pictured.size)
   }
 

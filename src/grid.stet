@@ -3,7 +3,7 @@ part proofs/grids
 
 import ./bits { Input }
 import ./circuit { Circuit, Count, GateId, Number, Trace, Truth }
-import ./effort { Budget }
+import ./counter { Counter }
 import ./formula { Formula }
 import ./lines { Operand }
 import ./lowering { Faults, Outcome }
@@ -11,7 +11,7 @@ import ./machine { Machine }
 import ./plain { is_wrong, meaning, place_at, wrong_in_rows, wrong_squares }
 import ./program { Placement }
 import ./puzzle { Puzzle }
-import ./region { Region }
+import ./region { Part }
 import ./square { GridSize, Square }
 import ./steps
 import ./stencil { Tile }
@@ -99,38 +99,62 @@ inline fn Reader.square(self, runner: Machine, row: Size, column: Size) -> Squar
   :fault(if is_bad_shift { :bad_shift } else { :division_by_zero })
 }
 
-// Counts the squares that don't have the target's color, at each of these rising sizes. This is
-// none if the budget has no room for that.
-pub fn count_wrong(
-  formula: Formula,
-  puzzle: Puzzle,
-  sizes: [GridSize],
-  edit budget: Budget,
-) -> List<Size>? {
+// A formula that has been compiled to be tried against a puzzle at some sizes. It has a counter for
+// each part of those grids.
+pub type Trial {
+  pub readonly formula: read Formula,
+  pub readonly puzzle: Puzzle,
+  pub readonly sizes: List<GridSize>,
+  pub readonly counters: List<Counter>,
+  parts: List<Part>,
+}
+  claim region.cover(@parts, @sizes) and @counters.size == @parts.size
+  claim every k, part in @parts { counts_part(@counters[k], @formula, @puzzle, part, @sizes) }
+
+// The sizes are in rising order.
+pub fn Trial.new(formula: Formula, puzzle: Puzzle, take sizes: List<GridSize>) -> Trial {
   require every i in 1..sizes.size { sizes[i - 1] < sizes[i] }
-  claim budget.limit == old budget.limit
-  claim if budget.limit is none { result is not none }
-  claim if result is some(counted) {
-    counted.size == sizes.size
-      and every at, size in sizes { counted[at] == wrong_squares(formula, puzzle, size) }
-  }
+  claim identical(result.formula, formula) and identical(result.puzzle, puzzle)
+  claim result.sizes == old sizes
 
   parts = region.parts_for(formula, sizes)
-  var counts = List.filled(sizes.size, Size(0))
-  for k, part in parts {
+  counters = parts.map(part => counter_for(formula, puzzle, part, sizes))
+  Trial { formula, puzzle, sizes, counters, parts }
+}
+
+fn counter_for(formula: Formula, puzzle: Puzzle, part: Part, sizes: [GridSize]) -> Counter {
+  proved require part.start < part.end <= sizes.size, part.region.spans(sizes[part.start..part.end])
+  claim counts_part(result, formula, puzzle, part, sizes)
+
+  var gates = Circuit.new(part.region, puzzle)
+  outcome = lowering.lower(formula, edit gates)[formula.root()]
+  wrong = gates.count(mismatch(edit gates, outcome, puzzle))
+
+  // The circuit is right, and so all that's left is for the machine to run it faithfully.
+  prove marks_wrong_squares(gates, wrong, formula, puzzle)
+
+  Counter.new(gates, [wrong], sizes[part.start..part.end])
+}
+
+// Counts the squares that don't have the target's color, at each of its sizes.
+pub fn Trial.count_wrong(self) -> List<Size> {
+  claim result.size == @sizes.size
+    and every at, size in @sizes { result[at] == wrong_squares(@formula, @puzzle, size) }
+
+  var counts = List.filled(@sizes.size, Size(0))
+  for k, part in @parts {
     // At each size, the parts so far have counted the grid's first rows.
-    invariant counts.size == sizes.size and every at, size in sizes {
-      counts[at] == wrong_in_rows(formula, puzzle, 0, region.rows_in(parts[..k], at, size), size)
+    invariant counts.size == @sizes.size and every at, size in @sizes {
+      counts[at] == wrong_in_rows(@formula, @puzzle, 0, region.rows_in(@parts[..k], at, size), size)
     }
 
-    found =
-      try count_in_region(formula, puzzle, part.region, sizes[part.start..part.end], edit budget)
-    add_counts(edit counts[part.start..part.end], found)
-    prove every at, size in sizes {
+    proof counter_finds_wrong_squares(@counters[k], @formula, @puzzle, part, @sizes)
+    add_counts(edit counts[part.start..part.end], @counters[k].sweep().by_size)
+    prove every at, size in @sizes {
       counts[at]
-        == wrong_in_rows(formula, puzzle, 0, region.rows_in(parts[..k + 1], at, size), size)
+        == wrong_in_rows(@formula, @puzzle, 0, region.rows_in(@parts[..k + 1], at, size), size)
     } by {
-      wrong_rows_add_up(formula, puzzle, part.region.top, min(size, part.region.bottom), size)
+      wrong_rows_add_up(@formula, @puzzle, part.region.top, min(size, part.region.bottom), size)
     }
   }
 
@@ -142,48 +166,6 @@ fn add_counts(edit counts: [Size], more: [Size]) {
   claim every at in 0..more.size { counts[at] == (old counts)[at] + more[at] }
 
   for at, count in more { counts[at] += count }
-}
-
-fn count_in_region(
-  formula: Formula,
-  puzzle: Puzzle,
-  area: Region,
-  sizes: [GridSize],
-  edit budget: Budget,
-) -> List<Size>? {
-  proved require area.spans(sizes)
-  claim budget.limit == old budget.limit
-  claim if budget.limit is none { result is not none }
-  claim if result is some(found) {
-    found.size == sizes.size and every at, size in sizes {
-      found[at] == wrong_in_rows(formula, puzzle, area.top, min(size, area.bottom), size)
-    }
-  }
-
-  if not budget.try_spend(effort.to_make(formula.nodes.size)) { return none }
-  var gates = Circuit.new(area, puzzle)
-  outcome = lowering.lower(formula, edit gates)[formula.root()]
-  wrong = gates.count(mismatch(edit gates, outcome, puzzle))
-
-  // The circuit is right, and so all that's left is for the machine to run it faithfully.
-  prove marks_wrong_squares(gates, wrong, formula, puzzle)
-
-  compiled = program.compile(gates, [wrong.gate], sizes.size)
-  budget.spend(effort.to_make(gates.footprint()))
-  if not budget.try_spend(effort.to_run(compiled, sizes)) { return none }
-  var runner = Machine.new(compiled)
-  counts = runner.sweep(compiled, sizes, wrong.gate)
-  prove every size in sizes {
-    counted = gates.count_in(wrong.gate, area.top, min(size, area.bottom), size)
-    wrong_in_rows(formula, puzzle, area.top, min(size, area.bottom), size)
-      == if wrong.is_flipped { size * area.rows_at(size) - counted } else { counted }
-  } by {
-    count_is_of_wrong_squares(gates, wrong, formula, puzzle, min(size, area.bottom), size)
-  }
-
-  // A flipped count is of the squares that are right, so it's taken away from them all.
-  if not wrong.is_flipped { return counts }
-  List.filled_by(sizes.size, at => sizes[at] * area.rows_at(sizes[at]) - counts[at])
 }
 
 // Returns where an outcome isn't the target's color.

@@ -72,8 +72,7 @@ test "generated formulas of the kind that's split" (depth: u8, size: SmallSize) 
 }
 
 pub fn counts_of(formula: Formula, puzzle: Puzzle, sizes: [GridSize]) -> List<Size> {
-  var budget = effort.unlimited
-  count_wrong(formula, puzzle, sizes, edit budget) else panic("there's no limit")
+  Trial.new(formula, puzzle, copy sizes).count_wrong()
 }
 
 fn expect_plain_counts(text: Str, puzzle: Puzzle, sizes: [GridSize]) {

@@ -6,8 +6,8 @@ part proofs/swaps
 
 import ./effort { Budget, Nanoseconds }
 import ./formula { Formula, Span, parse }
-import ./grid
-import ./judge { Verdict, judge, judge_within, wrong_in_total }
+import ./grid { Trial }
+import ./judge { Verdict, judge, trial_of, verdict_of, wrong_in_total }
 import ./nudge as nudges { Nudge }
 import ./plain
 import ./puzzle { Puzzle }
@@ -74,7 +74,9 @@ spec fn gives_other_color(
 }
 
 // A swap takes the place of a nudge, unless the nudge leaves no wrong square.
-pub fn find(answer: Formula, puzzle: Puzzle, verdict: Verdict, pictured_size: GridSize) -> Hint? {
+pub fn find(trial: Trial, verdict: Verdict, pictured_size: GridSize) -> Hint? {
+  spec answer = trial.formula
+  spec puzzle = trial.puzzle
   proved require verdict.is_for(answer, puzzle), puzzle.is_tested_at(pictured_size)
   claim if result is some(hint) { is_plain(hint.before, answer, puzzle, pictured_size) }
   claim if result is some(hint) { hint.keeps_its_word(puzzle, pictured_size) }
@@ -92,7 +94,7 @@ pub fn find(answer: Formula, puzzle: Puzzle, verdict: Verdict, pictured_size: Gr
   claim {
     counted = score(verdict, pictured_size)
     swapped = pictured_size == puzzle.shown_size() and swaps_colors(answer, puzzle, pictured_size)
-    nudge = best_nudge(answer, puzzle, pictured_size, counted, allowance_for(verdict, swapped))
+    nudge = best_nudge(answer, puzzle, pictured_size, counted, budget_for(trial, swapped))
     if swapped and nudge?.after.in_total != 0 {
       result == (tried_swap(answer, puzzle, pictured_size, counted) else nudge)
     } else {
@@ -105,28 +107,28 @@ pub fn find(answer: Formula, puzzle: Puzzle, verdict: Verdict, pictured_size: Gr
   // Another size is only pictured if the one that was shown is right. The count rules out most
   // other answers, without painting them again.
   proof swapped_squares_are_all_wrong(answer, puzzle, pictured_size)
-  can_swap = pictured_size == puzzle.shown_size()
+  can_swap = pictured_size == trial.puzzle.shown_size()
     and before.in_picture == pictured_size * pictured_size
-    and is_swapped(answer, puzzle, pictured_size)
+    and is_swapped(trial.formula, trial.puzzle, pictured_size)
 
-  nudged = best_nudge(answer, puzzle, pictured_size, before, allowance_for(verdict, can_swap))
+  nudged =
+    best_nudge(trial.formula, trial.puzzle, pictured_size, before, budget_for(trial, can_swap))
   if not can_swap or nudged?.after.in_total == 0 { return nudged }
 
   // An answer that's right at most other sizes would get worse, and so isn't told to swap.
-  tried_swap(answer, puzzle, pictured_size, before) else nudged
+  tried_swap(trial.formula, trial.puzzle, pictured_size, before) else nudged
 }
-
-// What may be spent on a nudge. Choosing one has the lower limit, which leaves enough to judge it.
-data Allowance { to_choose: Nanoseconds, in_all: Nanoseconds }
 
 const millisecond: Nanoseconds = 1_000_000
 
 // Rejecting an answer may take five times as long as its verdict, plus a second. The verdict is one
 // of those five, and a swap is another. Some of the second is left for the picture, and for errors
-// in the estimates.
-fn allowance_for(verdict: Verdict, can_swap: Bool) -> Allowance {
-  in_all = verdict.cost * (if can_swap { 3 } else { 4 }) + 700 * millisecond
-  Allowance { to_choose: in_all - verdict.cost - 50 * millisecond, in_all }
+// in the estimates. The reserve is enough to judge the nudge that's chosen.
+fn budget_for(trial: Trial, can_swap: Bool) -> Budget {
+  one_verdict = effort.to_judge(trial)
+  in_all = one_verdict * (if can_swap { 3 } else { 4 }) + 700 * millisecond
+  reserve = one_verdict + 50 * millisecond
+  Budget { left: in_all - reserve, reserve }
 }
 
 fn is_swapped(answer: Formula, puzzle: Puzzle, size: GridSize) -> Bool {
@@ -146,11 +148,11 @@ fn best_nudge(
   puzzle: Puzzle,
   pictured_size: GridSize,
   before: Score,
-  allowance: Allowance,
+  allowed: Budget,
 ) -> Hint? {
   claim if result is some(hint) { hint.mistake is :off_by_one(_) }
 
-  var budget = effort.up_to(allowance.to_choose)
+  var budget = allowed
   candidates = shortlist(answer, puzzle, pictured_size, before.in_picture, edit budget)
   first = try candidates.first()
 
@@ -172,14 +174,14 @@ fn best_nudge(
   }
 
   if best == 0 and early is not none { return early }
-  var rest = effort.up_to(allowance.in_all - budget.spent)
-  tried_nudge(answer, listed[best], puzzle, pictured_size, before, edit rest)
+  budget.open_reserve()
+  tried_nudge(answer, listed[best], puzzle, pictured_size, before, edit budget)
 }
 
-// This needs no limit, since it has much the same gates as the answer.
+// This needs no budget, since it has much the same gates as the answer.
 fn tried_swap(answer: Formula, puzzle: Puzzle, pictured_size: GridSize, before: Score) -> Hint? {
-  var budget = effort.unlimited
-  retyped("!({answer.text})", :swapped, puzzle, pictured_size, before, edit budget)
+  typed = retyped("!({answer.text})")
+  offer(:swapped, typed, before, score(judge(typed, puzzle), pictured_size))
 }
 
 // A nudge can wake a costly branch that the verdict had no need to run.
@@ -191,31 +193,27 @@ fn tried_nudge(
   before: Score,
   edit budget: Budget,
 ) -> Hint? {
-  retyped(
-    nudge.applied_to(answer),
-    :off_by_one(nudge.span(answer)),
-    puzzle,
-    pictured_size,
-    before,
-    edit budget,
-  )
+  typed = retyped(nudge.applied_to(answer))
+  if not budget.can_lower(typed) { return none }
+  trial = trial_of(typed, puzzle)
+  for counter in trial.counters {
+    if not budget.try_pay(typed, counter) { return none }
+  }
+
+  offer(:off_by_one(nudge.span(answer)), typed, before, score(verdict_of(trial), pictured_size))
 }
 
-// Judges the text that a player would be told to type. This is none unless it does better.
-fn retyped(
-  text: Str,
-  mistake: Mistake,
-  puzzle: Puzzle,
-  pictured_size: GridSize,
-  before: Score,
-  edit budget: Budget,
-) -> Hint? {
-  var improved = ""
-  report.add_on_one_line(edit improved, text)
-  typed = parse(improved) catch _ { panic("a hint leaves a formula well formed") }
-  after = score(try judge_within(typed, puzzle, edit budget), pictured_size)
+// Reads a text as a player would type it, once it has been printed on one line.
+fn retyped(text: Str) -> Formula {
+  var line = ""
+  report.add_on_one_line(edit line, text)
+  parse(line) catch _ { panic("a hint leaves a formula well formed") }
+}
+
+// This is none unless the formula does better.
+fn offer(mistake: Mistake, typed: Formula, before: Score, after: Score) -> Hint? {
   if after.in_picture >= before.in_picture or after.in_total >= before.in_total { return none }
-  Hint { mistake, improved, before, after }
+  Hint { mistake, improved: typed.text, before, after }
 }
 
 // An answer that memorizes squares has hundreds of comparisons, too many to judge every nudge to it

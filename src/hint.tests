@@ -2,18 +2,21 @@ import sim
 import ./answers { answer_to }
 import ./built_in { BuiltIn }
 import ./designs { made }
-import ./judge { wrong_at }
+import ./grid { counts_of }
 import ./samples
 
 fn typed_score(text: Str, puzzle: Puzzle, size: GridSize) -> Score {
   typed = parse(text)
-  Score { in_picture: wrong_at(typed, puzzle, size), in_total: judge(typed, puzzle).total_wrong() }
+  Score {
+    in_picture: counts_of(typed, puzzle, [size])[0],
+    in_total: judge(typed, puzzle).total_wrong(),
+  }
 }
 
 // The plain search makes each edit in the text, and then parses and judges that.
 fn plain_nudge(answer: Formula, puzzle: Puzzle, size: GridSize, before: Score) -> Hint? {
   tried = nudges.all(answer)
-    .map(nudge => (nudge, wrong_at(parse(nudge.applied_to(answer)), puzzle, size)))
+    .map(nudge => (nudge, counts_of(parse(nudge.applied_to(answer)), puzzle, [size])[0]))
   helpful = tried.filter(((_, wrong)) => wrong < before.in_picture).sorted_by(((_, wrong)) => wrong)
   var best: Hint? = none
   for (nudge, _) in helpful.first_items(16) {
@@ -49,7 +52,7 @@ fn plain_find(answer: Formula, puzzle: Puzzle, size: GridSize, before: Score) ->
 
 fn hint_at(text: Str, puzzle: Puzzle, size: GridSize) -> Hint? {
   (answer, before) = (parse(text), typed_score(text, puzzle, size))
-  hint = find(answer, puzzle, judge(answer, puzzle), size)
+  hint = find(trial_of(answer, puzzle), judge(answer, puzzle), size)
   expect hint == plain_find(answer, puzzle, size, before)
   hint
 }
@@ -75,7 +78,7 @@ test "two mistakes take two hints" {
 
 test "the text that's judged is the one that's printed, on one line" {
   answer = parse("r\t>\nn / 2")
-  expect find(answer, :built_in(:poland), judge(answer, :built_in(:poland)), 8)?.improved
+  expect find(trial_of(answer, :built_in(:poland)), judge(answer, :built_in(:poland)), 8)?.improved
     == "r >= n / 2"
 }
 
@@ -99,12 +102,12 @@ test "the best nudge is found among more than the shortlist holds" {
   // Each of these mends one square if it's moved down a row.
   decoys = List.filled_by(24, i => "r == 2 && c == {i % 8} && n == 8 ? 0 : ").join("")
   text = "{decoys}r >= n / 2 - 1"
-  var budget = effort.unlimited
+  var budget = effort.plenty
   expect shortlist(
     parse(text),
     :built_in(:poland),
     8,
-    wrong_at(parse(text), :built_in(:poland), 8),
+    typed_score(text, :built_in(:poland), 8).in_picture,
     edit budget,
   ).size == shortlist_size
   hint = hint_for(text, :built_in(:poland)) else panic("there's no hint")
@@ -135,7 +138,7 @@ test "a swapped answer is told so, whether or not a nudge helps it" {
 
 test "a swap is on one line" {
   answer = parse("r\t<\r\nn / 2\n")
-  expect find(answer, :built_in(:poland), judge(answer, :built_in(:poland)), 8)?.improved
+  expect find(trial_of(answer, :built_in(:poland)), judge(answer, :built_in(:poland)), 8)?.improved
     == "!(r <  n / 2 )"
 }
 
@@ -193,17 +196,29 @@ fn with_slips(first: Str, second: Str) -> Text {
 
 fn improved_within(to_choose: Nanoseconds, in_all: Nanoseconds) -> Text? {
   (text, poland) = (with_slips("1", "3"), Puzzle.built_in(:poland))
-  best_nudge(parse(text), poland, 8, typed_score(text, poland, 8), Allowance {
-    to_choose,
-    in_all,
+  best_nudge(parse(text), poland, 8, typed_score(text, poland, 8), Budget {
+    left: to_choose,
+    reserve: in_all - to_choose,
   })?.improved
 }
 
-test "as the allowance shrinks, a hint gets poorer and then goes" {
+test "as the budget shrinks, a hint gets poorer and then goes" {
   plenty = 1 << 30
   var hints = List<Text?>()
   for bits in reverse 0..30 by 2 { hints.push(improved_within(1 << bits, plenty)) }
   hints.dedup()
   expect hints == [some(with_slips("1", "2")), some(with_slips("0", "3")), none]
   expect improved_within(plenty, 0) is none
+}
+
+test "a budget allows a nudge's whole verdict or none of it" {
+  named = List.filled_by(each(0, 20), i => "n == {i} && r == 0 ? 0 : ").join("")
+  (text, poland) = ("{named}r > n / 2", Puzzle.built_in(:poland))
+  (answer, before) = (parse(text), typed_score(text, poland, 8))
+  nudge = nudges.all(answer).last_items(2)[0]
+  cost = effort.to_judge(trial_of(parse(nudge.applied_to(answer)), poland))
+  var enough = Budget { left: cost }, short = Budget { left: cost - 1 }
+  expect tried_nudge(answer, nudge, poland, 8, before, edit enough)?.after
+    == Score { in_picture: 0, in_total: 0 }
+  expect tried_nudge(answer, nudge, poland, 8, before, edit short) is none
 }

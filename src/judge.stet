@@ -1,16 +1,14 @@
 // Decides whether a formula answers a puzzle.
-import ./effort { Budget, Nanoseconds }
 import ./formula { Formula }
-import ./grid
+import ./grid { Trial }
 import ./plain { wrong_squares }
 import ./puzzle { Puzzle }
 import ./square { GridSize }
 
 pub data Miss { size: GridSize, wrong_squares: Size }
 
-// It has a miss for each tested size that fails, from the smallest. Its cost is an estimate of what
-// it took to reach.
-pub data Verdict { misses: List<Miss>, cost: Nanoseconds }
+// It has a miss for each tested size that fails, from the smallest.
+pub data Verdict { misses: List<Miss> }
 
 pub fn Verdict.is_accepted(self) -> Bool { @misses.is_empty() }
 
@@ -41,7 +39,17 @@ pub spec fn Verdict.is_for(self, formula: Formula, puzzle: Puzzle) -> Bool {
     }
 }
 
-pub fn judge(formula: Formula, puzzle: Puzzle) -> Verdict {
+pub fn judge(formula: Formula, puzzle: Puzzle) -> Verdict { verdict_of(trial_of(formula, puzzle)) }
+
+// Compiles an answer for every size that the puzzle is tested at.
+pub fn trial_of(formula: Formula, puzzle: Puzzle) -> Trial {
+  Trial.new(formula, puzzle, puzzle.tested_sizes())
+}
+
+pub fn verdict_of(trial: Trial) -> Verdict {
+  spec formula = trial.formula
+  spec puzzle = trial.puzzle
+  proved require trial.sizes == puzzle.tested_sizes()
   claim result.is_accepted() == every size: GridSize { not fails_at(formula, puzzle, size) }
   claim if result.smallest_miss() is some(smallest) {
     fails_at(formula, puzzle, smallest.size) and every size: GridSize {
@@ -51,18 +59,7 @@ pub fn judge(formula: Formula, puzzle: Puzzle) -> Verdict {
 
   claim result.is_for(formula, puzzle)
 
-  var budget = effort.unlimited
-  judge_within(formula, puzzle, edit budget) else panic("a verdict has no limit")
-}
-
-// This is none if the budget has no room for a verdict.
-pub fn judge_within(formula: Formula, puzzle: Puzzle, edit budget: Budget) -> Verdict? {
-  claim budget.limit == old budget.limit
-  claim if budget.limit is none { result is not none }
-  claim if result is some(verdict) { verdict.is_for(formula, puzzle) }
-
-  (sizes, spent) = (puzzle.tested_sizes(), budget.spent)
-  counts = try grid.count_wrong(formula, puzzle, sizes, edit budget)
+  counts = trial.count_wrong()
   prove every size: GridSize {
     fails_at(formula, puzzle, size)
       == (puzzle.is_tested_at(size) and wrong_squares(formula, puzzle, size) > 0)
@@ -70,8 +67,8 @@ pub fn judge_within(formula: Formula, puzzle: Puzzle, edit budget: Budget) -> Ve
     plain.count_finds_wrong_square(formula, puzzle, size)
   }
 
-  prove counts == sizes.map(size => wrong_squares(formula, puzzle, size))
-  Verdict { misses: misses_among(sizes, counts), cost: budget.spent - spent }
+  prove counts == trial.sizes.map(size => wrong_squares(formula, puzzle, size))
+  Verdict { misses: misses_among(trial.sizes, counts) }
 }
 
 // Whether a size is tested, and has a square at which the plain evaluator doesn't give the target.

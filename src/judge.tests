@@ -1,6 +1,7 @@
 import ./answers { answer_to }
 import ./built_in { BuiltIn }
 import ./formula { parse }
+import ./grid { counts_of }
 import ./samples
 
 test "every puzzle's answer is accepted" {
@@ -39,26 +40,10 @@ test "an error only counts in a branch that's chosen" {
     == [Miss { size: 30, wrong_squares: 900 }]
 }
 
-// Counts one size by itself.
-pub fn wrong_at(formula: Formula, puzzle: Puzzle, size: GridSize) -> Size {
-  var budget = effort.unlimited
-  counts = grid.count_wrong(formula, puzzle, [size], edit budget) else panic("there's no limit")
-  counts[0]
-}
-
 type SmallSize = Int where 1 <= it <= 35
 
 test "wrong squares are counted as the plain evaluator would" (built_in: BuiltIn, size: SmallSize) {
   puzzle = Puzzle.built_in(built_in)
   formula = parse(samples.any_formula(3) + " & 1")
-  expect wrong_at(formula, puzzle, size) == plain.count_wrong(formula, puzzle, size)
-}
-
-test "a budget allows the whole verdict or none of it" {
-  named = List.filled_by(each(0, 20), i => "n == {i} && r == 0 ? 1 : ").join("")
-  (answer, puzzle) = (parse("{named}r * c / n & 1"), Puzzle.built_in(:france))
-  verdict = judge(answer, puzzle)
-  var enough = effort.up_to(verdict.cost), short = effort.up_to(verdict.cost - 1)
-  expect judge_within(answer, puzzle, edit enough) == verdict
-  expect judge_within(answer, puzzle, edit short) is none
+  expect counts_of(formula, puzzle, [size]) == [plain.count_wrong(formula, puzzle, size)]
 }

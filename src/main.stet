@@ -157,9 +157,10 @@ fn judged(puzzle: Puzzle, text: Str, has_color: Bool) -> Reply uses nothing {
   claim succeeds == (formula.parse(text) returns _)
 
   answer = read_formula(text)
-  verdict = judge.judge(answer, puzzle)
+  trial = judge.trial_of(answer, puzzle)
+  verdict = judge.verdict_of(trial)
   Reply {
-    text: feedback.for_verdict(verdict, answer, puzzle, has_color),
+    text: feedback.for_verdict(verdict, trial, has_color),
     exit_code: if verdict.is_accepted() { 0 } else { exit_rejected },
   }
 }

@@ -4,7 +4,7 @@ import ./designs { design, made }
 import ./feedback
 import ./formula { parse }
 import ./hint
-import ./judge { Miss, judge }
+import ./judge { Miss, judge, trial_of }
 import ./plain
 import ./puzzle { Puzzle }
 import ./samples
@@ -65,9 +65,10 @@ test "a copy of one of the twelve gives the same verdict, hint and colored reply
   for text in ["c * 3 / n", "(c > n / 3) + (c >= n - n / 3)", "r * c % 5", "c / 3"] {
     (answer, verdict) = (parse(text), judge(parse(text), original))
     expect judge(answer, copied).misses == verdict.misses
-    expect hint.find(answer, copied, verdict, 9) == hint.find(answer, original, verdict, 9)
-    expect feedback.for_verdict(verdict, answer, copied, true)
-      == feedback.for_verdict(verdict, answer, original, true)
+    (on_copy, on_original) = (trial_of(answer, copied), trial_of(answer, original))
+    expect hint.find(on_copy, verdict, 9) == hint.find(on_original, verdict, 9)
+    expect feedback.for_verdict(verdict, on_copy, true)
+      == feedback.for_verdict(verdict, on_original, true)
   }
 }
 

@@ -1,12 +1,11 @@
 // Counts the wrong squares that nudges would leave, many at a time, so that a hint can rank them.
 import ./circuit { Circuit, Count }
+import ./counter { Counter }
 import ./effort { Budget }
 import ./formula { Formula, parse }
 import ./grid { mismatch }
-import ./machine { Machine }
 import ./nudge as nudging { Nudge }
 import ./plain
-import ./program
 import ./puzzle { Puzzle }
 import ./region { Part, Region }
 import ./square { GridSize }
@@ -29,8 +28,8 @@ pub fn count_nudged(
   batch_work: Size = usual_batch_work,
 ) -> List<Size> {
   require every i in 1..sizes.size { sizes[i - 1] < sizes[i] }
-  claim budget.limit == old budget.limit and result.size <= nudges.size
-  claim if budget.limit is none { result.size >= min(nudges.size, max_batches) }
+  claim result.size <= nudges.size
+  claim result.size >= min(nudges.size, max_batches) or add_batch returned none
 
   // A total is the plain evaluator's for the text that the nudge makes.
   tested claim if parse(formula.text) returns parsed and parsed == formula {
@@ -78,11 +77,13 @@ fn add_batch(
   batch_work: Size = usual_batch_work,
 ) -> Size? {
   proved require area.spans(sizes)
-  claim budget.limit == old budget.limit
-  claim if budget.limit is none { result is not none }
+  claim if result is none {
+    Budget.can_lower returned false or Budget.try_pay returned false
+  }
+
   claim if result is some(added) { min(nudges.size, 1) <= added <= nudges.size }
 
-  if not budget.try_spend(effort.to_make(formula.nodes.size)) { return none }
+  if not budget.can_lower(formula) { return none }
   var gates = Circuit.new(area, puzzle), wrong = List<Count>(), links = 0
   wrong.reserve(nudges.size)
   variants = Variants.new(formula, edit gates)
@@ -94,16 +95,8 @@ fn add_batch(
     if gates.footprint() + links > work_limit { break }
   }
 
-  compiled = program.compile(gates, wrong.map(count => count.gate), sizes.size)
-  budget.spend(effort.to_make(gates.footprint() + links))
-  if not budget.try_spend(effort.to_run(compiled, sizes)) { return none }
-  var runner = Machine.new(compiled)
-  _ = runner.sweep(compiled, sizes, wrong[0].gate)
-  squares = sizes.sum(size => size * area.rows_at(size))
-  for i, count in wrong {
-    counted = runner.counts[compiled.placement.places[count.gate]]
-    totals[i] += if count.is_flipped { squares - counted } else { counted }
-  }
-
-  wrong.size
+  batch = Counter.new(gates, wrong, sizes)
+  if not budget.try_pay(formula, batch, links) { return none }
+  for i, total in batch.sweep().totals { totals[i] += total }
+  batch.counts.size
 }

@@ -10,7 +10,7 @@ fn totals_of(
   sizes: [GridSize],
   batch_work: Size = usual_batch_work,
 ) -> List<Size> {
-  var budget = effort.unlimited
+  var budget = effort.plenty
   count_nudged(formula, nudges, puzzle, sizes, edit budget, batch_work)
 }
 
@@ -114,7 +114,7 @@ test "nudges that each walk a long chain are counted in several batches" {
   number = List.filled_by(500, i => "(n > 2) * {i + 9}").join(" + ")
   formula = parse("({chain}0x7fffffff) == {number}")
   nudges = nudging.all(formula)[1000..]
-  var totals = List.filled(nudges.size, Size(0)), budget = effort.unlimited
+  var totals = List.filled(nudges.size, Size(0)), budget = effort.plenty
   added = add_batch(
     formula,
     nudges,
@@ -132,10 +132,10 @@ test "if the budget runs out, the nudges that are counted get their whole counts
   named = List.filled_by(14, i => "({name} == {15 - i % 2} && c == {i}) - ").join("")
   formula = parse("{named}(r + c < n)")
   (nudges, sizes): (List<Nudge>, List<GridSize>) = (nudging.all(formula), [14, 15, 16, 18])
-  var whole = effort.unlimited
+  var whole = effort.plenty
   all = count_nudged(formula, nudges, :built_in(:frame), sizes, edit whole, 200)
   for tenths in 0..10 {
-    var budget = effort.up_to(whole.spent * tenths / 10)
+    var budget = Budget { left: (effort.plenty.left - whole.left) * tenths / 10 }
     totals = count_nudged(formula, nudges, :built_in(:frame), sizes, edit budget, 200)
     expect totals.size < all.size and totals == all[..totals.size]
   }

@@ -44,22 +44,25 @@ pub spec fn rows_in(parts: [Part], at: Int, size: GridSize) -> Int {
   })
 }
 
+// Whether these parts have every row of every grid, just once.
+pub spec fn cover(parts: [Part], sizes: [GridSize]) -> Bool {
+  (every part in parts {
+    part.start < part.end <= sizes.size and part.region.spans(sizes[part.start..part.end])
+  })
+    // At each size, a part starts where the one before it stopped, and the last ends with the grid.
+    and (every k, part in parts {
+      every at in part.start..min(part.end, sizes.size) {
+        part.region.top == rows_in(parts[..k], at, sizes[at])
+      }
+    })
+    and every at, size in sizes { rows_in(parts, at, size) == size }
+}
+
 // An answer that memorizes squares has hundreds of gates for a few small sizes, or for the first
 // few rows, and hardly any for the rest once a circuit knows that it's past those.
 pub fn parts_for(formula: Formula, sizes: [GridSize]) -> List<Part> {
   proved require are_rising(sizes)
-  claim every part in result {
-    part.start < part.end <= sizes.size and part.region.spans(sizes[part.start..part.end])
-  }
-
-  // At each size, a part starts where the one before it stopped, and the last ends with the grid.
-  claim every k, part in result {
-    every at in part.start..min(part.end, sizes.size) {
-      part.region.top == rows_in(result[..k], at, sizes[at])
-    }
-  }
-
-  claim every at, size in sizes { rows_in(result, at, size) == size }
+  claim cover(result, sizes)
 
   if sizes.is_empty() { return [] }
   all = sizes.size

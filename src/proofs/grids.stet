@@ -94,6 +94,49 @@ proof fn count_is_of_wrong_squares(
   }
 }
 
+// Whether a counter is for the formula's wrong squares, in this part of the grids.
+spec fn counts_part(
+  made: Counter,
+  formula: Formula,
+  puzzle: Puzzle,
+  part: Part,
+  sizes: [GridSize],
+) -> Bool {
+  opaque
+  made.compiled.region == part.region
+    and part.start <= part.end <= sizes.size
+    and made.sizes == sizes[part.start..part.end]
+    and made.counts.size == 1
+    and machine.is_count(made.compiled.placement, made.counts[0].gate)
+    and marks_wrong_squares(made.compiled.placement.gates, made.counts[0], formula, puzzle)
+}
+
+proof fn counter_finds_wrong_squares(
+  made: Counter,
+  formula: Formula,
+  puzzle: Puzzle,
+  part: Part,
+  sizes: [GridSize],
+) {
+  spec (top, bottom) = (part.region.top, part.region.bottom)
+
+  require counts_part(made, formula, puzzle, part, sizes)
+
+  claim every size in made.sizes {
+    made.found_at(made.counts[0], size)
+      == wrong_in_rows(formula, puzzle, top, min(size, bottom), size)
+  } by {
+    count_is_of_wrong_squares(
+      made.compiled.placement.gates,
+      made.counts[0],
+      formula,
+      puzzle,
+      min(size, bottom),
+      size,
+    )
+  }
+}
+
 proof fn wrong_rows_add_up(
   formula: Formula,
   puzzle: Puzzle,
