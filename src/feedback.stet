@@ -22,7 +22,7 @@ pub fn for_verdict(verdict: Verdict, trial: Trial, has_color: Bool) -> Text {
   claim before add_advice(_, advised, found, size) {
     advised == trial.formula
       and verdict.pictured_miss(trial.puzzle)?.size == size
-      and hint.find(trial, verdict, size) == found
+      and hint.find(trial, verdict) == found
   }
 
   (some(smallest), some(pictured)) = (verdict.smallest_miss(), verdict.pictured_miss(trial.puzzle))
@@ -33,8 +33,7 @@ pub fn for_verdict(verdict: Verdict, trial: Trial, has_color: Bool) -> Text {
 }
 
 fn rejection(verdict: Verdict, pictured: Miss, trial: Trial, has_color: Bool) -> Text {
-  proved require verdict.is_for(trial.formula, trial.puzzle),
-    trial.puzzle.is_tested_at(pictured.size)
+  proved require verdict.is_for(trial.formula, trial.puzzle)
 
   answer = trial.formula
   puzzle = trial.puzzle
@@ -47,7 +46,7 @@ fn rejection(verdict: Verdict, pictured: Miss, trial: Trial, has_color: Bool) ->
   text.add("fails at {verdict.misses.size} of the {puzzle.tested_sizes().size} sizes.\n\n")
   add_difference(edit text, answer, puzzle, pictured, has_color)
 
-  if hint.find(trial, verdict, pictured.size) is some(found) {
+  if hint.find(trial, verdict) is some(found) {
     add_advice(edit text, answer, found, pictured.size)
   }
 

@@ -51,8 +51,10 @@ spec fn Hint.keeps_its_word(self, puzzle: Puzzle, size: GridSize) -> Bool {
     and @after.in_total < @before.in_total
 }
 
-// Whether there are two colors, and the plain evaluator gives every square the one that's wrong.
-spec fn swaps_colors(answer: Formula, puzzle: Puzzle, size: GridSize) -> Bool {
+// Whether there are two colors, and the plain evaluator gives the wrong one to every square of the
+// picture that was shown.
+spec fn swaps_colors(answer: Formula, puzzle: Puzzle) -> Bool {
+  size = puzzle.shown_size()
   puzzle.palette().size == 2 and every row in 0..size {
     every column in 0..size { gives_other_color(answer, puzzle, row, column, size) }
   }
@@ -73,15 +75,16 @@ spec fn gives_other_color(
     and value != puzzle.color_at(i32(row), i32(column), size)
 }
 
-// A swap takes the place of a nudge, unless the nudge leaves no wrong square.
-pub fn find(trial: Trial, verdict: Verdict, pictured_size: GridSize) -> Hint? {
+// A hint is for the size that's pictured. A swap takes the place of a nudge, unless the nudge
+// leaves no wrong square.
+pub fn find(trial: Trial, verdict: Verdict) -> Hint? {
   spec answer = trial.formula
   spec puzzle = trial.puzzle
-  proved require verdict.is_for(answer, puzzle), puzzle.is_tested_at(pictured_size)
-  claim if result is some(hint) { is_plain(hint.before, answer, puzzle, pictured_size) }
-  claim if result is some(hint) { hint.keeps_its_word(puzzle, pictured_size) }
-  claim if result is some(hint) and parse(hint.improved) returns typed {
-    if judge(typed, puzzle) returns judged { hint.after == score(judged, pictured_size) }
+  proved require verdict.is_for(answer, puzzle)
+  claim if result is some(hint) {
+    verdict.pictured_miss(puzzle) is some(pictured)
+      and is_plain(hint.before, answer, puzzle, pictured.size)
+      and hint.keeps_its_word(puzzle, pictured.size)
   }
 
   // An answer that paints the picture that was shown is never told to swap.
@@ -90,33 +93,57 @@ pub fn find(trial: Trial, verdict: Verdict, pictured_size: GridSize) -> Hint? {
   }
 
   // Only a swapped answer is told that it is. Any other gets just its nudge, if it has one.
-  claim if result?.mistake == :swapped { swaps_colors(answer, puzzle, puzzle.shown_size()) }
-  claim {
-    counted = score(verdict, pictured_size)
-    swapped = pictured_size == puzzle.shown_size() and swaps_colors(answer, puzzle, pictured_size)
-    nudge = best_nudge(answer, puzzle, pictured_size, counted, budget_for(trial, swapped))
+  claim if result?.mistake == :swapped {
+    swaps_colors(answer, puzzle) and verdict.pictured_miss(puzzle)?.size == puzzle.shown_size()
+  }
+
+  claim if search_for(trial, verdict) is some(search) {
+    swapped = swaps_colors(answer, puzzle)
+    nudge = search.best_nudge(budget_for(trial, swapped))
     if swapped and nudge?.after.in_total != 0 {
-      result == (tried_swap(answer, puzzle, pictured_size, counted) else nudge)
+      result == (search.tried_swap() else nudge)
     } else {
       result == nudge
     }
   }
 
-  before = score(verdict, pictured_size)
-
-  // Another size is only pictured if the one that was shown is right. The count rules out most
-  // other answers, without painting them again.
-  proof swapped_squares_are_all_wrong(answer, puzzle, pictured_size)
-  can_swap = pictured_size == trial.puzzle.shown_size()
-    and before.in_picture == pictured_size * pictured_size
-    and is_swapped(trial.formula, trial.puzzle, pictured_size)
-
-  nudged =
-    best_nudge(trial.formula, trial.puzzle, pictured_size, before, budget_for(trial, can_swap))
+  search = try search_for(trial, verdict)
+  can_swap = is_swapped(trial.formula, trial.puzzle, verdict)
+  nudged = search.best_nudge(budget_for(trial, can_swap))
   if not can_swap or nudged?.after.in_total == 0 { return nudged }
 
   // An answer that's right at most other sizes would get worse, and so isn't told to swap.
-  tried_swap(trial.formula, trial.puzzle, pictured_size, before) else nudged
+  search.tried_swap() else nudged
+}
+
+// An answer that's to be improved, and its score with the picture at this size.
+data Search { answer: read Formula, puzzle: Puzzle, size: GridSize, before: Score }
+
+// Whether a hint starts from this search's score, and keeps its word.
+spec fn Search.is_improved_by(self, hint: Hint) -> Bool {
+  hint.before == @before and if @puzzle.is_tested_at(@size) { hint.keeps_its_word(@puzzle, @size) }
+}
+
+// This is none for an answer that's accepted.
+fn search_for(trial: Trial, verdict: Verdict) -> Search? {
+  size = (try verdict.pictured_miss(trial.puzzle)).size
+  Search { answer: trial.formula, puzzle: trial.puzzle, size, before: score(verdict, size) }
+}
+
+fn is_swapped(answer: Formula, puzzle: Puzzle, verdict: Verdict) -> Bool {
+  proved require verdict.is_for(answer, puzzle)
+  claim result == swaps_colors(answer, puzzle)
+
+  // The count rules out most other answers, without painting them again.
+  size = puzzle.shown_size()
+  proof swapped_squares_are_all_wrong(answer, puzzle)
+  proof plain.count_finds_wrong_square(answer, puzzle, size)
+  if puzzle.palette().size != 2 or verdict.wrong_at(size) != size * size { return false }
+
+  squares = grid.paint(answer, size)
+  target = puzzle.target(size)
+  proof grids_are_compared(answer, puzzle, squares, target)
+  squares == target.map(color => Square.value(1 - i32(color)))
 }
 
 const millisecond: Nanoseconds = 1_000_000
@@ -131,89 +158,30 @@ fn budget_for(trial: Trial, can_swap: Bool) -> Budget {
   Budget { left: in_all - reserve, reserve }
 }
 
-fn is_swapped(answer: Formula, puzzle: Puzzle, size: GridSize) -> Bool {
-  claim result == swaps_colors(answer, puzzle, size)
-
-  if puzzle.palette().size != 2 { return false }
-  squares = grid.paint(answer, size)
-  target = puzzle.target(size)
-  proof grids_are_compared(answer, puzzle, size, squares, target)
-  squares == target.map(color => Square.value(1 - i32(color)))
-}
-
-// Returns the nudge that leaves the fewest wrong squares in total, of those on the shortlist. If
-// there's no room to count them, it settles for the one that does the most for the picture.
-fn best_nudge(
-  answer: Formula,
-  puzzle: Puzzle,
-  pictured_size: GridSize,
-  before: Score,
-  allowed: Budget,
-) -> Hint? {
-  claim if result is some(hint) { hint.mistake is :off_by_one(_) }
+// Chooses a nudge from the shortlist, in one of three ways.
+fn Search.best_nudge(self, allowed: Budget) -> Hint? {
+  claim if result is some(hint) { hint.mistake is :off_by_one(_) and @is_improved_by(hint) }
 
   var budget = allowed
-  candidates = shortlist(answer, puzzle, pictured_size, before.in_picture, edit budget)
+  candidates = @shortlist(edit budget)
   first = try candidates.first()
 
-  // One that mends the picture often mends every size, and then the rest needn't be counted.
-  var early: Hint? = none
-  if first.in_picture == 0 and candidates.size > 1 {
-    early = tried_nudge(answer, first.nudge, puzzle, pictured_size, before, edit budget)
-    if early?.after.in_total == 0 { return early }
+  // 1. One that mends the picture often mends every size, and then the rest needn't be counted.
+  is_promising = first.in_picture == 0 and candidates.size > 1
+  first_hint = if is_promising { @tried_nudge(first.nudge, edit budget) } else { none }
+  if first_hint?.after.in_total == 0 { return first_hint }
+
+  chosen = match @lowest_total(candidates, edit budget) {
+    // 2. Otherwise it's the one that leaves the fewest wrong squares in total, if that's a gain.
+    some((nudge, total)) => if total < @before.in_total { nudge } else { return none }
+
+    // 3. With no totals to go by, it's the one that does the most for the picture.
+    none => first.nudge
   }
 
-  listed = candidates.map(candidate => candidate.nudge)
-  var best = 0
-  if listed.size > 1 {
-    totals = ranking.count_nudged(answer, listed, puzzle, puzzle.tested_sizes(), edit budget)
-    if totals.find_min_by(total => total) is some(least) {
-      if totals[least] >= before.in_total { return none }
-      best = least
-    }
-  }
-
-  if best == 0 and early is not none { return early }
+  if chosen == first.nudge and first_hint is not none { return first_hint }
   budget.open_reserve()
-  tried_nudge(answer, listed[best], puzzle, pictured_size, before, edit budget)
-}
-
-// This needs no budget, since it has much the same gates as the answer.
-fn tried_swap(answer: Formula, puzzle: Puzzle, pictured_size: GridSize, before: Score) -> Hint? {
-  typed = retyped("!({answer.text})")
-  offer(:swapped, typed, before, score(judge(typed, puzzle), pictured_size))
-}
-
-// A nudge can wake a costly branch that the verdict had no need to run.
-fn tried_nudge(
-  answer: Formula,
-  nudge: Nudge,
-  puzzle: Puzzle,
-  pictured_size: GridSize,
-  before: Score,
-  edit budget: Budget,
-) -> Hint? {
-  typed = retyped(nudge.applied_to(answer))
-  if not budget.can_lower(typed) { return none }
-  trial = trial_of(typed, puzzle)
-  for counter in trial.counters {
-    if not budget.try_pay(typed, counter) { return none }
-  }
-
-  offer(:off_by_one(nudge.span(answer)), typed, before, score(verdict_of(trial), pictured_size))
-}
-
-// Reads a text as a player would type it, once it has been printed on one line.
-fn retyped(text: Str) -> Formula {
-  var line = ""
-  report.add_on_one_line(edit line, text)
-  parse(line) catch _ { panic("a hint leaves a formula well formed") }
-}
-
-// This is none unless the formula does better.
-fn offer(mistake: Mistake, typed: Formula, before: Score, after: Score) -> Hint? {
-  if after.in_picture >= before.in_picture or after.in_total >= before.in_total { return none }
-  Hint { mistake, improved: typed.text, before, after }
+  @tried_nudge(chosen, edit budget)
 }
 
 // An answer that memorizes squares has hundreds of comparisons, too many to judge every nudge to it
@@ -224,24 +192,62 @@ data Candidate { nudge: Nudge, in_picture: Size }
 
 // Returns the nudges that do the most for the picture, from the best. Ties go to the earlier. In a
 // very deep or costly nest, only the first nudges are tried.
-fn shortlist(
-  answer: Formula,
-  puzzle: Puzzle,
-  size: GridSize,
-  wrong_before: Size,
-  edit budget: Budget,
-) -> List<Candidate> {
+fn Search.shortlist(self, edit budget: Budget) -> List<Candidate> {
   claim result.size <= shortlist_size
-  claim every candidate in result { candidate.in_picture < wrong_before }
+  claim every candidate in result { candidate.in_picture < @before.in_picture }
 
-  all = nudges.all(answer)
+  all = nudges.all(@answer)
   var best = List<Candidate>()
-  for i, in_picture in ranking.count_nudged(answer, all, puzzle, [size], edit budget) {
-    if in_picture >= wrong_before { continue }
+  for i, in_picture in ranking.count_nudged(@answer, all, @puzzle, [@size], edit budget) {
+    if in_picture >= @before.in_picture { continue }
     at = best.partition_point(candidate => candidate.in_picture <= in_picture)
     best.insert(at, Candidate { nudge: all[i], in_picture })
     best.truncate(shortlist_size)
   }
 
   best
+}
+
+// Returns the nudge that leaves the fewest wrong squares over all sizes, and how many. This is none
+// if there's only one to choose from, or if the budget has no room to count any.
+fn Search.lowest_total(self, candidates: [Candidate], edit budget: Budget) -> (Nudge, Size)? {
+  if candidates.size == 1 { return none }
+  listed = candidates.map(candidate => candidate.nudge)
+  totals = ranking.count_nudged(@answer, listed, @puzzle, @puzzle.tested_sizes(), edit budget)
+  lowest = try totals.find_min_by(total => total)
+  (listed[lowest], totals[lowest])
+}
+
+// A nudge can wake a costly branch that the verdict had no need to run, so it has to be paid for.
+fn Search.tried_nudge(self, nudge: Nudge, edit budget: Budget) -> Hint? {
+  typed = retyped(nudge.applied_to(@answer))
+  if not budget.can_lower(typed) { return none }
+  trial = trial_of(typed, @puzzle)
+  for counter in trial.counters {
+    if not budget.try_pay(typed, counter) { return none }
+  }
+
+  @offer(:off_by_one(nudge.span(@answer)), typed, verdict_of(trial))
+}
+
+// This needs no budget, since it has much the same gates as the answer.
+fn Search.tried_swap(self) -> Hint? {
+  claim if result is some(hint) { @is_improved_by(hint) }
+
+  typed = retyped("!({@answer.text})")
+  @offer(:swapped, typed, judge(typed, @puzzle))
+}
+
+// Reads a text as a player would type it, once it has been printed on one line.
+fn retyped(text: Str) -> Formula {
+  var line = ""
+  report.add_on_one_line(edit line, text)
+  parse(line) catch _ { panic("a hint leaves a formula well formed") }
+}
+
+// This is none unless the typed formula's verdict is better, both in the picture and in total.
+fn Search.offer(self, mistake: Mistake, typed: Formula, verdict: Verdict) -> Hint? {
+  after = score(verdict, @size)
+  if after.in_picture >= @before.in_picture or after.in_total >= @before.in_total { return none }
+  Hint { mistake, improved: typed.text, before: @before, after }
 }

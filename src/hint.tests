@@ -50,15 +50,33 @@ fn plain_find(answer: Formula, puzzle: Puzzle, size: GridSize, before: Score) ->
   Hint { mistake: :swapped, improved, before, after }
 }
 
-fn hint_at(text: Str, puzzle: Puzzle, size: GridSize) -> Hint? {
-  (answer, before) = (parse(text), typed_score(text, puzzle, size))
-  hint = find(trial_of(answer, puzzle), judge(answer, puzzle), size)
-  expect hint == plain_find(answer, puzzle, size, before)
+fn found(text: Str, puzzle: Puzzle) -> Hint? {
+  answer = parse(text)
+  find(trial_of(answer, puzzle), judge(answer, puzzle))
+}
+
+fn pictured_size(text: Str, puzzle: Puzzle) -> GridSize? {
+  judge(parse(text), puzzle).pictured_miss(puzzle)?.size
+}
+
+// This and nudge_at also check that the plain search agrees.
+fn hint_for(text: Str, puzzle: Puzzle) -> Hint? {
+  size = try pictured_size(text, puzzle)
+  hint = found(text, puzzle)
+  expect hint == plain_find(parse(text), puzzle, size, typed_score(text, puzzle, size))
   hint
 }
 
-fn hint_for(text: Str, puzzle: Puzzle) -> Hint? {
-  hint_at(text, puzzle, (try judge(parse(text), puzzle).pictured_miss(puzzle)).size)
+fn search_at(answer: Formula, puzzle: Puzzle, size: GridSize) -> Search {
+  Search { answer, puzzle, size, before: typed_score(answer.text, puzzle, size) }
+}
+
+fn nudge_at(text: Str, puzzle: Puzzle, size: GridSize) -> Hint? {
+  answer = parse(text)
+  search = search_at(answer, puzzle, size)
+  hint = search.best_nudge(effort.plenty)
+  expect hint == plain_nudge(answer, puzzle, size, search.before)
+  hint
 }
 
 test "the comparison that's off by one is found, and not its neighbor" {
@@ -77,9 +95,7 @@ test "two mistakes take two hints" {
 }
 
 test "the text that's judged is the one that's printed, on one line" {
-  answer = parse("r\t>\nn / 2")
-  expect find(trial_of(answer, :built_in(:poland)), judge(answer, :built_in(:poland)), 8)?.improved
-    == "r >= n / 2"
+  expect found("r\t>\nn / 2", :built_in(:poland))?.improved == "r >= n / 2"
 }
 
 test "there's no hint if no nudge helps" {
@@ -95,7 +111,7 @@ test "a change that mends the picture and breaks other sizes isn't hinted" {
 }
 
 test "a change that helps the total and spoils the picture isn't hinted" {
-  expect hint_at("r > n / 2 - !(n - 8)", :built_in(:poland), 8) is none
+  expect nudge_at("r > n / 2 - !(n - 8)", :built_in(:poland), 8) is none
 }
 
 test "the best nudge is found among more than the shortlist holds" {
@@ -103,24 +119,26 @@ test "the best nudge is found among more than the shortlist holds" {
   decoys = List.filled_by(24, i => "r == 2 && c == {i % 8} && n == 8 ? 0 : ").join("")
   text = "{decoys}r >= n / 2 - 1"
   var budget = effort.plenty
-  expect shortlist(
-    parse(text),
-    :built_in(:poland),
-    8,
-    typed_score(text, :built_in(:poland), 8).in_picture,
-    edit budget,
-  ).size == shortlist_size
+  expect search_at(parse(text), :built_in(:poland), 8).shortlist(edit budget).size == shortlist_size
   hint = hint_for(text, :built_in(:poland)) else panic("there's no hint")
   expect hint.after.in_total == 0
 }
 
+fn expect_plain_counts(hint: Hint, text: Str, puzzle: Puzzle, size: GridSize) {
+  expect hint.after.in_picture == plain.count_wrong(parse(hint.improved), puzzle, size)
+  expect hint.after.in_picture < plain.count_wrong(parse(text), puzzle, size)
+}
+
 test "a hint's counts are the plain evaluator's" (size: u8) {
-  pictured = GridSize(2 + 2 * (size % 6))
-  answer = parse("r {sim.one_of([">", ">=", "==", "<"])} n / 2 + ({samples.any_formula(1)} & 1)")
-  hint = hint_at(answer.text, :built_in(:poland), pictured) else return
-  retyped = parse(hint.improved)
-  expect hint.after.in_picture == plain.count_wrong(retyped, :built_in(:poland), pictured)
-  expect hint.after.in_picture < plain.count_wrong(answer, :built_in(:poland), pictured)
+  (poland, any_size) = (Puzzle.built_in(:poland), GridSize(2 + 2 * (size % 6)))
+  text = "r {sim.one_of([">", ">=", "==", "<"])} n / 2 + ({samples.any_formula(1)} & 1)"
+  if nudge_at(text, poland, any_size) is some(hint) {
+    expect_plain_counts(hint, text, poland, any_size)
+  }
+
+  if (hint_for(text, poland), pictured_size(text, poland)) is (some(hint), some(pictured)) {
+    expect_plain_counts(hint, text, poland, pictured)
+  }
 }
 
 test "generated formulas get the plain search's hint" (built_in: BuiltIn) {
@@ -137,9 +155,7 @@ test "a swapped answer is told so, whether or not a nudge helps it" {
 }
 
 test "a swap is on one line" {
-  answer = parse("r\t<\r\nn / 2\n")
-  expect find(trial_of(answer, :built_in(:poland)), judge(answer, :built_in(:poland)), 8)?.improved
-    == "!(r <  n / 2 )"
+  expect found("r\t<\r\nn / 2\n", :built_in(:poland))?.improved == "!(r <  n / 2 )"
 }
 
 test "a nudge only wins over a swap if it mends every size" {
@@ -195,11 +211,9 @@ fn with_slips(first: Str, second: Str) -> Text {
 }
 
 fn improved_within(to_choose: Nanoseconds, in_all: Nanoseconds) -> Text? {
-  (text, poland) = (with_slips("1", "3"), Puzzle.built_in(:poland))
-  best_nudge(parse(text), poland, 8, typed_score(text, poland, 8), Budget {
-    left: to_choose,
-    reserve: in_all - to_choose,
-  })?.improved
+  answer = parse(with_slips("1", "3"))
+  budget = Budget { left: to_choose, reserve: in_all - to_choose }
+  search_at(answer, :built_in(:poland), 8).best_nudge(budget)?.improved
 }
 
 test "as the budget shrinks, a hint gets poorer and then goes" {
@@ -213,12 +227,11 @@ test "as the budget shrinks, a hint gets poorer and then goes" {
 
 test "a budget allows a nudge's whole verdict or none of it" {
   named = List.filled_by(each(0, 20), i => "n == {i} && r == 0 ? 0 : ").join("")
-  (text, poland) = ("{named}r > n / 2", Puzzle.built_in(:poland))
-  (answer, before) = (parse(text), typed_score(text, poland, 8))
+  (answer, poland) = (parse("{named}r > n / 2"), Puzzle.built_in(:poland))
+  search = search_at(answer, poland, 8)
   nudge = nudges.all(answer).last_items(2)[0]
   cost = effort.to_judge(trial_of(parse(nudge.applied_to(answer)), poland))
   var enough = Budget { left: cost }, short = Budget { left: cost - 1 }
-  expect tried_nudge(answer, nudge, poland, 8, before, edit enough)?.after
-    == Score { in_picture: 0, in_total: 0 }
-  expect tried_nudge(answer, nudge, poland, 8, before, edit short) is none
+  expect search.tried_nudge(nudge, edit enough)?.after == Score { in_picture: 0, in_total: 0 }
+  expect search.tried_nudge(nudge, edit short) is none
 }

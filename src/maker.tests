@@ -66,7 +66,7 @@ test "a copy of one of the twelve gives the same verdict, hint and colored reply
     (answer, verdict) = (parse(text), judge(parse(text), original))
     expect judge(answer, copied).misses == verdict.misses
     (on_copy, on_original) = (trial_of(answer, copied), trial_of(answer, original))
-    expect hint.find(on_copy, verdict, 9) == hint.find(on_original, verdict, 9)
+    expect hint.find(on_copy, verdict) == hint.find(on_original, verdict)
     expect feedback.for_verdict(verdict, on_copy, true)
       == feedback.for_verdict(verdict, on_original, true)
   }
