@@ -10,16 +10,8 @@ import ./samples
 
 fn with_tool(scene: fn()) { scenarios.run(main, autostart: false, scene) }
 
-fn expect_printed(arguments: Str, exit_code: Int, stdout: Str) {
-  with_tool(() => {
-    expect run_command(arguments) == CommandResult { exit_code, stdout }
-  })
-}
-
-fn expect_refused(arguments: Str, stderr: Str) {
-  with_tool(() => {
-    expect run_command(arguments) == CommandResult { exit_code: 2, stderr }
-  })
+fn expect_reply(arguments: Str, exit_code: Int, stdout: Str = "", stderr: Str = "") {
+  expect run_command(arguments) == CommandResult { exit_code, stdout, stderr }
 }
 
 test "list names every puzzle" with scenarios {
@@ -31,25 +23,27 @@ test "list names every puzzle" with scenarios {
 }
 
 test "show draws the target, and says which sizes are hidden" with scenarios {
-  expect_printed("show poland", 0, """
-    The top half is white, and the bottom half is red.
+  with_tool(() => {
+    expect_reply("show poland", 0, """
+      The top half is white, and the bottom half is red.
 
-        0 1 2 3 4 5 6 7
-      0 · · · · · · · ·
-      1 · · · · · · · ·
-      2 · · · · · · · ·
-      3 · · · · · · · ·
-      4 ████████████████
-      5 ████████████████
-      6 ████████████████
-      7 ████████████████
+          0 1 2 3 4 5 6 7
+        0 · · · · · · · ·
+        1 · · · · · · · ·
+        2 · · · · · · · ·
+        3 · · · · · · · ·
+        4 ████████████████
+        5 ████████████████
+        6 ████████████████
+        7 ████████████████
 
-        ·  0 white   ██ 1 red
+          ·  0 white   ██ 1 red
 
-    Here n is 8, but your formula has to work at every even size up to 256.
-    Par is 6 characters.
+      Here n is 8, but your formula has to work at every even size up to 256.
+      Par is 6 characters.
 
-    """)
+      """)
+  })
 }
 
 test "an unknown puzzle is refused, with the names of the others" with scenarios {
@@ -99,10 +93,13 @@ test "-h and --help are refused as answers" with scenarios {
 }
 
 test "-h and --help are refused after an answer" with scenarios {
-  expect_refused(
-    "judge poland '{each("r<4", "r>=n/2")}' {each("-h", "--help")}",
-    "paint: too many arguments for PUZZLE FORMULA: expected 2 (see --help)\n",
-  )
+  with_tool(() => {
+    expect_reply(
+      "judge poland '{each("r<4", "r>=n/2")}' {each("-h", "--help")}",
+      2,
+      stderr: "paint: too many arguments for PUZZLE FORMULA: expected 2 (see --help)\n",
+    )
+  })
 }
 
 test "whatever follows the puzzle, only a right answer by itself exits with 0" with scenarios {
@@ -135,45 +132,49 @@ test "before the puzzle, and in the other commands, they ask for help" with scen
 }
 
 test "an answer may start with a minus sign" with scenarios {
-  expect_printed("judge poland -r*-2/n", 0, """
-    Accepted! It matches at all 128 sizes.
+  with_tool(() => {
+    expect_reply("judge poland -r*-2/n", 0, """
+      Accepted! It matches at all 128 sizes.
 
-        0 1 2 3 4 5 6 7
-      0 · · · · · · · ·
-      1 · · · · · · · ·
-      2 · · · · · · · ·
-      3 · · · · · · · ·
-      4 ████████████████
-      5 ████████████████
-      6 ████████████████
-      7 ████████████████
+          0 1 2 3 4 5 6 7
+        0 · · · · · · · ·
+        1 · · · · · · · ·
+        2 · · · · · · · ·
+        3 · · · · · · · ·
+        4 ████████████████
+        5 ████████████████
+        6 ████████████████
+        7 ████████████████
 
-        ·  0 white   ██ 1 red
+          ·  0 white   ██ 1 red
 
-    Length: 7 characters, 1 over par.
+      Length: 7 characters, 1 over par.
 
-    """)
+      """)
+  })
 }
 
 test "a memorized answer is drawn at the smallest size that fails" with scenarios {
-  expect_printed("judge poland r/4", 1, """
-    Not yet. The smallest failing size is 2.
-    It matches the picture at size 8, but fails at 127 of the 128 sizes.
+  with_tool(() => {
+    expect_reply("judge poland r/4", 1, """
+      Not yet. The smallest failing size is 2.
+      It matches the picture at size 8, but fails at 127 of the 128 sizes.
 
-    At size 2, it gets 2 of 4 squares wrong:
+      At size 2, it gets 2 of 4 squares wrong:
 
-        target  yours  difference
-        0 1     0 1    0 1
-      0 · ·     · ·    · ·
-      1 ████    · ·    ><><
+          target  yours  difference
+          0 1     0 1    0 1
+        0 · ·     · ·    · ·
+        1 ████    · ·    ><><
 
-        ·  0 white   ██ 1 red   >< wrong
+          ·  0 white   ██ 1 red   >< wrong
 
-    The first is at r = 1, c = 0. It should be 1, but your formula gives 0.
+      The first is at r = 1, c = 0. It should be 1, but your formula gives 0.
 
-    Length: 3 characters. Par is 6.
+      Length: 3 characters. Par is 6.
 
-    """)
+      """)
+  })
 }
 
 test "a hint points at a comparison, and typing it in works" with scenarios {
@@ -266,44 +267,61 @@ test "a large picture is cropped around its first wrong square" with scenarios {
 }
 
 test "draw shows colors, other values and errors" with scenarios {
-  expect_printed("draw '4 / r - c' --size 3", 0, """
-        0 1 2
-      0 !!!!!!
-      1 ??░░▒▒
-      2 ▒▒██·
+  with_tool(() => {
+    expect_reply("draw '4 / r - c' --size 3", 0, """
+          0 1 2
+        0 !!!!!!
+        1 ??░░▒▒
+        2 ▒▒██·
 
-        ·  0 white   ██ 1 blue   ▒▒ 2 red   ░░ 3 yellow   ?? not a color   !! error
+          ·  0 white   ██ 1 blue   ▒▒ 2 red   ░░ 3 yellow   ?? not a color   !! error
 
-    """)
+      """)
+  })
 }
 
 test "a formula may start with a dash" with scenarios {
-  expect_printed("draw -n*r --size 2 --numbers", 0, " 0  0\n-2 -2\n")
+  with_tool(() => {
+    expect_reply("draw -n*r --size 2 --numbers", 0, " 0  0\n-2 -2\n")
+  })
 }
 
 test "a syntax error is pointed at" with scenarios {
-  expect_refused("draw 'r\n= é'", "paint: compare with ==\n    r = é\n      ^\n")
-  expect_refused("draw (r", "paint: expected a )\n    (r\n      ^\n")
+  with_tool(() => {
+    expect_reply("draw 'r\n= é'", 2, stderr: "paint: compare with ==\n    r = é\n      ^\n")
+    expect_reply("draw (r", 2, stderr: "paint: expected a )\n    (r\n      ^\n")
+  })
 }
 
 test "a color code in a formula doesn't reach the terminal" with scenarios {
-  expect_refused("draw 'r\u{1b}[8m'", "paint: expected an operator\n    r\u{fffd}[8m\n     ^\n")
+  with_tool(() => {
+    expect_reply(
+      "draw 'r\u{1b}[8m'",
+      2,
+      stderr: "paint: expected an operator\n    r\u{fffd}[8m\n     ^\n",
+    )
+  })
 }
 
 test "a space that's refused isn't quoted as one that's allowed" with scenarios {
-  expect_refused("draw 'r\u{a0}+ c'", "paint: expected an operator\n    r\u{fffd}+ c\n     ^\n")
+  with_tool(() => {
+    expect_reply(
+      "draw 'r\u{a0}+ c'",
+      2,
+      stderr: "paint: expected an operator\n    r\u{fffd}+ c\n     ^\n",
+    )
+  })
 }
 
 test "only the part of a long formula that's near the error is quoted" with scenarios {
-  expect_refused(
-    "draw {"1+".repeat(40)}x{"+2".repeat(40)}",
-    """
+  with_tool(() => {
+    expect_reply("draw {"1+".repeat(40)}x{"+2".repeat(40)}", 2, stderr: """
       paint: the only names are r, c, n, abs, min and max
           ...1+1+1+1+1+1+1+1+1+1+1+1+1+1+1+x+2+2+2+2+2+2+2+2+2+2+2+2+2+2+2...
                                            ^
 
-      """,
-  )
+      """)
+  })
 }
 
 test "a size has to be from 1 to 256" with scenarios {
@@ -360,10 +378,13 @@ test "a file that isn't a whole puzzle is refused by name" with scenarios {
 }
 
 test "a missing file is refused by name" with scenarios {
-  expect_refused(
-    each("show a.puzzle", "judge a.puzzle r"),
-    "paint: a.puzzle: no such file or folder\n",
-  )
+  with_tool(() => {
+    expect_reply(
+      each("show a.puzzle", "judge a.puzzle r"),
+      2,
+      stderr: "paint: a.puzzle: no such file or folder\n",
+    )
+  })
 }
 
 test "a color code in a file's name doesn't reach the terminal" with scenarios {
@@ -373,10 +394,6 @@ test "a color code in a file's name doesn't reach the terminal" with scenarios {
     expect reply.exit_code == 2 and reply.stderr.contains("[8m.puzzle")
     expect not reply.stderr.contains("\u{1b}")
   })
-}
-
-fn expect_reply(arguments: Str, exit_code: Int, stdout: Str) {
-  expect run_command(arguments) == CommandResult { exit_code, stdout }
 }
 
 test "a made puzzle is shown, hinted and accepted like the twelve" with scenarios {
@@ -656,175 +673,185 @@ test "the help tells of make" with scenarios {
 }
 
 test "a swapped answer is told so, in place of a nudge that leads nowhere" with scenarios {
-  expect_printed("judge poland 'r<n/2'", 1, """
-    Not yet. The smallest failing size is 2.
-    It fails at 128 of the 128 sizes.
+  with_tool(() => {
+    expect_reply("judge poland 'r<n/2'", 1, """
+      Not yet. The smallest failing size is 2.
+      It fails at 128 of the 128 sizes.
 
-    At size 8, it gets 64 of 64 squares wrong:
+      At size 8, it gets 64 of 64 squares wrong:
 
-        target            yours             difference
-        0 1 2 3 4 5 6 7   0 1 2 3 4 5 6 7   0 1 2 3 4 5 6 7
-      0 · · · · · · · ·   ████████████████  ><><><><><><><><
-      1 · · · · · · · ·   ████████████████  ><><><><><><><><
-      2 · · · · · · · ·   ████████████████  ><><><><><><><><
-      3 · · · · · · · ·   ████████████████  ><><><><><><><><
-      4 ████████████████  · · · · · · · ·   ><><><><><><><><
-      5 ████████████████  · · · · · · · ·   ><><><><><><><><
-      6 ████████████████  · · · · · · · ·   ><><><><><><><><
-      7 ████████████████  · · · · · · · ·   ><><><><><><><><
+          target            yours             difference
+          0 1 2 3 4 5 6 7   0 1 2 3 4 5 6 7   0 1 2 3 4 5 6 7
+        0 · · · · · · · ·   ████████████████  ><><><><><><><><
+        1 · · · · · · · ·   ████████████████  ><><><><><><><><
+        2 · · · · · · · ·   ████████████████  ><><><><><><><><
+        3 · · · · · · · ·   ████████████████  ><><><><><><><><
+        4 ████████████████  · · · · · · · ·   ><><><><><><><><
+        5 ████████████████  · · · · · · · ·   ><><><><><><><><
+        6 ████████████████  · · · · · · · ·   ><><><><><><><><
+        7 ████████████████  · · · · · · · ·   ><><><><><><><><
 
-        ·  0 white   ██ 1 red   >< wrong
+          ·  0 white   ██ 1 red   >< wrong
 
-    The first is at r = 0, c = 0. It should be 0, but your formula gives 1.
+      The first is at r = 0, c = 0. It should be 0, but your formula gives 1.
 
-    Hint: your two colors may be swapped.
-    Try:
-        !(r<n/2)
-    Wrong squares would drop from 64 to 0 at size 8,
-    and from 2,829,056 to 0 over all sizes.
+      Hint: your two colors may be swapped.
+      Try:
+          !(r<n/2)
+      Wrong squares would drop from 64 to 0 at size 8,
+      and from 2,829,056 to 0 over all sizes.
 
-    Length: 5 characters. Par is 6.
+      Length: 5 characters. Par is 6.
 
-    """)
+      """)
+  })
 }
 
 test "a swap that mends only some sizes says how many squares are left" with scenarios {
-  expect_printed("judge poland 'r < 4 ? 1 : 0'", 1, """
-    Not yet. The smallest failing size is 2.
-    It fails at 128 of the 128 sizes.
+  with_tool(() => {
+    expect_reply("judge poland 'r < 4 ? 1 : 0'", 1, """
+      Not yet. The smallest failing size is 2.
+      It fails at 128 of the 128 sizes.
 
-    At size 8, it gets 64 of 64 squares wrong:
+      At size 8, it gets 64 of 64 squares wrong:
 
-        target            yours             difference
-        0 1 2 3 4 5 6 7   0 1 2 3 4 5 6 7   0 1 2 3 4 5 6 7
-      0 · · · · · · · ·   ████████████████  ><><><><><><><><
-      1 · · · · · · · ·   ████████████████  ><><><><><><><><
-      2 · · · · · · · ·   ████████████████  ><><><><><><><><
-      3 · · · · · · · ·   ████████████████  ><><><><><><><><
-      4 ████████████████  · · · · · · · ·   ><><><><><><><><
-      5 ████████████████  · · · · · · · ·   ><><><><><><><><
-      6 ████████████████  · · · · · · · ·   ><><><><><><><><
-      7 ████████████████  · · · · · · · ·   ><><><><><><><><
+          target            yours             difference
+          0 1 2 3 4 5 6 7   0 1 2 3 4 5 6 7   0 1 2 3 4 5 6 7
+        0 · · · · · · · ·   ████████████████  ><><><><><><><><
+        1 · · · · · · · ·   ████████████████  ><><><><><><><><
+        2 · · · · · · · ·   ████████████████  ><><><><><><><><
+        3 · · · · · · · ·   ████████████████  ><><><><><><><><
+        4 ████████████████  · · · · · · · ·   ><><><><><><><><
+        5 ████████████████  · · · · · · · ·   ><><><><><><><><
+        6 ████████████████  · · · · · · · ·   ><><><><><><><><
+        7 ████████████████  · · · · · · · ·   ><><><><><><><><
 
-        ·  0 white   ██ 1 red   >< wrong
+          ·  0 white   ██ 1 red   >< wrong
 
-    The first is at r = 0, c = 0. It should be 0, but your formula gives 1.
+      The first is at r = 0, c = 0. It should be 0, but your formula gives 1.
 
-    Hint: your two colors may be swapped.
-    Try:
-        !(r < 4 ? 1 : 0)
-    Wrong squares would drop from 64 to 0 at size 8,
-    and from 1,480,540 to 1,348,516 over all sizes.
+      Hint: your two colors may be swapped.
+      Try:
+          !(r < 4 ? 1 : 0)
+      Wrong squares would drop from 64 to 0 at size 8,
+      and from 1,480,540 to 1,348,516 over all sizes.
 
-    Length: 7 characters. Par is 6.
+      Length: 7 characters. Par is 6.
 
-    """)
+      """)
+  })
 }
 
 test "a value that isn't a color isn't the other color" with scenarios {
-  expect_printed("judge poland 'r<n/2?1:2'", 1, """
-    Not yet. The smallest failing size is 2.
-    It fails at 128 of the 128 sizes.
+  with_tool(() => {
+    expect_reply("judge poland 'r<n/2?1:2'", 1, """
+      Not yet. The smallest failing size is 2.
+      It fails at 128 of the 128 sizes.
 
-    At size 8, it gets 64 of 64 squares wrong:
+      At size 8, it gets 64 of 64 squares wrong:
 
-        target            yours             difference
-        0 1 2 3 4 5 6 7   0 1 2 3 4 5 6 7   0 1 2 3 4 5 6 7
-      0 · · · · · · · ·   ████████████████  ><><><><><><><><
-      1 · · · · · · · ·   ████████████████  ><><><><><><><><
-      2 · · · · · · · ·   ████████████████  ><><><><><><><><
-      3 · · · · · · · ·   ████████████████  ><><><><><><><><
-      4 ████████████████  ????????????????  ><><><><><><><><
-      5 ████████████████  ????????????????  ><><><><><><><><
-      6 ████████████████  ????????????????  ><><><><><><><><
-      7 ████████████████  ????????????????  ><><><><><><><><
+          target            yours             difference
+          0 1 2 3 4 5 6 7   0 1 2 3 4 5 6 7   0 1 2 3 4 5 6 7
+        0 · · · · · · · ·   ████████████████  ><><><><><><><><
+        1 · · · · · · · ·   ████████████████  ><><><><><><><><
+        2 · · · · · · · ·   ████████████████  ><><><><><><><><
+        3 · · · · · · · ·   ████████████████  ><><><><><><><><
+        4 ████████████████  ????????????????  ><><><><><><><><
+        5 ████████████████  ????????????????  ><><><><><><><><
+        6 ████████████████  ????????????????  ><><><><><><><><
+        7 ████████████████  ????????????????  ><><><><><><><><
 
-        ·  0 white   ██ 1 red   >< wrong   ?? not a color
+          ·  0 white   ██ 1 red   >< wrong   ?? not a color
 
-    The first is at r = 0, c = 0. It should be 0, but your formula gives 1.
+      The first is at r = 0, c = 0. It should be 0, but your formula gives 1.
 
-    Hint: this comparison may be off by one.
-        r<n/2?1:2
-         ^^^^
-    Try:
-        r<=n/2?1:2
-    Wrong squares would drop from 64 to 56 at size 8,
-    and from 2,829,056 to 2,812,544 over all sizes.
+      Hint: this comparison may be off by one.
+          r<n/2?1:2
+           ^^^^
+      Try:
+          r<=n/2?1:2
+      Wrong squares would drop from 64 to 56 at size 8,
+      and from 2,829,056 to 2,812,544 over all sizes.
 
-    Length: 9 characters. Par is 6.
+      Length: 9 characters. Par is 6.
 
-    """)
+      """)
+  })
 }
 
 test "a nudge that mends every size is kept for a swapped answer" with scenarios {
-  expect_printed("judge checkers '(r+c)%2==0'", 1, """
-    Not yet. The smallest failing size is 1.
-    It fails at 256 of the 256 sizes.
+  with_tool(() => {
+    expect_reply("judge checkers '(r+c)%2==0'", 1, """
+      Not yet. The smallest failing size is 1.
+      It fails at 256 of the 256 sizes.
 
-    At size 8, it gets 64 of 64 squares wrong:
+      At size 8, it gets 64 of 64 squares wrong:
 
-        target            yours             difference
-        0 1 2 3 4 5 6 7   0 1 2 3 4 5 6 7   0 1 2 3 4 5 6 7
-      0 · ██· ██· ██· ██  ██· ██· ██· ██·   ><><><><><><><><
-      1 ██· ██· ██· ██·   · ██· ██· ██· ██  ><><><><><><><><
-      2 · ██· ██· ██· ██  ██· ██· ██· ██·   ><><><><><><><><
-      3 ██· ██· ██· ██·   · ██· ██· ██· ██  ><><><><><><><><
-      4 · ██· ██· ██· ██  ██· ██· ██· ██·   ><><><><><><><><
-      5 ██· ██· ██· ██·   · ██· ██· ██· ██  ><><><><><><><><
-      6 · ██· ██· ██· ██  ██· ██· ██· ██·   ><><><><><><><><
-      7 ██· ██· ██· ██·   · ██· ██· ██· ██  ><><><><><><><><
+          target            yours             difference
+          0 1 2 3 4 5 6 7   0 1 2 3 4 5 6 7   0 1 2 3 4 5 6 7
+        0 · ██· ██· ██· ██  ██· ██· ██· ██·   ><><><><><><><><
+        1 ██· ██· ██· ██·   · ██· ██· ██· ██  ><><><><><><><><
+        2 · ██· ██· ██· ██  ██· ██· ██· ██·   ><><><><><><><><
+        3 ██· ██· ██· ██·   · ██· ██· ██· ██  ><><><><><><><><
+        4 · ██· ██· ██· ██  ██· ██· ██· ██·   ><><><><><><><><
+        5 ██· ██· ██· ██·   · ██· ██· ██· ██  ><><><><><><><><
+        6 · ██· ██· ██· ██  ██· ██· ██· ██·   ><><><><><><><><
+        7 ██· ██· ██· ██·   · ██· ██· ██· ██  ><><><><><><><><
 
-        ·  0 white   ██ 1 black   >< wrong
+          ·  0 white   ██ 1 black   >< wrong
 
-    The first is at r = 0, c = 0. It should be 0, but your formula gives 1.
+      The first is at r = 0, c = 0. It should be 0, but your formula gives 1.
 
-    Hint: this comparison may be off by one.
-        (r+c)%2==0
-               ^^^
-    Try:
-        (r+c)%2==1
-    Wrong squares would drop from 64 to 0 at size 8,
-    and from 5,625,216 to 0 over all sizes.
+      Hint: this comparison may be off by one.
+          (r+c)%2==0
+                 ^^^
+      Try:
+          (r+c)%2==1
+      Wrong squares would drop from 64 to 0 at size 8,
+      and from 5,625,216 to 0 over all sizes.
 
-    Length: 10 characters. Par is 7.
+      Length: 10 characters. Par is 7.
 
-    """)
+      """)
+  })
 }
 
 test "a puzzle with three colors isn't told of a swap" with scenarios {
-  expect_printed("judge france 'c<n/3'", 1, """
-    Not yet. The smallest failing size is 3.
-    It fails at 85 of the 85 sizes.
+  with_tool(() => {
+    expect_reply("judge france 'c<n/3'", 1, """
+      Not yet. The smallest failing size is 3.
+      It fails at 85 of the 85 sizes.
 
-    At size 9, it gets 81 of 81 squares wrong:
+      At size 9, it gets 81 of 81 squares wrong:
 
-        target              yours               difference
-        0 1 2 3 4 5 6 7 8   0 1 2 3 4 5 6 7 8   0 1 2 3 4 5 6 7 8
-      0 · · · ██████▒▒▒▒▒▒  ██████· · · · · ·   ><><><><><><><><><
-      1 · · · ██████▒▒▒▒▒▒  ██████· · · · · ·   ><><><><><><><><><
-      2 · · · ██████▒▒▒▒▒▒  ██████· · · · · ·   ><><><><><><><><><
-      3 · · · ██████▒▒▒▒▒▒  ██████· · · · · ·   ><><><><><><><><><
-      4 · · · ██████▒▒▒▒▒▒  ██████· · · · · ·   ><><><><><><><><><
-      5 · · · ██████▒▒▒▒▒▒  ██████· · · · · ·   ><><><><><><><><><
-      6 · · · ██████▒▒▒▒▒▒  ██████· · · · · ·   ><><><><><><><><><
-      7 · · · ██████▒▒▒▒▒▒  ██████· · · · · ·   ><><><><><><><><><
-      8 · · · ██████▒▒▒▒▒▒  ██████· · · · · ·   ><><><><><><><><><
+          target              yours               difference
+          0 1 2 3 4 5 6 7 8   0 1 2 3 4 5 6 7 8   0 1 2 3 4 5 6 7 8
+        0 · · · ██████▒▒▒▒▒▒  ██████· · · · · ·   ><><><><><><><><><
+        1 · · · ██████▒▒▒▒▒▒  ██████· · · · · ·   ><><><><><><><><><
+        2 · · · ██████▒▒▒▒▒▒  ██████· · · · · ·   ><><><><><><><><><
+        3 · · · ██████▒▒▒▒▒▒  ██████· · · · · ·   ><><><><><><><><><
+        4 · · · ██████▒▒▒▒▒▒  ██████· · · · · ·   ><><><><><><><><><
+        5 · · · ██████▒▒▒▒▒▒  ██████· · · · · ·   ><><><><><><><><><
+        6 · · · ██████▒▒▒▒▒▒  ██████· · · · · ·   ><><><><><><><><><
+        7 · · · ██████▒▒▒▒▒▒  ██████· · · · · ·   ><><><><><><><><><
+        8 · · · ██████▒▒▒▒▒▒  ██████· · · · · ·   ><><><><><><><><><
 
-        ·  0 blue   ██ 1 white   ▒▒ 2 red   >< wrong
+          ·  0 blue   ██ 1 white   ▒▒ 2 red   >< wrong
 
-    The first is at r = 0, c = 0. It should be 0, but your formula gives 1.
+      The first is at r = 0, c = 0. It should be 0, but your formula gives 1.
 
-    Hint: this comparison may be off by one.
-        c<n/3
-         ^^^^
-    Try:
-        c<=n/3
-    Wrong squares would drop from 81 to 72 at size 9,
-    and from 1,875,015 to 1,864,050 over all sizes.
+      Hint: this comparison may be off by one.
+          c<n/3
+           ^^^^
+      Try:
+          c<=n/3
+      Wrong squares would drop from 81 to 72 at size 9,
+      and from 1,875,015 to 1,864,050 over all sizes.
 
-    Length: 5 characters. Par is 5.
+      Length: 5 characters. Par is 5.
 
-    """)
+      """)
+  })
 }
 
 test "a made puzzle is told of a swap, and the squares that are cropped count" with scenarios {
@@ -938,59 +965,63 @@ test "a swap that would leave more wrong squares in total isn't offered" with sc
 }
 
 test "an answer that paints the shown picture isn't told to swap" with scenarios {
-  expect_printed("judge diamond 'abs(r-5)+abs(c-5)<=5'", 1, """
-    Not yet. The smallest failing size is 1.
-    It matches the picture at size 11, but fails at 127 of the 128 sizes.
+  with_tool(() => {
+    expect_reply("judge diamond 'abs(r-5)+abs(c-5)<=5'", 1, """
+      Not yet. The smallest failing size is 1.
+      It matches the picture at size 11, but fails at 127 of the 128 sizes.
 
-    At size 1, it gets 1 of 1 square wrong:
+      At size 1, it gets 1 of 1 square wrong:
 
-        target  yours  difference
-        0       0      0
-      0 ██      ·      ><
+          target  yours  difference
+          0       0      0
+        0 ██      ·      ><
 
-        ·  0 green   ██ 1 yellow   >< wrong
+          ·  0 green   ██ 1 yellow   >< wrong
 
-    The first is at r = 0, c = 0. It should be 1, but your formula gives 0.
+      The first is at r = 0, c = 0. It should be 1, but your formula gives 0.
 
-    Length: 20 characters. Par is 26.
+      Length: 20 characters. Par is 26.
 
-    """)
+      """)
+  })
 }
 
 test "it gets its off-by-one hint instead" with scenarios {
-  expect_printed("judge checkers '(r+c+(n>8))%2'", 1, """
-    Not yet. The smallest failing size is 9.
-    It matches the picture at size 8, but fails at 248 of the 256 sizes.
+  with_tool(() => {
+    expect_reply("judge checkers '(r+c+(n>8))%2'", 1, """
+      Not yet. The smallest failing size is 9.
+      It matches the picture at size 8, but fails at 248 of the 256 sizes.
 
-    At size 9, it gets 81 of 81 squares wrong:
+      At size 9, it gets 81 of 81 squares wrong:
 
-        target              yours               difference
-        0 1 2 3 4 5 6 7 8   0 1 2 3 4 5 6 7 8   0 1 2 3 4 5 6 7 8
-      0 · ██· ██· ██· ██·   ██· ██· ██· ██· ██  ><><><><><><><><><
-      1 ██· ██· ██· ██· ██  · ██· ██· ██· ██·   ><><><><><><><><><
-      2 · ██· ██· ██· ██·   ██· ██· ██· ██· ██  ><><><><><><><><><
-      3 ██· ██· ██· ██· ██  · ██· ██· ██· ██·   ><><><><><><><><><
-      4 · ██· ██· ██· ██·   ██· ██· ██· ██· ██  ><><><><><><><><><
-      5 ██· ██· ██· ██· ██  · ██· ██· ██· ██·   ><><><><><><><><><
-      6 · ██· ██· ██· ██·   ██· ██· ██· ██· ██  ><><><><><><><><><
-      7 ██· ██· ██· ██· ██  · ██· ██· ██· ██·   ><><><><><><><><><
-      8 · ██· ██· ██· ██·   ██· ██· ██· ██· ██  ><><><><><><><><><
+          target              yours               difference
+          0 1 2 3 4 5 6 7 8   0 1 2 3 4 5 6 7 8   0 1 2 3 4 5 6 7 8
+        0 · ██· ██· ██· ██·   ██· ██· ██· ██· ██  ><><><><><><><><><
+        1 ██· ██· ██· ██· ██  · ██· ██· ██· ██·   ><><><><><><><><><
+        2 · ██· ██· ██· ██·   ██· ██· ██· ██· ██  ><><><><><><><><><
+        3 ██· ██· ██· ██· ██  · ██· ██· ██· ██·   ><><><><><><><><><
+        4 · ██· ██· ██· ██·   ██· ██· ██· ██· ██  ><><><><><><><><><
+        5 ██· ██· ██· ██· ██  · ██· ██· ██· ██·   ><><><><><><><><><
+        6 · ██· ██· ██· ██·   ██· ██· ██· ██· ██  ><><><><><><><><><
+        7 ██· ██· ██· ██· ██  · ██· ██· ██· ██·   ><><><><><><><><><
+        8 · ██· ██· ██· ██·   ██· ██· ██· ██· ██  ><><><><><><><><><
 
-        ·  0 white   ██ 1 black   >< wrong
+          ·  0 white   ██ 1 black   >< wrong
 
-    The first is at r = 0, c = 0. It should be 0, but your formula gives 1.
+      The first is at r = 0, c = 0. It should be 0, but your formula gives 1.
 
-    Hint: this comparison may be off by one.
-        (r+c+(n>8))%2
-               ^^
-    Try:
-        (r+c+(n>9))%2
-    Wrong squares would drop from 81 to 0 at size 9,
-    and from 5,625,012 to 5,624,931 over all sizes.
+      Hint: this comparison may be off by one.
+          (r+c+(n>8))%2
+                 ^^
+      Try:
+          (r+c+(n>9))%2
+      Wrong squares would drop from 81 to 0 at size 9,
+      and from 5,625,012 to 5,624,931 over all sizes.
 
-    Length: 13 characters. Par is 7.
+      Length: 13 characters. Par is 7.
 
-    """)
+      """)
+  })
 }
 
 const make_dot = "make dot.puzzle 'r==n/2&&c==n/2' --colors white,red --says 'A red dot in the middle.' --sizes odd --size 5"
@@ -1035,169 +1066,182 @@ test "nor is it told to swap in a made puzzle" with scenarios {
 }
 
 test "list gives each puzzle's par and what it practices" with scenarios {
-  expect_printed("list", 0, """
-    puzzle      par  practice
-    poland        6  one comparison
-    france        5  division
-    checkers      7  remainders
-    scotland     14  either of two conditions
-    frame        26  the edges of the grid
-    czechia      20  choosing with ? and :
-    diamond      26  abs
-    japan        42  squared distances
-    tiles        10  masks and shifts
-    sierpinski    6  a bit trick
-    rings        28  min and max
-    spiral       45  all of the above
+  with_tool(() => {
+    expect_reply("list", 0, """
+      puzzle      par  practice
+      poland        6  one comparison
+      france        5  division
+      checkers      7  remainders
+      scotland     14  either of two conditions
+      frame        26  the edges of the grid
+      czechia      20  choosing with ? and :
+      diamond      26  abs
+      japan        42  squared distances
+      tiles        10  masks and shifts
+      sierpinski    6  a bit trick
+      rings        28  min and max
+      spiral       45  all of the above
 
-    Start with: paint show poland
+      Start with: paint show poland
 
-    """)
+      """)
+  })
 }
 
 test "show draws four colors, under a description of two lines" with scenarios {
-  expect_printed("show tiles", 0, """
-    Tiles of 2 by 2, from the top left. One row of tiles alternates white and blue,
-    and the next red and yellow.
+  with_tool(() => {
+    expect_reply("show tiles", 0, """
+      Tiles of 2 by 2, from the top left. One row of tiles alternates white and blue,
+      and the next red and yellow.
 
-        0 1 2 3 4 5 6 7
-      0 · · ████· · ████
-      1 · · ████· · ████
-      2 ▒▒▒▒░░░░▒▒▒▒░░░░
-      3 ▒▒▒▒░░░░▒▒▒▒░░░░
-      4 · · ████· · ████
-      5 · · ████· · ████
-      6 ▒▒▒▒░░░░▒▒▒▒░░░░
-      7 ▒▒▒▒░░░░▒▒▒▒░░░░
+          0 1 2 3 4 5 6 7
+        0 · · ████· · ████
+        1 · · ████· · ████
+        2 ▒▒▒▒░░░░▒▒▒▒░░░░
+        3 ▒▒▒▒░░░░▒▒▒▒░░░░
+        4 · · ████· · ████
+        5 · · ████· · ████
+        6 ▒▒▒▒░░░░▒▒▒▒░░░░
+        7 ▒▒▒▒░░░░▒▒▒▒░░░░
 
-        ·  0 white   ██ 1 blue   ▒▒ 2 red   ░░ 3 yellow
+          ·  0 white   ██ 1 blue   ▒▒ 2 red   ░░ 3 yellow
 
-    Here n is 8, but your formula has to work at every size up to 256.
-    Par is 10 characters.
+      Here n is 8, but your formula has to work at every size up to 256.
+      Par is 10 characters.
 
-    """)
+      """)
+  })
 }
 
 test "draw marks the values that aren't colors, and the errors" with scenarios {
-  expect_printed("draw '(r ^ c) % 5 + 0 / (r + c - 8)' --size 5", 0, """
-        0 1 2 3 4
-      0 · ██▒▒░░??
-      1 ██· ░░▒▒·
-      2 ▒▒░░· ████
-      3 ░░▒▒██· ▒▒
-      4 ??· ██▒▒!!
+  with_tool(() => {
+    expect_reply("draw '(r ^ c) % 5 + 0 / (r + c - 8)' --size 5", 0, """
+          0 1 2 3 4
+        0 · ██▒▒░░??
+        1 ██· ░░▒▒·
+        2 ▒▒░░· ████
+        3 ░░▒▒██· ▒▒
+        4 ??· ██▒▒!!
 
-        ·  0 white   ██ 1 blue   ▒▒ 2 red   ░░ 3 yellow   ?? not a color   !! error
+          ·  0 white   ██ 1 blue   ▒▒ 2 red   ░░ 3 yellow   ?? not a color   !! error
 
-    """)
+      """)
+  })
 }
 
 test "draw lines up numbers that wrap, are negative or have an error" with scenarios {
-  expect_printed("draw 'r ? 2147483646 + c : -7 / (c - 1) % 4' --size 4 --numbers", 0, """
-              3           !          -3          -3
-     2147483646  2147483647 -2147483648 -2147483647
-     2147483646  2147483647 -2147483648 -2147483647
-     2147483646  2147483647 -2147483648 -2147483647
+  with_tool(() => {
+    expect_reply("draw 'r ? 2147483646 + c : -7 / (c - 1) % 4' --size 4 --numbers", 0, """
+                3           !          -3          -3
+       2147483646  2147483647 -2147483648 -2147483647
+       2147483646  2147483647 -2147483648 -2147483647
+       2147483646  2147483647 -2147483648 -2147483647
 
-    """)
+      """)
+  })
 }
 
 test "a chain of comparisons is refused as an answer" with scenarios {
-  expect_refused(
-    "judge frame '0 < r < n - 1'",
-    """
+  with_tool(() => {
+    expect_reply("judge frame '0 < r < n - 1'", 2, stderr: """
       paint: comparisons don't chain: join them with && or add parentheses
           0 < r < n - 1
                 ^
 
-      """,
-  )
+      """)
+  })
 }
 
 test "an error in an unchosen branch doesn't fail an answer that's under par" with scenarios {
-  expect_printed("judge frame 'n < 2 || !(r % (n-1) && c % (n-1))'", 0, """
-    Accepted! It matches at all 256 sizes.
+  with_tool(() => {
+    expect_reply("judge frame 'n < 2 || !(r % (n-1) && c % (n-1))'", 0, """
+      Accepted! It matches at all 256 sizes.
 
-        0 1 2 3 4 5 6 7
-      0 ████████████████
-      1 ██· · · · · · ██
-      2 ██· · · · · · ██
-      3 ██· · · · · · ██
-      4 ██· · · · · · ██
-      5 ██· · · · · · ██
-      6 ██· · · · · · ██
-      7 ████████████████
+          0 1 2 3 4 5 6 7
+        0 ████████████████
+        1 ██· · · · · · ██
+        2 ██· · · · · · ██
+        3 ██· · · · · · ██
+        4 ██· · · · · · ██
+        5 ██· · · · · · ██
+        6 ██· · · · · · ██
+        7 ████████████████
 
-        ·  0 white   ██ 1 green
+          ·  0 white   ██ 1 green
 
-    Length: 24 characters, 2 under par!
+      Length: 24 characters, 2 under par!
 
-    """)
+      """)
+  })
 }
 
 test "an error that first comes at a hidden size is drawn there" with scenarios {
-  expect_printed("judge checkers '(r + c) % 2 + 0 / (r + c - 40)'", 1, """
-    Not yet. The smallest failing size is 21.
-    It matches the picture at size 8, but fails at 236 of the 256 sizes.
+  with_tool(() => {
+    expect_reply("judge checkers '(r + c) % 2 + 0 / (r + c - 40)'", 1, """
+      Not yet. The smallest failing size is 21.
+      It matches the picture at size 8, but fails at 236 of the 256 sizes.
 
-    At size 21, it gets 1 of 441 squares wrong.
-    Here are rows 9 to 20 and columns 9 to 20:
+      At size 21, it gets 1 of 441 squares wrong.
+      Here are rows 9 to 20 and columns 9 to 20:
 
-        target                    yours                     difference
-        9 0 1 2 3 4 5 6 7 8 9 0   9 0 1 2 3 4 5 6 7 8 9 0   9 0 1 2 3 4 5 6 7 8 9 0
-      9 · ██· ██· ██· ██· ██· ██  · ██· ██· ██· ██· ██· ██  · · · · · · · · · · · ·
-     10 ██· ██· ██· ██· ██· ██·   ██· ██· ██· ██· ██· ██·   · · · · · · · · · · · ·
-     11 · ██· ██· ██· ██· ██· ██  · ██· ██· ██· ██· ██· ██  · · · · · · · · · · · ·
-     12 ██· ██· ██· ██· ██· ██·   ██· ██· ██· ██· ██· ██·   · · · · · · · · · · · ·
-     13 · ██· ██· ██· ██· ██· ██  · ██· ██· ██· ██· ██· ██  · · · · · · · · · · · ·
-     14 ██· ██· ██· ██· ██· ██·   ██· ██· ██· ██· ██· ██·   · · · · · · · · · · · ·
-     15 · ██· ██· ██· ██· ██· ██  · ██· ██· ██· ██· ██· ██  · · · · · · · · · · · ·
-     16 ██· ██· ██· ██· ██· ██·   ██· ██· ██· ██· ██· ██·   · · · · · · · · · · · ·
-     17 · ██· ██· ██· ██· ██· ██  · ██· ██· ██· ██· ██· ██  · · · · · · · · · · · ·
-     18 ██· ██· ██· ██· ██· ██·   ██· ██· ██· ██· ██· ██·   · · · · · · · · · · · ·
-     19 · ██· ██· ██· ██· ██· ██  · ██· ██· ██· ██· ██· ██  · · · · · · · · · · · ·
-     20 ██· ██· ██· ██· ██· ██·   ██· ██· ██· ██· ██· ██!!  · · · · · · · · · · · !!
+          target                    yours                     difference
+          9 0 1 2 3 4 5 6 7 8 9 0   9 0 1 2 3 4 5 6 7 8 9 0   9 0 1 2 3 4 5 6 7 8 9 0
+        9 · ██· ██· ██· ██· ██· ██  · ██· ██· ██· ██· ██· ██  · · · · · · · · · · · ·
+       10 ██· ██· ██· ██· ██· ██·   ██· ██· ██· ██· ██· ██·   · · · · · · · · · · · ·
+       11 · ██· ██· ██· ██· ██· ██  · ██· ██· ██· ██· ██· ██  · · · · · · · · · · · ·
+       12 ██· ██· ██· ██· ██· ██·   ██· ██· ██· ██· ██· ██·   · · · · · · · · · · · ·
+       13 · ██· ██· ██· ██· ██· ██  · ██· ██· ██· ██· ██· ██  · · · · · · · · · · · ·
+       14 ██· ██· ██· ██· ██· ██·   ██· ██· ██· ██· ██· ██·   · · · · · · · · · · · ·
+       15 · ██· ██· ██· ██· ██· ██  · ██· ██· ██· ██· ██· ██  · · · · · · · · · · · ·
+       16 ██· ██· ██· ██· ██· ██·   ██· ██· ██· ██· ██· ██·   · · · · · · · · · · · ·
+       17 · ██· ██· ██· ██· ██· ██  · ██· ██· ██· ██· ██· ██  · · · · · · · · · · · ·
+       18 ██· ██· ██· ██· ██· ██·   ██· ██· ██· ██· ██· ██·   · · · · · · · · · · · ·
+       19 · ██· ██· ██· ██· ██· ██  · ██· ██· ██· ██· ██· ██  · · · · · · · · · · · ·
+       20 ██· ██· ██· ██· ██· ██·   ██· ██· ██· ██· ██· ██!!  · · · · · · · · · · · !!
 
-        ·  0 white   ██ 1 black   !! error
+          ·  0 white   ██ 1 black   !! error
 
-    The first is at r = 20, c = 20. It should be 0, but your formula divides by zero.
+      The first is at r = 20, c = 20. It should be 0, but your formula divides by zero.
 
-    Length: 18 characters. Par is 7.
+      Length: 18 characters. Par is 7.
 
-    """)
+      """)
+  })
 }
 
 test "a swapped answer gets its off-by-one hint if a swap would raise the total" with scenarios {
-  expect_printed("judge poland 'n-8 ? r>=n/2 : r<4'", 1, """
-    Not yet. The smallest failing size is 8.
-    It fails at 1 of the 128 sizes.
+  with_tool(() => {
+    expect_reply("judge poland 'n-8 ? r>=n/2 : r<4'", 1, """
+      Not yet. The smallest failing size is 8.
+      It fails at 1 of the 128 sizes.
 
-    At size 8, it gets 64 of 64 squares wrong:
+      At size 8, it gets 64 of 64 squares wrong:
 
-        target            yours             difference
-        0 1 2 3 4 5 6 7   0 1 2 3 4 5 6 7   0 1 2 3 4 5 6 7
-      0 · · · · · · · ·   ████████████████  ><><><><><><><><
-      1 · · · · · · · ·   ████████████████  ><><><><><><><><
-      2 · · · · · · · ·   ████████████████  ><><><><><><><><
-      3 · · · · · · · ·   ████████████████  ><><><><><><><><
-      4 ████████████████  · · · · · · · ·   ><><><><><><><><
-      5 ████████████████  · · · · · · · ·   ><><><><><><><><
-      6 ████████████████  · · · · · · · ·   ><><><><><><><><
-      7 ████████████████  · · · · · · · ·   ><><><><><><><><
+          target            yours             difference
+          0 1 2 3 4 5 6 7   0 1 2 3 4 5 6 7   0 1 2 3 4 5 6 7
+        0 · · · · · · · ·   ████████████████  ><><><><><><><><
+        1 · · · · · · · ·   ████████████████  ><><><><><><><><
+        2 · · · · · · · ·   ████████████████  ><><><><><><><><
+        3 · · · · · · · ·   ████████████████  ><><><><><><><><
+        4 ████████████████  · · · · · · · ·   ><><><><><><><><
+        5 ████████████████  · · · · · · · ·   ><><><><><><><><
+        6 ████████████████  · · · · · · · ·   ><><><><><><><><
+        7 ████████████████  · · · · · · · ·   ><><><><><><><><
 
-        ·  0 white   ██ 1 red   >< wrong
+          ·  0 white   ██ 1 red   >< wrong
 
-    The first is at r = 0, c = 0. It should be 0, but your formula gives 1.
+      The first is at r = 0, c = 0. It should be 0, but your formula gives 1.
 
-    Hint: this comparison may be off by one.
-        n-8 ? r>=n/2 : r<4
-                        ^^
-    Try:
-        n-8 ? r>=n/2 : r<=4
-    Wrong squares would drop from 64 to 56 at size 8,
-    and from 64 to 56 over all sizes.
+      Hint: this comparison may be off by one.
+          n-8 ? r>=n/2 : r<4
+                          ^^
+      Try:
+          n-8 ? r>=n/2 : r<=4
+      Wrong squares would drop from 64 to 56 at size 8,
+      and from 64 to 56 over all sizes.
 
-    Length: 14 characters. Par is 6.
+      Length: 14 characters. Par is 6.
 
-    """)
+      """)
+  })
 }

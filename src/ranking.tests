@@ -75,14 +75,31 @@ test "nudges to a deep nest are counted in several batches" {
   expect_retyped_counts(text, :built_in(:checkers), [3], batch_work: 4000)
 }
 
-test "if the batches run out, the first nudges still get their whole counts" {
+// A formula with many nudges, and sizes that it splits into two regions, by row or by size.
+fn in_two_regions() -> (Formula, List<GridSize>) {
   name = each("r", "n")
   named = List.filled_by(14, i => "({name} == {15 - i % 2} && c == {i}) - ").join("")
-  formula = parse("{named}(r + c < n)")
-  (nudges, sizes): (List<Nudge>, List<GridSize>) = (nudging.all(formula), [14, 15, 16, 18])
+  (parse("{named}(r + c < n)"), [14, 15, 16, 18])
+}
+
+test "if the batches run out, the first nudges still get their whole counts" {
+  (formula, sizes) = in_two_regions()
+  nudges = nudging.all(formula)
   totals = totals_of(formula, nudges, :built_in(:frame), sizes, batch_work: each(0, 30))
   expect max_batches <= totals.size < nudges.size
   expect totals == totals_of(formula, nudges, :built_in(:frame), sizes)[..totals.size]
+}
+
+test "if the budget runs out, the nudges that are counted get their whole counts" {
+  (formula, sizes) = in_two_regions()
+  nudges = nudging.all(formula)
+  var whole = effort.plenty
+  all = count_nudged(formula, nudges, :built_in(:frame), sizes, edit whole, 200)
+  for tenths in 0..10 {
+    var budget = Budget { left: (effort.plenty.left - whole.left) * tenths / 10 }
+    totals = count_nudged(formula, nudges, :built_in(:frame), sizes, edit budget, 200)
+    expect totals.size < all.size and totals == all[..totals.size]
+  }
 }
 
 // Each link is given a square's test, and ends by opening a group for the rest.
@@ -125,18 +142,4 @@ test "nudges that each walk a long chain are counted in several batches" {
     edit budget,
   )
   expect added is some(count) and count < nudges.size
-}
-
-test "if the budget runs out, the nudges that are counted get their whole counts" {
-  name = each("r", "n")
-  named = List.filled_by(14, i => "({name} == {15 - i % 2} && c == {i}) - ").join("")
-  formula = parse("{named}(r + c < n)")
-  (nudges, sizes): (List<Nudge>, List<GridSize>) = (nudging.all(formula), [14, 15, 16, 18])
-  var whole = effort.plenty
-  all = count_nudged(formula, nudges, :built_in(:frame), sizes, edit whole, 200)
-  for tenths in 0..10 {
-    var budget = Budget { left: (effort.plenty.left - whole.left) * tenths / 10 }
-    totals = count_nudged(formula, nudges, :built_in(:frame), sizes, edit budget, 200)
-    expect totals.size < all.size and totals == all[..totals.size]
-  }
 }
