@@ -159,6 +159,6 @@ test "every three tokens are read whole, or refused at a place inside them" {
   }
 }
 
-test "so is a longer run of tokens" (picks: List<u8>) {
+test "a long run of tokens is read whole, or refused at a place inside it" (picks: List<u8>) {
   expect_read_or_refused(picks.map(pick => tokens[pick % tokens.size]).join(""))
 }
