@@ -101,6 +101,7 @@ As it runs, the program is confined to the one file that's named: Stet's runtime
 ## How it works
 | In src/ | What it has |
 |-|-|
+| main.stet, arguments.stet, storage.stet | Running a command, reading its arguments, and opening or saving a puzzle |
 | formula.stet | The parser |
 | plain.stet | The plain evaluator, which defines what a formula means and which squares are wrong. Only tests and proofs use it |
 | lowering.stet, circuit.stet | A compiler to gates with no branches. A truth, or an error, is one bit for a square |

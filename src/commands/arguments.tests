@@ -45,6 +45,13 @@ test "-h and --help are refused after an answer" with scenarios {
   })
 }
 
+test "a misplaced -h is refused in the words that cli has for any extra argument" with scenarios {
+  with_tool(() => {
+    arguments = each("poland r -h", "poland -h r", "-hh r")
+    expect run_command("judge {arguments}") == run_command("judge poland r r")
+  })
+}
+
 test "whatever follows judge's puzzle, only a right answer by itself exits with 0" with scenarios {
   set_time_limit(120s)
   right = "-r*-2/n"
