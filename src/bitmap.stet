@@ -1,6 +1,6 @@
 // A picture of up to four colors, kept as the two bits of each square's color number.
 import ./bits { WordNumber, word_size }
-import ./square { GridSize, Line, Plane, has_colors }
+import ./square { Coordinate, GridSize, Plane, has_colors }
 
 // Each plane goes row by row, with the leftmost of a byte's eight squares in its lowest bit.
 pub data Bitmap { size: GridSize, low: List<u8>, high: List<u8> }
@@ -13,7 +13,7 @@ inline fn Bitmap.bytes(self, plane: Plane) -> [u8] {
   if plane is :low { @low[..] } else { @high[..] }
 }
 
-pub fn Bitmap.is_lit(self, plane: Plane, row: Line, column: Line) -> Bool {
+pub fn Bitmap.is_lit(self, plane: Plane, row: Coordinate, column: Coordinate) -> Bool {
   row < @size
     and column < @size
     and has_bit(@bytes(plane)[row * row_bytes(@size) + column / 8], column % 8)
@@ -21,7 +21,7 @@ pub fn Bitmap.is_lit(self, plane: Plane, row: Line, column: Line) -> Bool {
 
 inline fn has_bit(byte: u8, place: Int) -> Bool { (byte >> place) & 1 == 1 }
 
-pub fn Bitmap.color_at(self, row: Line, column: Line) -> u8 {
+pub fn Bitmap.color_at(self, row: Coordinate, column: Coordinate) -> u8 {
   u8(@is_lit(:low, row, column)) + 2 * u8(@is_lit(:high, row, column))
 }
 

@@ -4,7 +4,7 @@ part proofs/targets
 
 import ./picture { Palette }
 import ./sizes { Sizes }
-import ./square { GridSize, Line, has_colors }
+import ./square { Coordinate, GridSize, has_colors }
 
 // They're in order of difficulty. Par is the length of a tidy answer, and can often be beaten.
 pub table BuiltIn | shown_size: GridSize | sizes: Sizes  | par: Int | topic: Str {
@@ -51,7 +51,7 @@ pub table BuiltIn.palette(self) -> Palette {
 }
 
 // Each picture, a square at a time. It's what the claims mean by a square's color.
-pub spec fn BuiltIn.color_at(self, row: Line, column: Line, size: GridSize) -> Int {
+pub spec fn BuiltIn.color_at(self, row: Coordinate, column: Coordinate, size: GridSize) -> Int {
   (last, middle) = (size - 1, size / 2)
   (down, across) = (row - middle, column - middle)
   ring = ring_of(row, column, size)
@@ -113,7 +113,7 @@ pub simd fn BuiltIn.target(self, size: GridSize) -> List<u8> {
   }
 }
 
-inline fn painted(size: GridSize, color_at: fn(Line, Line) -> u8) -> List<u8> {
+inline fn painted(size: GridSize, color_at: fn(Coordinate, Coordinate) -> u8) -> List<u8> {
   claim has_colors(result, size, (row, column, color) => color == color_at(row, column))
 
   var colors = List.filled(size * size, u8(0))
@@ -127,7 +127,7 @@ inline fn painted(size: GridSize, color_at: fn(Line, Line) -> u8) -> List<u8> {
   colors
 }
 
-inline fn steps_to_edge(row: Line, column: Line, last: Line) -> i32 {
+inline fn steps_to_edge(row: Coordinate, column: Coordinate, last: Coordinate) -> i32 {
   min(min(row, last - row), min(column, last - column))
 }
 

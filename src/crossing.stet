@@ -56,8 +56,8 @@ pub simd fn cross(edit truths: [Block], area: Area, numbers: [Line], work: Cross
 
   simd512.enable()
   first = numbers[work.columns][0][0]
-  step = numbers[work.columns][0][1] -% first
-  if is_run(numbers, work.columns, 0, 2 * area.words, first, step) {
+  slope = numbers[work.columns][0][1] -% first
+  if is_run(numbers, work.columns, 0, 2 * area.words, first, slope) {
     return work.relation.fixed(relation => {
       cross_run(
         edit truths,
@@ -67,13 +67,13 @@ pub simd fn cross(edit truths: [Block], area: Area, numbers: [Line], work: Cross
         numbers,
         Crossing { ..work, relation },
         first,
-        step,
+        slope,
       )
     })
   }
 
   for word in 0..area.words {
-    start = block_at(numbers, work.columns, 2 * word)
+    start = block_of_numbers(numbers, work.columns, 2 * word)
     rise = start[1] -% start[0]
     if is_run(numbers, work.columns, 2 * word, 2, start[0], rise) {
       cross_run(edit truths, area, u8(word), 1, numbers, work, start[0], rise)
@@ -95,7 +95,7 @@ inline fn Relation.fixed(self, visit: fn(Relation)) {
   }
 }
 
-inline fn block_at(numbers: [Line], start: Offset, i: Size) -> Block {
+inline fn block_of_numbers(numbers: [Line], start: Offset, i: Size) -> Block {
   claim every k in 0..block_size { result[k] == lane_at(numbers, start, i * block_size + k) }
 
   numbers[start + i / 4][i % 4]
@@ -110,11 +110,11 @@ spec fn runs_by_ones(
   start: Int,
   end: Int,
   first: i32,
-  step: i32,
+  slope: i32,
 ) -> Bool {
-  step is 1 | -1 and -max_first <= first <= max_first and every column in start..end {
+  slope is 1 | -1 and -max_first <= first <= max_first and every column in start..end {
     lane_at(numbers, columns, column)
-      == if step == 1 { first + (column - start) } else { first - (column - start) }
+      == if slope == 1 { first + (column - start) } else { first - (column - start) }
   }
 }
 
@@ -125,26 +125,26 @@ inline fn is_run(
   from: u8,
   blocks: u8,
   first: i32,
-  step: i32,
+  slope: i32,
 ) -> Bool {
   claim if result {
-    runs_by_ones(numbers, columns, from * block_size, (from + blocks) * block_size, first, step)
+    runs_by_ones(numbers, columns, from * block_size, (from + blocks) * block_size, first, slope)
   }
 
-  if step is not 1 | -1 or first.abs() > max_first { return false }
+  if slope is not 1 | -1 or first.abs() > max_first { return false }
   var expected = empty, strays = empty
-  for k in 0..block_size { expected[k] = first +% step *% i32(k) }
+  for k in 0..block_size { expected[k] = first +% slope *% i32(k) }
   for i in 0..Int(blocks) {
-    invariant every k in 0..block_size { expected[k] == first + step * (i * block_size + k) }
+    invariant every k in 0..block_size { expected[k] == first + slope * (i * block_size + k) }
     invariant if every k in 0..block_size { strays[k] == 0 } {
-      runs_by_ones(numbers, columns, from * block_size, (from + i) * block_size, first, step)
+      runs_by_ones(numbers, columns, from * block_size, (from + i) * block_size, first, slope)
     }
 
-    block = block_at(numbers, columns, from + i)
+    block = block_of_numbers(numbers, columns, from + i)
     spec (had, due) = (strays, expected)
     for k in 0..block_size {
       strays[k] |= block[k] ^ expected[k]
-      expected[k] +%= step *% block_size
+      expected[k] +%= slope *% block_size
     }
 
     prove every k in 0..block_size {
@@ -168,7 +168,7 @@ inline fn cross_run(
   numbers: [Line],
   work: Crossing,
   first: i32,
-  step: i32,
+  slope: i32,
 ) {
   require Int(area.out) + bits.room <= truths.size, first_word + Int(words) <= 8
   spec end = first_word + words
@@ -180,7 +180,7 @@ inline fn cross_run(
     first_word * word_size,
     end * word_size,
     first,
-    step,
+    slope,
   )
   claim only_differ_within(truths, old truths, area.out, area.end())
   claim if is_ready { work.is_done_before(end, truths, area, numbers) }
@@ -190,7 +190,7 @@ inline fn cross_run(
       work.fills(truths, area, numbers, (b, w) => w < first_word or b < band and w < end)
     }
 
-    edges = edges_for(block_at(numbers, work.rows, band), first, step)
+    edges = edges_for(block_of_numbers(numbers, work.rows, band), first, slope)
     start = area.out + band * area.stride + first_word
     for word in 0..8 {
       invariant if is_ready {
@@ -203,21 +203,21 @@ inline fn cross_run(
       }
 
       if word >= words { break }
-      found = word_by_edges(edges, i32(word), work.relation, step)
+      found = word_by_edges(edges, i32(word), work.relation, slope)
       truths[start + word] = found
     }
   }
 }
 
 // Returns how far along the run each row's number is.
-inline fn edges_for(rows: Block, first: i32, step: i32) -> Block {
+inline fn edges_for(rows: Block, first: i32, slope: i32) -> Block {
   proved require -max_first <= first <= max_first
   claim every k in 0..block_size {
-    result[k] == max(-300, min(300, if step < 0 { first - rows[k] } else { rows[k] - first }))
+    result[k] == max(-300, min(300, if slope < 0 { first - rows[k] } else { rows[k] - first }))
   }
 
   // Any number beyond the run's ends gives the same words as one that's just beyond.
-  sign = word_of(step < 0)
+  sign = word_of(slope < 0)
   var edges = empty
   for k in 0..block_size {
     distance = min(max(rows[k], first -% 300), first +% 300) -% first
@@ -227,13 +227,13 @@ inline fn edges_for(rows: Block, first: i32, step: i32) -> Block {
   edges
 }
 
-inline fn word_by_edges(edges: Block, word: WordNumber, relation: Relation, step: i32) -> Block {
+inline fn word_by_edges(edges: Block, word: WordNumber, relation: Relation, slope: i32) -> Block {
   proved require every k in 0..block_size { edges[k] <= 300 }
   claim every k in 0..block_size {
     every j in 0..word_size {
       column = i32(word * word_size + j)
       is_set(result[k], j)
-        == if step > 0 {
+        == if slope > 0 {
           relation.holds(column, edges[k])
         } else {
           relation.holds(edges[k], column)
@@ -242,7 +242,7 @@ inline fn word_by_edges(edges: Block, word: WordNumber, relation: Relation, step
   }
 
   // Either the columns from the edge on are wanted, or the ones before it.
-  wants_later = (relation is :above) == (step > 0)
+  wants_later = (relation is :above) == (slope > 0)
   (past, flip) = (i32(wants_later), word_of(not wants_later))
   var found = empty
   for k in 0..block_size {
@@ -268,7 +268,7 @@ inline fn cross_word(edit truths: [Block], area: Area, word: u8, numbers: [Line]
       work.fills(truths, area, numbers, (b, w) => w < word or w == word and b < band)
     }
 
-    rows = block_at(numbers, work.rows, band)
+    rows = block_of_numbers(numbers, work.rows, band)
     var found = empty
 
     // Most blocks are wholly inside a shape, or wholly outside it.
@@ -289,8 +289,8 @@ inline fn ends_of_word(numbers: [Line], columns: Offset, word: u8) -> (i32, i32)
   }
 
   halves = [
-    block_at(numbers, columns, 2 * Int(word)),
-    block_at(numbers, columns, 2 * Int(word) + 1),
+    block_of_numbers(numbers, columns, 2 * Int(word)),
+    block_of_numbers(numbers, columns, 2 * Int(word) + 1),
   ]
   var low = i32.max_value(), high = i32.min_value()
   for k in 0..block_size { low = min(low, min(halves[0][k], halves[1][k])) }

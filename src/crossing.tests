@@ -33,9 +33,9 @@ test "columns that count up or down, even past the ends of the numbers" {
     2_147_483_600,
     2_147_483_647,
   )
-  step = each(i32(1), -1, 2, 0)
+  slope = each(i32(1), -1, 2, 0)
   for start in [i32(-80), -31, 20, 2_147_483_647] {
-    expect_crossed(lanes_by(k => first +% step *% i32(k)), lanes_by(k => first +% start +% i32(k)))
+    expect_crossed(lanes_by(k => first +% slope *% i32(k)), lanes_by(k => first +% start +% i32(k)))
   }
 }
 

@@ -4,7 +4,7 @@ import bytes { Bytes }
 import ./bitmap { Bitmap }
 import ./picture { Palette }
 import ./sizes { Sizes }
-import ./square { GridSize, Line, max_size }
+import ./square { Coordinate, GridSize, max_size }
 
 pub type Description = Text where not it.is_blank() and is_safe_to_print(it)
 
@@ -40,6 +40,6 @@ pub fn Custom.bitmap(self, size: GridSize) -> read Bitmap {
 }
 
 // It's 0 at a size that isn't tested.
-pub spec fn Custom.color_at(self, row: Line, column: Line, size: GridSize) -> Int {
+pub spec fn Custom.color_at(self, row: Coordinate, column: Coordinate, size: GridSize) -> Int {
   if @bitmaps[size - 1] is some(found) { found.color_at(row, column) } else { 0 }
 }

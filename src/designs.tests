@@ -7,7 +7,14 @@ import ./puzzle { Puzzle }
 import ./sizes { Sizes }
 
 pub fn design(colors: Size, tested: Sizes) -> Design {
-  shown_size = if tested is :multiples(step) { Int(step) } else if tested is :even { 8 } else { 9 }
+  shown_size = if tested is :multiples(spacing) {
+    Int(spacing)
+  } else if tested is :even {
+    8
+  } else {
+    9
+  }
+
   Design { description: "A test.", palette: copy Ink.all[..colors], sizes: tested, shown_size }
 }
 

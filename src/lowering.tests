@@ -52,9 +52,9 @@ pub fn expect_plain_circuit(text: Str, smallest: GridSize, largest: GridSize) {
   var gates = Circuit.new(Region { smallest, largest })
   outcome = lower(answer, edit gates)[answer.root()]
   for size in [i32(smallest), i32(largest)] {
-    lines = Set.of([0, min(1, size - 1), size / 2, max(size - 2, 0), size - 1])
-    for row in lines {
-      for column in lines {
+    coordinates = Set.of([0, min(1, size - 1), size / 2, max(size - 2, 0), size - 1])
+    for row in coordinates {
+      for column in coordinates {
         expect square_from(results_at(gates, row, column, size), outcome)
           == plain.square_at(answer, row, column, size)
       }

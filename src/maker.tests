@@ -72,10 +72,10 @@ test "a copy of one of the twelve gives the same verdict, hint and colored reply
   }
 }
 
-type LargeStep = Int where 24 <= it <= 32
+type LargeSpacing = Int where 24 <= it <= 32
 
 test "a generated answer is wrong just where the plain evaluator tells it from the formula" (
-  step: LargeStep,
+  spacing: LargeSpacing,
   depth: u8,
 ) {
   set_time_limit(120s)
@@ -83,7 +83,7 @@ test "a generated answer is wrong just where the plain evaluator tells it from t
   text = "({samples.any_likely_formula(1 + depth / 3 % 3)} & 255) % {colors}"
   answer = parse("{samples.any_likely_formula(2)} {sim.one_of(["", "& 1", "% 3", "& 3"])}")
   trace(text)
-  puzzle = made(text, colors, :multiples(step)) catch BadSquare(bad) {
+  puzzle = made(text, colors, :multiples(spacing)) catch BadSquare(bad) {
     place = (i32(bad.row), i32(bad.column), i32(bad.size))
     expect bad.found is :fault(_)
     expect bad.found == plain.square_at(parse(text), place.0, place.1, place.2)
@@ -92,7 +92,7 @@ test "a generated answer is wrong just where the plain evaluator tells it from t
 
   expect judge(parse(text), puzzle).is_accepted()
   verdict = judge(answer, puzzle)
-  for size in [GridSize(step), 2 * step] {
+  for size in [GridSize(spacing), 2 * spacing] {
     (target, painted) = (plain.paint(parse(text), size), plain.paint(answer, size))
     expect puzzle.target(size).map(color => Square.value(i32(color))) == target
     expect verdict.wrong_at(size)

@@ -50,16 +50,16 @@ pub fn Nudge.applied_to(self, formula: Formula) -> Text {
   space = formula.text[start..formula.spans[right].start].trim_prefix(operator.symbol)
   replacement = match @move {
     :use_symbol(other) => "{other.symbol}{space}{formula.source(right)}"
-    :add_to_right(step) => "{operator.symbol}{space}{plus(formula, right, step, space)}"
+    :add_to_right(amount) => "{operator.symbol}{space}{plus(formula, right, amount, space)}"
   }
 
   "{formula.text[..start]}{replacement}{formula.text[end..]}"
 }
 
 // Writes a node plus 1 or -1 as a person would, so that n - 2 becomes n - 1 and not n - 2 + 1.
-fn plus(formula: Formula, id: NodeId, step: Int, space: Str) -> Text {
-  if changed_number(formula, id, step) is some(number) { return "{number}" }
-  suffix = "{space}{if step > 0 { "+" } else { "-" }}{space}1"
+fn plus(formula: Formula, id: NodeId, amount: Int, space: Str) -> Text {
+  if changed_number(formula, id, amount) is some(number) { return "{number}" }
+  suffix = "{space}{if amount > 0 { "+" } else { "-" }}{space}1"
   :binary(operator, left, right) = formula.nodes[id] else return "{formula.source(id)}{suffix}"
 
   // The span of a call or a group starts before its first operand.
@@ -67,7 +67,7 @@ fn plus(formula: Formula, id: NodeId, step: Int, space: Str) -> Text {
   if start < formula.spans[left].start { return "{formula.source(id)}{suffix}" }
   if operator.precedence < Binary.add.precedence { return "({formula.source(id)}){suffix}" }
   if operator is :add | :subtract
-      and changed_number(formula, right, if operator is :add { step } else { -step })
+      and changed_number(formula, right, if operator is :add { amount } else { -amount })
         is some(number) {
     if number == 0 { return formula.source(left) }
     return "{formula.text[start..formula.spans[right].start]}{number}"
@@ -77,8 +77,8 @@ fn plus(formula: Formula, id: NodeId, step: Int, space: Str) -> Text {
 }
 
 // This is none unless the node is a number, and the new one can be written with digits alone.
-fn changed_number(formula: Formula, id: NodeId, step: Int) -> Int? {
+fn changed_number(formula: Formula, id: NodeId, amount: Int) -> Int? {
   :number(value) = formula.nodes[id] else return none
-  changed = Int(value) + step
+  changed = Int(value) + amount
   if 0 <= changed <= i32.max_value() { changed } else { none }
 }

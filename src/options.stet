@@ -1,7 +1,7 @@
 // Reads the options of `paint make`.
 import ./custom { Colors, Description, Design, ShownSize }
 import ./picture { Ink }
-import ./sizes { Sizes, Step }
+import ./sizes { Sizes, Spacing }
 
 pub table BadOption | message: Str {
   colors            | "--colors takes two to four different colors, with commas between them, out of white, black, red, blue, yellow and green"
@@ -30,7 +30,7 @@ fn read_sizes(which: Str) -> Sizes? {
     "all" => :every_size
     "odd" => :odd
     "even" => :even
-    else => :multiples(try Step.of(try which.parse_digits(10)))
+    else => :multiples(try Spacing.of(try which.parse_digits(10)))
   }
 }
 
@@ -41,5 +41,5 @@ fn usual_shown_size(tested: Sizes) -> ShownSize {
     if tested.has(size) { return size }
   }
 
-  panic("no step is over 32")
+  panic("no spacing is over 32")
 }

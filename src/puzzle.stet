@@ -3,7 +3,7 @@ import ./built_in { BuiltIn }
 import ./custom { Custom }
 import ./picture { Palette }
 import ./sizes { Sizes }
-import ./square { GridSize, Line, has_colors, max_size }
+import ./square { Coordinate, GridSize, has_colors, max_size }
 
 // Each circuit keeps its puzzle, so a teacher's pictures are shared and not copied.
 pub type Puzzle = built_in(BuiltIn) | custom(Frozen<Custom>)
@@ -64,7 +64,7 @@ pub fn Puzzle.tested_sizes(self) -> List<GridSize> {
 }
 
 // It's what the claims mean by a square's color.
-pub spec fn Puzzle.color_at(self, row: Line, column: Line, size: GridSize) -> Int {
+pub spec fn Puzzle.color_at(self, row: Coordinate, column: Coordinate, size: GridSize) -> Int {
   match self {
     :built_in(puzzle) => puzzle.color_at(row, column, size)
     :custom(puzzle) => puzzle.color_at(row, column, size)
@@ -72,7 +72,12 @@ pub spec fn Puzzle.color_at(self, row: Line, column: Line, size: GridSize) -> In
 }
 
 // Every square's color is in its puzzle's palette.
-pub proof fn color_is_in_palette(puzzle: Puzzle, row: Line, column: Line, size: GridSize) {
+pub proof fn color_is_in_palette(
+  puzzle: Puzzle,
+  row: Coordinate,
+  column: Coordinate,
+  size: GridSize,
+) {
   require row < size, column < size
   claim 0 <= puzzle.color_at(row, column, size) < puzzle.palette().size
 }

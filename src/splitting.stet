@@ -1,16 +1,16 @@
 // Rewrites numbers that vary by square, so that few of them have to be computed.
 //
-// A *line* is a number that doesn't depend on both the row and the column. A sum of lines can be
-// compared by moving its rows to one side and its columns to the other. And an operation on a
-// choice can be done to each branch. So `min(r, c) % 3 == 1` becomes
+// A *stripe* is a number that doesn't depend on both the row and the column, and so would paint
+// stripes. A sum of stripes can be compared by moving its rows to one side and its columns to the
+// other. And an operation on a choice can be done to each branch. So `min(r, c) % 3 == 1` becomes
 // `r < c ? r % 3 == 1 : c % 3 == 1`, in which only truths vary by square.
 part of circuit
 
 // What a number chooses among, from the cheapest.
-pub type Kind = constants | lines | squares
+pub type Kind = constants | stripes | squares
 
 // Pieces counts the branches. It's also a bound on how deep a rewrite can recurse.
-pub data Makeup { kind: Kind = :lines, pieces: u16 = 1 }
+pub data Makeup { kind: Kind = :stripes, pieces: u16 = 1 }
 
 // An operation on two choices has a branch for each pair of theirs, so it's only split up to here.
 const max_pieces = 16
@@ -28,16 +28,16 @@ fn Circuit.makeup_of(self, gate: Gate, varies: Varies) -> Makeup {
   match gate {
     :select(_, _, _) if kind is :constants or is_by_square(varies) => Makeup { kind, pieces }
     _ if not is_by_square(varies) => Makeup {}
-    :arithmetic(:add, _, _) if @is_line(a) and @is_line(b) => Makeup {}
+    :arithmetic(:add, _, _) if @is_stripe(a) and @is_stripe(b) => Makeup {}
     :arithmetic(:minimum | :maximum | :absolute, _, _) if @is_worth_splitting(a, b) => Makeup {
-      kind: :lines,
+      kind: :stripes,
       pieces: 2 * first.pieces * second.pieces,
     }
     else => Makeup { kind: :squares, pieces }
   }
 }
 
-fn Circuit.is_line(self, number: Number) -> Bool { not is_by_square(@varies(number)) }
+fn Circuit.is_stripe(self, number: Number) -> Bool { not is_by_square(@varies(number)) }
 
 // Whether it's the same at every square of a grid.
 fn Circuit.is_uniform(self, number: Number) -> Bool { @varies(number) & by_square == 0 }
@@ -68,9 +68,9 @@ fn Circuit.parts(self, operation: Operation, number: Number) -> Parts? {
   }
 
   if @varies(number) & by_row == 0 { return Parts { rows: none, columns: number } }
-  if @is_line(number) { return Parts { rows: number, columns: none } }
+  if @is_stripe(number) { return Parts { rows: number, columns: none } }
   :arithmetic(joiner, a, b) = @entry(number).gate else return none
-  if joiner != operation or not @is_line(a) or not @is_line(b) { return none }
+  if joiner != operation or not @is_stripe(a) or not @is_stripe(b) { return none }
   if @varies(a) & by_row == 0 {
     Parts { rows: b, columns: a }
   } else {
@@ -93,7 +93,7 @@ fn Circuit.terms(self, number: Number) -> (Number, Number)? {
 fn Circuit.split_arithmetic(edit self, operation: Operation, a: Number, b: Number) -> Number? {
   claim if result is some(number) { @computes(number, operation, a, b) }
 
-  if @is_line(a) and @is_line(b) and operation is :add | :minimum | :maximum { return none }
+  if @is_stripe(a) and @is_stripe(b) and operation is :add | :minimum | :maximum { return none }
   if @low_bit(operation, a, b) is some(is_odd) { return @select(is_odd, one, zero) }
   if @regrouped_sum(operation, a, b) is some(sum) { return sum }
   if @regrouped_extreme(operation, a, b) is some(extreme) { return extreme }
@@ -152,7 +152,7 @@ fn Circuit.regrouped_extreme(edit self, operation: Operation, a: Number, b: Numb
   // For example, n - max(r, c) is min(n - r, n - c).
   :arithmetic(extreme, x, y) = @entry(b).gate else return none
   if operation is not :subtract or extreme is not :minimum | :maximum { return none }
-  if not @is_uniform(a) or not @is_line(x) or not @is_line(y) { return none }
+  if not @is_uniform(a) or not @is_stripe(x) or not @is_stripe(y) { return none }
   if @may_wrap(:subtract, a, x) or @may_wrap(:subtract, a, y) { return none }
   (less_x, less_y) = (@arithmetic(:subtract, a, x), @arithmetic(:subtract, a, y))
   @arithmetic(if extreme is :minimum { :maximum } else { :minimum }, less_x, less_y)
@@ -188,28 +188,28 @@ fn Circuit.divided_sum(edit self, operation: Operation, sum: Number, divisor: Nu
   @select(fits, whole, @arithmetic(:add, whole, one))
 }
 
-// A line with only this many values is cheap to treat as a choice among them.
+// A stripe with only this many values is cheap to treat as a choice among them.
 const max_values = 4
 
-fn Circuit.as_constants(edit self, line: Number) -> Number? {
+fn Circuit.as_constants(edit self, stripe: Number) -> Number? {
   claim if result is some(number) {
     every trace: Trace {
-      if @admits(trace) { trace.of(number) == trace.of(line) }
+      if @admits(trace) { trace.of(number) == trace.of(stripe) }
     }
   }
 
-  Bounds { low, high } = @bounds(line)
-  if not @is_line(line) or @is_uniform(line) or Int(high) - low >= max_values { return none }
+  Bounds { low, high } = @bounds(stripe)
+  if not @is_stripe(stripe) or @is_uniform(stripe) or Int(high) - low >= max_values { return none }
   var choice = @constant(high)
   for value in low..high {
     invariant every trace: Trace {
       if @admits(trace) {
-        trace.of(choice) == if low <= trace.of(line) < value { trace.of(line) } else { high }
+        trace.of(choice) == if low <= trace.of(stripe) < value { trace.of(stripe) } else { high }
       }
     }
 
     constant = @constant(i32(value))
-    choice = @select(@compare(:equal, line, constant), constant, choice)
+    choice = @select(@compare(:equal, stripe, constant), constant, choice)
   }
 
   choice
@@ -320,7 +320,7 @@ fn Circuit.split_comparison(edit self, test: Test, a: Number, b: Number) -> Trut
     if pieces > 1 { return @compared_branches(test, a, b) }
   }
 
-  if @is_line(a) and @is_line(b) { return @compared_with_few(test, a, b) }
+  if @is_stripe(a) and @is_stripe(b) { return @compared_with_few(test, a, b) }
   if @compared_sums(test, a, b) is some(truth) { return truth }
   if @is_worth_splitting(a, b) { @compared_branches(test, a, b) } else { none }
 }
@@ -340,7 +340,7 @@ fn Circuit.has_zero_factor(edit self, product: Number) -> Truth? {
   claim if result is some(truth) { @decides(truth, :equal, product, zero) }
 
   :arithmetic(:multiply, a, b) = @entry(product).gate else return none
-  if @is_line(product) or @makeup(product).pieces > max_pieces { return none }
+  if @is_stripe(product) or @makeup(product).pieces > max_pieces { return none }
   if @bounds(a).magnitude() * @bounds(b).magnitude() >= 1 << 32 { return none }
   prove every trace: Trace {
     if @admits(trace) {
@@ -397,12 +397,12 @@ fn Circuit.compared_sums(edit self, test: Test, a: Number, b: Number) -> Truth? 
   @compare(test, first, second)
 }
 
-// Leaves an && or an || of lines with one operand for the rows, and one for the columns.
+// Leaves an && or an || of stripes with one operand for the rows, and one for the columns.
 fn Circuit.regrouped_blend(edit self, condition: Truth, then: Truth, otherwise: Truth) -> Truth? {
   claim if result is some(truth) { @blends(truth, condition, then, otherwise) }
 
   (a, b, is_flipped) = try as_conjunction(condition, then, otherwise)
-  if @is_line_truth(a) and @is_line_truth(b) { return none }
+  if @is_stripe_truth(a) and @is_stripe_truth(b) { return none }
   ((a_rows, a_columns), (b_rows, b_columns)) = (try @conjuncts(a), try @conjuncts(b))
   (rows, columns) = (@both(a_rows, b_rows), @both(a_columns, b_columns))
   @both(rows, columns).flipped(is_flipped)
@@ -430,7 +430,7 @@ fn as_conjunction(condition: Truth, then: Truth, otherwise: Truth) -> (Truth, Tr
   none
 }
 
-fn Circuit.is_line_truth(self, truth: Truth) -> Bool {
+fn Circuit.is_stripe_truth(self, truth: Truth) -> Bool {
   not is_by_square(@entries[truth.gate()].varies)
 }
 
@@ -443,7 +443,7 @@ fn Circuit.conjuncts(self, truth: Truth) -> (Truth, Truth)? {
   if varies & by_column == 0 { return (truth, yes) }
   :blend(condition, then, otherwise) = gate else return none
   (a, b, is_flipped) = try as_conjunction(condition, then, otherwise)
-  if is_flipped != truth.is_flipped() or not @is_line_truth(a) or not @is_line_truth(b) {
+  if is_flipped != truth.is_flipped() or not @is_stripe_truth(a) or not @is_stripe_truth(b) {
     return none
   }
 

@@ -17,13 +17,13 @@ pub const max_size = 256
 pub type GridSize = Int where 1 <= it <= max_size
 
 // A row or a column. Its range lets the loops that paint targets run with no overflow checks.
-pub type Line = i32 where 0 <= it < max_size
+pub type Coordinate = i32 where 0 <= it < max_size
 
 // Whether a grid's squares, row by row, are as `is_right` says, given a row, a column and a color.
 pub spec fn has_colors(
   colors: [u8],
   size: GridSize,
-  is_right: fn(Line, Line, Int) -> Bool,
+  is_right: fn(Coordinate, Coordinate, Int) -> Bool,
 ) -> Bool {
   colors.size == size * size and every row in 0..size {
     every column in 0..size {

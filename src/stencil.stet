@@ -7,7 +7,7 @@ import ./built_in { BuiltIn }
 import ./circuit { Varies, by_column, by_row, by_size, by_square }
 import ./lines { Block, block_size, only_differ_within }
 import ./puzzle { Puzzle }
-import ./square { GridSize, Line, Plane }
+import ./square { Coordinate, GridSize, Plane }
 
 pub fn varies(puzzle: Puzzle, plane: Plane) -> Varies {
   match puzzle {
@@ -35,7 +35,13 @@ pub data Canvas { puzzle: Puzzle, plane: Plane, tile: Tile, area: Area }
 type Row = i32 where 0 <= it < 512
 
 // Whether a square's color number has this bit.
-pub spec fn is_lit(puzzle: Puzzle, plane: Plane, row: Line, column: Line, size: GridSize) -> Bool {
+pub spec fn is_lit(
+  puzzle: Puzzle,
+  plane: Plane,
+  row: Coordinate,
+  column: Coordinate,
+  size: GridSize,
+) -> Bool {
   color = puzzle.color_at(row, column, size)
   if plane is :low { color % 2 == 1 } else { color / 2 % 2 == 1 }
 }

@@ -114,9 +114,9 @@ fn Variants.nudged_comparison(
   (operator, left, right) = nudge.operands(formula)
   match nudge.move {
     :use_symbol(other) => lowering.binary(edit gates, other, @outcomes[left], @outcomes[right])
-    :add_to_right(step) => {
-      amount = Outcome { value: lowering.constant(edit gates, step) }
-      moved = lowering.binary(edit gates, :add, @outcomes[right], amount)
+    :add_to_right(amount) => {
+      added = Outcome { value: lowering.constant(edit gates, amount) }
+      moved = lowering.binary(edit gates, :add, @outcomes[right], added)
       lowering.binary(edit gates, operator, @outcomes[left], moved)
     }
   }
