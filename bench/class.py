@@ -1,4 +1,7 @@
-"""Makes up a class's answers, as TICKET.md describes them, and times built programs on them.
+"""Makes up a class's 1,000 answers, and times built programs on them.
+
+Of those, 250 are right, 700 have a slip or two or assume the shown size, 45 memorize the picture
+that's shown, and 5 memorize every small size.
 
     python3 bench/class.py tmp/old tmp/main    # checks that they print the same, and times each
     python3 bench/class.py tmp/main --list     # prints the answers

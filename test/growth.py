@@ -1,12 +1,10 @@
 #!/usr/bin/env python3
-"""Checks that a deep nest's verdict and hint take time in proportion to its length.
+"""Checks that the time for a deep nest's verdict and hint doesn't grow with the square of its length.
 
-It nests comparisons under every operator, on every side, and judges each nest at two depths.
+It nests comparisons under every operator, on every side, and judges each nest at two depths. This
+guards these nests only, since some answers do lose a shortcut as they grow.
 """
-import os
-import resource
-import subprocess
-from concurrent.futures import ProcessPoolExecutor
+from running import expect_no_complaints, timed
 
 SHALLOW, DEEP = 750, 6000
 
@@ -29,14 +27,9 @@ LEVELS = [
 
 
 def seconds_to_judge(level, depth):
-    """Counts processor time, which depends less on what else the machine is doing."""
     before, after = level.split("X")
-    answer = f"{before * depth}r{after * depth}"
-    start = resource.getrusage(resource.RUSAGE_CHILDREN)
-    reply = subprocess.run([os.environ["PROGRAM"], "judge", "checkers", answer], capture_output=True)
-    end = resource.getrusage(resource.RUSAGE_CHILDREN)
-    assert reply.returncode == 1, f"{level}: exit code {reply.returncode}"
-    return end.ru_utime + end.ru_stime - start.ru_utime - start.ru_stime
+    _, seconds = timed(1, "judge", "checkers", f"{before * depth}r{after * depth}")
+    return seconds
 
 
 def complaint(level):
@@ -49,6 +42,4 @@ def complaint(level):
 
 
 if __name__ == "__main__":
-    with ProcessPoolExecutor(4) as pool:
-        complaints = [text for text in pool.map(complaint, LEVELS) if text]
-    assert not complaints, "\n" + "\n".join(complaints)
+    expect_no_complaints(complaint, LEVELS)

@@ -7,14 +7,11 @@ import subprocess
 import unicodedata
 import zlib
 
+from running import PROGRAM, TIMING_NOTE, paint, timed
+
 SIGNATURE = b"paint puzzle 1\n"
 LONGEST_ARGUMENT = 128 * 1024 - 1
 ALL_COLORS = "white,blue,red,yellow"
-
-
-def paint(*arguments, **options):
-    command = [os.environ["PROGRAM"], *arguments]
-    return subprocess.run(command, capture_output=True, text=True, timeout=120, **options)
 
 
 def make(name, formula, colors=ALL_COLORS, sizes="all", says="A test.", size=None, **options):
@@ -24,11 +21,6 @@ def make(name, formula, colors=ALL_COLORS, sizes="all", says="A test.", size=Non
 
 def expect_refusal(reply, code, name):
     assert (reply.returncode, reply.stdout) == (code, "") and name in reply.stderr, reply
-
-
-def processor_seconds():
-    usage = resource.getrusage(resource.RUSAGE_CHILDREN)
-    return usage.ru_utime + usage.ru_stime
 
 
 def copies_play_as_the_originals():
@@ -60,9 +52,9 @@ def largest_puzzle_is_small_and_quick():
     assert os.path.getsize("noise.puzzle") <= 2_000_000
     assert "right on par" in paint("judge", "noise.puzzle", noise).stdout
 
-    start = processor_seconds()
-    reply = paint("judge", "noise.puzzle", f"r<=n?(c<n-1?{noise}:0):1")
-    assert processor_seconds() - start < 0.1 and "to 0 over all sizes" in reply.stdout, reply
+    reply, seconds = timed(1, "judge", "noise.puzzle", f"r<=n?(c<n-1?{noise}:0):1")
+    assert "to 0 over all sizes" in reply.stdout, reply
+    assert seconds < 0.1, f"It took {seconds:.2f} s. {TIMING_NOTE}"
 
 
 def longest_formulas_are_right_on_par():
@@ -131,7 +123,7 @@ def failed_write_leaves_nothing():
 
 
 def failed_make_leaves_anothers_puzzle():
-    command = [os.environ["PROGRAM"], "make", "raced.puzzle", "r%2", "--colors", "red,blue", "--says", "x"]
+    command = [PROGRAM, "make", "raced.puzzle", "r%2", "--colors", "red,blue", "--says", "x"]
     quiet = {"stdout": subprocess.DEVNULL, "stderr": subprocess.DEVNULL}
     for _ in range(200):
         with subprocess.Popen(["sh", "-c", 'ulimit -f 8; exec "$@"', "sh", *command], **quiet) as failing:

@@ -6,9 +6,8 @@ It draws nests of costly operators, and puts each where a different part of a hi
 """
 import os
 import random
-import resource
-import subprocess
-from concurrent.futures import ProcessPoolExecutor
+
+from running import expect_no_complaints, paint, timed
 
 # These leave room for the "about", and for a machine that's slower or busy.
 MAX_RATIO = 6
@@ -30,24 +29,15 @@ OPERANDS = ["max(c^r,4-n)", "r*c/n", "r*c*c*n%(r+c+1)", "r*r+c*c-n", "min(r,n-c)
 LEVELS = ["(X)+(A<c)", "(A<c)-(X)", "(A<c)-(X)*n%65537", "(A>n)^-(X)", "A>r?-(X):n", "max(A<n,X)+c"]
 
 
-def seconds_for(exit_code, *arguments):
-    """Counts processor time, which depends less on what else the machine is doing."""
-    start = resource.getrusage(resource.RUSAGE_CHILDREN)
-    reply = subprocess.run([os.environ["PROGRAM"], *arguments], capture_output=True)
-    end = resource.getrusage(resource.RUSAGE_CHILDREN)
-    assert reply.returncode == exit_code, (reply.returncode, reply.stderr)
-    return end.ru_utime + end.ru_stime - start.ru_utime - start.ru_stime
-
-
 def complaint(answer):
     own = f"{os.getpid()}.puzzle"
-    seconds_for(0, "make", own, answer, "--colors", "blue,white", "--says", "Its own picture.")
-    accepted = seconds_for(0, "judge", own, answer)
+    paint("make", own, answer, "--colors", "blue,white", "--says", "Its own picture.", check=True)
+    _, accepted = timed(0, "judge", own, answer)
     os.remove(own)
 
     # One timing can be unlucky.
     for _ in range(2):
-        rejected = seconds_for(1, "judge", "scotland", answer)
+        _, rejected = timed(1, "judge", "scotland", answer)
         if rejected <= MAX_RATIO * accepted + EXTRA_SECONDS:
             return None
     return f"{answer[:60]}…: accepted in {accepted:.2f} s, and rejected in {rejected:.2f} s"
@@ -65,7 +55,7 @@ def memorized_sum_keeps_its_best_hint():
     """Each term is run at every size, so the search takes more than the second that any answer gets."""
     squares = [(r, c, min(r, c, 39 - r, 39 - c) % 3) for r in range(40) for c in range(40)]
     answer = "+".join(f"(r*40/n=={r}&&c*40/n=={c})*{color}" for r, c, color in squares)
-    reply = subprocess.run([os.environ["PROGRAM"], "judge", "rings", answer], capture_output=True, text=True)
+    reply = paint("judge", "rings", answer)
     assert "from 3,700,517 to 3,700,508 over all sizes" in reply.stdout, reply.stdout[-200:]
 
 
@@ -76,6 +66,4 @@ if __name__ == "__main__":
         "max(c^r,4-n)>(" * 1000 + "r+c" + ")" * 1000,
         *(setting.replace("X", any_nest(depth)) for setting, depth in SETTINGS for _ in range(4)),
     ]
-    with ProcessPoolExecutor(4) as pool:
-        complaints = [text for text in pool.map(complaint, answers) if text]
-    assert not complaints, "\n" + "\n".join(complaints)
+    expect_no_complaints(complaint, answers)

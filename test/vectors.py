@@ -1,13 +1,14 @@
 #!/usr/bin/env python3
 """Compares the built program's squares with Python's own arithmetic.
 
-The other tests run vector code a lane at a time, so only this one tries the real instructions.
+The tests in src/ run vector code a lane at a time. The scripts run the real instructions, and this
+one tries them on every operator and on generated formulas.
 """
 import operator
-import os
 import random
 import re
-import subprocess
+
+from running import paint
 
 
 class Fault(Exception):
@@ -93,8 +94,7 @@ def any_formula(depth):
 
 def check(formula, size):
     text, evaluate = formula
-    command = [os.environ["PROGRAM"], "draw", "--numbers", "--size", str(size), "--", text]
-    words = subprocess.run(command, check=True, capture_output=True, text=True).stdout.split()
+    words = paint("draw", "--numbers", "--size", str(size), "--", text, check=True).stdout.split()
     assert len(words) == size * size, f"{text} has {len(words)} squares at size {size}"
     for at, word in enumerate(words):
         place = {"r": at // size, "c": at % size, "n": size}
@@ -122,7 +122,7 @@ def check_count(formula, size):
     """Spoils a right answer at one size, and checks how many squares the judge says are wrong."""
     text, evaluate = formula
     answer = f"(r + c) % 2 ^ (n == {size} && {text})"
-    reply = subprocess.run([os.environ["PROGRAM"], "judge", "checkers", answer], capture_output=True, text=True)
+    reply = paint("judge", "checkers", answer)
     expected = 0
     for at in range(size * size):
         try:
