@@ -11,7 +11,7 @@ import ./square { GridSize, Square }
 // Room for a reply without color, so that it's seldom moved as it grows.
 const usual_reply_bytes = 2048
 
-pub fn for_verdict(verdict: Verdict, trial: Trial, has_color: Bool) -> Text {
+pub fn for_verdict(verdict: Verdict, take trial: Trial, has_color: Bool) -> Text {
   proved require verdict.is_for(trial.formula, trial.puzzle)
   claim result.starts_with("Accepted!") == verdict.is_accepted()
   claim if verdict.smallest_miss() is some(smallest) {
@@ -20,9 +20,9 @@ pub fn for_verdict(verdict: Verdict, trial: Trial, has_color: Bool) -> Text {
 
   // The only advice is a hint that was found for this answer, at the size that's drawn.
   claim before add_advice(_, advised, found, size) {
-    advised == trial.formula
-      and verdict.pictured_miss(trial.puzzle)?.size == size
-      and hint.find(trial, verdict) == found
+    advised == (old trial).formula
+      and verdict.pictured_miss((old trial).puzzle)?.size == size
+      and hint.find(old trial, verdict) == found
   }
 
   (some(smallest), some(pictured)) = (verdict.smallest_miss(), verdict.pictured_miss(trial.puzzle))
@@ -32,11 +32,15 @@ pub fn for_verdict(verdict: Verdict, trial: Trial, has_color: Bool) -> Text {
     + rejection(verdict, pictured, trial, has_color)
 }
 
-fn rejection(verdict: Verdict, pictured: Miss, trial: Trial, has_color: Bool) -> Text {
+fn rejection(verdict: Verdict, pictured: Miss, take trial: Trial, has_color: Bool) -> Text {
   proved require verdict.is_for(trial.formula, trial.puzzle)
 
   answer = trial.formula
   puzzle = trial.puzzle
+
+  // This frees the trial, and so the picture can reuse its memory.
+  advice = hint.find(trial, verdict)
+
   var text = "It "
   text.reserve(usual_reply_bytes)
   if pictured.size != puzzle.shown_size() {
@@ -46,9 +50,7 @@ fn rejection(verdict: Verdict, pictured: Miss, trial: Trial, has_color: Bool) ->
   text.add("fails at {verdict.misses.size} of the {puzzle.tested_sizes().size} sizes.\n\n")
   add_difference(edit text, answer, puzzle, pictured, has_color)
 
-  if hint.find(trial, verdict) is some(found) {
-    add_advice(edit text, answer, found, pictured.size)
-  }
+  if advice is some(found) { add_advice(edit text, answer, found, pictured.size) }
 
   text.add("Length: {characters(answer)}. Par is {puzzle.par()}.\n")
   text

@@ -77,10 +77,10 @@ spec fn gives_other_color(
 
 // A hint is for the size that's pictured. A swap takes the place of a nudge, unless the nudge
 // leaves no wrong square.
-pub fn find(trial: Trial, verdict: Verdict) -> Hint? {
-  spec answer = trial.formula
-  spec puzzle = trial.puzzle
-  proved require verdict.is_for(answer, puzzle)
+pub fn find(take trial: Trial, verdict: Verdict) -> Hint? {
+  spec answer = (old trial).formula
+  spec puzzle = (old trial).puzzle
+  proved require verdict.is_for(trial.formula, trial.puzzle)
   claim if result is some(hint) {
     verdict.pictured_miss(puzzle) is some(pictured)
       and is_plain(hint.before, answer, puzzle, pictured.size)
@@ -97,9 +97,9 @@ pub fn find(trial: Trial, verdict: Verdict) -> Hint? {
     swaps_colors(answer, puzzle) and verdict.pictured_miss(puzzle)?.size == puzzle.shown_size()
   }
 
-  claim if search_for(trial, verdict) is some(search) {
+  claim if search_for(answer, puzzle, verdict) is some(search) {
     swapped = swaps_colors(answer, puzzle)
-    nudge = search.best_nudge(budget_for(trial, swapped))
+    nudge = search.best_nudge(budget_for(old trial, swapped))
     if swapped and nudge?.after.in_total != 0 {
       result == (search.tried_swap() else nudge)
     } else {
@@ -107,7 +107,7 @@ pub fn find(trial: Trial, verdict: Verdict) -> Hint? {
     }
   }
 
-  search = try search_for(trial, verdict)
+  search = try search_for(trial.formula, trial.puzzle, verdict)
   can_swap = is_swapped(trial.formula, trial.puzzle, verdict)
   nudged = search.best_nudge(budget_for(trial, can_swap))
   if not can_swap or nudged?.after.in_total == 0 { return nudged }
@@ -125,9 +125,11 @@ spec fn Search.is_improved_by(self, hint: Hint) -> Bool {
 }
 
 // This is none for an answer that's accepted.
-fn search_for(trial: Trial, verdict: Verdict) -> Search? {
-  size = (try verdict.pictured_miss(trial.puzzle)).size
-  Search { answer: trial.formula, puzzle: trial.puzzle, size, before: score(verdict, size) }
+fn search_for(answer: Formula, puzzle: Puzzle, verdict: Verdict) -> Search? {
+  from answer
+
+  size = (try verdict.pictured_miss(puzzle)).size
+  Search { answer, puzzle, size, before: score(verdict, size) }
 }
 
 fn is_swapped(answer: Formula, puzzle: Puzzle, verdict: Verdict) -> Bool {
@@ -151,7 +153,10 @@ const millisecond: Nanoseconds = 1_000_000
 // Rejecting an answer may take five times as long as its verdict, plus a second. The verdict is one
 // of those five, and a swap is another. Some of the second is left for the picture, and for errors
 // in the estimates. The reserve is enough to judge the nudge that's chosen.
-fn budget_for(trial: Trial, can_swap: Bool) -> Budget {
+//
+// This takes the trial to free it, since a long answer's search is quicker if it reuses that
+// memory.
+fn budget_for(take trial: Trial, can_swap: Bool) -> Budget {
   one_verdict = effort.to_judge(trial)
   in_all = one_verdict * (if can_swap { 3 } else { 4 }) + 700 * millisecond
   reserve = one_verdict + 50 * millisecond
